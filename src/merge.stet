@@ -1,0 +1,113 @@
+// Interleaves the logs' lines. The order that it returns is safe whatever the times say, so a
+// mistake about a clock can't lose a line or put a receipt before its send.
+
+// A line of a log. Both numbers count from 0.
+pub data Place { log: Size, line: Size }
+
+// Microseconds, as a length of time or since 1970. Sums of many clocks' errors can outgrow an Int.
+pub type Micros = i128
+
+// What's known about when a line was written.
+pub data Event {
+  earliest: Micros,  // by its own log's clock
+  latest: Micros,
+  sends: List<Place> = [],  // the lines that sent the messages that this one receives
+}
+
+// Each log's events, with one for each line.
+pub type Events = List<List<Event>>
+
+// The merge took this many lines of each log, and all the next ones wait for a message.
+pub data Deadlock { taken: List<Size> }
+
+spec fn is_line(logs: Events, place: Place) -> Bool {
+  place.log < logs.size and place.line < logs[place.log].size
+}
+
+spec fn has_each_line_once(logs: Events, order: [Place]) -> Bool {
+  (every place in order { is_line(logs, place) }) and every place: Place {
+    if is_line(logs, place) { order.count(it => it == place) == 1 }
+  }
+}
+
+spec fn keeps_each_logs_order(order: [Place]) -> Bool {
+  every j in 0..order.size {
+    every i in 0..j {
+      if order[i].log == order[j].log { order[i].line < order[j].line }
+    }
+  }
+}
+
+spec fn has_sends_first(logs: Events, order: [Place]) -> Bool {
+  every j, place in order {
+    is_line(logs, place)
+      and every send in logs[place.log][place.line].sends { order[..j].has(send) }
+  }
+}
+
+pub fn is_taken(taken: [Size], place: Place) -> Bool {
+  place.log < taken.size and place.line < taken[place.log]
+}
+
+// Whether a log has a next line, and all that it receives has been sent.
+fn is_ready(events: [Event], next: Size, taken: [Size]) -> Bool {
+  next < events.size and events[next].sends.all(send => is_taken(taken, send))
+}
+
+// A line, and its time on the timeline's clock.
+data Turn { log: Size, time: Micros }
+
+// Chooses the ready line that's earliest. A tie goes to the log that had the last turn, which keeps
+// a stack trace in one piece, and then to the log that was named first.
+fn next_turn(logs: Events, leads: [Micros], taken: [Size], last: Turn?) -> Turn? {
+  require leads.size == logs.size, taken.size == logs.size
+  claim match result {
+    some(turn) => turn.log < logs.size and is_ready(logs[turn.log], taken[turn.log], taken)
+    none => every log in 0..logs.size { not is_ready(logs[log], taken[log], taken) }
+  }
+
+  var best: Turn? = none
+  for log, events in logs {
+    if not is_ready(events, taken[log], taken) { continue }
+    own_time = events[taken[log]].earliest - leads[log]
+    time = max(own_time, last?.time else own_time)
+    if best is some(rival) and (rival.time < time or (rival.time == time and last?.log != log)) {
+      continue
+    }
+
+    best = Turn { log, time }
+  }
+
+  best
+}
+
+// Orders all the lines by time, given how far each log's clock is ahead of the timeline's.
+pub fn interleave(logs: Events, leads: [Micros]) -> List<Place> {
+  require leads.size == logs.size
+  claim if succeeds { has_each_line_once(logs, result) }
+  claim if succeeds { keeps_each_logs_order(result) }
+  claim if succeeds { has_sends_first(logs, result) }
+
+  var order = List<Place>(), taken = List.filled(logs.size, Size(0)), last: Turn? = none
+  while next_turn(logs, leads, taken, last) is some(turn) {
+    invariant taken.size == logs.size
+    invariant every log in 0..logs.size { taken[log] <= logs[log].size }
+    invariant every place in order { is_taken(taken, place) }
+    invariant every place: Place {
+      order.count(it => it == place) == if is_taken(taken, place) { 1 } else { 0 }
+    }
+
+    invariant keeps_each_logs_order(order)
+    invariant has_sends_first(logs, order)
+
+    order.push(Place { log: turn.log, line: taken[turn.log] })
+    taken[turn.log] += 1
+    last = turn
+  }
+
+  for log, events in logs {
+    if taken[log] < events.size { fail Deadlock { taken } }
+  }
+
+  order
+}

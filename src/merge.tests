@@ -1,0 +1,37 @@
+fn at(time: Int, take sends: List<Place> = []) -> Event {
+  Event { earliest: time, latest: time, sends }
+}
+
+// Writes an order as the letters of its logs.
+fn letters(order: [Place]) -> Text { order.map(place => "{Char(u8(97 + place.log))}").join("") }
+
+test "lines are merged by their corrected times" {
+  logs: Events = [[at(1), at(4)], [at(12), at(13)]]
+  expect letters(interleave(logs, [0, 0])) == "aabb"
+  expect letters(interleave(logs, [0, 10])) == "abba"
+}
+
+test "a tie goes to the log that's being read, and then to the first" {
+  expect letters(interleave([[at(1), at(3)], [at(1), at(2), at(3)]], [0, 0])) == "abbba"
+}
+
+test "a line that's stamped too early keeps its place in its log" {
+  expect interleave([[at(9), at(1)]], [0]).map(place => place.line) == [0, 1]
+}
+
+test "a receipt waits for its send" {
+  logs: Events = [[at(1, [Place { log: 1, line: 0 }])], [at(5), at(5), at(6)]]
+  expect letters(interleave(logs, [0, 0])) == "bbab"
+}
+
+test "two logs that wait for each other are a deadlock" {
+  logs: Events = [
+    [at(0), at(1, [Place { log: 1, line: 1 }]), at(2)],
+    [at(1, [Place { log: 0, line: 2 }]), at(2)],
+  ]
+  expect interleave(logs, [0, 0]) fails Deadlock { taken: [1, 0] }
+}
+
+test "there may be nothing to merge" {
+  expect interleave([], []).is_empty() and interleave([[], []], [0, 0]).is_empty()
+}
