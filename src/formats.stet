@@ -1,0 +1,101 @@
+// Works out what a strptime format says. strptime fills in nothing that a format leaves out, so a
+// format that can't fix a day and a time is refused here.
+
+import ./merge { Micros }
+
+pub const second = 1_000_000
+
+pub type DateFormat {
+  pub readonly head: Text,  // the format up to its %f, or all of it
+  pub readonly fraction: Fraction?,
+  pub readonly has_year: Bool,
+  pub readonly has_weekday: Bool,
+  pub readonly counts_seconds: Bool,  // whether it has %s
+  pub readonly resolution: Micros,    // what the smallest field before the fraction counts
+}
+
+// glibc has no %f, so stamps.stet reads a fraction of a second itself.
+pub data Fraction {
+  separator: Text,  // the . or , just before the %f, or else empty
+  tail: Text,       // the rest of the format
+}
+
+pub table FormatProblem | message: Str {
+  unknown_directive     | "has a % that strptime doesn't know"
+  no_day                | "needs a month and a day"
+  no_time               | "needs an hour and a minute"
+  no_meridiem           | "has a 12-hour clock, so it needs %p"
+  misplaced_fraction    | "can have one %f, after the seconds"
+}
+
+// The directives that give each field, alone or with others.
+const year_directives = ascii_set("YyFDxcs")
+const month_directives = ascii_set("mbBhjFDxcs")
+const day_directives = ascii_set("dejFDxcs")
+const weekday_directives = ascii_set("aAuwc")
+const hour_directives = ascii_set("HkIlRTXrcs")
+const minute_directives = ascii_set("MRTXrcs")
+const second_directives = ascii_set("STXrcs")
+
+const known_directives = ascii_set("YyCFDxcsmbBhjdeaAuwHkIlpMRTXrSzZnt%f")
+
+// The flags, widths and modifiers that glibc allows between a % and its letter.
+const flags = ascii_set("_-^#0123456789EO")
+
+// One of a format's directives, from its % to just past its letter.
+data Directive { letter: u8, start: Size, end: Size }
+
+fn directives_of(format: Str) -> List<Directive> {
+  var directives = List<Directive>(), at = 0
+  while format.bytes[at..].find('%') is some(distance) {
+    start = at + distance
+    letter_at = format.bytes.skip(start + 1, flags)
+    letter = format.get(letter_at) else fail FormatProblem.unknown_directive
+    if not known_directives.has(letter) { fail FormatProblem.unknown_directive }
+    at = letter_at + 1
+    directives.push(Directive { letter, start, end: at })
+  }
+
+  directives
+}
+
+fn has_any(directives: [Directive], letters: AsciiSet) -> Bool {
+  directives.any(directive => letters.has(directive.letter))
+}
+
+// Returns what comes before the fraction and its separator, and the fraction.
+fn split_at_fraction(format: Str, directives: [Directive]) -> (Text, Fraction?) {
+  index = directives.find_where(directive => directive.letter == 'f') else return (format, none)
+  if not has_any(directives[..index], second_directives) or has_any(directives[index + 1..], "f") {
+    fail FormatProblem.misplaced_fraction
+  }
+
+  Directive { start, end, .. } = directives[index]
+  head_end = if format[start - 1] is '.' | ',' { start - 1 } else { start }
+  (format[..head_end], Fraction { separator: format[head_end..start], tail: format[end..] })
+}
+
+pub fn DateFormat.parse(format: Str) -> DateFormat {
+  directives = directives_of(format)
+  if not has_any(directives, month_directives) or not has_any(directives, day_directives) {
+    fail FormatProblem.no_day
+  }
+
+  if not has_any(directives, hour_directives) or not has_any(directives, minute_directives) {
+    fail FormatProblem.no_time
+  }
+
+  if has_any(directives, ascii_set("Il")) and not has_any(directives, "p") {
+    fail FormatProblem.no_meridiem
+  }
+
+  (head, fraction) = split_at_fraction(format, directives)
+  DateFormat {
+    head,
+    fraction,
+    has_year: has_any(directives, year_directives),
+    has_weekday: has_any(directives, weekday_directives),
+    counts_seconds: has_any(directives, "s"),
+    resolution: if has_any(directives, second_directives) { second } else { 60 * second },
+  }
+}
