@@ -1,0 +1,122 @@
+// Reads one timestamp. strptime stops quietly at text that it can't use, and timegm turns February
+// 30 into a day in March, so both are checked here.
+
+import time
+import ./calendar { Calendar, Fields, Parsed }
+import ./formats { DateFormat, second }
+import ./merge { Micros }
+
+// A clock's reading, which was at least `time` and less than `time + resolution`.
+pub data Stamp { time: Micros, resolution: Micros }
+
+pub type BadStamp = impossible | leftover(List<u8>)
+
+// What the format matched, before anything is checked.
+data Match { parsed: Parsed, fraction_digits: List<u8> = [] }
+
+const digits = ascii_set("0123456789")
+const fraction_places = 6
+const seconds_in_day = 86_400
+
+// glibc lets a longer %s overflow, and it may then wrap around to a date that looks right.
+const max_count_digits = 18
+
+// Runs strptime with the year in front of the text, so that a year in the format replaces it. glibc
+// then knows the year as it reads, which it needs for a day of the year.
+fn parse_in_year(text: [u8], format: [u8], year: time.Year) -> Parsed? {
+  prefix = "{year};"
+  parsed = try Calendar.strptime(concat([prefix, text]), concat(["%Y;", format]))
+  Parsed { ..parsed, size: parsed.size - prefix.size }
+}
+
+// 1 is in range for every field, so strptime judges only the shape of what this returns.
+fn with_ones(text: [u8]) -> List<u8> {
+  text.map(byte => if byte.is_digit() { u8('1') } else { byte })
+}
+
+fn match_format(text: [u8], format: DateFormat, year: time.Year) -> Match? {
+  head = try parse_in_year(text, format.head, year)
+  fraction = format.fraction else return Match { parsed: head }
+
+  // With no separator, the 5 of an impossible 75 seconds would pass for the start of the fraction.
+  if fraction.separator.is_empty()
+      and parse_in_year(with_ones(text), format.head, year)?.size != head.size {
+    return none
+  }
+
+  // Some loggers leave out a fraction that's zero, along with its separator.
+  var end = head.size, fraction_digits = List<u8>()
+  if text[end..].starts_with(fraction.separator) {
+    start = end + fraction.separator.size
+    fraction_digits.extend(text[start..text.skip(start, digits)])
+    if not fraction_digits.is_empty() { end = start + fraction_digits.size }
+  }
+
+  if fraction.tail.is_empty() {
+    return Match { parsed: Parsed { ..head, size: end }, fraction_digits }
+  }
+
+  // Fields such as %I and %p only work together in one call, so read it all again, with the
+  // fraction as literal text.
+  whole_format = concat([format.head, text[head.size..end], fraction.tail])
+  Match { parsed: try parse_in_year(text, whole_format, year), fraction_digits }
+}
+
+// Returns how much of the text has the format's shape, whatever its numbers are. This tells a date
+// such as 2027-13-45 from a line that has no date.
+fn shape_size(text: [u8], format: DateFormat, year: time.Year) -> Size? {
+  match_format(with_ones(text), format, year)?.parsed.size
+}
+
+// Returns the seconds since 1970, or none if there was never such a time.
+fn real_seconds(parsed: Parsed, has_weekday: Bool) -> Int? {
+  if time.Year.of(parsed.fields.year) is none { return none }
+  is_leap_second = parsed.fields.second == 60
+  written = Fields {
+    ..parsed.fields,
+    second: if is_leap_second { 59 } else { parsed.fields.second },
+  }
+
+  normalized = Calendar.timegm(written)
+  weekday = if has_weekday { written.weekday } else { normalized.fields.weekday }
+  if normalized.fields != (Fields { ..written, weekday }) { return none }
+
+  seconds = normalized.seconds - parsed.utc_offset
+  if not is_leap_second { return seconds }
+  if (seconds + 1).floor_mod(seconds_in_day) == 0 { seconds + 1 } else { none }
+}
+
+fn has_overlong_number(text: [u8]) -> Bool {
+  text.split_where(byte => not byte.is_digit()).any(number => number.size > max_count_digits)
+}
+
+fn stamp_of(seconds: Int, fraction_digits: [u8], format: DateFormat) -> Stamp {
+  var stamp = Stamp { time: Micros(seconds) * second, resolution: format.resolution }
+  for digit in fraction_digits.first_items(fraction_places) {
+    stamp.resolution /= 10
+    stamp.time += stamp.resolution * (digit - '0')
+  }
+
+  stamp
+}
+
+// Reads the date that a line starts with, or returns none if it doesn't start with one. The date
+// has to end at a space or at the line's end. `year` is used if the format has none.
+pub fn read(line: [u8], format: DateFormat, year: time.Year) -> Stamp? {
+  found = match_format(line, format, year) else {
+    if shape_size(line, format, year) is not none { fail BadStamp.impossible }
+    return none
+  }
+
+  size = found.parsed.size
+  leftover = line[size..][..line[size..].find_where(byte => byte.is_space()) else line.size - size]
+  if not leftover.is_empty() and not line[size - 1].is_space() {
+    // Of 75 seconds, strptime reads the 7, and leaves the 5.
+    if (shape_size(line, format, year) else size) > size { fail BadStamp.impossible }
+    fail BadStamp.leftover(leftover)
+  }
+
+  if format.counts_seconds and has_overlong_number(line[..size]) { fail BadStamp.impossible }
+  seconds = real_seconds(found.parsed, format.has_weekday) else fail BadStamp.impossible
+  stamp_of(seconds, found.fraction_digits, format)
+}

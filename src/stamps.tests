@@ -1,0 +1,97 @@
+// Returns the time in UTC and its resolution in microseconds, or what was wrong.
+fn outcome(format: Str, line: Str, year: time.Year = 2027) -> Text {
+  stamp = read(line, DateFormat.parse(format), year) catch BadStamp(problem) {
+    return match problem {
+      :impossible => "impossible"
+      :leftover(text) => "leftover {text.utf8_lossy()}"
+    }
+  } else return "no date"
+
+  moment = Moment.checked_from_micros(Int(stamp.time)) else panic("years have four digits")
+  "{time.format(moment)} {stamp.resolution}"
+}
+
+test "common formats are read" {
+  expect outcome("%F %T", "2026-03-04 05:06:07 up") == "2026-03-04T05:06:07.000Z 1000000"
+  expect outcome("%b %e %T", "Mar  4 05:06:07") == "2027-03-04T05:06:07.000Z 1000000"
+  expect outcome("%D %R", "03/04/99 05:06\tup") == "1999-03-04T05:06:00.000Z 60000000"
+  expect outcome("%j %T", "060 00:00:00", 2028) == "2028-02-29T00:00:00.000Z 1000000"
+  expect outcome("%s.%f", "1803945600.25 up") == "2027-03-02T00:00:00.250Z 10000"
+  expect outcome("%F %T", "1969-12-31 23:59:59") == "1969-12-31T23:59:59.000Z 1000000"
+  expect outcome("%F %T ", "2026-03-04 05:06:07 up") == "2026-03-04T05:06:07.000Z 1000000"
+}
+
+test "an offset from UTC is taken away" {
+  expect outcome("%FT%T%z", "2027-01-01T00:10:00+01:30") == "2026-12-31T22:40:00.000Z 1000000"
+  expect outcome("%FT%T.%f%z", "2027-01-01T00:00:00.5-0100") == "2027-01-01T01:00:00.500Z 100000"
+}
+
+test "a fraction is as exact as its digits, down to a microsecond" {
+  expect outcome("%F %T,%f", "2027-01-01 00:00:00,012") == "2027-01-01T00:00:00.012Z 1000"
+  expect outcome("%F %T.%f", "2027-01-01 00:00:00.123456789") == "2027-01-01T00:00:00.123456Z 1"
+  expect outcome("%F %H%M%S%f", "2027-01-01 000057123") == "2027-01-01T00:00:57.123Z 1000"
+  expect outcome("%FT%T.%fZ", "2027-01-01T00:00:00Z") == "2027-01-01T00:00:00.000Z 1000000"
+  expect outcome("%F %I:%M:%S.%f %p", "2027-01-01 01:00:00.5 PM")
+    == "2027-01-01T13:00:00.500Z 100000"
+}
+
+test "leftover text is refused" {
+  expect outcome("%F %T", "2027-01-01 00:00:00.123 up") == "leftover .123"
+  expect outcome("%FT%T", "2027-01-01T00:00:00+01:00") == "leftover +01:00"
+  expect outcome("%F %R", "2027-01-01 00:00:59") == "leftover :59"
+  expect outcome("%F %T.%f", "2027-01-01 00:00:00. up") == "leftover ."
+  expect outcome("%F %T", "2027-01-01 00:00:00\0") == "leftover \0"
+}
+
+test "impossible dates are refused" {
+  expect outcome(
+    "%F %T",
+    each(
+      "2027-02-29 00:00:00",
+      "2100-02-29 00:00:00",
+      "2027-04-31 00:00:00",
+      "2027-13-01 00:00:00",
+      "2027-01-00 00:00:00",
+      "2027-01-45 00:00:00",
+      "2027-01-01 24:00:00",
+      "2027-01-01 00:60:00",
+      "2027-01-01 00:00:61",
+      "2027-01-01 00:00:75",
+    ),
+  ) == "impossible"
+  expect outcome("%F %H%M%S%f", "2027-01-01 000075123") == "impossible"
+  expect outcome("%j %T", "366 00:00:00", 2027) == "impossible"
+  expect outcome("%s", each("1803945600000", "18446744075513497216")) == "impossible"
+}
+
+test "a weekday has to be the date's" {
+  expect outcome("%a %b %e %T", "Wed Jan  6 00:00:00") == "2027-01-06T00:00:00.000Z 1000000"
+  expect outcome("%a %b %e %T", "Thu Jan  6 00:00:00") == "impossible"
+}
+
+test "a leap second can only end a day in UTC" {
+  expect outcome("%F %T", "2016-12-31 23:59:60") == "2017-01-01T00:00:00.000Z 1000000"
+  expect outcome("%F %T%z", "2017-01-01 00:59:60+01") == "2017-01-01T00:00:00.000Z 1000000"
+  expect outcome("%F %T", "2016-12-31 12:00:60") == "impossible"
+}
+
+test "other lines have no date" {
+  expect outcome("%F %T", each("", "  at Main.java:12", "2027-01-01", "12 rows")) == "no date"
+}
+
+test "glibc agrees with Stet's own calendar" (year: time.Year, month: time.Month, day: time.Day) {
+  text = "{year.zero_pad(4)}-{month.zero_pad(2)}-{day.zero_pad(2)}"
+  expected = if time.Date.of(year, month, day) is none {
+    "impossible"
+  } else {
+    "{text}T23:59:59.000Z 1000000"
+  }
+
+  expect outcome("%F %T", "{text} 23:59:59") == expected
+}
+
+test "a damaged line is read or refused" (position: u8, byte: u8) {
+  var line = copy "Wed 2027-01-06 05:58:37.25 +0100 up".bytes
+  line[Int(position) % line.size] = byte
+  _ = read(line, DateFormat.parse("%a %F %T.%f %z"), 2027) catch BadStamp(_) { return }
+}
