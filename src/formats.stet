@@ -99,3 +99,6 @@ pub fn DateFormat.parse(format: Str) -> DateFormat {
     resolution: if has_any(directives, second_directives) { second } else { 60 * second },
   }
 }
+
+// A weekday can't be checked until the year is known.
+pub fn DateFormat.ignoring_weekday(self) -> DateFormat { DateFormat { ..self, has_weekday: false } }

@@ -1,0 +1,106 @@
+// Gives every line of every log a time by its own clock.
+
+import time
+import ./formats { DateFormat, second }
+import ./merge { Place }
+import ./stamps { BadStamp, Stamp }
+import ./years { Anchor }
+
+// A log, and what the engineer said about it.
+pub data Source { name: Text, lines: List<List<u8>>, format: DateFormat }
+
+// A log's times, with a stamp for each line.
+pub data Times {
+  stamps: List<Stamp>,
+  undated_count: Size = 0,           // how many lines borrowed another's stamp
+  supplied_year: time.Year? = none,  // the first date's, if the format has no year
+}
+
+pub type Unreadable = bad_date(Place, BadStamp, supplied_year: Int?) | no_dates(log: Size)
+
+const day = 86_400 * second
+const leap_year_start = time.Date { year: years.leap_year, month: 1, day: 1 }.day_number()
+
+// A line that starts with a date.
+data Dated { line: Size, stamp: Stamp }
+
+// Reads a log that has no years as if it were all in one leap year, whose weekdays aren't its own.
+fn first_reading(log: Size, source: Source) -> List<Dated> {
+  format = if source.format.has_year { source.format } else { source.format.ignoring_weekday() }
+  var dated = List<Dated>()
+  for line, text in source.lines {
+    stamp = stamps.read(text, format, years.leap_year) catch BadStamp(problem) {
+      fail Unreadable.bad_date(Place { log, line }, problem, none)
+    }
+
+    if stamp is some(found) { dated.push(Dated { line, stamp: found }) }
+  }
+
+  dated
+}
+
+// Reads each date again in its real year, where it may turn out to be impossible. Returns the first
+// of those years.
+fn supply_years(log: Size, source: Source, edit dated: List<Dated>, anchor: Anchor) -> time.Year? {
+  days = dated.map(it => Int(it.stamp.time.floor_div(day)) - leap_year_start)
+  supplied = years.supply(days, anchor)
+  for i, number in supplied {
+    place = Place { log, line: dated[i].line }
+    year = time.Year.of(number) else fail Unreadable.bad_date(place, :impossible, number)
+    stamp = stamps.read(source.lines[place.line], source.format, year) catch BadStamp(problem) {
+      fail Unreadable.bad_date(place, problem, number)
+    }
+
+    dated[i].stamp = stamp else panic("the year doesn't change a date's shape")
+  }
+
+  supplied.first().map(year => time.Year(year))
+}
+
+// A line with no date, as in a stack trace, belongs to the dated line above it. A heading belongs
+// to the one below.
+fn stamp_every_line(dated: [Dated], line_count: Size) -> List<Stamp> {
+  var all = List<Stamp>()
+  for i, it in dated {
+    all.grow_to(dated.get(i + 1)?.line else line_count, it.stamp)
+  }
+
+  all
+}
+
+fn read(log: Size, source: Source, anchor: Anchor) -> Times {
+  var dated = first_reading(log, source)
+  if dated.is_empty() and not source.lines.is_empty() { fail Unreadable.no_dates(log) }
+  supplied_year = if source.format.has_year {
+    none
+  } else {
+    supply_years(log, source, edit dated, anchor)
+  }
+
+  Times {
+    stamps: stamp_every_line(dated, source.lines.size),
+    undated_count: source.lines.size - dated.size,
+    supplied_year,
+  }
+}
+
+fn Times.last_date(self) -> time.Date? {
+  stamp = try @stamps.last()
+  time.Date.from_day_number(try time.DayNumber.of(Int(stamp.time.floor_div(day))))
+}
+
+// Reads all the logs. Unless `near` is given, missing years are chosen to be near the end of the
+// first log that has years. If none has, the first log is made as recent as it can be, and the
+// others are put near it.
+pub fn read_all(sources: [Source], near: time.Date?, today: time.Date) -> List<Times> {
+  var all = List.filled(sources.size, Times { stamps: [] }), date = near
+  for has_year in [true, false] {
+    for log, source in sources {
+      if source.format.has_year != has_year { continue }
+      all[log] = read(log, source, if date is some(known) { :near(known) } else { :until(today) })
+      date = date else all[log].last_date()
+    }
+  }
+
+  all
+}

@@ -1,0 +1,69 @@
+const today = time.Date { year: 2027, month: 1, day: 6 }
+
+fn source(format: Str, text: Str) -> Source {
+  Source {
+    name: "log",
+    lines: text.bytes.lines().map(line => copy line),
+    format: DateFormat.parse(format),
+  }
+}
+
+// Returns the date of each line of each log.
+fn dates(sources: [Source], near: Str = "") -> Text {
+  read_all(sources, time.Date.parse(near), today)
+    .flat_map(times => times.stamps)
+    .map(stamp => "{time.Date.from_day_number(Int(stamp.time.floor_div(day)))}")
+    .join(" ")
+}
+
+test "a line with no date takes its neighbor's" {
+  log = source("%F %R", "heading\n2020-01-01 00:00 a\n  trace\n\n2020-01-02 00:00 b\nend")
+  expect dates([log]) == "2020-01-01 2020-01-01 2020-01-01 2020-01-01 2020-01-02 2020-01-02"
+  expect read_all([log], none, today)[0].undated_count == 4
+}
+
+test "a log has to have a date, unless it's empty" {
+  expect dates([source("%F %R", ""), source("%b %e %R", "")]) == ""
+  expect dates([source("%F %R", ""), source("%F %R", "Jan 1 00:00")]) fails :no_dates(1)
+}
+
+test "missing years come from the option, or a log that has years, or today" {
+  syslog = source("%b %e %R", "Dec 31 23:59\nJan  1 00:00")
+  dated = source("%F %R", "2021-01-02 00:00")
+  expect dates([syslog, dated], near: "2010-02-01") == "2009-12-31 2010-01-01 2021-01-02"
+  expect dates([syslog, dated]) == "2020-12-31 2021-01-01 2021-01-02"
+  expect dates([syslog]) == "2026-12-31 2027-01-01"
+}
+
+test "logs from about a year ago stay together" {
+  expect dates([source("%b %e %R", "Jan 9 00:00"), source("%b %e %R", "Jan 8 00:00")])
+    == "2026-01-09 2026-01-08"
+}
+
+test "February 29 and weekdays are checked in the year that's supplied" {
+  log = source("%a %b %e %R", "Wed Feb 28 00:00\nThu Feb 29 00:00")
+  expect dates([log], near: "2024-03-01") == "2024-02-28 2024-02-29"
+  expect dates([log], near: "2018-03-01") fails :bad_date(
+    Place { log: 0, line: 1 },
+    :impossible,
+    2018,
+  )
+  expect dates([log], near: "2020-03-01") fails :bad_date(
+    Place { log: 0, line: 0 },
+    :impossible,
+    2020,
+  )
+}
+
+test "an offset from UTC may take a line into another year" {
+  log = source("%b %e %R%z", "Dec 31 23:00-02\nJan  1 01:00+02\nJan  1 03:00+02")
+  expect dates([log]) == "2027-01-01 2026-12-31 2027-01-01"
+}
+
+test "a year past 9999 is impossible" {
+  expect dates([source("%b %e %R", "Jan 1 00:00")], near: "9999-12-31") fails :bad_date(
+    _,
+    :impossible,
+    10_000,
+  )
+}
