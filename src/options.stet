@@ -1,0 +1,51 @@
+// The command line. An option before the first log applies to every log, and one after a log
+// applies to that log alone.
+
+import cli
+import time
+import ./formats { DateFormat }
+
+// Merges logs from several machines into one timeline.
+// An option about logs applies to all of them if it's before the first LOG, or else to the LOG
+// that it follows.
+pub data Options {
+  arguments: List<Argument>,
+  near: time.Date?,  // put logs that have no years near this date, such as 2026-12-31
+}
+
+pub type Argument =
+  | log(cli.File)
+  | format(Text)  // the date that starts each line, as for strptime, with %f for a fraction
+
+pub Options is cli.Cli { near as "--near DATE" }
+pub Argument is cli.Cli { log as "LOG", format as "-f --format FORMAT" }
+
+pub data BadOption { message: Text }
+
+// What the options say about one log.
+pub data Settings { format: DateFormat? = none }
+
+pub data LogOptions { file: cli.File, settings: Settings }
+
+fn parse_format(text: Str) -> DateFormat {
+  DateFormat.parse(text) catch problem {
+    fail BadOption { message: "the format '{text}' {problem.message}" }
+  }
+}
+
+pub fn Options.logs(self) -> List<LogOptions> {
+  var common = Settings {}, logs = List<LogOptions>()
+  for argument in @arguments {
+    edit settings = if logs.is_empty() { common } else { logs[logs.size - 1].settings }
+    match argument {
+      :log(file) => logs.push(LogOptions { file, settings: common })
+      :format(text) => settings.format = parse_format(text)
+    }
+  }
+
+  if logs.is_empty() {
+    fail BadOption { message: "name at least one log, or see --help" }
+  }
+
+  logs
+}
