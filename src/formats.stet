@@ -21,7 +21,7 @@ pub data Fraction {
 }
 
 pub table FormatProblem | message: Str {
-  unknown_directive     | "has a % that strptime doesn't know"
+  unknown_directive     | "has a % directive that isn't supported"
   no_day                | "needs a month and a day"
   no_time               | "needs an hour and a minute"
   no_meridiem           | "has a 12-hour clock, so it needs %p"
@@ -37,7 +37,9 @@ const hour_directives = ascii_set("HkIlRTXrcs")
 const minute_directives = ascii_set("MRTXrcs")
 const second_directives = ascii_set("STXrcs")
 
-const known_directives = ascii_set("YyCFDxcsmbBhjdeaAuwHkIlpMRTXrSzZnt%f")
+// Week numbers are left out, since glibc ignores some, and so is %C, which would replace a supplied
+// year.
+const known_directives = ascii_set("YyFDxcsmbBhjdeaAuwHkIlpMRTXrSzZnt%f")
 
 // The flags, widths and modifiers that glibc allows between a % and its letter.
 const flags = ascii_set("_-^#0123456789EO")

@@ -20,7 +20,9 @@ test "a format that can't fix a moment is refused" {
   expect DateFormat.parse(each("", "%T", "%Y-%m %T", "%d %T")) fails :no_day
   expect DateFormat.parse(each("%F", "%F %H", "%F %M:%S")) fails :no_time
   expect DateFormat.parse("%F %I:%M") fails :no_meridiem
-  expect DateFormat.parse(each("%F %T %", "%F %T %Q", "%F %T %é")) fails :unknown_directive
+  expect DateFormat.parse(
+    each("%F %T %", "%F %T %Q", "%C %b %e %T", "%F %T %é")
+  ) fails :unknown_directive
   expect DateFormat.parse(each("%f %F %T", "%F %R.%f", "%F %T.%f.%f")) fails :misplaced_fraction
 }
 
