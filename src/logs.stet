@@ -3,11 +3,17 @@
 import time
 import ./formats { DateFormat, second }
 import ./merge { Place }
+import ./patterns { Expression }
 import ./stamps { BadStamp, Stamp }
 import ./years { Anchor }
 
 // A log, and what the engineer said about it.
-pub data Source { name: Text, lines: List<List<u8>>, format: DateFormat }
+pub data Source { name: Text, lines: List<List<u8>>, format: DateFormat, rules: List<Rule> = [] }
+
+// Says that a line which matches has sent or received a message, whose identifier is the group.
+pub data Rule { role: Role, kind: Text, expression: Expression }
+
+pub type Role = sent | received
 
 // A log's times, with a stamp for each line.
 pub data Times {

@@ -4,6 +4,8 @@
 // A line of a log. Both numbers count from 0.
 pub data Place { log: Size, line: Size }
 
+pub data Message { sent: Place, received: Place }
+
 // Microseconds, as a length of time or since 1970. Sums of many clocks' errors can outgrow an Int.
 pub type Micros = i128
 

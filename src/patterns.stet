@@ -14,3 +14,17 @@ pub port Patterns {
   // Returns every match in every line, in order. It takes a whole log, as each call has a cost.
   Pattern.captures(self, lines: [List<u8>]) readonly -> List<Capture>
 }
+
+// The text of a pattern that's known to compile. Unlike a Pattern, it can be copied.
+pub type Expression { text: Text }
+
+pub fn Expression.parse(text: Str) -> Expression {
+  pattern = Pattern.compile(text)
+  _ = take pattern
+  Expression { text }
+}
+
+pub fn Expression.captures(self, lines: [List<u8>]) -> List<Capture> {
+  pattern = Pattern.compile(@text) catch _ { panic("it compiled before") }
+  pattern.captures(lines)
+}
