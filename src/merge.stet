@@ -47,7 +47,7 @@ spec fn has_sends_first(logs: Events, order: [Place]) -> Bool {
   }
 }
 
-pub fn is_taken(taken: [Size], place: Place) -> Bool {
+fn is_taken(taken: [Size], place: Place) -> Bool {
   place.log < taken.size and place.line < taken[place.log]
 }
 
@@ -83,12 +83,57 @@ fn next_turn(logs: Events, leads: [Micros], taken: [Size], last: Turn?) -> Turn?
   best
 }
 
+// In each log that has lines left, the next one waits for one that hasn't been taken.
+spec fn is_stuck(logs: Events, taken: [Size]) -> Bool {
+  taken.size == logs.size and every log in 0..logs.size {
+    if taken[log] < logs[log].size {
+      any send in logs[log][taken[log]].sends { not is_taken(taken, send) }
+    }
+  }
+}
+
+spec fn is_safe(logs: Events, order: [Place]) -> Bool {
+  has_each_line_once(logs, order) and keeps_each_logs_order(order) and has_sends_first(logs, order)
+}
+
+// A safe order could never get to a line that's beyond a deadlock.
+proof fn stays_behind(logs: Events, taken: [Size], order: [Place], count: Int) {
+  require is_stuck(logs, taken), is_safe(logs, order), 0 <= count <= order.size
+  claim every i in 0..count { is_taken(taken, order[i]) }
+
+  if count > 0 {
+    stays_behind(logs, taken, order, count - 1)
+    place = order[count - 1]
+    if not is_taken(taken, place) {
+      head = Place { log: place.log, line: taken[place.log] }
+      prove order.count(it => it == head) == 1
+      prove order[..count].has(head)
+      prove place == head
+    }
+  }
+}
+
+proof fn has_no_safe_order(logs: Events, taken: [Size], left: Place, order: [Place]) {
+  require is_stuck(logs, taken), is_line(logs, left), not is_taken(taken, left)
+  claim not is_safe(logs, order)
+
+  if is_safe(logs, order) {
+    stays_behind(logs, taken, order, order.size)
+    prove order.count(it => it == left) == 1
+  }
+}
+
 // Orders all the lines by time, given how far each log's clock is ahead of the timeline's.
 pub fn interleave(logs: Events, leads: [Micros]) -> List<Place> {
   require leads.size == logs.size
   claim if succeeds { has_each_line_once(logs, result) }
   claim if succeeds { keeps_each_logs_order(result) }
   claim if succeeds { has_sends_first(logs, result) }
+
+  // It gives up only if no order at all would do.
+  claim if fails {
+    every other: List<Place> { not is_safe(logs, other) }
+  }
 
   var order = List<Place>(), taken = List.filled(logs.size, Size(0)), last: Turn? = none
   while next_turn(logs, leads, taken, last) is some(turn) {
@@ -108,8 +153,33 @@ pub fn interleave(logs: Events, leads: [Micros]) -> List<Place> {
   }
 
   for log, events in logs {
-    if taken[log] < events.size { fail Deadlock { taken } }
+    if taken[log] < events.size {
+      prove every other: List<Place> { not is_safe(logs, other) } by {
+        has_no_safe_order(logs, taken, Place { log, line: taken[log] }, other)
+      }
+
+      fail Deadlock { taken }
+    }
   }
 
   order
+}
+
+// Returns messages that go round in a circle: each is sent at or after the line that receives the
+// one before it, and the first follows the last in the same way.
+pub fn Deadlock.circle(self, logs: Events) -> List<Message> {
+  is_unfinished = List.filled_by(logs.size, log => @taken[log] < logs[log].size)
+  var log = is_unfinished.find(true) else panic("a deadlock leaves lines")
+  var waits = List<Message>()
+  loop {
+    if waits.find_where(wait => wait.received.log == log) is some(start) {
+      return waits[start..].reversed()
+    }
+
+    received = Place { log, line: @taken[log] }
+    sent = logs[log][received.line].sends.first_where(send => not is_taken(@taken, send))
+      else panic("a deadlocked line waits for a send")
+    waits.push(Message { sent, received })
+    log = sent.log
+  }
 }

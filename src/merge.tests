@@ -32,6 +32,19 @@ test "two logs that wait for each other are a deadlock" {
   expect interleave(logs, [0, 0]) fails Deadlock { taken: [1, 0] }
 }
 
+test "a deadlock's circle leaves out the logs that only wait for it" {
+  logs: Events = [
+    [at(0, [Place { log: 1, line: 1 }])],
+    [at(0, [Place { log: 2, line: 0 }]), at(0)],
+    [at(0, [Place { log: 1, line: 1 }])],
+  ]
+  expect interleave(logs, [0, 0, 0]) fails Deadlock { taken: [0, 0, 0] }
+  expect (Deadlock { taken: [0, 0, 0] }).circle(logs) == [
+    Message { sent: Place { log: 1, line: 1 }, received: Place { log: 2, line: 0 } },
+    Message { sent: Place { log: 2, line: 0 }, received: Place { log: 1, line: 0 } },
+  ]
+}
+
 test "there may be nothing to merge" {
   expect interleave([], []).is_empty() and interleave([[], []], [0, 0]).is_empty()
 }
