@@ -6,25 +6,31 @@ import io
 import printf
 import time
 import ./logs { Source, Unreadable }
+import ./messages { Ambiguous }
 import ./options { BadOption, LogOptions, Options }
 import ./report
-import ./timeline { OutOfRange, Timeline }
+import ./timeline { Assumptions, Circle, OutOfRange, Timeline }
 
-table Exit    | code: u8 {
-  bad_input   | 2
-  lost_output | 3
+table Exit      | code: u8 {
+  contradiction | 1
+  bad_input     | 2
+  lost_output   | 3
 }
 
 data Failure { exit: Exit, message: Text }
 
 fn bad_input(take message: Text) -> Failure { Failure { exit: :bad_input, message } }
 
+fn contradiction(evidence: Str) -> Failure {
+  Failure { exit: :contradiction, message: "contradiction: {evidence}" }
+}
+
 fn read_source(log: LogOptions) -> Source {
   name = printf.replace_control_chars(log.file.text())
   format = log.settings.format else fail BadOption { message: "{name} needs a --format" }
   var lines = List<List<u8>>()
   io.reader(log.file.path()).each_line(line => lines.push(line))
-  Source { name, lines, format }
+  Source { name, lines, format, rules: log.settings.rules }
 }
 
 fn read_sources(logs: [LogOptions]) -> List<Source> {
@@ -49,9 +55,17 @@ fn run(options: Options) {
     }
   }
 
-  merged = Timeline.of(sources, options.near, today: time.date(Clock.now())) catch e {
+  assumed = Assumptions {
+    today: time.date(Clock.now()),
+    near: options.near,
+    skips_ambiguous: options.skip_ambiguous,
+  }
+
+  merged = Timeline.of(sources, assumed) catch e {
     fail match e {
       Unreadable(problem) => bad_input(report.unreadable(sources, problem))
+      Ambiguous(problem) => bad_input(report.ambiguous(sources, problem))
+      Circle(circle) => contradiction(report.circle(sources, circle))
       OutOfRange(problem) => bad_input(report.out_of_range(sources, problem.place))
     }
   }

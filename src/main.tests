@@ -12,11 +12,16 @@ fn refused(message: Str) -> CommandResult {
   CommandResult { exit_code: 2, stderr: "timeline: {message}\n" }
 }
 
+fn contradicted(evidence: Str) -> CommandResult {
+  CommandResult { exit_code: 1, stderr: "timeline: contradiction: {evidence}\n" }
+}
+
 test "logs in different formats are merged" with scenarios {
   a = "2026-12-31 23:59:58.250 one\n  trace\n2027-01-01 00:00:02.000 four"
   b = "Dec 31 23:59:59 two\r\nJan  1 00:00:01 three\r\n"
   with_logs(a, b, scene: () => {
     expect run_command("--format '%F %T.%f' a b --format '%b %e %T' c") == printed("""
+      # 0 receipts matched to a send
       # a has 1 line with no date
       # b has no years, and is taken to start in 2026
       2026-12-31T23:59:58.250Z   a:1  2026-12-31 23:59:58.250 one
@@ -25,6 +30,52 @@ test "logs in different formats are merged" with scenarios {
       2027-01-01T00:00:01.000Z   b:2  Jan  1 00:00:01 three
       2027-01-01T00:00:02.000Z   a:3  2027-01-01 00:00:02.000 four
       """)
+  })
+}
+
+// In these logs, dates are seconds since 1970, >x sends the message x, and <x receives it.
+const arrows = "-f %s.%f -s m '>(.)' -r m '<(.)'"
+
+test "a receipt isn't shown before its send, whatever the stamps say" with scenarios {
+  with_logs("1 <x <y", "5 >x", scene: () => {
+    expect run_command("{arrows} a b") == printed("""
+      # 1 receipt matched to a send, 1 with no send
+      1970-01-01T00:00:05.000Z   b:1  5 >x
+      1970-01-01T00:00:05.000Z   a:1  1 <x <y
+      """)
+  })
+}
+
+test "the same words may mean a send in one log and a receipt in another" with scenarios {
+  with_logs("1 -> 7", "5 -> 7", scene: () => {
+    output = run_command("-f %s a -r call '-> (.)' b -s call '-> (.)'").stdout
+    expect output.contains("# 1 receipt matched") and output.ends_with("a:1  1 -> 7\n")
+  })
+}
+
+test "messages that go round in a circle are a contradiction" with scenarios {
+  with_logs("1 <y\n2 >x", "1 <x\n2 >y", scene: () => {
+    expect run_command("{arrows} a b") == contradicted("""
+      whatever the clocks say, one of these messages was received before it was sent:
+        sent     a:2: 2 >x
+        received b:1: 1 <x
+        sent     b:2: 2 >y
+        received a:1: 1 <y
+      """)
+  })
+}
+
+test "an identifier that two logs sent stops the merge, unless it's skipped" with scenarios {
+  with_logs("1 >x", "2 >x", "3 <x", () => {
+    expect run_command("{arrows} a b c") == refused("""
+      two logs sent the identifier that a line received:
+        sent     a:1: 1 >x
+        sent     b:1: 2 >x
+        received c:1: 3 <x
+      Give each hop of a request, and its reply, a KIND of its own, or use --skip-ambiguous.
+      """)
+    expect run_command("{arrows} a b c --skip-ambiguous").stdout
+      .starts_with("# 0 receipts matched to a send, 1 left out as ambiguous\n")
   })
 }
 
@@ -55,6 +106,8 @@ test "mistakes on the command line" with scenarios {
     expect run_command("a -f '%F %T' b") == refused("b needs a --format")
     expect run_command("a -f %T") == refused("the format '%T' needs a month and a day")
     expect run_command("-f %s a ./a") == refused("a and ./a are the same log")
+    expect run_command("-f %s -s m id a")
+      == refused("can't use the expression 'id': it needs exactly one group in parentheses")
     expect run_command("-f %s x") == refused("x: no such file or folder")
     expect run_command("--help").stdout.contains("--format FORMAT")
   })

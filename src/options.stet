@@ -4,26 +4,38 @@
 import cli
 import time
 import ./formats { DateFormat }
+import ./logs { Role, Rule }
+import ./patterns { Expression }
 
 // Merges logs from several machines into one timeline.
 // An option about logs applies to all of them if it's before the first LOG, or else to the LOG
 // that it follows.
 pub data Options {
   arguments: List<Argument>,
-  near: time.Date?,  // put logs that have no years near this date, such as 2026-12-31
+  near: time.Date?,      // put logs that have no years near this date, such as 2026-12-31
+  skip_ambiguous: Bool,  // leave out identifiers that several logs sent, instead of stopping
 }
 
 pub type Argument =
   | log(cli.File)
   | format(Text)  // the date that starts each line, as for strptime, with %f for a fraction
+  // a line that matches sent a message, and the (group) is its identifier
+  | sent(Text, cli.AnyText)
+  | received(Text, cli.AnyText)  // the same, for a line that received a message of that KIND
 
 pub Options is cli.Cli { near as "--near DATE" }
-pub Argument is cli.Cli { log as "LOG", format as "-f --format FORMAT" }
+
+pub Argument is cli.Cli {
+  log as "LOG",
+  format as "-f --format FORMAT",
+  sent as "-s --sent KIND REGEX",
+  received as "-r --received KIND REGEX"
+}
 
 pub data BadOption { message: Text }
 
 // What the options say about one log.
-pub data Settings { format: DateFormat? = none }
+pub data Settings { format: DateFormat? = none, rules: List<Rule> = [] }
 
 pub data LogOptions { file: cli.File, settings: Settings }
 
@@ -33,6 +45,17 @@ fn parse_format(text: Str) -> DateFormat {
   }
 }
 
+fn parse_expression(text: cli.AnyText) -> Expression {
+  Expression.parse(text.text()) catch problem {
+    fail BadOption { message: "can't use the expression '{text.text()}': {problem.message}" }
+  }
+}
+
+fn Settings.add_rule(edit self, role: Role, kind: Str, expression: cli.AnyText) {
+  rule = Rule { role, kind, expression: parse_expression(expression) }
+  @rules.push(rule)
+}
+
 pub fn Options.logs(self) -> List<LogOptions> {
   var common = Settings {}, logs = List<LogOptions>()
   for argument in @arguments {
@@ -40,6 +63,8 @@ pub fn Options.logs(self) -> List<LogOptions> {
     match argument {
       :log(file) => logs.push(LogOptions { file, settings: common })
       :format(text) => settings.format = parse_format(text)
+      :sent(kind, expression) => settings.add_rule(:sent, kind, expression)
+      :received(kind, expression) => settings.add_rule(:received, kind, expression)
     }
   }
 

@@ -3,14 +3,15 @@
 import io
 import time
 import ./logs { Source, Times, Unreadable }
-import ./merge { Place }
-import ./timeline { Timeline }
+import ./merge { Message, Place }
+import ./messages { Ambiguous, Matches }
+import ./timeline { Circle, Timeline }
 
 fn label(sources: [Source], place: Place) -> Text { "{sources[place.log].name}:{place.line + 1}" }
 
 // A line of a message, which shows a line of a log.
-fn quoted(sources: [Source], place: Place) -> Text {
-  "\n  {label(sources, place)}: {sources[place.log].lines[place.line].utf8_lossy()}"
+fn quoted(sources: [Source], place: Place, prefix: Str = "") -> Text {
+  "\n  {prefix}{label(sources, place)}: {sources[place.log].lines[place.line].utf8_lossy()}"
 }
 
 // What had to be assumed to give a log's lines their times.
@@ -27,8 +28,21 @@ fn reading_notes(times: Times) -> List<Text> {
   notes
 }
 
+fn match_summary(matches: Matches) -> Text {
+  var text = "{matches.messages.size.with_noun("receipt", "receipts")} matched to a send"
+  if matches.unsent_count > 0 {
+    text.add(", {matches.unsent_count.with_commas()} with no send")
+  }
+
+  if matches.ambiguous_count > 0 {
+    text.add(", {matches.ambiguous_count.with_commas()} left out as ambiguous")
+  }
+
+  text
+}
+
 fn heading(sources: [Source], timeline: Timeline) -> Text {
-  var text = ""
+  var text = "# {match_summary(timeline.matches)}\n"
   for log, source in sources {
     for note in reading_notes(timeline.times[log]) { text.add("# {source.name} {note}\n") }
   }
@@ -62,4 +76,21 @@ pub fn unreadable(sources: [Source], problem: Unreadable) -> Text {
 
 pub fn out_of_range(sources: [Source], place: Place) -> Text {
   "the corrected time is outside the years 0 to 9999:{quoted(sources, place)}"
+}
+
+pub fn ambiguous(sources: [Source], problem: Ambiguous) -> Text {
+  "two logs sent the identifier that a line received:"
+    + quoted(sources, problem.first, "sent     ")
+    + quoted(sources, problem.second, "sent     ")
+    + quoted(sources, problem.received, "received ")
+    + "\nGive each hop of a request, and its reply, a KIND of its own, or use --skip-ambiguous."
+}
+
+fn quoted_message(sources: [Source], message: Message) -> Text {
+  quoted(sources, message.sent, "sent     ") + quoted(sources, message.received, "received ")
+}
+
+pub fn circle(sources: [Source], problem: Circle) -> Text {
+  "whatever the clocks say, one of these messages was received before it was sent:"
+    + problem.messages.map(message => quoted_message(sources, message)).join("")
 }

@@ -2,11 +2,18 @@
 
 import time
 import ./logs { Source, Times }
-import ./merge { Event, Events, Micros, Place }
+import ./merge { Event, Events, Message, Micros, Place }
+import ./messages { Matches }
+
+// What the logs themselves don't say.
+pub data Assumptions { today: time.Date, near: time.Date? = none, skips_ambiguous: Bool = false }
 
 pub data Row { place: Place, time: Moment }
 
-pub data Timeline { rows: List<Row>, times: List<Times> }
+pub data Timeline { rows: List<Row>, times: List<Times>, matches: Matches }
+
+// Each message was sent after the one before it was received, and the first after the last.
+pub data Circle { messages: List<Message> }
 
 // A line's time isn't in the years 0 to 9999, so it can't be shown.
 pub data OutOfRange { place: Place }
@@ -27,15 +34,28 @@ fn rows_of(events: Events, order: [Place]) -> List<Row> {
   rows
 }
 
-pub fn Timeline.of(sources: [Source], near: time.Date?, today: time.Date) -> Timeline {
-  times = logs.read_all(sources, near, today)
-  events: Events = times.map(log => log.stamps.map(stamp => {
+fn events_of(times: [Times], matched: [Message]) -> Events {
+  var events: Events = times.map(log => log.stamps.map(stamp => {
     Event { earliest: stamp.time, latest: stamp.time + stamp.resolution - 1 }
   }))
 
-  order = merge.interleave(events, List.filled(events.size, Micros(0))) catch _ {
-    panic("no line waits for a message")
+  for message in matched {
+    events[message.received.log][message.received.line].sends.push(message.sent)
   }
 
-  Timeline { rows: rows_of(events, order), times }
+  events
+}
+
+fn safe_order(events: Events, leads: [Micros]) -> List<Place> {
+  merge.interleave(events, leads) catch deadlock {
+    fail Circle { messages: deadlock.circle(events) }
+  }
+}
+
+pub fn Timeline.of(sources: [Source], assumed: Assumptions) -> Timeline {
+  times = logs.read_all(sources, assumed.near, assumed.today)
+  matches = messages.match_all(sources, assumed.skips_ambiguous)
+  events = events_of(times, matches.messages)
+  order = safe_order(events, List.filled(events.size, Micros(0)))
+  Timeline { rows: rows_of(events, order), times, matches }
 }
