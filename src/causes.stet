@@ -1,0 +1,37 @@
+// Carries what's known about times along the lines' order in their logs, and along messages.
+// `order` is always one that merge.interleave returned.
+
+import ./merge { Events, Micros, Place }
+
+// A limit on each line's time, or none where there's no limit.
+pub type Limits { times: List<List<Micros?>> }
+
+fn Limits.empty(events: Events) -> Limits {
+  Limits { times: events.map(log => List<Micros?>.filled(log.size, none)) }
+}
+
+pub fn Limits.at(self, place: Place) -> Micros? { @times[place.log][place.line] }
+
+// The tighter of two lower limits.
+pub fn later(a: Micros?, b: Micros?) -> Micros? { max(a else return b, b else return a) }
+
+// The tighter of two upper limits.
+pub fn sooner(a: Micros?, b: Micros?) -> Micros? { min(a else return b, b else return a) }
+
+// Returns the earliest that each line can be, given that it follows its causes. `shifts` has what
+// to add to each log's own times, or none to leave them out.
+pub fn earliest(events: Events, order: [Place], shifts: [Micros?]) -> Limits {
+  var limits = Limits.empty(events)
+  for place in order {
+    event = events[place.log][place.line]
+    var limit = shifts[place.log].map(shift => event.earliest + shift)
+    if place.line > 0 {
+      limit = later(limit, limits.times[place.log][place.line - 1])
+    }
+
+    for send in event.sends { limit = later(limit, limits.at(send)) }
+    limits.times[place.log][place.line] = limit
+  }
+
+  limits
+}

@@ -1,0 +1,145 @@
+// Bounds how far the logs' clocks disagree. One clock's *lead* over another is its reading minus
+// the other's at the same moment. A message that left a at 10:00:00 and reached b at 10:00:03 shows
+// that b's lead over a is at most 3 seconds, and the reply limits it from the other side.
+
+import ./causes
+import ./merge { Events, Message, Micros, Place }
+
+// The most that one clock can lead another by, and the logs whose clocks were compared on the way,
+// not counting the first.
+data Bound { most: Micros, route: List<Size> }
+
+// For logs a and b, `bounds[a][b]` limits b's lead over a. None can be tightened by way of a third.
+pub type Clocks { bounds: List<List<Bound?>> }
+
+// The clock of `to` leads that of `from` by at most this much, as a chain of messages shows.
+pub data Comparison { from: Size, to: Size, most: Micros, messages: List<Message> }
+
+// Comparisons that go round a circle of clocks. Real leads would add up to 0, and these fall short.
+pub data Clash { comparisons: List<Comparison> }
+
+// A line that bounds its log's lead, by coming after a line of another log.
+data Witness { most: Micros, place: Place }
+
+// The earliest that each line can be by one log's clock, going by that log's stamps alone.
+fn earliest_by(events: Events, order: [Place], log: Size) -> causes.Limits {
+  causes.earliest(events, order, List.filled_by(events.size, it => if it == log {
+    Micros(0)
+  } else {
+    none
+  }))
+}
+
+// Finds the line that puts the lowest limit on a log's lead.
+fn best_witness(events: Events, earliest: causes.Limits, log: Size) -> Witness? {
+  var best: Witness? = none
+  for line, event in events[log] {
+    place = Place { log, line }
+    most = event.latest - (earliest.at(place) else continue)
+    if best is none or (best is some(rival) and most < rival.most) {
+      best = Witness { most, place }
+    }
+  }
+
+  best
+}
+
+// Traces a line's earliest time back to the log that it came from, and returns the messages that
+// carried it.
+fn chain_to(events: Events, earliest: causes.Limits, from: Size, end: Place) -> List<Message> {
+  var chain = List<Message>(), place = end
+  while place.log != from {
+    carrier =
+      events[place.log][place.line].sends.first_where(send => earliest.at(send) == earliest.at(end))
+    if carrier is some(sent) { chain.push(Message { sent, received: place }) }
+    place = carrier else Place { ..place, line: place.line - 1 }
+  }
+
+  chain.reversed()
+}
+
+fn explain(events: Events, order: [Place], from: Size, to: Size) -> Comparison {
+  earliest = earliest_by(events, order, from)
+  witness = best_witness(events, earliest, to) else panic("each step of a route has a witness")
+  Comparison {
+    from,
+    to,
+    most: witness.most,
+    messages: chain_to(events, earliest, from, witness.place),
+  }
+}
+
+fn direct_bounds(events: Events, order: [Place], from: Size) -> List<Bound?> {
+  earliest = earliest_by(events, order, from)
+  List.filled_by(events.size, to => {
+    if to == from { return Bound { most: 0, route: [] } }
+    best_witness(events, earliest, to).map(witness => Bound { most: witness.most, route: [to] })
+  })
+}
+
+// Combines the bounds by Floyd and Warshall's method. Returns a circle of logs whose bounds add up
+// to less than 0, as soon as there is one.
+fn tighten(edit bounds: List<List<Bound?>>) -> List<Size>? {
+  count = bounds.size
+  for via in 0..count {
+    for from in 0..count {
+      first = copy bounds[from][via] else continue
+      for to in 0..count {
+        second = bounds[via][to] else continue
+        most = first.most + second.most
+        if bounds[from][to] is some(known) and known.most <= most { continue }
+        route = first.route + second.route
+        if from == to { return [from] + route }
+        bounds[from][to] = Bound { most, route }
+      }
+    }
+  }
+
+  none
+}
+
+// The times in each log of `events` mustn't go down, and `order` is one that merge.interleave gave.
+pub fn Clocks.compare(events: Events, order: [Place]) -> Clocks {
+  var bounds = List.filled_by(events.size, from => direct_bounds(events, order, from))
+  if tighten(edit bounds) is some(circle) {
+    fail Clash {
+      comparisons: List.filled_by(
+        circle.size - 1,
+        i => explain(events, order, circle[i], circle[i + 1]),
+      ),
+    }
+  }
+
+  Clocks { bounds }
+}
+
+// The most that the clock of `log` can lead that of `other` by, or none if nothing limits it.
+pub fn Clocks.most_lead(self, log: Size, other: Size) -> Micros? { @bounds[other][log]?.most }
+
+pub fn Clocks.least_lead(self, log: Size, other: Size) -> Micros? {
+  @most_lead(other, log).map(most => -most)
+}
+
+// A clock is left alone unless the evidence says that it's wrong. Then messages are taken to be as
+// quick in one direction as in the other.
+fn likely_lead(least: Micros?, most: Micros?) -> Micros {
+  if (least else 0) <= 0 and 0 <= (most else 0) { return 0 }
+  low = least else return most else panic("0 was ruled out")
+  (low + (most else low)) / 2
+}
+
+// Chooses each clock's lead over the first log's, such that they fit all the evidence together.
+pub fn Clocks.likely_leads(self) -> List<Micros> {
+  var leads = List<Micros>()
+  for log in 0..@bounds.size {
+    var least: Micros? = none, most: Micros? = none
+    for other, lead in leads {
+      least = causes.later(least, @least_lead(log, other).map(it => lead + it))
+      most = causes.sooner(most, @most_lead(log, other).map(it => lead + it))
+    }
+
+    leads.push(likely_lead(least, most))
+  }
+
+  leads
+}

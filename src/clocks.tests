@@ -1,0 +1,55 @@
+// A line whose stamp is exact, which may receive from a line of another log.
+fn at(time: Int, from: (Size, Size)? = none) -> merge.Event {
+  sends: List<Place> = if from is some((log, line)) { [Place { log, line }] } else { [] }
+  merge.Event { earliest: time, latest: time, sends }
+}
+
+fn compared(events: Events) -> Clocks {
+  Clocks.compare(events, merge.interleave(events, List.filled(events.size, Micros(0))))
+}
+
+test "a request and its reply bound a clock from both sides" {
+  clocks = compared([[at(100), at(110, (1, 1))], [at(153, (0, 0)), at(157)]])
+  expect clocks.least_lead(1, 0) == 47 and clocks.most_lead(1, 0) == 53
+  expect clocks.likely_leads() == [0, 50]
+}
+
+test "the quickest message in each direction counts" {
+  clocks = compared([
+    [at(100), at(110, (1, 0)), at(200), at(210, (1, 1))],
+    [at(151, (0, 0)), at(259, (0, 2))],
+  ])
+  expect clocks.least_lead(1, 0) == 49 and clocks.most_lead(1, 0) == 51
+}
+
+test "a clock is only corrected as far as a message one way demands" {
+  late = compared([[at(100)], [at(130, (0, 0))], [at(0)]])
+  expect late.least_lead(1, 0) is none and late.most_lead(2, 0) is none
+  expect late.likely_leads() == [0, 0, 0]
+  expect compared([[at(100)], [at(70, (0, 0))]]).likely_leads() == [0, -30]
+  expect compared([[at(70, (1, 0))], [at(100)]]).likely_leads() == [0, 30]
+}
+
+test "clocks are compared through a third, even by unrelated messages" {
+  clocks = compared([[at(100)], [at(0), at(110, (0, 0))], [at(7, (1, 0))]])
+  expect clocks.most_lead(2, 0) == 17
+}
+
+test "a chain of messages isn't loosened by a vague stamp in its middle" {
+  vague = merge.Event { earliest: 0, latest: 1000, sends: [Place { log: 0, line: 0 }] }
+  expect compared([[at(100)], [vague], [at(105, (1, 0))]]).most_lead(2, 0) == 5
+}
+
+test "a reply that's back before the work is done is a clash" {
+  request = Message { sent: Place { log: 0, line: 0 }, received: Place { log: 1, line: 0 } }
+  reply = Message { sent: Place { log: 1, line: 1 }, received: Place { log: 0, line: 1 } }
+  _ = compared([[at(100), at(110, (1, 1))], [at(0, (0, 0)), at(11)]]) catch Clash(clash) {
+    expect clash.comparisons == [
+      Comparison { from: 1, to: 0, most: 99, messages: [reply] },
+      Comparison { from: 0, to: 1, most: -100, messages: [request] },
+    ]
+    return
+  }
+
+  panic("there was no clash")
+}
