@@ -5,6 +5,7 @@ import cli
 import io
 import printf
 import time
+import ./clocks { Clash }
 import ./logs { Source, Unreadable }
 import ./messages { Ambiguous }
 import ./options { BadOption, LogOptions, Options }
@@ -66,6 +67,7 @@ fn run(options: Options) {
       Unreadable(problem) => bad_input(report.unreadable(sources, problem))
       Ambiguous(problem) => bad_input(report.ambiguous(sources, problem))
       Circle(circle) => contradiction(report.circle(sources, circle))
+      Clash(clash) => contradiction(report.clash(sources, clash))
       OutOfRange(problem) => bad_input(report.out_of_range(sources, problem.place))
     }
   }

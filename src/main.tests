@@ -24,6 +24,8 @@ test "logs in different formats are merged" with scenarios {
       # 0 receipts matched to a send
       # a has 1 line with no date
       # b has no years, and is taken to start in 2026
+      # b's clock minus a's is unknown, and is taken as 0s
+      # c's clock minus a's is unknown, and is taken as 0s
       2026-12-31T23:59:58.250Z   a:1  2026-12-31 23:59:58.250 one
       2026-12-31T23:59:58.250Z   a:2    trace
       2026-12-31T23:59:59.000Z   b:1  Dec 31 23:59:59 two
@@ -40,8 +42,62 @@ test "a receipt isn't shown before its send, whatever the stamps say" with scena
   with_logs("1 <x <y", "5 >x", scene: () => {
     expect run_command("{arrows} a b") == printed("""
       # 1 receipt matched to a send, 1 with no send
-      1970-01-01T00:00:05.000Z   b:1  5 >x
-      1970-01-01T00:00:05.000Z   a:1  1 <x <y
+      # b's clock minus a's is at least 3s, and is taken as 3s
+      1970-01-01T00:00:01.999Z   b:1  5 >x
+      1970-01-01T00:00:01.999Z   a:1  1 <x <y
+      """)
+  })
+}
+
+test "a request and its reply correct a clock" with scenarios {
+  with_logs(
+    "10.000 >x\n10.500 waiting\n11.000 <y",
+    "70.100 <x\n70.900 >y\n71.500 idle",
+    scene: () => {
+      expect run_command("{arrows} a b") == printed("""
+        # 2 receipts matched to a send
+        # b's clock minus a's is at least 59.899s and at most 60.101s, and is taken as 60s
+        1970-01-01T00:00:10.000Z   a:1  10.000 >x
+        1970-01-01T00:00:10.100Z   b:1  70.100 <x
+        1970-01-01T00:00:10.500Z   a:2  10.500 waiting
+        1970-01-01T00:00:10.900Z   b:2  70.900 >y
+        1970-01-01T00:00:11.000Z   a:3  11.000 <y
+        1970-01-01T00:00:11.500Z   b:3  71.500 idle
+        """)
+    },
+  )
+}
+
+test "logs that only talk to each other are compared with each other" with scenarios {
+  with_logs("1 alone", "5.000001 >x", "4.000001 <x", () => {
+    expect run_command("{arrows} a b c").stdout.contains(
+      "# c's clock minus b's is at most -1s, and is taken as -1s\n1970-01-01T00:00:01.000000Z"
+    )
+  })
+}
+
+test "stamps that go back are noted, and their lines stay in order" with scenarios {
+  with_logs("5 one\n3 two\n6 three", scene: () => {
+    expect run_command("-f %s a") == printed("""
+      # 0 receipts matched to a send
+      # a goes back by 2s, so its clock wanders that much
+      1970-01-01T00:00:05.000Z   a:1  5 one
+      1970-01-01T00:00:05.000Z   a:2  3 two
+      1970-01-01T00:00:06.000Z   a:3  6 three
+      """)
+  })
+}
+
+test "a reply that's back before the work is done is a contradiction" with scenarios {
+  with_logs("10 >x\n11 <y", "70 <x\n75 >y", scene: () => {
+    expect run_command("{arrows} a b") == contradicted("""
+      these differences between clocks have to add up to 0, and can't.
+      a's clock minus b's is less than -63s:
+        sent     b:2: 75 >y
+        received a:2: 11 <y
+      b's clock minus a's is less than 61s:
+        sent     a:1: 10 >x
+        received b:1: 70 <x
       """)
   })
 }

@@ -2,16 +2,58 @@
 
 import io
 import time
+import ./clocks { Clash }
+import ./formats { second }
 import ./logs { Source, Times, Unreadable }
-import ./merge { Message, Place }
+import ./merge { Message, Micros, Place }
 import ./messages { Ambiguous, Matches }
-import ./timeline { Circle, Timeline }
+import ./timeline { Circle, Disagreement, Timeline }
+import ./windows
 
 fn label(sources: [Source], place: Place) -> Text { "{sources[place.log].name}:{place.line + 1}" }
 
 // A line of a message, which shows a line of a log.
 fn quoted(sources: [Source], place: Place, prefix: Str = "") -> Text {
   "\n  {prefix}{label(sources, place)}: {sources[place.log].lines[place.line].utf8_lossy()}"
+}
+
+// Writes a length of time such as -1.25s.
+fn seconds(length: Micros) -> Text {
+  fraction = Int(length.abs() % second).zero_pad(6)
+  number = "{length.abs() / second}.{fraction}".without_trailing_zeros()
+  if length < 0 { "-{number}s" } else { "{number}s" }
+}
+
+// Times are shown to the millisecond, unless a log is more exact than that.
+table Precision | places: Int | step: Micros {
+  milliseconds  | 3           | 1000
+  microseconds  | 6           | 1
+}
+
+fn Precision.of(times: [Times]) -> Precision {
+  is_fine = times.any(log => log.stamps.any(stamp => stamp.resolution < 1000))
+  if is_fine { :microseconds } else { :milliseconds }
+}
+
+// Bounds are rounded outward, so that they stay true.
+fn Precision.down(self, length: Micros) -> Text { seconds(length.floor_div(@step) * @step) }
+fn Precision.up(self, length: Micros) -> Text { seconds(-(-length).floor_div(@step) * @step) }
+
+fn Precision.nearest(self, length: Micros) -> Text { @down(length + @step / 2) }
+
+fn clock_difference(sources: [Source], log: Size, other: Size) -> Text {
+  "{sources[log].name}'s clock minus {sources[other].name}'s"
+}
+
+fn clock_note(sources: [Source], log: Size, known: Disagreement?, precision: Precision) -> Text {
+  Disagreement { other, least, most, assumed } =
+    known else return "{clock_difference(sources, log, 0)} is unknown, and is taken as 0s"
+
+  var bounds = List<Text>()
+  if least is some(low) { bounds.push("at least {precision.down(low)}") }
+  if most is some(high) { bounds.push("at most {precision.up(high)}") }
+  "{clock_difference(sources, log, other)} is {bounds.join(" and ")}, "
+    + "and is taken as {precision.nearest(assumed)}"
 }
 
 // What had to be assumed to give a log's lines their times.
@@ -23,6 +65,11 @@ fn reading_notes(times: Times) -> List<Text> {
 
   if times.undated_count > 0 {
     notes.push("has {times.undated_count.with_noun("line", "lines")} with no date")
+  }
+
+  step_back = windows.largest_step_back(times.stamps)
+  if step_back > 0 {
+    notes.push("goes back by {seconds(step_back)}, so its clock wanders that much")
   }
 
   notes
@@ -41,10 +88,13 @@ fn match_summary(matches: Matches) -> Text {
   text
 }
 
-fn heading(sources: [Source], timeline: Timeline) -> Text {
+fn heading(sources: [Source], timeline: Timeline, precision: Precision) -> Text {
   var text = "# {match_summary(timeline.matches)}\n"
   for log, source in sources {
     for note in reading_notes(timeline.times[log]) { text.add("# {source.name} {note}\n") }
+    if log > 0 {
+      text.add("# {clock_note(sources, log, timeline.disagreements[log], precision)}\n")
+    }
   }
 
   text
@@ -52,12 +102,12 @@ fn heading(sources: [Source], timeline: Timeline) -> Text {
 
 // Writes a heading, whose lines start with #, and then a row for each line of the logs.
 pub fn write(sources: [Source], timeline: Timeline, add: fn([u8]) fails io.Error) {
-  add(heading(sources, timeline))
+  precision = Precision.of(timeline.times)
+  add(heading(sources, timeline, precision))
 
-  has_micros = timeline.times.any(log => log.stamps.any(stamp => stamp.resolution < 1000))
   width = sources.map(source => "{source.name}:{source.lines.size}".char_count()).max() else 0
   for row in timeline.rows {
-    when = time.Timestamp.of(row.time).format_fixed(if has_micros { 6 } else { 3 })
+    when = time.Timestamp.of(row.time).format_fixed(precision.places)
     add("{when}   {label(sources, row.place).pad_end(width)}  ")
     add(sources[row.place.log].lines[row.place.line])
     add("\n")
@@ -93,4 +143,16 @@ fn quoted_message(sources: [Source], message: Message) -> Text {
 pub fn circle(sources: [Source], problem: Circle) -> Text {
   "whatever the clocks say, one of these messages was received before it was sent:"
     + problem.messages.map(message => quoted_message(sources, message)).join("")
+}
+
+pub fn clash(sources: [Source], problem: Clash) -> Text {
+  var text = "these differences between clocks have to add up to 0, and can't."
+  for comparison in problem.comparisons {
+    // A window ends a microsecond short of a round number, so this is the plainer way to say it.
+    limit = "less than {seconds(comparison.most + 1)}"
+    text.add("\n{clock_difference(sources, comparison.to, comparison.from)} is {limit}:")
+    for message in comparison.messages { text.add(quoted_message(sources, message)) }
+  }
+
+  text
 }

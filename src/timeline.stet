@@ -1,16 +1,28 @@
 // Works out one account of what happened from the logs. It reads no files and prints nothing.
 
 import time
+import ./clocks { Clocks }
 import ./logs { Source, Times }
-import ./merge { Event, Events, Message, Micros, Place }
+import ./merge { Events, Message, Micros, Place }
 import ./messages { Matches }
+import ./windows
 
 // What the logs themselves don't say.
 pub data Assumptions { today: time.Date, near: time.Date? = none, skips_ambiguous: Bool = false }
 
 pub data Row { place: Place, time: Moment }
 
-pub data Timeline { rows: List<Row>, times: List<Times>, matches: Matches }
+// What one log's clock reads minus what the other's does. A missing end has no limit.
+pub data Disagreement { other: Size, least: Micros?, most: Micros?, assumed: Micros }
+
+// The rows' times are by the first log's clock. `times` and `disagreements` have an item for each
+// log.
+pub data Timeline {
+  rows: List<Row>,
+  times: List<Times>,
+  matches: Matches,
+  disagreements: List<Disagreement?>,
+}
 
 // Each message was sent after the one before it was received, and the first after the last.
 pub data Circle { messages: List<Message> }
@@ -23,22 +35,19 @@ fn moment_of(micros: Micros) -> Moment? {
   Moment.checked_from_micros(Int(micros))
 }
 
-// Each line is shown at the earliest time that its own stamp and the lines before it allow.
-fn rows_of(events: Events, order: [Place]) -> List<Row> {
+// Each line is shown at the earliest time that its corrected stamp and the lines before it allow.
+fn rows_of(events: Events, order: [Place], leads: [Micros]) -> List<Row> {
   var rows = List<Row>(), now = Micros.min_value()
   for place in order {
-    now = max(now, events[place.log][place.line].earliest)
+    now = max(now, events[place.log][place.line].earliest - leads[place.log])
     rows.push(Row { place, time: moment_of(now) else fail OutOfRange { place } })
   }
 
   rows
 }
 
-fn events_of(times: [Times], matched: [Message]) -> Events {
-  var events: Events = times.map(log => log.stamps.map(stamp => {
-    Event { earliest: stamp.time, latest: stamp.time + stamp.resolution - 1 }
-  }))
-
+fn events_of(times: [Times], wanders: [Micros], matched: [Message]) -> Events {
+  var events = List.filled_by(times.size, log => windows.events_of(times[log].stamps, wanders[log]))
   for message in matched {
     events[message.received.log][message.received.line].sends.push(message.sent)
   }
@@ -52,10 +61,35 @@ fn safe_order(events: Events, leads: [Micros]) -> List<Place> {
   }
 }
 
+// Compares a log's clock with the first one before it that says anything about it. Clocks bounds
+// the clocks as they were when furthest ahead, and at other moments each may be behind that by its
+// wander.
+fn disagreement(clocks: Clocks, leads: [Micros], wanders: [Micros], log: Size) -> Disagreement? {
+  for other in 0..log {
+    least = clocks.least_lead(log, other).map(lead => lead - wanders[log])
+    most = clocks.most_lead(log, other).map(lead => lead + wanders[other])
+    if least is not none or most is not none {
+      return Disagreement { other, least, most, assumed: leads[log] - leads[other] }
+    }
+  }
+
+  none
+}
+
 pub fn Timeline.of(sources: [Source], assumed: Assumptions) -> Timeline {
   times = logs.read_all(sources, assumed.near, assumed.today)
   matches = messages.match_all(sources, assumed.skips_ambiguous)
-  events = events_of(times, matches.messages)
-  order = safe_order(events, List.filled(events.size, Micros(0)))
-  Timeline { rows: rows_of(events, order), times, matches }
+  wanders = times.map(log => windows.largest_step_back(log.stamps))
+  events = events_of(times, wanders, matches.messages)
+
+  // Any order with causes first will do for comparing the clocks, which then give the final one.
+  clocks = Clocks.compare(events, safe_order(events, List.filled(events.size, Micros(0))))
+  leads = clocks.likely_leads()
+  order = safe_order(events, leads)
+  Timeline {
+    rows: rows_of(events, order, leads),
+    times,
+    matches,
+    disagreements: List.filled_by(sources.size, log => disagreement(clocks, leads, wanders, log)),
+  }
 }
