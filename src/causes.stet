@@ -35,3 +35,21 @@ pub fn earliest(events: Events, order: [Place], shifts: [Micros?]) -> Limits {
 
   limits
 }
+
+// Returns the latest that each line can be, given that it's before its effects.
+pub fn latest(events: Events, order: [Place], shifts: [Micros?]) -> Limits {
+  var limits = Limits.empty(events)
+  for place in reverse order {
+    event = events[place.log][place.line]
+    limit = sooner(limits.at(place), shifts[place.log].map(shift => event.latest + shift))
+    limits.lower(place, limit)
+    if place.line > 0 { limits.lower(Place { ..place, line: place.line - 1 }, limit) }
+    for send in event.sends { limits.lower(send, limit) }
+  }
+
+  limits
+}
+
+fn Limits.lower(edit self, place: Place, limit: Micros?) {
+  @times[place.log][place.line] = sooner(@at(place), limit)
+}

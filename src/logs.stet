@@ -8,7 +8,13 @@ import ./stamps { BadStamp, Stamp }
 import ./years { Anchor }
 
 // A log, and what the engineer said about it.
-pub data Source { name: Text, lines: List<List<u8>>, format: DateFormat, rules: List<Rule> = [] }
+pub data Source {
+  name: Text,
+  lines: List<List<u8>>,
+  format: DateFormat,
+  rules: List<Rule> = [],
+  wander: Duration = 0s,  // how much its clock's error may change
+}
 
 // Says that a line which matches has sent or received a message, whose identifier is the group.
 pub data Rule { role: Role, kind: Text, expression: Expression }

@@ -26,11 +26,12 @@ test "logs in different formats are merged" with scenarios {
       # b has no years, and is taken to start in 2026
       # b's clock minus a's is unknown, and is taken as 0s
       # c's clock minus a's is unknown, and is taken as 0s
+      # ? marks a line that may have come before the one above it
       2026-12-31T23:59:58.250Z   a:1  2026-12-31 23:59:58.250 one
       2026-12-31T23:59:58.250Z   a:2    trace
-      2026-12-31T23:59:59.000Z   b:1  Dec 31 23:59:59 two
+      2026-12-31T23:59:59.000Z ? b:1  Dec 31 23:59:59 two
       2027-01-01T00:00:01.000Z   b:2  Jan  1 00:00:01 three
-      2027-01-01T00:00:02.000Z   a:3  2027-01-01 00:00:02.000 four
+      2027-01-01T00:00:02.000Z ? a:3  2027-01-01 00:00:02.000 four
       """)
   })
 }
@@ -68,11 +69,36 @@ test "a request and its reply correct a clock" with scenarios {
   )
 }
 
+test "only neighbors that are closer than the clocks' bounds are marked" with scenarios {
+  a = "10.000 >x\n10.020 <y\n11.000 close\n12.000 apart"
+  b = "70.010 <x >y\n71.005 close\n72.015 apart"
+  with_logs(a, b, scene: () => {
+    expect run_command("{arrows} a b") == printed("""
+      # 2 receipts matched to a send
+      # b's clock minus a's is at least 59.989s and at most 60.011s, and is taken as 60s
+      # ? marks a line that may have come before the one above it
+      1970-01-01T00:00:10.000Z   a:1  10.000 >x
+      1970-01-01T00:00:10.010Z   b:1  70.010 <x >y
+      1970-01-01T00:00:10.020Z   a:2  10.020 <y
+      1970-01-01T00:00:11.000Z   a:3  11.000 close
+      1970-01-01T00:00:11.005Z ? b:2  71.005 close
+      1970-01-01T00:00:12.000Z   a:4  12.000 apart
+      1970-01-01T00:00:12.015Z   b:3  72.015 apart
+      """)
+  })
+}
+
 test "logs that only talk to each other are compared with each other" with scenarios {
   with_logs("1 alone", "5.000001 >x", "4.000001 <x", () => {
-    expect run_command("{arrows} a b c").stdout.contains(
-      "# c's clock minus b's is at most -1s, and is taken as -1s\n1970-01-01T00:00:01.000000Z"
-    )
+    expect run_command("{arrows} a b c") == printed("""
+      # 1 receipt matched to a send
+      # b's clock minus a's is unknown, and is taken as 0s
+      # c's clock minus b's is at most -1s, and is taken as -1s
+      # ? marks a line that may have come before the one above it
+      1970-01-01T00:00:01.000000Z   a:1  1 alone
+      1970-01-01T00:00:05.000001Z ? b:1  5.000001 >x
+      1970-01-01T00:00:05.000001Z   c:1  4.000001 <x
+      """)
   })
 }
 
@@ -80,7 +106,7 @@ test "stamps that go back are noted, and their lines stay in order" with scenari
   with_logs("5 one\n3 two\n6 three", scene: () => {
     expect run_command("-f %s a") == printed("""
       # 0 receipts matched to a send
-      # a goes back by 2s, so its clock wanders that much
+      # a goes back by 2s, so its clock wanders at least that much
       1970-01-01T00:00:05.000Z   a:1  5 one
       1970-01-01T00:00:05.000Z   a:2  3 two
       1970-01-01T00:00:06.000Z   a:3  6 three
@@ -98,7 +124,12 @@ test "a reply that's back before the work is done is a contradiction" with scena
       b's clock minus a's is less than 61s:
         sent     a:1: 10 >x
         received b:1: 70 <x
+      If a clock drifted or was set during its log, allow for that with --wander.
       """)
+
+    expect run_command("{arrows} a b --wander 2s").exit_code == 1
+    expect run_command("{arrows} a b --wander 3s").stdout
+      .contains("# b's clock minus a's is at least 60s and at most 64s")
   })
 }
 
@@ -164,6 +195,8 @@ test "mistakes on the command line" with scenarios {
     expect run_command("-f %s a ./a") == refused("a and ./a are the same log")
     expect run_command("-f %s -s m id a")
       == refused("can't use the expression 'id': it needs exactly one group in parentheses")
+    expect run_command("-f %s --wander=-1s a")
+      == refused("--wander has to be a length of time, such as 250ms, 30s or 1h30m (see --help)")
     expect run_command("-f %s x") == refused("x: no such file or folder")
     expect run_command("--help").stdout.contains("--format FORMAT")
   })

@@ -18,8 +18,9 @@ pub data Options {
 
 pub type Argument =
   | log(cli.File)
-  | format(Text)  // the date that starts each line, as for strptime, with %f for a fraction
+  | format(Text)      // the date that starts each line, as for strptime, with %f for a fraction
   // a line that matches sent a message, and the (group) is its identifier
+  | wander(Duration)  // how much a clock's error may change during its log, such as 50ms
   | sent(Text, cli.AnyText)
   | received(Text, cli.AnyText)  // the same, for a line that received a message of that KIND
 
@@ -28,6 +29,7 @@ pub Options is cli.Cli { near as "--near DATE" }
 pub Argument is cli.Cli {
   log as "LOG",
   format as "-f --format FORMAT",
+  wander as "--wander DURATION",
   sent as "-s --sent KIND REGEX",
   received as "-r --received KIND REGEX"
 }
@@ -35,7 +37,7 @@ pub Argument is cli.Cli {
 pub data BadOption { message: Text }
 
 // What the options say about one log.
-pub data Settings { format: DateFormat? = none, rules: List<Rule> = [] }
+pub data Settings { format: DateFormat? = none, rules: List<Rule> = [], wander: Duration = 0s }
 
 pub data LogOptions { file: cli.File, settings: Settings }
 
@@ -63,6 +65,7 @@ pub fn Options.logs(self) -> List<LogOptions> {
     match argument {
       :log(file) => logs.push(LogOptions { file, settings: common })
       :format(text) => settings.format = parse_format(text)
+      :wander(length) => settings.wander = length
       :sent(kind, expression) => settings.add_rule(:sent, kind, expression)
       :received(kind, expression) => settings.add_rule(:received, kind, expression)
     }

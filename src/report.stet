@@ -69,7 +69,7 @@ fn reading_notes(times: Times) -> List<Text> {
 
   step_back = windows.largest_step_back(times.stamps)
   if step_back > 0 {
-    notes.push("goes back by {seconds(step_back)}, so its clock wanders that much")
+    notes.push("goes back by {seconds(step_back)}, so its clock wanders at least that much")
   }
 
   notes
@@ -97,6 +97,10 @@ fn heading(sources: [Source], timeline: Timeline, precision: Precision) -> Text 
     }
   }
 
+  if timeline.rows.any(row => row.is_doubtful) {
+    text.add("# ? marks a line that may have come before the one above it\n")
+  }
+
   text
 }
 
@@ -108,7 +112,8 @@ pub fn write(sources: [Source], timeline: Timeline, add: fn([u8]) fails io.Error
   width = sources.map(source => "{source.name}:{source.lines.size}".char_count()).max() else 0
   for row in timeline.rows {
     when = time.Timestamp.of(row.time).format_fixed(precision.places)
-    add("{when}   {label(sources, row.place).pad_end(width)}  ")
+    mark = if row.is_doubtful { "?" } else { " " }
+    add("{when} {mark} {label(sources, row.place).pad_end(width)}  ")
     add(sources[row.place.log].lines[row.place.line])
     add("\n")
   }
@@ -154,5 +159,5 @@ pub fn clash(sources: [Source], problem: Clash) -> Text {
     for message in comparison.messages { text.add(quoted_message(sources, message)) }
   }
 
-  text
+  text + "\nIf a clock drifted or was set during its log, allow for that with --wander."
 }

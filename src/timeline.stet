@@ -2,6 +2,7 @@
 
 import time
 import ./clocks { Clocks }
+import ./doubts
 import ./logs { Source, Times }
 import ./merge { Events, Message, Micros, Place }
 import ./messages { Matches }
@@ -10,7 +11,11 @@ import ./windows
 // What the logs themselves don't say.
 pub data Assumptions { today: time.Date, near: time.Date? = none, skips_ambiguous: Bool = false }
 
-pub data Row { place: Place, time: Moment }
+pub data Row {
+  place: Place,
+  time: Moment,
+  is_doubtful: Bool,  // it may have come before the row above
+}
 
 // What one log's clock reads minus what the other's does. A missing end has no limit.
 pub data Disagreement { other: Size, least: Micros?, most: Micros?, assumed: Micros }
@@ -36,11 +41,12 @@ fn moment_of(micros: Micros) -> Moment? {
 }
 
 // Each line is shown at the earliest time that its corrected stamp and the lines before it allow.
-fn rows_of(events: Events, order: [Place], leads: [Micros]) -> List<Row> {
+fn rows_of(events: Events, order: [Place], leads: [Micros], is_doubtful: [Bool]) -> List<Row> {
   var rows = List<Row>(), now = Micros.min_value()
-  for place in order {
+  for i, place in order {
     now = max(now, events[place.log][place.line].earliest - leads[place.log])
-    rows.push(Row { place, time: moment_of(now) else fail OutOfRange { place } })
+    moment = moment_of(now) else fail OutOfRange { place }
+    rows.push(Row { place, time: moment, is_doubtful: is_doubtful[i] })
   }
 
   rows
@@ -79,7 +85,10 @@ fn disagreement(clocks: Clocks, leads: [Micros], wanders: [Micros], log: Size) -
 pub fn Timeline.of(sources: [Source], assumed: Assumptions) -> Timeline {
   times = logs.read_all(sources, assumed.near, assumed.today)
   matches = messages.match_all(sources, assumed.skips_ambiguous)
-  wanders = times.map(log => windows.largest_step_back(log.stamps))
+  wanders = List.filled_by(sources.size, log => {
+    max(Micros(sources[log].wander.micros()), windows.largest_step_back(times[log].stamps))
+  })
+
   events = events_of(times, wanders, matches.messages)
 
   // Any order with causes first will do for comparing the clocks, which then give the final one.
@@ -87,7 +96,7 @@ pub fn Timeline.of(sources: [Source], assumed: Assumptions) -> Timeline {
   leads = clocks.likely_leads()
   order = safe_order(events, leads)
   Timeline {
-    rows: rows_of(events, order, leads),
+    rows: rows_of(events, order, leads, doubts.find(events, order, clocks)),
     times,
     matches,
     disagreements: List.filled_by(sources.size, log => disagreement(clocks, leads, wanders, log)),

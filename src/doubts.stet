@@ -1,0 +1,35 @@
+// Decides which neighbors in the timeline could have happened the other way round.
+
+import ./causes
+import ./clocks { Clocks }
+import ./merge { Events, Place }
+
+// A longer chain of causes would have its other lines between the two, so for neighbors this is all
+// that there is to look for.
+fn is_direct_cause(events: Events, above: Place, below: Place) -> Bool {
+  above.log == below.log or events[below.log][below.line].sends.has(above)
+}
+
+// Returns whether each line of `order` may have come before the one above it. It can't if that one
+// caused it, or if, by any one clock, the latest that one can be is before the earliest this can.
+pub fn find(events: Events, order: [Place], clocks: Clocks) -> List<Bool> {
+  var is_doubtful = List.filled_by(order.size, i => {
+    i > 0 and not is_direct_cause(events, order[i - 1], order[i])
+  })
+
+  for clock in 0..events.size {
+    least_shifts = List.filled_by(events.size, log => clocks.least_lead(clock, log))
+    most_shifts = List.filled_by(events.size, log => clocks.most_lead(clock, log))
+    earliest = causes.earliest(events, order, least_shifts)
+    latest = causes.latest(events, order, most_shifts)
+    for i in 1..order.size {
+      if latest.at(order[i - 1]) is some(end)
+          and earliest.at(order[i]) is some(start)
+          and end < start {
+        is_doubtful[i] = false
+      }
+    }
+  }
+
+  is_doubtful
+}
