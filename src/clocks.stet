@@ -12,7 +12,8 @@ data Bound { most: Micros, route: List<Size> }
 // For logs a and b, `bounds[a][b]` limits b's lead over a. None can be tightened by way of a third.
 pub type Clocks { bounds: List<List<Bound?>> }
 
-// The clock of `to` leads that of `from` by at most this much, as a chain of messages shows.
+// The clock of `to` leads that of `from` by at most this much, as a chain of messages shows. If
+// there are none, it was promised.
 pub data Comparison { from: Size, to: Size, most: Micros, messages: List<Message> }
 
 // Comparisons that go round a circle of clocks. Real leads would add up to 0, and these fall short.
@@ -58,23 +59,28 @@ fn chain_to(events: Events, earliest: causes.Limits, from: Size, end: Place) -> 
   chain.reversed()
 }
 
-fn explain(events: Events, order: [Place], from: Size, to: Size) -> Comparison {
-  earliest = earliest_by(events, order, from)
-  witness = best_witness(events, earliest, to) else panic("each step of a route has a witness")
-  Comparison {
-    from,
-    to,
-    most: witness.most,
-    messages: chain_to(events, earliest, from, witness.place),
-  }
+// Compares two clocks with no third between them. `earliest` is by the clock of `from`.
+fn direct_bound(events: Events, earliest: causes.Limits, promise: Micros?, to: Size) -> Micros? {
+  causes.sooner(best_witness(events, earliest, to)?.most, promise)
 }
 
-fn direct_bounds(events: Events, order: [Place], from: Size) -> List<Bound?> {
+fn direct_bounds(events: Events, order: [Place], promise: Micros?, from: Size) -> List<Bound?> {
   earliest = earliest_by(events, order, from)
   List.filled_by(events.size, to => {
     if to == from { return Bound { most: 0, route: [] } }
-    best_witness(events, earliest, to).map(witness => Bound { most: witness.most, route: [to] })
+    direct_bound(events, earliest, promise, to).map(most => Bound { most, route: [to] })
   })
+}
+
+fn explain(events: Events, order: [Place], promise: Micros?, from: Size, to: Size) -> Comparison {
+  earliest = earliest_by(events, order, from)
+  most = direct_bound(events, earliest, promise, to) else panic("each step of a route has a bound")
+  var comparison = Comparison { from, to, most, messages: [] }
+  if best_witness(events, earliest, to) is some(witness) and witness.most == most {
+    comparison.messages = chain_to(events, earliest, from, witness.place)
+  }
+
+  comparison
 }
 
 // Combines the bounds by Floyd and Warshall's method. Returns a circle of logs whose bounds add up
@@ -99,13 +105,15 @@ fn tighten(edit bounds: List<List<Bound?>>) -> List<Size>? {
 }
 
 // The times in each log of `events` mustn't go down, and `order` is one that merge.interleave gave.
-pub fn Clocks.compare(events: Events, order: [Place]) -> Clocks {
-  var bounds = List.filled_by(events.size, from => direct_bounds(events, order, from))
+// `promises` has the most that any other clock can lead each log's by, if the engineer knows.
+pub fn Clocks.compare(events: Events, order: [Place], promises: [Micros?]) -> Clocks {
+  var bounds =
+    List.filled_by(events.size, from => direct_bounds(events, order, promises[from], from))
   if tighten(edit bounds) is some(circle) {
     fail Clash {
       comparisons: List.filled_by(
         circle.size - 1,
-        i => explain(events, order, circle[i], circle[i + 1]),
+        i => explain(events, order, promises[circle[i]], circle[i], circle[i + 1]),
       ),
     }
   }

@@ -4,8 +4,9 @@ fn at(time: Int, from: (Size, Size)? = none) -> merge.Event {
   merge.Event { earliest: time, latest: time, sends }
 }
 
-fn compared(events: Events) -> Clocks {
-  Clocks.compare(events, merge.interleave(events, List.filled(events.size, Micros(0))))
+fn compared(events: Events, promise: Micros? = none) -> Clocks {
+  order = merge.interleave(events, List.filled(events.size, Micros(0)))
+  Clocks.compare(events, order, List.filled(events.size, promise))
 }
 
 test "a request and its reply bound a clock from both sides" {
@@ -38,6 +39,11 @@ test "clocks are compared through a third, even by unrelated messages" {
 test "a chain of messages isn't loosened by a vague stamp in its middle" {
   vague = merge.Event { earliest: 0, latest: 1000, sends: [Place { log: 0, line: 0 }] }
   expect compared([[at(100)], [vague], [at(105, (1, 0))]]).most_lead(2, 0) == 5
+}
+
+test "a promise bounds what the messages don't" {
+  clocks = compared([[at(100)], [at(70, (0, 0))]], promise: 50)
+  expect clocks.least_lead(1, 0) == -50 and clocks.most_lead(1, 0) == -30
 }
 
 test "a reply that's back before the work is done is a clash" {

@@ -59,6 +59,7 @@ fn run(options: Options) {
   assumed = Assumptions {
     today: time.date(Clock.now()),
     near: options.near,
+    max_skew: options.max_skew,
     skips_ambiguous: options.skip_ambiguous,
   }
 

@@ -133,6 +133,33 @@ test "a reply that's back before the work is done is a contradiction" with scena
   })
 }
 
+test "--max-skew orders logs that share no messages" with scenarios {
+  with_logs("10.000 one\n20.000 three", "15.000 two\n20.500 four", scene: () => {
+    expect run_command("{arrows} a b --max-skew 1s") == printed("""
+      # 0 receipts matched to a send
+      # b's clock minus a's is at least -1s and at most 1s, and is taken as 0s
+      # ? marks a line that may have come before the one above it
+      1970-01-01T00:00:10.000Z   a:1  10.000 one
+      1970-01-01T00:00:15.000Z   b:1  15.000 two
+      1970-01-01T00:00:20.000Z   a:2  20.000 three
+      1970-01-01T00:00:20.500Z ? b:2  20.500 four
+      """)
+  })
+}
+
+test "a message may contradict --max-skew" with scenarios {
+  with_logs("10 >x", "5 <x", scene: () => {
+    expect run_command("{arrows} a b --max-skew 1s") == contradicted("""
+      these differences between clocks have to add up to 0, and can't.
+      a's clock minus b's is at most 1s, by --max-skew.
+      b's clock minus a's is less than -4s:
+        sent     a:1: 10 >x
+        received b:1: 5 <x
+      If a clock drifted or was set during its log, allow for that with --wander.
+      """)
+  })
+}
+
 test "the same words may mean a send in one log and a receipt in another" with scenarios {
   with_logs("1 -> 7", "5 -> 7", scene: () => {
     output = run_command("-f %s a -r call '-> (.)' b -s call '-> (.)'").stdout

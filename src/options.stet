@@ -13,6 +13,7 @@ import ./patterns { Expression }
 pub data Options {
   arguments: List<Argument>,
   near: time.Date?,      // put logs that have no years near this date, such as 2026-12-31
+  max_skew: Duration?,   // no two clocks ever disagree by more than this
   skip_ambiguous: Bool,  // leave out identifiers that several logs sent, instead of stopping
 }
 
@@ -24,7 +25,7 @@ pub type Argument =
   | sent(Text, cli.AnyText)
   | received(Text, cli.AnyText)  // the same, for a line that received a message of that KIND
 
-pub Options is cli.Cli { near as "--near DATE" }
+pub Options is cli.Cli { near as "--near DATE", max_skew as "--max-skew DURATION" }
 
 pub Argument is cli.Cli {
   log as "LOG",

@@ -2,7 +2,7 @@
 
 import io
 import time
-import ./clocks { Clash }
+import ./clocks { Clash, Comparison }
 import ./formats { second }
 import ./logs { Source, Times, Unreadable }
 import ./merge { Message, Micros, Place }
@@ -150,14 +150,20 @@ pub fn circle(sources: [Source], problem: Circle) -> Text {
     + problem.messages.map(message => quoted_message(sources, message)).join("")
 }
 
-pub fn clash(sources: [Source], problem: Clash) -> Text {
-  var text = "these differences between clocks have to add up to 0, and can't."
-  for comparison in problem.comparisons {
-    // A window ends a microsecond short of a round number, so this is the plainer way to say it.
-    limit = "less than {seconds(comparison.most + 1)}"
-    text.add("\n{clock_difference(sources, comparison.to, comparison.from)} is {limit}:")
-    for message in comparison.messages { text.add(quoted_message(sources, message)) }
+fn evidence(sources: [Source], comparison: Comparison) -> Text {
+  difference = clock_difference(sources, comparison.to, comparison.from)
+  if comparison.messages.is_empty() {
+    return "\n{difference} is at most {seconds(comparison.most)}, by --max-skew."
   }
 
-  text + "\nIf a clock drifted or was set during its log, allow for that with --wander."
+  // A window ends a microsecond short of a round number, so "less than" is the plainer way to say
+  // it.
+  "\n{difference} is less than {seconds(comparison.most + 1)}:"
+    + comparison.messages.map(message => quoted_message(sources, message)).join("")
+}
+
+pub fn clash(sources: [Source], problem: Clash) -> Text {
+  "these differences between clocks have to add up to 0, and can't."
+    + problem.comparisons.map(comparison => evidence(sources, comparison)).join("")
+    + "\nIf a clock drifted or was set during its log, allow for that with --wander."
 }

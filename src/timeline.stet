@@ -9,7 +9,12 @@ import ./messages { Matches }
 import ./windows
 
 // What the logs themselves don't say.
-pub data Assumptions { today: time.Date, near: time.Date? = none, skips_ambiguous: Bool = false }
+pub data Assumptions {
+  today: time.Date,
+  near: time.Date? = none,
+  max_skew: Duration? = none,
+  skips_ambiguous: Bool = false,
+}
 
 pub data Row {
   place: Place,
@@ -91,8 +96,11 @@ pub fn Timeline.of(sources: [Source], assumed: Assumptions) -> Timeline {
 
   events = events_of(times, wanders, matches.messages)
 
+  // Another clock, at its furthest ahead, may have met this one at its furthest behind.
+  promises = wanders.map(wander => assumed.max_skew.map(skew => skew.micros() + wander))
+
   // Any order with causes first will do for comparing the clocks, which then give the final one.
-  clocks = Clocks.compare(events, safe_order(events, List.filled(events.size, Micros(0))))
+  clocks = Clocks.compare(events, safe_order(events, List.filled(events.size, Micros(0))), promises)
   leads = clocks.likely_leads()
   order = safe_order(events, leads)
   Timeline {
