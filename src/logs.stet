@@ -3,7 +3,7 @@
 import time
 import ./formats { DateFormat, second }
 import ./merge { Place }
-import ./patterns { Expression }
+import ./patterns { Capture, Expression }
 import ./stamps { BadStamp, Stamp }
 import ./years { Anchor }
 
@@ -12,6 +12,7 @@ pub data Source {
   name: Text,
   lines: List<List<u8>>,
   format: DateFormat,
+  date_in: Expression? = none,  // finds the date, if it doesn't start the line
   rules: List<Rule> = [],
   wander: Duration = 0s,  // how much its clock's error may change
 }
@@ -33,19 +34,40 @@ pub type Unreadable = bad_date(Place, BadStamp, supplied_year: Int?) | no_dates(
 const day = 86_400 * second
 const leap_year_start = time.Date { year: years.leap_year, month: 1, day: 1 }.day_number()
 
-// A line that starts with a date.
-data Dated { line: Size, stamp: Stamp }
+// A line that has a date, and the part of it that the date was read from.
+data Dated { part: Capture, stamp: Stamp }
+
+// Returns the part of each line that may hold its date.
+fn Source.date_parts(self) -> List<Capture> {
+  if @date_in is some(expression) {
+    var firsts = expression.captures(@lines)
+    firsts.dedup_by(capture => capture.line)
+    return firsts
+  }
+
+  var whole_lines = List<Capture>()
+  for line, text in @lines {
+    if not text.is_empty() { whole_lines.push(Capture { line, start: 0, end: text.size }) }
+  }
+
+  whole_lines
+}
+
+fn Source.read_date(self, part: Capture, format: DateFormat, year: time.Year) -> Stamp? {
+  text = @lines[part.line][part.start..part.end]
+  stamps.read(text, format, year, ending: if @date_in is none { :word } else { :text })
+}
 
 // Reads a log that has no years as if it were all in one leap year, whose weekdays aren't its own.
 fn first_reading(log: Size, source: Source) -> List<Dated> {
   format = if source.format.has_year { source.format } else { source.format.ignoring_weekday() }
   var dated = List<Dated>()
-  for line, text in source.lines {
-    stamp = stamps.read(text, format, years.leap_year) catch BadStamp(problem) {
-      fail Unreadable.bad_date(Place { log, line }, problem, none)
+  for part in source.date_parts() {
+    stamp = source.read_date(part, format, years.leap_year) catch BadStamp(problem) {
+      fail Unreadable.bad_date(Place { log, line: part.line }, problem, none)
     }
 
-    if stamp is some(found) { dated.push(Dated { line, stamp: found }) }
+    if stamp is some(found) { dated.push(Dated { part, stamp: found }) }
   }
 
   dated
@@ -57,9 +79,9 @@ fn supply_years(log: Size, source: Source, edit dated: List<Dated>, anchor: Anch
   days = dated.map(it => Int(it.stamp.time.floor_div(day)) - leap_year_start)
   supplied = years.supply(days, anchor)
   for i, number in supplied {
-    place = Place { log, line: dated[i].line }
+    place = Place { log, line: dated[i].part.line }
     year = time.Year.of(number) else fail Unreadable.bad_date(place, :impossible, number)
-    stamp = stamps.read(source.lines[place.line], source.format, year) catch BadStamp(problem) {
+    stamp = source.read_date(dated[i].part, source.format, year) catch BadStamp(problem) {
       fail Unreadable.bad_date(place, problem, number)
     }
 
@@ -74,7 +96,7 @@ fn supply_years(log: Size, source: Source, edit dated: List<Dated>, anchor: Anch
 fn stamp_every_line(dated: [Dated], line_count: Size) -> List<Stamp> {
   var all = List<Stamp>()
   for i, it in dated {
-    all.grow_to(dated.get(i + 1)?.line else line_count, it.stamp)
+    all.grow_to(dated.get(i + 1)?.part.line else line_count, it.stamp)
   }
 
   all

@@ -31,7 +31,14 @@ fn read_source(log: LogOptions) -> Source {
   format = log.settings.format else fail BadOption { message: "{name} needs a --format" }
   var lines = List<List<u8>>()
   io.reader(log.file.path()).each_line(line => lines.push(line))
-  Source { name, lines, format, rules: log.settings.rules, wander: log.settings.wander }
+  Source {
+    name,
+    lines,
+    format,
+    date_in: log.settings.date_in,
+    rules: log.settings.rules,
+    wander: log.settings.wander,
+  }
 }
 
 fn read_sources(logs: [LogOptions]) -> List<Source> {

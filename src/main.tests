@@ -207,6 +207,19 @@ test "a bad date is shown, and nothing is merged" with scenarios {
   })
 }
 
+test "a date may be in the middle of its line" with scenarios {
+  with_logs("::1 [06/Jan/2027:06:00:00 +0100] GET [x]\n  [trace]", scene: () => {
+    brackets = `--date-in '\[([^]]*)]'`
+    expect run_command("a {brackets} -f '%d/%b/%Y:%T %z'") == printed("""
+      # 0 receipts matched to a send
+      # a has 1 line with no date
+      2027-01-06T05:00:00.000Z   a:1  ::1 [06/Jan/2027:06:00:00 +0100] GET [x]
+      2027-01-06T05:00:00.000Z   a:2    [trace]
+      """)
+    expect run_command("a {brackets} -f %d/%b/%Y:%T").stderr.contains("' +0100' is left over")
+  })
+}
+
 test "a time that can't be shown is refused" with scenarios {
   with_logs("9999-12-31 23:30-01", scene: () => {
     expect run_command("-f '%F %R%z' a")

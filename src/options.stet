@@ -19,9 +19,10 @@ pub data Options {
 
 pub type Argument =
   | log(cli.File)
-  | format(Text)      // the date that starts each line, as for strptime, with %f for a fraction
+  | format(Text)          // the date that starts each line, as for strptime, with %f for a fraction
   // a line that matches sent a message, and the (group) is its identifier
-  | wander(Duration)  // how much a clock's error may change during its log, such as 50ms
+  | date_in(cli.AnyText)  // the date is this expression's (group), instead of starting the line
+  | wander(Duration)      // how much a clock's error may change during its log, such as 50ms
   | sent(Text, cli.AnyText)
   | received(Text, cli.AnyText)  // the same, for a line that received a message of that KIND
 
@@ -30,6 +31,7 @@ pub Options is cli.Cli { near as "--near DATE", max_skew as "--max-skew DURATION
 pub Argument is cli.Cli {
   log as "LOG",
   format as "-f --format FORMAT",
+  date_in as "--date-in REGEX",
   wander as "--wander DURATION",
   sent as "-s --sent KIND REGEX",
   received as "-r --received KIND REGEX"
@@ -38,7 +40,12 @@ pub Argument is cli.Cli {
 pub data BadOption { message: Text }
 
 // What the options say about one log.
-pub data Settings { format: DateFormat? = none, rules: List<Rule> = [], wander: Duration = 0s }
+pub data Settings {
+  format: DateFormat? = none,
+  date_in: Expression? = none,
+  rules: List<Rule> = [],
+  wander: Duration = 0s,
+}
 
 pub data LogOptions { file: cli.File, settings: Settings }
 
@@ -66,6 +73,7 @@ pub fn Options.logs(self) -> List<LogOptions> {
     match argument {
       :log(file) => logs.push(LogOptions { file, settings: common })
       :format(text) => settings.format = parse_format(text)
+      :date_in(expression) => settings.date_in = parse_expression(expression)
       :wander(length) => settings.wander = length
       :sent(kind, expression) => settings.add_rule(:sent, kind, expression)
       :received(kind, expression) => settings.add_rule(:received, kind, expression)

@@ -100,23 +100,35 @@ fn stamp_of(seconds: Int, fraction_digits: [u8], format: DateFormat) -> Stamp {
   stamp
 }
 
-// Reads the date that a line starts with, or returns none if it doesn't start with one. The date
-// has to end at a space or at the line's end. `year` is used if the format has none.
-pub fn read(line: [u8], format: DateFormat, year: time.Year) -> Stamp? {
-  found = match_format(line, format, year) else {
-    if shape_size(line, format, year) is not none { fail BadStamp.impossible }
+// Where a date has to end.
+pub type Ending = word | text
+
+fn leftover_after(text: [u8], size: Size, ending: Ending) -> [u8] {
+  rest = text[size..]
+  match ending {
+    :text => rest
+    :word if text[size - 1].is_space() => rest[..0]
+    :word => rest[..rest.find_where(byte => byte.is_space()) else rest.size]
+  }
+}
+
+// Reads the date that the text starts with, or returns none if it doesn't start with one. `year` is
+// used if the format has none.
+pub fn read(text: [u8], format: DateFormat, year: time.Year, ending: Ending = :word) -> Stamp? {
+  found = match_format(text, format, year) else {
+    if shape_size(text, format, year) is not none { fail BadStamp.impossible }
     return none
   }
 
   size = found.parsed.size
-  leftover = line[size..][..line[size..].find_where(byte => byte.is_space()) else line.size - size]
-  if not leftover.is_empty() and not line[size - 1].is_space() {
+  leftover = leftover_after(text, size, ending)
+  if not leftover.is_empty() {
     // Of 75 seconds, strptime reads the 7, and leaves the 5.
-    if (shape_size(line, format, year) else size) > size { fail BadStamp.impossible }
+    if (shape_size(text, format, year) else size) > size { fail BadStamp.impossible }
     fail BadStamp.leftover(leftover)
   }
 
-  if format.counts_seconds and has_overlong_number(line[..size]) { fail BadStamp.impossible }
+  if format.counts_seconds and has_overlong_number(text[..size]) { fail BadStamp.impossible }
   seconds = real_seconds(found.parsed, format.has_weekday) else fail BadStamp.impossible
   stamp_of(seconds, found.fraction_digits, format)
 }
