@@ -1,0 +1,281 @@
+// Whole timelines, from generated logs. They're checked against what really happened, and against a
+// slow model that shares no code with the program.
+import random
+import ./clocks { Clash }
+import ./formats { DateFormat }
+import ./logs { Rule }
+import ./patterns { Expression }
+
+const machines = 3
+const today = time.Date { year: 2027, month: 1, day: 6 }
+
+// A line, with its times in microseconds.
+data Line {
+  machine: Size,
+  real_time: Int,
+  clock_error: Int,  // what its machine's clock read then, minus the real time
+  stamp: Int,
+  resolution: Int,
+  sender: Size?,  // the line whose message this one receives. Each line sends its own index.
+}
+
+// The lines of all the logs, in the order that they were written.
+data Story { lines: List<Line>, wanders: List<Int>, max_skew: Int? }
+
+// Makes up a true story, with clocks that are wrong by up to 20 ms and may stamp only to 10 ms.
+fn true_story(edit rng: random.Rng) -> Story {
+  errors = List.filled_by(machines, _ => rng.below(21) * 1000)
+  wanders = List.filled_by(machines, _ => [0, 0, 3000][rng.below(3)])
+  resolutions = List.filled_by(machines, _ => [1, 1000, 10_000][rng.below(3)])
+  var lines = List<Line>(), real_time = 100_000
+  for i in 0..rng.below(14) {
+    real_time += rng.below(5) * 1000
+    machine = rng.below(machines)
+    clock_error = errors[machine] - rng.below(wanders[machine] + 1)
+    resolution = resolutions[machine]
+    stamp = (real_time + clock_error) / resolution * resolution
+    sender: Size? = if i > 0 and rng.below(3) > 0 { i - 1 - rng.below(min(i, 3)) } else { none }
+    lines.push(Line { machine, real_time, clock_error, stamp, resolution, sender })
+  }
+
+  Story { lines, wanders, max_skew: if rng.below(3) == 0 { 23_000 } else { none } }
+}
+
+// Changes some stamps and senders, so that the evidence may or may not still be possible.
+fn tamper(edit story: Story, edit rng: random.Rng) {
+  count = story.lines.size
+  for i, edit line in story.lines {
+    if rng.below(8) == 0 { line.stamp += (rng.below(5) - 2) * 10_000 }
+    other = rng.below(count)
+    if rng.below(8) == 0 and other != i { line.sender = other }
+  }
+}
+
+// The indexes of a machine's lines.
+fn Story.log(self, machine: Int) -> List<Int> {
+  List.filled_by(@lines.size, i => i).filter(i => @lines[i].machine == machine)
+}
+
+fn Story.index_of(self, place: Place) -> Int { @log(place.log)[place.line] }
+
+fn Story.text(self, index: Int) -> List<u8> {
+  line = @lines[index]
+  places = match line.resolution {
+    1 => 6
+    1000 => 3
+    else => 2
+  }
+
+  receipt = if line.sender is some(sender) { " <{sender}" } else { "" }
+  concat(["1.{(line.stamp / line.resolution).zero_pad(places)} >{index}{receipt}"])
+}
+
+fn Story.timeline(self) -> Timeline {
+  format = DateFormat.parse("%s.%f")
+  rules: List<Rule> = [
+    Rule { role: :sent, kind: "m", expression: Expression.parse(">([0-9]+)") },
+    Rule { role: :received, kind: "m", expression: Expression.parse("<([0-9]+)") },
+  ]
+  sources = List.filled_by(machines, machine => Source {
+    name: "log",
+    lines: @log(machine).map(i => @text(i)),
+    format,
+    rules,
+    wander: 1us * @wanders[machine],
+  })
+
+  Timeline.of(sources, Assumptions { today, max_skew: @max_skew.map(skew => 1us * skew) })
+}
+
+test "a true story gets a timeline that never misleads" (seed: Int) {
+  var rng = random.new(seed)
+  story = true_story(edit rng)
+  timeline = story.timeline()
+  shown = timeline.rows.map(row => story.index_of(row.place))
+  expect shown.sorted() == List.filled_by(story.lines.size, i => i)
+  expect timeline.rows.map(row => row.time).is_sorted()
+  for at, index in shown {
+    if story.lines[index].sender is some(sender) { expect shown[..at].has(sender) }
+    if at > 0 and not timeline.rows[at].is_doubtful { expect shown[at - 1] < index }
+  }
+
+  for line in story.lines {
+    known = timeline.disagreements[line.machine] else continue
+    for other in story.lines.filter(it => it.machine == known.other) {
+      difference = Micros(line.clock_error - other.clock_error)
+      expect (known.least else difference) <= difference <= (known.most else difference)
+    }
+  }
+}
+
+// The model has an unknown for each line's real time, and after those one for the real time at
+// which each clock read 0. `most[a][b]` is the most that b can be after a, and `causes[a][b]` says
+// whether line a has to come before line b.
+data Model { most: List<List<Int>>, causes: List<List<Bool>>, wanders: List<Int> }
+
+const unlimited = 1 << 60
+
+fn Model.limit(edit self, a: Int, b: Int, most: Int) { @most[a][b] = min(@most[a][b], most) }
+
+fn Model.put_before(edit self, a: Int, b: Int) {
+  @causes[a][b] = true
+  @limit(b, a, 0)
+}
+
+fn Model.of(story: Story) -> Model {
+  count = story.lines.size
+  size = count + machines
+  var model = Model {
+    most: List.filled_by(size, a => List.filled_by(size, b => if a == b { 0 } else { unlimited })),
+    causes: List.filled(size, List.filled(size, false)),
+    wanders: story.wanders,
+  }
+
+  for b, line in story.lines {
+    if line.sender is some(a) { model.put_before(a, b) }
+    for a in story.log(line.machine).filter(it => it < b) {
+      model.put_before(a, b)
+      model.wanders[line.machine] =
+        max(model.wanders[line.machine], story.lines[a].stamp - line.stamp)
+    }
+  }
+
+  for i, line in story.lines {
+    model.limit(i, count + line.machine, -line.stamp)
+    model.limit(
+      count + line.machine,
+      i,
+      line.stamp + line.resolution - 1 + model.wanders[line.machine],
+    )
+  }
+
+  if story.max_skew is some(skew) {
+    for a in 0..machines {
+      for b in 0..machines { model.limit(count + b, count + a, skew + model.wanders[a]) }
+    }
+  }
+
+  model.close()
+  model
+}
+
+fn Model.close(edit self) {
+  size = @most.size
+  for via in 0..size {
+    for a in 0..size {
+      for b in 0..size {
+        if @causes[a][via] and @causes[via][b] { @causes[a][b] = true }
+        if @most[a][via] < unlimited and @most[via][b] < unlimited {
+          @limit(a, b, @most[a][via] + @most[via][b])
+        }
+      }
+    }
+  }
+}
+
+fn Model.verdict(self) -> Text {
+  all = List.filled_by(@most.size, i => i)
+  if all.any(i => @causes[i][i]) { return "circle" }
+  if all.any(i => @most[i][i] < 0) { "clash" } else { "possible" }
+}
+
+// The most that one machine's clock can ever read beyond another's.
+fn Model.most_ahead(self, machine: Int, other: Int) -> Micros? {
+  first_clock = @most.size - machines
+  most = @most[first_clock + machine][first_clock + other]
+  if most == unlimited { none } else { Micros(most + @wanders[other]) }
+}
+
+fn Story.expect_real(self, message: Message) {
+  expect @lines[@index_of(message.received)].sender == @index_of(message.sent)
+}
+
+// Whether a message was sent by the line that received another, or by a later one of that log.
+fn follows(message: Message, before: Message) -> Bool {
+  message.sent.log == before.received.log and message.sent.line >= before.received.line
+}
+
+fn Story.expect_circle(self, circle: [Message]) {
+  expect not circle.is_empty()
+  for i, message in circle {
+    @expect_real(message)
+    expect follows(circle[(i + 1) % circle.size], message)
+  }
+}
+
+fn Story.expect_clash(self, clash: Clash) {
+  steps = clash.comparisons
+  expect steps.sum(step => step.most) < 0
+  for i, step in steps {
+    expect step.to == steps[(i + 1) % steps.size].from
+    expect (step.messages.first()?.sent.log else step.from) == step.from
+    expect (step.messages.last()?.received.log else step.to) == step.to
+    expect not step.messages.is_empty() or @max_skew is not none
+    for message in step.messages { @expect_real(message) }
+    for j in 1..step.messages.size { expect follows(step.messages[j], step.messages[j - 1]) }
+  }
+}
+
+fn expect_as_modeled(story: Story) {
+  model = Model.of(story)
+  timeline = story.timeline() catch e {
+    match e {
+      Circle(circle) => {
+        expect model.verdict() == "circle"
+        story.expect_circle(circle.messages)
+      }
+      Clash(clash) => {
+        expect model.verdict() == "clash"
+        story.expect_clash(clash)
+      }
+      else => panic("a story's logs can be read and shown")
+    }
+
+    return
+  }
+
+  expect model.verdict() == "possible"
+  for log, known in timeline.disagreements {
+    earlier = List.filled_by(log, it => it)
+    bounded = earlier.first_where(
+      it => (model.most_ahead(it, log) else model.most_ahead(log, it)) is not none
+    )
+    expect known?.other == bounded
+    other = bounded else continue
+    expect known?.least == model.most_ahead(other, log).map(it => -it)
+    expect known?.most == model.most_ahead(log, other)
+  }
+
+  for at, row in timeline.rows {
+    index = story.index_of(row.place)
+    for other in timeline.rows {
+      // The times that are shown could all be true together.
+      expect other.time.micros() - row.time.micros()
+        <= model.most[index][story.index_of(other.place)]
+    }
+
+    if at == 0 { continue }
+    above = story.index_of(timeline.rows[at - 1].place)
+    expect row.is_doubtful == (not model.causes[above][index] and model.most[index][above] >= 0)
+  }
+}
+
+test "contradictions, bounds and marks are exactly the model's" (seed: Int) {
+  var rng = random.new(seed)
+  var story = true_story(edit rng)
+  expect_as_modeled(story)
+  tamper(edit story, edit rng)
+  expect_as_modeled(story)
+}
+
+test "the tampered stories reach every verdict" {
+  var rng = random.new(1), verdicts = Set<Text>()
+  for _ in 0..200 {
+    var story = true_story(edit rng)
+    tamper(edit story, edit rng)
+    expect_as_modeled(story)
+    verdicts.add(Model.of(story).verdict())
+  }
+
+  expect verdicts.size == 3
+}
