@@ -1,0 +1,46 @@
+#!/bin/sh
+# Merges the logs of many requests across New Year, with the server's clock 90 seconds fast, and checks
+# the output with other tools. Its argument is the number of requests, each of which has four lines.
+set -eu
+requests=${1:-50000}
+
+# The client has years, and the server has none. A request is made every 20 ms from 23:55:00.
+awk -v requests="$requests" '
+function clock(ms) {
+  return sprintf("%02d:%02d:%02d.%03d", ms / 3600000 % 24, ms / 60000 % 60, ms / 1000 % 60, ms % 1000)
+}
+function client(ms, text) {
+  print (ms < 86400000 ? "2026-12-31" : "2027-01-01"), clock(ms), text > "client"
+}
+function server(ms, text) {
+  ms += 90000
+  print (ms < 86400000 ? "Dec 31" : "Jan  1"), clock(ms), text > "server"
+}
+BEGIN {
+  for (id = 0; id < requests; id++) {
+    ms = 86100000 + id * 20
+    client(ms, "calling id=" id)
+    server(ms + 2, "serving id=" id)
+    server(ms + 9, "replying id=" id)
+    client(ms + 11, "answered id=" id)
+  }
+}'
+
+"$PROGRAM" \
+  client -f '%F %T.%f' -s request 'calling id=([0-9]+)' -r reply 'answered id=([0-9]+)' \
+  server -f '%b %e %T.%f' -r request 'serving id=([0-9]+)' -s reply 'replying id=([0-9]+)' > out
+
+grep -qF "is at least 89.997s and at most 90.003s, and is taken as 90s" out
+
+# Every line is there once, in its own log's order, and none is in doubt.
+for log in client server; do
+  sed -n "s/^[^ ]*   $log:[0-9]*  *//p" out | cmp "$log" -
+done
+
+# The four lines of each request are together, in the order that they happened.
+awk -v requests="$requests" '
+BEGIN { split("calling serving replying answered", steps) }
+/^#/ { next }
+$(NF - 1) != steps[rows % 4 + 1] || $NF != "id=" int(rows / 4) { exit 1 }
+{ rows++ }
+END { if (rows != 4 * requests) exit 1 }' out
