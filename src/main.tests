@@ -239,6 +239,7 @@ test "mistakes on the command line" with scenarios {
       == refused("--wander has to be a length of time, such as 250ms, 30s or 1h30m (see --help)")
     expect run_command("-f %s x") == refused("x: no such file or folder")
     expect run_command("--help").stdout.contains("--format FORMAT")
+    expect run_command("--help").stdout.contains("--sent KIND REGEX      a matching line sent")
   })
 }
 

@@ -19,12 +19,11 @@ pub data Options {
 
 pub type Argument =
   | log(cli.File)
-  | format(Text)          // the date that starts each line, as for strptime, with %f for a fraction
-  // a line that matches sent a message, and the (group) is its identifier
-  | date_in(cli.AnyText)  // the date is this expression's (group), instead of starting the line
-  | wander(Duration)      // how much a clock's error may change during its log, such as 50ms
-  | sent(Text, cli.AnyText)
-  | received(Text, cli.AnyText)  // the same, for a line that received a message of that KIND
+  | format(Text)                 // the date's format, as for strptime, with %f for a fraction
+  | date_in(cli.AnyText)         // the date is this (group), and doesn't start the line
+  | wander(Duration)             // how much a clock's error may change, such as 50ms
+  | sent(Text, cli.AnyText)      // a matching line sent the message that the (group) names
+  | received(Text, cli.AnyText)  // a matching line received it, if it's of the same KIND
 
 pub Options is cli.Cli { near as "--near DATE", max_skew as "--max-skew DURATION" }
 
