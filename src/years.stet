@@ -23,17 +23,18 @@ fn day_of(date: time.Date) -> Int {
   date.year * days_in_year + in_leap_year.day_of_year() - 1
 }
 
+// From one line to the next, the date never goes back by more than a month, and no year is skipped.
+spec fn runs_on(years: [Int], days: [Int]) -> Bool {
+  years.size == days.size and every i in 1..days.size {
+    -30 <= (years[i] * 366 + days[i]) - (years[i - 1] * 366 + days[i - 1]) < 366 - 30
+  }
+}
+
 // Returns how many New Years each line comes after the first. It's -1 for a line that steps back
 // across one.
 fn years_since_first(days: [Int]) -> List<Int> {
-  claim result.size == days.size
+  claim runs_on(result, days)
   claim if days.size > 0 { result[0] == 0 }
-
-  // From one line to the next, the date never goes back by more than a month, and no year is
-  // skipped.
-  claim every i in 1..days.size {
-    -30 <= (result[i] * 366 + days[i]) - (result[i - 1] * 366 + days[i - 1]) < 366 - 30
-  }
 
   var years = List<Int>()
   for i, day in days {
@@ -64,7 +65,7 @@ fn first_year(first: Int, last: Int, anchor: Anchor) -> Int {
 // Returns each line's year, given its day counted from January 1 of `leap_year`, with that year
 // standing in for its own.
 pub fn supply(days: [Int], anchor: Anchor) -> List<Int> {
-  claim result.size == days.size
+  claim runs_on(result, days)
 
   if days.is_empty() { return [] }
   years = years_since_first(days)
