@@ -24,11 +24,9 @@ data Witness { most: Micros, place: Place }
 
 // The earliest that each line can be by one log's clock, going by that log's stamps alone.
 fn earliest_by(events: Events, order: [Place], log: Size) -> causes.Limits {
-  causes.earliest(events, order, List.filled_by(events.size, it => if it == log {
-    Micros(0)
-  } else {
-    none
-  }))
+  var shifts = List<Micros?>.filled(events.size, none)
+  shifts[log] = 0
+  causes.earliest(events, order, shifts)
 }
 
 // Finds the line that puts the lowest limit on a log's lead.
