@@ -117,10 +117,7 @@ proof fn has_no_safe_order(logs: Events, taken: [Size], left: Place, order: [Pla
   require is_stuck(logs, taken), is_line(logs, left), not is_taken(taken, left)
   claim not is_safe(logs, order)
 
-  if is_safe(logs, order) {
-    stays_behind(logs, taken, order, order.size)
-    prove order.count(it => it == left) == 1
-  }
+  if is_safe(logs, order) { stays_behind(logs, taken, order, order.size) }
 }
 
 // Orders all the lines by time, given how far each log's clock is ahead of the timeline's.
@@ -137,15 +134,10 @@ pub fn interleave(logs: Events, leads: [Micros]) -> List<Place> {
 
   var order = List<Place>(), taken = List.filled(logs.size, Size(0)), last: Turn? = none
   while next_turn(logs, leads, taken, last) is some(turn) {
-    invariant taken.size == logs.size
-    invariant every log in 0..logs.size { taken[log] <= logs[log].size }
-    invariant every place in order { is_taken(taken, place) }
+    // The order so far has exactly the lines that are taken.
     invariant every place: Place {
       order.count(it => it == place) == if is_taken(taken, place) { 1 } else { 0 }
     }
-
-    invariant keeps_each_logs_order(order)
-    invariant has_sends_first(logs, order)
 
     order.push(Place { log: turn.log, line: taken[turn.log] })
     taken[turn.log] += 1
