@@ -20,3 +20,45 @@ SPEC.md leaves these open. Each has the answer that the program gives today.
 5. Neighboring lines are marked exactly when they could have happened the other way round.
 6. An impossible date, or one with text left over, is never taken for some other date.
 7. A log with no years carries on across New Year, and doesn't jump back twelve months.
+
+Rule 4 and rule 5 take the evidence at its word: the patterns name real messages, the first send of
+each is in the logs, and no clock wanders further than it's allowed to.
+
+## Other rules
+Dates
+- A format has to give a month, a day, an hour and a minute, and `%I` needs `%p`. `%C` and week
+  numbers are refused. Names of months and days are in English.
+- A date without `%z` is read as UTC, and `%Z` is skipped. So a local time zone counts as clock
+  error, for `--max-skew` too.
+- A date has to end at a space or the line's end. With `--date-in`, it has to fill the first match's
+  group. Anything else is leftover text.
+- A line that has a date's shape and impossible numbers, or the wrong weekday, stops the run. So does
+  a time outside the years 0 to 9999, before or after it's corrected.
+- A 60th second is accepted only at the end of a day in UTC, and is read as the next second.
+- A fraction may be missing, along with the `.` or `,` before it. Digits past the sixth are dropped.
+- A stamp is taken to be rounded down, so 10:00:00 means any time in that second.
+- A line with no date has the stamp of the dated line above it, or at the top of a log, below it.
+  That holds for a message on it too. The heading counts such lines. A log that has lines and no dates
+  is refused.
+
+Years
+- A date that's more than 30 days before the one above it is in the next year.
+- With no `--near` and no log that has years, the first log ends as late as it can, up to two days
+  from today, and the others are put near its end.
+- February 29 and weekdays don't choose the year. They're checked against the one that was chosen.
+
+Clocks and messages
+- If a log's stamps go back, its clock is allowed to wander by the largest step, and the heading says
+  so. That isn't a contradiction.
+- A clock is left alone if its bounds allow that. Otherwise it's corrected by the middle of its
+  bounds, or by its only bound. The logs are settled in the order that they were named.
+- The heading compares each clock with the first log named before it that bounds it.
+- A line may send or receive several messages, and a message may be received several times. A receipt
+  with no send is counted in the heading, and is no evidence.
+- Only one contradiction is reported in a run.
+
+Output
+- A line's bytes are printed unchanged, apart from its ending and a log's byte-order mark.
+- Times have three decimal places, or six if any stamp has more than three.
+- Of lines with the same time, the log that's being shown goes on, and then the first one named.
+- Naming the same file twice is refused.
