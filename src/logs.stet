@@ -37,6 +37,10 @@ const leap_year_start = time.Date { year: years.leap_year, month: 1, day: 1 }.da
 // A line that has a date, and the part of it that the date was read from.
 data Dated { part: Capture, stamp: Stamp }
 
+spec fn are_within(dated: [Dated], line_count: Size) -> Bool {
+  every it in dated { it.part.line < line_count }
+}
+
 // Returns the part of each line that may hold its date.
 fn Source.date_parts(self) -> List<Capture> {
   if @date_in is some(expression) {
@@ -60,6 +64,8 @@ fn Source.read_date(self, part: Capture, format: DateFormat, year: time.Year) ->
 
 // Reads a log that has no years as if it were all in one leap year, whose weekdays aren't its own.
 fn first_reading(log: Size, source: Source) -> List<Dated> {
+  claim if succeeds { are_within(result, source.lines.size) }
+
   format = if source.format.has_year { source.format } else { source.format.ignoring_weekday() }
   var dated = List<Dated>()
   for part in source.date_parts() {
@@ -94,8 +100,14 @@ fn supply_years(log: Size, source: Source, edit dated: List<Dated>, anchor: Anch
 // A line with no date, as in a stack trace, belongs to the dated line above it. A heading belongs
 // to the one below.
 fn stamp_every_line(dated: [Dated], line_count: Size) -> List<Stamp> {
+  claim if are_within(dated, line_count) and not dated.is_empty() { result.size == line_count }
+  claim if dated.is_empty() { result.is_empty() }
+
   var all = List<Stamp>()
   for i, it in dated {
+    invariant if are_within(dated, line_count) { all.size <= line_count }
+    invariant if i == dated.size and i > 0 { all.size >= line_count }
+
     all.grow_to(dated.get(i + 1)?.part.line else line_count, it.stamp)
   }
 
@@ -103,6 +115,8 @@ fn stamp_every_line(dated: [Dated], line_count: Size) -> List<Stamp> {
 }
 
 fn read(log: Size, source: Source, anchor: Anchor) -> Times {
+  claim if succeeds { result.stamps.size == source.lines.size }
+
   var dated = first_reading(log, source)
   if dated.is_empty() and not source.lines.is_empty() { fail Unreadable.no_dates(log) }
   supplied_year = if source.format.has_year {
@@ -123,13 +137,34 @@ fn Times.last_date(self) -> time.Date? {
   time.Date.from_day_number(try time.DayNumber.of(Int(stamp.time.floor_div(day))))
 }
 
+pub spec fn has_each_lines_stamp(sources: [Source], times: [Times]) -> Bool {
+  times.size == sources.size
+    and every log in 0..sources.size { times[log].stamps.size == sources[log].lines.size }
+}
+
+// The first pass reads the logs that have years, and the second reads the others.
+spec fn is_read_up_to(sources: [Source], times: [Times], pass: Int, next: Int) -> Bool {
+  times.size == sources.size and every log, source in sources {
+    own_pass = if source.format.has_year { 0 } else { 1 }
+    if own_pass < pass or (own_pass == pass and log < next) {
+      times[log].stamps.size == source.lines.size
+    }
+  }
+}
+
 // Reads all the logs. Unless `near` is given, missing years are chosen to be near the end of the
 // first log that has years. If none has, the first log is made as recent as it can be, and the
 // others are put near it.
 pub fn read_all(sources: [Source], near: time.Date?, today: time.Date) -> List<Times> {
+  claim if succeeds { has_each_lines_stamp(sources, result) }
+
   var all = List.filled(sources.size, Times { stamps: [] }), date = near
-  for has_year in [true, false] {
+  for pass, has_year in [true, false] {
+    invariant is_read_up_to(sources, all, pass, 0)
+
     for log, source in sources {
+      invariant is_read_up_to(sources, all, pass, log)
+
       if source.format.has_year != has_year { continue }
       all[log] = read(log, source, if date is some(known) { :near(known) } else { :until(today) })
       date = date else all[log].last_date()

@@ -50,6 +50,20 @@ test "a receipt isn't shown before its send, whatever the stamps say" with scena
   })
 }
 
+test "a line that receives several messages waits for them all" with scenarios {
+  with_logs("1 <x <y", "2 >x", "9 >y", () => {
+    expect run_command("{arrows} a b c") == printed("""
+      # 2 receipts matched to a send
+      # b's clock minus a's is at least 0s, and is taken as 0s
+      # c's clock minus a's is at least 7s, and is taken as 7s
+      # ? marks a line that may have come before the one above it
+      1970-01-01T00:00:01.999Z   b:1  2 >x
+      1970-01-01T00:00:01.999Z ? c:1  9 >y
+      1970-01-01T00:00:01.999Z   a:1  1 <x <y
+      """)
+  })
+}
+
 test "a request and its reply correct a clock" with scenarios {
   with_logs(
     "10.000 >x\n10.500 waiting\n11.000 <y",

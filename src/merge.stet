@@ -32,7 +32,7 @@ spec fn has_each_line_once(logs: Events, order: [Place]) -> Bool {
   }
 }
 
-spec fn keeps_each_logs_order(order: [Place]) -> Bool {
+pub spec fn keeps_each_logs_order(order: [Place]) -> Bool {
   every j in 0..order.size {
     every i in 0..j {
       if order[i].log == order[j].log { order[i].line < order[j].line }
@@ -92,7 +92,7 @@ spec fn is_stuck(logs: Events, taken: [Size]) -> Bool {
   }
 }
 
-spec fn is_safe(logs: Events, order: [Place]) -> Bool {
+pub spec fn is_safe(logs: Events, order: [Place]) -> Bool {
   has_each_line_once(logs, order) and keeps_each_logs_order(order) and has_sends_first(logs, order)
 }
 

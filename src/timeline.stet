@@ -40,6 +40,45 @@ pub data Circle { messages: List<Message> }
 // A line's time isn't in the years 0 to 9999, so it can't be shown.
 pub data OutOfRange { place: Place }
 
+// Each line of each log is there once, and in its log's order.
+spec fn lists_each_line(times: [Times], order: [Place]) -> Bool {
+  merge.keeps_each_logs_order(order) and every place: Place {
+    order.count(it => it == place) == if has_line(times, place) { 1 } else { 0 }
+  }
+}
+
+spec fn has_line(times: [Times], place: Place) -> Bool {
+  place.log < times.size and place.line < times[place.log].stamps.size
+}
+
+// Each message's receipt is there, with its send above it.
+spec fn has_sends_first(matched: [Message], order: [Place]) -> Bool {
+  every message in matched {
+    order.has(message.received) and every i, place in order {
+      if place == message.received { order[..i].has(message.sent) }
+    }
+  }
+}
+
+spec fn places_of(rows: [Row]) -> [Place] { rows.map(row => row.place) }
+
+// There's an event for each line, which waits for just the sends that it was matched to.
+spec fn stands_for(events: Events, times: [Times], matched: [Message]) -> Bool {
+  events.size == times.size
+    and (every log in 0..times.size { events[log].size == times[log].stamps.size })
+    and (every message in matched {
+      has_line(times, message.received)
+        and events[message.received.log][message.received.line].sends.has(message.sent)
+    })
+    and every received: Place {
+      if has_line(times, received) {
+        every sent in events[received.log][received.line].sends {
+          any message in matched { message.sent == sent and message.received == received }
+        }
+      }
+    }
+}
+
 fn moment_of(micros: Micros) -> Moment? {
   if not (time.min_millis <= micros.floor_div(1000) <= time.max_millis) { return none }
   Moment.checked_from_micros(Int(micros))
@@ -47,6 +86,8 @@ fn moment_of(micros: Micros) -> Moment? {
 
 // Each line is shown at the earliest time that its corrected stamp and the lines before it allow.
 fn rows_of(events: Events, order: [Place], leads: [Micros], is_doubtful: [Bool]) -> List<Row> {
+  claim if succeeds { places_of(result) == order }
+
   var rows = List<Row>(), now = Micros.min_value()
   for i, place in order {
     now = max(now, events[place.log][place.line].earliest - leads[place.log])
@@ -58,8 +99,12 @@ fn rows_of(events: Events, order: [Place], leads: [Micros], is_doubtful: [Bool])
 }
 
 fn events_of(times: [Times], wanders: [Micros], matched: [Message]) -> Events {
+  claim stands_for(result, times, matched)
+
   var events = List.filled_by(times.size, log => windows.events_of(times[log].stamps, wanders[log]))
-  for message in matched {
+  for i, message in matched {
+    invariant stands_for(events, times, matched[..i])
+
     events[message.received.log][message.received.line].sends.push(message.sent)
   }
 
@@ -67,6 +112,11 @@ fn events_of(times: [Times], wanders: [Micros], matched: [Message]) -> Events {
 }
 
 fn safe_order(events: Events, leads: [Micros]) -> List<Place> {
+  claim if succeeds { merge.is_safe(events, result) }
+  claim if fails {
+    every order: List<Place> { not merge.is_safe(events, order) }
+  }
+
   merge.interleave(events, leads) catch deadlock {
     fail Circle { messages: deadlock.circle(events) }
   }
@@ -87,17 +137,26 @@ fn disagreement(clocks: Clocks, leads: [Micros], wanders: [Micros], log: Size) -
   none
 }
 
-pub fn Timeline.of(sources: [Source], assumed: Assumptions) -> Timeline {
-  times = logs.read_all(sources, assumed.near, assumed.today)
-  matches = messages.match_all(sources, assumed.skips_ambiguous)
-  wanders = List.filled_by(sources.size, log => {
-    max(Micros(sources[log].wander.micros()), windows.largest_step_back(times[log].stamps))
-  })
+// `wanders` has how much each clock's error may change.
+fn Timeline.infer(
+  take times: List<Times>,
+  take matches: Matches,
+  wanders: [Micros],
+  max_skew: Duration?,
+) -> Timeline {
+  claim if succeeds { result.times == times and result.matches == matches }
+  claim if succeeds { lists_each_line(times, places_of(result.rows)) }
+  claim if succeeds { has_sends_first(matches.messages, places_of(result.rows)) }
+  claim if fails Circle(_) {
+    every order: List<Place> {
+      not (lists_each_line(times, order) and has_sends_first(matches.messages, order))
+    }
+  }
 
   events = events_of(times, wanders, matches.messages)
 
   // Another clock, at its furthest ahead, may have met this one at its furthest behind.
-  promises = wanders.map(wander => assumed.max_skew.map(skew => skew.micros() + wander))
+  promises = wanders.map(wander => max_skew.map(skew => skew.micros() + wander))
 
   // Any order with causes first will do for comparing the clocks, which then give the final one.
   clocks = Clocks.compare(events, safe_order(events, List.filled(events.size, Micros(0))), promises)
@@ -105,8 +164,28 @@ pub fn Timeline.of(sources: [Source], assumed: Assumptions) -> Timeline {
   order = safe_order(events, leads)
   Timeline {
     rows: rows_of(events, order, leads, doubts.find(events, order, clocks)),
+    disagreements: List.filled_by(times.size, log => disagreement(clocks, leads, wanders, log)),
     times,
     matches,
-    disagreements: List.filled_by(sources.size, log => disagreement(clocks, leads, wanders, log)),
   }
+}
+
+pub fn Timeline.of(sources: [Source], assumed: Assumptions) -> Timeline {
+  claim if succeeds {
+    any messages.match_all(_, _) returned found { found == result.matches }
+  }
+
+  claim if succeeds { logs.has_each_lines_stamp(sources, result.times) }
+  claim if succeeds { lists_each_line(result.times, places_of(result.rows)) }
+  claim if succeeds {
+    has_sends_first(result.matches.messages, places_of(result.rows))
+  }
+
+  times = logs.read_all(sources, assumed.near, assumed.today)
+  matches = messages.match_all(sources, assumed.skips_ambiguous)
+  wanders = List.filled_by(sources.size, log => {
+    max(Micros(sources[log].wander.micros()), windows.largest_step_back(times[log].stamps))
+  })
+
+  Timeline.infer(times, matches, wanders, assumed.max_skew)
 }

@@ -19,6 +19,8 @@ pub fn largest_step_back(stamps: [Stamp]) -> Micros {
 // `wander` is how much the clock's error can change during the log. A line is no earlier than those
 // above it and no later than those below, so neither end of the windows ever goes down.
 pub fn events_of(stamps: [Stamp], wander: Micros) -> List<Event> {
+  claim result.size == stamps.size and every event in result { event.sends.is_empty() }
+
   var events = List<Event>(), earliest = Micros.min_value()
   for stamp in stamps {
     earliest = max(earliest, stamp.time)
