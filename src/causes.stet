@@ -2,6 +2,7 @@
 // `order` is always one that merge.interleave returned.
 
 import ./merge { Events, Micros, Place }
+import ./truth { World }
 
 // A limit on each line's time, or none where there's no limit.
 pub type Limits { times: List<List<Micros?>> }
@@ -12,6 +13,22 @@ fn Limits.empty(events: Events) -> Limits {
 
 pub fn Limits.at(self, place: Place) -> Micros? { @times[place.log][place.line] }
 
+// By the given clock, no line is really before its limit.
+pub spec fn Limits.are_floors(self, world: World, clock: Int) -> Bool {
+  every log in 0..@times.size {
+    every line in 0..@times[log].size {
+      if @times[log][line] is some(limit) { limit <= world.reading(clock, log, line) }
+    }
+  }
+}
+
+// No shift takes a log's times past what the given clock read.
+pub spec fn are_low(shifts: [Micros?], world: World, clock: Int) -> Bool {
+  every log in 0..shifts.size {
+    if shifts[log] is some(shift) { shift <= world.lead(clock, log) }
+  }
+}
+
 // The tighter of two lower limits.
 pub fn later(a: Micros?, b: Micros?) -> Micros? { max(a else return b, b else return a) }
 
@@ -21,15 +38,38 @@ pub fn sooner(a: Micros?, b: Micros?) -> Micros? { min(a else return b, b else r
 // Returns the earliest that each line can be, given that it follows its causes. `shifts` has what
 // to add to each log's own times, or none to leave them out.
 pub fn earliest(events: Events, order: [Place], shifts: [Micros?]) -> Limits {
+  claim every world: World {
+    every clock: Size {
+      if world.fits(events) and are_low(shifts, world, clock) { result.are_floors(world, clock) }
+    }
+  }
+
   var limits = Limits.empty(events)
   for place in order {
+    invariant every world: World {
+      every clock: Size {
+        if world.fits(events) and are_low(shifts, world, clock) { limits.are_floors(world, clock) }
+      }
+    }
+
     event = events[place.log][place.line]
     var limit = shifts[place.log].map(shift => event.earliest + shift)
     if place.line > 0 {
       limit = later(limit, limits.times[place.log][place.line - 1])
     }
 
-    for send in event.sends { limit = later(limit, limits.at(send)) }
+    for send in event.sends {
+      invariant every world: World {
+        every clock: Size {
+          if world.fits(events) and are_low(shifts, world, clock) and limit is some(floor) {
+            floor <= world.reading(clock, place.log, place.line)
+          }
+        }
+      }
+
+      limit = later(limit, limits.at(send))
+    }
+
     limits.times[place.log][place.line] = limit
   }
 

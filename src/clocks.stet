@@ -4,6 +4,7 @@
 
 import ./causes
 import ./merge { Events, Message, Micros, Place }
+import ./truth { World }
 
 // The most that one clock can lead another by, and the logs whose clocks were compared on the way,
 // not counting the first.
@@ -22,8 +23,29 @@ pub data Clash { comparisons: List<Comparison> }
 // A line that bounds its log's lead, by coming after a line of another log.
 data Witness { most: Micros, place: Place }
 
+spec fn Bound.holds(self, world: World, from: Int, to: Int) -> Bool {
+  world.lead(to, from) <= @most
+}
+
+spec fn row_holds(row: [Bound?], world: World, from: Int) -> Bool {
+  every to in 0..row.size {
+    if row[to] is some(bound) { bound.holds(world, from, to) }
+  }
+}
+
+spec fn all_hold(bounds: [List<Bound?>], world: World) -> Bool {
+  every from in 0..bounds.size { row_holds(bounds[from], world, from) }
+}
+
+// No clock really leads another by more than its bound.
+pub spec fn Clocks.hold(self, world: World) -> Bool { all_hold(@bounds, world) }
+
 // The earliest that each line can be by one log's clock, going by that log's stamps alone.
 fn earliest_by(events: Events, order: [Place], log: Size) -> causes.Limits {
+  claim every world: World {
+    if world.fits(events) { result.are_floors(world, log) }
+  }
+
   var shifts = List<Micros?>.filled(events.size, none)
   shifts[log] = 0
   causes.earliest(events, order, shifts)
@@ -31,6 +53,13 @@ fn earliest_by(events: Events, order: [Place], log: Size) -> causes.Limits {
 
 // Finds the line that puts the lowest limit on a log's lead.
 fn best_witness(events: Events, earliest: causes.Limits, log: Size) -> Witness? {
+  claim if result is some(witness) {
+    witness.place.line < events[log].size
+      and witness.place.log == log
+      and earliest.at(witness.place) is some(floor)
+      and witness.most == events[log][witness.place.line].latest - floor
+  }
+
   var best: Witness? = none
   for line, event in events[log] {
     place = Place { log, line }
@@ -63,6 +92,16 @@ fn direct_bound(events: Events, earliest: causes.Limits, promise: Micros?, to: S
 }
 
 fn direct_bounds(events: Events, order: [Place], promise: Micros?, from: Size) -> List<Bound?> {
+  claim result.size == events.size and if from < events.size { result[from]?.most == 0 }
+  claim every world: World {
+    if world.fits(events)
+        and (every to in 0..events.size {
+          if promise is some(most) { world.lead(to, from) <= most }
+        }) {
+      row_holds(result, world, from)
+    }
+  }
+
   earliest = earliest_by(events, order, from)
   List.filled_by(events.size, to => {
     if to == from { return Bound { most: 0, route: [] } }
@@ -81,14 +120,39 @@ fn explain(events: Events, order: [Place], promise: Micros?, from: Size, to: Siz
   comparison
 }
 
+// No clock leads itself.
+spec fn starts_level(bounds: [List<Bound?>]) -> Bool {
+  every log in 0..bounds.size { log < bounds[log].size and bounds[log][log]?.most == 0 }
+}
+
 // Combines the bounds by Floyd and Warshall's method. Returns a circle of logs whose bounds add up
 // to less than 0, as soon as there is one.
 fn tighten(edit bounds: List<List<Bound?>>) -> List<Size>? {
+  proved require starts_level(bounds)
+  claim every world: World {
+    if all_hold(old bounds, world) { result is none and all_hold(bounds, world) }
+  }
+
   count = bounds.size
   for via in 0..count {
+    invariant starts_level(bounds)
+    invariant every world: World {
+      if all_hold(old bounds, world) { all_hold(bounds, world) }
+    }
+
     for from in 0..count {
+      invariant starts_level(bounds)
+      invariant every world: World {
+        if all_hold(old bounds, world) { all_hold(bounds, world) }
+      }
+
       first = copy bounds[from][via] else continue
       for to in 0..count {
+        invariant starts_level(bounds)
+        invariant every world: World {
+          if all_hold(old bounds, world) { all_hold(bounds, world) }
+        }
+
         second = bounds[via][to] else continue
         most = first.most + second.most
         if bounds[from][to] is some(known) and known.most <= most { continue }
@@ -105,6 +169,11 @@ fn tighten(edit bounds: List<List<Bound?>>) -> List<Size>? {
 // The times in each log of `events` mustn't go down, and `order` is one that merge.interleave gave.
 // `promises` has the most that any other clock can lead each log's by, if the engineer knows.
 pub fn Clocks.compare(events: Events, order: [Place], promises: [Micros?]) -> Clocks {
+  require promises.size == events.size
+  claim every world: World {
+    if world.fits(events) and world.keeps(promises) { succeeds and result.hold(world) }
+  }
+
   var bounds =
     List.filled_by(events.size, from => direct_bounds(events, order, promises[from], from))
   if tighten(edit bounds) is some(circle) {
@@ -120,9 +189,19 @@ pub fn Clocks.compare(events: Events, order: [Place], promises: [Micros?]) -> Cl
 }
 
 // The most that the clock of `log` can lead that of `other` by, or none if nothing limits it.
-pub fn Clocks.most_lead(self, log: Size, other: Size) -> Micros? { @bounds[other][log]?.most }
+pub fn Clocks.most_lead(self, log: Size, other: Size) -> Micros? {
+  claim every world: World {
+    if @hold(world) and result is some(most) { world.lead(log, other) <= most }
+  }
+
+  @bounds[other][log]?.most
+}
 
 pub fn Clocks.least_lead(self, log: Size, other: Size) -> Micros? {
+  claim every world: World {
+    if @hold(world) and result is some(least) { least <= world.lead(log, other) }
+  }
+
   @most_lead(other, log).map(most => -most)
 }
 

@@ -1,11 +1,12 @@
 // Works out one account of what happened from the logs. It reads no files and prints nothing.
 
 import time
-import ./clocks { Clocks }
+import ./clocks { Clash, Clocks }
 import ./doubts
 import ./logs { Source, Times }
 import ./merge { Events, Message, Micros, Place }
 import ./messages { Matches }
+import ./truth { Instant, World }
 import ./windows
 
 // What the logs themselves don't say.
@@ -25,11 +26,12 @@ pub data Row {
 // What one log's clock reads minus what the other's does. A missing end has no limit.
 pub data Disagreement { other: Size, least: Micros?, most: Micros?, assumed: Micros }
 
-// The rows' times are by the first log's clock. `times` and `disagreements` have an item for each
-// log.
+// The rows' times are by the first log's clock. `times`, `wanders` and `disagreements` have an item
+// for each log.
 pub data Timeline {
   rows: List<Row>,
   times: List<Times>,
+  wanders: List<Micros>,  // how much each clock's error was allowed to change
   matches: Matches,
   disagreements: List<Disagreement?>,
 }
@@ -58,6 +60,26 @@ spec fn has_sends_first(matched: [Message], order: [Place]) -> Bool {
       if place == message.received { order[..i].has(message.sent) }
     }
   }
+}
+
+// Whenever the clocks are read, their difference is within the bounds.
+spec fn are_true_bounds(
+  disagreements: [Disagreement?],
+  world: World,
+  wanders: [Micros],
+  max_skew: Duration?,
+) -> Bool {
+  every instant: Instant {
+    every log in 0..disagreements.size {
+      if world.allows(instant, wanders, max_skew) and disagreements[log] is some(known) {
+        known.covers(instant.error(log) - instant.error(known.other))
+      }
+    }
+  }
+}
+
+pub spec fn Disagreement.covers(self, difference: Int) -> Bool {
+  (if @least is some(low) { low <= difference }) and (if @most is some(high) { difference <= high })
 }
 
 spec fn places_of(rows: [Row]) -> [Place] { rows.map(row => row.place) }
@@ -100,10 +122,24 @@ fn rows_of(events: Events, order: [Place], leads: [Micros], is_doubtful: [Bool])
 
 fn events_of(times: [Times], wanders: [Micros], matched: [Message]) -> Events {
   claim stands_for(result, times, matched)
+  claim every world: World {
+    every log in 0..times.size {
+      if log < wanders.size and world.fits_stamps(log, times[log].stamps, wanders[log]) {
+        world.fits_windows(log, result[log])
+      }
+    }
+  }
 
   var events = List.filled_by(times.size, log => windows.events_of(times[log].stamps, wanders[log]))
   for i, message in matched {
     invariant stands_for(events, times, matched[..i])
+    invariant every world: World {
+      every log in 0..times.size {
+        if log < wanders.size and world.fits_stamps(log, times[log].stamps, wanders[log]) {
+          world.fits_windows(log, events[log])
+        }
+      }
+    }
 
     events[message.received.log][message.received.line].sends.push(message.sent)
   }
@@ -126,6 +162,17 @@ fn safe_order(events: Events, leads: [Micros]) -> List<Place> {
 // the clocks as they were when furthest ahead, and at other moments each may be behind that by its
 // wander.
 fn disagreement(clocks: Clocks, leads: [Micros], wanders: [Micros], log: Size) -> Disagreement? {
+  require log < wanders.size
+  claim every world: World {
+    if clocks.hold(world) and result is some(known) {
+      known.other < log
+        and (if known.least is some(low) { low <= world.lead(log, known.other) - wanders[log] })
+        and (if known.most is some(high) {
+          world.lead(log, known.other) + wanders[known.other] <= high
+        })
+    }
+  }
+
   for other in 0..log {
     least = clocks.least_lead(log, other).map(lead => lead - wanders[log])
     most = clocks.most_lead(log, other).map(lead => lead + wanders[other])
@@ -141,10 +188,14 @@ fn disagreement(clocks: Clocks, leads: [Micros], wanders: [Micros], log: Size) -
 fn Timeline.infer(
   take times: List<Times>,
   take matches: Matches,
-  wanders: [Micros],
+  take wanders: List<Micros>,
   max_skew: Duration?,
 ) -> Timeline {
-  claim if succeeds { result.times == times and result.matches == matches }
+  require wanders.size == times.size
+  claim if succeeds {
+    result.times == times and result.matches == matches and result.wanders == wanders
+  }
+
   claim if succeeds { lists_each_line(times, places_of(result.rows)) }
   claim if succeeds { has_sends_first(matches.messages, places_of(result.rows)) }
   claim if fails Circle(_) {
@@ -153,10 +204,31 @@ fn Timeline.infer(
     }
   }
 
+  claim every world: World {
+    if world.explains(times, matches.messages, wanders, max_skew) {
+      not (fails Clash(_))
+        and if succeeds {
+          are_true_bounds(result.disagreements, world, wanders, max_skew)
+        }
+    }
+  }
+
   events = events_of(times, wanders, matches.messages)
+  prove every world: World {
+    if world.explains(times, matches.messages, wanders, max_skew) {
+      every log in 0..times.size { world.fits_stamps(log, times[log].stamps, wanders[log]) }
+    }
+  }
+
+  prove every world: World {
+    if world.explains(times, matches.messages, wanders, max_skew) { world.fits(events) }
+  }
 
   // Another clock, at its furthest ahead, may have met this one at its furthest behind.
   promises = wanders.map(wander => max_skew.map(skew => skew.micros() + wander))
+  prove every world: World {
+    if world.explains(times, matches.messages, wanders, max_skew) { world.keeps(promises) }
+  }
 
   // Any order with causes first will do for comparing the clocks, which then give the final one.
   clocks = Clocks.compare(events, safe_order(events, List.filled(events.size, Micros(0))), promises)
@@ -166,6 +238,7 @@ fn Timeline.infer(
     rows: rows_of(events, order, leads, doubts.find(events, order, clocks)),
     disagreements: List.filled_by(times.size, log => disagreement(clocks, leads, wanders, log)),
     times,
+    wanders,
     matches,
   }
 }
@@ -179,6 +252,22 @@ pub fn Timeline.of(sources: [Source], assumed: Assumptions) -> Timeline {
   claim if succeeds { lists_each_line(result.times, places_of(result.rows)) }
   claim if succeeds {
     has_sends_first(result.matches.messages, places_of(result.rows))
+  }
+
+  claim if succeeds {
+    every log, source in sources {
+      result.wanders.get(log)
+        == max(Micros(source.wander.micros()), windows.largest_step_back(result.times[log].stamps))
+    }
+  }
+
+  claim every world: World {
+    if succeeds
+        and world.explains(
+          result.times, result.matches.messages, result.wanders, assumed.max_skew,
+        ) {
+      are_true_bounds(result.disagreements, world, result.wanders, assumed.max_skew)
+    }
   }
 
   times = logs.read_all(sources, assumed.near, assumed.today)

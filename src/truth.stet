@@ -1,0 +1,135 @@
+// What may really have happened. The program never knows that, so nothing here is built: claims use
+// it to say that an answer holds in every world that could have left the same evidence.
+
+import ./logs { Times }
+import ./merge { Event, Events, Message, Micros, Place }
+import ./stamps { Stamp }
+
+// A real time, and what each log's clock read then minus that time. Both are in microseconds.
+pub spec data Instant { time: Int, errors: List<Int> }
+
+pub spec data World {
+  written: List<List<Instant>>,   // when each line of each log was written
+  furthest_ahead: List<Instant>,  // when each log's clock had its highest error
+}
+
+pub spec fn Instant.error(self, log: Int) -> Int { @errors.get(log) else 0 }
+
+pub spec fn World.time(self, log: Int, line: Int) -> Int {
+  opaque
+  if 0 <= log < @written.size and 0 <= line < @written[log].size {
+    @written[log][line].time
+  } else {
+    0
+  }
+}
+
+pub spec fn World.highest_error(self, log: Int) -> Int {
+  opaque
+  if 0 <= log < @furthest_ahead.size { @furthest_ahead[log].error(log) } else { 0 }
+}
+
+// How far one clock is ahead of another, with each at its furthest ahead.
+pub spec fn World.lead(self, log: Int, other: Int) -> Int {
+  @highest_error(log) - @highest_error(other)
+}
+
+// When a line was written, by the clock of any log at its furthest ahead.
+pub spec fn World.reading(self, clock: Int, log: Int, line: Int) -> Int {
+  @time(log, line) + @highest_error(clock)
+}
+
+// No clock is more than its wander behind its highest error, and no two are more than `max_skew`
+// apart.
+pub spec fn World.allows(self, instant: Instant, wanders: [Micros], max_skew: Duration?) -> Bool {
+  every log in 0..wanders.size {
+    @highest_error(log) - wanders[log] <= instant.error(log) <= @highest_error(log)
+      and every other in 0..wanders.size {
+        if max_skew is some(skew) { instant.error(log) - instant.error(other) <= skew.micros() }
+      }
+  }
+}
+
+// The lines were written in order, and each stamp is its clock's reading, rounded down.
+spec fn could_stamp(instants: [Instant], log: Int, stamps: [Stamp]) -> Bool {
+  instants.size == stamps.size and every line in 0..stamps.size {
+    reading = instants[line].time + instants[line].error(log)
+    stamps[line].time <= reading < stamps[line].time + stamps[line].resolution
+      and (line == 0 or instants[line - 1].time <= instants[line].time)
+  }
+}
+
+// This world could have left the evidence, and its clocks are no worse than the engineer said.
+pub spec fn World.explains(
+  self,
+  times: [Times],
+  matched: [Message],
+  wanders: [Micros],
+  max_skew: Duration?,
+) -> Bool {
+  @written.size == times.size
+    and @furthest_ahead.size == times.size
+    and wanders.size == times.size
+    and (every log in 0..times.size {
+      could_stamp(@written[log], log, times[log].stamps)
+        and @allows(@furthest_ahead[log], wanders, max_skew)
+        and every instant in @written[log] { @allows(instant, wanders, max_skew) }
+    })
+    and every message in matched {
+      @time(message.sent.log, message.sent.line)
+        <= @time(message.received.log, message.received.line)
+    }
+}
+
+// Claims about the worlds that explain some evidence would say nothing if none could. Here a
+// message takes 2 microseconds, and reaches a clock that's 5 behind and has wandered 1 further.
+pub proof fn an_ordinary_story_is_explained(times: [Times], message: Message, skew: Duration) {
+  require times.size == 2, skew.micros() == 6
+  require times[0].stamps == [Stamp { time: 100, resolution: 10 }]
+  require times[1].stamps == [Stamp { time: 99, resolution: 1 }]
+  require message.sent == Place { log: 0, line: 0 }, message.received == Place { log: 1, line: 0 }
+  claim any world: World { world.explains(times, [message], [0, 1], skew) }
+
+  sent = Instant { time: 103, errors: [0, -5] }
+  received = Instant { time: 105, errors: [0, -6] }
+  world = World { written: [[sent], [received]], furthest_ahead: [sent, sent] }
+  prove world.explains(times, [message], [0, 1], skew)
+}
+
+// The rest of this file restates that for the steps between, which know only windows of time.
+
+// A log's lines were written in order, and no later than its stamps and its wander allow.
+pub spec fn World.fits_stamps(self, log: Int, stamps: [Stamp], wander: Micros) -> Bool {
+  every line in 0..stamps.size {
+    stamps[line].time
+        <= @reading(log, log, line)
+        < stamps[line].time + stamps[line].resolution + wander
+      and (line == 0 or @time(log, line - 1) <= @time(log, line))
+  }
+}
+
+pub spec fn World.fits_windows(self, log: Int, events: [Event]) -> Bool {
+  every line in 0..events.size {
+    events[line].earliest <= @reading(log, log, line) <= events[line].latest
+  }
+}
+
+// Each line is in its window, and no earlier than its causes.
+pub spec fn World.fits(self, events: Events) -> Bool {
+  every log in 0..events.size {
+    every line in 0..events[log].size {
+      events[log][line].earliest <= @reading(log, log, line) <= events[log][line].latest
+        and (line == 0 or @time(log, line - 1) <= @time(log, line))
+        and every send in events[log][line].sends { @time(send.log, send.line) <= @time(log, line) }
+    }
+  }
+}
+
+// No clock leads a log's by more than that log's promise.
+pub spec fn World.keeps(self, promises: [Micros?]) -> Bool {
+  every from in 0..promises.size {
+    every to in 0..promises.size {
+      if promises[from] is some(most) { @lead(to, from) <= most }
+    }
+  }
+}
