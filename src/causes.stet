@@ -29,6 +29,22 @@ pub spec fn are_low(shifts: [Micros?], world: World, clock: Int) -> Bool {
   }
 }
 
+// By the given clock, no line is really after its limit.
+pub spec fn Limits.are_ceilings(self, world: World, clock: Int) -> Bool {
+  every log in 0..@times.size {
+    every line in 0..@times[log].size {
+      if @times[log][line] is some(limit) { world.reading(clock, log, line) <= limit }
+    }
+  }
+}
+
+// No shift leaves a log's times short of what the given clock read.
+pub spec fn are_high(shifts: [Micros?], world: World, clock: Int) -> Bool {
+  every log in 0..shifts.size {
+    if shifts[log] is some(shift) { world.lead(clock, log) <= shift }
+  }
+}
+
 // The tighter of two lower limits.
 pub fn later(a: Micros?, b: Micros?) -> Micros? { max(a else return b, b else return a) }
 
@@ -78,13 +94,37 @@ pub fn earliest(events: Events, order: [Place], shifts: [Micros?]) -> Limits {
 
 // Returns the latest that each line can be, given that it's before its effects.
 pub fn latest(events: Events, order: [Place], shifts: [Micros?]) -> Limits {
+  claim every world: World {
+    every clock: Size {
+      if world.fits(events) and are_high(shifts, world, clock) { result.are_ceilings(world, clock) }
+    }
+  }
+
   var limits = Limits.empty(events)
   for place in reverse order {
+    invariant every world: World {
+      every clock: Size {
+        if world.fits(events) and are_high(shifts, world, clock) {
+          limits.are_ceilings(world, clock)
+        }
+      }
+    }
+
     event = events[place.log][place.line]
     limit = sooner(limits.at(place), shifts[place.log].map(shift => event.latest + shift))
     limits.lower(place, limit)
     if place.line > 0 { limits.lower(Place { ..place, line: place.line - 1 }, limit) }
-    for send in event.sends { limits.lower(send, limit) }
+    for send in event.sends {
+      invariant every world: World {
+        every clock: Size {
+          if world.fits(events) and are_high(shifts, world, clock) {
+            limits.are_ceilings(world, clock)
+          }
+        }
+      }
+
+      limits.lower(send, limit)
+    }
   }
 
   limits

@@ -82,6 +82,19 @@ pub spec fn Disagreement.covers(self, difference: Int) -> Bool {
   (if @least is some(low) { low <= difference }) and (if @most is some(high) { difference <= high })
 }
 
+// A row with no mark is from the same log as the row above, or receives its message, or was really
+// written later.
+spec fn marks_each_doubt(rows: [Row], matched: [Message], world: World) -> Bool {
+  every i in 1..rows.size {
+    above = rows[i - 1].place
+    below = rows[i].place
+    rows[i].is_doubtful
+      or above.log == below.log
+      or (any message in matched { message.sent == above and message.received == below })
+      or world.is_before(above, below)
+  }
+}
+
 spec fn places_of(rows: [Row]) -> [Place] { rows.map(row => row.place) }
 
 // There's an event for each line, which waits for just the sends that it was matched to.
@@ -109,6 +122,9 @@ fn moment_of(micros: Micros) -> Moment? {
 // Each line is shown at the earliest time that its corrected stamp and the lines before it allow.
 fn rows_of(events: Events, order: [Place], leads: [Micros], is_doubtful: [Bool]) -> List<Row> {
   claim if succeeds { places_of(result) == order }
+  claim if succeeds {
+    every i, row in result { is_doubtful.get(i) == row.is_doubtful }
+  }
 
   var rows = List<Row>(), now = Micros.min_value()
   for i, place in order {
@@ -209,6 +225,7 @@ fn Timeline.infer(
       not (fails Clash(_))
         and if succeeds {
           are_true_bounds(result.disagreements, world, wanders, max_skew)
+            and marks_each_doubt(result.rows, matches.messages, world)
         }
     }
   }
@@ -267,6 +284,7 @@ pub fn Timeline.of(sources: [Source], assumed: Assumptions) -> Timeline {
           result.times, result.matches.messages, result.wanders, assumed.max_skew,
         ) {
       are_true_bounds(result.disagreements, world, result.wanders, assumed.max_skew)
+        and marks_each_doubt(result.rows, result.matches.messages, world)
     }
   }
 

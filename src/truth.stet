@@ -24,6 +24,10 @@ pub spec fn World.time(self, log: Int, line: Int) -> Int {
   }
 }
 
+pub spec fn World.is_before(self, a: Place, b: Place) -> Bool {
+  @time(a.log, a.line) < @time(b.log, b.line)
+}
+
 pub spec fn World.highest_error(self, log: Int) -> Int {
   opaque
   if 0 <= log < @furthest_ahead.size { @furthest_ahead[log].error(log) } else { 0 }
