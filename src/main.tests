@@ -83,6 +83,29 @@ test "a request and its reply correct a clock" with scenarios {
   )
 }
 
+// The exact bounds are 59.898801s and 60.101199s, and each is nearer to the millisecond inside it.
+test "the heading's bounds are rounded outward" with scenarios {
+  with_logs("10.000 >x\n11.000 <y", "70.100 <x\n70.900 >y", scene: () => {
+    expect run_command("{arrows} a --wander 150us b --wander 50us").stdout
+      .contains("is at least 59.898s and at most 60.102s, and is taken as 60s")
+  })
+}
+
+test "times have six places if any stamp has more than three" with scenarios {
+  (digits, shown) = each(
+    ("1", "100"),
+    ("12", "120"),
+    ("123", "123"),
+    ("1234", "123400"),
+    ("12345", "123450"),
+    ("123456", "123456"),
+    ("1234567", "123456"),
+  )
+  with_logs("1 coarse", "2 coarse\n3.{digits} fine\n4 coarse", scene: () => {
+    expect run_command("{arrows} a b").stdout.contains("T00:00:03.{shown}Z   b:2")
+  })
+}
+
 test "only neighbors that are closer than the clocks' bounds are marked" with scenarios {
   a = "10.000 >x\n10.020 <y\n11.000 close\n12.000 apart"
   b = "70.010 <x >y\n71.005 close\n72.015 apart"

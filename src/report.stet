@@ -35,25 +35,42 @@ fn Precision.of(times: [Times]) -> Precision {
   if is_fine { :microseconds } else { :milliseconds }
 }
 
-// Bounds are rounded outward, so that they stay true.
-fn Precision.down(self, length: Micros) -> Text { seconds(length.floor_div(@step) * @step) }
-fn Precision.up(self, length: Micros) -> Text { seconds(-(-length).floor_div(@step) * @step) }
+fn Precision.down(self, length: Micros) -> Micros { length.floor_div(@step) * @step }
+fn Precision.up(self, length: Micros) -> Micros { -@down(-length) }
+fn Precision.nearest(self, length: Micros) -> Micros { @down(length + @step / 2) }
 
-fn Precision.nearest(self, length: Micros) -> Text { @down(length + @step / 2) }
+// Bounds are rounded outward, so that they stay true.
+fn Precision.round(self, known: Disagreement) -> Disagreement {
+  claim every difference: Micros {
+    if known.covers(difference) { result.covers(difference) }
+  }
+
+  // No bound is lost, or loosened by a whole step.
+  claim if known.least is some(low) { result.least is some(shown) and low - shown < @step }
+  claim if known.most is some(high) { result.most is some(shown) and shown - high < @step }
+  claim result.other == known.other
+
+  Disagreement {
+    ..known,
+    least: known.least.map(low => @down(low)),
+    most: known.most.map(high => @up(high)),
+    assumed: @nearest(known.assumed),
+  }
+}
 
 fn clock_difference(sources: [Source], log: Size, other: Size) -> Text {
   "{sources[log].name}'s clock minus {sources[other].name}'s"
 }
 
 fn clock_note(sources: [Source], log: Size, known: Disagreement?, precision: Precision) -> Text {
-  Disagreement { other, least, most, assumed } =
-    known else return "{clock_difference(sources, log, 0)} is unknown, and is taken as 0s"
+  exact = known else return "{clock_difference(sources, log, 0)} is unknown, and is taken as 0s"
+  Disagreement { other, least, most, assumed } = precision.round(exact)
 
   var bounds = List<Text>()
-  if least is some(low) { bounds.push("at least {precision.down(low)}") }
-  if most is some(high) { bounds.push("at most {precision.up(high)}") }
+  if least is some(low) { bounds.push("at least {seconds(low)}") }
+  if most is some(high) { bounds.push("at most {seconds(high)}") }
   "{clock_difference(sources, log, other)} is {bounds.join(" and ")}, "
-    + "and is taken as {precision.nearest(assumed)}"
+    + "and is taken as {seconds(assumed)}"
 }
 
 // What had to be assumed to give a log's lines their times.
