@@ -35,6 +35,41 @@ test "missing years come from the option, or a log that has years, or today" {
   expect dates([syslog]) == "2026-12-31 2027-01-01"
 }
 
+test "of the logs that have years, the end of the first one counts, unless it's empty" {
+  syslog = source("%b %e %R", "Mar 1 00:00")
+  first = source("%F %R", "2010-01-01 00:00\n2015-01-01 00:00")
+  later = source("%F %R", "2020-01-01 00:00")
+  expect dates([first, later, syslog]) == "2010-01-01 2015-01-01 2020-01-01 2015-03-01"
+  expect dates([syslog, source("%F %R", ""), later, first])
+    == "2020-03-01 2020-01-01 2010-01-01 2015-01-01"
+}
+
+// Each of these logs is five months on from the one before, so a chain of them would drift.
+test "every log with no years is put near the same date" {
+  syslogs = ["Jan 1 00:00", "Jun 1 00:00", "Nov 1 00:00"].map(text => source("%b %e %R", text))
+  expect dates(syslogs) == "2027-01-01 2027-06-01 2026-11-01"
+  expect dates(syslogs, near: "2020-01-01") == "2020-01-01 2020-06-01 2019-11-01"
+  expect dates([source("%F %R", "2010-01-01 00:00")] + syslogs)
+    == "2010-01-01 2010-01-01 2010-06-01 2009-11-01"
+}
+
+type Gap = Int where -28 <= it <= 330
+
+test "a log's real dates are found again without their years" (start: u16, gaps: List<Gap>) {
+  var real: List<time.Date> = [time.Date.from_day_number(start)]
+  for gap in gaps {
+    real.push(real[real.size - 1].plus_days(gap) else panic("it's before 9999"))
+  }
+
+  by_month = source("%m/%d %R", real.map(it => "{it.month}/{it.day} 23:59").join("\n"))
+  by_count = source("%j %R", real.map(it => "{it.day_of_year()} 00:00").join("\n"))
+
+  // A log of over a year covers a date in two ways, and the one that ends just after it is chosen.
+  // Until its year is known, a %j after February may be taken for the day before.
+  near = "{real[real.size - 1].plus_days(-1) else panic("it's after the year 0")}"
+  expect dates([each(by_month, by_count)], near) == real.map(it => "{it}").join(" ")
+}
+
 test "logs from about a year ago stay together" {
   expect dates([source("%b %e %R", "Jan 9 00:00"), source("%b %e %R", "Jan 8 00:00")])
     == "2026-01-09 2026-01-08"

@@ -62,10 +62,29 @@ fn first_year(first: Int, last: Int, anchor: Anchor) -> Int {
   }
 }
 
+// How far a day is outside a log that has this first and last day.
+spec fn distance(day: Int, first: Int, last: Int) -> Int {
+  max(max(min(first, last) - day, day - last), 0)
+}
+
+// Moving the whole log by some years couldn't suit the anchor better.
+spec fn suits(anchor: Anchor, first: Int, last: Int) -> Bool {
+  match anchor {
+    :until(today) => last <= day_of(today) + 2 < last + 366
+    :near(date) => every years: Int {
+      distance(day_of(date), first, last)
+        <= distance(day_of(date), first + years * 366, last + years * 366)
+    }
+  }
+}
+
 // Returns each line's year, given its day counted from January 1 of `leap_year`, with that year
 // standing in for its own.
 pub fn supply(days: [Int], anchor: Anchor) -> List<Int> {
   claim runs_on(result, days)
+  claim if days.size > 0 {
+    suits(anchor, result[0] * 366 + days[0], result[days.size - 1] * 366 + days[days.size - 1])
+  }
 
   if days.is_empty() { return [] }
   years = years_since_first(days)

@@ -15,6 +15,11 @@ test "a small step back isn't a new year, even across New Year" {
   expect years_of("01-01 12-31 01-01", :near(date("2027-01-01"))) == [2027, 2026, 2027]
 }
 
+test "a step back of more than 30 days is a new year" {
+  expect years_of("05-31 05-01", :until(date("2027-06-01"))) == [2027, 2027]
+  expect years_of("05-31 04-30", :until(date("2027-06-01"))) == [2026, 2027]
+}
+
 test "a log doesn't end in the future, unless by a day or two" {
   expect years_of("01-08", :until(date("2027-01-06"))) == [2027]
   expect years_of("01-09", :until(date("2027-01-06"))) == [2026]
