@@ -32,6 +32,7 @@ Dates
   error, for `--max-skew` too.
 - A date has to end at a space or the line's end. With `--date-in`, it has to fill the first match's
   group. Anything else is leftover text.
+- A space in the format, or `%Z`, never ends a number early. Such a date is impossible.
 - A line that has a date's shape and impossible numbers, or the wrong weekday, stops the run. So does
   a time outside the years 0 to 9999, before or after it's corrected.
 - A 60th second is accepted only at the end of a day in UTC, and is read as the next second.

@@ -1,11 +1,12 @@
 // The C side of calendar.stet. It never calls setlocale, so months and weekdays are in English.
 // cc: -D_GNU_SOURCE
+#include <ctype.h>
 #include <string.h>
 #include <time.h>
 #include "stet.h"
 
 // Returns a copy that ends in a zero byte. Stet frees it when the call ends.
-static const char *c_string(Bytes bytes) {
+static char *c_string(Bytes bytes) {
   char *string = stet_allocate(bytes.size + 1);
   if (bytes.size > 0) memcpy(string, bytes.data, bytes.size);
   return string;
@@ -18,14 +19,41 @@ static Fields fields_of(const struct tm *tm) {
   };
 }
 
+// Whether the format goes on with something that can match nothing: a space, %n, %t or %Z.
+static bool starts_with_gap(const char *format) {
+  if (*format != '%') return isspace((unsigned char)*format);
+  char letter = format[1 + strspn(format + 1, "_-^#0123456789")];
+  return letter == 'n' || letter == 't' || letter == 'Z';
+}
+
+// Reads the text again as far as each of the format's gaps. It's done here, since a call into the
+// sandbox costs far more than strptime does.
+static bool splits_number(const char *text, char *format) {
+  for (char *at = format; *at; at++) {
+    if (!starts_with_gap(at)) continue;
+    char kept = *at;
+    *at = 0;
+    const char *end = strptime(text, format, &(struct tm){0});
+    *at = kept;
+    if (end && end > text && isdigit((unsigned char)end[-1]) && isdigit((unsigned char)*end)) {
+      return true;
+    }
+  }
+  return false;
+}
+
 static ParsedOrNone calendar_strptime(Bytes text, Bytes format) {
   struct tm tm = {0};
   const char *start = c_string(text);
-  const char *end = strptime(start, c_string(format), &tm);
+  char *directives = c_string(format);
+  const char *end = strptime(start, directives, &tm);
   if (!end) return (ParsedOrNone){.is_some = false};
 
   // For %s, glibc gives the machine's local time, and sets tm_gmtoff to match.
-  Parsed parsed = {.size = end - start, .fields = fields_of(&tm), .utc_offset = tm.tm_gmtoff};
+  Parsed parsed = {
+    .size = end - start, .fields = fields_of(&tm), .utc_offset = tm.tm_gmtoff,
+    .splits_number = splits_number(start, directives),
+  };
   return (ParsedOrNone){.is_some = true, .value = parsed};
 }
 

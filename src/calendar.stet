@@ -14,7 +14,8 @@ pub data Fields {
 pub data Parsed {
   size: Size,  // how many bytes strptime read
   fields: Fields,
-  utc_offset: i32,  // in seconds, and 0 if the format has none
+  utc_offset: i32,      // in seconds, and 0 if the format has none
+  splits_number: Bool,  // whether a space or %Z in the format fell between two digits
 }
 
 pub data Normalized {

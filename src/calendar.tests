@@ -12,6 +12,12 @@ test "text that doesn't fit is none, and a zero byte ends it" {
   expect Calendar.strptime("2027-01\0-06", "%F") is none
 }
 
+test "strptime may split a number at a space in the format" {
+  parsed = Calendar.strptime("00:00:75 2027", "%T %Y") else panic("it fits")
+  expect parsed.fields.second == 7 and parsed.fields.year == 5 and parsed.splits_number
+  expect Calendar.strptime("00:00:07 2027", "%T %Y")?.splits_number == false
+}
+
 test "strptime accepts February 30, and timegm moves it into March" {
   parsed = Calendar.strptime("2027-02-30", "%F") else panic("it fits")
   normalized = Calendar.timegm(parsed.fields)

@@ -29,13 +29,13 @@ pub table FormatProblem | message: Str {
 }
 
 // The directives that give each field, alone or with others.
-const year_directives = ascii_set("YyFDxcs")
-const month_directives = ascii_set("mbBhjFDxcs")
-const day_directives = ascii_set("dejFDxcs")
-const weekday_directives = ascii_set("aAuwc")
-const hour_directives = ascii_set("HkIlRTXrcs")
-const minute_directives = ascii_set("MRTXrcs")
-const second_directives = ascii_set("STXrcs")
+const year_directives = ascii_set("YyFDxs")
+const month_directives = ascii_set("mbBhjFDxs")
+const day_directives = ascii_set("dejFDxs")
+const weekday_directives = ascii_set("aAuw")
+const hour_directives = ascii_set("HkIlRTXrs")
+const minute_directives = ascii_set("MRTXrs")
+const second_directives = ascii_set("STXrs")
 
 // Week numbers are left out, since glibc ignores some, and so is %C, which would replace a supplied
 // year.
@@ -77,7 +77,21 @@ fn split_at_fraction(format: Str, directives: [Directive]) -> (Text, Fraction?) 
   (format[..head_end], Fraction { separator: format[head_end..start], tail: format[end..] })
 }
 
-pub fn DateFormat.parse(format: Str) -> DateFormat {
+// %c has spaces inside it, and a number that's split at one is only noticed if they're in plain
+// view.
+fn spelled_out(format: Str) -> Text {
+  var text = "", at = 0
+  for directive in directives_of(format) {
+    if directive.letter != 'c' { continue }
+    text.add("{format[at..directive.start]}%a %b %e %T %Y")
+    at = directive.end
+  }
+
+  text + format[at..]
+}
+
+pub fn DateFormat.parse(written: Str) -> DateFormat {
+  format = spelled_out(written)
   directives = directives_of(format)
   if not has_any(directives, month_directives) or not has_any(directives, day_directives) {
     fail FormatProblem.no_day

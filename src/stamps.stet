@@ -1,5 +1,5 @@
-// Reads one timestamp. strptime stops quietly at text that it can't use, and timegm turns February
-// 30 into a day in March, so both are checked here.
+// Reads one timestamp. strptime stops quietly at text that it can't use, or hands the end of a
+// number to the next field, and timegm turns February 30 into a day in March. All are checked here.
 
 import time
 import ./calendar { Calendar, Fields, Parsed }
@@ -120,6 +120,7 @@ pub fn read(text: [u8], format: DateFormat, year: time.Year, ending: Ending = :w
     return none
   }
 
+  if found.parsed.splits_number { fail BadStamp.impossible }
   size = found.parsed.size
   leftover = leftover_after(text, size, ending)
   if not leftover.is_empty() {

@@ -64,6 +64,34 @@ test "impossible dates are refused" {
   expect outcome("%s", each("1803945600000", "18446744075513497216")) == "impossible"
 }
 
+// strptime would read 75 seconds as 7, and give the 5 to whatever comes next.
+test "a number is never split between two fields" {
+  (format, line) = each(
+    ("%b %e %T %Y", "Jan  6 00:00:75 2027 up"),
+    ("%b %e %T %Y", "Jan  6 00:00:123 2027 up"),
+    ("%c", "Thu Jan  6 00:00:75 2027 up"),
+    ("%Y %m %d %H %M", "2027 01 45 10 00 up"),
+    ("%Y%n%m%t%d %H %M", "2027 21 01 10 00 up"),
+    ("%F %T %Z", "2027-01-06 00:00:75 UTC up"),
+    ("%F %T %Z", "2027-01-06 00:00:123 UTC up"),
+    ("%FT%T%^Z", "2027-01-06T00:00:75Z up"),
+    ("%FT%T.%f%Z", "2027-01-06T00:00:75.5Z up"),
+  )
+  expect outcome(format, line) == "impossible"
+}
+
+test "numbers that are meant to touch still may" {
+  (format, line) = each(
+    ("%Y%m%d%H%M%S", "20270106050607 up"),
+    ("%Y%m%d %k%M%S", "20270106  50607 up"),
+    ("%c", "Wed Jan  6 05:06:07 2027 up"),
+    ("%F %T %Z", "2027-01-06 05:06:07 UTC up"),
+    ("%FT%T%Z", "2027-01-06T05:06:07Z up"),
+    ("%%Z%%c%F %T", "%Z%c2027-01-06 05:06:07 up"),
+  )
+  expect outcome(format, line) == "2027-01-06T05:06:07.000Z 1000000"
+}
+
 test "a weekday has to be the date's" {
   expect outcome("%a %b %e %T", "Wed Jan  6 00:00:00") == "2027-01-06T00:00:00.000Z 1000000"
   expect outcome("%a %b %e %T", "Thu Jan  6 00:00:00") == "impossible"
