@@ -34,7 +34,8 @@ Dates
   group. Anything else is leftover text.
 - A space in the format, or `%Z`, never ends a number early. Such a date is impossible.
 - A line that has a date's shape and impossible numbers, or the wrong weekday, stops the run. So does
-  a time outside the years 0 to 9999, before or after it's corrected.
+  one that differs from the format's own digits, as in `+00:00`, and a time outside the years 0 to
+  9999, before or after it's corrected.
 - A 60th second is accepted only at the end of a day in UTC, and is read as the next second.
 - A fraction may be missing, along with the `.` or `,` before it. Digits past the sixth are dropped.
 - A stamp is taken to be rounded down, so 10:00:00 means any time in that second.

@@ -118,3 +118,18 @@ pub fn DateFormat.parse(written: Str) -> DateFormat {
 
 // A weekday can't be checked until the year is known.
 pub fn DateFormat.ignoring_weekday(self) -> DateFormat { DateFormat { ..self, has_weekday: false } }
+
+// 1 is in range for every field, so strptime judges only the shape of what this returns.
+pub fn with_ones(text: [u8]) -> List<u8> {
+  text.map(byte => if byte.is_digit() { u8('1') } else { byte })
+}
+
+// The format for such a text, in case it has digits of its own, as 20%y does. strptime ignores a
+// directive's width, so that may change too.
+pub fn DateFormat.with_ones(self) -> DateFormat {
+  DateFormat {
+    ..self,
+    head: with_ones(@head).utf8_lossy(),
+    fraction: @fraction.map(it => Fraction { ..it, tail: with_ones(it.tail).utf8_lossy() }),
+  }
+}

@@ -3,7 +3,7 @@
 
 import time
 import ./calendar { Calendar, Fields, Parsed }
-import ./formats { DateFormat, second }
+import ./formats { DateFormat, second, with_ones }
 import ./merge { Micros }
 
 // A clock's reading, which was at least `time` and less than `time + resolution`.
@@ -29,18 +29,13 @@ fn parse_in_year(text: [u8], format: [u8], year: time.Year) -> Parsed? {
   Parsed { ..parsed, size: parsed.size - prefix.size }
 }
 
-// 1 is in range for every field, so strptime judges only the shape of what this returns.
-fn with_ones(text: [u8]) -> List<u8> {
-  text.map(byte => if byte.is_digit() { u8('1') } else { byte })
-}
-
 fn match_format(text: [u8], format: DateFormat, year: time.Year) -> Match? {
   head = try parse_in_year(text, format.head, year)
   fraction = format.fraction else return Match { parsed: head }
 
   // With no separator, the 5 of an impossible 75 seconds would pass for the start of the fraction.
   if fraction.separator.is_empty()
-      and parse_in_year(with_ones(text), format.head, year)?.size != head.size {
+      and parse_in_year(with_ones(text), with_ones(format.head), year)?.size != head.size {
     return none
   }
 
@@ -65,7 +60,7 @@ fn match_format(text: [u8], format: DateFormat, year: time.Year) -> Match? {
 // Returns how much of the text has the format's shape, whatever its numbers are. This tells a date
 // such as 2027-13-45 from a line that has no date.
 fn shape_size(text: [u8], format: DateFormat, year: time.Year) -> Size? {
-  match_format(with_ones(text), format, year)?.parsed.size
+  match_format(with_ones(text), format.with_ones(), year)?.parsed.size
 }
 
 // Returns the seconds since 1970, or none if there was never such a time.

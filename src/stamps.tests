@@ -92,6 +92,15 @@ test "numbers that are meant to touch still may" {
   expect outcome(format, line) == "2027-01-06T05:06:07.000Z 1000000"
 }
 
+test "a format may have digits of its own" {
+  expect outcome("%FT%T+00:00", "2027-13-06T00:00:00+00:00") == "impossible"
+  expect outcome("20%y-%m-%d %T", each("2027-01-06 25:00:00", "2027-01-06 00:00:75"))
+    == "impossible"
+  expect outcome("%F %T.%3f 0", "2027-01-45 00:00:00.123 0") == "impossible"
+  expect outcome("20%y%m%d%H%M%S%f", "20270106000057123") == "2027-01-06T00:00:57.123Z 1000"
+  expect outcome("20%y%m%d%H%M%S%f", "20270106000075123") == "impossible"
+}
+
 test "a weekday has to be the date's" {
   expect outcome("%a %b %e %T", "Wed Jan  6 00:00:00") == "2027-01-06T00:00:00.000Z 1000000"
   expect outcome("%a %b %e %T", "Thu Jan  6 00:00:00") == "impossible"
