@@ -29,7 +29,7 @@ Dates
 - A format has to give a month, a day, an hour and a minute, and `%I` needs `%p`. `%C` and week
   numbers are refused. Names of months and days are in English.
 - A date without `%z` is read as UTC, and `%Z` is skipped. So a local time zone counts as clock
-  error, for `--max-skew` too.
+  error, for `--max-skew` too. An offset of a day or more is impossible, and one beside `%s` is ignored.
 - A date has to end at a space or the line's end. With `--date-in`, it has to fill the first match's
   group. Anything else is leftover text.
 - A space in the format, or `%Z`, never ends a number early. Such a date is impossible.

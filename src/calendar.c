@@ -1,6 +1,7 @@
 // The C side of calendar.stet. It never calls setlocale, so months and weekdays are in English.
 // cc: -D_GNU_SOURCE
 #include <ctype.h>
+#include <stdlib.h>
 #include <string.h>
 #include <time.h>
 #include "stet.h"
@@ -42,14 +43,23 @@ static bool splits_number(const char *text, char *format) {
   return false;
 }
 
+// For %s, glibc gives the local time.
+static void make_local_time_utc(void) {
+  static bool is_done;
+  if (is_done) return;
+  if (setenv("TZ", "UTC0", 1) != 0) abort();
+  tzset();
+  is_done = true;
+}
+
 static ParsedOrNone calendar_strptime(Bytes text, Bytes format) {
+  make_local_time_utc();
   struct tm tm = {0};
   const char *start = c_string(text);
   char *directives = c_string(format);
   const char *end = strptime(start, directives, &tm);
   if (!end) return (ParsedOrNone){.is_some = false};
 
-  // For %s, glibc gives the machine's local time, and sets tm_gmtoff to match.
   Parsed parsed = {
     .size = end - start, .fields = fields_of(&tm), .utc_offset = tm.tm_gmtoff,
     .splits_number = splits_number(start, directives),

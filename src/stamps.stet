@@ -64,7 +64,8 @@ fn shape_size(text: [u8], format: DateFormat, year: time.Year) -> Size? {
 }
 
 // Returns the seconds since 1970, or none if there was never such a time.
-fn real_seconds(parsed: Parsed, has_weekday: Bool) -> Int? {
+fn real_seconds(parsed: Parsed, format: DateFormat) -> Int? {
+  if parsed.utc_offset.abs() >= seconds_in_day { return none }
   if time.Year.of(parsed.fields.year) is none { return none }
   is_leap_second = parsed.fields.second == 60
   written = Fields {
@@ -73,10 +74,10 @@ fn real_seconds(parsed: Parsed, has_weekday: Bool) -> Int? {
   }
 
   normalized = Calendar.timegm(written)
-  weekday = if has_weekday { written.weekday } else { normalized.fields.weekday }
+  weekday = if format.has_weekday { written.weekday } else { normalized.fields.weekday }
   if normalized.fields != (Fields { ..written, weekday }) { return none }
 
-  seconds = normalized.seconds - parsed.utc_offset
+  seconds = normalized.seconds - if format.counts_seconds { 0 } else { parsed.utc_offset }
   if not is_leap_second { return seconds }
   if (seconds + 1).floor_mod(seconds_in_day) == 0 { seconds + 1 } else { none }
 }
@@ -125,6 +126,6 @@ pub fn read(text: [u8], format: DateFormat, year: time.Year, ending: Ending = :w
   }
 
   if format.counts_seconds and has_overlong_number(text[..size]) { fail BadStamp.impossible }
-  seconds = real_seconds(found.parsed, format.has_weekday) else fail BadStamp.impossible
+  seconds = real_seconds(found.parsed, format) else fail BadStamp.impossible
   stamp_of(seconds, found.fraction_digits, format)
 }

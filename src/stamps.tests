@@ -26,6 +26,16 @@ test "an offset from UTC is taken away" {
   expect outcome("%FT%T.%f%z", "2027-01-01T00:00:00.5-0100") == "2027-01-01T01:00:00.500Z 100000"
 }
 
+test "an offset from UTC is less than a day" {
+  expect outcome("%F %T%z", "2027-01-06 00:00:00-2359") == "2027-01-06T23:59:00.000Z 1000000"
+  expect outcome("%F %T%z", "2027-01-06 00:00:00{each("+2400", "-2400", "+9900", "+0175")}")
+    == "impossible"
+}
+
+test "seconds since 1970 are in UTC, whatever offset is beside them" {
+  expect outcome("%s %z", "1803945600 +0100") == "2027-03-02T00:00:00.000Z 1000000"
+}
+
 test "a fraction is as exact as its digits, down to a microsecond" {
   expect outcome("%F %T,%f", "2027-01-01 00:00:00,012") == "2027-01-01T00:00:00.012Z 1000"
   expect outcome("%F %T.%f", "2027-01-01 00:00:00.123456789") == "2027-01-01T00:00:00.123456Z 1"

@@ -7,6 +7,7 @@ printf '1 caf\351 \000 end\n' > a
 printf '1970-01-01T00:00:01.000Z   a:1  1 caf\351 \000 end\n' > expected
 TZ=Asia/Tokyo "$PROGRAM" --format %s a > out
 grep -av '^#' out | cmp expected -
+TZ=JST-9 "$PROGRAM" --format %s a | cmp out -
 
 # A log may be a pipe.
 echo '2 piped' | "$PROGRAM" --format %s a /dev/stdin > out
