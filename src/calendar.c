@@ -27,18 +27,22 @@ static bool starts_with_gap(const char *format) {
   return letter == 'n' || letter == 't' || letter == 'Z';
 }
 
-// Reads the text again as far as each of the format's gaps. It's done here, since a call into the
-// sandbox costs far more than strptime does.
+static bool is_inside_number(const char *text, const char *at) {
+  return at > text && isdigit((unsigned char)at[-1]) && isdigit((unsigned char)*at);
+}
+
+// Reads a text that fits the format again, from one gap to the next. It's done here, since a call
+// into the sandbox costs more than strptime does.
 static bool splits_number(const char *text, char *format) {
-  for (char *at = format; *at; at++) {
+  const char *end = text;
+  for (char *piece = format, *at = format; *at; at += at[0] == '%' && at[1] == '%' ? 2 : 1) {
     if (!starts_with_gap(at)) continue;
     char kept = *at;
     *at = 0;
-    const char *end = strptime(text, format, &(struct tm){0});
+    end = strptime(end, piece, &(struct tm){0});
     *at = kept;
-    if (end && end > text && isdigit((unsigned char)end[-1]) && isdigit((unsigned char)*end)) {
-      return true;
-    }
+    if (!end || is_inside_number(text, end)) return true;
+    piece = at;
   }
   return false;
 }
