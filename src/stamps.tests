@@ -1,3 +1,5 @@
+import random
+
 // Returns the time in UTC and its resolution in microseconds, or what was wrong.
 fn outcome(format: Str, line: Str, year: time.Year = 2027) -> Text {
   stamp = read(line, DateFormat.parse(format), year) catch BadStamp(problem) {
@@ -135,6 +137,74 @@ test "glibc agrees with Stet's own calendar" (year: time.Year, month: time.Month
   }
 
   expect outcome("%F %T", "{text} 23:59:59") == expected
+}
+
+// Numbers as a log might have them, which needn't make a date.
+data Written { year: Int, month: Int, day: Int, hour: Int, minute: Int, second: Int }
+
+// Returns a number of the range, or now and then any that has two digits.
+fn draw(edit rng: random.Rng, low: Int, high: Int) -> Int {
+  if rng.below(8) == 0 { rng.below(100) } else { low + rng.below(high - low + 1) }
+}
+
+fn Written.in_format(self, format: Str) -> Text {
+  var text = format.replace("%F", "%Y-%m-%d").replace("%T", "%H:%M:%S")
+  for (directive, number) in [
+    ("%Y", @year),
+    ("%y", @year % 100),
+    ("%m", @month),
+    ("%d", @day),
+    ("%H", @hour),
+    ("%M", @minute),
+    ("%S", @second),
+  ] {
+    text = text.replace(directive, number.zero_pad(2))
+  }
+
+  text.replace("%f", "000").replace("%Z", "UTC").replace("%z", "+0000")
+}
+
+fn Written.outcome(self, resolution: Int) -> Text {
+  is_real =
+    time.Date.of(@year, @month, @day) is not none and @hour < 24 and @minute < 60 and @second < 60
+  if is_real { "{@in_format("%FT%T.%fZ")} {resolution}" } else { "impossible" }
+}
+
+const layouts: List<Text> = [
+  "%F %T",
+  "%FT%T.%f%z",
+  "%FT%T,%f%Z",
+  "%FT%T+00:00",
+  "%F %T %Z",
+  "%d/%m/%Y:%T %z",
+  "%m %d %T %Y",
+  "%T %d.%m.%y",
+  "%Y %m %d %H %M %S",
+  "%Y%m%d %H%M%S",
+  "%Y%m%d%H%M%S",
+  "%Y%m%d%H%M%S%Z",
+  "20%y%m%d%H%M%S%f",
+  "[%F %T]",
+]
+
+test "in any format, a date is read as it was written or is refused" (seed: Int) {
+  var rng = random.new(seed)
+  for format in layouts {
+    written = Written {
+      year: 2000 + rng.below(60),
+      month: draw(edit rng, 1, 12),
+      day: draw(edit rng, 1, 31),
+      hour: draw(edit rng, 0, 23),
+      minute: draw(edit rng, 0, 59),
+      second: draw(edit rng, 0, 59),
+    }
+
+    // A leap second is real, and has a test of its own.
+    if (written.hour, written.minute, written.second) == (23, 59, 60) { continue }
+    line = written.in_format(format) + ["", " up", " 12 34"][rng.below(3)]
+    expect (line, outcome(format, line))
+      == (line, written.outcome(if format.contains("%f") { 1000 } else { 1_000_000 }))
+  }
 }
 
 test "a damaged line is read or refused" (position: u8, byte: u8) {
