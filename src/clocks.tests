@@ -41,6 +41,21 @@ test "a chain of messages isn't loosened by a vague stamp in its middle" {
   expect compared([[at(100)], [vague], [at(105, (1, 0))]]).most_lead(2, 0) == 5
 }
 
+test "a clash shows a chain of messages that passes along a third log" {
+  events: Events = [
+    [at(100), at(110, (2, 1))],
+    [merge.Event { ..at(0, (0, 0)), latest: 1000 }, merge.Event { ..at(0), latest: 1000 }],
+    [at(0, (1, 1)), at(11)],
+  ]
+  _ = compared(events) catch Clash(clash) {
+    expect clash.comparisons.map(step => step.messages.map(it => (it.sent.log, it.sent.line)))
+      == [[(2, 1)], [(0, 0), (1, 1)]]
+    return
+  }
+
+  panic("there was no clash")
+}
+
 test "a promise bounds what the messages don't" {
   clocks = compared([[at(100)], [at(70, (0, 0))]], promise: 50)
   expect clocks.least_lead(1, 0) == -50 and clocks.most_lead(1, 0) == -30

@@ -6,7 +6,6 @@ import ./formats { DateFormat }
 import ./logs { Rule }
 import ./patterns { Expression }
 
-const machines = 3
 const today = time.Date { year: 2027, month: 1, day: 6 }
 
 // A line, with its times in microseconds.
@@ -16,26 +15,37 @@ data Line {
   clock_error: Int,  // what its machine's clock read then, minus the real time
   stamp: Int,
   resolution: Int,
-  sender: Size?,  // the line whose message this one receives. Each line sends its own index.
+  senders: List<Size>,  // the lines whose messages this one receives. Each sends its own index.
 }
 
 // The lines of all the logs, in the order that they were written.
 data Story { lines: List<Line>, wanders: List<Int>, max_skew: Int? }
 
+fn Story.machines(self) -> Int { @wanders.size }
+
+fn draw_resolution(edit rng: random.Rng) -> Int {
+  [1, 1, 10, 100, 1000, 1000, 10_000, 10_000][rng.below(8)]
+}
+
 // Makes up a true story, with clocks that are wrong by up to 20 ms and may stamp only to 10 ms.
 fn true_story(edit rng: random.Rng) -> Story {
+  machines = 2 + rng.below(4)
   errors = List.filled_by(machines, _ => rng.below(21) * 1000)
   wanders = List.filled_by(machines, _ => [0, 0, 3000][rng.below(3)])
-  resolutions = List.filled_by(machines, _ => [1, 1000, 10_000][rng.below(3)])
+  resolutions = List.filled_by(machines, _ => draw_resolution(edit rng))
   var lines = List<Line>(), real_time = 100_000
-  for i in 0..rng.below(14) {
+  for i in 0..rng.below(18) {
     real_time += rng.below(5) * 1000
     machine = rng.below(machines)
     clock_error = errors[machine] - rng.below(wanders[machine] + 1)
-    resolution = resolutions[machine]
+    resolution = if rng.below(8) == 0 { draw_resolution(edit rng) } else { resolutions[machine] }
     stamp = (real_time + clock_error) / resolution * resolution
-    sender: Size? = if i > 0 and rng.below(3) > 0 { i - 1 - rng.below(min(i, 3)) } else { none }
-    lines.push(Line { machine, real_time, clock_error, stamp, resolution, sender })
+    var senders = List<Size>()
+    for _ in 0..min(i, [0, 0, 1, 1, 1, 3][rng.below(6)]) {
+      senders.push(i - 1 - rng.below(min(i, 4)))
+    }
+
+    lines.push(Line { machine, real_time, clock_error, stamp, resolution, senders })
   }
 
   Story { lines, wanders, max_skew: if rng.below(3) == 0 { 23_000 } else { none } }
@@ -47,7 +57,9 @@ fn tamper(edit story: Story, edit rng: random.Rng) {
   for i, edit line in story.lines {
     if rng.below(8) == 0 { line.stamp += (rng.below(5) - 2) * 10_000 }
     other = rng.below(count)
-    if rng.below(8) == 0 and other != i { line.sender = other }
+    if rng.below(8) == 0 and other != i {
+      line.senders.insert(rng.below(line.senders.size + 1), other)
+    }
   }
 }
 
@@ -62,12 +74,14 @@ fn Story.text(self, index: Int) -> List<u8> {
   line = @lines[index]
   places = match line.resolution {
     1 => 6
+    10 => 5
+    100 => 4
     1000 => 3
     else => 2
   }
 
-  receipt = if line.sender is some(sender) { " <{sender}" } else { "" }
-  concat(["1.{(line.stamp / line.resolution).zero_pad(places)} >{index}{receipt}"])
+  receipts = line.senders.map(sender => " <{sender}").join("")
+  concat(["1.{(line.stamp / line.resolution).zero_pad(places)} >{index}{receipts}"])
 }
 
 fn Story.timeline(self) -> Timeline {
@@ -76,7 +90,7 @@ fn Story.timeline(self) -> Timeline {
     Rule { role: :sent, kind: "m", expression: Expression.parse(">([0-9]+)") },
     Rule { role: :received, kind: "m", expression: Expression.parse("<([0-9]+)") },
   ]
-  sources = List.filled_by(machines, machine => Source {
+  sources = List.filled_by(@machines(), machine => Source {
     name: "log",
     lines: @log(machine).map(i => @text(i)),
     format,
@@ -95,7 +109,7 @@ test "a true story gets a timeline that never misleads" (seed: Int) {
   expect shown.sorted() == List.filled_by(story.lines.size, i => i)
   expect timeline.rows.map(row => row.time).is_sorted()
   for at, index in shown {
-    if story.lines[index].sender is some(sender) { expect shown[..at].has(sender) }
+    for sender in story.lines[index].senders { expect shown[..at].has(sender) }
     if at > 0 and not timeline.rows[at].is_doubtful { expect shown[at - 1] < index }
   }
 
@@ -124,6 +138,7 @@ fn Model.put_before(edit self, a: Int, b: Int) {
 
 fn Model.of(story: Story) -> Model {
   count = story.lines.size
+  machines = story.machines()
   size = count + machines
   var model = Model {
     most: List.filled_by(size, a => List.filled_by(size, b => if a == b { 0 } else { unlimited })),
@@ -132,11 +147,13 @@ fn Model.of(story: Story) -> Model {
   }
 
   for b, line in story.lines {
-    if line.sender is some(a) { model.put_before(a, b) }
+    for a in line.senders { model.put_before(a, b) }
     for a in story.log(line.machine).filter(it => it < b) {
       model.put_before(a, b)
-      model.wanders[line.machine] =
-        max(model.wanders[line.machine], story.lines[a].stamp - line.stamp)
+      step_back = story.lines[a].stamp - line.stamp
+      if step_back >= line.resolution {
+        model.wanders[line.machine] = max(model.wanders[line.machine], step_back)
+      }
     }
   }
 
@@ -181,13 +198,13 @@ fn Model.verdict(self) -> Text {
 
 // The most that one machine's clock can ever read beyond another's.
 fn Model.most_ahead(self, machine: Int, other: Int) -> Micros? {
-  first_clock = @most.size - machines
+  first_clock = @most.size - @wanders.size
   most = @most[first_clock + machine][first_clock + other]
   if most == unlimited { none } else { Micros(most + @wanders[other]) }
 }
 
 fn Story.expect_real(self, message: Message) {
-  expect @lines[@index_of(message.received)].sender == @index_of(message.sent)
+  expect @lines[@index_of(message.received)].senders.has(@index_of(message.sent))
 }
 
 // Whether a message was sent by the line that received another, or by a later one of that log.
@@ -203,7 +220,16 @@ fn Story.expect_circle(self, circle: [Message]) {
   }
 }
 
-fn Story.expect_clash(self, clash: Clash) {
+// What a step of a clash can say, going by the stamps at and around the ends of its messages.
+fn Story.most_shown_by(self, step: clocks.Comparison, wanders: [Int]) -> Int {
+  first = step.messages.first() else return (@max_skew else unlimited) + wanders[step.from]
+  last = step.messages[step.messages.size - 1]
+  starts = @log(step.from)[..first.sent.line + 1].map(i => @lines[i].stamp)
+  ends = @log(step.to)[last.received.line..].map(i => @lines[i].stamp + @lines[i].resolution - 1)
+  (ends.min() else unlimited) + wanders[step.to] - (starts.max() else 0)
+}
+
+fn Story.expect_clash(self, clash: Clash, wanders: [Int]) {
   steps = clash.comparisons
   expect steps.sum(step => step.most) < 0
   for i, step in steps {
@@ -211,6 +237,7 @@ fn Story.expect_clash(self, clash: Clash) {
     expect (step.messages.first()?.sent.log else step.from) == step.from
     expect (step.messages.last()?.received.log else step.to) == step.to
     expect not step.messages.is_empty() or @max_skew is not none
+    expect step.most == @most_shown_by(step, wanders)
     for message in step.messages { @expect_real(message) }
     for j in 1..step.messages.size { expect follows(step.messages[j], step.messages[j - 1]) }
   }
@@ -226,7 +253,7 @@ fn expect_as_modeled(story: Story) {
       }
       Clash(clash) => {
         expect model.verdict() == "clash"
-        story.expect_clash(clash)
+        story.expect_clash(clash, model.wanders)
       }
       else => panic("a story's logs can be read and shown")
     }
