@@ -36,6 +36,57 @@ test "logs in different formats are merged" with scenarios {
   })
 }
 
+// These are the pieces that a reader or a printer might drop, trim or take for an ending.
+const awkward: List<Text> = [
+  "",
+  " ",
+  "\t",
+  "#",
+  "?",
+  "x\ry",
+  "\0",
+  "é",
+  "\u{feff}",
+  "\u{1b}[0m",
+  "same",
+]
+
+data Entry { is_second_log: Bool, stamp: u8?, pieces: (u8, u8), ends_with_cr: Bool }
+
+test "every line of the files is printed once, unchanged and in order" (entries: List<Entry>)
+    with scenarios {
+  var files: List<Text> = ["0 a\n", "0 b\n"], lines: List<List<Text>> = [["0 a"], ["0 b"]]
+  for entry in entries {
+    log = if entry.is_second_log { 1 } else { 0 }
+    date = if entry.stamp is some(stamp) { "{stamp} " } else { "" }
+    (first, second) = entry.pieces
+    line = date + awkward[first % awkward.size] + awkward[second % awkward.size]
+    lines[log].push(line)
+    files[log].add(line + if entry.ends_with_cr { "\r\n" } else { "\n" })
+  }
+
+  with_logs(files[0], files[1], scene: () => {
+    var shown: List<List<Text>> = [[], []]
+    for row in run_command("-f %s a b").stdout.split('\n') {
+      if row.is_empty() or row.starts_with("#") { continue }
+      log = if row[27] == 'a' { 0 } else { 1 }
+      label = "{["a", "b"][log]}:{shown[log].size + 1}"
+      width = "a:{max(lines[0].size, lines[1].size)}".size
+      shown[log].push(row[27..].strip_prefix("{label.pad_end(width)}  ") else panic("it's labeled"))
+    }
+
+    expect shown == lines
+  })
+}
+
+test "a byte-order mark is dropped, and a last line needs no ending" with scenarios {
+  with_logs("\u{feff}1 x\n\n1 x", scene: () => {
+    expect run_command("-f %s a").stdout.ends_with(
+      "a:1  1 x\n1970-01-01T00:00:01.000Z   a:2  \n1970-01-01T00:00:01.000Z   a:3  1 x\n"
+    )
+  })
+}
+
 // In these logs, dates are seconds since 1970, >x sends the message x, and <x receives it.
 const arrows = "-f %s.%f -s m '>(.)' -r m '<(.)'"
 

@@ -5,6 +5,7 @@ import ./clocks { Clash }
 import ./formats { DateFormat }
 import ./logs { Rule }
 import ./patterns { Expression }
+import ./report
 
 const today = time.Date { year: 2027, month: 1, day: 6 }
 
@@ -84,21 +85,23 @@ fn Story.text(self, index: Int) -> List<u8> {
   concat(["1.{(line.stamp / line.resolution).zero_pad(places)} >{index}{receipts}"])
 }
 
-fn Story.timeline(self) -> Timeline {
+fn Story.sources(self) -> List<Source> {
   format = DateFormat.parse("%s.%f")
   rules: List<Rule> = [
     Rule { role: :sent, kind: "m", expression: Expression.parse(">([0-9]+)") },
     Rule { role: :received, kind: "m", expression: Expression.parse("<([0-9]+)") },
   ]
-  sources = List.filled_by(@machines(), machine => Source {
-    name: "log",
+  List.filled_by(@machines(), machine => Source {
+    name: "log{machine}",
     lines: @log(machine).map(i => @text(i)),
     format,
     rules,
     wander: 1us * @wanders[machine],
   })
+}
 
-  Timeline.of(sources, Assumptions { today, max_skew: @max_skew.map(skew => 1us * skew) })
+fn Story.timeline(self) -> Timeline {
+  Timeline.of(@sources(), Assumptions { today, max_skew: @max_skew.map(skew => 1us * skew) })
 }
 
 test "a true story gets a timeline that never misleads" (seed: Int) {
@@ -119,6 +122,51 @@ test "a true story gets a timeline that never misleads" (seed: Int) {
       difference = Micros(line.clock_error - other.clock_error)
       expect (known.least else difference) <= difference <= (known.most else difference)
     }
+  }
+}
+
+// Reads the length of time that follows some words of a heading, in microseconds.
+fn length_after(note: Str, words: Str) -> Int? {
+  number = (try note.cut_text(words).1).cut('s').0
+  (whole, fraction) = number.cut('.')
+  "{whole}{(fraction else "").pad_end(6, '0')}".to_int() else panic("it's a number")
+}
+
+test "what's printed is the timeline, with its bounds rounded outward" (seed: Int) {
+  var rng = random.new(seed), output = List<u8>()
+  var story = true_story(edit rng)
+
+  // Half of the stories have only stamps that are shown to the millisecond.
+  if rng.below(2) == 0 {
+    for edit line in story.lines {
+      line.resolution = max(line.resolution, 1000)
+      line.stamp -= line.stamp % line.resolution
+    }
+  }
+
+  for edit wander in story.wanders { wander += rng.below(1000) }
+  timeline = story.timeline()
+  report.write(story.sources(), timeline, bytes => output.extend(bytes))
+  printed = output.utf8_lossy()
+  (places, step) = if story.lines.any(line => line.resolution <= 100) { (6, 1) } else { (3, 1000) }
+
+  rows = printed.lines().filter(line => not line.starts_with("#"))
+  expect rows.map(row => row.words().list().join(" ")) == timeline.rows.map(row => {
+    fraction = (row.time.micros() % 1_000_000 / step).zero_pad(places)
+    mark = if row.is_doubtful { " ?" } else { "" }
+    text = story.text(story.index_of(row.place)).utf8_lossy()
+    "1970-01-01T00:00:01.{fraction}Z{mark} log{row.place.log}:{row.place.line + 1} {text}"
+  })
+
+  expect printed.contains("# ? marks") == timeline.rows.any(row => row.is_doubtful)
+  for log, found in timeline.disagreements {
+    known = found else continue
+    note = printed.cut_text("# log{log}'s clock minus log{known.other}'s is ").1?.cut('\n').0
+      else panic("each clock has a note")
+    expect length_after(note, "at least ") == known.least.map(it => Int(it).floor_div(step) * step)
+    expect length_after(note, "at most ") == known.most.map(it => Int(it).ceil_div(step) * step)
+    expect length_after(note, "taken as ") is some(taken)
+      and 2 * (taken - known.assumed).abs() <= step
   }
 }
 
