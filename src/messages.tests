@@ -61,3 +61,73 @@ test "an identifier that two logs sent isn't guessed at" {
   expect matches_in(">x|>x|<x", skips_ambiguous: true) == Matches { ambiguous_count: 1 }
   expect matches_in(">x|>x") == Matches {}
 }
+
+test "the first two logs to send an identifier are the ones that are shown" {
+  expect matches_in(">x|>x,>x|>x|<x") fails Ambiguous { second: Place { log: 1, line: 0 }, .. }
+}
+
+// One of the marks that `source` has rules for, with an identifier, on one of a few lines.
+data Mention { log: Few, line: Few, mark: Mark, is_x: Bool }
+
+type Few = Int where 0 <= it < 3
+
+table Mark    | sign: Str | is_send: Bool | is_reply: Bool {
+  request     | ">"       | true          | false
+  retry       | "!"       | true          | false
+  got_request | "<"       | false         | false
+  reply       | "]"       | true          | true
+  got_reply   | "["       | false         | true
+}
+
+fn Mention.place(self) -> Place { Place { log: @log, line: @line } }
+
+fn logs_of(mentions: [Mention]) -> Text {
+  List
+    .filled_by(
+      3,
+      log => List
+        .filled_by(3, line => {
+          mentions
+            .filter(it => it.log == log and it.line == line)
+            .map(it => "{it.mark.sign}{if it.is_x { "x" } else { "X" }}")
+            .join(" ")
+        })
+        .join(","),
+    )
+    .join("|")
+}
+
+fn in_order(messages: [Message]) -> List<Message> {
+  messages.sorted_by(it => (it.received.log, it.received.line, it.sent.log, it.sent.line))
+}
+
+test "each receipt is matched as a search of all the sends would match it" (
+  mentions: List<Mention>,
+) {
+  var model = Matches {}
+  for receipt in mentions.filter(it => not it.mark.is_send) {
+    sends = mentions.filter(it => {
+      it.mark.is_send and it.mark.is_reply == receipt.mark.is_reply and it.is_x == receipt.is_x
+    })
+
+    first = sends.min_by(it => it.line) else {
+      model.unsent_count += 1
+      continue
+    }
+
+    if sends.any(it => it.log != first.log) {
+      model.ambiguous_count += 1
+    } else if first.place() != receipt.place() {
+      model.messages.push(Message { sent: first.place(), received: receipt.place() })
+    }
+  }
+
+  found = matches_in(logs_of(mentions), skips_ambiguous: true)
+  expect Matches { ..found, messages: in_order(found.messages) }
+    == Matches { ..model, messages: in_order(model.messages) }
+  if model.ambiguous_count > 0 {
+    expect matches_in(logs_of(mentions)) fails Ambiguous { .. }
+  } else {
+    expect matches_in(logs_of(mentions)) == found
+  }
+}
