@@ -31,6 +31,11 @@ test "a clock is only corrected as far as a message one way demands" {
   expect compared([[at(70, (1, 0))], [at(100)]]).likely_leads() == [0, 30]
 }
 
+test "a clock is left alone if 0 is one of its bounds" {
+  expect compared([[at(100), at(110, (1, 0))], [at(each(100, 110), (0, 0))]]).likely_leads()
+    == [0, 0]
+}
+
 test "clocks are compared through a third, even by unrelated messages" {
   clocks = compared([[at(100)], [at(0), at(110, (0, 0))], [at(7, (1, 0))]])
   expect clocks.most_lead(2, 0) == 17
@@ -50,6 +55,17 @@ test "a clash shows a chain of messages that passes along a third log" {
   _ = compared(events) catch Clash(clash) {
     expect clash.comparisons.map(step => step.messages.map(it => (it.sent.log, it.sent.line)))
       == [[(2, 1)], [(0, 0), (1, 1)]]
+    return
+  }
+
+  panic("there was no clash")
+}
+
+test "of a line's messages, a clash shows the one that it rests on" {
+  sends: List<Place> = [Place { log: 0, line: 0 }, Place { log: 0, line: 1 }]
+  events: Events = [[at(10), at(100)], [merge.Event { ..at(50), sends }]]
+  _ = compared(events, promise: 1) catch Clash(clash) {
+    expect clash.comparisons.flat_map(step => step.messages).map(it => it.sent) == [sends[1]]
     return
   }
 

@@ -19,7 +19,7 @@ test "a format is split at its fraction" {
 test "a format that can't fix a moment is refused" {
   expect DateFormat.parse(each("", "%T", "%Y-%m %T", "%d %T")) fails :no_day
   expect DateFormat.parse(each("%F", "%F %H", "%F %M:%S")) fails :no_time
-  expect DateFormat.parse("%F %I:%M") fails :no_meridiem
+  expect DateFormat.parse(each("%F %I:%M", "%F %l:%M")) fails :no_meridiem
   expect DateFormat.parse(
     each("%F %T %", "%F %T %Q", "%C %b %e %T", "%F %T %é")
   ) fails :unknown_directive

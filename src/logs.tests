@@ -22,6 +22,16 @@ test "a line with no date takes its neighbor's" {
   expect read_all([log], none, today)[0].undated_count == 4
 }
 
+test "only a line's first match of --date-in is its date" {
+  log = Source {
+    ..source("%F %R", "<2020-01-01 00:00> due <2021-01-01 00:00>\n<none> <2022-01-01 00:00>"),
+    date_in: Expression.parse("<([^>]*)>"),
+  }
+
+  expect dates([log]) == "2020-01-01 2020-01-01"
+  expect read_all([log], none, today)[0].undated_count == 1
+}
+
 test "a log has to have a date, unless it's empty" {
   expect dates([source("%F %R", ""), source("%b %e %R", "")]) == ""
   expect dates([source("%F %R", ""), source("%F %R", "Jan 1 00:00")]) fails :no_dates(1)

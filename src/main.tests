@@ -190,6 +190,38 @@ test "logs that only talk to each other are compared with each other" with scena
   })
 }
 
+test "a clock is compared with one that was itself corrected" with scenarios {
+  with_logs("10.000001 >x", "7.000001 <x <y", "9.000001 >y", () => {
+    expect run_command("{arrows} a b c").stdout.contains("""
+      # b's clock minus a's is at most -3s, and is taken as -3s
+      # c's clock minus b's is at least 2s, and is taken as 3s
+      """)
+  })
+}
+
+test "a log's own option replaces the common one, for that log alone" with scenarios {
+  with_logs("10.000000 >x", "20.000000 <x", "30.000000 <x", () => {
+    expect run_command("{arrows} --wander 1s a b --wander 5s c").stdout.contains("""
+      # b's clock minus a's is at most 16s, and is taken as 0s
+      # c's clock minus a's is at most 22s, and is taken as 0s
+      """)
+  })
+}
+
+test "the smallest step back is noted" with scenarios {
+  with_logs("1.000001 one\n1.000000 two", scene: () => {
+    expect run_command("-f %s.%f a").stdout.contains("# a goes back by 0.000001s")
+  })
+}
+
+test "long identifiers that differ at the end are different messages" with scenarios {
+  id = "0123456789abcdef".repeat(20)
+  with_logs("1 >{id}0", "2 <{id}0\n3 <{id}1", scene: () => {
+    expect run_command("-f %s -s m '>(.+)' -r m '<(.+)' a b").stdout
+      .starts_with("# 1 receipt matched to a send, 1 with no send\n")
+  })
+}
+
 test "stamps that go back are noted, and their lines stay in order" with scenarios {
   with_logs("5 one\n3 two\n6 three", scene: () => {
     expect run_command("-f %s a") == printed("""
@@ -245,6 +277,15 @@ test "a message may contradict --max-skew" with scenarios {
         received b:1: 5 <x
       If a clock drifted or was set during its log, allow for that with --wander.
       """)
+  })
+}
+
+// No clocks within a second of each other could do this, since b's is steady. NOTES.md has it as an
+// open question.
+test "--max-skew doesn't limit how far a clock wanders" with scenarios {
+  with_logs("5 <x", "10 >x", scene: () => {
+    expect run_command("{arrows} --max-skew 1s a --wander 10s b").stdout
+      .contains("b's clock minus a's is at least -1s and at most 21s")
   })
 }
 
@@ -309,7 +350,9 @@ test "a date may be in the middle of its line" with scenarios {
 }
 
 test "a time that can't be shown is refused" with scenarios {
-  with_logs("9999-12-31 23:30-01", scene: () => {
+  with_logs("9999-12-31 23:30-01", "0000-01-01 00:30+01", scene: () => {
+    expect run_command("-f '%F %R%z' b")
+      == refused("the corrected time is outside the years 0 to 9999:\n  b:1: 0000-01-01 00:30+01")
     expect run_command("-f '%F %R%z' a")
       == refused("the corrected time is outside the years 0 to 9999:\n  a:1: 9999-12-31 23:30-01")
   })
@@ -321,6 +364,7 @@ test "mistakes on the command line" with scenarios {
     expect run_command("a -f '%F %T' b") == refused("b needs a --format")
     expect run_command("a -f %T") == refused("the format '%T' needs a month and a day")
     expect run_command("-f %s a ./a") == refused("a and ./a are the same log")
+    expect run_command("-f %s a b a") == refused("a and a are the same log")
     expect run_command("-f %s -s m id a")
       == refused("can't use the expression 'id': it needs exactly one group in parentheses")
     expect run_command("-f %s --wander=-1s a")

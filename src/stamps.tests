@@ -118,10 +118,31 @@ test "a weekday has to be the date's" {
   expect outcome("%a %b %e %T", "Thu Jan  6 00:00:00") == "impossible"
 }
 
+test "a weekday is checked however it's written" {
+  (directive, right, wrong) =
+    each(("%A", "Wednesday", "Thursday"), ("%u", "3", "7"), ("%w", "3", "0"))
+  expect outcome("{directive} %F %T", "{right} 2027-01-06 00:00:00")
+    == "2027-01-06T00:00:00.000Z 1000000"
+  expect outcome("{directive} %F %T", "{wrong} 2027-01-06 00:00:00") == "impossible"
+  expect outcome("%c", "Thu Jan  6 00:00:00 2027") == "impossible"
+}
+
+test "each way to write a date gives its year and its seconds" {
+  (format, line) = each(
+    ("%x %X", "03/04/26 17:06:07"),
+    ("%D %r", "03/04/26 05:06:07 PM"),
+    ("%B %d %Y %l:%M:%S%p", "March 04 2026  5:06:07pm"),
+    ("%h %e %y %k:%M:%S", "Mar  4 26 17:06:07"),
+    ("%Y-%j %R:%S", "2026-063 17:06:07"),
+  )
+  expect DateFormat.parse(format).has_year
+  expect outcome(format, line) == "2026-03-04T17:06:07.000Z 1000000"
+}
+
 test "a leap second can only end a day in UTC" {
   expect outcome("%F %T", "2016-12-31 23:59:60") == "2017-01-01T00:00:00.000Z 1000000"
   expect outcome("%F %T%z", "2017-01-01 00:59:60+01") == "2017-01-01T00:00:00.000Z 1000000"
-  expect outcome("%F %T", "2016-12-31 12:00:60") == "impossible"
+  expect outcome("%F %T", "2016-12-31 {each("12:00", "11:59", "22:59")}:60") == "impossible"
 }
 
 test "other lines have no date" {

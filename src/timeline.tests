@@ -319,6 +319,8 @@ fn expect_as_modeled(story: Story) {
     other = bounded else continue
     expect known?.least == model.most_ahead(other, log).map(it => -it)
     expect known?.most == model.most_ahead(log, other)
+    expect known is some(it)
+      and (it.least else it.assumed) <= it.assumed <= (it.most else it.assumed)
   }
 
   for at, row in timeline.rows {

@@ -1,0 +1,16 @@
+fn at(time: Int, take sends: List<Place> = []) -> merge.Event {
+  merge.Event { earliest: time, latest: time, sends }
+}
+
+test "any clock may settle a doubt, however many logs are named before it" {
+  a = each(0..6)
+  b = a + 1
+  var events: Events = List.filled(b + 1, [])
+  events[a] = [at(0), at(2, [Place { log: b, line: 0 }]), at(10), at(30)]
+  events[b] = [at(1, [Place { log: a, line: 0 }]), at(20), at(31)]
+  order = merge.interleave(events, List.filled(events.size, merge.Micros(0)))
+  clocks = Clocks.compare(events, order, List.filled(events.size, none))
+
+  // The clocks are within 1 of each other, so only 30 and 31 are too close to tell.
+  expect find(events, order, clocks) == [false, false, false, false, false, false, true]
+}
