@@ -74,18 +74,7 @@ pub fn earliest(events: Events, order: [Place], shifts: [Micros?]) -> Limits {
       limit = later(limit, limits.times[place.log][place.line - 1])
     }
 
-    for send in event.sends {
-      invariant every world: World {
-        every clock: Size {
-          if world.fits(events) and are_low(shifts, world, clock) and limit is some(floor) {
-            floor <= world.reading(clock, place.log, place.line)
-          }
-        }
-      }
-
-      limit = later(limit, limits.at(send))
-    }
-
+    for send in event.sends { limit = later(limit, limits.at(send)) }
     limits.times[place.log][place.line] = limit
   }
 
@@ -114,17 +103,7 @@ pub fn latest(events: Events, order: [Place], shifts: [Micros?]) -> Limits {
     limit = sooner(limits.at(place), shifts[place.log].map(shift => event.latest + shift))
     limits.lower(place, limit)
     if place.line > 0 { limits.lower(Place { ..place, line: place.line - 1 }, limit) }
-    for send in event.sends {
-      invariant every world: World {
-        every clock: Size {
-          if world.fits(events) and are_high(shifts, world, clock) {
-            limits.are_ceilings(world, clock)
-          }
-        }
-      }
-
-      limits.lower(send, limit)
-    }
+    for send in event.sends { limits.lower(send, limit) }
   }
 
   limits

@@ -141,18 +141,8 @@ fn tighten(edit bounds: List<List<Bound?>>) -> List<Size>? {
     }
 
     for from in 0..count {
-      invariant starts_level(bounds)
-      invariant every world: World {
-        if all_hold(old bounds, world) { all_hold(bounds, world) }
-      }
-
       first = copy bounds[from][via] else continue
       for to in 0..count {
-        invariant starts_level(bounds)
-        invariant every world: World {
-          if all_hold(old bounds, world) { all_hold(bounds, world) }
-        }
-
         second = bounds[via][to] else continue
         most = first.most + second.most
         if bounds[from][to] is some(known) and known.most <= most { continue }

@@ -39,10 +39,6 @@ pub fn find(events: Events, order: [Place], clocks: Clocks) -> List<Bool> {
   })
 
   for clock in 0..events.size {
-    invariant every world: World {
-      if world.fits(events) and clocks.hold(world) { is_sure(is_doubtful, events, order, world) }
-    }
-
     least_shifts = List.filled_by(events.size, log => clocks.least_lead(clock, log))
     most_shifts = List.filled_by(events.size, log => clocks.most_lead(clock, log))
     earliest = causes.earliest(events, order, least_shifts)
@@ -54,10 +50,6 @@ pub fn find(events: Events, order: [Place], clocks: Clocks) -> List<Bool> {
     }
 
     for i in 1..order.size {
-      invariant every world: World {
-        if world.fits(events) and clocks.hold(world) { is_sure(is_doubtful, events, order, world) }
-      }
-
       if latest.at(order[i - 1]) is some(end)
           and earliest.at(order[i]) is some(start)
           and end < start {

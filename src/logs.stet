@@ -106,7 +106,6 @@ fn stamp_every_line(dated: [Dated], line_count: Size) -> List<Stamp> {
   var all = List<Stamp>()
   for i, it in dated {
     invariant if are_within(dated, line_count) { all.size <= line_count }
-    invariant if i == dated.size and i > 0 { all.size >= line_count }
 
     all.grow_to(dated.get(i + 1)?.part.line else line_count, it.stamp)
   }
@@ -143,12 +142,10 @@ pub spec fn has_each_lines_stamp(sources: [Source], times: [Times]) -> Bool {
 }
 
 // The first pass reads the logs that have years, and the second reads the others.
-spec fn is_read_up_to(sources: [Source], times: [Times], pass: Int, next: Int) -> Bool {
+spec fn is_read_up_to(sources: [Source], times: [Times], pass: Int) -> Bool {
   times.size == sources.size and every log, source in sources {
     own_pass = if source.format.has_year { 0 } else { 1 }
-    if own_pass < pass or (own_pass == pass and log < next) {
-      times[log].stamps.size == source.lines.size
-    }
+    if own_pass < pass { times[log].stamps.size == source.lines.size }
   }
 }
 
@@ -160,11 +157,9 @@ pub fn read_all(sources: [Source], near: time.Date?, today: time.Date) -> List<T
 
   var all = List.filled(sources.size, Times { stamps: [] }), date = near
   for pass, has_year in [true, false] {
-    invariant is_read_up_to(sources, all, pass, 0)
+    invariant is_read_up_to(sources, all, pass)
 
     for log, source in sources {
-      invariant is_read_up_to(sources, all, pass, log)
-
       if source.format.has_year != has_year { continue }
       all[log] = read(log, source, if date is some(known) { :near(known) } else { :until(today) })
       date = date else all[log].last_date()

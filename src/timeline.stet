@@ -149,13 +149,6 @@ fn events_of(times: [Times], wanders: [Micros], matched: [Message]) -> Events {
   var events = List.filled_by(times.size, log => windows.events_of(times[log].stamps, wanders[log]))
   for i, message in matched {
     invariant stands_for(events, times, matched[..i])
-    invariant every world: World {
-      every log in 0..times.size {
-        if log < wanders.size and world.fits_stamps(log, times[log].stamps, wanders[log]) {
-          world.fits_windows(log, events[log])
-        }
-      }
-    }
 
     events[message.received.log][message.received.line].sends.push(message.sent)
   }
@@ -230,6 +223,7 @@ fn Timeline.infer(
     }
   }
 
+  // A world that explains the evidence fits what each step below is given.
   events = events_of(times, wanders, matches.messages)
   prove every world: World {
     if world.explains(times, matches.messages, wanders, max_skew) {

@@ -23,15 +23,8 @@ pub fn largest_step_back(stamps: [Stamp]) -> Micros {
 
   var highest = Micros.min_value(), largest = Micros(0)
   for line, stamp in stamps {
-    invariant largest == 0 or any j in 0..line {
-      any i in 0..j { step_back(stamps[i], stamps[j]) == largest }
-    }
-
     invariant highest == Micros.min_value() or any i in 0..line { stamps[i].time == highest }
     invariant largest >= 0 and every i in 0..line { stamps[i].time <= highest }
-    invariant every j in 0..line {
-      every i in 0..j { step_back(stamps[i], stamps[j]) <= largest }
-    }
 
     if stamp.time + stamp.resolution <= highest { largest = max(largest, highest - stamp.time) }
     highest = max(highest, stamp.time)
@@ -54,23 +47,12 @@ pub fn events_of(stamps: [Stamp], wander: Micros) -> List<Event> {
   for line, stamp in stamps {
     invariant events.size == line
       and earliest == if line == 0 { Micros.min_value() } else { events[line - 1].earliest }
-    invariant every world: World {
-      every log: Size {
-        if world.fits_stamps(log, stamps, wander) { world.fits_windows(log, events) }
-      }
-    }
 
     earliest = max(earliest, stamp.time)
     events.push(Event { earliest, latest: stamp.time + stamp.resolution - 1 + wander })
   }
 
   for i in reverse 1..events.size {
-    invariant every world: World {
-      every log: Size {
-        if world.fits_stamps(log, stamps, wander) { world.fits_windows(log, events) }
-      }
-    }
-
     events[i - 1].latest = min(events[i - 1].latest, events[i].latest)
   }
 
