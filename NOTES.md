@@ -11,6 +11,10 @@ SPEC.md leaves these open. Each has the answer that the program gives today.
 - **Which send does a receipt belong to, if an identifier was sent more than once?** If one log sent
   them all, they're retries, and the receipt is only known to follow the first. If several logs did,
   the command refuses to guess.
+- **Does `--max-skew` limit how far a clock wanders?** No. It's applied to each clock as it was when
+  furthest ahead, and a clock may then be behind that by all of its wander. So with both options, the
+  bounds can be wider than `--max-skew`, a line can have a `?` that it doesn't need, and evidence that
+  only fails by the two together isn't reported. Rules 3 and 5 fall short there, on the cautious side.
 
 ## Rules that must always hold
 1. Every line of my logs appears exactly once, in its original order within its own log.
@@ -27,7 +31,8 @@ each is in the logs, and no clock wanders further than it's allowed to.
 ## Other rules
 Dates
 - A format has to give a month, a day, an hour and a minute, and `%I` needs `%p`. `%C` and week
-  numbers are refused. Names of months and days are in English.
+  numbers are refused. Names of months and days are in English. `%p` counts only for a 12-hour clock,
+  and `%j` only if the format doesn't give a month and a day too.
 - A date without `%z` is read as UTC, and `%Z` is skipped. So a local time zone counts as clock
   error, for `--max-skew` too. An offset of a day or more is impossible, and one beside `%s` is ignored.
 - A date has to end at a space or the line's end. With `--date-in`, it has to fill the first match's
@@ -47,6 +52,7 @@ Years
 - A date that's more than 30 days before the one above it is in the next year.
 - With no `--near` and no log that has years, the first log ends as late as it can, up to two days
   from today, and the others are put near its end.
+- Those days are counted as if every year had a February 29, so a limit can be a day off.
 - February 29 and weekdays don't choose the year. They're checked against the one that was chosen.
 
 Clocks and messages
