@@ -63,6 +63,15 @@ test "every log with no years is put near the same date" {
     == "2010-01-01 2010-01-01 2010-06-01 2009-11-01"
 }
 
+test "a log that's put near another isn't put months into the future" {
+  quiet = source("%b %e %R", "Mar 1 00:00\nMay 1 00:00")
+  expect dates([source("%b %e %R", "Jan 5 00:00"), quiet]) == "2027-01-05 2026-03-01 2026-05-01"
+
+  long = source("%b %e %R", "Dec 20 00:00\nJun 1 00:00\nJan 5 23:59")
+  expect dates([source("%F %R", "2027-01-06 00:00"), long])
+    == "2027-01-06 2025-12-20 2026-06-01 2027-01-05"
+}
+
 type Gap = Int where -28 <= it <= 330
 
 test "a log's real dates are found again without their years" (start: u16, gaps: List<Gap>) {
