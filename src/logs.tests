@@ -89,6 +89,33 @@ test "a log's real dates are found again without their years" (start: u16, gaps:
   expect dates([each(by_month, by_count)], near) == real.map(it => "{it}").join(" ")
 }
 
+// Each log ended some days ago, and has a gap before each of its lines.
+test "logs that were written by today end no more than a month or so after it" (
+  logs: List<(u8, List<Gap>)>,
+  first_has_years: Bool,
+  is_near_given: Bool,
+) {
+  var sources = List<Source>()
+  for (days_ago, gaps) in logs {
+    var day_number = today.day_number() - Int(days_ago), lines = List<Text>()
+    for gap in gaps {
+      date = time.Date.from_day_number(day_number)
+
+      // February 29 would be refused in a wrong year, which isn't what this is about.
+      day_of_month = if date.month == 2 { min(date.day, 28) } else { date.day }
+      lines.insert(0, "{date.month}/{day_of_month} 12:00 {date.year}")
+      day_number -= gap.abs()
+    }
+
+    format = if first_has_years and sources.is_empty() { "%m/%d %R %Y" } else { "%m/%d %R" }
+    sources.push(source(format, lines.join("\n")))
+  }
+
+  for times in read_all(sources, if is_near_given { today } else { none }, today) {
+    expect (times.last_date() else today).day_number() <= today.day_number() + 32
+  }
+}
+
 test "logs from about a year ago stay together" {
   expect dates([source("%b %e %R", "Jan 9 00:00"), source("%b %e %R", "Jan 8 00:00")])
     == "2026-01-09 2026-01-08"
