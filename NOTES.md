@@ -52,6 +52,8 @@ Years
 - A date that's more than 30 days before the one above it is in the next year.
 - With no `--near` and no log that has years, the first log ends as late as it can, up to two days
   from today, and the others are put near its end.
+- A log that's put near a date never ends more than 30 days after today, or after that date if it's
+  later.
 - Those days are counted as if every year had a February 29, so a limit can be a day off.
 - February 29 and weekdays don't choose the year. They're checked against the one that was chosen.
 

@@ -161,7 +161,8 @@ pub fn read_all(sources: [Source], near: time.Date?, today: time.Date) -> List<T
 
     for log, source in sources {
       if source.format.has_year != has_year { continue }
-      all[log] = read(log, source, if date is some(known) { :near(known) } else { :until(today) })
+      anchor: Anchor = if date is some(known) { :near(known, today) } else { :until(today) }
+      all[log] = read(log, source, anchor)
       date = date else all[log].last_date()
     }
   }

@@ -57,7 +57,7 @@ test "of the logs that have years, the end of the first one counts, unless it's 
 // Each of these logs is five months on from the one before, so a chain of them would drift.
 test "every log with no years is put near the same date" {
   syslogs = ["Jan 1 00:00", "Jun 1 00:00", "Nov 1 00:00"].map(text => source("%b %e %R", text))
-  expect dates(syslogs) == "2027-01-01 2027-06-01 2026-11-01"
+  expect dates(syslogs) == "2027-01-01 2026-06-01 2026-11-01"
   expect dates(syslogs, near: "2020-01-01") == "2020-01-01 2020-06-01 2019-11-01"
   expect dates([source("%F %R", "2010-01-01 00:00")] + syslogs)
     == "2010-01-01 2010-01-01 2010-06-01 2009-11-01"

@@ -13,10 +13,14 @@ const max_days_back = 30
 // How far a log's last line may be past today in UTC, given time zones and wrong clocks.
 const max_days_ahead = 2
 
+// The same for a log that's put near a date, which is reason to believe in a clock that's far
+// ahead.
+const max_days_ahead_if_near = 30
+
 // What a log's years are chosen by.
 pub type Anchor =
-  | near(time.Date)   // the log covers this date, or comes as close to it as it can
-  | until(time.Date)  // the log is as recent as it can be, and this is today
+  | near(time.Date, today: time.Date)  // the log covers the date, or comes as close as it can
+  | until(today: time.Date)            // the log is as recent as it can be
 
 fn day_of(date: time.Date) -> Int {
   in_leap_year = time.Date { ..date, year: leap_year }
@@ -52,12 +56,14 @@ fn years_since_first(days: [Int]) -> List<Int> {
 fn first_year(first: Int, last: Int, anchor: Anchor) -> Int {
   match anchor {
     :until(today) => (day_of(today) + max_days_ahead - last).floor_div(days_in_year)
-    :near(date) => {
+    :near(date, today) => {
       // The first year in which the log ends on or after the date, or else the one before it.
       year = (day_of(date) - last).ceil_div(days_in_year)
       starts_late_by = year * days_in_year + min(first, last) - day_of(date)
       ends_early_by = day_of(date) - ((year - 1) * days_in_year + last)
-      if starts_late_by < ends_early_by { year } else { year - 1 }
+      nearest = if starts_late_by < ends_early_by { year } else { year - 1 }
+      limit = max(day_of(today), day_of(date)) + max_days_ahead_if_near
+      min(nearest, (limit - last).floor_div(days_in_year))
     }
   }
 }
@@ -67,13 +73,19 @@ spec fn distance(day: Int, first: Int, last: Int) -> Int {
   max(max(min(first, last) - day, day - last), 0)
 }
 
-// Moving the whole log by some years couldn't suit the anchor better.
+// The log doesn't end in the future, and moving all of it by some years couldn't suit the anchor
+// better without doing so.
 spec fn suits(anchor: Anchor, first: Int, last: Int) -> Bool {
   match anchor {
     :until(today) => last <= day_of(today) + 2 < last + 366
-    :near(date) => every years: Int {
-      distance(day_of(date), first, last)
-        <= distance(day_of(date), first + years * 366, last + years * 366)
+    :near(date, today) => {
+      limit = max(day_of(today), day_of(date)) + 30
+      last <= limit and every years: Int {
+        if last + years * 366 <= limit {
+          distance(day_of(date), first, last)
+            <= distance(day_of(date), first + years * 366, last + years * 366)
+        }
+      }
     }
   }
 }
