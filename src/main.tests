@@ -336,6 +336,15 @@ test "a bad date is shown, and nothing is merged" with scenarios {
   })
 }
 
+test "a format is refused if strptime would ignore part of the date" with scenarios {
+  with_logs("2027-01-05 01:00:00 PM x", "2027-01-05 200 10:00 x", scene: () => {
+    expect run_command("-f '%F %T %p' a")
+      == refused("the format '%F %T %p' has %p, so it needs a 12-hour clock, such as %I")
+    expect run_command("-f '%F %j %R' b")
+      == refused("the format '%F %j %R' gives part of the date or time twice")
+  })
+}
+
 test "a date may be in the middle of its line" with scenarios {
   with_logs("::1 [06/Jan/2027:06:00:00 +0100] GET [x]\n  [trace]", scene: () => {
     brackets = `--date-in '\[([^]]*)]'`
