@@ -228,6 +228,85 @@ test "in any format, a date is read as it was written or is refused" (seed: Int)
   }
 }
 
+const month_names =
+  "January February March April May June July August September October November December"
+
+const weekday_names = "Thursday Friday Saturday Sunday Monday Tuesday Wednesday"
+
+fn date_at(seconds: Int) -> time.Date { time.Date.from_day_number(seconds / 86_400) }
+
+// Writes a time, in seconds since 1970, as strftime would for one directive.
+fn written_as(letter: u8, seconds: Int) -> Text {
+  date = date_at(seconds)
+  hour = seconds / 3600 % 24
+  joined = match letter {
+    'F' => "Y-m-d"
+    'D' | 'x' => "m/d/y"
+    'R' => "H:M"
+    'T' | 'X' => "H:M:S"
+    'r' => "I:M:S p"
+    'c' => "a b e T Y"
+    'Y' => return "{date.year}"
+    'y' => return (date.year % 100).zero_pad(2)
+    'm' => return date.month.zero_pad(2)
+    'B' => return month_names.words().list()[date.month - 1]
+    'b' | 'h' => return written_as('B', seconds)[..3]
+    'd' => return date.day.zero_pad(2)
+    'e' => return "{date.day}".pad_start(2)
+    'j' => return date.day_of_year().zero_pad(3)
+    'A' => return weekday_names.words().list()[date.day_number() % 7]
+    'a' => return written_as('A', seconds)[..3]
+    'u' => return "{(date.day_number() + 3) % 7 + 1}"
+    'w' => return "{(date.day_number() + 4) % 7}"
+    'H' => return hour.zero_pad(2)
+    'k' => return "{hour}".pad_start(2)
+    'I' => return ((hour + 11) % 12 + 1).zero_pad(2)
+    'l' => return "{(hour + 11) % 12 + 1}".pad_start(2)
+    'p' => return if hour < 12 { "AM" } else { "PM" }
+    'M' => return (seconds / 60 % 60).zero_pad(2)
+    'S' => return (seconds % 60).zero_pad(2)
+    's' => return "{seconds}"
+    else => panic("it's a directive")
+  }
+
+  joined.bytes
+    .map(it => if it.is_letter() { written_as(it, seconds) } else { "{Char(it)}" })
+    .join("")
+}
+
+// Returns the letters of a date's and a time's directives, and maybe of some more, in any order.
+fn draw_directives(edit rng: random.Rng) -> List<u8> {
+  wholes = "FT Dr xX YmdHMS yBelMp bdkMS YjR jIMSp hdR c s".words().list()
+  extras = "YyFDxcsmbBhjdeaAuwHkIlpMRTXrS"
+  var letters = copy wholes[rng.below(wholes.size)].bytes
+  for _ in 0..rng.below(3) { letters.push(extras[rng.below(extras.size)]) }
+  rng.shuffle(edit letters)
+  letters
+}
+
+fn format_of(letters: [u8]) -> Text { letters.map(letter => "%{Char(letter)}").join(" ") }
+
+// A time from 1970 to 2065, all of which %y can give.
+fn draw_time(edit rng: random.Rng) -> Int { rng.below(3_000_000_000) }
+
+test "in any format that's accepted, each field counts" (seed: Int) {
+  var rng = random.new(seed)
+  letters = draw_directives(edit rng)
+  format = format_of(letters)
+  _ = DateFormat.parse(format) catch _ { return }
+  seconds = draw_time(edit rng)
+  year = date_at(seconds).year
+  fields = letters.map(letter => written_as(letter, seconds))
+  original = outcome(format, fields.join(" "), year)
+  for i, letter in letters {
+    var changed = copy fields
+    changed[i] = written_as(letter, draw_time(edit rng))
+    if changed == fields or original == "impossible" { continue }
+    line = changed.join(" ")
+    expect (format, line, outcome(format, line, year)) != (format, line, original)
+  }
+}
+
 test "a damaged line is read or refused" (position: u8, byte: u8) {
   var line = copy "Wed 2027-01-06 05:58:37.25 +0100 up".bytes
   line[Int(position) % line.size] = byte
