@@ -30,9 +30,9 @@ each is in the logs, and no clock wanders further than it's allowed to.
 
 ## Other rules
 Dates
-- A format has to give a month, a day, an hour and a minute, and `%I` needs `%p`. `%C` and week
-  numbers are refused. Names of months and days are in English. `%p` counts only for a 12-hour clock,
-  and `%j` only if the format doesn't give a month and a day too.
+- A format has to give a month, a day, an hour and a minute, and can't give any field twice. `%j`
+  gives a month and a day, and `%s` gives everything but a fraction and an offset. A 12-hour clock
+  and `%p` need each other. `%C` and week numbers are refused. Names of months and days are in English.
 - A date without `%z` is read as UTC, and `%Z` is skipped. So a local time zone counts as clock
   error, for `--max-skew` too. An offset of a day or more is impossible, and one beside `%s` is ignored.
 - A date has to end at a space or the line's end. With `--date-in`, it has to fill the first match's

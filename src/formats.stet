@@ -1,5 +1,6 @@
 // Works out what a strptime format says. strptime fills in nothing that a format leaves out, so a
-// format that can't fix a day and a time is refused here.
+// format that can't fix a day and a time is refused here. So is one with a field that it would read
+// and then ignore.
 
 import ./merge { Micros }
 
@@ -25,6 +26,8 @@ pub table FormatProblem | message: Str {
   no_day                | "needs a month and a day"
   no_time               | "needs an hour and a minute"
   no_meridiem           | "has a 12-hour clock, so it needs %p"
+  needless_meridiem     | "has %p, so it needs a 12-hour clock, such as %I"
+  repeated_field        | "gives part of the date or time twice"
   misplaced_fraction    | "can have one %f, after the seconds"
 }
 
@@ -36,6 +39,7 @@ const weekday_directives = ascii_set("aAuw")
 const hour_directives = ascii_set("HkIlRTXrs")
 const minute_directives = ascii_set("MRTXrs")
 const second_directives = ascii_set("STXrs")
+const meridiem_directives = ascii_set("pr")
 
 // Week numbers are left out, since glibc ignores some, and so is %C, which would replace a supplied
 // year.
@@ -63,6 +67,23 @@ fn directives_of(format: Str) -> List<Directive> {
 
 fn has_any(directives: [Directive], letters: AsciiSet) -> Bool {
   directives.any(directive => letters.has(directive.letter))
+}
+
+fn repeats_a_field(directives: [Directive]) -> Bool {
+  fields = [
+    year_directives,
+    month_directives,
+    day_directives,
+    hour_directives,
+    minute_directives,
+    second_directives,
+    meridiem_directives,
+    ascii_set("z"),
+  ]
+
+  // %s replaces any weekday that was read before it.
+  fields.any(letters => directives.count(directive => letters.has(directive.letter)) > 1)
+    or directives.count(it => weekday_directives.has(it.letter) or it.letter == 's') > 1
 }
 
 // Returns what comes before the fraction and its separator, and the fraction.
@@ -101,9 +122,11 @@ pub fn DateFormat.parse(written: Str) -> DateFormat {
     fail FormatProblem.no_time
   }
 
-  if has_any(directives, ascii_set("Il")) and not has_any(directives, "p") {
-    fail FormatProblem.no_meridiem
-  }
+  has_twelve_hours = has_any(directives, ascii_set("Ilr"))
+  has_meridiem = has_any(directives, meridiem_directives)
+  if has_twelve_hours and not has_meridiem { fail FormatProblem.no_meridiem }
+  if has_meridiem and not has_twelve_hours { fail FormatProblem.needless_meridiem }
+  if repeats_a_field(directives) { fail FormatProblem.repeated_field }
 
   (head, fraction) = split_at_fraction(format, directives)
   DateFormat {

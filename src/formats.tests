@@ -26,6 +26,13 @@ test "a format that can't fix a moment is refused" {
   expect DateFormat.parse(each("%f %F %T", "%F %R.%f", "%F %T.%f.%f")) fails :misplaced_fraction
 }
 
+test "a format is refused if one of its fields would be ignored" {
+  expect DateFormat.parse(each("%F %T %p", "%F %k:%M%p", "%s %p")) fails :needless_meridiem
+  expect DateFormat.parse(
+    each("%F %j %T", "%Y-%m %j %T", "%F %T %s", "%a %s", "%a %c", "%F %r %p", "%F %T%z %z")
+  ) fails :repeated_field
+}
+
 test "no text makes the parser panic" (before: Text, after: Text) {
   _ = DateFormat.parse("{before}%F %T{after}") catch _ { return }
 }
