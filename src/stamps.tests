@@ -127,6 +127,13 @@ test "a weekday is checked however it's written" {
   expect outcome("%c", "Thu Jan  6 00:00:00 2027") == "impossible"
 }
 
+test "a day of the year may have a weekday" {
+  expect outcome("%a %Y-%j %T", "Mon 2027-060 10:00:00") == "2027-03-01T10:00:00.000Z 1000000"
+  expect outcome("%j %T %a", "366 10:00:00 Sun", 2028) == "2028-12-31T10:00:00.000Z 1000000"
+  expect outcome("%a %Y-%j %T", each("Tue 2027-060 10:00:00", "Sat 2027-366 10:00:00"))
+    == "impossible"
+}
+
 test "each way to write a date gives its year and its seconds" {
   (format, line) = each(
     ("%x %X", "03/04/26 17:06:07"),
