@@ -296,7 +296,9 @@ fn format_of(letters: [u8]) -> Text { letters.map(letter => "%{Char(letter)}").j
 // A time from 1970 to 2065, all of which %y can give.
 fn draw_time(edit rng: random.Rng) -> Int { rng.below(3_000_000_000) }
 
-test "in any format that's accepted, each field counts" (seed: Int) {
+test "in any format that's accepted, a real date is read, and each of its fields counts" (
+  seed: Int,
+) {
   var rng = random.new(seed)
   letters = draw_directives(edit rng)
   format = format_of(letters)
@@ -305,10 +307,14 @@ test "in any format that's accepted, each field counts" (seed: Int) {
   year = date_at(seconds).year
   fields = letters.map(letter => written_as(letter, seconds))
   original = outcome(format, fields.join(" "), year)
+  step = if letters.any(letter => "STXrcs".has(letter)) { 1 } else { 60 }
+  expect (format, original)
+    == (format, "{time.format(Moment.from_seconds(seconds / step * step))} {step * 1_000_000}")
+
   for i, letter in letters {
     var changed = copy fields
     changed[i] = written_as(letter, draw_time(edit rng))
-    if changed == fields or original == "impossible" { continue }
+    if changed == fields { continue }
     line = changed.join(" ")
     expect (format, line, outcome(format, line, year)) != (format, line, original)
   }
