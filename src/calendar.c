@@ -47,6 +47,16 @@ static bool splits_number(const char *text, char *format) {
   return false;
 }
 
+// glibc turns %j into a month and a day only if it has read no weekday. Day 366 of a common year
+// keeps its day of 0, which is impossible.
+static void fill_in_month_and_day(struct tm *tm) {
+  struct tm date = {.tm_year = tm->tm_year, .tm_mday = tm->tm_yday + 1};
+  timegm(&date);
+  if (date.tm_year != tm->tm_year) return;
+  tm->tm_mon = date.tm_mon;
+  tm->tm_mday = date.tm_mday;
+}
+
 // For %s, glibc gives the local time.
 static void make_local_time_utc(void) {
   static bool is_done;
@@ -63,6 +73,7 @@ static ParsedOrNone calendar_strptime(Bytes text, Bytes format) {
   char *directives = c_string(format);
   const char *end = strptime(start, directives, &tm);
   if (!end) return (ParsedOrNone){.is_some = false};
+  if (tm.tm_mday == 0) fill_in_month_and_day(&tm);
 
   Parsed parsed = {
     .size = end - start, .fields = fields_of(&tm), .utc_offset = tm.tm_gmtoff,
