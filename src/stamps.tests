@@ -55,6 +55,14 @@ test "leftover text is refused" {
   expect outcome("%F %T", "2027-01-01 00:00:00\0") == "leftover \0"
 }
 
+test "%Z skips only a name" {
+  expect outcome("%F %T %Z", "2027-01-01 00:00:00.900 UTC") == "leftover .900"
+  expect outcome("%FT%T%Z", "2027-01-01T00:00:00+05:30 up") == "leftover +05:30"
+  expect outcome("%F %T.%f %Z", "2027-01-01 00:00:00.5 -03 up") == "leftover -03"
+  expect outcome("%F %T %Z", "2027-01-01 00:00:00{each("", "Z", " CET up", " Etc/GMT+1")}")
+    == "2027-01-01T00:00:00.000Z 1000000"
+}
+
 test "impossible dates are refused" {
   expect outcome(
     "%F %T",
