@@ -243,6 +243,18 @@ test "in any format, a date is read as it was written or is refused" (seed: Int)
   }
 }
 
+test "in any format, stray text after a number never passes for part of the date" {
+  format = each(layouts)
+  stray = each(".5", ":30", "+01:00", ";")
+  date = Written { year: 2027, month: 1, day: 6, hour: 5, minute: 58, second: 37 }.in_format(format)
+  for at in 1..=date.size {
+    if not date[at - 1].is_digit() { continue }
+    line = "{date[..at]}{stray}{date[at..]} up"
+    found = outcome(format, line)
+    expect found is "impossible" | "no date" or found.starts_with("leftover")
+  }
+}
+
 const month_names =
   "January February March April May June July August September October November December"
 
