@@ -20,20 +20,33 @@ static Fields fields_of(const struct tm *tm) {
   };
 }
 
+// Returns the letter of the directive that the format starts with, or 0 if it's plain text.
+static char directive_at(const char *format) {
+  return *format == '%' ? format[1 + strspn(format + 1, "_-^#0123456789")] : 0;
+}
+
 // Whether the format goes on with something that can match nothing: a space, %n, %t or %Z.
 static bool starts_with_gap(const char *format) {
-  if (*format != '%') return isspace((unsigned char)*format);
-  char letter = format[1 + strspn(format + 1, "_-^#0123456789")];
-  return letter == 'n' || letter == 't' || letter == 'Z';
+  char letter = directive_at(format);
+  return isspace((unsigned char)*format) || letter == 'n' || letter == 't' || letter == 'Z';
 }
 
 static bool is_inside_number(const char *text, const char *at) {
   return at > text && isdigit((unsigned char)at[-1]) && isdigit((unsigned char)*at);
 }
 
-// Reads a text that fits the format again, from one gap to the next. It's done here, since a call
-// into the sandbox costs more than strptime does.
-static bool splits_number(const char *text, char *format) {
+// %Z skips any word, and not just a zone's name, which starts with a letter.
+static void check_zone(const char *text, const char *zone, Parsed *parsed) {
+  while (isspace((unsigned char)*zone)) zone++;
+  if (*zone && !isalpha((unsigned char)*zone)) {
+    parsed->stray_at.is_some = true;
+    parsed->stray_at.value = zone - text;
+  }
+}
+
+// Reads a text that fits the format again, from one gap to the next, and notes what's at each. It's
+// done here, since a call into the sandbox costs more than strptime does.
+static void check_gaps(const char *text, char *format, Parsed *parsed) {
   const char *end = text;
   for (char *piece = format, *at = format; *at; at += at[0] == '%' && at[1] == '%' ? 2 : 1) {
     if (!starts_with_gap(at)) continue;
@@ -41,10 +54,14 @@ static bool splits_number(const char *text, char *format) {
     *at = 0;
     end = strptime(end, piece, &(struct tm){0});
     *at = kept;
-    if (!end || is_inside_number(text, end)) return true;
+    if (!end || is_inside_number(text, end)) {
+      parsed->splits_number = true;
+      return;
+    }
+
+    if (directive_at(at) == 'Z') check_zone(text, end, parsed);
     piece = at;
   }
-  return false;
 }
 
 // glibc turns %j into a month and a day only if it has read no weekday. Day 366 of a common year
@@ -75,10 +92,8 @@ static ParsedOrNone calendar_strptime(Bytes text, Bytes format) {
   if (!end) return (ParsedOrNone){.is_some = false};
   if (tm.tm_mday == 0) fill_in_month_and_day(&tm);
 
-  Parsed parsed = {
-    .size = end - start, .fields = fields_of(&tm), .utc_offset = tm.tm_gmtoff,
-    .splits_number = splits_number(start, directives),
-  };
+  Parsed parsed = {.size = end - start, .fields = fields_of(&tm), .utc_offset = tm.tm_gmtoff};
+  check_gaps(start, directives, &parsed);
   return (ParsedOrNone){.is_some = true, .value = parsed};
 }
 

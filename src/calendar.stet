@@ -16,6 +16,7 @@ pub data Parsed {
   fields: Fields,
   utc_offset: i32,      // in seconds, and 0 if the format has none
   splits_number: Bool,  // whether a space or %Z in the format fell between two digits
+  stray_at: Size?,      // where %Z skipped a word that isn't a zone's name
 }
 
 pub data Normalized {

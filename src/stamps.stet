@@ -26,7 +26,11 @@ const max_count_digits = 18
 fn parse_in_year(text: [u8], format: [u8], year: time.Year) -> Parsed? {
   prefix = "{year};"
   parsed = try Calendar.strptime(concat([prefix, text]), concat(["%Y;", format]))
-  Parsed { ..parsed, size: parsed.size - prefix.size }
+  Parsed {
+    ..parsed,
+    size: parsed.size - prefix.size,
+    stray_at: parsed.stray_at.map(at => at - prefix.size),
+  }
 }
 
 fn match_format(text: [u8], format: DateFormat, year: time.Year) -> Match? {
@@ -99,12 +103,16 @@ fn stamp_of(seconds: Int, fraction_digits: [u8], format: DateFormat) -> Stamp {
 // Where a date has to end.
 pub type Ending = word | text
 
+fn first_word(text: [u8]) -> [u8] {
+  text[..text.find_where(byte => byte.is_space()) else text.size]
+}
+
 fn leftover_after(text: [u8], size: Size, ending: Ending) -> [u8] {
   rest = text[size..]
   match ending {
     :text => rest
     :word if text[size - 1].is_space() => rest[..0]
-    :word => rest[..rest.find_where(byte => byte.is_space()) else rest.size]
+    :word => first_word(rest)
   }
 }
 
@@ -117,6 +125,7 @@ pub fn read(text: [u8], format: DateFormat, year: time.Year, ending: Ending = :w
   }
 
   if found.parsed.splits_number { fail BadStamp.impossible }
+  if found.parsed.stray_at is some(at) { fail BadStamp.leftover(first_word(text[at..])) }
   size = found.parsed.size
   leftover = leftover_after(text, size, ending)
   if not leftover.is_empty() {
