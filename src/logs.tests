@@ -22,6 +22,14 @@ test "a line with no date takes its neighbor's" {
   expect read_all([log], none, today)[0].undated_count == 4
 }
 
+test "a date that's indented is part of the entry above" {
+  log = source(
+    "%F %R",
+    "2020-01-01 00:00 expiring:\n    2020-09-01 00:00 cert\n2020-01-02 00:00 ok",
+  )
+  expect dates([log]) == "2020-01-01 2020-01-01 2020-01-02"
+}
+
 test "only a line's first match of --date-in is its date" {
   log = Source {
     ..source("%F %R", "<2020-01-01 00:00> due <2021-01-01 00:00>\n<none> <2022-01-01 00:00>"),
