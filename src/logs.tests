@@ -30,6 +30,22 @@ test "a date that's indented is part of the entry above" {
   expect dates([log]) == "2020-01-01 2020-01-01 2020-01-02"
 }
 
+test "whatever an indented line quotes, the stamps are those of the other lines" (count: u16) {
+  quoted = time.Date.from_day_number(count)
+  (month, day_of_month) = (quoted.month.zero_pad(2), quoted.day.zero_pad(2))
+  indent = each(" ", "  ", "\t", " \t", "        ")
+  (format, own, other) = each(
+    ("%F %R", "2020-01-06 09:00", "{quoted} 10:00"),
+    ("%e/%m/%Y %R", " 6/01/2020 09:00", "{day_of_month}/{month}/{quoted.year} 10:00"),
+    ("%k:%M %F", " 9:00 2020-01-06", "10:00 {quoted}"),
+    ("%b %e %R", "Jan  6 09:00", "Sep {day_of_month} 10:00"),
+    ("%s", "1578301200", "{count}"),
+  )
+  log = source(format, "{own} a\n{indent}{other}{each("", " b", ", b")}\n{own} c")
+  expect dates([log], near: "2020-01-06") == "2020-01-06 2020-01-06 2020-01-06"
+  expect read_all([log], none, today)[0].undated_count == 1
+}
+
 test "only a line's first match of --date-in is its date" {
   log = Source {
     ..source("%F %R", "<2020-01-01 00:00> due <2021-01-01 00:00>\n<none> <2022-01-01 00:00>"),
