@@ -45,6 +45,8 @@ Dates
 - A 60th second is accepted only at the end of a day in UTC, and is read as the next second.
 - A fraction may be missing, along with the `.` or `,` before it. Digits past the sixth are dropped.
 - A stamp is taken to be rounded down, so 10:00:00 means any time in that second.
+- An indented line has no date, unless the format starts with a space or `--date-in` finds one. One
+  space before a lone digit, as in ` 6 Jan`, isn't an indent.
 - A line with no date has the stamp of the dated line above it, or at the top of a log, below it.
   That holds for a message on it too. The heading counts such lines. A log that has lines and no dates
   is refused.

@@ -9,6 +9,7 @@ pub const second = 1_000_000
 pub type DateFormat {
   pub readonly head: Text,  // the format up to its %f, or all of it
   pub readonly fraction: Fraction?,
+  pub readonly starts_with_space: Bool,
   pub readonly has_year: Bool,
   pub readonly has_weekday: Bool,
   pub readonly counts_seconds: Bool,  // whether it has %s
@@ -132,6 +133,7 @@ pub fn DateFormat.parse(written: Str) -> DateFormat {
   DateFormat {
     head,
     fraction,
+    starts_with_space: format[0].is_space() or format.starts_with("%n") or format.starts_with("%t"),
     has_year: has_any(directives, year_directives),
     has_weekday: has_any(directives, weekday_directives),
     counts_seconds: has_any(directives, "s"),

@@ -41,6 +41,16 @@ spec fn are_within(dated: [Dated], line_count: Size) -> Bool {
   every it in dated { it.part.line < line_count }
 }
 
+// strptime would skip the spaces, and take a date that the line only quotes. One space before a
+// lone digit is just padding, as in " 6 Jan".
+fn is_indented(line: [u8]) -> Bool {
+  match line {
+    [' ', digit, next, ..] if digit.is_digit() and not next.is_digit() => false
+    [first, ..] => first.is_space()
+    [] => false
+  }
+}
+
 // Returns the part of each line that may hold its date.
 fn Source.date_parts(self) -> List<Capture> {
   if @date_in is some(expression) {
@@ -51,7 +61,8 @@ fn Source.date_parts(self) -> List<Capture> {
 
   var whole_lines = List<Capture>()
   for line, text in @lines {
-    if not text.is_empty() { whole_lines.push(Capture { line, start: 0, end: text.size }) }
+    if text.is_empty() or (is_indented(text) and not @format.starts_with_space) { continue }
+    whole_lines.push(Capture { line, start: 0, end: text.size })
   }
 
   whole_lines

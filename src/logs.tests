@@ -46,6 +46,12 @@ test "whatever an indented line quotes, the stamps are those of the other lines"
   expect read_all([log], none, today)[0].undated_count == 1
 }
 
+test "a format that starts with a space reads indented dates" {
+  text = "  2020-01-01 00:00\n\t2020-01-02 00:00"
+  expect dates([source("{each(" ", "%n", "%t")}%F %R", text)]) == "2020-01-01 2020-01-02"
+  expect dates([source("%F %R", text)]) fails :no_dates(0)
+}
+
 test "only a line's first match of --date-in is its date" {
   log = Source {
     ..source("%F %R", "<2020-01-01 00:00> due <2021-01-01 00:00>\n<none> <2022-01-01 00:00>"),
