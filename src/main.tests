@@ -134,6 +134,21 @@ test "a request and its reply correct a clock" with scenarios {
   )
 }
 
+test "allowing a clock to wander doesn't shift its lines" with scenarios {
+  with_logs("10.000 >x\n10.010 <y\n20.000 first", "10.105 <x >y\n21.100 second", scene: () => {
+    expect run_command("{arrows} a b --wander 10s") == printed("""
+      # 2 receipts matched to a send
+      # b's clock minus a's is at least -9.906s and at most 10.106s, and is taken as 0.1s
+      # ? marks a line that may have come before the one above it
+      1970-01-01T00:00:10.000Z   a:1  10.000 >x
+      1970-01-01T00:00:10.005Z   b:1  10.105 <x >y
+      1970-01-01T00:00:10.010Z   a:2  10.010 <y
+      1970-01-01T00:00:20.000Z   a:3  20.000 first
+      1970-01-01T00:00:21.000Z ? b:2  21.100 second
+      """)
+  })
+}
+
 // The exact bounds are 59.898801s and 60.101199s, and each is nearer to the millisecond inside it.
 test "the heading's bounds are rounded outward" with scenarios {
   with_logs("10.000 >x\n11.000 <y", "70.100 <x\n70.900 >y", scene: () => {
