@@ -125,6 +125,27 @@ test "a true story gets a timeline that never misleads" (seed: Int) {
   }
 }
 
+// Allowing for wander adds no evidence. It may let a clock be left alone, and that's all.
+test "two steady clocks get the same correction, whatever wander is allowed for" (seed: Int) {
+  var rng = random.new(seed), lines = List<Line>(), real_time = 100_000
+  errors = [rng.below(20_000), rng.below(20_000)]
+  for i in 0..3 + rng.below(6) {
+    real_time += rng.below(4000)
+    clock_error = errors[i % 2]
+    senders: List<Size> = if i == 0 { [] } else { [i - 1] }
+    stamp = real_time + clock_error
+    lines.push(Line { machine: i % 2, real_time, clock_error, stamp, resolution: 1, senders })
+  }
+
+  steady = Story { lines, wanders: [0, 0], max_skew: none }
+  wanders = List.filled_by(2, _ => rng.below(2) * rng.below(50_000))
+  known = Story { ..steady, wanders }.timeline().disagreements[1] else panic("they talk")
+  least = (known.least else panic("b replies")) + wanders[1]
+  most = (known.most else panic("a calls")) - wanders[0]
+  expect known.assumed
+    == if least <= 0 <= most { 0 } else { steady.timeline().disagreements[1]?.assumed }
+}
+
 // Reads the length of time that follows some words of a heading, in microseconds.
 fn length_after(note: Str, words: Str) -> Int? {
   number = (try note.cut_text(words).1).cut('s').0
