@@ -63,8 +63,9 @@ Years
 Clocks and messages
 - If a log's stamps go back, its clock is allowed to wander by the largest step, and the heading says
   so. That isn't a contradiction.
-- A clock is left alone if its bounds allow that. Otherwise it's corrected by the middle of its
-  bounds, or by its only bound. The logs are settled in the order that they were named.
+- A clock is left alone if that fits all the evidence. Otherwise messages are taken to be as quick
+  one way as the other, as far as the evidence allows. If they only go one way, it's corrected as
+  little as it can be. The logs are settled in the order that they were named.
 - The heading compares each clock with the first log named before it that bounds it.
 - A line may send or receive several messages, and a message may be received several times. A receipt
   with no send is counted in the heading, and is no evidence.

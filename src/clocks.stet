@@ -195,25 +195,42 @@ pub fn Clocks.least_lead(self, log: Size, other: Size) -> Micros? {
   @most_lead(other, log).map(most => -most)
 }
 
-// A clock is left alone unless the evidence says that it's wrong. Then messages are taken to be as
-// quick in one direction as in the other.
-fn likely_lead(least: Micros?, most: Micros?) -> Micros {
-  if (least else 0) <= 0 and 0 <= (most else 0) { return 0 }
-  low = least else return most else panic("0 was ruled out")
-  (low + (most else low)) / 2
+// What a lead can be. A missing end has no limit.
+data Span { least: Micros? = none, most: Micros? = none }
+
+fn Span.narrow(edit self, least: Micros?, most: Micros?) {
+  @least = causes.later(@least, least)
+  @most = causes.sooner(@most, most)
 }
 
-// Chooses each clock's lead over the first log's, such that they fit all the evidence together.
-pub fn Clocks.likely_leads(self) -> List<Micros> {
+fn Span.nearest_to(self, lead: Micros) -> Micros {
+  raised = max(lead, @least else lead)
+  min(raised, @most else raised)
+}
+
+fn Span.middle(self) -> Micros {
+  low = @least else return @most else 0
+  (low + (@most else low)) / 2
+}
+
+// Chooses each clock's lead over the first log's, such that they fit all the evidence together. A
+// clock is left alone unless the evidence says that it's wrong. Then messages are taken to be as
+// quick in one direction as in the other.
+pub fn Clocks.likely_leads(self, wanders: [Micros]) -> List<Micros> {
   var leads = List<Micros>()
   for log in 0..@bounds.size {
-    var least: Micros? = none, most: Micros? = none
+    // The bounds are for clocks at their furthest ahead, so their own middle is skewed by wander.
+    var possible = Span {}, at_any_time = Span {}
     for other, lead in leads {
-      least = causes.later(least, @least_lead(log, other).map(it => lead + it))
-      most = causes.sooner(most, @most_lead(log, other).map(it => lead + it))
+      least = @least_lead(log, other).map(it => lead + it)
+      most = @most_lead(log, other).map(it => lead + it)
+      possible.narrow(least, most)
+      at_any_time.narrow(least.map(it => it - wanders[log]), most.map(it => it + wanders[other]))
     }
 
-    leads.push(likely_lead(least, most))
+    leads.push(
+      if possible.nearest_to(0) == 0 { 0 } else { possible.nearest_to(at_any_time.middle()) }
+    )
   }
 
   leads

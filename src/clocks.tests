@@ -9,10 +9,12 @@ fn compared(events: Events, promise: Micros? = none) -> Clocks {
   Clocks.compare(events, order, List.filled(events.size, promise))
 }
 
+fn Clocks.steady_leads(self) -> List<Micros> { @likely_leads(List.filled(@bounds.size, Micros(0))) }
+
 test "a request and its reply bound a clock from both sides" {
   clocks = compared([[at(100), at(110, (1, 1))], [at(153, (0, 0)), at(157)]])
   expect clocks.least_lead(1, 0) == 47 and clocks.most_lead(1, 0) == 53
-  expect clocks.likely_leads() == [0, 50]
+  expect clocks.steady_leads() == [0, 50]
 }
 
 test "the quickest message in each direction counts" {
@@ -26,13 +28,13 @@ test "the quickest message in each direction counts" {
 test "a clock is only corrected as far as a message one way demands" {
   late = compared([[at(100)], [at(130, (0, 0))], [at(0)]])
   expect late.least_lead(1, 0) is none and late.most_lead(2, 0) is none
-  expect late.likely_leads() == [0, 0, 0]
-  expect compared([[at(100)], [at(70, (0, 0))]]).likely_leads() == [0, -30]
-  expect compared([[at(70, (1, 0))], [at(100)]]).likely_leads() == [0, 30]
+  expect late.steady_leads() == [0, 0, 0]
+  expect compared([[at(100)], [at(70, (0, 0))]]).steady_leads() == [0, -30]
+  expect compared([[at(70, (1, 0))], [at(100)]]).steady_leads() == [0, 30]
 }
 
 test "a clock is left alone if 0 is one of its bounds" {
-  expect compared([[at(100), at(110, (1, 0))], [at(each(100, 110), (0, 0))]]).likely_leads()
+  expect compared([[at(100), at(110, (1, 0))], [at(each(100, 110), (0, 0))]]).steady_leads()
     == [0, 0]
 }
 

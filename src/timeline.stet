@@ -243,7 +243,7 @@ fn Timeline.infer(
 
   // Any order with causes first will do for comparing the clocks, which then give the final one.
   clocks = Clocks.compare(events, safe_order(events, List.filled(events.size, Micros(0))), promises)
-  leads = clocks.likely_leads()
+  leads = clocks.likely_leads(wanders)
   order = safe_order(events, leads)
   Timeline {
     rows: rows_of(events, order, leads, doubts.find(events, order, clocks)),
