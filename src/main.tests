@@ -295,6 +295,19 @@ test "a message may contradict --max-skew" with scenarios {
   })
 }
 
+test "--wander doesn't loosen --max-skew" with scenarios {
+  with_logs("10.000 >x", "12.500 later", "7.500 <x", () => {
+    expect run_command("{arrows} --max-skew 1s --wander 1s a b") == printed("""
+      # 0 receipts matched to a send
+      # b's clock minus a's is at least -1s and at most 1s, and is taken as 0s
+      1970-01-01T00:00:10.000Z   a:1  10.000 >x
+      1970-01-01T00:00:12.500Z   b:1  12.500 later
+      """)
+    expect run_command("{arrows} --max-skew 1s --wander 1s a c").stderr
+      .contains("a's clock minus c's is at most 1s, by --max-skew.")
+  })
+}
+
 // No clocks within a second of each other could do this, since b's is steady. NOTES.md has it as an
 // open question.
 test "--max-skew doesn't limit how far a clock wanders" with scenarios {
