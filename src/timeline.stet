@@ -82,6 +82,21 @@ pub spec fn Disagreement.covers(self, difference: Int) -> Bool {
   (if @least is some(low) { low <= difference }) and (if @most is some(high) { difference <= high })
 }
 
+// The bounds say no less than the engineer did.
+spec fn is_within(known: Disagreement?, max_skew: Duration?) -> Bool {
+  if max_skew is some(skew) {
+    known is some(it)
+      and it.least is some(low)
+      and it.most is some(high)
+      and -skew.micros() <= low
+      and high <= skew.micros()
+  }
+}
+
+spec fn are_within(disagreements: [Disagreement?], count: Size, max_skew: Duration?) -> Bool {
+  disagreements.size == count and every log in 1..count { is_within(disagreements[log], max_skew) }
+}
+
 // A row with no mark is from the same log as the row above, or receives its message, or was really
 // written later.
 spec fn marks_each_doubt(rows: [Row], matched: [Message], world: World) -> Bool {
@@ -207,6 +222,7 @@ fn Timeline.infer(
 
   claim if succeeds { lists_each_line(times, places_of(result.rows)) }
   claim if succeeds { has_sends_first(matches.messages, places_of(result.rows)) }
+  claim if succeeds { are_within(result.disagreements, times.size, max_skew) }
   claim if fails Circle(_) {
     every order: List<Place> {
       not (lists_each_line(times, order) and has_sends_first(matches.messages, order))
@@ -263,6 +279,10 @@ pub fn Timeline.of(sources: [Source], assumed: Assumptions) -> Timeline {
   claim if succeeds { lists_each_line(result.times, places_of(result.rows)) }
   claim if succeeds {
     has_sends_first(result.matches.messages, places_of(result.rows))
+  }
+
+  claim if succeeds {
+    are_within(result.disagreements, sources.size, assumed.max_skew)
   }
 
   claim if succeeds {

@@ -377,3 +377,68 @@ test "the tampered stories reach every verdict" {
 
   expect verdicts.size == 3
 }
+
+// Adds --max-skew to a model that has none, as README.md words it: it holds at every moment. That
+// takes one more unknown for each clock, for when it read 0 while furthest behind. Two clocks can
+// keep within the limit only if their highest errors are within it, and so are their lowest.
+fn Model.add_max_skew(edit self, story: Story, skew: Int) {
+  ahead = story.lines.size
+  behind = ahead + story.machines()
+  size = behind + story.machines()
+  @most.grow_to(size, [])
+  @causes.grow_to(size, [])
+  for a in 0..size {
+    @most[a].grow_to(size, unlimited)
+    @causes[a].grow_to(size, false)
+    @limit(a, a, 0)
+  }
+
+  for i, line in story.lines {
+    @limit(behind + line.machine, i, line.stamp + line.resolution - 1)
+  }
+
+  for a in 0..story.machines() {
+    @limit(behind + a, ahead + a, 0)
+    @limit(ahead + a, behind + a, @wanders[a])
+    for b in 0..story.machines() {
+      @limit(ahead + a, ahead + b, skew)
+      @limit(behind + a, behind + b, skew)
+    }
+  }
+
+  @close()
+}
+
+test "--max-skew is applied exactly, if the clocks may all wander alike" (seed: Int) {
+  var rng = random.new(seed)
+  var story = Story { ..true_story(edit rng), max_skew: none }
+  if rng.below(2) == 0 { tamper(edit story, edit rng) }
+  wander = (Model.of(story).wanders.max() else 0) + rng.below(3) * 1000
+  story.wanders = List.filled(story.machines(), wander)
+  skew = rng.below(24) * 1000
+  var model = Model.of(story)
+  model.add_max_skew(story, skew)
+
+  timeline = Story { ..story, max_skew: skew }.timeline() catch e {
+    expect model.verdict() == if e is Circle(_) { "circle" } else { "clash" }
+    return
+  }
+
+  expect model.verdict() == "possible"
+  ahead = story.lines.size
+  behind = ahead + story.machines()
+  for log in 1..story.machines() {
+    known = timeline.disagreements[log] else panic("--max-skew bounds each clock")
+    expect known.other == 0
+    expect known.least == Micros(-min(skew, model.most[ahead][behind + log]))
+    expect known.most == Micros(min(skew, model.most[ahead + log][behind]))
+    expect known.assumed.abs() <= skew
+  }
+
+  for at in 1..timeline.rows.size {
+    above = story.index_of(timeline.rows[at - 1].place)
+    index = story.index_of(timeline.rows[at].place)
+    expect timeline.rows[at].is_doubtful
+      == (not model.causes[above][index] and model.most[index][above] >= 0)
+  }
+}
