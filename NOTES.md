@@ -11,10 +11,12 @@ SPEC.md leaves these open. Each has the answer that the program gives today.
 - **Which send does a receipt belong to, if an identifier was sent more than once?** If one log sent
   them all, they're retries, and the receipt is only known to follow the first. If several logs did,
   the command refuses to guess.
-- **Does `--max-skew` limit how far a clock wanders?** No. It's applied to each clock as it was when
-  furthest ahead, and a clock may then be behind that by all of its wander. So with both options, the
-  bounds can be wider than `--max-skew`, a line can have a `?` that it doesn't need, and evidence that
-  only fails by the two together isn't reported. Rules 3 and 5 fall short there, on the cautious side.
+- **Does `--max-skew` limit how far one clock wanders from a steadier one?** No. It's applied to each
+  clock as it was when furthest ahead, and a clock may then be behind that by all of its wander.
+  That's exact if the clocks all have the same wander. If they don't, a bound can be wider than
+  needed, a line can have a `?` that it doesn't need, and a contradiction can be missed, so rules 3
+  and 5 fall short there. If it did, a log whose stamps go back by more than twice `--max-skew`, as
+  a busy server's may, would be a contradiction beside a steady one.
 
 ## Rules that must always hold
 1. Every line of my logs appears exactly once, in its original order within its own log.

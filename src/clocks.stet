@@ -157,20 +157,18 @@ fn tighten(edit bounds: List<List<Bound?>>) -> List<Size>? {
 }
 
 // The times in each log of `events` mustn't go down, and `order` is one that merge.interleave gave.
-// `promises` has the most that any other clock can lead each log's by, if the engineer knows.
-pub fn Clocks.compare(events: Events, order: [Place], promises: [Micros?]) -> Clocks {
-  require promises.size == events.size
+// `promise` is the most that any clock can lead another by, if the engineer knows.
+pub fn Clocks.compare(events: Events, order: [Place], promise: Micros?) -> Clocks {
   claim every world: World {
-    if world.fits(events) and world.keeps(promises) { succeeds and result.hold(world) }
+    if world.fits(events) and world.keeps(events.size, promise) { succeeds and result.hold(world) }
   }
 
-  var bounds =
-    List.filled_by(events.size, from => direct_bounds(events, order, promises[from], from))
+  var bounds = List.filled_by(events.size, from => direct_bounds(events, order, promise, from))
   if tighten(edit bounds) is some(circle) {
     fail Clash {
       comparisons: List.filled_by(
         circle.size - 1,
-        i => explain(events, order, promises[circle[i]], circle[i], circle[i + 1]),
+        i => explain(events, order, promise, circle[i], circle[i + 1]),
       ),
     }
   }

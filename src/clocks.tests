@@ -6,7 +6,7 @@ fn at(time: Int, from: (Size, Size)? = none) -> merge.Event {
 
 fn compared(events: Events, promise: Micros? = none) -> Clocks {
   order = merge.interleave(events, List.filled(events.size, Micros(0)))
-  Clocks.compare(events, order, List.filled(events.size, promise))
+  Clocks.compare(events, order, promise)
 }
 
 fn Clocks.steady_leads(self) -> List<Micros> { @likely_leads(List.filled(@bounds.size, Micros(0))) }

@@ -310,10 +310,10 @@ test "--wander doesn't loosen --max-skew" with scenarios {
 
 // No clocks within a second of each other could do this, since b's is steady. NOTES.md has it as an
 // open question.
-test "--max-skew doesn't limit how far a clock wanders" with scenarios {
+test "--max-skew doesn't limit how far one clock wanders from a steadier one" with scenarios {
   with_logs("5 <x", "10 >x", scene: () => {
     expect run_command("{arrows} --max-skew 1s a --wander 10s b").stdout
-      .contains("b's clock minus a's is at least -1s and at most 21s")
+      .contains("b's clock minus a's is at least -1s and at most 1s")
   })
 }
 

@@ -1,6 +1,7 @@
 // Works out one account of what happened from the logs. It reads no files and prints nothing.
 
 import time
+import ./causes
 import ./clocks { Clash, Clocks }
 import ./doubts
 import ./logs { Source, Times }
@@ -82,19 +83,17 @@ pub spec fn Disagreement.covers(self, difference: Int) -> Bool {
   (if @least is some(low) { low <= difference }) and (if @most is some(high) { difference <= high })
 }
 
-// The bounds say no less than the engineer did.
-spec fn is_within(known: Disagreement?, max_skew: Duration?) -> Bool {
-  if max_skew is some(skew) {
-    known is some(it)
-      and it.least is some(low)
-      and it.most is some(high)
-      and -skew.micros() <= low
-      and high <= skew.micros()
-  }
+spec fn Disagreement.is_within(self, skew: Int) -> Bool {
+  @least is some(low) and @most is some(high) and -skew <= low and high <= skew
 }
 
+// Each clock but the first has bounds that say no less than the engineer did.
 spec fn are_within(disagreements: [Disagreement?], count: Size, max_skew: Duration?) -> Bool {
-  disagreements.size == count and every log in 1..count { is_within(disagreements[log], max_skew) }
+  disagreements.size == count and every log in 1..count {
+    if max_skew is some(skew) {
+      disagreements[log] is some(known) and known.is_within(skew.micros())
+    }
+  }
 }
 
 // A row with no mark is from the same log as the row above, or receives its message, or was really
@@ -184,22 +183,34 @@ fn safe_order(events: Events, leads: [Micros]) -> List<Place> {
 
 // Compares a log's clock with the first one before it that says anything about it. Clocks bounds
 // the clocks as they were when furthest ahead, and at other moments each may be behind that by its
-// wander.
-fn disagreement(clocks: Clocks, leads: [Micros], wanders: [Micros], log: Size) -> Disagreement? {
+// wander. `promise` is --max-skew, which holds at every moment.
+fn disagreement(
+  clocks: Clocks,
+  leads: [Micros],
+  wanders: [Micros],
+  promise: Micros?,
+  log: Size,
+) -> Disagreement? {
   require log < wanders.size
+  claim if log > 0 and promise is some(skew) { result is some(known) and known.is_within(skew) }
   claim every world: World {
     if clocks.hold(world) and result is some(known) {
       known.other < log
-        and (if known.least is some(low) { low <= world.lead(log, known.other) - wanders[log] })
+        and (if known.least is some(low) {
+          low <= world.lead(log, known.other) - wanders[log] or promise == -low
+        })
         and (if known.most is some(high) {
-          world.lead(log, known.other) + wanders[known.other] <= high
+          world.lead(log, known.other) + wanders[known.other] <= high or promise == high
         })
     }
   }
 
   for other in 0..log {
-    least = clocks.least_lead(log, other).map(lead => lead - wanders[log])
-    most = clocks.most_lead(log, other).map(lead => lead + wanders[other])
+    least = causes.later(
+      clocks.least_lead(log, other).map(lead => lead - wanders[log]),
+      promise.map(skew => -skew),
+    )
+    most = causes.sooner(clocks.most_lead(log, other).map(lead => lead + wanders[other]), promise)
     if least is not none or most is not none {
       return Disagreement { other, least, most, assumed: leads[log] - leads[other] }
     }
@@ -251,19 +262,25 @@ fn Timeline.infer(
     if world.explains(times, matches.messages, wanders, max_skew) { world.fits(events) }
   }
 
-  // Another clock, at its furthest ahead, may have met this one at its furthest behind.
-  promises = wanders.map(wander => max_skew.map(skew => skew.micros() + wander))
+  // When a clock was furthest ahead, each other one was within --max-skew of it, and can only have
+  // been further ahead at another time.
+  promise = max_skew.map(skew => Micros(skew.micros()))
   prove every world: World {
-    if world.explains(times, matches.messages, wanders, max_skew) { world.keeps(promises) }
+    if world.explains(times, matches.messages, wanders, max_skew) {
+      world.keeps(times.size, promise)
+    }
   }
 
   // Any order with causes first will do for comparing the clocks, which then give the final one.
-  clocks = Clocks.compare(events, safe_order(events, List.filled(events.size, Micros(0))), promises)
+  clocks = Clocks.compare(events, safe_order(events, List.filled(events.size, Micros(0))), promise)
   leads = clocks.likely_leads(wanders)
   order = safe_order(events, leads)
   Timeline {
     rows: rows_of(events, order, leads, doubts.find(events, order, clocks)),
-    disagreements: List.filled_by(times.size, log => disagreement(clocks, leads, wanders, log)),
+    disagreements: List.filled_by(
+      times.size,
+      log => disagreement(clocks, leads, wanders, promise, log),
+    ),
     times,
     wanders,
     matches,

@@ -194,7 +194,7 @@ test "what's printed is the timeline, with its bounds rounded outward" (seed: In
 // The model has an unknown for each line's real time, and after those one for the real time at
 // which each clock read 0. `most[a][b]` is the most that b can be after a, and `causes[a][b]` says
 // whether line a has to come before line b.
-data Model { most: List<List<Int>>, causes: List<List<Bool>>, wanders: List<Int> }
+data Model { most: List<List<Int>>, causes: List<List<Bool>>, wanders: List<Int>, max_skew: Int? }
 
 const unlimited = 1 << 60
 
@@ -213,6 +213,7 @@ fn Model.of(story: Story) -> Model {
     most: List.filled_by(size, a => List.filled_by(size, b => if a == b { 0 } else { unlimited })),
     causes: List.filled(size, List.filled(size, false)),
     wanders: story.wanders,
+    max_skew: story.max_skew,
   }
 
   for b, line in story.lines {
@@ -237,7 +238,7 @@ fn Model.of(story: Story) -> Model {
 
   if story.max_skew is some(skew) {
     for a in 0..machines {
-      for b in 0..machines { model.limit(count + b, count + a, skew + model.wanders[a]) }
+      for b in 0..machines { model.limit(count + b, count + a, skew) }
     }
   }
 
@@ -252,7 +253,8 @@ fn Model.close(edit self) {
       for b in 0..size {
         if @causes[a][via] and @causes[via][b] { @causes[a][b] = true }
         if @most[a][via] < unlimited and @most[via][b] < unlimited {
-          @limit(a, b, @most[a][via] + @most[via][b])
+          // After a clash, the sums fall without end.
+          @limit(a, b, max(@most[a][via] + @most[via][b], -unlimited))
         }
       }
     }
@@ -269,7 +271,11 @@ fn Model.verdict(self) -> Text {
 fn Model.most_ahead(self, machine: Int, other: Int) -> Micros? {
   first_clock = @most.size - @wanders.size
   most = @most[first_clock + machine][first_clock + other]
-  if most == unlimited { none } else { Micros(most + @wanders[other]) }
+  if most == unlimited {
+    none
+  } else {
+    Micros(min(most + @wanders[other], @max_skew else unlimited))
+  }
 }
 
 fn Story.expect_real(self, message: Message) {
@@ -291,7 +297,7 @@ fn Story.expect_circle(self, circle: [Message]) {
 
 // What a step of a clash can say, going by the stamps at and around the ends of its messages.
 fn Story.most_shown_by(self, step: clocks.Comparison, wanders: [Int]) -> Int {
-  first = step.messages.first() else return (@max_skew else unlimited) + wanders[step.from]
+  first = step.messages.first() else return @max_skew else unlimited
   last = step.messages[step.messages.size - 1]
   starts = @log(step.from)[..first.sent.line + 1].map(i => @lines[i].stamp)
   ends = @log(step.to)[last.received.line..].map(i => @lines[i].stamp + @lines[i].resolution - 1)

@@ -129,11 +129,11 @@ pub spec fn World.fits(self, events: Events) -> Bool {
   }
 }
 
-// No clock leads a log's by more than that log's promise.
-pub spec fn World.keeps(self, promises: [Micros?]) -> Bool {
-  every from in 0..promises.size {
-    every to in 0..promises.size {
-      if promises[from] is some(most) { @lead(to, from) <= most }
+// None of the first `count` clocks leads another by more than the promise.
+pub spec fn World.keeps(self, count: Size, promise: Micros?) -> Bool {
+  every from in 0..count {
+    every to in 0..count {
+      if promise is some(most) { @lead(to, from) <= most }
     }
   }
 }
