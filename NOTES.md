@@ -3,6 +3,15 @@
 ## Open questions
 SPEC.md leaves these open. Each has the answer that the program gives today.
 
+- **When was a line with no date written?** At the stamp of the dated line above it, or at the top
+  of a log, below it. That suits a stack trace. But a bare `panic:` that came minutes later is shown
+  too early, with no `?` after it, and a message on such a line gives false bounds. The heading only
+  counts such lines. They could instead be anywhere between their dated neighbors, and then most
+  stack traces would be followed by a `?`.
+- **How far was a clock set back, if its stamps go back?** By just the step that the stamps show,
+  unless `--wander` says more. The real step is larger by the time between those two lines, so the
+  bounds can be false by that much, or the messages can seem to contradict each other. Allowing any
+  step would leave such a log with no bounds.
 - **Can a clock's error change during a log?** Only as far as the engineer allows. Otherwise,
   messages that no steady clocks could explain are a contradiction, even where some order of the
   lines would put every receipt after its send.
@@ -28,7 +37,8 @@ SPEC.md leaves these open. Each has the answer that the program gives today.
 7. A log with no years carries on across New Year, and doesn't jump back twelve months.
 
 Rule 4 and rule 5 take the evidence at its word: the patterns name real messages, the first send of
-each is in the logs, and no clock wanders further than it's allowed to.
+each is in the logs, no clock wanders further than it's allowed to, and a line with no date was
+written along with the one whose stamp it has.
 
 ## Other rules
 Dates
@@ -46,12 +56,12 @@ Dates
   9999, before or after it's corrected.
 - A 60th second is accepted only at the end of a day in UTC, and is read as the next second.
 - A fraction may be missing, along with the `.` or `,` before it. Digits past the sixth are dropped.
+  After `%s` it needs a separator, so milliseconds since 1970 can't be read.
 - A stamp is taken to be rounded down, so 10:00:00 means any time in that second.
 - An indented line has no date, unless the format starts with a space or `--date-in` finds one. One
   space before a lone digit, as in ` 6 Jan`, isn't an indent.
-- A line with no date has the stamp of the dated line above it, or at the top of a log, below it.
-  That holds for a message on it too. The heading counts such lines. A log that has lines and no dates
-  is refused.
+- A line that fits only the start of the format has no date. A log that has lines and no dates is
+  refused.
 
 Years
 - A date that's more than 30 days before the one above it is in the next year.
@@ -71,7 +81,8 @@ Clocks and messages
 - The heading compares each clock with the first log named before it that bounds it.
 - A line may send or receive several messages, and a message may be received several times. A receipt
   with no send is counted in the heading, and is no evidence.
-- Only one contradiction is reported in a run.
+- Only one contradiction is reported in a run. It quotes the messages' lines, though its figures may
+  also rest on a neighboring stamp, and allow for wander.
 
 Output
 - A line's bytes are printed unchanged, apart from its ending and a log's byte-order mark.
