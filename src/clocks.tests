@@ -5,7 +5,7 @@ fn at(time: Int, from: (Size, Size)? = none) -> merge.Event {
 }
 
 fn compared(events: Events, promise: Micros? = none) -> Clocks {
-  order = merge.interleave(events, List.filled(events.size, Micros(0)))
+  order = merge.interleave(events, merge.all_at_once(events))
   Clocks.compare(events, order, promise)
 }
 

@@ -61,8 +61,8 @@ data Turn { log: Size, time: Micros }
 
 // Chooses the ready line that's earliest. A tie goes to the log that had the last turn, which keeps
 // a stack trace in one piece, and then to the log that was named first.
-fn next_turn(logs: Events, leads: [Micros], taken: [Size], last: Turn?) -> Turn? {
-  require leads.size == logs.size, taken.size == logs.size
+fn next_turn(logs: Events, times: [List<Micros>], taken: [Size], last: Turn?) -> Turn? {
+  require times.size == logs.size, taken.size == logs.size
   claim match result {
     some(turn) => turn.log < logs.size and is_ready(logs[turn.log], taken[turn.log], taken)
     none => every log in 0..logs.size { not is_ready(logs[log], taken[log], taken) }
@@ -71,7 +71,7 @@ fn next_turn(logs: Events, leads: [Micros], taken: [Size], last: Turn?) -> Turn?
   var best: Turn? = none
   for log, events in logs {
     if not is_ready(events, taken[log], taken) { continue }
-    own_time = events[taken[log]].earliest - leads[log]
+    own_time = times[log][taken[log]]
     time = max(own_time, last?.time else own_time)
     if best is some(rival) and (rival.time < time or (rival.time == time and last?.log != log)) {
       continue
@@ -120,9 +120,9 @@ proof fn has_no_safe_order(logs: Events, taken: [Size], left: Place, order: [Pla
   if is_safe(logs, order) { stays_behind(logs, taken, order, order.size) }
 }
 
-// Orders all the lines by time, given how far each log's clock is ahead of the timeline's.
-pub fn interleave(logs: Events, leads: [Micros]) -> List<Place> {
-  require leads.size == logs.size
+// Orders all the lines, as nearly as it can by `times`, which has one for each.
+pub fn interleave(logs: Events, times: [List<Micros>]) -> List<Place> {
+  require times.size == logs.size
   claim if succeeds { has_each_line_once(logs, result) }
   claim if succeeds { keeps_each_logs_order(result) }
   claim if succeeds { has_sends_first(logs, result) }
@@ -133,7 +133,7 @@ pub fn interleave(logs: Events, leads: [Micros]) -> List<Place> {
   }
 
   var order = List<Place>(), taken = List.filled(logs.size, Size(0)), last: Turn? = none
-  while next_turn(logs, leads, taken, last) is some(turn) {
+  while next_turn(logs, times, taken, last) is some(turn) {
     // The order so far has exactly the lines that are taken.
     invariant every place: Place {
       order.count(it => it == place) == if is_taken(taken, place) { 1 } else { 0 }
@@ -155,6 +155,11 @@ pub fn interleave(logs: Events, leads: [Micros]) -> List<Place> {
   }
 
   order
+}
+
+// The times to give `interleave` when any order with causes first will do.
+pub fn all_at_once(logs: Events) -> List<List<Micros>> {
+  logs.map(log => List.filled(log.size, Micros(0)))
 }
 
 // Returns messages that go round in a circle: each is sent at or after the line that receives the

@@ -2,26 +2,30 @@ fn at(time: Int, take sends: List<Place> = []) -> Event {
   Event { earliest: time, latest: time, sends }
 }
 
+fn by_stamps(logs: Events) -> List<Place> {
+  interleave(logs, logs.map(log => log.map(event => event.earliest)))
+}
+
 // Writes an order as the letters of its logs.
 fn letters(order: [Place]) -> Text { order.map(place => "{Char(u8(97 + place.log))}").join("") }
 
 test "lines are merged by their corrected times" {
   logs: Events = [[at(1), at(4)], [at(12), at(13)]]
-  expect letters(interleave(logs, [0, 0])) == "aabb"
-  expect letters(interleave(logs, [0, 10])) == "abba"
+  expect letters(by_stamps(logs)) == "aabb"
+  expect letters(interleave(logs, [[1, 4], [2, 3]])) == "abba"
 }
 
 test "a tie goes to the log that's being read, and then to the first" {
-  expect letters(interleave([[at(1), at(3)], [at(1), at(2), at(3)]], [0, 0])) == "abbba"
+  expect letters(by_stamps([[at(1), at(3)], [at(1), at(2), at(3)]])) == "abbba"
 }
 
 test "a line that's stamped too early keeps its place in its log" {
-  expect interleave([[at(9), at(1)]], [0]).map(place => place.line) == [0, 1]
+  expect by_stamps([[at(9), at(1)]]).map(place => place.line) == [0, 1]
 }
 
 test "a receipt waits for its send" {
   logs: Events = [[at(1, [Place { log: 1, line: 0 }])], [at(5), at(5), at(6)]]
-  expect letters(interleave(logs, [0, 0])) == "bbab"
+  expect letters(by_stamps(logs)) == "bbab"
 }
 
 test "two logs that wait for each other are a deadlock" {
@@ -29,7 +33,7 @@ test "two logs that wait for each other are a deadlock" {
     [at(0), at(1, [Place { log: 1, line: 1 }]), at(2)],
     [at(1, [Place { log: 0, line: 2 }]), at(2)],
   ]
-  expect interleave(logs, [0, 0]) fails Deadlock { taken: [1, 0] }
+  expect by_stamps(logs) fails Deadlock { taken: [1, 0] }
 }
 
 test "a deadlock's circle leaves out the logs that only wait for it" {
@@ -38,7 +42,7 @@ test "a deadlock's circle leaves out the logs that only wait for it" {
     [at(0, [Place { log: 2, line: 0 }]), at(0)],
     [at(0, [Place { log: 1, line: 1 }])],
   ]
-  expect interleave(logs, [0, 0, 0]) fails Deadlock { taken: [0, 0, 0] }
+  expect by_stamps(logs) fails Deadlock { taken: [0, 0, 0] }
   expect (Deadlock { taken: [0, 0, 0] }).circle(logs) == [
     Message { sent: Place { log: 1, line: 1 }, received: Place { log: 2, line: 0 } },
     Message { sent: Place { log: 2, line: 0 }, received: Place { log: 1, line: 0 } },
@@ -46,5 +50,5 @@ test "a deadlock's circle leaves out the logs that only wait for it" {
 }
 
 test "there may be nothing to merge" {
-  expect interleave([], []).is_empty() and interleave([[], []], [0, 0]).is_empty()
+  expect by_stamps([]).is_empty() and by_stamps([[], []]).is_empty()
 }

@@ -7,6 +7,7 @@ import ./doubts
 import ./logs { Source, Times }
 import ./merge { Events, Message, Micros, Place }
 import ./messages { Matches }
+import ./schedule
 import ./truth { Instant, World }
 import ./windows
 
@@ -133,17 +134,15 @@ fn moment_of(micros: Micros) -> Moment? {
   Moment.checked_from_micros(Int(micros))
 }
 
-// Each line is shown at the earliest time that its corrected stamp and the lines before it allow.
-fn rows_of(events: Events, order: [Place], leads: [Micros], is_doubtful: [Bool]) -> List<Row> {
+fn rows_of(order: [Place], shown: [List<Micros>], is_doubtful: [Bool]) -> List<Row> {
   claim if succeeds { places_of(result) == order }
   claim if succeeds {
     every i, row in result { is_doubtful.get(i) == row.is_doubtful }
   }
 
-  var rows = List<Row>(), now = Micros.min_value()
+  var rows = List<Row>()
   for i, place in order {
-    now = max(now, events[place.log][place.line].earliest - leads[place.log])
-    moment = moment_of(now) else fail OutOfRange { place }
+    moment = moment_of(shown[place.log][place.line]) else fail OutOfRange { place }
     rows.push(Row { place, time: moment, is_doubtful: is_doubtful[i] })
   }
 
@@ -170,13 +169,13 @@ fn events_of(times: [Times], wanders: [Micros], matched: [Message]) -> Events {
   events
 }
 
-fn safe_order(events: Events, leads: [Micros]) -> List<Place> {
+fn safe_order(events: Events, times: [List<Micros>]) -> List<Place> {
   claim if succeeds { merge.is_safe(events, result) }
   claim if fails {
     every order: List<Place> { not merge.is_safe(events, order) }
   }
 
-  merge.interleave(events, leads) catch deadlock {
+  merge.interleave(events, times) catch deadlock {
     fail Circle { messages: deadlock.circle(events) }
   }
 }
@@ -272,11 +271,13 @@ fn Timeline.infer(
   }
 
   // Any order with causes first will do for comparing the clocks, which then give the final one.
-  clocks = Clocks.compare(events, safe_order(events, List.filled(events.size, Micros(0))), promise)
+  causes_first = safe_order(events, merge.all_at_once(events))
+  clocks = Clocks.compare(events, causes_first, promise)
   leads = clocks.likely_leads(wanders)
-  order = safe_order(events, leads)
+  shown = schedule.shown_times(events, causes_first, leads)
+  order = safe_order(events, shown)
   Timeline {
-    rows: rows_of(events, order, leads, doubts.find(events, order, clocks)),
+    rows: rows_of(order, shown, doubts.find(events, order, clocks)),
     disagreements: List.filled_by(
       times.size,
       log => disagreement(clocks, leads, wanders, promise, log),
