@@ -17,7 +17,11 @@ data Line {
   stamp: Int,
   resolution: Int,
   senders: List<Size>,  // the lines whose messages this one receives. Each sends its own index.
+  start: Start = :date,
 }
+
+// What a line's text starts with. Only a date shows its stamp.
+type Start = date | indent | word
 
 // The lines of all the logs, in the order that they were written.
 data Story { lines: List<Line>, wanders: List<Int>, max_skew: Int? }
@@ -52,6 +56,31 @@ fn true_story(edit rng: random.Rng) -> Story {
   Story { lines, wanders, max_skew: if rng.below(3) == 0 { 23_000 } else { none } }
 }
 
+// The line whose stamp a line is known by: itself, or the one that it's indented under.
+fn Story.stamped_by(self, index: Int) -> Line? {
+  above = @log(@lines[index].machine).filter(it => it <= index).map(it => @lines[it])
+  line = try above.last_where(it => it.start is not :indent)
+  if line.start is :date { line } else { none }
+}
+
+// Takes the dates off some lines, and leaves each log at least one. The story stays true, since a
+// line is only indented under a stamp that it would have had itself.
+fn drop_dates(edit story: Story, edit rng: random.Rng) {
+  quarters = 1 + rng.below(3)
+  for machine in 0..story.machines() {
+    log = story.log(machine)
+    kept = rng.choice(log) else continue
+    for i in log {
+      if i == kept or rng.below(4) >= quarters { continue }
+      story.lines[i].start = :indent
+      reading = story.lines[i].real_time + story.lines[i].clock_error
+      is_false =
+        story.stamped_by(i) is some(it) and not (it.stamp <= reading < it.stamp + it.resolution)
+      if is_false or rng.below(3) == 0 { story.lines[i].start = :word }
+    }
+  }
+}
+
 // Changes some stamps and senders, so that the evidence may or may not still be possible.
 fn tamper(edit story: Story, edit rng: random.Rng) {
   count = story.lines.size
@@ -82,7 +111,13 @@ fn Story.text(self, index: Int) -> List<u8> {
   }
 
   receipts = line.senders.map(sender => " <{sender}").join("")
-  concat(["1.{(line.stamp / line.resolution).zero_pad(places)} >{index}{receipts}"])
+  start = match line.start {
+    :date => "1.{(line.stamp / line.resolution).zero_pad(places)} "
+    :indent => [" ", "\t", "    at "][index % 3]
+    :word => "panic: "
+  }
+
+  concat(["{start}>{index}{receipts}"])
 }
 
 fn Story.sources(self) -> List<Source> {
@@ -106,7 +141,8 @@ fn Story.timeline(self) -> Timeline {
 
 test "a true story gets a timeline that never misleads" (seed: Int) {
   var rng = random.new(seed)
-  story = true_story(edit rng)
+  var story = true_story(edit rng)
+  if each(false, true) { drop_dates(edit story, edit rng) }
   timeline = story.timeline()
   shown = timeline.rows.map(row => story.index_of(row.place))
   expect shown.sorted() == List.filled_by(story.lines.size, i => i)
@@ -221,13 +257,14 @@ fn Model.of(story: Story) -> Model {
     for a in story.log(line.machine).filter(it => it < b) {
       model.put_before(a, b)
       step_back = story.lines[a].stamp - line.stamp
-      if step_back >= line.resolution {
+      if line.start is :date and story.lines[a].start is :date and step_back >= line.resolution {
         model.wanders[line.machine] = max(model.wanders[line.machine], step_back)
       }
     }
   }
 
-  for i, line in story.lines {
+  for i in 0..count {
+    line = story.stamped_by(i) else continue
     model.limit(i, count + line.machine, -line.stamp)
     model.limit(
       count + line.machine,
@@ -299,8 +336,9 @@ fn Story.expect_circle(self, circle: [Message]) {
 fn Story.most_shown_by(self, step: clocks.Comparison, wanders: [Int]) -> Int {
   first = step.messages.first() else return @max_skew else unlimited
   last = step.messages[step.messages.size - 1]
-  starts = @log(step.from)[..first.sent.line + 1].map(i => @lines[i].stamp)
-  ends = @log(step.to)[last.received.line..].map(i => @lines[i].stamp + @lines[i].resolution - 1)
+  starts = @log(step.from)[..first.sent.line + 1].filter_map(i => @stamped_by(i)?.stamp)
+  ends = @log(step.to)[last.received.line..]
+    .filter_map(i => @stamped_by(i).map(line => line.stamp + line.resolution - 1))
   (ends.min() else unlimited) + wanders[step.to] - (starts.max() else 0)
 }
 
@@ -315,6 +353,31 @@ fn Story.expect_clash(self, clash: Clash, wanders: [Int]) {
     expect step.most == @most_shown_by(step, wanders)
     for message in step.messages { @expect_real(message) }
     for j in 1..step.messages.size { expect follows(step.messages[j], step.messages[j - 1]) }
+  }
+}
+
+// A line is shown as early as its corrected stamp and its causes allow. One before its log's first
+// date is shown at that date, or with an earlier receipt of what it or a line below it sends.
+fn Story.expect_times(self, timeline: Timeline, model: Model) {
+  var leads = List<Int>(), shown = List.filled(@lines.size, 0)
+  for known in timeline.disagreements {
+    leads.push(if known is some(it) { leads[it.other] + Int(it.assumed) } else { 0 })
+  }
+
+  for row in timeline.rows { shown[@index_of(row.place)] = row.time.micros() - 1_000_000 }
+  all = List.filled_by(@lines.size, i => i)
+  dated = all.filter(i => @lines[i].start is :date)
+  corrected = @lines.map(line => line.stamp - leads[line.machine])
+  for i, line in @lines {
+    var floors = dated.filter(it => it == i or model.causes[it][i]).map(it => corrected[it])
+    first = dated.first_where(it => @lines[it].machine == line.machine) else panic("one is kept")
+    if i < first {
+      below = @log(line.machine).filter(it => it >= i)
+      receipts = all.filter(it => @lines[it].senders.any(sender => below.has(sender)))
+      floors.push(min(corrected[first], receipts.map(it => shown[it]).min() else unlimited))
+    }
+
+    expect shown[i] == floors.max()
   }
 }
 
@@ -350,6 +413,7 @@ fn expect_as_modeled(story: Story) {
       and (it.least else it.assumed) <= it.assumed <= (it.most else it.assumed)
   }
 
+  story.expect_times(timeline, model)
   for at, row in timeline.rows {
     index = story.index_of(row.place)
     for other in timeline.rows {
@@ -364,9 +428,10 @@ fn expect_as_modeled(story: Story) {
   }
 }
 
-test "contradictions, bounds and marks are exactly the model's" (seed: Int) {
+test "contradictions, bounds, marks and times are exactly the model's" (seed: Int) {
   var rng = random.new(seed)
   var story = true_story(edit rng)
+  if each(false, true) { drop_dates(edit story, edit rng) }
   expect_as_modeled(story)
   tamper(edit story, edit rng)
   expect_as_modeled(story)
@@ -374,8 +439,10 @@ test "contradictions, bounds and marks are exactly the model's" (seed: Int) {
 
 test "the tampered stories reach every verdict" {
   var rng = random.new(1), verdicts = Set<Text>()
+  drops_dates = each(false, true)
   for _ in 0..200 {
     var story = true_story(edit rng)
+    if drops_dates { drop_dates(edit story, edit rng) }
     tamper(edit story, edit rng)
     expect_as_modeled(story)
     verdicts.add(Model.of(story).verdict())
@@ -399,7 +466,8 @@ fn Model.add_max_skew(edit self, story: Story, skew: Int) {
     @limit(a, a, 0)
   }
 
-  for i, line in story.lines {
+  for i in 0..story.lines.size {
+    line = story.stamped_by(i) else continue
     @limit(behind + line.machine, i, line.stamp + line.resolution - 1)
   }
 
@@ -418,6 +486,7 @@ fn Model.add_max_skew(edit self, story: Story, skew: Int) {
 test "--max-skew is applied exactly, if the clocks may all wander alike" (seed: Int) {
   var rng = random.new(seed)
   var story = Story { ..true_story(edit rng), max_skew: none }
+  if each(false, true) { drop_dates(edit story, edit rng) }
   if rng.below(2) == 0 { tamper(edit story, edit rng) }
   wander = (Model.of(story).wanders.max() else 0) + rng.below(3) * 1000
   story.wanders = List.filled(story.machines(), wander)
