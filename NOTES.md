@@ -3,11 +3,6 @@
 ## Open questions
 SPEC.md leaves these open. Each has the answer that the program gives today.
 
-- **When was a line with no date written?** At the stamp of the dated line above it, or at the top
-  of a log, below it. That suits a stack trace. But a bare `panic:` that came minutes later is shown
-  too early, with no `?` after it, and a message on such a line gives false bounds. The heading only
-  counts such lines. They could instead be anywhere between their dated neighbors, and then most
-  stack traces would be followed by a `?`.
 - **How far was a clock set back, if its stamps go back?** By just the step that the stamps show,
   unless `--wander` says more. The real step is larger by the time between those two lines, so the
   bounds can be false by that much, or the messages can seem to contradict each other. Allowing any
@@ -37,8 +32,9 @@ SPEC.md leaves these open. Each has the answer that the program gives today.
 7. A log with no years carries on across New Year, and doesn't jump back twelve months.
 
 Rule 4 and rule 5 take the evidence at its word: the patterns name real messages, the first send of
-each is in the logs, no clock wanders further than it's allowed to, and a line with no date was
-written along with the one whose stamp it has.
+each is in the logs, no clock wanders further than it's allowed to, and an empty or indented line
+with no date is known as well as the one above it. They hold, and so does rule 3, whenever between
+its neighbors any other line with no date was really written.
 
 ## Other rules
 Dates
@@ -62,6 +58,13 @@ Dates
   space before a lone digit, as in ` 6 Jan`, isn't an indent.
 - A line that fits only the start of the format has no date. A log that has lines and no dates is
   refused.
+
+Lines with no date
+- Their messages are evidence like any others.
+- Any white space at the start makes such a line go with the one above, even one space before a
+  digit. It shares that line's limits, and needn't have been written at the same instant.
+- Before a log's first date, an indented line is shown by the same rule as any other. So it stays at
+  that date's time when a message brings the line above it forward.
 
 Years
 - A date that's more than 30 days before the one above it is in the next year.

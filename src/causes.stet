@@ -51,6 +51,8 @@ pub fn later(a: Micros?, b: Micros?) -> Micros? { max(a else return b, b else re
 // The tighter of two upper limits.
 pub fn sooner(a: Micros?, b: Micros?) -> Micros? { min(a else return b, b else return a) }
 
+fn shifted(limit: Micros?, shift: Micros?) -> Micros? { (try limit) + (try shift) }
+
 // Returns the earliest that each line can be, given that it follows its causes. `shifts` has what
 // to add to each log's own times, or none to leave them out.
 pub fn earliest(events: Events, order: [Place], shifts: [Micros?]) -> Limits {
@@ -69,7 +71,7 @@ pub fn earliest(events: Events, order: [Place], shifts: [Micros?]) -> Limits {
     }
 
     event = events[place.log][place.line]
-    var limit = shifts[place.log].map(shift => event.earliest + shift)
+    var limit = shifted(event.earliest, shifts[place.log])
     if place.line > 0 {
       limit = later(limit, limits.times[place.log][place.line - 1])
     }
@@ -100,7 +102,7 @@ pub fn latest(events: Events, order: [Place], shifts: [Micros?]) -> Limits {
     }
 
     event = events[place.log][place.line]
-    limit = sooner(limits.at(place), shifts[place.log].map(shift => event.latest + shift))
+    limit = sooner(limits.at(place), shifted(event.latest, shifts[place.log]))
     limits.lower(place, limit)
     if place.line > 0 { limits.lower(Place { ..place, line: place.line - 1 }, limit) }
     for send in event.sends { limits.lower(send, limit) }

@@ -57,13 +57,14 @@ fn best_witness(events: Events, earliest: causes.Limits, log: Size) -> Witness? 
     witness.place.line < events[log].size
       and witness.place.log == log
       and earliest.at(witness.place) is some(floor)
-      and witness.most == events[log][witness.place.line].latest - floor
+      and events[log][witness.place.line].latest is some(ceiling)
+      and witness.most == ceiling - floor
   }
 
   var best: Witness? = none
   for line, event in events[log] {
     place = Place { log, line }
-    most = event.latest - (earliest.at(place) else continue)
+    most = (event.latest else continue) - (earliest.at(place) else continue)
     if best is none or (best is some(rival) and most < rival.most) {
       best = Witness { most, place }
     }

@@ -8,7 +8,10 @@ test "any clock may settle a doubt, however many logs are named before it" {
   var events: Events = List.filled(b + 1, [])
   events[a] = [at(0), at(2, [Place { log: b, line: 0 }]), at(10), at(30)]
   events[b] = [at(1, [Place { log: a, line: 0 }]), at(20), at(31)]
-  order = merge.interleave(events, events.map(log => log.map(event => event.earliest)))
+  order = merge.interleave(
+    events,
+    events.map(log => log.map(event => event.earliest else panic("it has a stamp"))),
+  )
   clocks = Clocks.compare(events, order, none)
 
   // The clocks are within 1 of each other, so only 30 and 31 are too close to tell.

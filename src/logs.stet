@@ -1,4 +1,4 @@
-// Gives every line of every log a time by its own clock.
+// Finds what each log's own clock says about each of its lines.
 
 import time
 import ./formats { DateFormat, second }
@@ -22,10 +22,10 @@ pub data Rule { role: Role, kind: Text, expression: Expression }
 
 pub type Role = sent | received
 
-// A log's times, with a stamp for each line.
+// A log's times, with an item for each line. One with no stamp is only known to be in its order.
 pub data Times {
-  stamps: List<Stamp>,
-  undated_count: Size = 0,           // how many lines borrowed another's stamp
+  stamps: List<Stamp?>,
+  undated_count: Size = 0,           // how many lines have no stamp, or borrowed another's
   supplied_year: time.Year? = none,  // the first date's, if the format has no year
 }
 
@@ -108,17 +108,36 @@ fn supply_years(log: Size, source: Source, edit dated: List<Dated>, anchor: Anch
   supplied.first().map(year => time.Year(year))
 }
 
-// A line with no date, as in a stack trace, belongs to the dated line above it. A heading belongs
-// to the one below.
-fn stamp_every_line(dated: [Dated], line_count: Size) -> List<Stamp> {
-  claim if are_within(dated, line_count) and not dated.is_empty() { result.size == line_count }
-  claim if dated.is_empty() { result.is_empty() }
+spec fn has_own_stamp(dated: [Dated], stamps: [Stamp?], line: Int) -> Bool {
+  any it in dated { it.part.line == line and stamps[line] == it.stamp }
+}
 
-  var all = List<Stamp>()
-  for i, it in dated {
-    invariant if are_within(dated, line_count) { all.size <= line_count }
+// A line with no date that's empty or starts with white space, as in a stack trace, is known as
+// well as the line above it. Any other may have been written much later, so it has no stamp.
+spec fn is_stamped_fairly(dated: [Dated], lines: [List<u8>], stamps: [Stamp?], line: Int) -> Bool {
+  goes_with_above = line > 0 and (lines[line].is_empty() or lines[line][0].is_space())
+  has_own_stamp(dated, stamps, line)
+    or if goes_with_above { stamps[line] == stamps[line - 1] } else { stamps[line] is none }
+}
 
-    all.grow_to(dated.get(i + 1)?.part.line else line_count, it.stamp)
+fn line_stamps(dated: [Dated], lines: [List<u8>]) -> List<Stamp?> {
+  claim result.size == lines.size
+  claim every line in 0..lines.size { is_stamped_fairly(dated, lines, result, line) }
+
+  var all = List<Stamp?>.filled(lines.size, none)
+  for it in dated {
+    invariant every line in 0..all.size { all[line] is none or has_own_stamp(dated, all, line) }
+
+    all[it.part.line] = it.stamp
+  }
+
+  for line, text in lines {
+    invariant every i in 0..line { is_stamped_fairly(dated, lines, all, i) }
+    invariant every i in line..all.size { all[i] is none or has_own_stamp(dated, all, i) }
+
+    if line > 0 and all[line] is none and (text.first()?.is_space() else true) {
+      all[line] = all[line - 1]
+    }
   }
 
   all
@@ -136,14 +155,14 @@ fn read(log: Size, source: Source, anchor: Anchor) -> Times {
   }
 
   Times {
-    stamps: stamp_every_line(dated, source.lines.size),
+    stamps: line_stamps(dated, source.lines),
     undated_count: source.lines.size - dated.size,
     supplied_year,
   }
 }
 
 fn Times.last_date(self) -> time.Date? {
-  stamp = try @stamps.last()
+  stamp = try @stamps[try @stamps.find_last_where(it => it is not none)]
   time.Date.from_day_number(try time.DayNumber.of(Int(stamp.time.floor_div(day))))
 }
 

@@ -8,18 +8,31 @@ fn source(format: Str, text: Str) -> Source {
   }
 }
 
-// Returns the date of each line of each log.
+// Returns the date of each line of each log, or ? if it has no stamp.
 fn dates(sources: [Source], near: Str = "") -> Text {
   read_all(sources, time.Date.parse(near), today)
     .flat_map(times => times.stamps)
-    .map(stamp => "{time.Date.from_day_number(Int(stamp.time.floor_div(day)))}")
+    .map(found => {
+      stamp = found else return "?"
+      "{time.Date.from_day_number(Int(stamp.time.floor_div(day)))}"
+    })
     .join(" ")
 }
 
-test "a line with no date takes its neighbor's" {
+test "only an empty or indented line takes the stamp above it" {
   log = source("%F %R", "heading\n2020-01-01 00:00 a\n  trace\n\n2020-01-02 00:00 b\nend")
-  expect dates([log]) == "2020-01-01 2020-01-01 2020-01-01 2020-01-01 2020-01-02 2020-01-02"
+  expect dates([log]) == "? 2020-01-01 2020-01-01 2020-01-01 2020-01-02 ?"
   expect read_all([log], none, today)[0].undated_count == 4
+}
+
+test "an indented line has no stamp if the line above has none" {
+  log = source("%F %R", "  heading\n\n2020-01-01 00:00 a\n 3 errors\npanic\n\ttrace\n\n")
+  expect dates([log]) == "? ? 2020-01-01 2020-01-01 ? ? ?"
+}
+
+test "missing years are put near a log's last date, whatever lines follow it" {
+  dated = source("%F %R", "2010-01-01 00:00\n2015-01-01 00:00\npanic")
+  expect dates([dated, source("%b %e %R", "Mar 1 00:00")]) == "2010-01-01 2015-01-01 ? 2015-03-01"
 }
 
 test "a date that's indented is part of the entry above" {
@@ -58,7 +71,7 @@ test "only a line's first match of --date-in is its date" {
     date_in: Expression.parse("<([^>]*)>"),
   }
 
-  expect dates([log]) == "2020-01-01 2020-01-01"
+  expect dates([log]) == "2020-01-01 ?"
   expect read_all([log], none, today)[0].undated_count == 1
 }
 

@@ -9,10 +9,10 @@ pub data Message { sent: Place, received: Place }
 // Microseconds, as a length of time or since 1970. Sums of many clocks' errors can outgrow an Int.
 pub type Micros = i128
 
-// What's known about when a line was written.
+// What's known about when a line was written. A missing end has no limit.
 pub data Event {
-  earliest: Micros,  // by its own log's clock
-  latest: Micros,
+  earliest: Micros?,  // by its own log's clock
+  latest: Micros?,
   sends: List<Place> = [],  // the lines that sent the messages that this one receives
 }
 

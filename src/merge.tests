@@ -3,7 +3,7 @@ fn at(time: Int, take sends: List<Place> = []) -> Event {
 }
 
 fn by_stamps(logs: Events) -> List<Place> {
-  interleave(logs, logs.map(log => log.map(event => event.earliest)))
+  interleave(logs, logs.map(log => log.map(event => event.earliest else panic("it has a stamp"))))
 }
 
 // Writes an order as the letters of its logs.

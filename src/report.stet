@@ -31,7 +31,7 @@ table Precision | places: Int | step: Micros {
 }
 
 fn Precision.of(times: [Times]) -> Precision {
-  is_fine = times.any(log => log.stamps.any(stamp => stamp.resolution < 1000))
+  is_fine = times.any(log => log.stamps.any(stamp => stamp is some(it) and it.resolution < 1000))
   if is_fine { :microseconds } else { :milliseconds }
 }
 

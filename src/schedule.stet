@@ -1,17 +1,32 @@
 // Chooses the time at which each line is shown. Nothing that's proved depends on it.
 
 import ./causes
-import ./merge { Events, Micros, Place }
+import ./merge { Event, Events, Micros, Place }
+
+// Puts all of a log's lines at its first date.
+fn at_first_date(events: [Event], lead: Micros) -> List<Micros> {
+  if events.is_empty() { return [] }
+  first = events.first_where(event => event.earliest is not none)?.earliest
+    else panic("a log that has lines has a date")
+  List.filled(events.size, first - lead)
+}
 
 // Returns each line's time by the timeline's clock, given how far each log's clock is ahead of
-// that. It's the earliest that its corrected stamp and its causes allow. `order` is one that
-// merge.interleave gave.
+// that. A line starts at its log's first date, is brought forward so as not to delay its effects,
+// and is then held back to what the corrected stamps allow. From the first date on, only the last
+// of those counts. `order` is one that merge.interleave gave.
 pub fn shown_times(events: Events, order: [Place], leads: [Micros]) -> List<List<Micros>> {
   floors = causes.earliest(events, order, List.filled_by(leads.size, log => some(-leads[log])))
-  List.filled_by(events.size, log => {
-    List.filled_by(
-      events[log].size,
-      line => floors.at(Place { log, line }) else panic("it has a stamp"),
-    )
-  })
+  var times = List.filled_by(events.size, log => at_first_date(events[log], leads[log]))
+  for place in reverse order {
+    Place { log, line } = place
+    wanted = min(times[log][line], times[log].get(line + 1) else times[log][line])
+    time = max(wanted, floors.at(place) else wanted)
+    times[log][line] = time
+    for send in events[log][line].sends {
+      times[send.log][send.line] = min(times[send.log][send.line], time)
+    }
+  }
+
+  times
 }

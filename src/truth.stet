@@ -54,11 +54,12 @@ pub spec fn World.allows(self, instant: Instant, wanders: [Micros], max_skew: Du
   }
 }
 
-// The lines were written in order, and each stamp is its clock's reading, rounded down.
-spec fn could_stamp(instants: [Instant], log: Int, stamps: [Stamp]) -> Bool {
+// The lines were written in order, and each stamp is its clock's reading, rounded down. A line with
+// no stamp may have been written at any time that keeps the order.
+spec fn could_stamp(instants: [Instant], log: Int, stamps: [Stamp?]) -> Bool {
   instants.size == stamps.size and every line in 0..stamps.size {
     reading = instants[line].time + instants[line].error(log)
-    stamps[line].time <= reading < stamps[line].time + stamps[line].resolution
+    (if stamps[line] is some(stamp) { stamp.time <= reading < stamp.time + stamp.resolution })
       and (line == 0 or instants[line - 1].time <= instants[line].time)
   }
 }
@@ -86,43 +87,47 @@ pub spec fn World.explains(
 }
 
 // Claims about the worlds that explain some evidence would say nothing if none could. Here a
-// message takes 2 microseconds, and reaches a clock that's 5 behind and has wandered 1 further.
+// message takes 2 microseconds, and reaches a clock that's 5 behind and has wandered 1 further. A
+// line with no date follows much later.
 pub proof fn an_ordinary_story_is_explained(times: [Times], message: Message, skew: Duration) {
   require times.size == 2, skew.micros() == 6
-  require times[0].stamps == [Stamp { time: 100, resolution: 10 }]
-  require times[1].stamps == [Stamp { time: 99, resolution: 1 }]
+  require times[0].stamps == [some(Stamp { time: 100, resolution: 10 })]
+  require times[1].stamps == [some(Stamp { time: 99, resolution: 1 }), none]
   require message.sent == Place { log: 0, line: 0 }, message.received == Place { log: 1, line: 0 }
   claim any world: World { world.explains(times, [message], [0, 1], skew) }
 
   sent = Instant { time: 103, errors: [0, -5] }
   received = Instant { time: 105, errors: [0, -6] }
-  world = World { written: [[sent], [received]], furthest_ahead: [sent, sent] }
+  later = Instant { time: 9000, errors: [0, -5] }
+  world = World { written: [[sent], [received, later]], furthest_ahead: [sent, sent] }
   prove world.explains(times, [message], [0, 1], skew)
 }
 
 // The rest of this file restates that for the steps between, which know only windows of time.
 
 // A log's lines were written in order, and no later than its stamps and its wander allow.
-pub spec fn World.fits_stamps(self, log: Int, stamps: [Stamp], wander: Micros) -> Bool {
+pub spec fn World.fits_stamps(self, log: Int, stamps: [Stamp?], wander: Micros) -> Bool {
   every line in 0..stamps.size {
-    stamps[line].time
-        <= @reading(log, log, line)
-        < stamps[line].time + stamps[line].resolution + wander
-      and (line == 0 or @time(log, line - 1) <= @time(log, line))
+    (if stamps[line] is some(stamp) {
+      stamp.time <= @reading(log, log, line) < stamp.time + stamp.resolution + wander
+    }) and (line == 0 or @time(log, line - 1) <= @time(log, line))
   }
 }
 
+spec fn is_in_window(event: Event, reading: Int) -> Bool {
+  (if event.earliest is some(start) { start <= reading })
+    and (if event.latest is some(end) { reading <= end })
+}
+
 pub spec fn World.fits_windows(self, log: Int, events: [Event]) -> Bool {
-  every line in 0..events.size {
-    events[line].earliest <= @reading(log, log, line) <= events[line].latest
-  }
+  every line in 0..events.size { is_in_window(events[line], @reading(log, log, line)) }
 }
 
 // Each line is in its window, and no earlier than its causes.
 pub spec fn World.fits(self, events: Events) -> Bool {
   every log in 0..events.size {
     every line in 0..events[log].size {
-      events[log][line].earliest <= @reading(log, log, line) <= events[log][line].latest
+      is_in_window(events[log][line], @reading(log, log, line))
         and (line == 0 or @time(log, line - 1) <= @time(log, line))
         and every send in events[log][line].sends { @time(send.log, send.line) <= @time(log, line) }
     }

@@ -1,12 +1,25 @@
-fn stamps_at(times: [Int]) -> List<Stamp> { times.map(time => Stamp { time, resolution: 10 }) }
+fn stamps_at(times: [Int]) -> List<Stamp?> {
+  times.map(time => some(Stamp { time, resolution: 10 }))
+}
+
+fn window(event: Event) -> Text {
+  "{event.earliest.map(it => "{it}") else ""}..{event.latest.map(it => "{it}") else ""}"
+}
 
 fn windows(times: [Int], wander: Int) -> Text {
-  events_of(stamps_at(times), wander).map(event => "{event.earliest}..{event.latest}").join(" ")
+  events_of(stamps_at(times), wander).map(window).join(" ")
 }
 
 test "a window is as wide as the stamp's resolution and the clock's wander" {
   expect windows([0, 0, 50], 0) == "0..9 0..9 50..59"
   expect windows([0, 0, 50], 5) == "0..14 0..14 50..64"
+}
+
+test "a line with no stamp is between its neighbors, and is no step back" {
+  stamps: List<Stamp?> = [none] + stamps_at([20]) + [none] + stamps_at([50]) + [none]
+  expect events_of(stamps, 5).map(window).join(" ") == "..34 20..34 20..64 50..64 50.."
+  expect largest_step_back(stamps) == 0
+  expect largest_step_back(stamps.reversed()) == 30
 }
 
 test "a step back is measured from the highest stamp" {
@@ -22,5 +35,7 @@ test "a stamp that's only vaguer than the one above isn't a step back" {
 
 test "with its own step back for wander, a log never contradicts itself" (times: List<i16>) {
   stamps = stamps_at(times.map(time => Int(time)))
-  expect events_of(stamps, largest_step_back(stamps)).all(event => event.earliest <= event.latest)
+  expect events_of(stamps, largest_step_back(stamps)).all(event => {
+    event.earliest is some(start) and event.latest is some(end) and start <= end
+  })
 }
