@@ -397,6 +397,52 @@ test "a send before its log's first date doesn't delay the receipt" with scenari
   })
 }
 
+test "a contradiction quotes a higher stamp above the send" with scenarios {
+  a = "2026-12-31 10:00:10.000 tick\n2026-12-31 10:00:09.000 ask id=1"
+  with_logs(a, "2026-12-31 10:00:09.500 got id=1", scene: () => {
+    expect run_command("{asks} --max-skew 100ms a b") == contradicted("""
+      these differences between clocks have to add up to 0, and can't.
+      a's clock minus b's is at most 0.1s, by --max-skew.
+      b's clock minus a's is less than -0.499s:
+        sent     a:2: 2026-12-31 10:00:09.000 ask id=1
+        received b:1: 2026-12-31 10:00:09.500 got id=1
+        stamped  a:1: 2026-12-31 10:00:10.000 tick
+      If a clock drifted or was set during its log, allow for that with --wander.
+      """)
+  })
+}
+
+test "a contradiction quotes the date that limits a line with none" with scenarios {
+  a = "2026-12-31 10:00:00.000 ready\npanic: got id=7\n2026-12-31 10:01:00.000 ready"
+  with_logs(a, "2026-12-31 10:04:59.000 ask id=7", scene: () => {
+    expect run_command("{asks} --max-skew 10ms a b") == contradicted("""
+      these differences between clocks have to add up to 0, and can't.
+      a's clock minus b's is less than -238.999s:
+        sent     b:1: 2026-12-31 10:04:59.000 ask id=7
+        received a:2: panic: got id=7
+        stamped  a:3: 2026-12-31 10:01:00.000 ready
+      b's clock minus a's is at most 0.01s, by --max-skew.
+      If a clock drifted or was set during its log, allow for that with --wander.
+      """)
+  })
+}
+
+test "a contradiction says how much wander a figure allows for, and whose" with scenarios {
+  with_logs("10 >x\n11 error\n  <y\n11 again", "70 <x\n75 first\n75 >y", scene: () => {
+    expect run_command("{arrows} a --wander 2s b") == contradicted("""
+      these differences between clocks have to add up to 0, and can't.
+      a's clock minus b's is less than -61s, allowing for 2s of wander in a's clock:
+        sent     b:3: 75 >y
+        received a:3:   <y
+        stamped  a:2: 11 error
+      b's clock minus a's is less than 61s:
+        sent     a:1: 10 >x
+        received b:1: 70 <x
+      If a clock drifted or was set during its log, allow for that with --wander.
+      """)
+  })
+}
+
 test "the same words may mean a send in one log and a receipt in another" with scenarios {
   with_logs("1 -> 7", "5 -> 7", scene: () => {
     output = run_command("-f %s a -r call '-> (.)' b -s call '-> (.)'").stdout
