@@ -356,6 +356,55 @@ fn Story.expect_clash(self, clash: Clash, wanders: [Int]) {
   }
 }
 
+// A line of a log as a report quotes it, with the times that its stamp covers if it has one.
+data Quote { label: Text, log: Text, stamp: (Int, Int)? }
+
+fn Story.read_quote(self, row: Str) -> Quote {
+  (place, some(text)) = row[11..].cut_text(": ") else panic("a quote has a place")
+  (log, some(number)) = place.cut(':') else panic("a place has a line")
+  machine = log[3..].to_int() else panic("a log has a number")
+  expect text.bytes == @text(@log(machine)[(number.to_int() else panic("it's a number")) - 1])
+
+  stamp = text.cut(' ').0.strip_prefix("1.").map(digits => {
+    start = digits.pad_end(6, '0').to_int() else panic("it's a fraction")
+    (start, start + Int(10).pow(6 - digits.size))
+  })
+
+  Quote { label: row[..11].trim(), log, stamp }
+}
+
+// Works out a figure from its quotes as a reader would: from the latest stamp of the log that sent
+// the first message, to the end of the earliest stamp of the one that received the last.
+fn difference_shown(quotes: [Quote]) -> Int? {
+  from = (try quotes.first_where(it => it.label == "sent")).log
+  to = (try quotes.last_where(it => it.label == "received")).log
+  start = try quotes.filter(it => it.log == from).filter_map(it => it.stamp?.0).max()
+  (try quotes.filter(it => it.log == to).filter_map(it => it.stamp?.1).min()) - start
+}
+
+// Each figure follows from what's printed with it, and wouldn't without any one `stamped` line.
+fn Story.expect_checkable(self, printed: Str) {
+  rows = printed.lines()
+  for at, row in rows {
+    figure = length_after(row, "is less than ") else continue
+    wander = length_after(row, "allowing for ")
+    expect wander != 0
+    if wander is not none {
+      expect row.ends_with(" of wander in {row.cut(' ').0} clock:")
+    }
+
+    below = rows[at + 1..]
+    count = below.find_where(it => not it.starts_with("  ")) else below.size
+    quotes = below[..count].map(it => @read_quote(it))
+    expect difference_shown(quotes) == figure - (wander else 0)
+    for i, quote in quotes {
+      if quote.label is "sent" | "received" { continue }
+      expect quote.label == "stamped"
+      expect difference_shown(quotes[..i] + quotes[i + 1..]) != difference_shown(quotes)
+    }
+  }
+}
+
 // A line is shown as early as its corrected stamp and its causes allow. One before its log's first
 // date is shown at that date, or with an earlier receipt of what it or a line below it sends.
 fn Story.expect_times(self, timeline: Timeline, model: Model) {
@@ -392,6 +441,7 @@ fn expect_as_modeled(story: Story) {
       Clash(clash) => {
         expect model.verdict() == "clash"
         story.expect_clash(clash, model.wanders)
+        story.expect_checkable(report.clash(story.sources(), clash))
       }
       else => panic("a story's logs can be read and shown")
     }
