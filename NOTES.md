@@ -30,6 +30,7 @@ SPEC.md leaves these open. Each has the answer that the program gives today.
 5. Neighboring lines are marked exactly when they could have happened the other way round.
 6. An impossible date, or one with text left over, is never taken for some other date.
 7. A log with no years carries on across New Year, and doesn't jump back twelve months.
+8. I can work out each figure in a contradiction from the report alone.
 
 Rule 4 and rule 5 take the evidence at its word: the patterns name real messages, the first send of
 each is in the logs, no clock wanders further than it's allowed to, and an empty or indented line
@@ -84,8 +85,9 @@ Clocks and messages
 - The heading compares each clock with the first log named before it that bounds it.
 - A line may send or receive several messages, and a message may be received several times. A receipt
   with no send is counted in the heading, and is no evidence.
-- Only one contradiction is reported in a run. It quotes the messages' lines, though its figures may
-  also rest on a neighboring stamp, and allow for wander.
+- Only one contradiction is reported in a run. A `stamped` line follows the messages, and is the
+  nearest of those that give the same figure. Wander is given as an amount, without the lines that
+  show a step back.
 
 Output
 - A line's bytes are printed unchanged, apart from its ending and a log's byte-order mark.

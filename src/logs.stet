@@ -25,7 +25,7 @@ pub type Role = sent | received
 // A log's times, with an item for each line. One with no stamp is only known to be in its order.
 pub data Times {
   stamps: List<Stamp?>,
-  undated_count: Size = 0,           // how many lines have no stamp, or borrowed another's
+  dated_lines: List<Size> = [],      // those whose stamp is their own
   supplied_year: time.Year? = none,  // the first date's, if the format has no year
 }
 
@@ -156,13 +156,18 @@ fn read(log: Size, source: Source, anchor: Anchor) -> Times {
 
   Times {
     stamps: line_stamps(dated, source.lines),
-    undated_count: source.lines.size - dated.size,
+    dated_lines: dated.map(it => it.part.line),
     supplied_year,
   }
 }
 
+pub fn Times.undated_count(self) -> Int { @stamps.size - @dated_lines.size }
+
+// The nearest line at or above this one that has a date. Any stamp that this one has is from there.
+pub fn Times.dated_line(self, line: Size) -> Size? { @dated_lines.last_where(it => it <= line) }
+
 fn Times.last_date(self) -> time.Date? {
-  stamp = try @stamps[try @stamps.find_last_where(it => it is not none)]
+  stamp = try @stamps[try @dated_lines.last()]
   time.Date.from_day_number(try time.DayNumber.of(Int(stamp.time.floor_div(day))))
 }
 

@@ -22,7 +22,7 @@ fn dates(sources: [Source], near: Str = "") -> Text {
 test "only an empty or indented line takes the stamp above it" {
   log = source("%F %R", "heading\n2020-01-01 00:00 a\n  trace\n\n2020-01-02 00:00 b\nend")
   expect dates([log]) == "? 2020-01-01 2020-01-01 2020-01-01 2020-01-02 ?"
-  expect read_all([log], none, today)[0].undated_count == 4
+  expect read_all([log], none, today)[0].undated_count() == 4
 }
 
 test "an indented line has no stamp if the line above has none" {
@@ -56,7 +56,7 @@ test "whatever an indented line quotes, the stamps are those of the other lines"
   )
   log = source(format, "{own} a\n{indent}{other}{each("", " b", ", b")}\n{own} c")
   expect dates([log], near: "2020-01-06") == "2020-01-06 2020-01-06 2020-01-06"
-  expect read_all([log], none, today)[0].undated_count == 1
+  expect read_all([log], none, today)[0].undated_count() == 1
 }
 
 test "a format that starts with a space reads indented dates" {
@@ -72,7 +72,7 @@ test "only a line's first match of --date-in is its date" {
   }
 
   expect dates([log]) == "2020-01-01 ?"
-  expect read_all([log], none, today)[0].undated_count == 1
+  expect read_all([log], none, today)[0].undated_count() == 1
 }
 
 test "a log has to have a date, unless it's empty" {

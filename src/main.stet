@@ -5,12 +5,11 @@ import cli
 import io
 import printf
 import time
-import ./clocks { Clash }
 import ./logs { Source, Unreadable }
 import ./messages { Ambiguous }
 import ./options { BadOption, LogOptions, Options }
 import ./report
-import ./timeline { Assumptions, Circle, OutOfRange, Timeline }
+import ./timeline { Assumptions, Circle, Conflict, OutOfRange, Timeline }
 
 table Exit      | code: u8 {
   contradiction | 1
@@ -75,7 +74,7 @@ fn run(options: Options) {
       Unreadable(problem) => bad_input(report.unreadable(sources, problem))
       Ambiguous(problem) => bad_input(report.ambiguous(sources, problem))
       Circle(circle) => contradiction(report.circle(sources, circle))
-      Clash(clash) => contradiction(report.clash(sources, clash))
+      Conflict(conflict) => contradiction(report.conflict(sources, conflict))
       OutOfRange(problem) => bad_input(report.out_of_range(sources, problem.place))
     }
   }

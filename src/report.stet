@@ -2,12 +2,12 @@
 
 import io
 import time
-import ./clocks { Clash, Comparison }
+import ./clocks { Comparison }
 import ./formats { second }
 import ./logs { Source, Times, Unreadable }
 import ./merge { Message, Micros, Place }
 import ./messages { Ambiguous, Matches }
-import ./timeline { Circle, Disagreement, Timeline }
+import ./timeline { Circle, Conflict, Disagreement, Timeline }
 import ./windows
 
 fn label(sources: [Source], place: Place) -> Text { "{sources[place.log].name}:{place.line + 1}" }
@@ -80,8 +80,8 @@ fn reading_notes(times: Times) -> List<Text> {
     notes.push("has no years, and is taken to start in {year}")
   }
 
-  if times.undated_count > 0 {
-    notes.push("has {times.undated_count.with_noun("line", "lines")} with no date")
+  if times.undated_count() > 0 {
+    notes.push("has {times.undated_count().with_noun("line", "lines")} with no date")
   }
 
   step_back = windows.largest_step_back(times.stamps)
@@ -167,20 +167,43 @@ pub fn circle(sources: [Source], problem: Circle) -> Text {
     + problem.messages.map(message => quoted_message(sources, message)).join("")
 }
 
-fn evidence(sources: [Source], comparison: Comparison) -> Text {
-  difference = clock_difference(sources, comparison.to, comparison.from)
-  if comparison.messages.is_empty() {
-    return "\n{difference} is at most {seconds(comparison.most)}, by --max-skew."
+// The dated line that a message's window gets one of its ends from.
+fn stamp_place(times: [Times], log: Size, limiting: Size?) -> Place {
+  line = limiting else panic("a figure comes from limits")
+  Place { log, line: times[log].dated_line(line) else panic("a stamp comes from a date") }
+}
+
+// A figure runs from the start of the first send's window to the end of the last receipt's.
+fn evidence(sources: [Source], problem: Conflict, comparison: Comparison) -> Text {
+  Comparison { from, to, most, messages } = comparison
+  difference = clock_difference(sources, to, from)
+  if messages.is_empty() {
+    return "\n{difference} is at most {seconds(most)}, by --max-skew."
   }
+
+  sent = messages[0].sent
+  received = messages[messages.size - 1].received
+  times = problem.times
+  start = stamp_place(times, from, windows.start_line(times[from].stamps, sent.line))
+  end = stamp_place(times, to, windows.end_line(times[to].stamps, received.line))
 
   // A window ends a microsecond short of a round number, so "less than" is the plainer way to say
   // it.
-  "\n{difference} is less than {seconds(comparison.most + 1)}:"
-    + comparison.messages.map(message => quoted_message(sources, message)).join("")
+  var text = "\n{difference} is less than {seconds(most + 1)}"
+  if problem.wanders[to] > 0 {
+    text.add(
+      ", allowing for {seconds(problem.wanders[to])} of wander in {sources[to].name}'s clock"
+    )
+  }
+
+  text.add(":" + messages.map(message => quoted_message(sources, message)).join(""))
+  if start != sent { text.add(quoted(sources, start, "stamped  ")) }
+  if end != received { text.add(quoted(sources, end, "stamped  ")) }
+  text
 }
 
-pub fn clash(sources: [Source], problem: Clash) -> Text {
+pub fn conflict(sources: [Source], problem: Conflict) -> Text {
   "these differences between clocks have to add up to 0, and can't."
-    + problem.comparisons.map(comparison => evidence(sources, comparison)).join("")
+    + problem.clash.comparisons.map(comparison => evidence(sources, problem, comparison)).join("")
     + "\nIf a clock drifted or was set during its log, allow for that with --wander."
 }

@@ -41,6 +41,9 @@ pub data Timeline {
 // Each message was sent after the one before it was received, and the first after the last.
 pub data Circle { messages: List<Message> }
 
+// The clocks clash, and these are the stamps and wanders of each log that the figures came from.
+pub data Conflict { clash: Clash, times: List<Times>, wanders: List<Micros> }
+
 // A line's time isn't in the years 0 to 9999, so it can't be shown.
 pub data OutOfRange { place: Place }
 
@@ -241,7 +244,7 @@ fn Timeline.infer(
 
   claim every world: World {
     if world.explains(times, matches.messages, wanders, max_skew) {
-      not (fails Clash(_))
+      not (fails Conflict(_))
         and if succeeds {
           are_true_bounds(result.disagreements, world, wanders, max_skew)
             and marks_each_doubt(result.rows, matches.messages, world)
@@ -272,7 +275,10 @@ fn Timeline.infer(
 
   // Any order with causes first will do for comparing the clocks, which then give the final one.
   causes_first = safe_order(events, merge.all_at_once(events))
-  clocks = Clocks.compare(events, causes_first, promise)
+  clocks = Clocks.compare(events, causes_first, promise) catch clash {
+    fail Conflict { clash, times, wanders }
+  }
+
   leads = clocks.likely_leads(wanders)
   shown = schedule.shown_times(events, causes_first, leads)
   order = safe_order(events, shown)

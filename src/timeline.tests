@@ -438,10 +438,10 @@ fn expect_as_modeled(story: Story) {
         expect model.verdict() == "circle"
         story.expect_circle(circle.messages)
       }
-      Clash(clash) => {
+      Conflict(conflict) => {
         expect model.verdict() == "clash"
-        story.expect_clash(clash, model.wanders)
-        story.expect_checkable(report.clash(story.sources(), clash))
+        story.expect_clash(conflict.clash, model.wanders)
+        story.expect_checkable(report.conflict(story.sources(), conflict))
       }
       else => panic("a story's logs can be read and shown")
     }

@@ -65,3 +65,16 @@ pub fn events_of(stamps: [Stamp?], wander: Micros) -> List<Event> {
 
   events
 }
+
+// The nearest line whose stamp starts this one's window, which may be the line itself.
+pub fn start_line(stamps: [Stamp?], line: Size) -> Size? {
+  start = try events_of(stamps, 0)[line].earliest
+  stamps[..line + 1].find_last_where(stamp => stamp?.time == start)
+}
+
+// The nearest line whose stamp ends this one's window.
+pub fn end_line(stamps: [Stamp?], line: Size) -> Size? {
+  end = try events_of(stamps, 0)[line].latest
+  line
+    + (try stamps[line..].find_where(stamp => stamp.map(it => it.time + it.resolution - 1) == end))
+}
