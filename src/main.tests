@@ -443,6 +443,21 @@ test "a contradiction says how much wander a figure allows for, and whose" with 
   })
 }
 
+test "a contradiction gives the year that a figure rests on" with scenarios {
+  with_logs("2026-12-31 23:59:58 >x", "Dec 31 23:59:50 <x", scene: () => {
+    command = "{arrows} --max-skew 1s a -f '%F %T' b -f '%b %e %T'"
+    expect run_command("{command} --near 2025-12-31") == contradicted("""
+      these differences between clocks have to add up to 0, and can't.
+      a's clock minus b's is at most 1s, by --max-skew.
+      b's clock minus a's is less than -31536007s, taking b:1 to be on 2025-12-31 in UTC:
+        sent     a:1: 2026-12-31 23:59:58 >x
+        received b:1: Dec 31 23:59:50 <x
+      If a clock drifted or was set during its log, allow for that with --wander.
+      """)
+    expect run_command(command).stderr.contains("b's clock minus a's is less than -7s:\n")
+  })
+}
+
 test "the same words may mean a send in one log and a receipt in another" with scenarios {
   with_logs("1 -> 7", "5 -> 7", scene: () => {
     output = run_command("-f %s a -r call '-> (.)' b -s call '-> (.)'").stdout
