@@ -1,4 +1,5 @@
 // These tests run the real main on a simulated machine, where today is 2027-03-01.
+import time
 import server/scenarios { CommandResult, run_command, start_command, write_file }
 
 // Runs a test's commands on a machine that has the logs a, b and c.
@@ -455,6 +456,34 @@ test "a contradiction gives the year that a figure rests on" with scenarios {
       If a clock drifted or was set during its log, allow for that with --wander.
       """)
     expect run_command(command).stderr.contains("b's clock minus a's is less than -7s:\n")
+  })
+}
+
+type DaysEarlier = Int where 0 <= it <= 150
+
+// Unless it's told their dates, a reader takes two stamps to be less than a day apart.
+test "a figure can be checked without knowing which years were supplied" (
+  count: u16,
+  gap: DaysEarlier,
+) with scenarios {
+  days = each(0, 1, gap)
+  dates = [Int(count), Int(count) - days].map(number => time.Date.from_day_number(number))
+  has_years = each([true, true], [true, false], [false, true], [false, false])
+  lines = List.filled_by(2, log => {
+    date = dates[log]
+    written = if has_years[log] { "{date}" } else { "{date.month}/{date.day}" }
+    "{written} {["12:00:00 >x", "11:00:00 <x"][log]}"
+  })
+
+  formats = has_years.map(it => if it { "-f '%F %T'" } else { "-f '%m/%d %T'" })
+  with_logs(lines[0], lines[1], scene: () => {
+    report =
+      run_command("{arrows} --max-skew 1s --near {dates[0]} a {formats[0]} b {formats[1]}").stderr
+    expect report.contains("is less than -{days * 86_400 + 3599}s")
+    for log, name in ["a", "b"] {
+      expect report.contains("taking {name}:1 to be on {dates[log]} in UTC")
+        == (days > 0 and not has_years[log])
+    }
   })
 }
 
