@@ -88,6 +88,7 @@ Clocks and messages
 - Only one contradiction is reported in a run. A `stamped` line follows the messages, and is the
   nearest of those that give the same figure. Wander is given as an amount, without the lines that
   show a step back.
+- If a figure's two stamps are a day or more apart, it gives the date of each whose year was supplied.
 
 Output
 - A line's bytes are printed unchanged, apart from its ending and a log's byte-order mark.

@@ -31,7 +31,7 @@ pub data Times {
 
 pub type Unreadable = bad_date(Place, BadStamp, supplied_year: Int?) | no_dates(log: Size)
 
-const day = 86_400 * second
+pub const day = 86_400 * second
 const leap_year_start = time.Date { year: years.leap_year, month: 1, day: 1 }.day_number()
 
 // A line that has a date, and the part of it that the date was read from.
@@ -166,8 +166,11 @@ pub fn Times.undated_count(self) -> Int { @stamps.size - @dated_lines.size }
 // The nearest line at or above this one that has a date. Any stamp that this one has is from there.
 pub fn Times.dated_line(self, line: Size) -> Size? { @dated_lines.last_where(it => it <= line) }
 
-fn Times.last_date(self) -> time.Date? {
-  stamp = try @stamps[try @dated_lines.last()]
+fn Times.last_date(self) -> time.Date? { @date(try @dated_lines.last()) }
+
+// The day of a line's stamp, in UTC.
+pub fn Times.date(self, line: Size) -> time.Date? {
+  stamp = try @stamps[line]
   time.Date.from_day_number(try time.DayNumber.of(Int(stamp.time.floor_div(day))))
 }
 

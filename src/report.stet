@@ -173,6 +173,22 @@ fn stamp_place(times: [Times], log: Size, limiting: Size?) -> Place {
   Place { log, line: times[log].dated_line(line) else panic("a stamp comes from a date") }
 }
 
+// A reader takes stamps with no years to be close together, so this gives their dates if not.
+fn supplied_dates(sources: [Source], times: [Times], start: Place, end: Place) -> Text {
+  stamps = [start, end].map(it => times[it.log].stamps[it.line] else panic("it has a date"))
+  if (stamps[1].time - stamps[0].time).abs() < logs.day { return "" }
+
+  var text = ""
+  for place in [start, end] {
+    if times[place.log].supplied_year is not none
+        and times[place.log].date(place.line) is some(date) {
+      text.add(", taking {label(sources, place)} to be on {date} in UTC")
+    }
+  }
+
+  text
+}
+
 // A figure runs from the start of the first send's window to the end of the last receipt's.
 fn evidence(sources: [Source], problem: Conflict, comparison: Comparison) -> Text {
   Comparison { from, to, most, messages } = comparison
@@ -196,6 +212,7 @@ fn evidence(sources: [Source], problem: Conflict, comparison: Comparison) -> Tex
     )
   }
 
+  text.add(supplied_dates(sources, times, start, end))
   text.add(":" + messages.map(message => quoted_message(sources, message)).join(""))
   if start != sent { text.add(quoted(sources, start, "stamped  ")) }
   if end != received { text.add(quoted(sources, end, "stamped  ")) }
