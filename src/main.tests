@@ -543,6 +543,22 @@ test "a format is refused if strptime would ignore part of the date" with scenar
   })
 }
 
+test "a zone's name may be in brackets, as in PHP's error log" with scenarios {
+  warning = "[31-Dec-2026 10:00:00 UTC] PHP Warning: x"
+  a = "{warning}\n[31-Dec-2026 10:00:05 Atlantic/Reykjavik] PHP Fatal error: y[0]"
+  b = "{warning}\n[31-Dec-2026 15:30:05 +05:30] PHP Warning: y"
+  with_logs(a, b, scene: () => {
+    expect run_command("a -f '[%d-%b-%Y %T %Z]'") == printed("""
+      # 0 receipts matched to a send
+      2026-12-31T10:00:00.000Z   a:1  [31-Dec-2026 10:00:00 UTC] PHP Warning: x
+      2026-12-31T10:00:05.000Z   a:2  [31-Dec-2026 10:00:05 Atlantic/Reykjavik] PHP Fatal error: y[0]
+      """)
+    expect run_command("b -f '[%d-%b-%Y %T %Z]'") == refused(
+      "'+05:30]' is left over after the date:\n  b:2: [31-Dec-2026 15:30:05 +05:30] PHP Warning: y"
+    )
+  })
+}
+
 test "a date may be in the middle of its line" with scenarios {
   with_logs("::1 [06/Jan/2027:06:00:00 +0100] GET [x]\n  [trace]", scene: () => {
     brackets = `--date-in '\[([^]]*)]'`
