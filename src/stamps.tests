@@ -63,6 +63,57 @@ test "%Z skips only a name" {
     == "2027-01-01T00:00:00.000Z 1000000"
 }
 
+// Each has a format and a line, in which ~ stands for some punctuation and NAME for the zone.
+const closed_zones: List<(Text, Text)> = [
+  ("%F %T %Z~", "2027-01-06 13:06:07 NAME~"),
+  ("%FT%T%^Z~", "2027-01-06T13:06:07NAME~"),
+  ("%Z~%F %T", "NAME~2027-01-06 13:06:07"),
+  ("%F %I:%M:%S.%f %Z~ %p", "2027-01-06 01:06:07.0 NAME~ PM"),
+  ("%b %e %T %Z~%Y", "Jan  6 13:06:07 NAME~2027"),
+  ("%Z~ %F %T %Z~", "CET~ 2027-01-06 13:06:07 NAME~"),
+  ("%F %T %Z~%f", "2027-01-06 13:06:07 NAME~0"),
+]
+
+test "a zone's name ends at any punctuation that follows %Z, and starts with a letter" {
+  byte = u8(each(33..127))
+  if byte.is_letter() or byte.is_digit() { return }
+  mark = "{Char(byte)}"
+  for (layout, text) in closed_zones {
+    format = layout.replace("~", mark.replace("%", "%%"))
+    resolution = if layout.contains("%f") { 100_000 } else { 1_000_000 }
+    for name in ["UTC", "z", "Etc/GMT+1", "America/Port-au-Prince", "+05:30", "-03", ".900"] {
+      if name.contains(mark) { continue }
+      line = "{text.replace("NAME", name)} up~ x".replace("~", mark)
+      expected = if name[0].is_letter() {
+        "2027-01-06T13:06:07.000Z {resolution}"
+      } else {
+        "leftover {name}{mark}"
+      }
+
+      expect (format, line, outcome(format, line).first_bytes(expected.size))
+        == (format, line, expected)
+    }
+  }
+}
+
+test "a zone in brackets has to be one word, and to end the date" {
+  format = "[%F %T %Z]"
+  expect outcome(format, "[2027-01-06 00:00:00 ] up") == "leftover ]"
+  expect outcome(format, "[2027-01-06 00:00:00 UTC]: up") == "leftover :"
+  expect outcome(format, "[2027-01-06 00:00:00 UTC{each("", " up", " up]")}") == "no date"
+  expect outcome(format, "[2027-01-06 00:00:75{each(" ", "")}UTC] up") == "impossible"
+}
+
+test "any other %Z takes a whole word" {
+  (format, line) = each(
+    ("%F %T %Z", "2027-01-06 05:06:07 UTC] up"),
+    ("[%F %T %Z ]", "[2027-01-06 05:06:07 UTC]x ] up"),
+    ("%F %T %Z%t%%", "2027-01-06 05:06:07 U%C % up"),
+    ("%F %T %%Z]", "2027-01-06 05:06:07 %Z] up"),
+  )
+  expect outcome(format, line) == "2027-01-06T05:06:07.000Z 1000000"
+}
+
 test "impossible dates are refused" {
   expect outcome(
     "%F %T",
@@ -221,6 +272,9 @@ const layouts: List<Text> = [
   "%Y%m%d%H%M%S%Z",
   "20%y%m%d%H%M%S%f",
   "[%F %T]",
+  "[%F %T %Z]",
+  "[%FT%T.%f%Z]",
+  "%m %d %T (%Z) %Y",
 ]
 
 test "in any format, a date is read as it was written or is refused" (seed: Int) {
