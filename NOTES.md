@@ -45,6 +45,7 @@ Dates
 - A date without `%z` is read as UTC, and `%Z` is skipped. So a local time zone counts as clock
   error, for `--max-skew` too. An offset of a day or more is impossible, and one beside `%s` is ignored.
 - `%Z` skips only a word that starts with a letter. Any other, such as `+03`, is leftover text.
+  Before punctuation, which has to be ASCII, the name can't be missing or have a space in it.
 - A date has to end at a space or the line's end. With `--date-in`, it has to fill the first match's
   group. Anything else is leftover text.
 - A space in the format, or `%Z`, never ends a number early. Such a date is impossible.

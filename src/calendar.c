@@ -44,22 +44,43 @@ static void check_zone(const char *text, const char *zone, Parsed *parsed) {
   }
 }
 
-// Reads a text that fits the format again, from one gap to the next, and notes what's at each. It's
-// done here, since a call into the sandbox costs more than strptime does.
-static void check_gaps(const char *text, char *format, Parsed *parsed) {
-  const char *end = text;
+// Returns the punctuation that the format starts with, or 0.
+static char punctuation_at(const char *format) {
+  if (*format == '%' && format[1] != '%') return 0;
+  return ispunct((unsigned char)*format) ? *format : 0;
+}
+
+// glibc's %Z runs on to the next space. If punctuation should end the name sooner, this turns both
+// the name and the directive into spaces, which match each other and leave all else where it was.
+static void blank_closed_zone(char *zone, char *directive) {
+  char *after = strchr(directive, 'Z') + 1;
+  char closer = punctuation_at(after);
+  char *end = zone;
+  while (isspace((unsigned char)*end)) end++;
+  while (*end && *end != closer && !isspace((unsigned char)*end)) end++;
+  if (!closer || *end != closer) return;
+  memset(zone, ' ', end - zone);
+  memset(directive, ' ', after - directive);
+}
+
+// Reads a text from one gap in the format to the next, notes what's at each, and blanks the zones
+// that strptime would overrun. It's done here, since a call into the sandbox costs more than
+// strptime does.
+static void walk_gaps(char *text, char *format, Parsed *parsed) {
+  char *end = text;
   for (char *piece = format, *at = format; *at; at += at[0] == '%' && at[1] == '%' ? 2 : 1) {
     if (!starts_with_gap(at)) continue;
     char kept = *at;
     *at = 0;
     end = strptime(end, piece, &(struct tm){0});
     *at = kept;
-    if (!end || is_inside_number(text, end)) {
-      parsed->splits_number = true;
-      return;
+    if (!end || is_inside_number(text, end)) parsed->splits_number = true;
+    if (!end) return;
+    if (directive_at(at) == 'Z') {
+      check_zone(text, end, parsed);
+      blank_closed_zone(end, at);
     }
 
-    if (directive_at(at) == 'Z') check_zone(text, end, parsed);
     piece = at;
   }
 }
@@ -85,15 +106,19 @@ static void make_local_time_utc(void) {
 
 static ParsedOrNone calendar_strptime(Bytes text, Bytes format) {
   make_local_time_utc();
-  struct tm tm = {0};
-  const char *start = c_string(text);
+  char *start = c_string(text);
   char *directives = c_string(format);
+  Parsed parsed = {0};
+  walk_gaps(start, directives, &parsed);
+
+  struct tm tm = {0};
   const char *end = strptime(start, directives, &tm);
   if (!end) return (ParsedOrNone){.is_some = false};
   if (tm.tm_mday == 0) fill_in_month_and_day(&tm);
 
-  Parsed parsed = {.size = end - start, .fields = fields_of(&tm), .utc_offset = tm.tm_gmtoff};
-  check_gaps(start, directives, &parsed);
+  parsed.size = end - start;
+  parsed.fields = fields_of(&tm);
+  parsed.utc_offset = tm.tm_gmtoff;
   return (ParsedOrNone){.is_some = true, .value = parsed};
 }
 

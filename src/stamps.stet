@@ -33,8 +33,19 @@ fn parse_in_year(text: [u8], format: [u8], year: time.Year) -> Parsed? {
   }
 }
 
+// Reads up to the fraction. Its separator may be the punctuation that ends a zone's name.
+fn parse_head(text: [u8], format: DateFormat, year: time.Year) -> Parsed? {
+  if format.head.ends_with("Z")
+      and format.fraction?.separator is some(separator)
+      and parse_in_year(text, format.head + separator, year) is some(closed) {
+    return Parsed { ..closed, size: closed.size - separator.size }
+  }
+
+  parse_in_year(text, format.head, year)
+}
+
 fn match_format(text: [u8], format: DateFormat, year: time.Year) -> Match? {
-  head = try parse_in_year(text, format.head, year)
+  head = try parse_head(text, format, year)
   fraction = format.fraction else return Match { parsed: head }
 
   // With no separator, the 5 of an impossible 75 seconds would pass for the start of the fraction.
