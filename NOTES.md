@@ -1,26 +1,7 @@
 # Notes
 
 ## Open questions
-SPEC.md leaves these open. Each has the answer that the program gives today.
-
-- **How far was a clock set back, if its stamps go back?** By just the step that the stamps show,
-  unless `--wander` says more. The real step is larger by the time between those two lines, so the
-  bounds can be false by that much, or the messages can seem to contradict each other. Allowing any
-  step would leave such a log with no bounds.
-- **Can a clock's error change during a log?** Only as far as the engineer allows. Otherwise,
-  messages that no steady clocks could explain are a contradiction, even where some order of the
-  lines would put every receipt after its send.
-- **Is a timeline still printed after a contradiction?** No. Only the evidence is, since a timeline
-  that rests on false evidence could be mistaken for a true one.
-- **Which send does a receipt belong to, if an identifier was sent more than once?** If one log sent
-  them all, they're retries, and the receipt is only known to follow the first. If several logs did,
-  the command refuses to guess.
-- **Does `--max-skew` limit how far one clock wanders from a steadier one?** No. It's applied to each
-  clock as it was when furthest ahead, and a clock may then be behind that by all of its wander.
-  That's exact if the clocks all have the same wander. If they don't, a bound can be wider than
-  needed, a line can have a `?` that it doesn't need, and a contradiction can be missed, so rules 3
-  and 5 fall short there. If it did, a log whose stamps go back by more than twice `--max-skew`, as
-  a busy server's may, would be a contradiction beside a steady one.
+None.
 
 ## Rules that must always hold
 1. Every line of my logs appears exactly once, in its original order within its own log.
@@ -35,7 +16,8 @@ SPEC.md leaves these open. Each has the answer that the program gives today.
 Rule 4 and rule 5 take the evidence at its word: the patterns name real messages, the first send of
 each is in the logs, no clock wanders further than it's allowed to, and an empty or indented line
 with no date is known as well as the one above it. They hold, and so does rule 3, whenever between
-its neighbors any other line with no date was really written.
+its neighbors any other line with no date was really written. Between clocks with unequal wanders,
+rules 3 and 5 go by the cautious reading of `--max-skew` below.
 
 ## Other rules
 Dates
@@ -78,14 +60,21 @@ Years
 - February 29 and weekdays don't choose the year. They're checked against the one that was chosen.
 
 Clocks and messages
-- If a log's stamps go back, its clock is allowed to wander by the largest step, and the heading says
-  so. That isn't a contradiction.
+- A clock is steady unless `--wander` or its own stamps say otherwise. Messages that no such clocks
+  could explain are a contradiction, even where some order would put every receipt after its send.
+- If a log's stamps go back, its clock is allowed to wander by just the largest step that they show,
+  unless `--wander` says more, and the heading says so. That isn't a contradiction.
+- `--max-skew` is applied to each clock as it was when furthest ahead, and a clock may then be behind
+  that by all of its wander. So it doesn't limit how far one clock wanders from a steadier one.
 - A clock is left alone if that fits all the evidence. Otherwise messages are taken to be as quick
   one way as the other, as far as the evidence allows. If they only go one way, it's corrected as
   little as it can be. The logs are settled in the order that they were named.
 - The heading compares each clock with the first log named before it that bounds it.
 - A line may send or receive several messages, and a message may be received several times. A receipt
   with no send is counted in the heading, and is no evidence.
+- If one log sent an identifier more than once, those are retries, and a receipt is only known to
+  follow the first. If several logs sent it, the command refuses to guess.
+- After a contradiction, only the evidence is printed, and no timeline.
 - Only one contradiction is reported in a run. A `stamped` line follows the messages, and is the
   nearest of those that give the same figure. Wander is given as an amount, without the lines that
   show a step back.

@@ -309,8 +309,8 @@ test "--wander doesn't loosen --max-skew" with scenarios {
   })
 }
 
-// No clocks within a second of each other could do this, since b's is steady. NOTES.md has it as an
-// open question.
+// No clocks within a second of each other could do this, since b's is steady. README.md has it as a
+// limit.
 test "--max-skew doesn't limit how far one clock wanders from a steadier one" with scenarios {
   with_logs("5 <x", "10 >x", scene: () => {
     expect run_command("{arrows} --max-skew 1s a --wander 10s b").stdout
