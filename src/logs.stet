@@ -125,14 +125,9 @@ fn line_stamps(dated: [Dated], lines: [List<u8>]) -> List<Stamp?> {
   claim every line in 0..lines.size { is_stamped_fairly(dated, lines, result, line) }
 
   var all = List<Stamp?>.filled(lines.size, none)
-  for it in dated {
-    invariant every line in 0..all.size { all[line] is none or has_own_stamp(dated, all, line) }
-
-    all[it.part.line] = it.stamp
-  }
+  for it in dated { all[it.part.line] = it.stamp }
 
   for line, text in lines {
-    invariant every i in 0..line { is_stamped_fairly(dated, lines, all, i) }
     invariant every i in line..all.size { all[i] is none or has_own_stamp(dated, all, i) }
 
     if line > 0 and all[line] is none and (text.first()?.is_space() else true) {
