@@ -1,7 +1,9 @@
 # Notes
 
 ## Open questions
-None.
+- **Does an indented line before a log's first date move with the line above it?** No. When a message
+  brings that line forward, the indented one stays at the first date's time, as any line before that
+  date does. So a trace there can be shown apart from its first line. It could instead follow it.
 
 ## Rules that must always hold
 1. Every line of my logs appears exactly once, in its original order within its own log.
@@ -47,8 +49,6 @@ Lines with no date
 - Their messages are evidence like any others.
 - Any white space at the start makes such a line go with the one above, even one space before a
   digit. It shares that line's limits, and needn't have been written at the same instant.
-- Before a log's first date, an indented line is shown by the same rule as any other. So it stays at
-  that date's time when a message brings the line above it forward.
 
 Years
 - A date that's more than 30 days before the one above it is in the next year.
