@@ -1,9 +1,7 @@
 # Notes
 
 ## Open questions
-- **Does an indented line before a log's first date move with the line above it?** No. When a message
-  brings that line forward, the indented one stays at the first date's time, as any line before that
-  date does. So a trace there can be shown apart from its first line. It could instead follow it.
+None.
 
 ## Rules that must always hold
 1. Every line of my logs appears exactly once, in its original order within its own log.
@@ -14,20 +12,24 @@
 6. An impossible date, or one with text left over, is never taken for some other date.
 7. A log with no years carries on across New Year, and doesn't jump back twelve months.
 8. I can work out each figure in a contradiction from the report alone.
+9. All of a machine's logs get the same correction, and its bounds and marks are those of one clock.
+10. A local time that never existed is never taken for another.
 
 Rule 4 and rule 5 take the evidence at its word: the patterns name real messages, the first send of
 each is in the logs, no clock wanders further than it's allowed to, and an empty or indented line
 with no date is known as well as the one above it. They hold, and so does rule 3, whenever between
 its neighbors any other line with no date was really written. Between clocks with unequal wanders,
-rules 3 and 5 go by the cautious reading of `--max-skew` below.
+rules 3 and 5 go by the cautious reading of `--max-skew` below. Rules 3 to 5 also rest on the guess
+about a local time that came twice.
 
 ## Other rules
 Dates
 - A format has to give a month, a day, an hour and a minute, and can't give any field twice. `%j`
   gives a month and a day, and `%s` gives everything but a fraction and an offset. A 12-hour clock
   and `%p` need each other. `%C` and week numbers are refused. Names of months and days are in English.
-- A date without `%z` is read as UTC, and `%Z` is skipped. So a local time zone counts as clock
-  error, for `--max-skew` too. An offset of a day or more is impossible, and one beside `%s` is ignored.
+- A date without `%z` or `--zone` is read as UTC, and `%Z` is skipped. So a time zone that isn't given
+  counts as clock error, for `--max-skew` too. An offset of a day or more is impossible, and one
+  beside `%s` is ignored.
 - `%Z` skips only a word that starts with a letter. Any other, such as `+03`, is leftover text.
   Before punctuation, which has to be ASCII, the name can't be missing or have a space in it.
 - A date has to end at a space or the line's end. With `--date-in`, it has to fill the first match's
@@ -45,21 +47,38 @@ Dates
 - A line that fits only the start of the format has no date. A log that has lines and no dates is
   refused.
 
+Zones
+- `--zone` takes an IANA name, in its own capitals, or an offset of less than a day, written as
+  `+HH:MM` or `-HH:MM`. Anything else is a bad option, even for a log whose `%z` or `%s` ignores it.
+- Each date is read at the offset in force then, in its supplied year if it has none. A zone isn't
+  clock error, and a change of offset isn't wander. A time that the zone skipped is impossible.
+- A local time that came twice is the first, unless that's more than a minute before the dated line
+  above it. Then it's the second. The heading counts both kinds, but no lines that have no date.
+
 Lines with no date
 - Their messages are evidence like any others.
 - Any white space at the start makes such a line go with the one above, even one space before a
   digit. It shares that line's limits, and needn't have been written at the same instant.
+- An indented line before a log's first date doesn't move with the line above it. When a message
+  brings that line forward, the indented one stays at the first date's time, so a trace can be split.
 
 Years
 - A date that's more than 30 days before the one above it is in the next year.
+- With no `--near`, a log is put near the end of its own machine's first log that has years, or else
+  of the first of all that has them. An empty log doesn't count.
 - With no `--near` and no log that has years, the first log ends as late as it can, up to two days
   from today, and the others are put near its end.
 - A log that's put near a date never ends more than 30 days after today, or after that date if it's
   later.
-- Those days are counted as if every year had a February 29, so a limit can be a day off.
+- Those days are counted as if every year had a February 29, so a limit can be a day off. With
+  `--zone`, the days of the log that has no years are its local ones.
 - February 29 and weekdays don't choose the year. They're checked against the one that was chosen.
 
 Clocks and messages
+- Logs with the same `--machine` share one clock, which the evidence of all of them bounds. Its
+  wander is the largest `--wander` or step back of any of them. A log without one has its own clock.
+- Messages between a machine's own logs are evidence. A contradiction that rests on a shared clock
+  says so.
 - A clock is steady unless `--wander` or its own stamps say otherwise. Messages that no such clocks
   could explain are a contradiction, even where some order would put every receipt after its send.
 - If a log's stamps go back, its clock is allowed to wander by just the largest step that they show,
@@ -68,17 +87,19 @@ Clocks and messages
   that by all of its wander. So it doesn't limit how far one clock wanders from a steadier one.
 - A clock is left alone if that fits all the evidence. Otherwise messages are taken to be as quick
   one way as the other, as far as the evidence allows. If they only go one way, it's corrected as
-  little as it can be. The logs are settled in the order that they were named.
-- The heading compares each clock with the first log named before it that bounds it.
+  little as it can be. Machines are settled in the order of their first logs.
+- The heading compares each clock with the first log named before it that bounds it. A machine's
+  later logs are only said to have the same clock as its first.
 - A line may send or receive several messages, and a message may be received several times. A receipt
   with no send is counted in the heading, and is no evidence.
 - If one log sent an identifier more than once, those are retries, and a receipt is only known to
-  follow the first. If several logs sent it, the command refuses to guess.
+  follow the first. If several logs sent it, even on one machine, the command refuses to guess.
 - After a contradiction, only the evidence is printed, and no timeline.
 - Only one contradiction is reported in a run. A `stamped` line follows the messages, and is the
   nearest of those that give the same figure. Wander is given as an amount, without the lines that
   show a step back.
-- If a figure's two stamps are a day or more apart, it gives the date of each whose year was supplied.
+- A figure gives the offset of each of its two stamps that was read by `--zone`. If either was, or
+  they're a day or more apart, it also gives the date of each whose year was supplied.
 
 Output
 - A line's bytes are printed unchanged, apart from its ending and a log's byte-order mark.
