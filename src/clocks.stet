@@ -14,7 +14,7 @@ data Bound { most: Micros, route: List<Size> }
 pub type Clocks { bounds: List<List<Bound?>> }
 
 // The clock of `to` leads that of `from` by at most this much, as a chain of messages shows. If
-// there are none, it was promised.
+// there are none, it was promised, or the logs share a clock.
 pub data Comparison { from: Size, to: Size, most: Micros, messages: List<Message> }
 
 // Comparisons that go round a circle of clocks. Real leads would add up to 0, and these fall short.
@@ -87,26 +87,33 @@ fn chain_to(events: Events, earliest: causes.Limits, from: Size, end: Place) -> 
   chain.reversed()
 }
 
+// The most that the engineer lets one log's clock lead another's by.
+fn promised(machines: [Size], promise: Micros?, from: Size, to: Size) -> Micros? {
+  if machines[from] == machines[to] { 0 } else { promise }
+}
+
 // Compares two clocks with no third between them. `earliest` is by the clock of `from`.
 fn direct_bound(events: Events, earliest: causes.Limits, promise: Micros?, to: Size) -> Micros? {
   causes.sooner(best_witness(events, earliest, to)?.most, promise)
 }
 
-fn direct_bounds(events: Events, order: [Place], promise: Micros?, from: Size) -> List<Bound?> {
+fn direct_bounds(
+  events: Events,
+  order: [Place],
+  machines: [Size],
+  promise: Micros?,
+  from: Size,
+) -> List<Bound?> {
   claim result.size == events.size and if from < events.size { result[from]?.most == 0 }
   claim every world: World {
-    if world.fits(events)
-        and (every to in 0..events.size {
-          if promise is some(most) { world.lead(to, from) <= most }
-        }) {
-      row_holds(result, world, from)
-    }
+    if world.fits(events) and world.keeps(machines, promise) { row_holds(result, world, from) }
   }
 
   earliest = earliest_by(events, order, from)
   List.filled_by(events.size, to => {
     if to == from { return Bound { most: 0, route: [] } }
-    direct_bound(events, earliest, promise, to).map(most => Bound { most, route: [to] })
+    direct_bound(events, earliest, promised(machines, promise, from, to), to)
+      .map(most => Bound { most, route: [to] })
   })
 }
 
@@ -158,19 +165,26 @@ fn tighten(edit bounds: List<List<Bound?>>) -> List<Size>? {
 }
 
 // The times in each log of `events` mustn't go down, and `order` is one that merge.interleave gave.
-// `promise` is the most that any clock can lead another by, if the engineer knows.
-pub fn Clocks.compare(events: Events, order: [Place], promise: Micros?) -> Clocks {
+// Logs that have the same number in `machines` share a clock. `promise` is the most that any clock
+// can lead another by, if the engineer knows.
+pub fn Clocks.compare(
+  events: Events,
+  order: [Place],
+  machines: [Size],
+  promise: Micros?,
+) -> Clocks {
   claim every world: World {
-    if world.fits(events) and world.keeps(events.size, promise) { succeeds and result.hold(world) }
+    if world.fits(events) and world.keeps(machines, promise) { succeeds and result.hold(world) }
   }
 
-  var bounds = List.filled_by(events.size, from => direct_bounds(events, order, promise, from))
+  var bounds =
+    List.filled_by(events.size, from => direct_bounds(events, order, machines, promise, from))
   if tighten(edit bounds) is some(circle) {
     fail Clash {
-      comparisons: List.filled_by(
-        circle.size - 1,
-        i => explain(events, order, promise, circle[i], circle[i + 1]),
-      ),
+      comparisons: List.filled_by(circle.size - 1, i => {
+        (from, to) = (circle[i], circle[i + 1])
+        explain(events, order, promised(machines, promise, from, to), from, to)
+      }),
     }
   }
 
@@ -214,10 +228,21 @@ fn Span.middle(self) -> Micros {
 
 // Chooses each clock's lead over the first log's, such that they fit all the evidence together. A
 // clock is left alone unless the evidence says that it's wrong. Then messages are taken to be as
-// quick in one direction as in the other.
-pub fn Clocks.likely_leads(self, wanders: [Micros]) -> List<Micros> {
+// quick in one direction as in the other. A machine is settled at its first log.
+pub fn Clocks.likely_leads(self, machines: [Size], wanders: [Micros]) -> List<Micros> {
+  claim result.size == machines.size and every b in 0..machines.size {
+    every a in 0..b {
+      if machines[a] == machines[b] { result[a] == result[b] }
+    }
+  }
+
   var leads = List<Micros>()
-  for log in 0..@bounds.size {
+  for log, machine in machines {
+    if machines[..log].find(machine) is some(first) {
+      leads.push(leads[first])
+      continue
+    }
+
     // The bounds are for clocks at their furthest ahead, so their own middle is skewed by wander.
     var possible = Span {}, at_any_time = Span {}
     for other, lead in leads {

@@ -4,12 +4,16 @@ fn at(time: Int, from: (Size, Size)? = none) -> merge.Event {
   merge.Event { earliest: time, latest: time, sends }
 }
 
+fn own_machines(count: Size) -> List<Size> { List.filled_by(count, log => log) }
+
 fn compared(events: Events, promise: Micros? = none) -> Clocks {
   order = merge.interleave(events, merge.all_at_once(events))
-  Clocks.compare(events, order, promise)
+  Clocks.compare(events, order, own_machines(events.size), promise)
 }
 
-fn Clocks.steady_leads(self) -> List<Micros> { @likely_leads(List.filled(@bounds.size, Micros(0))) }
+fn Clocks.steady_leads(self) -> List<Micros> {
+  @likely_leads(own_machines(@bounds.size), List.filled(@bounds.size, Micros(0)))
+}
 
 test "a request and its reply bound a clock from both sides" {
   clocks = compared([[at(100), at(110, (1, 1))], [at(153, (0, 0)), at(157)]])

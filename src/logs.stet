@@ -14,7 +14,25 @@ pub data Source {
   format: DateFormat,
   date_in: Expression? = none,  // finds the date, if it doesn't start the line
   rules: List<Rule> = [],
+  machine: Text? = none,  // logs that have the same one share a clock
   wander: Duration = 0s,  // how much its clock's error may change
+}
+
+pub spec fn share_a_clock(sources: [Source], a: Int, b: Int) -> Bool {
+  a == b or (sources[a].machine is not none and sources[a].machine == sources[b].machine)
+}
+
+// Returns each log's machine, as the number of that machine's first log.
+pub fn machines(sources: [Source]) -> List<Size> {
+  claim result.size == sources.size
+  claim every a in 0..sources.size {
+    every b in 0..sources.size { (result[a] == result[b]) == share_a_clock(sources, a, b) }
+  }
+
+  List.filled_by(sources.size, log => {
+    if sources[log].machine is none { return log }
+    sources[..log].find_where(other => other.machine == sources[log].machine) else log
+  })
 }
 
 // Says that a line which matches has sent or received a message, whose identifier is the group.

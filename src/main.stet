@@ -36,6 +36,7 @@ fn read_source(log: LogOptions) -> Source {
     format,
     date_in: log.settings.date_in,
     rules: log.settings.rules,
+    machine: log.settings.machine,
     wander: log.settings.wander,
   }
 }

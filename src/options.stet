@@ -21,6 +21,7 @@ pub type Argument =
   | log(cli.File)
   | format(Text)                 // the date's format, as for strptime, with %f for a fraction
   | date_in(cli.AnyText)         // the date is this (group), and doesn't start the line
+  | machine(Text)                // logs with the same NAME share one clock
   | wander(Duration)             // how much a clock's error may change, such as 50ms
   | sent(Text, cli.AnyText)      // a matching line sent the message that the (group) names
   | received(Text, cli.AnyText)  // a matching line received it, if it's of the same KIND
@@ -31,6 +32,7 @@ pub Argument is cli.Cli {
   log as "LOG",
   format as "-f --format FORMAT",
   date_in as "--date-in REGEX",
+  machine as "--machine NAME",
   wander as "--wander DURATION",
   sent as "-s --sent KIND REGEX",
   received as "-r --received KIND REGEX"
@@ -43,6 +45,7 @@ pub data Settings {
   format: DateFormat? = none,
   date_in: Expression? = none,
   rules: List<Rule> = [],
+  machine: Text? = none,
   wander: Duration = 0s,
 }
 
@@ -73,6 +76,7 @@ pub fn Options.logs(self) -> List<LogOptions> {
       :log(file) => logs.push(LogOptions { file, settings: common })
       :format(text) => settings.format = parse_format(text)
       :date_in(expression) => settings.date_in = parse_expression(expression)
+      :machine(name) => settings.machine = name
       :wander(length) => settings.wander = length
       :sent(kind, expression) => settings.add_rule(:sent, kind, expression)
       :received(kind, expression) => settings.add_rule(:received, kind, expression)

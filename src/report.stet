@@ -109,7 +109,10 @@ fn heading(sources: [Source], timeline: Timeline, precision: Precision) -> Text 
   var text = "# {match_summary(timeline.matches)}\n"
   for log, source in sources {
     for note in reading_notes(timeline.times[log]) { text.add("# {source.name} {note}\n") }
-    if log > 0 {
+    first = timeline.machines[log]
+    if first != log {
+      text.add("# {source.name} has the same clock as {sources[first].name}\n")
+    } else if log > 0 {
       text.add("# {clock_note(sources, log, timeline.disagreements[log], precision)}\n")
     }
   }
@@ -194,6 +197,10 @@ fn evidence(sources: [Source], problem: Conflict, comparison: Comparison) -> Tex
   Comparison { from, to, most, messages } = comparison
   difference = clock_difference(sources, to, from)
   if messages.is_empty() {
+    if problem.machines[from] == problem.machines[to] {
+      return "\n{difference} is 0s, by --machine."
+    }
+
     return "\n{difference} is at most {seconds(most)}, by --max-skew."
   }
 

@@ -28,11 +28,11 @@ pub data Row {
 // What one log's clock reads minus what the other's does. A missing end has no limit.
 pub data Disagreement { other: Size, least: Micros?, most: Micros?, assumed: Micros }
 
-// The rows' times are by the first log's clock. `times`, `wanders` and `disagreements` have an item
-// for each log.
+// The rows' times are by the first log's clock. The other lists have an item for each log.
 pub data Timeline {
   rows: List<Row>,
   times: List<Times>,
+  machines: List<Size>,   // the first log that has the same clock
   wanders: List<Micros>,  // how much each clock's error was allowed to change
   matches: Matches,
   disagreements: List<Disagreement?>,
@@ -41,8 +41,8 @@ pub data Timeline {
 // Each message was sent after the one before it was received, and the first after the last.
 pub data Circle { messages: List<Message> }
 
-// The clocks clash, and these are the stamps and wanders of each log that the figures came from.
-pub data Conflict { clash: Clash, times: List<Times>, wanders: List<Micros> }
+// The clocks clash, and the figures came from these stamps, machines and wanders of each log.
+pub data Conflict { clash: Clash, times: List<Times>, machines: List<Size>, wanders: List<Micros> }
 
 // A line's time isn't in the years 0 to 9999, so it can't be shown.
 pub data OutOfRange { place: Place }
@@ -71,12 +71,13 @@ spec fn has_sends_first(matched: [Message], order: [Place]) -> Bool {
 spec fn are_true_bounds(
   disagreements: [Disagreement?],
   world: World,
+  machines: [Size],
   wanders: [Micros],
   max_skew: Duration?,
 ) -> Bool {
   every instant: Instant {
     every log in 0..disagreements.size {
-      if world.allows(instant, wanders, max_skew) and disagreements[log] is some(known) {
+      if world.allows(instant, machines, wanders, max_skew) and disagreements[log] is some(known) {
         known.covers(instant.error(log) - instant.error(known.other))
       }
     }
@@ -221,16 +222,20 @@ fn disagreement(
   none
 }
 
-// `wanders` has how much each clock's error may change.
+// `machines` says which logs share a clock, and `wanders` how much each clock's error may change.
 fn Timeline.infer(
   take times: List<Times>,
   take matches: Matches,
+  take machines: List<Size>,
   take wanders: List<Micros>,
   max_skew: Duration?,
 ) -> Timeline {
-  require wanders.size == times.size
+  require machines.size == times.size, wanders.size == times.size
   claim if succeeds {
-    result.times == times and result.matches == matches and result.wanders == wanders
+    result.times == times
+      and result.matches == matches
+      and result.machines == machines
+      and result.wanders == wanders
   }
 
   claim if succeeds { lists_each_line(times, places_of(result.rows)) }
@@ -243,10 +248,10 @@ fn Timeline.infer(
   }
 
   claim every world: World {
-    if world.explains(times, matches.messages, wanders, max_skew) {
+    if world.explains(times, matches.messages, machines, wanders, max_skew) {
       not (fails Conflict(_))
         and if succeeds {
-          are_true_bounds(result.disagreements, world, wanders, max_skew)
+          are_true_bounds(result.disagreements, world, machines, wanders, max_skew)
             and marks_each_doubt(result.rows, matches.messages, world)
         }
     }
@@ -255,31 +260,31 @@ fn Timeline.infer(
   // A world that explains the evidence fits what each step below is given.
   events = events_of(times, wanders, matches.messages)
   prove every world: World {
-    if world.explains(times, matches.messages, wanders, max_skew) {
+    if world.explains(times, matches.messages, machines, wanders, max_skew) {
       every log in 0..times.size { world.fits_stamps(log, times[log].stamps, wanders[log]) }
     }
   }
 
   prove every world: World {
-    if world.explains(times, matches.messages, wanders, max_skew) { world.fits(events) }
+    if world.explains(times, matches.messages, machines, wanders, max_skew) { world.fits(events) }
   }
 
   // When a clock was furthest ahead, each other one was within --max-skew of it, and can only have
   // been further ahead at another time.
   promise = max_skew.map(skew => Micros(skew.micros()))
   prove every world: World {
-    if world.explains(times, matches.messages, wanders, max_skew) {
-      world.keeps(times.size, promise)
+    if world.explains(times, matches.messages, machines, wanders, max_skew) {
+      world.keeps(machines, promise)
     }
   }
 
   // Any order with causes first will do for comparing the clocks, which then give the final one.
   causes_first = safe_order(events, merge.all_at_once(events))
-  clocks = Clocks.compare(events, causes_first, promise) catch clash {
-    fail Conflict { clash, times, wanders }
+  clocks = Clocks.compare(events, causes_first, machines, promise) catch clash {
+    fail Conflict { clash, times, machines, wanders }
   }
 
-  leads = clocks.likely_leads(wanders)
+  leads = clocks.likely_leads(machines, wanders)
   shown = schedule.shown_times(events, causes_first, leads)
   order = safe_order(events, shown)
   Timeline {
@@ -289,9 +294,42 @@ fn Timeline.infer(
       log => disagreement(clocks, leads, wanders, promise, log),
     ),
     times,
+    machines,
     wanders,
     matches,
   }
+}
+
+// The wander that one log asks for or shows.
+spec fn own_wander(source: Source, times: Times) -> Int {
+  max(source.wander.micros(), windows.largest_step_back(times.stamps))
+}
+
+// A clock's wander is the largest of any of its logs.
+spec fn are_largest_wanders(sources: [Source], times: [Times], wanders: [Micros]) -> Bool {
+  times.size == sources.size and wanders.size == sources.size and every log in 0..sources.size {
+    (every other in 0..sources.size {
+      if logs.share_a_clock(sources, log, other) {
+        own_wander(sources[other], times[other]) <= wanders[log]
+      }
+    })
+      and any other in 0..sources.size {
+        logs.share_a_clock(sources, log, other)
+          and own_wander(sources[other], times[other]) == wanders[log]
+      }
+  }
+}
+
+// Gives each log the largest wander of any log of its machine.
+fn shared_wanders(own: [Micros], machines: [Size]) -> List<Micros> {
+  List.filled_by(own.size, log => {
+    var largest = own[log]
+    for other, wander in own {
+      if machines[other] == machines[log] { largest = max(largest, wander) }
+    }
+
+    largest
+  })
 }
 
 pub fn Timeline.of(sources: [Source], assumed: Assumptions) -> Timeline {
@@ -309,28 +347,26 @@ pub fn Timeline.of(sources: [Source], assumed: Assumptions) -> Timeline {
     are_within(result.disagreements, sources.size, assumed.max_skew)
   }
 
-  claim if succeeds {
-    every log, source in sources {
-      result.wanders.get(log)
-        == max(Micros(source.wander.micros()), windows.largest_step_back(result.times[log].stamps))
-    }
-  }
+  claim if succeeds { result.machines == logs.machines(sources) }
+  claim if succeeds { are_largest_wanders(sources, result.times, result.wanders) }
 
   claim every world: World {
     if succeeds
         and world.explains(
-          result.times, result.matches.messages, result.wanders, assumed.max_skew,
+          result.times, result.matches.messages, result.machines, result.wanders, assumed.max_skew,
         ) {
-      are_true_bounds(result.disagreements, world, result.wanders, assumed.max_skew)
-        and marks_each_doubt(result.rows, result.matches.messages, world)
+      are_true_bounds(
+        result.disagreements, world, result.machines, result.wanders, assumed.max_skew,
+      ) and marks_each_doubt(result.rows, result.matches.messages, world)
     }
   }
 
   times = logs.read_all(sources, assumed.near, assumed.today)
   matches = messages.match_all(sources, assumed.skips_ambiguous)
-  wanders = List.filled_by(sources.size, log => {
+  machines = logs.machines(sources)
+  own_wanders = List.filled_by(sources.size, log => {
     max(Micros(sources[log].wander.micros()), windows.largest_step_back(times[log].stamps))
   })
 
-  Timeline.infer(times, matches, wanders, assumed.max_skew)
+  Timeline.infer(times, matches, machines, shared_wanders(own_wanders, machines), assumed.max_skew)
 }

@@ -44,12 +44,21 @@ pub spec fn World.reading(self, clock: Int, log: Int, line: Int) -> Int {
 }
 
 // No clock is more than its wander behind its highest error, and no two are more than `max_skew`
-// apart.
-pub spec fn World.allows(self, instant: Instant, wanders: [Micros], max_skew: Duration?) -> Bool {
+// apart. The logs of one machine have the same error.
+pub spec fn World.allows(
+  self,
+  instant: Instant,
+  machines: [Size],
+  wanders: [Micros],
+  max_skew: Duration?,
+) -> Bool {
   every log in 0..wanders.size {
     @highest_error(log) - wanders[log] <= instant.error(log) <= @highest_error(log)
       and every other in 0..wanders.size {
-        if max_skew is some(skew) { instant.error(log) - instant.error(other) <= skew.micros() }
+        (if max_skew is some(skew) { instant.error(log) - instant.error(other) <= skew.micros() })
+          and (if machines.get(log) == machines.get(other) {
+            instant.error(log) == instant.error(other)
+          })
       }
   }
 }
@@ -69,16 +78,18 @@ pub spec fn World.explains(
   self,
   times: [Times],
   matched: [Message],
+  machines: [Size],
   wanders: [Micros],
   max_skew: Duration?,
 ) -> Bool {
   @written.size == times.size
     and @furthest_ahead.size == times.size
+    and machines.size == times.size
     and wanders.size == times.size
     and (every log in 0..times.size {
       could_stamp(@written[log], log, times[log].stamps)
-        and @allows(@furthest_ahead[log], wanders, max_skew)
-        and every instant in @written[log] { @allows(instant, wanders, max_skew) }
+        and @allows(@furthest_ahead[log], machines, wanders, max_skew)
+        and every instant in @written[log] { @allows(instant, machines, wanders, max_skew) }
     })
     and every message in matched {
       @time(message.sent.log, message.sent.line)
@@ -94,13 +105,27 @@ pub proof fn an_ordinary_story_is_explained(times: [Times], message: Message, sk
   require times[0].stamps == [some(Stamp { time: 100, resolution: 10 })]
   require times[1].stamps == [some(Stamp { time: 99, resolution: 1 }), none]
   require message.sent == Place { log: 0, line: 0 }, message.received == Place { log: 1, line: 0 }
-  claim any world: World { world.explains(times, [message], [0, 1], skew) }
+  claim any world: World { world.explains(times, [message], [0, 1], [0, 1], skew) }
 
   sent = Instant { time: 103, errors: [0, -5] }
   received = Instant { time: 105, errors: [0, -6] }
   later = Instant { time: 9000, errors: [0, -5] }
   world = World { written: [[sent], [received, later]], furthest_ahead: [sent, sent] }
-  prove world.explains(times, [message], [0, 1], skew)
+  prove world.explains(times, [message], [0, 1], [0, 1], skew)
+}
+
+// Here two logs share a clock, which is set back by 2 between a send and its receipt.
+pub proof fn a_shared_clock_is_explained(times: [Times], message: Message) {
+  require times.size == 2
+  require times[0].stamps == [some(Stamp { time: 100, resolution: 1 })]
+  require times[1].stamps == [some(Stamp { time: 99, resolution: 1 })]
+  require message.sent == Place { log: 0, line: 0 }, message.received == Place { log: 1, line: 0 }
+  claim any world: World { world.explains(times, [message], [0, 0], [2, 2], none) }
+
+  sent = Instant { time: 95, errors: [5, 5] }
+  received = Instant { time: 96, errors: [3, 3] }
+  world = World { written: [[sent], [received]], furthest_ahead: [sent, sent] }
+  prove world.explains(times, [message], [0, 0], [2, 2], none)
 }
 
 // The rest of this file restates that for the steps between, which know only windows of time.
@@ -134,11 +159,12 @@ pub spec fn World.fits(self, events: Events) -> Bool {
   }
 }
 
-// None of the first `count` clocks leads another by more than the promise.
-pub spec fn World.keeps(self, count: Size, promise: Micros?) -> Bool {
-  every from in 0..count {
-    every to in 0..count {
-      if promise is some(most) { @lead(to, from) <= most }
+// No log's clock leads another's by more than the promise, or at all if they're on one machine.
+pub spec fn World.keeps(self, machines: [Size], promise: Micros?) -> Bool {
+  every from in 0..machines.size {
+    every to in 0..machines.size {
+      (if promise is some(most) { @lead(to, from) <= most })
+        and (if machines[from] == machines[to] { @lead(to, from) == 0 })
     }
   }
 }
