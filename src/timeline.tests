@@ -11,9 +11,9 @@ const today = time.Date { year: 2027, month: 1, day: 6 }
 
 // A line, with its times in microseconds.
 data Line {
-  machine: Size,
+  log: Size,
   real_time: Int,
-  clock_error: Int,  // what its machine's clock read then, minus the real time
+  clock_error: Int,  // what its log's clock read then, minus the real time
   stamp: Int,
   resolution: Int,
   senders: List<Size>,  // the lines whose messages this one receives. Each sends its own index.
@@ -26,7 +26,7 @@ type Start = date | indent | word
 // The lines of all the logs, in the order that they were written.
 data Story { lines: List<Line>, wanders: List<Int>, max_skew: Int? }
 
-fn Story.machines(self) -> Int { @wanders.size }
+fn Story.log_count(self) -> Int { @wanders.size }
 
 fn draw_resolution(edit rng: random.Rng) -> Int {
   [1, 1, 10, 100, 1000, 1000, 10_000, 10_000][rng.below(8)]
@@ -34,23 +34,23 @@ fn draw_resolution(edit rng: random.Rng) -> Int {
 
 // Makes up a true story, with clocks that are wrong by up to 20 ms and may stamp only to 10 ms.
 fn true_story(edit rng: random.Rng) -> Story {
-  machines = 2 + rng.below(4)
-  errors = List.filled_by(machines, _ => rng.below(21) * 1000)
-  wanders = List.filled_by(machines, _ => [0, 0, 3000][rng.below(3)])
-  resolutions = List.filled_by(machines, _ => draw_resolution(edit rng))
+  log_count = 2 + rng.below(4)
+  errors = List.filled_by(log_count, _ => rng.below(21) * 1000)
+  wanders = List.filled_by(log_count, _ => [0, 0, 3000][rng.below(3)])
+  resolutions = List.filled_by(log_count, _ => draw_resolution(edit rng))
   var lines = List<Line>(), real_time = 100_000
   for i in 0..rng.below(18) {
     real_time += rng.below(5) * 1000
-    machine = rng.below(machines)
-    clock_error = errors[machine] - rng.below(wanders[machine] + 1)
-    resolution = if rng.below(8) == 0 { draw_resolution(edit rng) } else { resolutions[machine] }
+    log = rng.below(log_count)
+    clock_error = errors[log] - rng.below(wanders[log] + 1)
+    resolution = if rng.below(8) == 0 { draw_resolution(edit rng) } else { resolutions[log] }
     stamp = (real_time + clock_error) / resolution * resolution
     var senders = List<Size>()
     for _ in 0..min(i, [0, 0, 1, 1, 1, 3][rng.below(6)]) {
       senders.push(i - 1 - rng.below(min(i, 4)))
     }
 
-    lines.push(Line { machine, real_time, clock_error, stamp, resolution, senders })
+    lines.push(Line { log, real_time, clock_error, stamp, resolution, senders })
   }
 
   Story { lines, wanders, max_skew: if rng.below(3) == 0 { 23_000 } else { none } }
@@ -58,7 +58,7 @@ fn true_story(edit rng: random.Rng) -> Story {
 
 // The line whose stamp a line is known by: itself, or the one that it's indented under.
 fn Story.stamped_by(self, index: Int) -> Line? {
-  above = @log(@lines[index].machine).filter(it => it <= index).map(it => @lines[it])
+  above = @log(@lines[index].log).filter(it => it <= index).map(it => @lines[it])
   line = try above.last_where(it => it.start is not :indent)
   if line.start is :date { line } else { none }
 }
@@ -67,10 +67,10 @@ fn Story.stamped_by(self, index: Int) -> Line? {
 // line is only indented under a stamp that it would have had itself.
 fn drop_dates(edit story: Story, edit rng: random.Rng) {
   quarters = 1 + rng.below(3)
-  for machine in 0..story.machines() {
-    log = story.log(machine)
-    kept = rng.choice(log) else continue
-    for i in log {
+  for log in 0..story.log_count() {
+    indexes = story.log(log)
+    kept = rng.choice(indexes) else continue
+    for i in indexes {
       if i == kept or rng.below(4) >= quarters { continue }
       story.lines[i].start = :indent
       reading = story.lines[i].real_time + story.lines[i].clock_error
@@ -93,9 +93,9 @@ fn tamper(edit story: Story, edit rng: random.Rng) {
   }
 }
 
-// The indexes of a machine's lines.
-fn Story.log(self, machine: Int) -> List<Int> {
-  List.filled_by(@lines.size, i => i).filter(i => @lines[i].machine == machine)
+// The indexes of a log's lines.
+fn Story.log(self, log: Int) -> List<Int> {
+  List.filled_by(@lines.size, i => i).filter(i => @lines[i].log == log)
 }
 
 fn Story.index_of(self, place: Place) -> Int { @log(place.log)[place.line] }
@@ -126,12 +126,12 @@ fn Story.sources(self) -> List<Source> {
     Rule { role: :sent, kind: "m", expression: Expression.parse(">([0-9]+)") },
     Rule { role: :received, kind: "m", expression: Expression.parse("<([0-9]+)") },
   ]
-  List.filled_by(@machines(), machine => Source {
-    name: "log{machine}",
-    lines: @log(machine).map(i => @text(i)),
+  List.filled_by(@log_count(), log => Source {
+    name: "log{log}",
+    lines: @log(log).map(i => @text(i)),
     format,
     rules,
-    wander: 1us * @wanders[machine],
+    wander: 1us * @wanders[log],
   })
 }
 
@@ -153,8 +153,8 @@ test "a true story gets a timeline that never misleads" (seed: Int) {
   }
 
   for line in story.lines {
-    known = timeline.disagreements[line.machine] else continue
-    for other in story.lines.filter(it => it.machine == known.other) {
+    known = timeline.disagreements[line.log] else continue
+    for other in story.lines.filter(it => it.log == known.other) {
       difference = Micros(line.clock_error - other.clock_error)
       expect (known.least else difference) <= difference <= (known.most else difference)
     }
@@ -170,7 +170,7 @@ test "two steady clocks get the same correction, whatever wander is allowed for"
     clock_error = errors[i % 2]
     senders: List<Size> = if i == 0 { [] } else { [i - 1] }
     stamp = real_time + clock_error
-    lines.push(Line { machine: i % 2, real_time, clock_error, stamp, resolution: 1, senders })
+    lines.push(Line { log: i % 2, real_time, clock_error, stamp, resolution: 1, senders })
   }
 
   steady = Story { lines, wanders: [0, 0], max_skew: none }
@@ -243,8 +243,8 @@ fn Model.put_before(edit self, a: Int, b: Int) {
 
 fn Model.of(story: Story) -> Model {
   count = story.lines.size
-  machines = story.machines()
-  size = count + machines
+  log_count = story.log_count()
+  size = count + log_count
   var model = Model {
     most: List.filled_by(size, a => List.filled_by(size, b => if a == b { 0 } else { unlimited })),
     causes: List.filled(size, List.filled(size, false)),
@@ -254,28 +254,24 @@ fn Model.of(story: Story) -> Model {
 
   for b, line in story.lines {
     for a in line.senders { model.put_before(a, b) }
-    for a in story.log(line.machine).filter(it => it < b) {
+    for a in story.log(line.log).filter(it => it < b) {
       model.put_before(a, b)
       step_back = story.lines[a].stamp - line.stamp
       if line.start is :date and story.lines[a].start is :date and step_back >= line.resolution {
-        model.wanders[line.machine] = max(model.wanders[line.machine], step_back)
+        model.wanders[line.log] = max(model.wanders[line.log], step_back)
       }
     }
   }
 
   for i in 0..count {
     line = story.stamped_by(i) else continue
-    model.limit(i, count + line.machine, -line.stamp)
-    model.limit(
-      count + line.machine,
-      i,
-      line.stamp + line.resolution - 1 + model.wanders[line.machine],
-    )
+    model.limit(i, count + line.log, -line.stamp)
+    model.limit(count + line.log, i, line.stamp + line.resolution - 1 + model.wanders[line.log])
   }
 
   if story.max_skew is some(skew) {
-    for a in 0..machines {
-      for b in 0..machines { model.limit(count + b, count + a, skew) }
+    for a in 0..log_count {
+      for b in 0..log_count { model.limit(count + b, count + a, skew) }
     }
   }
 
@@ -304,10 +300,10 @@ fn Model.verdict(self) -> Text {
   if all.any(i => @most[i][i] < 0) { "clash" } else { "possible" }
 }
 
-// The most that one machine's clock can ever read beyond another's.
-fn Model.most_ahead(self, machine: Int, other: Int) -> Micros? {
+// The most that one log's clock can ever read beyond another's.
+fn Model.most_ahead(self, log: Int, other: Int) -> Micros? {
   first_clock = @most.size - @wanders.size
-  most = @most[first_clock + machine][first_clock + other]
+  most = @most[first_clock + log][first_clock + other]
   if most == unlimited {
     none
   } else {
@@ -362,8 +358,8 @@ data Quote { label: Text, log: Text, stamp: (Int, Int)? }
 fn Story.read_quote(self, row: Str) -> Quote {
   (place, some(text)) = row[11..].cut_text(": ") else panic("a quote has a place")
   (log, some(number)) = place.cut(':') else panic("a place has a line")
-  machine = log[3..].to_int() else panic("a log has a number")
-  expect text.bytes == @text(@log(machine)[(number.to_int() else panic("it's a number")) - 1])
+  position = log[3..].to_int() else panic("a log has a number")
+  expect text.bytes == @text(@log(position)[(number.to_int() else panic("it's a number")) - 1])
 
   stamp = text.cut(' ').0.strip_prefix("1.").map(digits => {
     start = digits.pad_end(6, '0').to_int() else panic("it's a fraction")
@@ -416,12 +412,12 @@ fn Story.expect_times(self, timeline: Timeline, model: Model) {
   for row in timeline.rows { shown[@index_of(row.place)] = row.time.micros() - 1_000_000 }
   all = List.filled_by(@lines.size, i => i)
   dated = all.filter(i => @lines[i].start is :date)
-  corrected = @lines.map(line => line.stamp - leads[line.machine])
+  corrected = @lines.map(line => line.stamp - leads[line.log])
   for i, line in @lines {
     var floors = dated.filter(it => it == i or model.causes[it][i]).map(it => corrected[it])
-    first = dated.first_where(it => @lines[it].machine == line.machine) else panic("one is kept")
+    first = dated.first_where(it => @lines[it].log == line.log) else panic("one is kept")
     if i < first {
-      below = @log(line.machine).filter(it => it >= i)
+      below = @log(line.log).filter(it => it >= i)
       receipts = all.filter(it => @lines[it].senders.any(sender => below.has(sender)))
       floors.push(min(corrected[first], receipts.map(it => shown[it]).min() else unlimited))
     }
@@ -506,8 +502,8 @@ test "the tampered stories reach every verdict" {
 // keep within the limit only if their highest errors are within it, and so are their lowest.
 fn Model.add_max_skew(edit self, story: Story, skew: Int) {
   ahead = story.lines.size
-  behind = ahead + story.machines()
-  size = behind + story.machines()
+  behind = ahead + story.log_count()
+  size = behind + story.log_count()
   @most.grow_to(size, [])
   @causes.grow_to(size, [])
   for a in 0..size {
@@ -518,13 +514,13 @@ fn Model.add_max_skew(edit self, story: Story, skew: Int) {
 
   for i in 0..story.lines.size {
     line = story.stamped_by(i) else continue
-    @limit(behind + line.machine, i, line.stamp + line.resolution - 1)
+    @limit(behind + line.log, i, line.stamp + line.resolution - 1)
   }
 
-  for a in 0..story.machines() {
+  for a in 0..story.log_count() {
     @limit(behind + a, ahead + a, 0)
     @limit(ahead + a, behind + a, @wanders[a])
-    for b in 0..story.machines() {
+    for b in 0..story.log_count() {
       @limit(ahead + a, ahead + b, skew)
       @limit(behind + a, behind + b, skew)
     }
@@ -539,7 +535,7 @@ test "--max-skew is applied exactly, if the clocks may all wander alike" (seed: 
   if each(false, true) { drop_dates(edit story, edit rng) }
   if rng.below(2) == 0 { tamper(edit story, edit rng) }
   wander = (Model.of(story).wanders.max() else 0) + rng.below(3) * 1000
-  story.wanders = List.filled(story.machines(), wander)
+  story.wanders = List.filled(story.log_count(), wander)
   skew = rng.below(24) * 1000
   var model = Model.of(story)
   model.add_max_skew(story, skew)
@@ -551,8 +547,8 @@ test "--max-skew is applied exactly, if the clocks may all wander alike" (seed: 
 
   expect model.verdict() == "possible"
   ahead = story.lines.size
-  behind = ahead + story.machines()
-  for log in 1..story.machines() {
+  behind = ahead + story.log_count()
+  for log in 1..story.log_count() {
     known = timeline.disagreements[log] else panic("--max-skew bounds each clock")
     expect known.other == 0
     expect known.least == Micros(-min(skew, model.most[ahead][behind + log]))
