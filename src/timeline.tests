@@ -23,8 +23,9 @@ data Line {
 // What a line's text starts with. Only a date shows its stamp.
 type Start = date | indent | word
 
-// The lines of all the logs, in the order that they were written.
-data Story { lines: List<Line>, wanders: List<Int>, max_skew: Int? }
+// The lines of all the logs, in the order that they were written. Each log has a machine, which is
+// numbered by its first log, and a --wander.
+data Story { lines: List<Line>, machines: List<Size>, wanders: List<Int>, max_skew: Int? }
 
 fn Story.log_count(self) -> Int { @wanders.size }
 
@@ -32,9 +33,28 @@ fn draw_resolution(edit rng: random.Rng) -> Int {
   [1, 1, 10, 100, 1000, 1000, 10_000, 10_000][rng.below(8)]
 }
 
+fn largest_on_machine(wanders: [Int], machines: [Size], log: Int) -> Int {
+  List
+      .filled_by(wanders.size, it => if machines[it] == machines[log] { wanders[it] } else { 0 })
+      .max()
+    else panic("there's a log")
+}
+
+fn draw_machines(edit rng: random.Rng, log_count: Int, shares_clocks: Bool) -> List<Size> {
+  var machines = List<Size>()
+  for log in 0..log_count {
+    machines.push(
+      if shares_clocks and rng.below(2) == 0 { rng.choice(machines) else log } else { log }
+    )
+  }
+
+  machines
+}
+
 // Makes up a true story, with clocks that are wrong by up to 20 ms and may stamp only to 10 ms.
-fn true_story(edit rng: random.Rng) -> Story {
+fn true_story(edit rng: random.Rng, shares_clocks: Bool) -> Story {
   log_count = 2 + rng.below(4)
+  machines = draw_machines(edit rng, log_count, shares_clocks)
   errors = List.filled_by(log_count, _ => rng.below(21) * 1000)
   wanders = List.filled_by(log_count, _ => [0, 0, 3000][rng.below(3)])
   resolutions = List.filled_by(log_count, _ => draw_resolution(edit rng))
@@ -42,7 +62,8 @@ fn true_story(edit rng: random.Rng) -> Story {
   for i in 0..rng.below(18) {
     real_time += rng.below(5) * 1000
     log = rng.below(log_count)
-    clock_error = errors[log] - rng.below(wanders[log] + 1)
+    wander = largest_on_machine(wanders, machines, log)
+    clock_error = errors[machines[log]] - rng.below(wander + 1)
     resolution = if rng.below(8) == 0 { draw_resolution(edit rng) } else { resolutions[log] }
     stamp = (real_time + clock_error) / resolution * resolution
     var senders = List<Size>()
@@ -53,7 +74,7 @@ fn true_story(edit rng: random.Rng) -> Story {
     lines.push(Line { log, real_time, clock_error, stamp, resolution, senders })
   }
 
-  Story { lines, wanders, max_skew: if rng.below(3) == 0 { 23_000 } else { none } }
+  Story { lines, machines, wanders, max_skew: if rng.below(3) == 0 { 23_000 } else { none } }
 }
 
 // The line whose stamp a line is known by: itself, or the one that it's indented under.
@@ -131,6 +152,11 @@ fn Story.sources(self) -> List<Source> {
     lines: @log(log).map(i => @text(i)),
     format,
     rules,
+    machine: if @machines.count(it => it == @machines[log]) > 1 {
+      "m{@machines[log]}"
+    } else {
+      none
+    },
     wander: 1us * @wanders[log],
   })
 }
@@ -141,7 +167,7 @@ fn Story.timeline(self) -> Timeline {
 
 test "a true story gets a timeline that never misleads" (seed: Int) {
   var rng = random.new(seed)
-  var story = true_story(edit rng)
+  var story = true_story(edit rng, shares_clocks: each(false, true))
   if each(false, true) { drop_dates(edit story, edit rng) }
   timeline = story.timeline()
   shown = timeline.rows.map(row => story.index_of(row.place))
@@ -173,7 +199,7 @@ test "two steady clocks get the same correction, whatever wander is allowed for"
     lines.push(Line { log: i % 2, real_time, clock_error, stamp, resolution: 1, senders })
   }
 
-  steady = Story { lines, wanders: [0, 0], max_skew: none }
+  steady = Story { lines, machines: [0, 1], wanders: [0, 0], max_skew: none }
   wanders = List.filled_by(2, _ => rng.below(2) * rng.below(50_000))
   known = Story { ..steady, wanders }.timeline().disagreements[1] else panic("they talk")
   least = (known.least else panic("b replies")) + wanders[1]
@@ -191,7 +217,7 @@ fn length_after(note: Str, words: Str) -> Int? {
 
 test "what's printed is the timeline, with its bounds rounded outward" (seed: Int) {
   var rng = random.new(seed), output = List<u8>()
-  var story = true_story(edit rng)
+  var story = true_story(edit rng, shares_clocks: each(false, true))
 
   // Half of the stories have only stamps that are shown to the millisecond.
   if rng.below(2) == 0 {
@@ -217,6 +243,10 @@ test "what's printed is the timeline, with its bounds rounded outward" (seed: In
 
   expect printed.contains("# ? marks") == timeline.rows.any(row => row.is_doubtful)
   for log, found in timeline.disagreements {
+    first = story.machines[log]
+    expect printed.contains("# log{log} has the same clock as log{first}\n") == (first != log)
+    expect printed.contains("# log{log}'s clock minus") == (first == log and log > 0)
+    if first != log { continue }
     known = found else continue
     note = printed.cut_text("# log{log}'s clock minus log{known.other}'s is ").1?.cut('\n').0
       else panic("each clock has a note")
@@ -228,9 +258,15 @@ test "what's printed is the timeline, with its bounds rounded outward" (seed: In
 }
 
 // The model has an unknown for each line's real time, and after those one for the real time at
-// which each clock read 0. `most[a][b]` is the most that b can be after a, and `causes[a][b]` says
-// whether line a has to come before line b.
-data Model { most: List<List<Int>>, causes: List<List<Bool>>, wanders: List<Int>, max_skew: Int? }
+// which each machine's clock read 0. `most[a][b]` is the most that b can be after a, and
+// `causes[a][b]` says whether line a has to come before line b.
+data Model {
+  most: List<List<Int>>,
+  causes: List<List<Bool>>,
+  machines: List<Size>,
+  wanders: List<Int>,
+  max_skew: Int?,
+}
 
 const unlimited = 1 << 60
 
@@ -248,6 +284,7 @@ fn Model.of(story: Story) -> Model {
   var model = Model {
     most: List.filled_by(size, a => List.filled_by(size, b => if a == b { 0 } else { unlimited })),
     causes: List.filled(size, List.filled(size, false)),
+    machines: story.machines,
     wanders: story.wanders,
     max_skew: story.max_skew,
   }
@@ -263,10 +300,13 @@ fn Model.of(story: Story) -> Model {
     }
   }
 
+  model.wanders =
+    List.filled_by(log_count, log => largest_on_machine(model.wanders, story.machines, log))
   for i in 0..count {
     line = story.stamped_by(i) else continue
-    model.limit(i, count + line.log, -line.stamp)
-    model.limit(count + line.log, i, line.stamp + line.resolution - 1 + model.wanders[line.log])
+    clock = count + story.machines[line.log]
+    model.limit(i, clock, -line.stamp)
+    model.limit(clock, i, line.stamp + line.resolution - 1 + model.wanders[line.log])
   }
 
   if story.max_skew is some(skew) {
@@ -300,15 +340,50 @@ fn Model.verdict(self) -> Text {
   if all.any(i => @most[i][i] < 0) { "clash" } else { "possible" }
 }
 
-// The most that one log's clock can ever read beyond another's.
-fn Model.most_ahead(self, log: Int, other: Int) -> Micros? {
+// The most that one log's clock can read beyond another's, with each at its furthest ahead.
+fn Model.most_lead(self, log: Int, other: Int) -> Int {
   first_clock = @most.size - @wanders.size
-  most = @most[first_clock + log][first_clock + other]
+  @most[first_clock + @machines[log]][first_clock + @machines[other]]
+}
+
+// The same, at any moment.
+fn Model.most_ahead(self, log: Int, other: Int) -> Micros? {
+  most = @most_lead(log, other)
   if most == unlimited {
     none
   } else {
     Micros(min(most + @wanders[other], @max_skew else unlimited))
   }
+}
+
+// Each log's correction. A machine is left alone if that fits the machines before it. Otherwise it
+// gets the nearest that fits to the middle of its bounds, or to its only bound.
+fn Model.corrections(self) -> List<Int> {
+  var settled = Map<Size, Int>()
+  for machine in @machines {
+    if settled.has(machine) { continue }
+    var least = -unlimited, most = unlimited, lows = List<Int>(), highs = List<Int>()
+    for other, lead in settled {
+      if @most_lead(other, machine) < unlimited {
+        least = max(least, lead - @most_lead(other, machine))
+        lows.push(lead - @most_lead(other, machine) - @wanders[machine])
+      }
+
+      if @most_lead(machine, other) < unlimited {
+        most = min(most, lead + @most_lead(machine, other))
+        highs.push(lead + @most_lead(machine, other) + @wanders[other])
+      }
+    }
+
+    ends = [lows.max(), highs.min()].filter_map(it => it)
+    settled[machine] = if least <= 0 <= most {
+      0
+    } else {
+      (ends.sum() / ends.size).clamp(least, most)
+    }
+  }
+
+  @machines.map(machine => settled.get(machine) else panic("each is settled"))
 }
 
 fn Story.expect_real(self, message: Message) {
@@ -330,7 +405,8 @@ fn Story.expect_circle(self, circle: [Message]) {
 
 // What a step of a clash can say, going by the stamps at and around the ends of its messages.
 fn Story.most_shown_by(self, step: clocks.Comparison, wanders: [Int]) -> Int {
-  first = step.messages.first() else return @max_skew else unlimited
+  is_shared = @machines[step.from] == @machines[step.to]
+  first = step.messages.first() else return if is_shared { 0 } else { @max_skew else unlimited }
   last = step.messages[step.messages.size - 1]
   starts = @log(step.from)[..first.sent.line + 1].filter_map(i => @stamped_by(i)?.stamp)
   ends = @log(step.to)[last.received.line..]
@@ -345,7 +421,9 @@ fn Story.expect_clash(self, clash: Clash, wanders: [Int]) {
     expect step.to == steps[(i + 1) % steps.size].from
     expect (step.messages.first()?.sent.log else step.from) == step.from
     expect (step.messages.last()?.received.log else step.to) == step.to
-    expect not step.messages.is_empty() or @max_skew is not none
+    expect not step.messages.is_empty()
+      or @max_skew is not none
+      or @machines[step.from] == @machines[step.to]
     expect step.most == @most_shown_by(step, wanders)
     for message in step.messages { @expect_real(message) }
     for j in 1..step.messages.size { expect follows(step.messages[j], step.messages[j - 1]) }
@@ -401,6 +479,14 @@ fn Story.expect_checkable(self, printed: Str) {
   }
 }
 
+// A report says that two logs share a clock if, and only if, one of its steps rests on that.
+fn Story.expect_shared_clocks_named(self, clash: Clash, printed: Str) {
+  for step in clash.comparisons {
+    expect printed.contains("\nlog{step.to}'s clock minus log{step.from}'s is 0s, by --machine.\n")
+      == (step.messages.is_empty() and @machines[step.from] == @machines[step.to])
+  }
+}
+
 // A line is shown as early as its corrected stamp and its causes allow. One before its log's first
 // date is shown at that date, or with an earlier receipt of what it or a line below it sends.
 fn Story.expect_times(self, timeline: Timeline, model: Model) {
@@ -409,6 +495,7 @@ fn Story.expect_times(self, timeline: Timeline, model: Model) {
     leads.push(if known is some(it) { leads[it.other] + Int(it.assumed) } else { 0 })
   }
 
+  expect leads == model.corrections()
   for row in timeline.rows { shown[@index_of(row.place)] = row.time.micros() - 1_000_000 }
   all = List.filled_by(@lines.size, i => i)
   dated = all.filter(i => @lines[i].start is :date)
@@ -437,7 +524,9 @@ fn expect_as_modeled(story: Story) {
       Conflict(conflict) => {
         expect model.verdict() == "clash"
         story.expect_clash(conflict.clash, model.wanders)
-        story.expect_checkable(report.conflict(story.sources(), conflict))
+        printed = report.conflict(story.sources(), conflict)
+        story.expect_checkable(printed)
+        story.expect_shared_clocks_named(conflict.clash, printed)
       }
       else => panic("a story's logs can be read and shown")
     }
@@ -476,7 +565,7 @@ fn expect_as_modeled(story: Story) {
 
 test "contradictions, bounds, marks and times are exactly the model's" (seed: Int) {
   var rng = random.new(seed)
-  var story = true_story(edit rng)
+  var story = true_story(edit rng, shares_clocks: each(false, true))
   if each(false, true) { drop_dates(edit story, edit rng) }
   expect_as_modeled(story)
   tamper(edit story, edit rng)
@@ -486,8 +575,9 @@ test "contradictions, bounds, marks and times are exactly the model's" (seed: In
 test "the tampered stories reach every verdict" {
   var rng = random.new(1), verdicts = Set<Text>()
   drops_dates = each(false, true)
+  shares_clocks = each(false, true)
   for _ in 0..200 {
-    var story = true_story(edit rng)
+    var story = true_story(edit rng, shares_clocks)
     if drops_dates { drop_dates(edit story, edit rng) }
     tamper(edit story, edit rng)
     expect_as_modeled(story)
@@ -514,7 +604,7 @@ fn Model.add_max_skew(edit self, story: Story, skew: Int) {
 
   for i in 0..story.lines.size {
     line = story.stamped_by(i) else continue
-    @limit(behind + line.log, i, line.stamp + line.resolution - 1)
+    @limit(behind + story.machines[line.log], i, line.stamp + line.resolution - 1)
   }
 
   for a in 0..story.log_count() {
@@ -531,7 +621,7 @@ fn Model.add_max_skew(edit self, story: Story, skew: Int) {
 
 test "--max-skew is applied exactly, if the clocks may all wander alike" (seed: Int) {
   var rng = random.new(seed)
-  var story = Story { ..true_story(edit rng), max_skew: none }
+  var story = Story { ..true_story(edit rng, shares_clocks: each(false, true)), max_skew: none }
   if each(false, true) { drop_dates(edit story, edit rng) }
   if rng.below(2) == 0 { tamper(edit story, edit rng) }
   wander = (Model.of(story).wanders.max() else 0) + rng.below(3) * 1000
@@ -551,8 +641,9 @@ test "--max-skew is applied exactly, if the clocks may all wander alike" (seed: 
   for log in 1..story.log_count() {
     known = timeline.disagreements[log] else panic("--max-skew bounds each clock")
     expect known.other == 0
-    expect known.least == Micros(-min(skew, model.most[ahead][behind + log]))
-    expect known.most == Micros(min(skew, model.most[ahead + log][behind]))
+    machine = story.machines[log]
+    expect known.least == Micros(-min(skew, model.most[ahead][behind + machine]))
+    expect known.most == Micros(min(skew, model.most[ahead + machine][behind]))
     expect known.assumed.abs() <= skew
   }
 
