@@ -200,9 +200,23 @@ spec fn is_read_up_to(sources: [Source], times: [Times], pass: Int) -> Bool {
   }
 }
 
+// The last date of a machine's first log that has years.
+fn machine_date(sources: [Source], times: [Times], machine: Text?) -> time.Date? {
+  if machine is none { return none }
+  for log, source in sources {
+    if source.machine == machine
+        and source.format.has_year
+        and times[log].last_date() is some(date) {
+      return date
+    }
+  }
+
+  none
+}
+
 // Reads all the logs. Unless `near` is given, missing years are chosen to be near the end of the
-// first log that has years. If none has, the first log is made as recent as it can be, and the
-// others are put near it.
+// first log that has years, on the same machine if there is one. If none has, the first log is made
+// as recent as it can be, and the others are put near it.
 pub fn read_all(sources: [Source], near: time.Date?, today: time.Date) -> List<Times> {
   claim if succeeds { has_each_lines_stamp(sources, result) }
 
@@ -212,7 +226,8 @@ pub fn read_all(sources: [Source], near: time.Date?, today: time.Date) -> List<T
 
     for log, source in sources {
       if source.format.has_year != has_year { continue }
-      anchor: Anchor = if date is some(known) { :near(known, today) } else { :until(today) }
+      wanted = near else machine_date(sources, all, source.machine) else date
+      anchor: Anchor = if wanted is some(known) { :near(known, today) } else { :until(today) }
       all[log] = read(log, source, anchor)
       date = date else all[log].last_date()
     }

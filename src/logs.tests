@@ -97,10 +97,25 @@ test "of the logs that have years, the end of the first one counts, unless it's 
     == "2020-03-01 2020-01-01 2010-01-01 2015-01-01"
 }
 
+fn Source.on(self, machine: Str) -> Source { Source { ..self, machine } }
+
+test "missing years come from the same machine's first log that has them, if it has one" {
+  syslog = source("%b %e %R", "Mar 1 00:00")
+  other = source("%F %R", "2020-01-01 00:00")
+  first = source("%F %R", "2005-01-01 00:00\n2010-01-01 00:00").on("m")
+  later = source("%F %R", "2015-01-01 00:00").on("m")
+  expect dates([other, syslog.on("m"), source("%F %R", "").on("m"), first, later])
+    == "2020-01-01 2010-03-01 2005-01-01 2010-01-01 2015-01-01"
+  expect dates([other, later, each(syslog, syslog.on("n"))]) == "2020-01-01 2015-01-01 2020-03-01"
+  expect dates([later, other, syslog]) == "2015-01-01 2020-01-01 2015-03-01"
+  expect dates([later, syslog.on("m")], near: "2001-01-01") == "2015-01-01 2001-03-01"
+}
+
 // Each of these logs is five months on from the one before, so a chain of them would drift.
 test "every log with no years is put near the same date" {
   syslogs = ["Jan 1 00:00", "Jun 1 00:00", "Nov 1 00:00"].map(text => source("%b %e %R", text))
   expect dates(syslogs) == "2027-01-01 2026-06-01 2026-11-01"
+  expect dates(syslogs[..1] + syslogs[1..].map(it => it.on("m"))) == dates(syslogs)
   expect dates(syslogs, near: "2020-01-01") == "2020-01-01 2020-06-01 2019-11-01"
   expect dates([source("%F %R", "2010-01-01 00:00")] + syslogs)
     == "2010-01-01 2010-01-01 2010-06-01 2009-11-01"

@@ -517,6 +517,24 @@ test "a log with no messages is corrected along with the rest of its machine" wi
   })
 }
 
+test "a log with no years follows its own machine's clock, however wrong that is" with scenarios {
+  b = "2000-01-01 00:00:10.010 start id=1\n2000-01-01 00:00:10.030 done id=1"
+  with_logs(web_log, b, "Jan  1 00:00:12 kernel: rtc battery is flat", () => {
+    command = "{queries} b --machine box {answers} c --machine box -f '%b %e %T'"
+    expect run_command(command) == printed("""
+      # 2 receipts matched to a send
+      # b's clock minus a's is at least -851939990.011s and at most -851939989.989s, and is taken as -851939990s
+      # c has no years, and is taken to start in 2000
+      # c has the same clock as b
+      2026-12-30T10:00:00.000Z   a:1  2026-12-30 10:00:00.000 query id=1
+      2026-12-30T10:00:00.010Z   b:1  2000-01-01 00:00:10.010 start id=1
+      2026-12-30T10:00:00.030Z   b:2  2000-01-01 00:00:10.030 done id=1
+      2026-12-30T10:00:00.040Z   a:2  2026-12-30 10:00:00.040 result id=1
+      2026-12-30T10:00:02.000Z   c:1  Jan  1 00:00:12 kernel: rtc battery is flat
+      """)
+  })
+}
+
 test "a step back in one log lets the whole machine's clock wander" with scenarios {
   a = "2026-12-30 10:00:05.000 four\n2026-12-30 10:00:04.600 five"
   b = "2026-12-30 10:00:01.000 one\n2026-12-30 10:00:02.000 three"
