@@ -88,7 +88,7 @@ fn Source.date_parts(self) -> List<Capture> {
 
 fn Source.read_date(self, part: Capture, format: DateFormat, year: time.Year) -> Stamp? {
   text = @lines[part.line][part.start..part.end]
-  stamps.read(text, format, year, ending: if @date_in is none { :word } else { :text })
+  stamps.read(text, format, year, ending: if @date_in is none { :word } else { :text })?.in_utc()
 }
 
 // Reads a log that has no years as if it were all in one leap year, whose weekdays aren't its own.

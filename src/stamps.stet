@@ -9,6 +9,10 @@ import ./merge { Micros }
 // A clock's reading, which was at least `time` and less than `time + resolution`.
 pub data Stamp { time: Micros, resolution: Micros }
 
+// A date whose zone may not be known yet. A 60th second is stamped as the 59th, until its offset
+// from UTC says whether it can be real.
+pub data Reading { stamp: Stamp, is_leap_second: Bool }
+
 pub type BadStamp = impossible | leftover(List<u8>)
 
 // What the format matched, before anything is checked.
@@ -82,19 +86,16 @@ fn shape_size(text: [u8], format: DateFormat, year: time.Year) -> Size? {
 fn real_seconds(parsed: Parsed, format: DateFormat) -> Int? {
   if parsed.utc_offset.abs() >= seconds_in_day { return none }
   if time.Year.of(parsed.fields.year) is none { return none }
-  is_leap_second = parsed.fields.second == 60
   written = Fields {
     ..parsed.fields,
-    second: if is_leap_second { 59 } else { parsed.fields.second },
+    second: if parsed.fields.second == 60 { 59 } else { parsed.fields.second },
   }
 
   normalized = Calendar.timegm(written)
   weekday = if format.has_weekday { written.weekday } else { normalized.fields.weekday }
   if normalized.fields != (Fields { ..written, weekday }) { return none }
 
-  seconds = normalized.seconds - if format.counts_seconds { 0 } else { parsed.utc_offset }
-  if not is_leap_second { return seconds }
-  if (seconds + 1).floor_mod(seconds_in_day) == 0 { seconds + 1 } else { none }
+  normalized.seconds - if format.counts_seconds { 0 } else { parsed.utc_offset }
 }
 
 fn has_overlong_number(text: [u8]) -> Bool {
@@ -129,7 +130,7 @@ fn leftover_after(text: [u8], size: Size, ending: Ending) -> [u8] {
 
 // Reads the date that the text starts with, or returns none if it doesn't start with one. `year` is
 // used if the format has none.
-pub fn read(text: [u8], format: DateFormat, year: time.Year, ending: Ending = :word) -> Stamp? {
+pub fn read(text: [u8], format: DateFormat, year: time.Year, ending: Ending = :word) -> Reading? {
   found = match_format(text, format, year) else {
     if shape_size(text, format, year) is not none { fail BadStamp.impossible }
     return none
@@ -147,5 +148,16 @@ pub fn read(text: [u8], format: DateFormat, year: time.Year, ending: Ending = :w
 
   if format.counts_seconds and has_overlong_number(text[..size]) { fail BadStamp.impossible }
   seconds = real_seconds(found.parsed, format) else fail BadStamp.impossible
-  stamp_of(seconds, found.fraction_digits, format)
+  Reading {
+    stamp: stamp_of(seconds, found.fraction_digits, format),
+    is_leap_second: found.parsed.fields.second == 60,
+  }
+}
+
+// The stamp of a date that's `offset` seconds ahead of UTC, apart from any offset of its own.
+pub fn Reading.in_utc(self, offset: Int = 0) -> Stamp {
+  start = @stamp.time - Micros(offset) * second
+  if not @is_leap_second { return Stamp { ..@stamp, time: start } }
+  if (start.floor_div(second) + 1).floor_mod(seconds_in_day) != 0 { fail BadStamp.impossible }
+  Stamp { ..@stamp, time: start + second }
 }

@@ -2,7 +2,7 @@ import random
 
 // Returns the time in UTC and its resolution in microseconds, or what was wrong.
 fn outcome(format: Str, line: Str, year: time.Year = 2027) -> Text {
-  stamp = read(line, DateFormat.parse(format), year) catch BadStamp(problem) {
+  stamp = read(line, DateFormat.parse(format), year)?.in_utc() catch BadStamp(problem) {
     return match problem {
       :impossible => "impossible"
       :leftover(text) => "leftover {text.utf8_lossy()}"
@@ -402,5 +402,5 @@ test "in any format that's accepted, a real date is read, and each of its fields
 test "a damaged line is read or refused" (position: u8, byte: u8) {
   var line = copy "Wed 2027-01-06 05:58:37.25 +0100 up".bytes
   line[Int(position) % line.size] = byte
-  _ = read(line, DateFormat.parse("%a %F %T.%f %z"), 2027) catch BadStamp(_) { return }
+  _ = read(line, DateFormat.parse("%a %F %T.%f %z"), 2027)?.in_utc() catch BadStamp(_) { return }
 }
