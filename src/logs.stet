@@ -1,11 +1,13 @@
 // Finds what each log's own clock says about each of its lines.
 
 import time
+import zone { Zone }
 import ./formats { DateFormat, second }
 import ./merge { Place }
 import ./patterns { Capture, Expression }
-import ./stamps { BadStamp, Stamp }
+import ./stamps { BadStamp, Reading, Stamp }
 import ./years { Anchor }
+import ./zones
 
 // A log, and what the engineer said about it.
 pub data Source {
@@ -13,6 +15,7 @@ pub data Source {
   lines: List<List<u8>>,
   format: DateFormat,
   date_in: Expression? = none,  // finds the date, if it doesn't start the line
+  zone: Zone? = none,           // where its dates are local times, unless they have offsets
   rules: List<Rule> = [],
   machine: Text? = none,  // logs that have the same one share a clock
   wander: Duration = 0s,  // how much its clock's error may change
@@ -86,23 +89,43 @@ fn Source.date_parts(self) -> List<Capture> {
   whole_lines
 }
 
-fn Source.read_date(self, part: Capture, format: DateFormat, year: time.Year) -> Stamp? {
+fn Source.read_date(self, part: Capture, format: DateFormat, year: time.Year) -> Reading? {
   text = @lines[part.line][part.start..part.end]
-  stamps.read(text, format, year, ending: if @date_in is none { :word } else { :text })?.in_utc()
+  stamps.read(text, format, year, ending: if @date_in is none { :word } else { :text })
+}
+
+fn Source.local_zone(self) -> read Zone? {
+  if @format.has_offset { none } else { @zone }
+}
+
+// Takes a date to UTC. `above` is the nearest line above it that has a date.
+fn Source.dated(self, part: Capture, reading: Reading, above: Stamp?) -> Dated {
+  rules = @local_zone() else return Dated { part, stamp: reading.in_utc() }
+  local = zones.read(rules, reading.stamp.time, above?.time) else fail BadStamp.impossible
+  Dated { part, stamp: reading.in_utc(local.offset) }
 }
 
 // Reads a log that has no years as if it were all in one leap year, whose weekdays aren't its own.
+// Nor are that year's changes of offset, so such a log is left in local time.
 fn first_reading(log: Size, source: Source) -> List<Dated> {
   claim if succeeds { are_within(result, source.lines.size) }
 
   format = if source.format.has_year { source.format } else { source.format.ignoring_weekday() }
+  stays_local = not format.has_year and source.local_zone() is not none
   var dated = List<Dated>()
   for part in source.date_parts() {
-    stamp = source.read_date(part, format, years.leap_year) catch BadStamp(problem) {
+    found = {
+      reading = source.read_date(part, format, years.leap_year) else continue
+      if stays_local {
+        Dated { part, stamp: reading.stamp }
+      } else {
+        source.dated(part, reading, dated.last()?.stamp)
+      }
+    } catch BadStamp(problem) {
       fail Unreadable.bad_date(Place { log, line: part.line }, problem, none)
     }
 
-    if stamp is some(found) { dated.push(Dated { part, stamp: found }) }
+    dated.push(found)
   }
 
   dated
@@ -116,11 +139,13 @@ fn supply_years(log: Size, source: Source, edit dated: List<Dated>, anchor: Anch
   for i, number in supplied {
     place = Place { log, line: dated[i].part.line }
     year = time.Year.of(number) else fail Unreadable.bad_date(place, :impossible, number)
-    stamp = source.read_date(dated[i].part, source.format, year) catch BadStamp(problem) {
+    dated[i] = {
+      reading = source.read_date(dated[i].part, source.format, year)
+        else panic("the year doesn't change a date's shape")
+      source.dated(dated[i].part, reading, dated[..i].last()?.stamp)
+    } catch BadStamp(problem) {
       fail Unreadable.bad_date(place, problem, number)
     }
-
-    dated[i].stamp = stamp else panic("the year doesn't change a date's shape")
   }
 
   supplied.first().map(year => time.Year(year))

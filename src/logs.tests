@@ -206,3 +206,62 @@ test "a year past 9999 is impossible" {
     10_000,
   )
 }
+
+fn Source.in_zone(self, name: Str) -> Source {
+  Source { ..self, zone: zones.parse(name) else panic("it's a zone") }
+}
+
+// Returns each line's time in UTC, to the second.
+fn utc_times(log: Source, near: Str = "") -> Text {
+  read_all([log], time.Date.parse(near), today)[0].stamps
+    .map(found => {
+      stamp = found else return "?"
+      time.format(Moment.from_ms(Int(stamp.time / 1000))).replace(".000Z", "")
+    })
+    .join(" ")
+}
+
+test "a local time has the offset that was in force in its supplied year" {
+  log = source("%b %e %R", "Mar 26 02:30\nMar 28 12:00").in_zone("Europe/Berlin")
+  expect utc_times(log, near: "2026-03-28") == "2026-03-26T01:30:00 2026-03-28T11:00:00"
+  expect utc_times(log, near: "2018-03-28") == "2018-03-26T00:30:00 2018-03-28T10:00:00"
+  expect utc_times(log, near: "2023-03-28") fails :bad_date(
+    Place { log: 0, line: 0 },
+    :impossible,
+    2023,
+  )
+}
+
+test "a zone may take a line into another year" {
+  log = source("%a %b %e %R", "Thu Dec 31 23:30\nFri Jan  1 00:30")
+  expect utc_times(log.in_zone("+01:00")) == "2026-12-31T22:30:00 2026-12-31T23:30:00"
+  expect utc_times(log.in_zone("-01:00")) == "2027-01-01T00:30:00 2027-01-01T01:30:00"
+}
+
+test "a date with %z or %s ignores the zone, and one with %Z doesn't" {
+  (format, line) = each(
+    ("%F %R%z", "2026-03-29 02:30+00:00"),
+    ("%b %e %R%z", "Mar 29 02:30Z"),
+    ("%s", "1774751400"),
+    ("%F %R %Z", "2026-03-29 04:30 UTC"),
+  )
+  expect utc_times(source(format, line).in_zone("Europe/Berlin")) == "2026-03-29T02:30:00"
+}
+
+test "a leap second ends a day in UTC, and not in the zone" {
+  (format, year) = each(("%F %T", "2017-"), ("%m-%d %T", ""))
+  near = "2017-01-01"
+  expect utc_times(source(format, "{year}01-01 02:59:60").in_zone("Europe/Istanbul"), near)
+    == "2017-01-01T00:00:00"
+  expect utc_times(
+    source(format, "{year}01-01 23:59:60").in_zone("Europe/Istanbul"),
+    near,
+  ) fails :bad_date(_, :impossible, _)
+}
+
+test "a time that came twice is judged by the dated line above, whatever is between" {
+  (format, year) = each(("%F %R", "2026-"), ("%m-%d %R", ""))
+  log = source(format, "{year}10-25 02:50\npanic\n{year}10-25 02:10\n{year}10-25 02:55")
+  expect utc_times(log.in_zone("Europe/Berlin"))
+    == "2026-10-25T00:50:00 ? 2026-10-25T01:10:00 2026-10-25T01:55:00"
+}

@@ -35,6 +35,7 @@ fn read_source(log: LogOptions) -> Source {
     lines,
     format,
     date_in: log.settings.date_in,
+    zone: log.settings.zone,
     rules: log.settings.rules,
     machine: log.settings.machine,
     wander: log.settings.wander,

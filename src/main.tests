@@ -587,6 +587,55 @@ test "an identifier that two logs sent is ambiguous, even on one machine" with s
   })
 }
 
+test "a machine is bounded by all its logs together, and one may be in local time" with scenarios {
+  files: [(Str, [u8])] = [
+    ("lb", "2026-07-01 12:00:00.000 ask id=1\n2026-07-01 12:00:00.100 answer id=1"),
+    ("syslog", "Jul  1 07:59:57 kernel: link down"),
+    ("in", "2026-07-01 11:59:55.020 got id=1"),
+    ("out", "2026-07-01 11:59:55.060 sent id=1"),
+  ]
+  command = "-f '%F %T.%f' lb -s q 'ask id=([0-9]+)' -r r 'answer id=([0-9]+)' "
+    + "syslog --machine app --zone America/New_York -f '%b %e %T' "
+    + "in --machine app -r q 'got id=([0-9]+)' out --machine app -s r 'sent id=([0-9]+)'"
+  scenarios.run(main, autostart: false, files: files, () => {
+    expect run_command(command) == printed("""
+      # 2 receipts matched to a send
+      # syslog has no years, and is taken to start in 2026
+      # syslog's clock minus lb's is at least -5.041s and at most -4.979s, and is taken as -5.01s
+      # in has the same clock as syslog
+      # out has the same clock as syslog
+      2026-07-01T12:00:00.000Z   lb:1      2026-07-01 12:00:00.000 ask id=1
+      2026-07-01T12:00:00.030Z   in:1      2026-07-01 11:59:55.020 got id=1
+      2026-07-01T12:00:00.070Z   out:1     2026-07-01 11:59:55.060 sent id=1
+      2026-07-01T12:00:00.100Z   lb:2      2026-07-01 12:00:00.100 answer id=1
+      2026-07-01T12:00:02.010Z   syslog:1  Jul  1 07:59:57 kernel: link down
+      """)
+  })
+}
+
+test "a zone that's given isn't clock error, for --max-skew either" with scenarios {
+  a = "2026-12-30 15:30:00.000 one"
+  with_logs(a, "2026-12-30 10:00:00.200 two", "2026-12-30 02:00:00.600 three", () => {
+    logs = "a --machine m --zone +05:30 b --machine m c --zone -08:00"
+    expect run_command("-f '%F %T.%f' --max-skew 1s {logs}") == printed("""
+      # 0 receipts matched to a send
+      # b has the same clock as a
+      # c's clock minus a's is at least -1s and at most 1s, and is taken as 0s
+      # ? marks a line that may have come before the one above it
+      2026-12-30T10:00:00.000Z   a:1  2026-12-30 15:30:00.000 one
+      2026-12-30T10:00:00.200Z   b:1  2026-12-30 10:00:00.200 two
+      2026-12-30T10:00:00.600Z ? c:1  2026-12-30 02:00:00.600 three
+      """)
+  })
+}
+
+test "a local time that the zone skipped is impossible" with scenarios {
+  with_logs("2026-03-29 01:59:59 one\n2026-03-29 02:30:00 two", scene: () => {
+    expect run_command("a -f '%F %T' --zone Europe/Berlin")
+      == refused("the date is impossible:\n  a:2: 2026-03-29 02:30:00 two")
+  })
+}
+
 test "the same words may mean a send in one log and a receipt in another" with scenarios {
   with_logs("1 -> 7", "5 -> 7", scene: () => {
     output = run_command("-f %s a -r call '-> (.)' b -s call '-> (.)'").stdout
@@ -692,6 +741,10 @@ test "mistakes on the command line" with scenarios {
       == refused("can't use the expression 'id': it needs exactly one group in parentheses")
     expect run_command("-f %s --wander=-1s a")
       == refused("--wander has to be a length of time, such as 250ms, 30s or 1h30m (see --help)")
+    expect run_command("-f %s a --zone Berlin") == refused(
+      "the zone 'Berlin' isn't an IANA name, such as Europe/Berlin, "
+        + "or an offset of less than a day, such as +05:30"
+    )
     expect run_command("-f %s x") == refused("x: no such file or folder")
     expect run_command("--help").stdout.contains("--format FORMAT")
     expect run_command("--help").stdout.contains("--sent KIND REGEX      a matching line sent")

@@ -3,9 +3,11 @@
 
 import cli
 import time
+import zone { Zone }
 import ./formats { DateFormat }
 import ./logs { Role, Rule }
 import ./patterns { Expression }
+import ./zones
 
 // Merges logs from several machines into one timeline.
 // An option about logs applies to all of them if it's before the first LOG, or else to the LOG
@@ -21,6 +23,7 @@ pub type Argument =
   | log(cli.File)
   | format(Text)                 // the date's format, as for strptime, with %f for a fraction
   | date_in(cli.AnyText)         // the date is this (group), and doesn't start the line
+  | zone(Text)                   // dates are local times there, such as Europe/Berlin or +05:30
   | machine(Text)                // logs with the same NAME share one clock
   | wander(Duration)             // how much a clock's error may change, such as 50ms
   | sent(Text, cli.AnyText)      // a matching line sent the message that the (group) names
@@ -32,6 +35,7 @@ pub Argument is cli.Cli {
   log as "LOG",
   format as "-f --format FORMAT",
   date_in as "--date-in REGEX",
+  zone as "--zone ZONE",
   machine as "--machine NAME",
   wander as "--wander DURATION",
   sent as "-s --sent KIND REGEX",
@@ -44,6 +48,7 @@ pub data BadOption { message: Text }
 pub data Settings {
   format: DateFormat? = none,
   date_in: Expression? = none,
+  zone: Zone? = none,
   rules: List<Rule> = [],
   machine: Text? = none,
   wander: Duration = 0s,
@@ -63,6 +68,13 @@ fn parse_expression(text: cli.AnyText) -> Expression {
   }
 }
 
+fn parse_zone(text: Str) -> Zone {
+  zones.parse(text) else fail BadOption {
+    message: "the zone '{text}' isn't an IANA name, such as Europe/Berlin, "
+      + "or an offset of less than a day, such as +05:30",
+  }
+}
+
 fn Settings.add_rule(edit self, role: Role, kind: Str, expression: cli.AnyText) {
   rule = Rule { role, kind, expression: parse_expression(expression) }
   @rules.push(rule)
@@ -76,6 +88,7 @@ pub fn Options.logs(self) -> List<LogOptions> {
       :log(file) => logs.push(LogOptions { file, settings: common })
       :format(text) => settings.format = parse_format(text)
       :date_in(expression) => settings.date_in = parse_expression(expression)
+      :zone(text) => settings.zone = parse_zone(text)
       :machine(name) => settings.machine = name
       :wander(length) => settings.wander = length
       :sent(kind, expression) => settings.add_rule(:sent, kind, expression)
