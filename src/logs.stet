@@ -7,7 +7,7 @@ import ./merge { Place }
 import ./patterns { Capture, Expression }
 import ./stamps { BadStamp, Reading, Stamp }
 import ./years { Anchor }
-import ./zones
+import ./zones { Local }
 
 // A log, and what the engineer said about it.
 pub data Source {
@@ -47,6 +47,7 @@ pub type Role = sent | received
 pub data Times {
   stamps: List<Stamp?>,
   dated_lines: List<Size> = [],      // those whose stamp is their own
+  locals: List<Local> = [],          // how each of those was read, if that was by --zone
   supplied_year: time.Year? = none,  // the first date's, if the format has no year
 }
 
@@ -56,7 +57,7 @@ pub const day = 86_400 * second
 const leap_year_start = time.Date { year: years.leap_year, month: 1, day: 1 }.day_number()
 
 // A line that has a date, and the part of it that the date was read from.
-data Dated { part: Capture, stamp: Stamp }
+data Dated { part: Capture, stamp: Stamp, local: Local? = none }
 
 spec fn are_within(dated: [Dated], line_count: Size) -> Bool {
   every it in dated { it.part.line < line_count }
@@ -102,7 +103,7 @@ fn Source.local_zone(self) -> read Zone? {
 fn Source.dated(self, part: Capture, reading: Reading, above: Stamp?) -> Dated {
   rules = @local_zone() else return Dated { part, stamp: reading.in_utc() }
   local = zones.read(rules, reading.stamp.time, above?.time) else fail BadStamp.impossible
-  Dated { part, stamp: reading.in_utc(local.offset) }
+  Dated { part, stamp: reading.in_utc(local.offset), local }
 }
 
 // Reads a log that has no years as if it were all in one leap year, whose weekdays aren't its own.
@@ -195,6 +196,7 @@ fn read(log: Size, source: Source, anchor: Anchor) -> Times {
   Times {
     stamps: line_stamps(dated, source.lines),
     dated_lines: dated.map(it => it.part.line),
+    locals: dated.filter_map(it => it.local),
     supplied_year,
   }
 }

@@ -1,3 +1,6 @@
+import random
+import tzdata
+
 const today = time.Date { year: 2027, month: 1, day: 6 }
 
 fn source(format: Str, text: Str) -> Source {
@@ -264,4 +267,50 @@ test "a time that came twice is judged by the dated line above, whatever is betw
   log = source(format, "{year}10-25 02:50\npanic\n{year}10-25 02:10\n{year}10-25 02:55")
   expect utc_times(log.in_zone("Europe/Berlin"))
     == "2026-10-25T00:50:00 ? 2026-10-25T01:10:00 2026-10-25T01:55:00"
+}
+
+// The model only ever goes from UTC to local time. It tries each offset that's in force near then.
+fn times_showing(rules: Zone, wall: Moment) -> List<Moment> {
+  var offsets = Set<Int>()
+  for hours in -30..=30 { offsets.add(rules.offset_at(wall + 1h * hours).seconds) }
+  offsets.keys()
+    .map(offset => wall - 1s * offset)
+    .filter(moment => moment + 1s * rules.offset_at(moment).seconds == wall)
+    .sorted()
+}
+
+test "around any zone's change of offset, dates are read as a plain search finds them" (seed: Int) {
+  var rng = random.new(seed)
+  names = tzdata.names()
+  name = names[rng.below(names.size)]
+  rules = tzdata.load(name) else panic("it's listed")
+  start = Moment.from_seconds(rng.below(2_000_000_000))
+  change = rules.next_change(start) else rules.previous_change(start) else start
+  format = each("%F %T", "%b %e %T")
+
+  // The clock starts near the change, and moves on by steps of 30 seconds, or now and then back.
+  var wall = change + 1s * rules.offset_at(change).seconds + 30s * (rng.below(360) - 240)
+  near = "{time.date(wall)}"
+  var lines = List<Text>(), expected = List<Moment>(), twice = List<Bool>()
+  for line in 0..1 + rng.below(8) {
+    lines.push(zone.format(format, wall))
+    found = times_showing(rules, wall)
+    if found.is_empty() {
+      _ = utc_times(source(format, lines.join("\n")).in_zone(name), near) catch Unreadable(e) {
+        expect e is :bad_date(place, :impossible, _) and place.line == line
+        return
+      }
+
+      panic("a skipped time was read")
+    }
+
+    is_second = found.size > 1 and expected.last() is some(above) and above - found[0] > 1m
+    expected.push(found[if is_second { 1 } else { 0 }])
+    twice.push(found.size > 1)
+    wall += 30s * (rng.below([8, 160][rng.below(2)]) - [4, 4, 80][rng.below(3)])
+  }
+
+  log = source(format, lines.join("\n")).in_zone(name)
+  expect utc_times(log, near) == expected.map(it => zone.format("%FT%T", it)).join(" ")
+  expect read_all([log], time.Date.parse(near), today)[0].locals.map(it => it.came_twice) == twice
 }

@@ -84,6 +84,11 @@ fn reading_notes(times: Times) -> List<Text> {
     notes.push("has {times.undated_count().with_noun("line", "lines")} with no date")
   }
 
+  twice_count = times.locals.count(it => it.came_twice)
+  if twice_count > 0 {
+    notes.push("has {twice_count.with_noun("line", "lines")} whose local time came twice")
+  }
+
   step_back = windows.largest_step_back(times.stamps)
   if step_back > 0 {
     notes.push("goes back by {seconds(step_back)}, so its clock wanders at least that much")
