@@ -206,6 +206,11 @@ pub fn Times.undated_count(self) -> Int { @stamps.size - @dated_lines.size }
 // The nearest line at or above this one that has a date. Any stamp that this one has is from there.
 pub fn Times.dated_line(self, line: Size) -> Size? { @dated_lines.last_where(it => it <= line) }
 
+// The offset from UTC that a dated line was read at, if that came from --zone.
+pub fn Times.zone_offset(self, line: Size) -> i32? {
+  @locals.get(try @dated_lines.find(line))?.offset
+}
+
 fn Times.last_date(self) -> time.Date? { @date(try @dated_lines.last()) }
 
 // The day of a line's stamp, in UTC.

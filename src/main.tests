@@ -1,6 +1,8 @@
 // These tests run the real main on a simulated machine, where today is 2027-03-01.
+import random
 import time
 import server/scenarios { CommandResult, run_command, start_command, write_file }
+import ./zones
 
 // Runs a test's commands on a machine that has the logs a, b and c.
 fn with_logs(a: Str, b: Str = "", c: Str = "", scene: fn()) {
@@ -665,6 +667,74 @@ test "a local time that the zone skipped is impossible" with scenarios {
   with_logs("2026-03-29 01:59:59 one\n2026-03-29 02:30:00 two", scene: () => {
     expect run_command("a -f '%F %T' --zone Europe/Berlin")
       == refused("the date is impossible:\n  a:2: 2026-03-29 02:30:00 two")
+  })
+}
+
+test "a contradiction gives the offset of the stamp that counts, and of no other" with scenarios {
+  a = "2026-10-25 02:50:00 tick\n2026-10-25 02:10:00 tick\npanic: >x"
+  with_logs(a, "2026-10-25 02:00:00+01:00 <x", scene: () => {
+    command = "{arrows} --machine m --zone Europe/Berlin a -f '%F %T' b -f '%F %T%z'"
+    expect run_command(command) == contradicted("""
+      these differences between clocks have to add up to 0, and can't.
+      a's clock minus b's is 0s, by --machine.
+      b's clock minus a's is less than -599s, reading a:2 at +01:00 by --zone:
+        sent     a:3: panic: >x
+        received b:1: 2026-10-25 02:00:00+01:00 <x
+        stamped  a:2: 2026-10-25 02:10:00 tick
+      If a clock drifted or was set during its log, allow for that with --wander.
+      """)
+  })
+}
+
+// With one, the send is 23 hours after the receipt, and without one it's an hour before.
+test "a figure from local times says whether there was a February 29" with scenarios {
+  with_logs("Feb 28 20:00:00 <x", "Mar  1 03:00:00 >x", scene: () => {
+    command = "{arrows} -f '%b %e %T' --machine m a --zone -08:00 b"
+    expect run_command("{command} --near 2026-03-01").exit_code == 0
+    expect run_command("{command} --near 2024-03-01").stderr.contains(
+      "less than -82799s, reading a:1 at -08:00 by --zone, taking b:1 to be on 2024-03-01 in UTC, "
+        + "taking a:1 to be on 2024-02-29 in UTC:"
+    )
+  })
+}
+
+// Works out a quoted stamp's seconds since 1970, from a report in which its date has an offset.
+fn quoted_seconds(report: Str, place: Str) -> Int {
+  words = (report.cut_text(" {place}: ").1 else panic("it's quoted")).words().list()
+  given = report.cut_text("reading {place} at ").1 else panic("it has an offset")
+  parts = given[1..].cut(' ').0.split(':').map(it => it.to_int() else panic("it's a number"))
+  size = parts[0] * 3600 + parts[1] * 60 + (parts.get(2) else 0)
+  clock = time.TimeOfDay.parse(words[1]) else panic("it has a time")
+  in_utc = clock.ms_since_midnight() / 1000 - if given[0] == '-' { -size } else { size }
+  if time.Date.parse(words[0]) is some(date) { return date.day_number() * 86_400 + in_utc }
+
+  supplied = report.cut_text("taking {place} to be on ").1 else panic("it has a date")
+  date = time.Date.parse(supplied[..10]) else panic("it's a date")
+  date.day_number() * 86_400 + in_utc.floor_mod(86_400)
+}
+
+const some_zones: List<Text> = [
+  "Europe/Berlin", "America/St_Johns", "Australia/Lord_Howe", "Africa/Monrovia", "Pacific/Apia",
+  "-00:30",
+]
+
+test "a figure from local times can be worked out from the report" (seed: Int) with scenarios {
+  var rng = random.new(seed)
+  names = List.filled_by(2, _ => some_zones[rng.below(some_zones.size)])
+  rules = names.map(name => zones.parse(name) else panic("it's a zone"))
+  formats = List.filled_by(2, _ => ["%F %T", "%m/%d %T"][rng.below(2)])
+
+  // One end is near a change of offset, and the receipt is hours before the send.
+  start = Moment.from_seconds(rng.below(1_700_000_000))
+  moment = (rules[rng.below(2)].next_change(start) else start) + 1s * (rng.below(14_400) - 7200)
+  gap = 2h + 1s * rng.below(200_000)
+  sent = moment + gap * rng.below(2)
+  a = rules[0].format("{formats[0]} >x", sent)
+  with_logs(a, rules[1].format("{formats[1]} <x", sent - gap), scene: () => {
+    logs = "a -f '{formats[0]}' --zone {names[0]} b -f '{formats[1]}' --zone {names[1]}"
+    report = run_command("{arrows} --machine m --near {time.date(sent)} {logs}").stderr
+    figure = quoted_seconds(report, "b:1") + 1 - quoted_seconds(report, "a:1")
+    expect report.contains("b's clock minus a's is less than {figure}s, ")
   })
 }
 

@@ -24,6 +24,14 @@ fn seconds(length: Micros) -> Text {
   if length < 0 { "-{number}s" } else { "{number}s" }
 }
 
+// Writes an offset from UTC such as +05:30. Some old ones have seconds too.
+fn utc_offset(offset: Int) -> Text {
+  size = offset.abs()
+  text =
+    "{if offset < 0 { "-" } else { "+" }}{(size / 3600).zero_pad(2)}:{(size / 60 % 60).zero_pad(2)}"
+  if size % 60 == 0 { text } else { "{text}:{(size % 60).zero_pad(2)}" }
+}
+
 // Times are shown to the millisecond, unless a log is more exact than that.
 table Precision | places: Int | step: Micros {
   milliseconds  | 3           | 1000
@@ -181,10 +189,22 @@ fn stamp_place(times: [Times], log: Size, limiting: Size?) -> Place {
   Place { log, line: times[log].dated_line(line) else panic("a stamp comes from a date") }
 }
 
+fn zone_offsets(sources: [Source], times: [Times], start: Place, end: Place) -> Text {
+  var text = ""
+  for place in [start, end] {
+    offset = times[place.log].zone_offset(place.line) else continue
+    text.add(", reading {label(sources, place)} at {utc_offset(offset)} by --zone")
+  }
+
+  text
+}
+
 // A reader takes stamps with no years to be close together, so this gives their dates if not.
+// Across zones, they could be close both with and without a February 29, so then it always does.
 fn supplied_dates(sources: [Source], times: [Times], start: Place, end: Place) -> Text {
   stamps = [start, end].map(it => times[it.log].stamps[it.line] else panic("it has a date"))
-  if (stamps[1].time - stamps[0].time).abs() < logs.day { return "" }
+  is_local = [start, end].any(it => times[it.log].zone_offset(it.line) is not none)
+  if not is_local and (stamps[1].time - stamps[0].time).abs() < logs.day { return "" }
 
   var text = ""
   for place in [start, end] {
@@ -224,6 +244,7 @@ fn evidence(sources: [Source], problem: Conflict, comparison: Comparison) -> Tex
     )
   }
 
+  text.add(zone_offsets(sources, times, start, end))
   text.add(supplied_dates(sources, times, start, end))
   text.add(":" + messages.map(message => quoted_message(sources, message)).join(""))
   if start != sent { text.add(quoted(sources, start, "stamped  ")) }

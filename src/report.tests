@@ -6,6 +6,14 @@ test seconds {
   -61_250_000 => "-61.25s"
 }
 
+test utc_offset {
+  0       => "+00:00"
+  19_800  => "+05:30"
+  -1800   => "-00:30"
+  -28_800 => "-08:00"
+  -2670   => "-00:44:30"
+}
+
 test "bounds are rounded outward, and the correction to the nearest step" {
   known = Disagreement { other: 0, least: -1001, most: 1001, assumed: -501 }
   expect Precision.milliseconds.round(known)
