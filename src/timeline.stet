@@ -320,16 +320,33 @@ spec fn are_largest_wanders(sources: [Source], times: [Times], wanders: [Micros]
   }
 }
 
-// Gives each log the largest wander of any log of its machine.
-fn shared_wanders(own: [Micros], machines: [Size]) -> List<Micros> {
-  List.filled_by(own.size, log => {
-    var largest = own[log]
-    for other, wander in own {
-      if machines[other] == machines[log] { largest = max(largest, wander) }
-    }
+// The largest of the wanders that the logs of one log's machine have.
+fn shared_wander(own: [Micros], machines: [Size], log: Size) -> Micros {
+  require own.size == machines.size
+  claim every other in 0..own.size {
+    if machines[other] == machines[log] { own[other] <= result }
+  }
 
-    largest
+  claim any other in 0..own.size { machines[other] == machines[log] and own[other] == result }
+
+  var largest = own[log]
+  for other, wander in own {
+    if machines[other] == machines[log] { largest = max(largest, wander) }
+  }
+
+  largest
+}
+
+fn clock_wanders(sources: [Source], times: [Times]) -> List<Micros> {
+  require times.size == sources.size
+  claim are_largest_wanders(sources, times, result)
+
+  machines = logs.machines(sources)
+  own = List.filled_by(sources.size, log => {
+    max(Micros(sources[log].wander.micros()), windows.largest_step_back(times[log].stamps))
   })
+
+  List.filled_by(sources.size, log => shared_wander(own, machines, log))
 }
 
 pub fn Timeline.of(sources: [Source], assumed: Assumptions) -> Timeline {
@@ -363,10 +380,6 @@ pub fn Timeline.of(sources: [Source], assumed: Assumptions) -> Timeline {
 
   times = logs.read_all(sources, assumed.near, assumed.today)
   matches = messages.match_all(sources, assumed.skips_ambiguous)
-  machines = logs.machines(sources)
-  own_wanders = List.filled_by(sources.size, log => {
-    max(Micros(sources[log].wander.micros()), windows.largest_step_back(times[log].stamps))
-  })
-
-  Timeline.infer(times, matches, machines, shared_wanders(own_wanders, machines), assumed.max_skew)
+  wanders = clock_wanders(sources, times)
+  Timeline.infer(times, matches, logs.machines(sources), wanders, assumed.max_skew)
 }

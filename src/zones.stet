@@ -31,9 +31,30 @@ pub fn parse(text: Str) -> Zone? {
   Zone.from_changes(Offset { seconds, name: text }, [])
 }
 
+// At this moment, the zone's clocks showed the whole second that was written.
+spec fn shows(rules: Zone, moment: Moment, written: Micros) -> Bool {
+  moment.micros() + 1_000_000 * rules.offset_at(moment).seconds
+    == written.floor_div(1_000_000) * 1_000_000
+}
+
+// The zone library promises nothing about the years 0 and 9999.
+spec fn is_in_promised_years(written: Micros) -> Bool {
+  -62_135_596_800_000_000 <= written < 253_370_764_800_000_000
+}
+
 // `written` is the local time, counted as if it were in UTC, and `above` is the time in UTC of the
 // dated line above it. Returns none if the zone skipped it.
 pub fn read(rules: Zone, written: Micros, above: Micros?) -> Local? {
+  // A time is only read at an offset that it really had, and only refused if it never existed.
+  claim if is_in_promised_years(written) {
+    match result {
+      some(local) => any moment: Moment {
+        shows(rules, moment, written) and rules.offset_at(moment).seconds == local.offset
+      }
+      none => every moment: Moment { not shows(rules, moment, written) }
+    }
+  }
+
   whole = Moment.from_seconds(Int(written.floor_div(second)))
   wall = LocalTime { date: time.date(whole), time: time.time_of_day(whole) }
   match rules.to_moment(wall) {
