@@ -1,7 +1,10 @@
 # Notes
 
 ## Open questions
-None.
+- **Should a figure give its supplied dates whenever a stamp has `%z`, as it does with `--zone`?** It
+  doesn't, since answers without the new options had to stay as they were. But `Feb 28 20:00-0800` and
+  `Mar 1 03:00+0000` are less than a day apart both with and without a February 29, so there the
+  report leaves two figures possible, which falls short of rule 8.
 
 ## Rules that must always hold
 1. Every line of my logs appears exactly once, in its original order within its own log.
