@@ -1,10 +1,10 @@
 # Notes
 
 ## Open questions
-- **Should a figure give its supplied dates whenever a stamp has `%z`, as it does with `--zone`?** It
-  doesn't, since answers without the new options had to stay as they were. But `Feb 28 20:00-0800` and
-  `Mar 1 03:00+0000` are less than a day apart both with and without a February 29, so there the
-  report leaves two figures possible, which falls short of rule 8.
+- **Is an `--ahead` that's outside its clock's bounds a contradiction?** The ticket doesn't say, and
+  it's taken to be one. Using it would show a receipt before its send (rule 2) or break `--max-skew`,
+  and moving the lines instead would make the heading false (rule 11). The other choice is to take
+  the nearest amount that fits, and say so in the heading.
 
 ## Rules that must always hold
 1. Every line of my logs appears exactly once, in its original order within its own log.
@@ -17,6 +17,8 @@
 8. I can work out each figure in a contradiction from the report alone.
 9. All of a machine's logs get the same correction, and its bounds and marks are those of one clock.
 10. A local time that never existed is never taken for another.
+11. The heading gives the corrections that the times shown really got.
+12. `--ahead` never narrows a bound, and the marks still go by the bounds.
 
 Rule 4 and rule 5 take the evidence at its word: the patterns name real messages, the first send of
 each is in the logs, no clock wanders further than it's allowed to, and an empty or indented line
@@ -24,6 +26,9 @@ with no date is known as well as the one above it. They hold, and so does rule 3
 its neighbors any other line with no date was really written. Between clocks with unequal wanders,
 rules 3 and 5 go by the cautious reading of `--max-skew` below. Rules 3 to 5 also rest on the guess
 about a local time that came twice.
+
+Under rule 11, a dated line may still be moved to keep it in order, but only within its stamp and its
+clock's wander. A correction that was chosen is rounded to as many places as the times have.
 
 ## Other rules
 Dates
@@ -90,7 +95,8 @@ Clocks and messages
   that by all of its wander. So it doesn't limit how far one clock wanders from a steadier one.
 - A clock is left alone if that fits all the evidence. Otherwise messages are taken to be as quick
   one way as the other, as far as the evidence allows. If they only go one way, it's corrected as
-  little as it can be. Machines are settled in the order of their first logs.
+  little as it can be. The first log's clock and those with `--ahead` are settled first, and then the
+  others in the order of their first logs.
 - The heading compares each clock with the first log named before it that bounds it. A machine's
   later logs are only said to have the same clock as its first.
 - A line may send or receive several messages, and a message may be received several times. A receipt
@@ -102,10 +108,25 @@ Clocks and messages
   nearest of those that give the same figure. Wander is given as an amount, without the lines that
   show a step back.
 - A figure gives the offset of each of its two stamps that was read by `--zone`. If either was, or
-  they're a day or more apart, it also gives the date of each whose year was supplied.
+  either's format has `%z`, or they're a day or more apart, it also gives the date of each whose year
+  was supplied.
+
+Corrections that are given
+- `--ahead` is its clock's correction, after any `--zone`. It has no part in choosing missing years.
+- It's a bad option before the first log or for that log's clock, even as `0s`. So are two different
+  amounts for one clock, even after the same log. The same amount may be given again.
+- The amounts, with 0 for the first log's clock, are a contradiction if any two differ by more than
+  their clocks' exact bounds allow. The heading's are rounded outward, so its very ends may be refused.
+  A contradiction in the evidence itself is reported first.
+- If an amount only fits because a clock may wander, that clock's lines are brought forward, within its
+  wander, where a message needs it. A later clock that then has nothing that fits gets the least
+  correction that its lower bounds allow, which can pass `--max-skew` by up to that wander.
 
 Output
 - A line's bytes are printed unchanged, apart from its ending and a log's byte-order mark.
-- Times have three decimal places, or six if any stamp has more than three.
+- Times have three decimal places, or six if any stamp has more than three, or any `--ahead` isn't a
+  whole number of milliseconds.
+- With `--ahead`, corrections are rounded before the heading subtracts them, so that its figures add
+  up to the amounts given.
 - Of lines with the same time, the log that's being shown goes on, and then the first one named.
 - Naming the same file twice is refused.
