@@ -12,7 +12,7 @@ pub type DateFormat {
   pub readonly starts_with_space: Bool,
   pub readonly has_year: Bool,
   pub readonly has_weekday: Bool,
-  pub readonly has_offset: Bool,      // whether it has %z or %s, and so needs no zone
+  pub readonly has_offset: Bool,      // whether it has %z
   pub readonly counts_seconds: Bool,  // whether it has %s
   pub readonly resolution: Micros,    // what the smallest field before the fraction counts
 }
@@ -137,7 +137,7 @@ pub fn DateFormat.parse(written: Str) -> DateFormat {
     starts_with_space: format[0].is_space() or format.starts_with("%n") or format.starts_with("%t"),
     has_year: has_any(directives, year_directives),
     has_weekday: has_any(directives, weekday_directives),
-    has_offset: has_any(directives, ascii_set("zs")),
+    has_offset: has_any(directives, "z"),
     counts_seconds: has_any(directives, "s"),
     resolution: if has_any(directives, second_directives) { second } else { 60 * second },
   }

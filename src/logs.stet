@@ -96,7 +96,7 @@ fn Source.read_date(self, part: Capture, format: DateFormat, year: time.Year) ->
 }
 
 fn Source.local_zone(self) -> read Zone? {
-  if @format.has_offset { none } else { @zone }
+  if @format.has_offset or @format.counts_seconds { none } else { @zone }
 }
 
 // Takes a date to UTC. `above` is the nearest line above it that has a date.

@@ -698,6 +698,33 @@ test "a figure from local times says whether there was a February 29" with scena
   })
 }
 
+test "a figure gives its supplied dates if either stamp was read with %z" with scenarios {
+  with_logs("Feb 28 20:00-0800 ask id=1", "Mar 1 03:00+0000 got id=1", scene: () => {
+    command = "{asks} --near 2026-03-01 --max-skew 1s -f '%b %e %R%z'"
+    expect run_command("{command} a b") == contradicted("""
+      these differences between clocks have to add up to 0, and can't.
+      a's clock minus b's is at most 1s, by --max-skew.
+      b's clock minus a's is less than -3540s, taking a:1 to be on 2026-03-01 in UTC, taking b:1 to be on 2026-03-01 in UTC:
+        sent     a:1: Feb 28 20:00-0800 ask id=1
+        received b:1: Mar 1 03:00+0000 got id=1
+      If a clock drifted or was set during its log, allow for that with --wander.
+      """)
+
+    write_file("c", "Mar 1 04:00 ask id=1")
+    expect run_command("{command} c -f '%b %e %R' b").stderr
+      .contains("-3540s, taking c:1 to be on 2026-03-01 in UTC, taking b:1 to be on 2026-03-01")
+
+    write_file("a", "2026-02-28 20:00-0800 ask id=1")
+    write_file("b", "Mar 1 03:00 got id=1")
+    expect run_command("{command} a -f '%F %R%z' b -f '%b %e %R'").stderr
+      .contains("-3540s, taking b:1 to be on 2026-03-01 in UTC:\n")
+
+    // %s needs no zone either, but it has no offset.
+    write_file("a", "1772337600 ask id=1")
+    expect run_command("{command} a -f %s b -f '%b %e %R'").stderr.contains("-3540s:\n")
+  })
+}
+
 // Works out a quoted stamp's seconds since 1970, from a report in which its date has an offset.
 fn quoted_seconds(report: Str, place: Str) -> Int {
   words = (report.cut_text(" {place}: ").1 else panic("it's quoted")).words().list()

@@ -203,7 +203,10 @@ fn zone_offsets(sources: [Source], times: [Times], start: Place, end: Place) -> 
 // Across zones, they could be close both with and without a February 29, so then it always does.
 fn supplied_dates(sources: [Source], times: [Times], start: Place, end: Place) -> Text {
   stamps = [start, end].map(it => times[it.log].stamps[it.line] else panic("it has a date"))
-  is_local = [start, end].any(it => times[it.log].zone_offset(it.line) is not none)
+  is_local = [start, end].any(it => {
+    sources[it.log].format.has_offset or times[it.log].zone_offset(it.line) is not none
+  })
+
   if not is_local and (stamps[1].time - stamps[0].time).abs() < logs.day { return "" }
 
   var text = ""
