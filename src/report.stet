@@ -62,7 +62,6 @@ fn Precision.round(self, known: Disagreement) -> Disagreement {
     ..known,
     least: known.least.map(low => @down(low)),
     most: known.most.map(high => @up(high)),
-    assumed: @nearest(known.assumed),
   }
 }
 
@@ -70,15 +69,16 @@ fn clock_difference(sources: [Source], log: Size, other: Size) -> Text {
   "{sources[log].name}'s clock minus {sources[other].name}'s"
 }
 
-fn clock_note(sources: [Source], log: Size, known: Disagreement?, precision: Precision) -> Text {
-  exact = known else return "{clock_difference(sources, log, 0)} is unknown, and is taken as 0s"
-  Disagreement { other, least, most, assumed } = precision.round(exact)
+fn clock_note(sources: [Source], timeline: Timeline, log: Size, precision: Precision) -> Text {
+  exact = timeline.disagreements[log] else Disagreement { other: 0, least: none, most: none }
+  Disagreement { other, least, most } = precision.round(exact)
+  taken = precision.nearest(timeline.corrections[log] - timeline.corrections[other])
 
   var bounds = List<Text>()
   if least is some(low) { bounds.push("at least {seconds(low)}") }
   if most is some(high) { bounds.push("at most {seconds(high)}") }
-  "{clock_difference(sources, log, other)} is {bounds.join(" and ")}, "
-    + "and is taken as {seconds(assumed)}"
+  known = if bounds.is_empty() { "unknown" } else { bounds.join(" and ") }
+  "{clock_difference(sources, log, other)} is {known}, and is taken as {seconds(taken)}"
 }
 
 // What had to be assumed to give a log's lines their times.
@@ -126,7 +126,7 @@ fn heading(sources: [Source], timeline: Timeline, precision: Precision) -> Text 
     if first != log {
       text.add("# {source.name} has the same clock as {sources[first].name}\n")
     } else if log > 0 {
-      text.add("# {clock_note(sources, log, timeline.disagreements[log], precision)}\n")
+      text.add("# {clock_note(sources, timeline, log, precision)}\n")
     }
   }
 

@@ -15,9 +15,9 @@ test utc_offset {
 }
 
 test "bounds are rounded outward, and the correction to the nearest step" {
-  known = Disagreement { other: 0, least: -1001, most: 1001, assumed: -501 }
-  expect Precision.milliseconds.round(known)
-    == Disagreement { other: 0, least: -2000, most: 2000, assumed: -1000 }
+  known = Disagreement { other: 0, least: -1001, most: 1001 }
+  expect Precision.milliseconds.round(known) == Disagreement { other: 0, least: -2000, most: 2000 }
   expect Precision.microseconds.round(known) == known
+  expect Precision.milliseconds.nearest(-501) == -1000
   expect Precision.milliseconds.nearest(each(500, 1499)) == 1000
 }

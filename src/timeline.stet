@@ -26,14 +26,15 @@ pub data Row {
 }
 
 // What one log's clock reads minus what the other's does. A missing end has no limit.
-pub data Disagreement { other: Size, least: Micros?, most: Micros?, assumed: Micros }
+pub data Disagreement { other: Size, least: Micros?, most: Micros? }
 
 // The rows' times are by the first log's clock. The other lists have an item for each log.
 pub data Timeline {
   rows: List<Row>,
   times: List<Times>,
-  machines: List<Size>,   // the first log that has the same clock
-  wanders: List<Micros>,  // how much each clock's error was allowed to change
+  machines: List<Size>,       // the first log that has the same clock
+  wanders: List<Micros>,      // how much each clock's error was allowed to change
+  corrections: List<Micros>,  // how far each clock was taken to be ahead of the first log's
   matches: Matches,
   disagreements: List<Disagreement?>,
 }
@@ -187,13 +188,7 @@ fn safe_order(events: Events, times: [List<Micros>]) -> List<Place> {
 // Compares a log's clock with the first one before it that says anything about it. Clocks bounds
 // the clocks as they were when furthest ahead, and at other moments each may be behind that by its
 // wander. `promise` is --max-skew, which holds at every moment.
-fn disagreement(
-  clocks: Clocks,
-  leads: [Micros],
-  wanders: [Micros],
-  promise: Micros?,
-  log: Size,
-) -> Disagreement? {
+fn disagreement(clocks: Clocks, wanders: [Micros], promise: Micros?, log: Size) -> Disagreement? {
   require log < wanders.size
   claim if log > 0 and promise is some(skew) { result is some(known) and known.is_within(skew) }
   claim every world: World {
@@ -214,9 +209,7 @@ fn disagreement(
       promise.map(skew => -skew),
     )
     most = causes.sooner(clocks.most_lead(log, other).map(lead => lead + wanders[other]), promise)
-    if least is not none or most is not none {
-      return Disagreement { other, least, most, assumed: leads[log] - leads[other] }
-    }
+    if least is not none or most is not none { return Disagreement { other, least, most } }
   }
 
   none
@@ -289,13 +282,11 @@ fn Timeline.infer(
   order = safe_order(events, shown)
   Timeline {
     rows: rows_of(order, shown, doubts.find(events, order, clocks)),
-    disagreements: List.filled_by(
-      times.size,
-      log => disagreement(clocks, leads, wanders, promise, log),
-    ),
+    disagreements: List.filled_by(times.size, log => disagreement(clocks, wanders, promise, log)),
     times,
     machines,
     wanders,
+    corrections: leads,
     matches,
   }
 }

@@ -165,6 +165,10 @@ fn Story.timeline(self) -> Timeline {
   Timeline.of(@sources(), Assumptions { today, max_skew: @max_skew.map(skew => 1us * skew) })
 }
 
+fn Timeline.taken_as(self, log: Size, other: Size) -> Micros {
+  @corrections[log] - @corrections[other]
+}
+
 test "a true story gets a timeline that never misleads" (seed: Int) {
   var rng = random.new(seed)
   var story = true_story(edit rng, shares_clocks: each(false, true))
@@ -201,11 +205,12 @@ test "two steady clocks get the same correction, whatever wander is allowed for"
 
   steady = Story { lines, machines: [0, 1], wanders: [0, 0], max_skew: none }
   wanders = List.filled_by(2, _ => rng.below(2) * rng.below(50_000))
-  known = Story { ..steady, wanders }.timeline().disagreements[1] else panic("they talk")
+  timeline = Story { ..steady, wanders }.timeline()
+  known = timeline.disagreements[1] else panic("they talk")
   least = (known.least else panic("b replies")) + wanders[1]
   most = (known.most else panic("a calls")) - wanders[0]
-  expect known.assumed
-    == if least <= 0 <= most { 0 } else { steady.timeline().disagreements[1]?.assumed }
+  expect timeline.corrections[1]
+    == if least <= 0 <= most { 0 } else { steady.timeline().corrections[1] }
 }
 
 // Reads the length of time that follows some words of a heading, in microseconds.
@@ -253,7 +258,7 @@ test "what's printed is the timeline, with its bounds rounded outward" (seed: In
     expect length_after(note, "at least ") == known.least.map(it => Int(it).floor_div(step) * step)
     expect length_after(note, "at most ") == known.most.map(it => Int(it).ceil_div(step) * step)
     expect length_after(note, "taken as ") is some(taken)
-      and 2 * (taken - known.assumed).abs() <= step
+      and 2 * (taken - timeline.taken_as(log, known.other)).abs() <= step
   }
 }
 
@@ -490,12 +495,10 @@ fn Story.expect_shared_clocks_named(self, clash: Clash, printed: Str) {
 // A line is shown as early as its corrected stamp and its causes allow. One before its log's first
 // date is shown at that date, or with an earlier receipt of what it or a line below it sends.
 fn Story.expect_times(self, timeline: Timeline, model: Model) {
-  var leads = List<Int>(), shown = List.filled(@lines.size, 0)
-  for known in timeline.disagreements {
-    leads.push(if known is some(it) { leads[it.other] + Int(it.assumed) } else { 0 })
-  }
-
+  leads = timeline.corrections.map(it => Int(it))
   expect leads == model.corrections()
+
+  var shown = List.filled(@lines.size, 0)
   for row in timeline.rows { shown[@index_of(row.place)] = row.time.micros() - 1_000_000 }
   all = List.filled_by(@lines.size, i => i)
   dated = all.filter(i => @lines[i].start is :date)
@@ -544,8 +547,8 @@ fn expect_as_modeled(story: Story) {
     other = bounded else continue
     expect known?.least == model.most_ahead(other, log).map(it => -it)
     expect known?.most == model.most_ahead(log, other)
-    expect known is some(it)
-      and (it.least else it.assumed) <= it.assumed <= (it.most else it.assumed)
+    taken = timeline.taken_as(log, other)
+    expect known is some(it) and (it.least else taken) <= taken <= (it.most else taken)
   }
 
   story.expect_times(timeline, model)
@@ -644,7 +647,7 @@ test "--max-skew is applied exactly, if the clocks may all wander alike" (seed: 
     machine = story.machines[log]
     expect known.least == Micros(-min(skew, model.most[ahead][behind + machine]))
     expect known.most == Micros(min(skew, model.most[ahead + machine][behind]))
-    expect known.assumed.abs() <= skew
+    expect timeline.taken_as(log, 0).abs() <= skew
   }
 
   for at in 1..timeline.rows.size {
