@@ -2,6 +2,7 @@
 // the other's at the same moment. A message that left a at 10:00:00 and reached b at 10:00:03 shows
 // that b's lead over a is at most 3 seconds, and the reply limits it from the other side.
 
+import ./ahead
 import ./causes
 import ./merge { Events, Message, Micros, Place }
 import ./truth { World }
@@ -226,10 +227,31 @@ fn Span.middle(self) -> Micros {
   (low + (@most else low)) / 2
 }
 
-// Chooses each clock's lead over the first log's, such that they fit all the evidence together. A
-// clock is left alone unless the evidence says that it's wrong. Then messages are taken to be as
-// quick in one direction as in the other. A machine is settled at its first log.
-pub fn Clocks.likely_leads(self, machines: [Size], wanders: [Micros]) -> List<Micros> {
+// Chooses a lead that fits those that are settled. A clock is left alone unless the evidence says
+// that it's wrong. Then messages are taken to be as quick in one direction as in the other.
+fn Clocks.likely_lead(self, log: Size, settled: [Micros?], wanders: [Micros]) -> Micros {
+  // The bounds are for clocks at their furthest ahead, so their own middle is skewed by wander.
+  var possible = Span {}, at_any_time = Span {}
+  for other, found in settled {
+    lead = found else continue
+    least = @least_lead(log, other).map(it => lead + it)
+    most = @most_lead(log, other).map(it => lead + it)
+    possible.narrow(least, most)
+    at_any_time.narrow(least.map(it => it - wanders[log]), most.map(it => it + wanders[other]))
+  }
+
+  if possible.nearest_to(0) == 0 { 0 } else { possible.nearest_to(at_any_time.middle()) }
+}
+
+// Settles each clock's lead over the first log's. Those that are given count from the start, and
+// each other machine is settled at its first log, such that they fit all the evidence together.
+pub fn Clocks.likely_leads(
+  self,
+  machines: [Size],
+  wanders: [Micros],
+  given: [Micros?],
+) -> List<Micros> {
+  require given.size == machines.size
   claim result.size == machines.size and every b in 0..machines.size {
     every a in 0..b {
       if machines[a] == machines[b] { result[a] == result[b] }
@@ -243,18 +265,8 @@ pub fn Clocks.likely_leads(self, machines: [Size], wanders: [Micros]) -> List<Mi
       continue
     }
 
-    // The bounds are for clocks at their furthest ahead, so their own middle is skewed by wander.
-    var possible = Span {}, at_any_time = Span {}
-    for other, lead in leads {
-      least = @least_lead(log, other).map(it => lead + it)
-      most = @most_lead(log, other).map(it => lead + it)
-      possible.narrow(least, most)
-      at_any_time.narrow(least.map(it => it - wanders[log]), most.map(it => it + wanders[other]))
-    }
-
-    leads.push(
-      if possible.nearest_to(0) == 0 { 0 } else { possible.nearest_to(at_any_time.middle()) }
-    )
+    settled = List.filled_by(given.size, other => leads.get(other) else given[other])
+    leads.push(ahead.of_machine(given, machines, machine) else @likely_lead(log, settled, wanders))
   }
 
   leads

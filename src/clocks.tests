@@ -12,7 +12,12 @@ fn compared(events: Events, promise: Micros? = none) -> Clocks {
 }
 
 fn Clocks.steady_leads(self) -> List<Micros> {
-  @likely_leads(own_machines(@bounds.size), List.filled(@bounds.size, Micros(0)))
+  count = @bounds.size
+  @likely_leads(
+    own_machines(count),
+    List.filled(count, Micros(0)),
+    List<Micros?>.filled(count, none),
+  )
 }
 
 test "a request and its reply bound a clock from both sides" {

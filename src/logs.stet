@@ -17,8 +17,9 @@ pub data Source {
   date_in: Expression? = none,  // finds the date, if it doesn't start the line
   zone: Zone? = none,           // where its dates are local times, unless they have offsets
   rules: List<Rule> = [],
-  machine: Text? = none,  // logs that have the same one share a clock
-  wander: Duration = 0s,  // how much its clock's error may change
+  machine: Text? = none,    // logs that have the same one share a clock
+  wander: Duration = 0s,    // how much its clock's error may change
+  ahead: Duration? = none,  // how far its clock is said to be ahead of the first log's
 }
 
 pub spec fn share_a_clock(sources: [Source], a: Int, b: Int) -> Bool {

@@ -5,6 +5,7 @@ import cli
 import io
 import printf
 import time
+import ./ahead { BadAhead }
 import ./logs { Source, Unreadable }
 import ./messages { Ambiguous }
 import ./options { BadOption, LogOptions, Options }
@@ -39,6 +40,7 @@ fn read_source(log: LogOptions) -> Source {
     rules: log.settings.rules,
     machine: log.settings.machine,
     wander: log.settings.wander,
+    ahead: log.settings.ahead,
   }
 }
 
@@ -73,6 +75,7 @@ fn run(options: Options) {
 
   merged = Timeline.of(sources, assumed) catch e {
     fail match e {
+      BadAhead(problem) => bad_input(report.bad_ahead(sources, problem))
       Unreadable(problem) => bad_input(report.unreadable(sources, problem))
       Ambiguous(problem) => bad_input(report.ambiguous(sources, problem))
       Circle(circle) => contradiction(report.circle(sources, circle))

@@ -615,6 +615,125 @@ test "a machine is bounded by all its logs together, and one may be in local tim
   })
 }
 
+test "--ahead corrects a clock that has no bounds, and leaves it in doubt" with scenarios {
+  a = "2026-12-30 10:00:00.000 health check passed\n2026-12-30 10:00:15.000 timeout"
+  with_logs(a, "2026-12-30 10:00:48.300 link down", scene: () => {
+    expect run_command("-f '%F %T.%f' a b --ahead 41s") == printed("""
+      # 0 receipts matched to a send
+      # b's clock minus a's is unknown, and is taken as 41s
+      # ? marks a line that may have come before the one above it
+      2026-12-30T10:00:00.000Z   a:1  2026-12-30 10:00:00.000 health check passed
+      2026-12-30T10:00:07.300Z ? b:1  2026-12-30 10:00:48.300 link down
+      2026-12-30T10:00:15.000Z ? a:2  2026-12-30 10:00:15.000 timeout
+      """)
+  })
+}
+
+test "--ahead may be negative, and is applied after --zone" with scenarios {
+  a = "2026-12-30 10:00:00.000 one\n2026-12-30 10:00:10.000 three"
+  with_logs(a, "2026-12-30 11:00:06.000 two\n2026-12-30 11:00:08.000 four", scene: () => {
+    command = "-f '%F %T.%f' --max-skew 3s a b --ahead -2.5s --zone Europe/Berlin"
+    expect run_command(command) == printed("""
+      # 0 receipts matched to a send
+      # b's clock minus a's is at least -3s and at most 3s, and is taken as -2.5s
+      # ? marks a line that may have come before the one above it
+      2026-12-30T10:00:00.000Z   a:1  2026-12-30 10:00:00.000 one
+      2026-12-30T10:00:08.500Z   b:1  2026-12-30 11:00:06.000 two
+      2026-12-30T10:00:10.000Z   a:2  2026-12-30 10:00:10.000 three
+      2026-12-30T10:00:10.500Z ? b:2  2026-12-30 11:00:08.000 four
+      """)
+  })
+}
+
+test "--ahead after any of a machine's logs applies to them all" with scenarios {
+  b = "2026-12-30 10:00:41.010 start id=1\n2026-12-30 10:00:41.030 done id=1"
+  with_logs(web_log, b, "Dec 30 10:00:48 kernel: Out of memory", () => {
+    command = "{queries} b --machine db {answers} {each("", "--ahead 41005ms")} "
+      + "c --machine db -f '%b %e %T' --ahead 41.005s"
+    expect run_command(command) == printed("""
+      # 2 receipts matched to a send
+      # b's clock minus a's is at least 40.989s and at most 41.011s, and is taken as 41.005s
+      # c has no years, and is taken to start in 2026
+      # c has the same clock as b
+      2026-12-30T10:00:00.000Z   a:1  2026-12-30 10:00:00.000 query id=1
+      2026-12-30T10:00:00.005Z   b:1  2026-12-30 10:00:41.010 start id=1
+      2026-12-30T10:00:00.025Z   b:2  2026-12-30 10:00:41.030 done id=1
+      2026-12-30T10:00:00.040Z   a:2  2026-12-30 10:00:00.040 result id=1
+      2026-12-30T10:00:06.995Z   c:1  Dec 30 10:00:48 kernel: Out of memory
+      """)
+  })
+}
+
+test "--ahead corrects a clock that would have been left alone" with scenarios {
+  a = "2026-12-30 10:00:00.000 ask id=1\n2026-12-30 10:00:02.000 gave up"
+  with_logs(a, "2026-12-30 10:00:05.010 got id=1", scene: () => {
+    expect run_command("{asks} a b --ahead 5s") == printed("""
+      # 1 receipt matched to a send
+      # b's clock minus a's is at most 5.011s, and is taken as 5s
+      # ? marks a line that may have come before the one above it
+      2026-12-30T10:00:00.000Z   a:1  2026-12-30 10:00:00.000 ask id=1
+      2026-12-30T10:00:00.010Z   b:1  2026-12-30 10:00:05.010 got id=1
+      2026-12-30T10:00:02.000Z ? a:2  2026-12-30 10:00:02.000 gave up
+      """)
+  })
+}
+
+test "messages carry --ahead to a machine that was named earlier" with scenarios {
+  b = "2026-12-30 10:01:00.000 ask id=1\n2026-12-30 10:01:00.040 answer id=1"
+  c = "2026-12-30 10:01:05.010 got id=1\n2026-12-30 10:01:05.030 sent id=1"
+  with_logs("2026-12-30 10:00:30.000 alert", b, c, () => {
+    replies = "-s r 'sent id=([0-9]+)' -r r 'answer id=([0-9]+)'"
+    expect run_command("{asks} {replies} a b c --ahead 1m5s") == printed("""
+      # 2 receipts matched to a send
+      # b's clock minus a's is unknown, and is taken as 60s
+      # c's clock minus b's is at least 4.989s and at most 5.011s, and is taken as 5s
+      # ? marks a line that may have come before the one above it
+      2026-12-30T10:00:00.000Z   b:1  2026-12-30 10:01:00.000 ask id=1
+      2026-12-30T10:00:00.010Z   c:1  2026-12-30 10:01:05.010 got id=1
+      2026-12-30T10:00:00.030Z   c:2  2026-12-30 10:01:05.030 sent id=1
+      2026-12-30T10:00:00.040Z   b:2  2026-12-30 10:01:00.040 answer id=1
+      2026-12-30T10:00:30.000Z ? a:1  2026-12-30 10:00:30.000 alert
+      """)
+  })
+}
+
+test "--ahead is refused for the first log's clock, and if one clock has two amounts"
+    with scenarios {
+  with_logs("1 one", "6 two", "8 three", () => {
+    amount = each("5s", "0s")
+    expect run_command("-f %s --ahead {amount} a b")
+      == refused("--ahead has to follow the log whose clock it corrects")
+    expect run_command("-f %s a --ahead {amount} b")
+      == refused("--ahead can't follow a, which has the first log's clock")
+    expect run_command("-f %s a --machine m b --machine m --ahead {amount}")
+      == refused("--ahead can't follow b, which has the first log's clock")
+    expect run_command("-f %s a b --machine m --ahead {amount} c --machine m --ahead 6s")
+      == refused("--ahead gives different amounts for b and c, which share a clock")
+    expect run_command("-f %s a b --ahead {amount} --ahead 6s")
+      == refused("--ahead gives two different amounts after one log")
+    expect run_command("-f %s a b --ahead 60s --ahead 1m").exit_code == 0
+  })
+}
+
+test "--ahead takes what --wander does, with or without a minus sign" with scenarios {
+  with_logs("1 one", "6 two", scene: () => {
+    sign = each("", "-")
+    for (text, taken) in [(".5s", "0.5s"), ("1m 5s", "65s"), ("PT5M", "300s")] {
+      expect run_command("-f %s a b --wander '{text}' --ahead '{sign}{text}'").stdout
+        .contains("is taken as {sign}{taken}\n")
+    }
+
+    for text in ["", "5", "1.5us", "--5s", "99999999999h"] {
+      expect run_command("-f %s a b --wander={text}").exit_code == 2
+      expect run_command("-f %s a b --ahead={sign}{text}")
+        == refused("--ahead has to be a length of time, such as 41s, 1m5s or -2.5s")
+    }
+
+    expect run_command("-f %s a b --ahead {sign}30000y")
+      == refused("the corrected time is outside the years 0 to 9999:\n  b:1: 6 two")
+  })
+}
+
 test "a zone that's given isn't clock error, for --max-skew either" with scenarios {
   a = "2026-12-30 15:30:00.000 one"
   with_logs(a, "2026-12-30 10:00:00.200 two", "2026-12-30 02:00:00.600 three", () => {
@@ -876,6 +995,7 @@ test "mistakes on the command line" with scenarios {
     )
     expect run_command("-f %s x") == refused("x: no such file or folder")
     expect run_command("--help").stdout.contains("--format FORMAT")
+    expect run_command("--help").stdout.contains("--ahead DURATION")
     expect run_command("--help").stdout.contains("--sent KIND REGEX      a matching line sent")
   })
 }

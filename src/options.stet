@@ -26,6 +26,7 @@ pub type Argument =
   | zone(Text)                   // dates are local times there, such as Europe/Berlin or +05:30
   | machine(Text)                // logs with the same NAME share one clock
   | wander(Duration)             // how much a clock's error may change, such as 50ms
+  | ahead(cli.AnyText)           // after a LOG: its clock minus the first's, such as 41s or -2.5s
   | sent(Text, cli.AnyText)      // a matching line sent the message that the (group) names
   | received(Text, cli.AnyText)  // a matching line received it, if it's of the same KIND
 
@@ -38,6 +39,7 @@ pub Argument is cli.Cli {
   zone as "--zone ZONE",
   machine as "--machine NAME",
   wander as "--wander DURATION",
+  ahead as "--ahead DURATION",
   sent as "-s --sent KIND REGEX",
   received as "-r --received KIND REGEX"
 }
@@ -52,6 +54,7 @@ pub data Settings {
   rules: List<Rule> = [],
   machine: Text? = none,
   wander: Duration = 0s,
+  ahead: Duration? = none,
 }
 
 pub data LogOptions { file: cli.File, settings: Settings }
@@ -75,6 +78,27 @@ fn parse_zone(text: Str) -> Zone {
   }
 }
 
+// cli refuses a negative Duration, so it's given just what follows the sign.
+data Unsigned { length: Duration }
+
+Unsigned is cli.Cli
+
+fn parse_ahead(text: Str) -> Duration {
+  unsigned = cli.parse<Unsigned>("timeline", ["--length={text.trim_prefix("-")}"]) catch _ {
+    fail BadOption { message: "--ahead has to be a length of time, such as 41s, 1m5s or -2.5s" }
+  }
+
+  if text.starts_with("-") { -unsigned.length } else { unsigned.length }
+}
+
+fn Settings.set_ahead(edit self, amount: Duration) {
+  if @ahead is some(earlier) and earlier != amount {
+    fail BadOption { message: "--ahead gives two different amounts after one log" }
+  }
+
+  @ahead = amount
+}
+
 fn Settings.add_rule(edit self, role: Role, kind: Str, expression: cli.AnyText) {
   rule = Rule { role, kind, expression: parse_expression(expression) }
   @rules.push(rule)
@@ -83,6 +107,10 @@ fn Settings.add_rule(edit self, role: Role, kind: Str, expression: cli.AnyText) 
 pub fn Options.logs(self) -> List<LogOptions> {
   var common = Settings {}, logs = List<LogOptions>()
   for argument in @arguments {
+    if argument is :ahead(_) and logs.is_empty() {
+      fail BadOption { message: "--ahead has to follow the log whose clock it corrects" }
+    }
+
     edit settings = if logs.is_empty() { common } else { logs[logs.size - 1].settings }
     match argument {
       :log(file) => logs.push(LogOptions { file, settings: common })
@@ -91,6 +119,7 @@ pub fn Options.logs(self) -> List<LogOptions> {
       :zone(text) => settings.zone = parse_zone(text)
       :machine(name) => settings.machine = name
       :wander(length) => settings.wander = length
+      :ahead(text) => settings.set_ahead(parse_ahead(text.text()))
       :sent(kind, expression) => settings.add_rule(:sent, kind, expression)
       :received(kind, expression) => settings.add_rule(:received, kind, expression)
     }

@@ -2,6 +2,7 @@
 
 import io
 import time
+import ./ahead { BadAhead }
 import ./clocks { Comparison }
 import ./formats { second }
 import ./logs { Source, Times, Unreadable }
@@ -149,6 +150,15 @@ pub fn write(sources: [Source], timeline: Timeline, add: fn([u8]) fails io.Error
     add("{when} {mark} {label(sources, row.place).pad_end(width)}  ")
     add(sources[row.place.log].lines[row.place.line])
     add("\n")
+  }
+}
+
+pub fn bad_ahead(sources: [Source], problem: BadAhead) -> Text {
+  match problem {
+    :first_clock(log) => "--ahead can't follow {sources[log].name}, which has the first log's clock"
+    :two_amounts(a, b) =>
+      "--ahead gives different amounts for {sources[a].name} and {sources[b].name}, "
+        + "which share a clock"
   }
 }
 

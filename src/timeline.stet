@@ -1,6 +1,7 @@
 // Works out one account of what happened from the logs. It reads no files and prints nothing.
 
 import time
+import ./ahead
 import ./causes
 import ./clocks { Clash, Clocks }
 import ./doubts
@@ -216,14 +217,16 @@ fn disagreement(clocks: Clocks, wanders: [Micros], promise: Micros?, log: Size) 
 }
 
 // `machines` says which logs share a clock, and `wanders` how much each clock's error may change.
+// `given` has the corrections that aren't to be chosen.
 fn Timeline.infer(
   take times: List<Times>,
   take matches: Matches,
   take machines: List<Size>,
   take wanders: List<Micros>,
   max_skew: Duration?,
+  given: [Micros?],
 ) -> Timeline {
-  require machines.size == times.size, wanders.size == times.size
+  require machines.size == times.size, wanders.size == times.size, given.size == times.size
   claim if succeeds {
     result.times == times
       and result.matches == matches
@@ -277,7 +280,7 @@ fn Timeline.infer(
     fail Conflict { clash, times, machines, wanders }
   }
 
-  leads = clocks.likely_leads(machines, wanders)
+  leads = clocks.likely_leads(machines, wanders, given)
   shown = schedule.shown_times(events, causes_first, leads)
   order = safe_order(events, shown)
   Timeline {
@@ -369,8 +372,9 @@ pub fn Timeline.of(sources: [Source], assumed: Assumptions) -> Timeline {
     }
   }
 
+  given = ahead.amounts(sources)
   times = logs.read_all(sources, assumed.near, assumed.today)
   matches = messages.match_all(sources, assumed.skips_ambiguous)
   wanders = clock_wanders(sources, times)
-  Timeline.infer(times, matches, logs.machines(sources), wanders, assumed.max_skew)
+  Timeline.infer(times, matches, logs.machines(sources), wanders, assumed.max_skew, given)
 }
