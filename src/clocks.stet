@@ -21,6 +21,11 @@ pub data Comparison { from: Size, to: Size, most: Micros, messages: List<Message
 // Comparisons that go round a circle of clocks. Real leads would add up to 0, and these fall short.
 pub data Clash { comparisons: List<Comparison> }
 
+// The lead that's given for `to` is further above that for `from` than these comparisons allow,
+// even if the clock of `from` had wandered back by `wander`. They go from the one clock to the
+// other.
+pub data Misfit { from: Size, to: Size, comparisons: List<Comparison>, wander: Micros }
+
 // A line that bounds its log's lead, by coming after a line of another log.
 data Witness { most: Micros, place: Place }
 
@@ -129,6 +134,19 @@ fn explain(events: Events, order: [Place], promise: Micros?, from: Size, to: Siz
   comparison
 }
 
+fn explain_route(
+  events: Events,
+  order: [Place],
+  machines: [Size],
+  promise: Micros?,
+  route: [Size],
+) -> List<Comparison> {
+  List.filled_by(route.size - 1, i => {
+    (from, to) = (route[i], route[i + 1])
+    explain(events, order, promised(machines, promise, from, to), from, to)
+  })
+}
+
 // No clock leads itself.
 spec fn starts_level(bounds: [List<Bound?>]) -> Bool {
   every log in 0..bounds.size { log < bounds[log].size and bounds[log][log]?.most == 0 }
@@ -181,12 +199,7 @@ pub fn Clocks.compare(
   var bounds =
     List.filled_by(events.size, from => direct_bounds(events, order, machines, promise, from))
   if tighten(edit bounds) is some(circle) {
-    fail Clash {
-      comparisons: List.filled_by(circle.size - 1, i => {
-        (from, to) = (circle[i], circle[i + 1])
-        explain(events, order, promised(machines, promise, from, to), from, to)
-      }),
-    }
+    fail Clash { comparisons: explain_route(events, order, machines, promise, circle) }
   }
 
   Clocks { bounds }
@@ -207,6 +220,36 @@ pub fn Clocks.least_lead(self, log: Size, other: Size) -> Micros? {
   }
 
   @most_lead(other, log).map(most => -most)
+}
+
+// Fails unless each two of the leads that are given are within their clocks' bounds. The other
+// arguments are those that the clocks were compared with.
+pub fn Clocks.check(
+  self,
+  given: [Micros?],
+  events: Events,
+  order: [Place],
+  machines: [Size],
+  wanders: [Micros],
+  promise: Micros?,
+) {
+  require given.size == wanders.size
+
+  for from in 0..given.size {
+    for to in 0..given.size {
+      lead = (given[to] else continue) - (given[from] else continue)
+      if @bounds[from][to] is some(bound) and lead > bound.most + wanders[from] {
+        comparisons = explain_route(events, order, machines, promise, [from] + bound.route)
+        fail Misfit { from, to, comparisons, wander: wanders[from] }
+      }
+
+      // The promise holds at every moment, so wander adds nothing to it.
+      if promise is some(most) and lead > most {
+        comparison = Comparison { from, to, most, messages: [] }
+        fail Misfit { from, to, comparisons: [comparison], wander: 0 }
+      }
+    }
+  }
 }
 
 // What a lead can be. A missing end has no limit.

@@ -10,7 +10,7 @@ import ./logs { Source, Unreadable }
 import ./messages { Ambiguous }
 import ./options { BadOption, LogOptions, Options }
 import ./report
-import ./timeline { Assumptions, Circle, Conflict, OutOfRange, Timeline }
+import ./timeline { AheadConflict, Assumptions, Circle, Conflict, OutOfRange, Timeline }
 
 table Exit      | code: u8 {
   contradiction | 1
@@ -80,6 +80,7 @@ fn run(options: Options) {
       Ambiguous(problem) => bad_input(report.ambiguous(sources, problem))
       Circle(circle) => contradiction(report.circle(sources, circle))
       Conflict(conflict) => contradiction(report.conflict(sources, conflict))
+      AheadConflict(conflict) => contradiction(report.ahead_conflict(sources, conflict))
       OutOfRange(problem) => bad_input(report.out_of_range(sources, problem.place))
     }
   }

@@ -697,6 +697,55 @@ test "messages carry --ahead to a machine that was named earlier" with scenarios
   })
 }
 
+test "an --ahead that would put a receipt before its send is a contradiction" with scenarios {
+  with_logs("10 >x\n13 <y", "70 <x\n71 >y", scene: () => {
+    expect run_command("{arrows} a b --ahead 61s") == contradicted("""
+      these differences between clocks have to add up to 0, and can't.
+      b's clock minus a's is less than 61s:
+        sent     a:1: 10 >x
+        received b:1: 70 <x
+      a's clock minus b's is -61s, by --ahead.
+      Change --ahead, or leave it out to see the bounds.
+      If a clock drifted or was set during its log, allow for that with --wander.
+      """)
+    expect run_command("{arrows} a b --ahead 57s").stderr.contains("""
+      a's clock minus b's is less than -57s:
+        sent     b:2: 71 >y
+        received a:2: 13 <y
+      b's clock minus a's is 57s, by --ahead.
+      """)
+    expect run_command("{arrows} a b --ahead {each("57.000001s", "60.999999s")}").exit_code == 0
+    expect run_command("{arrows} a b --wander 2s --ahead 55s").stderr
+      .contains("is 55s, by --ahead, or at most 57s, allowing for 2s of wander in b's clock.\n")
+  })
+}
+
+test "two amounts may contradict the messages between their clocks" with scenarios {
+  with_logs("1 alone", "10 >x", "20 <x", () => {
+    write_file("d", "5 quiet")
+    expect run_command("{arrows} a b --ahead -5s c --machine m d --machine m --ahead 6s").stderr
+      .contains("""
+        c's clock minus b's is less than 11s:
+          sent     b:1: 10 >x
+          received c:1: 20 <x
+        d's clock minus c's is 0s, by --machine.
+        b's clock minus d's is -11s, by --ahead -5s and --ahead 6s.
+        """)
+  })
+}
+
+test "--ahead may contradict --max-skew, however much the clocks wander" with scenarios {
+  with_logs("10 one", "20 two", scene: () => {
+    command = "-f %s --max-skew 3s --wander {each("0s", "1m")} a b"
+    expect run_command("{command} --ahead 3s").exit_code == 0
+    found = run_command("{command} --ahead 41s")
+    expect found.exit_code == 1 and found.stderr.contains("""
+      b's clock minus a's is at most 3s, by --max-skew.
+      a's clock minus b's is -41s, by --ahead.
+      """)
+  })
+}
+
 test "--ahead is refused for the first log's clock, and if one clock has two amounts"
     with scenarios {
   with_logs("1 one", "6 two", "8 three", () => {

@@ -3,12 +3,12 @@
 import io
 import time
 import ./ahead { BadAhead }
-import ./clocks { Comparison }
+import ./clocks { Comparison, Misfit }
 import ./formats { second }
 import ./logs { Source, Times, Unreadable }
 import ./merge { Message, Micros, Place }
 import ./messages { Ambiguous, Matches }
-import ./timeline { Circle, Conflict, Disagreement, Timeline }
+import ./timeline { AheadConflict, Basis, Circle, Conflict, Disagreement, Timeline }
 import ./windows
 
 fn label(sources: [Source], place: Place) -> Text { "{sources[place.log].name}:{place.line + 1}" }
@@ -230,32 +230,30 @@ fn supplied_dates(sources: [Source], times: [Times], start: Place, end: Place) -
   text
 }
 
+fn allowance(sources: [Source], log: Size, wander: Micros) -> Text {
+  ", allowing for {seconds(wander)} of wander in {sources[log].name}'s clock"
+}
+
 // A figure runs from the start of the first send's window to the end of the last receipt's.
-fn evidence(sources: [Source], problem: Conflict, comparison: Comparison) -> Text {
+fn evidence(sources: [Source], basis: Basis, comparison: Comparison) -> Text {
   Comparison { from, to, most, messages } = comparison
   difference = clock_difference(sources, to, from)
   if messages.is_empty() {
-    if problem.machines[from] == problem.machines[to] {
-      return "\n{difference} is 0s, by --machine."
-    }
+    if basis.machines[from] == basis.machines[to] { return "\n{difference} is 0s, by --machine." }
 
     return "\n{difference} is at most {seconds(most)}, by --max-skew."
   }
 
   sent = messages[0].sent
   received = messages[messages.size - 1].received
-  times = problem.times
+  times = basis.times
   start = stamp_place(times, from, windows.start_line(times[from].stamps, sent.line))
   end = stamp_place(times, to, windows.end_line(times[to].stamps, received.line))
 
   // A window ends a microsecond short of a round number, so "less than" is the plainer way to say
   // it.
   var text = "\n{difference} is less than {seconds(most + 1)}"
-  if problem.wanders[to] > 0 {
-    text.add(
-      ", allowing for {seconds(problem.wanders[to])} of wander in {sources[to].name}'s clock"
-    )
-  }
+  if basis.wanders[to] > 0 { text.add(allowance(sources, to, basis.wanders[to])) }
 
   text.add(zone_offsets(sources, times, start, end))
   text.add(supplied_dates(sources, times, start, end))
@@ -265,8 +263,33 @@ fn evidence(sources: [Source], problem: Conflict, comparison: Comparison) -> Tex
   text
 }
 
-pub fn conflict(sources: [Source], problem: Conflict) -> Text {
+fn differences(sources: [Source], basis: Basis, comparisons: [Comparison]) -> Text {
   "these differences between clocks have to add up to 0, and can't."
-    + problem.clash.comparisons.map(comparison => evidence(sources, problem, comparison)).join("")
-    + "\nIf a clock drifted or was set during its log, allow for that with --wander."
+    + comparisons.map(comparison => evidence(sources, basis, comparison)).join("")
+}
+
+const wander_advice =
+  "\nIf a clock drifted or was set during its log, allow for that with --wander."
+
+pub fn conflict(sources: [Source], problem: Conflict) -> Text {
+  differences(sources, problem.basis, problem.clash.comparisons) + wander_advice
+}
+
+// The amounts that were given lead back to the first clock, and so close the circle.
+pub fn ahead_conflict(sources: [Source], problem: AheadConflict) -> Text {
+  Misfit { from, to, comparisons, wander } = problem.misfit
+  amounts = [from, to].map(log => problem.given[log] else panic("both were given"))
+  lead = amounts[0] - amounts[1]
+
+  var text = differences(sources, problem.basis, comparisons)
+  text.add("\n{clock_difference(sources, from, to)} is {seconds(lead)}, by --ahead")
+  if from > 0 and to > 0 {
+    text.add(" {seconds(amounts[0])} and --ahead {seconds(amounts[1])}")
+  }
+
+  if wander > 0 {
+    text.add(", or at most {seconds(lead + wander)}{allowance(sources, from, wander)}")
+  }
+
+  text + ".\nChange --ahead, or leave it out to see the bounds." + wander_advice
 }

@@ -3,7 +3,7 @@
 import time
 import ./ahead
 import ./causes
-import ./clocks { Clash, Clocks }
+import ./clocks { Clash, Clocks, Misfit }
 import ./doubts
 import ./logs { Source, Times }
 import ./merge { Events, Message, Micros, Place }
@@ -43,8 +43,14 @@ pub data Timeline {
 // Each message was sent after the one before it was received, and the first after the last.
 pub data Circle { messages: List<Message> }
 
-// The clocks clash, and the figures came from these stamps, machines and wanders of each log.
-pub data Conflict { clash: Clash, times: List<Times>, machines: List<Size>, wanders: List<Micros> }
+// The stamps, machine and wander of each log, which a contradiction's figures came from.
+pub data Basis { times: List<Times>, machines: List<Size>, wanders: List<Micros> }
+
+// The clocks clash.
+pub data Conflict { clash: Clash, basis: Basis }
+
+// The evidence can all be true, but not along with the corrections that were given.
+pub data AheadConflict { misfit: Misfit, given: List<Micros?>, basis: Basis }
 
 // A line's time isn't in the years 0 to 9999, so it can't be shown.
 pub data OutOfRange { place: Place }
@@ -277,7 +283,11 @@ fn Timeline.infer(
   // Any order with causes first will do for comparing the clocks, which then give the final one.
   causes_first = safe_order(events, merge.all_at_once(events))
   clocks = Clocks.compare(events, causes_first, machines, promise) catch clash {
-    fail Conflict { clash, times, machines, wanders }
+    fail Conflict { clash, basis: Basis { times, machines, wanders } }
+  }
+
+  clocks.check(given, events, causes_first, machines, wanders, promise) catch misfit {
+    fail AheadConflict { misfit, given, basis: Basis { times, machines, wanders } }
   }
 
   leads = clocks.likely_leads(machines, wanders, given)
