@@ -260,9 +260,11 @@ fn Span.narrow(edit self, least: Micros?, most: Micros?) {
   @most = causes.sooner(@most, most)
 }
 
+// The ends can cross if leads that were given only fit by wander. Then the lower limit is kept,
+// since peak_leads can raise the other.
 fn Span.nearest_to(self, lead: Micros) -> Micros {
-  raised = max(lead, @least else lead)
-  min(raised, @most else raised)
+  lowered = min(lead, @most else lead)
+  max(lowered, @least else lowered)
 }
 
 fn Span.middle(self) -> Micros {
@@ -313,4 +315,17 @@ pub fn Clocks.likely_leads(
   }
 
   leads
+}
+
+// The least that each lead can have been with its clock at its furthest ahead. That's the lead
+// itself, unless it was given, and only fits a time when the clock had wandered back.
+pub fn Clocks.peak_leads(self, leads: [Micros]) -> List<Micros> {
+  var peaks = copy leads
+  for log, edit peak in peaks {
+    for other, lead in leads {
+      peak = max(peak, lead + (@least_lead(log, other) else continue))
+    }
+  }
+
+  peaks
 }

@@ -746,6 +746,21 @@ test "--ahead may contradict --max-skew, however much the clocks wander" with sc
   })
 }
 
+test "an amount that only fits by wander doesn't move a steady clock's lines" with scenarios {
+  with_logs("10.000 <x\n10.100 next", "15.500 >x\n25.000 set back by now", scene: () => {
+    expect run_command("{arrows} a b --ahead 5s").exit_code == 1
+    expect run_command("{arrows} a b --ahead 5s --wander 1s") == printed("""
+      # 1 receipt matched to a send
+      # b's clock minus a's is at least 4.499s, and is taken as 5s
+      # ? marks a line that may have come before the one above it
+      1970-01-01T00:00:10.000Z   b:1  15.500 >x
+      1970-01-01T00:00:10.000Z   a:1  10.000 <x
+      1970-01-01T00:00:10.100Z   a:2  10.100 next
+      1970-01-01T00:00:20.000Z ? b:2  25.000 set back by now
+      """)
+  })
+}
+
 test "--ahead is refused for the first log's clock, and if one clock has two amounts"
     with scenarios {
   with_logs("1 one", "6 two", "8 three", () => {

@@ -30,3 +30,18 @@ pub fn shown_times(events: Events, order: [Place], leads: [Micros]) -> List<List
 
   times
 }
+
+// Brings forward each line that's shown later than it can have been, given each clock's lead at its
+// furthest ahead. So a clock's wander moves its own sends, and not a steady clock's receipts.
+pub fn bring_forward(
+  edit times: List<List<Micros>>,
+  events: Events,
+  order: [Place],
+  peaks: [Micros],
+) {
+  ceilings = causes.latest(events, order, peaks.map(peak => some(-peak)))
+  for place in order {
+    edit time = times[place.log][place.line]
+    time = min(time, ceilings.at(place) else continue)
+  }
+}

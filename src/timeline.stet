@@ -291,7 +291,12 @@ fn Timeline.infer(
   }
 
   leads = clocks.likely_leads(machines, wanders, given)
-  shown = schedule.shown_times(events, causes_first, leads)
+  peaks = clocks.peak_leads(leads)
+  var shown = schedule.shown_times(events, causes_first, leads)
+  if peaks != leads {
+    schedule.bring_forward(edit shown, events, causes_first, peaks)
+  }
+
   order = safe_order(events, shown)
   Timeline {
     rows: rows_of(order, shown, doubts.find(events, order, clocks)),
