@@ -761,6 +761,27 @@ test "an amount that only fits by wander doesn't move a steady clock's lines" wi
   })
 }
 
+test "an amount that's finer than a millisecond isn't rounded" with scenarios {
+  with_logs("10.000 one", "20.000 two", scene: () => {
+    output = run_command("{arrows} a b --ahead 1.0004s").stdout
+    expect output.contains("is taken as 1.0004s\n") and output.contains(":18.999600Z ? b:1")
+  })
+}
+
+// b's correction is 60.0005s, so it and the 4.9995s that's left would both be rounded up.
+test "the heading's figures add up to the amount that was given" with scenarios {
+  with_logs("1.000 alone", "70.000 >x\n70.041 <y", "75.010 <x\n75.030 >y", () => {
+    expect run_command("{arrows} a b c --ahead 65s").stdout.contains("""
+      # b's clock minus a's is unknown, and is taken as 60.001s
+      # c's clock minus b's is at least 4.988s and at most 5.011s, and is taken as 4.999s
+      # ? marks a line that may have come before the one above it
+      1970-01-01T00:00:01.000Z   a:1  1.000 alone
+      1970-01-01T00:00:09.999Z ? b:1  70.000 >x
+      1970-01-01T00:00:10.010Z   c:1  75.010 <x
+      """)
+  })
+}
+
 test "--ahead is refused for the first log's clock, and if one clock has two amounts"
     with scenarios {
   with_logs("1 one", "6 two", "8 three", () => {

@@ -33,14 +33,15 @@ fn utc_offset(offset: Int) -> Text {
   if size % 60 == 0 { text } else { "{text}:{(size % 60).zero_pad(2)}" }
 }
 
-// Times are shown to the millisecond, unless a log is more exact than that.
+// Times are shown to the millisecond, unless a log or an --ahead is more exact than that.
 table Precision | places: Int | step: Micros {
   milliseconds  | 3           | 1000
   microseconds  | 6           | 1
 }
 
-fn Precision.of(times: [Times]) -> Precision {
+fn Precision.of(sources: [Source], times: [Times]) -> Precision {
   is_fine = times.any(log => log.stamps.any(stamp => stamp is some(it) and it.resolution < 1000))
+    or sources.any(source => source.ahead is some(amount) and amount.micros() % 1000 != 0)
   if is_fine { :microseconds } else { :milliseconds }
 }
 
@@ -73,7 +74,14 @@ fn clock_difference(sources: [Source], log: Size, other: Size) -> Text {
 fn clock_note(sources: [Source], timeline: Timeline, log: Size, precision: Precision) -> Text {
   exact = timeline.disagreements[log] else Disagreement { other: 0, least: none, most: none }
   Disagreement { other, least, most } = precision.round(exact)
-  taken = precision.nearest(timeline.corrections[log] - timeline.corrections[other])
+
+  // Rounding before subtracting makes the heading's figures add up to each amount that was given.
+  corrections = timeline.corrections
+  taken = if sources.any(source => source.ahead is not none) {
+    precision.nearest(corrections[log]) - precision.nearest(corrections[other])
+  } else {
+    precision.nearest(corrections[log] - corrections[other])
+  }
 
   var bounds = List<Text>()
   if least is some(low) { bounds.push("at least {seconds(low)}") }
@@ -140,7 +148,7 @@ fn heading(sources: [Source], timeline: Timeline, precision: Precision) -> Text 
 
 // Writes a heading, whose lines start with #, and then a row for each line of the logs.
 pub fn write(sources: [Source], timeline: Timeline, add: fn([u8]) fails io.Error) {
-  precision = Precision.of(timeline.times)
+  precision = Precision.of(sources, timeline.times)
   add(heading(sources, timeline, precision))
 
   width = sources.map(source => "{source.name}:{source.lines.size}".char_count()).max() else 0
