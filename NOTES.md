@@ -116,11 +116,12 @@ Corrections that are given
 - It's a bad option before the first log or for that log's clock, even as `0s`. So are two different
   amounts for one clock, even after the same log. The same amount may be given again.
 - The amounts, with 0 for the first log's clock, are a contradiction if any two differ by more than
-  their clocks' exact bounds allow. The heading's are rounded outward, so its very ends may be refused.
-  A contradiction in the evidence itself is reported first.
+  their clocks' exact bounds allow, or if messages would carry a third clock past `--max-skew`. The
+  heading's bounds are rounded outward, so their very ends may be refused. A contradiction in the
+  evidence itself is reported first.
 - If an amount only fits because a clock may wander, that clock's lines are brought forward, within its
   wander, where a message needs it. A later clock that then has nothing that fits gets the least
-  correction that its lower bounds allow, which can pass `--max-skew` by up to that wander.
+  correction that its lower bounds allow, up to `--max-skew`, and is treated in the same way.
 
 Output
 - A line's bytes are printed unchanged, apart from its ending and a log's byte-order mark.

@@ -21,10 +21,10 @@ pub data Comparison { from: Size, to: Size, most: Micros, messages: List<Message
 // Comparisons that go round a circle of clocks. Real leads would add up to 0, and these fall short.
 pub data Clash { comparisons: List<Comparison> }
 
-// The lead that's given for `to` is further above that for `from` than these comparisons allow,
-// even if the clock of `from` had wandered back by `wander`. They go from the one clock to the
-// other.
-pub data Misfit { from: Size, to: Size, comparisons: List<Comparison>, wander: Micros }
+// The lead that's given for `to` is further above that for `from` than these comparisons allow.
+// They go from the one clock to the other. The leads may be from a time when the clock of
+// `wanderer` was behind by all of its wander, and even that isn't enough.
+pub data Misfit { from: Size, to: Size, comparisons: List<Comparison>, wanderer: Size? }
 
 // A line that bounds its log's lead, by coming after a line of another log.
 data Witness { most: Micros, place: Place }
@@ -240,13 +240,23 @@ pub fn Clocks.check(
       lead = (given[to] else continue) - (given[from] else continue)
       if @bounds[from][to] is some(bound) and lead > bound.most + wanders[from] {
         comparisons = explain_route(events, order, machines, promise, [from] + bound.route)
-        fail Misfit { from, to, comparisons, wander: wanders[from] }
+        fail Misfit { from, to, comparisons, wanderer: from }
       }
 
       // The promise holds at every moment, so wander adds nothing to it.
-      if promise is some(most) and lead > most {
-        comparison = Comparison { from, to, most, messages: [] }
-        fail Misfit { from, to, comparisons: [comparison], wander: 0 }
+      most = promise else continue
+      step = Comparison { from, to, most, messages: [] }
+      if lead > most {
+        fail Misfit { from, to, comparisons: [step], wanderer: none }
+      }
+
+      // Nor may messages carry a third clock past it.
+      for via in 0..given.size {
+        if @bounds[via][to] is some(bound) and lead > most + bound.most + wanders[via] {
+          rest = explain_route(events, order, machines, promise, [via] + bound.route)
+          comparisons = [Comparison { ..step, to: via }] + rest
+          fail Misfit { from, to, comparisons, wanderer: via }
+        }
       }
     }
   }
@@ -274,18 +284,26 @@ fn Span.middle(self) -> Micros {
 
 // Chooses a lead that fits those that are settled. A clock is left alone unless the evidence says
 // that it's wrong. Then messages are taken to be as quick in one direction as in the other.
-fn Clocks.likely_lead(self, log: Size, settled: [Micros?], wanders: [Micros]) -> Micros {
+fn Clocks.likely_lead(
+  self,
+  log: Size,
+  settled: [Micros?],
+  wanders: [Micros],
+  promise: Micros?,
+) -> Micros {
   // The bounds are for clocks at their furthest ahead, so their own middle is skewed by wander.
-  var possible = Span {}, at_any_time = Span {}
+  var possible = Span {}, at_any_time = Span {}, allowed = Span {}
   for other, found in settled {
     lead = found else continue
     least = @least_lead(log, other).map(it => lead + it)
     most = @most_lead(log, other).map(it => lead + it)
     possible.narrow(least, most)
     at_any_time.narrow(least.map(it => it - wanders[log]), most.map(it => it + wanders[other]))
+    allowed.narrow(none, promise.map(skew => lead + skew))
   }
 
-  if possible.nearest_to(0) == 0 { 0 } else { possible.nearest_to(at_any_time.middle()) }
+  wanted = if possible.nearest_to(0) == 0 { 0 } else { at_any_time.middle() }
+  allowed.nearest_to(possible.nearest_to(wanted))
 }
 
 // Settles each clock's lead over the first log's. Those that are given count from the start, and
@@ -294,6 +312,7 @@ pub fn Clocks.likely_leads(
   self,
   machines: [Size],
   wanders: [Micros],
+  promise: Micros?,
   given: [Micros?],
 ) -> List<Micros> {
   require given.size == machines.size
@@ -311,7 +330,9 @@ pub fn Clocks.likely_leads(
     }
 
     settled = List.filled_by(given.size, other => leads.get(other) else given[other])
-    leads.push(ahead.of_machine(given, machines, machine) else @likely_lead(log, settled, wanders))
+    leads.push(
+      ahead.of_machine(given, machines, machine) else @likely_lead(log, settled, wanders, promise)
+    )
   }
 
   leads

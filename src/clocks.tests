@@ -16,6 +16,7 @@ fn Clocks.steady_leads(self) -> List<Micros> {
   @likely_leads(
     own_machines(count),
     List.filled(count, Micros(0)),
+    none,
     List<Micros?>.filled(count, none),
   )
 }

@@ -715,8 +715,9 @@ test "an --ahead that would put a receipt before its send is a contradiction" wi
       b's clock minus a's is 57s, by --ahead.
       """)
     expect run_command("{arrows} a b --ahead {each("57.000001s", "60.999999s")}").exit_code == 0
-    expect run_command("{arrows} a b --wander 2s --ahead 55s").stderr
-      .contains("is 55s, by --ahead, or at most 57s, allowing for 2s of wander in b's clock.\n")
+    expect run_command("{arrows} a b --wander 2s --ahead 55s").stderr.contains(
+      "is 55s, by --ahead.\nThey still fall short, allowing for 2s of wander in b's clock.\n"
+    )
   })
 }
 
@@ -758,6 +759,21 @@ test "an amount that only fits by wander doesn't move a steady clock's lines" wi
       1970-01-01T00:00:10.100Z   a:2  10.100 next
       1970-01-01T00:00:20.000Z ? b:2  25.000 set back by now
       """)
+  })
+}
+
+test "messages don't carry --ahead past --max-skew" with scenarios {
+  with_logs("1.000 alone", "10.000 <x", "12.000 >x", () => {
+    command = "{arrows} --max-skew 3s a --wander 5s b --ahead 2s c"
+    expect run_command(command).stderr.contains("""
+      c's clock minus a's is at most 3s, by --max-skew.
+      b's clock minus c's is less than -1.999s:
+        sent     c:1: 12.000 >x
+        received b:1: 10.000 <x
+      a's clock minus b's is -2s, by --ahead.
+      Change --ahead
+      """)
+    expect run_command("{command} --wander 1s").stdout.contains("at most 3s, and is taken as 3s\n")
   })
 }
 

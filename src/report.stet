@@ -285,7 +285,7 @@ pub fn conflict(sources: [Source], problem: Conflict) -> Text {
 
 // The amounts that were given lead back to the first clock, and so close the circle.
 pub fn ahead_conflict(sources: [Source], problem: AheadConflict) -> Text {
-  Misfit { from, to, comparisons, wander } = problem.misfit
+  Misfit { from, to, comparisons, wanderer } = problem.misfit
   amounts = [from, to].map(log => problem.given[log] else panic("both were given"))
   lead = amounts[0] - amounts[1]
 
@@ -295,8 +295,8 @@ pub fn ahead_conflict(sources: [Source], problem: AheadConflict) -> Text {
     text.add(" {seconds(amounts[0])} and --ahead {seconds(amounts[1])}")
   }
 
-  if wander > 0 {
-    text.add(", or at most {seconds(lead + wander)}{allowance(sources, from, wander)}")
+  if wanderer is some(log) and problem.basis.wanders[log] > 0 {
+    text.add(".\nThey still fall short{allowance(sources, log, problem.basis.wanders[log])}")
   }
 
   text + ".\nChange --ahead, or leave it out to see the bounds." + wander_advice

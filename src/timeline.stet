@@ -290,7 +290,7 @@ fn Timeline.infer(
     fail AheadConflict { misfit, given, basis: Basis { times, machines, wanders } }
   }
 
-  leads = clocks.likely_leads(machines, wanders, given)
+  leads = clocks.likely_leads(machines, wanders, promise, given)
   peaks = clocks.peak_leads(leads)
   var shown = schedule.shown_times(events, causes_first, leads)
   if peaks != leads {

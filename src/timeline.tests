@@ -24,8 +24,14 @@ data Line {
 type Start = date | indent | word
 
 // The lines of all the logs, in the order that they were written. Each log has a machine, which is
-// numbered by its first log, and a --wander.
-data Story { lines: List<Line>, machines: List<Size>, wanders: List<Int>, max_skew: Int? }
+// numbered by its first log, and a --wander. Some have an --ahead.
+data Story {
+  lines: List<Line>,
+  machines: List<Size>,
+  wanders: List<Int>,
+  max_skew: Int?,
+  aheads: Map<Size, Int> = Map(),
+}
 
 fn Story.log_count(self) -> Int { @wanders.size }
 
@@ -114,6 +120,27 @@ fn tamper(edit story: Story, edit rng: random.Rng) {
   }
 }
 
+// Gives some clocks an --ahead, which may or may not fit. Some are at the very end of their bounds.
+fn give_aheads(edit story: Story, edit rng: random.Rng) {
+  model = Model.of(story)
+  amounts = List.filled_by(story.log_count(), log => {
+    ends = [model.most_ahead(log, 0), model.most_ahead(0, log).map(it => -it), none, none]
+    ends[rng.below(4)].map(end => Int(end) + rng.below(3) - 1) else (rng.below(41) - 20) * 1000
+  })
+
+  for log, machine in story.machines {
+    if machine != 0 and rng.below(2) == 0 { story.aheads[log] = amounts[machine] }
+  }
+}
+
+// The machines whose corrections aren't to be chosen.
+fn Story.given(self) -> Map<Size, Int> {
+  var given = Map<Size, Int>()
+  given[0] = 0
+  for log, amount in @aheads { given[@machines[log]] = amount }
+  given
+}
+
 // The indexes of a log's lines.
 fn Story.log(self, log: Int) -> List<Int> {
   List.filled_by(@lines.size, i => i).filter(i => @lines[i].log == log)
@@ -158,6 +185,7 @@ fn Story.sources(self) -> List<Source> {
       none
     },
     wander: 1us * @wanders[log],
+    ahead: @aheads.get(log).map(amount => 1us * amount),
   })
 }
 
@@ -361,10 +389,21 @@ fn Model.most_ahead(self, log: Int, other: Int) -> Micros? {
   }
 }
 
-// Each log's correction. A machine is left alone if that fits the machines before it. Otherwise it
-// gets the nearest that fits to the middle of its bounds, or to its only bound.
-fn Model.corrections(self) -> List<Int> {
-  var settled = Map<Size, Int>()
+// Each two amounts are within their bounds, and leave every third clock within --max-skew.
+fn Model.allows(self, given: Map<Size, Int>) -> Bool {
+  given.all((a, high) => given.all((b, low) => {
+    high - low <= (@most_ahead(a, b) else unlimited) and @machines.all(third => {
+      high - (@most_ahead(a, third) else unlimited) <= low + (@max_skew else unlimited)
+    })
+  }))
+}
+
+// Each log's correction. Those that are given come first. Another machine is left alone if that
+// fits the machines before it. Otherwise it gets the nearest that fits to the middle of its bounds,
+// or to its only bound. If nothing fits, it gets its lower bound, up to
+// --max-skew.
+fn Model.corrections(self, given: Map<Size, Int>) -> List<Int> {
+  var settled = copy given
   for machine in @machines {
     if settled.has(machine) { continue }
     var least = -unlimited, most = unlimited, lows = List<Int>(), highs = List<Int>()
@@ -383,6 +422,8 @@ fn Model.corrections(self) -> List<Int> {
     ends = [lows.max(), highs.min()].filter_map(it => it)
     settled[machine] = if least <= 0 <= most {
       0
+    } else if least > most {
+      min(least, (settled.values().min() else 0) + (@max_skew else unlimited))
     } else {
       (ends.sum() / ends.size).clamp(least, most)
     }
@@ -419,20 +460,45 @@ fn Story.most_shown_by(self, step: clocks.Comparison, wanders: [Int]) -> Int {
   (ends.min() else unlimited) + wanders[step.to] - (starts.max() else 0)
 }
 
+fn Story.expect_step(self, step: clocks.Comparison, wanders: [Int]) {
+  expect (step.messages.first()?.sent.log else step.from) == step.from
+  expect (step.messages.last()?.received.log else step.to) == step.to
+  expect not step.messages.is_empty()
+    or @max_skew is not none
+    or @machines[step.from] == @machines[step.to]
+  expect step.most == @most_shown_by(step, wanders)
+  for message in step.messages { @expect_real(message) }
+  for j in 1..step.messages.size { expect follows(step.messages[j], step.messages[j - 1]) }
+}
+
 fn Story.expect_clash(self, clash: Clash, wanders: [Int]) {
   steps = clash.comparisons
   expect steps.sum(step => step.most) < 0
   for i, step in steps {
     expect step.to == steps[(i + 1) % steps.size].from
-    expect (step.messages.first()?.sent.log else step.from) == step.from
-    expect (step.messages.last()?.received.log else step.to) == step.to
-    expect not step.messages.is_empty()
-      or @max_skew is not none
-      or @machines[step.from] == @machines[step.to]
-    expect step.most == @most_shown_by(step, wanders)
-    for message in step.messages { @expect_real(message) }
-    for j in 1..step.messages.size { expect follows(step.messages[j], step.messages[j - 1]) }
+    @expect_step(step, wanders)
   }
+}
+
+// The steps lead from one clock to another, and the amounts that are printed can't lead back.
+fn Story.expect_misfit(self, misfit: Misfit, wanders: [Int], printed: Str) {
+  Misfit { from, to, comparisons: steps, .. } = misfit
+  expect steps.map(step => step.from) + [to] == [from] + steps.map(step => step.to)
+  for step in steps { @expect_step(step, wanders) }
+
+  closing = printed.lines().first_where(it => it.contains("by --ahead")) else panic("it's named")
+  lead = (@aheads.get(from) else 0) - (@aheads.get(to) else 0)
+  expect length_after(closing, "log{from}'s clock minus log{to}'s is ") == lead
+
+  // Only the clock that the steps start from, before or after --max-skew, can make up for any of
+  // it.
+  wander = length_after(printed, "They still fall short, allowing for ") else 0
+  expect wander == (misfit.wanderer.map(log => wanders[log]) else 0)
+  if misfit.wanderer != from {
+    expect steps[0].messages.is_empty() and misfit.wanderer == steps.get(1)?.from
+  }
+
+  expect steps.sum(step => step.most) + lead + wander < 0
 }
 
 // A line of a log as a report quotes it, with the times that its stamp covers if it has one.
@@ -493,10 +559,12 @@ fn Story.expect_shared_clocks_named(self, clash: Clash, printed: Str) {
 }
 
 // A line is shown as early as its corrected stamp and its causes allow. One before its log's first
-// date is shown at that date, or with an earlier receipt of what it or a line below it sends.
+// date is shown at that date, or with an earlier receipt of what it or a line below it sends. But
+// no line is later than it can have been, if each clock was at some time as far ahead as it's
+// taken.
 fn Story.expect_times(self, timeline: Timeline, model: Model) {
   leads = timeline.corrections.map(it => Int(it))
-  expect leads == model.corrections()
+  expect leads == model.corrections(@given())
 
   var shown = List.filled(@lines.size, 0)
   for row in timeline.rows { shown[@index_of(row.place)] = row.time.micros() - 1_000_000 }
@@ -512,7 +580,15 @@ fn Story.expect_times(self, timeline: Timeline, model: Model) {
       floors.push(min(corrected[first], receipts.map(it => shown[it]).min() else unlimited))
     }
 
-    expect shown[i] == floors.max()
+    ceilings = @machines.map(machine => model.most[@lines.size + machine][i] - leads[machine])
+    floor = floors.max() else panic("each line has one")
+    expect shown[i] == if @aheads.is_empty() { some(floor) } else { (ceilings + [floor]).min() }
+
+    // Whatever the rule is, a line really got its clock's correction.
+    if line.start is :date {
+      wander = model.wanders[line.log]
+      expect -wander <= shown[i] - corrected[i] < line.resolution + wander
+    }
   }
 }
 
@@ -531,13 +607,19 @@ fn expect_as_modeled(story: Story) {
         story.expect_checkable(printed)
         story.expect_shared_clocks_named(conflict.clash, printed)
       }
+      AheadConflict(conflict) => {
+        expect model.verdict() == "possible" and not model.allows(story.given())
+        printed = report.ahead_conflict(story.sources(), conflict)
+        story.expect_misfit(conflict.misfit, model.wanders, printed)
+        story.expect_checkable(printed)
+      }
       else => panic("a story's logs can be read and shown")
     }
 
     return
   }
 
-  expect model.verdict() == "possible"
+  expect model.verdict() == "possible" and model.allows(story.given())
   for log, known in timeline.disagreements {
     earlier = List.filled_by(log, it => it)
     bounded = earlier.first_where(
@@ -573,6 +655,34 @@ test "contradictions, bounds, marks and times are exactly the model's" (seed: In
   expect_as_modeled(story)
   tamper(edit story, edit rng)
   expect_as_modeled(story)
+}
+
+test "with --ahead, they're still exactly the model's" (seed: Int) {
+  var rng = random.new(seed)
+  var story = true_story(edit rng, shares_clocks: each(false, true))
+  if each(false, true) { drop_dates(edit story, edit rng) }
+  if rng.below(3) == 0 { tamper(edit story, edit rng) }
+  give_aheads(edit story, edit rng)
+  expect_as_modeled(story)
+}
+
+test "the amounts that are given reach every outcome" {
+  var rng = random.new(1), outcomes = Set<Text>()
+  for _ in 0..200 {
+    var story = true_story(edit rng, shares_clocks: true)
+    give_aheads(edit story, edit rng)
+    if story.aheads.is_empty() { continue }
+    expect_as_modeled(story)
+
+    model = Model.of(story)
+    given = story.given()
+    is_steady = given.all((a, high) => given.all((b, low) => high - low <= model.most_lead(a, b)))
+    outcomes.add(
+      if not model.allows(given) { "refused" } else if is_steady { "fits" } else { "wanders" }
+    )
+  }
+
+  expect outcomes.size == 3
 }
 
 test "the tampered stories reach every verdict" {
