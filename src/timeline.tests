@@ -248,17 +248,19 @@ fn length_after(note: Str, words: Str) -> Int? {
   "{whole}{(fraction else "").pad_end(6, '0')}".to_int() else panic("it's a number")
 }
 
+fn coarsen(edit story: Story) {
+  for edit line in story.lines {
+    line.resolution = max(line.resolution, 1000)
+    line.stamp -= line.stamp % line.resolution
+  }
+}
+
 test "what's printed is the timeline, with its bounds rounded outward" (seed: Int) {
   var rng = random.new(seed), output = List<u8>()
   var story = true_story(edit rng, shares_clocks: each(false, true))
 
   // Half of the stories have only stamps that are shown to the millisecond.
-  if rng.below(2) == 0 {
-    for edit line in story.lines {
-      line.resolution = max(line.resolution, 1000)
-      line.stamp -= line.stamp % line.resolution
-    }
-  }
+  if rng.below(2) == 0 { coarsen(edit story) }
 
   for edit wander in story.wanders { wander += rng.below(1000) }
   timeline = story.timeline()
@@ -664,6 +666,45 @@ test "with --ahead, they're still exactly the model's" (seed: Int) {
   if rng.below(3) == 0 { tamper(edit story, edit rng) }
   give_aheads(edit story, edit rng)
   expect_as_modeled(story)
+}
+
+// A reader works out each log's correction from the heading alone.
+fn Story.printed_corrections(self, printed: Str) -> List<Int> {
+  var leads: List<Int> = [0]
+  for log in 1..@log_count() {
+    if @machines[log] != log {
+      leads.push(leads[@machines[log]])
+      continue
+    }
+
+    note = printed.cut_text("# log{log}'s clock minus log").1 else panic("each clock has a note")
+    other = note[..1].to_int() else panic("it names a log")
+    leads.push(leads[other] + (length_after(note, "taken as ") else panic("it has a figure")))
+  }
+
+  leads
+}
+
+test "the heading gives each amount, and the corrections that the printed times got" (seed: Int) {
+  var rng = random.new(seed), output = List<u8>()
+  var story = true_story(edit rng, shares_clocks: each(false, true))
+  if each(false, true) { coarsen(edit story) }
+  give_aheads(edit story, edit rng)
+  timeline = story.timeline() catch AheadConflict(_) { return }
+  report.write(story.sources(), timeline, bytes => output.extend(bytes))
+  printed = output.utf8_lossy()
+
+  leads = story.printed_corrections(printed)
+  for log, amount in story.aheads { expect leads[log] == amount }
+  for at, row in printed.lines().filter(line => not line.starts_with("#")) {
+    line = story.lines[story.index_of(timeline.rows[at].place)]
+    digits = row[20..].cut('Z').0
+    shown = digits.pad_end(6, '0').to_int() else panic("it's a fraction")
+    wander = timeline.wanders[line.log]
+    rounding = Int(10).pow(6 - digits.size)
+    moved = shown - (line.stamp - leads[line.log])
+    expect -wander - rounding <= moved < line.resolution + wander + rounding
+  }
 }
 
 test "the amounts that are given reach every outcome" {
