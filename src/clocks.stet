@@ -5,7 +5,7 @@
 import ./ahead
 import ./causes
 import ./merge { Events, Message, Micros, Place }
-import ./truth { World }
+import ./truth { Instant, World }
 
 // The most that one clock can lead another by, and the logs whose clocks were compared on the way,
 // not counting the first.
@@ -222,8 +222,24 @@ pub fn Clocks.least_lead(self, log: Size, other: Size) -> Micros? {
   @most_lead(other, log).map(most => -most)
 }
 
-// Fails unless each two of the leads that are given are within their clocks' bounds. The other
-// arguments are those that the clocks were compared with.
+// The leads were true at an instant when the clocks kept within their wanders and the promise.
+spec fn could_give(
+  given: [Micros?],
+  world: World,
+  instant: Instant,
+  wanders: [Micros],
+  promise: Micros?,
+) -> Bool {
+  ahead.are_true_at(given, instant) and every a in 0..wanders.size {
+    world.highest_error(a) - wanders[a] <= instant.error(a) <= world.highest_error(a)
+      and every b in 0..wanders.size {
+        if promise is some(most) { instant.error(a) - instant.error(b) <= most }
+      }
+  }
+}
+
+// Fails if the bounds rule out any two of the leads that are given. The other arguments are those
+// that the clocks were compared with.
 pub fn Clocks.check(
   self,
   given: [Micros?],
@@ -234,6 +250,12 @@ pub fn Clocks.check(
   promise: Micros?,
 ) {
   require given.size == wanders.size
+  claim every world: World {
+    if @hold(world)
+        and (any instant: Instant { could_give(given, world, instant, wanders, promise) }) {
+      succeeds
+    }
+  }
 
   for from in 0..given.size {
     for to in 0..given.size {
@@ -322,8 +344,24 @@ pub fn Clocks.likely_leads(
     }
   }
 
+  claim if ahead.agree(given, machines) {
+    every log in 0..given.size {
+      if given[log] is some(lead) { result[log] == lead }
+    }
+  }
+
   var leads = List<Micros>()
   for log, machine in machines {
+    invariant leads.size == log and every done in 0..log {
+      if ahead.agree(given, machines) {
+        every other in 0..given.size {
+          if machines[other] == machines[done] and given[other] is some(lead) {
+            leads[done] == lead
+          }
+        }
+      }
+    }
+
     if machines[..log].find(machine) is some(first) {
       leads.push(leads[first])
       continue

@@ -259,6 +259,25 @@ fn Timeline.infer(
     }
   }
 
+  // Corrections that were ever all true at once are never refused.
+  claim every world: World {
+    every instant: Instant {
+      if world.explains(times, matches.messages, machines, wanders, max_skew)
+          and world.allows(instant, machines, wanders, max_skew)
+          and ahead.are_true_at(given, instant) {
+        never fails AheadConflict(_)
+      }
+    }
+  }
+
+  claim if succeeds and ahead.agree(given, machines) {
+    result.corrections.size == given.size and every a in 0..given.size {
+      every b in 0..given.size {
+        if machines[a] == machines[b] and given[a] is some(lead) { result.corrections[b] == lead }
+      }
+    }
+  }
+
   // A world that explains the evidence fits what each step below is given.
   events = events_of(times, wanders, matches.messages)
   prove every world: World {
@@ -375,6 +394,7 @@ pub fn Timeline.of(sources: [Source], assumed: Assumptions) -> Timeline {
 
   claim if succeeds { result.machines == logs.machines(sources) }
   claim if succeeds { are_largest_wanders(sources, result.times, result.wanders) }
+  claim if succeeds { ahead.is_obeyed(sources, result.corrections) }
 
   claim every world: World {
     if succeeds
