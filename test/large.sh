@@ -44,3 +44,20 @@ BEGIN { split("calling serving replying answered", steps) }
 $(NF - 1) != steps[rows % 4 + 1] || $NF != "id=" int(rows / 4) { exit 1 }
 { rows++ }
 END { if (rows != 4 * requests) exit 1 }' out
+
+# Given a correction that's a millisecond off the middle, every line of the server's gets just that.
+"$PROGRAM" \
+  client -f '%F %T.%f' -s request 'calling id=([0-9]+)' -r reply 'answered id=([0-9]+)' \
+  server -f '%b %e %T.%f' -r request 'serving id=([0-9]+)' -s reply 'replying id=([0-9]+)' \
+  --ahead 90.001s > out
+
+grep -qF "is at least 89.997s and at most 90.003s, and is taken as 90.001s" out
+awk -v requests="$requests" '
+function ms(clock, parts) {
+  split(clock, parts, "[:.]")
+  return ((parts[1] * 60 + parts[2]) * 60 + parts[3]) * 1000 + parts[4]
+}
+/^#/ { next }
+(ms($(NF - 2)) - ms(substr($1, 12, 12)) + 86400000) % 86400000 != ($2 ~ /^server/ ? 90001 : 0) { exit 1 }
+{ rows++ }
+END { if (rows != 4 * requests) exit 1 }' out
