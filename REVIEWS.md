@@ -79,3 +79,96 @@ Each of these follows README.md or NOTES.md, or can be read so. Each was seen, w
    `--ahead 0s` is accepted. NOTES.md says "A clock is left alone if that fits all the evidence."
 10. **Many logs are slow.** A million lines took 18 s in 2 logs, and 83 s in 100. 100,000 lines in 500
     logs took 36 s. These are times for `stet build`, and README.md gives 8 s for a million lines.
+
+## 2027-01-06, at 77071e5
+A second review, of what the first left out. Three more bugs were found. None lost a line or panicked.
+
+Tried, on a release build unless it says otherwise:
+- 2,500 generated stories in 2 to 9 logs. Each was run again with its logs in another order, and again
+  in mixed formats and zones across New Year, with missing years, CRLF and a byte-order mark. The
+  order never changed a verdict or a pair's mark, the formats changed no time, and no time went back.
+- A year of stamps with no years in each of 598 zones, compared with Python's. Only Moldova's two names
+  differed, at 03:00 on 2024-03-31. Python's rules were 2025b and Stet's 2026f, so it isn't counted.
+- Patterns with anchors and accents, formats with no separators, nanoseconds, and a log of 1.2 GB.
+- One processor, a pause, a kill, and a log that's rotated during the run. With `stet build`, odd file
+  names, closed input and output, a link to the program, and output that's added to one of the logs.
+
+The commands below use `M`, a.log and b.log from the first review, and:
+
+```sh
+L() { f=$1; shift; printf '2026-12-30 %s\n' "$@" > "$f"; }
+```
+
+### Bugs, worst first
+**1. Patterns misread letters outside ASCII, so a receipt can be shown before its send.**
+- Input, in UTF-8 and with `LC_ALL=C.UTF-8`:
+  ```sh
+  L c.log '09:59:00.000 ask job=müller' '10:00:05.000 ask job=möller'
+  L d.log '10:00:00.000 got job=möller'
+  timeline -f '%F %T.%f' -s q 'ask job=([[:alnum:]]+)' -r q 'got job=([[:alnum:]]+)' c.log d.log
+  ```
+- Right: d.log's clock is `at most -4.999s`, and `got job=möller` is below `ask job=möller` (rule 2).
+  README.md says that a REGEX is a POSIX extended expression, and `grep -oE` finds both whole names.
+  Neither README.md nor NOTES.md says that patterns only know ASCII.
+- Got: `1 receipt matched to a send`, `taken as 0s`, and the receipt 5 s above its send, which has a
+  `?`. The two names are taken for one identifier. Without c.log's second line, and with its first at
+  10:00:05, they still match, and d.log gets a false bound and is moved, with no `?` or warning.
+- Also: `'re[çc]u id=([0-9]+)'` and `'re.u id=([0-9]+)'` don't find `reçu id=1`. In a Latin-1 log, even
+  the exact bytes, `$'re\xe7u id=([0-9]+)'`, are accepted and find nothing, with `LC_ALL=C` too.
+  `grep -E` finds all three.
+
+**2. One line that receives a large batch makes a long log take minutes.**
+- Input:
+  ```sh
+  seq -f '2026-12-30 10:00:00.000 ask id=%.0f' 0 999999 > asks.log
+  L batch.log "10:00:01.000 $(seq -s ' ' -f 'got id=%.0f' 0 99999)"
+  timeline "${M[@]}" asks.log batch.log
+  ```
+- Right: about 10 s, which is what the same 100,000 receipts take on a line each. NOTES.md lets a line
+  receive several messages, with no limit.
+- Got: a timeline after 232 s. With 10,000 receipts on the line, it takes 28 s. This isn't the first
+  review's bug 2: 200,000 sends on one line take 2 s, and as receipts, by the same pattern, 49 s.
+
+**3. True stamps in nanoseconds can be called a contradiction.** It needs a round trip of under a
+microsecond, so few users will meet it.
+- Input:
+  ```sh
+  L c.log '10:00:00.000000000 ask id=1' '10:00:00.000004800 got id=2'
+  L d.log '10:00:00.000000800 got id=1' '10:00:00.000005000 ask id=2'
+  timeline "${M[@]}" c.log d.log
+  ```
+- Right: a timeline (rule 3). d.log's clock is a steady 500 ns ahead, and each message takes 300 ns.
+  That story still fits once the digits past the sixth are dropped.
+- Got: exit code 1, since `less than 0s` and `less than 0.000001s` "have to add up to 0, and can't".
+  They can. README.md calls it proved that true evidence is never a contradiction, and doesn't say
+  that this is only for times and errors in whole microseconds.
+
+### More gaps for the owner to decide
+Each of these follows README.md or NOTES.md, or can be read so. Each was seen, with exit code 0.
+
+11. **One line that's out of order can move another log by hours.** A log quoted a schedule, so a line
+    that starts `2026-12-30 23:00:00.000` came between 10:00:01 and 10:00:02. Both clocks were right, and
+    messages took 10 ms each way. The other clock was `taken as -46797.989s`, though 0 was within its
+    bounds, and every line but the first was shown at about 23:00. The heading gives the step back.
+12. **Wander can cancel a correction that every message agrees on.** A request and its reply put a
+    clock 30 s ahead, within 11 ms. With `--wander 1m` for both logs, it's `taken as 0s`, and the first
+    log's lines from 10:00:00.020 and 10:00:10 are both shown at 10:00:30.010. One slow request in the
+    first log, stamped at its start and logged a minute later, does the same with no option.
+13. **A quiet log can put the others a year early.** A syslog from `Jan  5`, a log that ends on
+    2026-05-01 and one from 2027-01-05 were named in that order. The first and third exchanged
+    messages, and both were shown in January 2026, with a correction of `31535999.501s`.
+14. **A log that was rotated in the hour that comes twice is shuffled into its older part.** On one
+    `--machine` in Berlin, the old file had 02:50 and 02:05, and the new one 02:06, 02:59 and 03:00. They
+    were shown as 02:06, 02:50, 02:59, 02:05 and 03:00, with no `?`. The other way round, one line that's
+    90 s out of order in the first hour puts the rest of that hour's lines an hour late.
+15. **The first review's bug 1 has a form with no `--max-skew`.** Let b.log pass the message on to a
+    third log, which gets it an hour later. b.log is `taken as -4.999s` if it's named before that log,
+    and as `-1802.25s` if it's named after. Its heading has only `at most -4.999s` both times.
+16. **An indented line that was written later moves its clock.** `  got id=1`, between lines at
+    10:00:00 and 10:00:09, answers a.log's 10:00:05. Its clock, which is right, is `at most -4.999s`.
+17. **A retry across a rotation loses its evidence.** Two files of one `--machine` that both ask `id=1`
+    are refused. With `--skip-ambiguous`, as the refusal advises, the receipt is shown above both.
+18. **A second `--format` for a log replaces the first,** though `--help` says "can be repeated". In a
+    log that has both, lines from 10:00 and 10:20 were counted as having no date, and shown at 10:10.
+19. **Some text is read as a date that it isn't.** `30/12/26` with `%d/%m/%Y` is in the year 26.
+    `123456789 rows` with `%Y%m%d%H%M%S` is 1234-05-06 07:08:09. `%Z` skips `GMT+02:00`, and `PM`.
