@@ -323,6 +323,40 @@ test "--max-skew doesn't limit how far one clock wanders from a steadier one" wi
 // In these logs, dates are written out, and a message is asked for and got.
 const asks = "-f '%F %T.%f' -s q 'ask id=([0-9]+)' -r q 'got id=([0-9]+)'"
 
+const asker = "2026-12-30 10:00:05.000 ask id=1\n2026-12-30 10:00:20.000 gave up\n"
+const crasher = "2026-12-30 10:00:00.000 got id=1\n2026-12-30 10:00:01.000 crashed\n"
+
+test "--max-skew is no reply to a message that only goes one way" with scenarios {
+  with_logs(asker, crasher, scene: () => {
+    expect run_command("{asks} --max-skew 1h a b") == printed("""
+      # 1 receipt matched to a send
+      # b's clock minus a's is at least -3600s and at most -4.999s, and is taken as -4.999s
+      # ? marks a line that may have come before the one above it
+      2026-12-30T10:00:05.000Z   a:1  2026-12-30 10:00:05.000 ask id=1
+      2026-12-30T10:00:05.000Z   b:1  2026-12-30 10:00:00.000 got id=1
+      2026-12-30T10:00:05.999Z   b:2  2026-12-30 10:00:01.000 crashed
+      2026-12-30T10:00:20.000Z ? a:2  2026-12-30 10:00:20.000 gave up
+      """)
+  })
+}
+
+test "a message that's passed on to a third clock is no reply" with scenarios {
+  b = "2026-12-30 10:00:00.000 got id=1\n2026-12-30 10:00:01.000 ask id=2\n"
+  with_logs(asker, b, "2026-12-30 11:00:01.000 got id=2\n", () => {
+    expect run_command("{asks} a c b") == printed("""
+      # 2 receipts matched to a send
+      # c's clock minus a's is at most 3595.002s, and is taken as 0s
+      # b's clock minus a's is at most -4.999s, and is taken as -4.999s
+      # ? marks a line that may have come before the one above it
+      2026-12-30T10:00:05.000Z   a:1  2026-12-30 10:00:05.000 ask id=1
+      2026-12-30T10:00:05.000Z   b:1  2026-12-30 10:00:00.000 got id=1
+      2026-12-30T10:00:05.999Z   b:2  2026-12-30 10:00:01.000 ask id=2
+      2026-12-30T10:00:20.000Z ? a:2  2026-12-30 10:00:20.000 gave up
+      2026-12-30T11:00:01.000Z ? c:1  2026-12-30 11:00:01.000 got id=2
+      """)
+  })
+}
+
 test "a line with no date may have been written at any time before the next date" with scenarios {
   a = "2026-12-31 10:00:00.000 ready\npanic: out of memory\n\tmain.go:88\n"
     + "2026-12-31 10:05:01.000 ready"
