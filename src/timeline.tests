@@ -58,11 +58,11 @@ fn draw_machines(edit rng: random.Rng, log_count: Int, shares_clocks: Bool) -> L
 }
 
 // Makes up a true story, with clocks that are wrong by up to 20 ms and may stamp only to 10 ms.
-fn true_story(edit rng: random.Rng, shares_clocks: Bool) -> Story {
+fn true_story(edit rng: random.Rng, shares_clocks: Bool, most_wander: Int = 3000) -> Story {
   log_count = 2 + rng.below(4)
   machines = draw_machines(edit rng, log_count, shares_clocks)
   errors = List.filled_by(log_count, _ => rng.below(21) * 1000)
-  wanders = List.filled_by(log_count, _ => [0, 0, 3000][rng.below(3)])
+  wanders = List.filled_by(log_count, _ => [0, 0, most_wander][rng.below(3)])
   resolutions = List.filled_by(log_count, _ => draw_resolution(edit rng))
   var lines = List<Line>(), real_time = 100_000
   for i in 0..rng.below(18) {
@@ -666,6 +666,68 @@ test "with --ahead, they're still exactly the model's" (seed: Int) {
   if rng.below(3) == 0 { tamper(edit story, edit rng) }
   give_aheads(edit story, edit rng)
   expect_as_modeled(story)
+}
+
+// Whether messages lead from one log's machine to another's, directly or through others.
+fn Story.reaches(self, from: Size, to: Size) -> Bool {
+  var reached = Set.of([@machines[from]])
+  for _ in @machines {
+    for line in @lines {
+      if line.senders.any(it => reached.has(@machines[@lines[it].log])) {
+        reached.add(@machines[line.log])
+      }
+    }
+  }
+
+  reached.has(@machines[to])
+}
+
+fn Story.goes_both_ways(self, a: Size, b: Size) -> Bool { @reaches(a, b) and @reaches(b, a) }
+
+// Steady clocks, with few enough messages that many only go one way.
+fn quiet_story(edit rng: random.Rng) -> Story {
+  var story = true_story(edit rng, shares_clocks: rng.below(2) == 0, most_wander: 0)
+  for edit line in story.lines { line.senders.retain(_ => rng.below(3) > 0) }
+  story.max_skew = [none, some(23_000), some(500_000)][rng.below(3)]
+  if rng.below(3) == 0 { give_aheads(edit story, edit rng) }
+  story
+}
+
+test "a clock with no round trip to a settled one couldn't have been moved any less" (seed: Int) {
+  var rng = random.new(seed)
+  for _ in 0..10 {
+    story = quiet_story(edit rng)
+    timeline = story.timeline() catch AheadConflict(_) { continue }
+    model = Model.of(story)
+    var settled = story.given()
+    for machine in story.machines {
+      if settled.has(machine) { continue }
+      lead = Int(timeline.corrections[machine])
+      if lead != 0 and not settled.keys().any(other => story.goes_both_ways(machine, other)) {
+        settled[machine] = lead - lead.sign()
+        expect not model.allows(settled)
+      }
+
+      settled[machine] = lead
+      expect model.allows(settled)
+    }
+  }
+}
+
+test "one-way messages that the corrections already fit don't change them" (seed: Int) {
+  var rng = random.new(seed)
+  for _ in 0..10 {
+    story = quiet_story(edit rng)
+    var without = copy story
+    for edit line in without.lines {
+      line.senders.retain(it => story.goes_both_ways(story.lines[it].log, line.log))
+    }
+
+    leads = without.timeline().corrections catch AheadConflict(_) { continue }
+    if Model.of(story).allows(Map.of(story.machines, it => (it, Int(leads[it])))) {
+      expect story.timeline().corrections == leads
+    }
+  }
 }
 
 // A reader works out each log's correction from the heading alone.
