@@ -1,10 +1,9 @@
 # Notes
 
 ## Open questions
-- **Is an `--ahead` that's outside its clock's bounds a contradiction?** The ticket doesn't say, and
-  it's taken to be one. Using it would show a receipt before its send (rule 2) or break `--max-skew`,
-  and moving the lines instead would make the heading false (rule 11). The other choice is to take
-  the nearest amount that fits, and say so in the heading.
+- **If a clock has a round trip and one-way messages too, which bounds is it the middle of?** They're
+  taken to be those that it has without the one-way messages, which then move it only if that doesn't
+  fit (rule 13). `--max-skew` still narrows them. The other choice is the middle of all its bounds.
 
 ## Rules that must always hold
 1. Every line of my logs appears exactly once, in its original order within its own log.
@@ -19,6 +18,7 @@
 10. A local time that never existed is never taken for another.
 11. The heading gives the corrections that the times shown really got.
 12. `--ahead` never narrows a bound, and the marks still go by the bounds.
+13. One-way messages move a clock no further than needed.
 
 Rule 4 and rule 5 take the evidence at its word: the patterns name real messages, the first send of
 each is in the logs, no clock wanders further than it's allowed to, and an empty or indented line
@@ -93,10 +93,11 @@ Clocks and messages
   unless `--wander` says more, and the heading says so. That isn't a contradiction.
 - `--max-skew` is applied to each clock as it was when furthest ahead, and a clock may then be behind
   that by all of its wander. So it doesn't limit how far one clock wanders from a steadier one.
-- A clock is left alone if that fits all the evidence. Otherwise messages are taken to be as quick
-  one way as the other, as far as the evidence allows. If they only go one way, it's corrected as
-  little as it can be. The first log's clock and those with `--ahead` are settled first, and then the
-  others in the order of their first logs.
+- The first log's clock and those with `--ahead` are settled first, and then the others in the order
+  of their first logs.
+- A clock is left alone if that fits all the evidence. Otherwise, if messages bound it on both sides
+  against one settled clock, directly or through other logs, they're taken to be as quick one way as
+  the other, as far as the evidence allows. Any other clock gets the correction nearest 0 that fits.
 - The heading compares each clock with the first log named before it that bounds it. A machine's
   later logs are only said to have the same clock as its first.
 - A line may send or receive several messages, and a message may be received several times. A receipt

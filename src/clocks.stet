@@ -12,7 +12,11 @@ import ./truth { Instant, World }
 data Bound { most: Micros, route: List<Size> }
 
 // For logs a and b, `bounds[a][b]` limits b's lead over a. None can be tightened by way of a third.
-pub type Clocks { bounds: List<List<Bound?>> }
+pub type Clocks {
+  bounds: List<List<Bound?>>,
+  groups: List<Size>,                  // the first log that messages bound each against, both ways
+  two_way_bounds: List<List<Bound?>>,  // the bounds without the messages from one group to another
+}
 
 // The clock of `to` leads that of `from` by at most this much, as a chain of messages shows. If
 // there are none, it was promised, or the logs share a clock.
@@ -103,24 +107,26 @@ fn direct_bound(events: Events, earliest: causes.Limits, promise: Micros?, to: S
   causes.sooner(best_witness(events, earliest, to)?.most, promise)
 }
 
-fn direct_bounds(
-  events: Events,
-  order: [Place],
-  machines: [Size],
-  promise: Micros?,
-  from: Size,
-) -> List<Bound?> {
+// What messages and shared clocks show, with no promise.
+fn direct_bounds(events: Events, order: [Place], machines: [Size], from: Size) -> List<Bound?> {
   claim result.size == events.size and if from < events.size { result[from]?.most == 0 }
   claim every world: World {
-    if world.fits(events) and world.keeps(machines, promise) { row_holds(result, world, from) }
+    if world.fits(events) and world.keeps(machines, none) { row_holds(result, world, from) }
   }
 
   earliest = earliest_by(events, order, from)
   List.filled_by(events.size, to => {
     if to == from { return Bound { most: 0, route: [] } }
-    direct_bound(events, earliest, promised(machines, promise, from, to), to)
+    direct_bound(events, earliest, promised(machines, none, from, to), to)
       .map(most => Bound { most, route: [to] })
   })
+}
+
+fn with_promise(direct: [List<Bound?>], promise: Micros?) -> List<List<Bound?>> {
+  List.filled_by(direct.size, from => List.filled_by(direct.size, to => {
+    if to == from { return Bound { most: 0, route: [] } }
+    causes.sooner(direct[from][to]?.most, promise).map(most => Bound { most, route: [to] })
+  }))
 }
 
 fn explain(events: Events, order: [Place], promise: Micros?, from: Size, to: Size) -> Comparison {
@@ -183,6 +189,35 @@ fn tighten(edit bounds: List<List<Bound?>>) -> List<Size>? {
   none
 }
 
+// Returns, for each log, the first one that it's bounded against on both sides, directly or through
+// others. So all messages between two groups go the same way.
+fn two_way_groups(direct: [List<Bound?>]) -> List<Size> {
+  var reaches = direct.map(row => row.map(bound => bound is not none))
+  count = direct.size
+  for via in 0..count {
+    for from in 0..count {
+      if not reaches[from][via] { continue }
+      for to in 0..count {
+        if reaches[via][to] { reaches[from][to] = true }
+      }
+    }
+  }
+
+  List.filled_by(count, log => {
+    for other in 0..log {
+      if reaches[log][other] and reaches[other][log] { return other }
+    }
+
+    log
+  })
+}
+
+fn within_groups(direct: [List<Bound?>], groups: [Size]) -> List<List<Bound?>> {
+  List.filled_by(direct.size, from => List.filled_by(direct.size, to => {
+    if groups[from] == groups[to] { direct[from][to] } else { none }
+  }))
+}
+
 // The times in each log of `events` mustn't go down, and `order` is one that merge.interleave gave.
 // Logs that have the same number in `machines` share a clock. `promise` is the most that any clock
 // can lead another by, if the engineer knows.
@@ -196,13 +231,16 @@ pub fn Clocks.compare(
     if world.fits(events) and world.keeps(machines, promise) { succeeds and result.hold(world) }
   }
 
-  var bounds =
-    List.filled_by(events.size, from => direct_bounds(events, order, machines, promise, from))
+  direct = List.filled_by(events.size, from => direct_bounds(events, order, machines, from))
+  var bounds = with_promise(direct, promise)
   if tighten(edit bounds) is some(circle) {
     fail Clash { comparisons: explain_route(events, order, machines, promise, circle) }
   }
 
-  Clocks { bounds }
+  groups = two_way_groups(direct)
+  var two_way_bounds = with_promise(within_groups(direct, groups), promise)
+  _ = tighten(edit two_way_bounds)  // With fewer bounds, there's no clash either.
+  Clocks { bounds, groups, two_way_bounds }
 }
 
 // The most that the clock of `log` can lead that of `other` by, or none if nothing limits it.
@@ -299,13 +337,27 @@ fn Span.nearest_to(self, lead: Micros) -> Micros {
   max(lowered, @least else lowered)
 }
 
-fn Span.middle(self) -> Micros {
-  low = @least else return @most else 0
-  (low + (@most else low)) / 2
+fn Span.middle(self) -> Micros? { ((try @least) + (try @most)) / 2 }
+
+// The lead at which messages are as quick in one direction as in the other. There's none unless
+// they go both ways between this clock and one that's settled.
+fn Clocks.balanced_lead(self, log: Size, settled: [Micros?], wanders: [Micros]) -> Micros? {
+  // The bounds are for clocks at their furthest ahead, so their own middle is skewed by wander.
+  var at_any_time = Span {}, has_round_trip = false
+  for other, found in settled {
+    lead = found else continue
+    if @groups[other] == @groups[log] { has_round_trip = true }
+    at_any_time.narrow(
+      @two_way_bounds[log][other].map(it => lead - it.most - wanders[log]),
+      @two_way_bounds[other][log].map(it => lead + it.most + wanders[other]),
+    )
+  }
+
+  if has_round_trip { at_any_time.middle() } else { none }
 }
 
 // Chooses a lead that fits those that are settled. A clock is left alone unless the evidence says
-// that it's wrong. Then messages are taken to be as quick in one direction as in the other.
+// that it's wrong. Then it's as near as it can be to its balanced lead, or to 0 if it has none.
 fn Clocks.likely_lead(
   self,
   log: Size,
@@ -313,18 +365,22 @@ fn Clocks.likely_lead(
   wanders: [Micros],
   promise: Micros?,
 ) -> Micros {
-  // The bounds are for clocks at their furthest ahead, so their own middle is skewed by wander.
-  var possible = Span {}, at_any_time = Span {}, allowed = Span {}
+  var possible = Span {}, allowed = Span {}
   for other, found in settled {
     lead = found else continue
-    least = @least_lead(log, other).map(it => lead + it)
-    most = @most_lead(log, other).map(it => lead + it)
-    possible.narrow(least, most)
-    at_any_time.narrow(least.map(it => it - wanders[log]), most.map(it => it + wanders[other]))
+    possible.narrow(
+      @least_lead(log, other).map(it => lead + it),
+      @most_lead(log, other).map(it => lead + it),
+    )
     allowed.narrow(none, promise.map(skew => lead + skew))
   }
 
-  wanted = if possible.nearest_to(0) == 0 { 0 } else { at_any_time.middle() }
+  wanted = if possible.nearest_to(0) == 0 {
+    0
+  } else {
+    @balanced_lead(log, settled, wanders) else 0
+  }
+
   allowed.nearest_to(possible.nearest_to(wanted))
 }
 

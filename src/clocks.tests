@@ -89,6 +89,17 @@ test "a promise bounds what the messages don't" {
   expect clocks.least_lead(1, 0) == -50 and clocks.most_lead(1, 0) == -30
 }
 
+test "messages that go round three clocks bound each on both sides" {
+  events: Events = [[at(100), at(130, (2, 0))], [at(160, (0, 0))], [at(220, (1, 0))]]
+  expect compared(events).steady_leads() == [0, 45, 97]
+}
+
+test "a message one way limits a round trip's correction, and doesn't shift its middle" {
+  (received, lead) = each((150, 55), (130, 70))
+  events: Events = [[at(100), at(190, (2, 0))], [at(received, (2, 0))], [at(200, (0, 0))]]
+  expect compared(events).steady_leads() == [0, 0, lead]
+}
+
 test "a reply that's back before the work is done is a clash" {
   request = Message { sent: Place { log: 0, line: 0 }, received: Place { log: 1, line: 0 } }
   reply = Message { sent: Place { log: 1, line: 1 }, received: Place { log: 0, line: 1 } }

@@ -401,37 +401,58 @@ fn Model.allows(self, given: Map<Size, Int>) -> Bool {
 }
 
 // Each log's correction. Those that are given come first. Another machine is left alone if that
-// fits the machines before it. Otherwise it gets the nearest that fits to the middle of its bounds,
-// or to its only bound. If nothing fits, it gets its lower bound, up to
-// --max-skew.
-fn Model.corrections(self, given: Map<Size, Int>) -> List<Int> {
-  var settled = copy given
+// fits the machines before it. Otherwise it gets the nearest that fits to 0, or, if messages bound
+// it on both sides against one of them, to the middle of the bounds that it has without one-way
+// messages. If nothing fits, it gets its lower bound, up to --max-skew.
+fn Story.corrections(self) -> List<Int> {
+  model = Model.of(self)
+  by_messages = Model.of(Story { ..self, max_skew: none })
+  two_way = by_messages.without_one_way_bounds(@max_skew)
+  var settled = @given()
   for machine in @machines {
     if settled.has(machine) { continue }
-    var least = -unlimited, most = unlimited, lows = List<Int>(), highs = List<Int>()
+    var least = -unlimited, most = unlimited, low = -unlimited, high = unlimited
     for other, lead in settled {
-      if @most_lead(other, machine) < unlimited {
-        least = max(least, lead - @most_lead(other, machine))
-        lows.push(lead - @most_lead(other, machine) - @wanders[machine])
-      }
-
-      if @most_lead(machine, other) < unlimited {
-        most = min(most, lead + @most_lead(machine, other))
-        highs.push(lead + @most_lead(machine, other) + @wanders[other])
-      }
+      least = max(least, lead - model.most_lead(other, machine))
+      most = min(most, lead + model.most_lead(machine, other))
+      low = max(low, lead - two_way.most_lead(other, machine) - model.wanders[machine])
+      high = min(high, lead + two_way.most_lead(machine, other) + model.wanders[other])
     }
 
-    ends = [lows.max(), highs.min()].filter_map(it => it)
+    has_round_trip = settled.keys().any(other => by_messages.bounds_both_ways(machine, other))
     settled[machine] = if least <= 0 <= most {
       0
     } else if least > most {
       min(least, (settled.values().min() else 0) + (@max_skew else unlimited))
     } else {
-      (ends.sum() / ends.size).clamp(least, most)
+      (if has_round_trip { (low + high) / 2 } else { 0 }).clamp(least, most)
     }
   }
 
   @machines.map(machine => settled.get(machine) else panic("each is settled"))
+}
+
+fn Model.bounds_both_ways(self, a: Int, b: Int) -> Bool {
+  @most_lead(a, b) < unlimited and @most_lead(b, a) < unlimited
+}
+
+// A model of just the clocks, from one that has no --max-skew.
+fn Model.without_one_way_bounds(self, max_skew: Int?) -> Model {
+  count = @machines.size
+  var model = Model {
+    ..self,
+    most: List.filled_by(count, a => List.filled_by(count, b => {
+      min(
+        if @bounds_both_ways(a, b) { @most_lead(a, b) } else { unlimited },
+        max_skew else unlimited,
+      )
+    })),
+    causes: List.filled(count, List.filled(count, false)),
+    max_skew,
+  }
+
+  model.close()
+  model
 }
 
 fn Story.expect_real(self, message: Message) {
@@ -566,7 +587,7 @@ fn Story.expect_shared_clocks_named(self, clash: Clash, printed: Str) {
 // taken.
 fn Story.expect_times(self, timeline: Timeline, model: Model) {
   leads = timeline.corrections.map(it => Int(it))
-  expect leads == model.corrections(@given())
+  expect leads == @corrections()
 
   var shown = List.filled(@lines.size, 0)
   for row in timeline.rows { shown[@index_of(row.place)] = row.time.micros() - 1_000_000 }
