@@ -1,5 +1,6 @@
 // These tests run the real main on a simulated machine, where today is 2027-03-01.
 import random
+import system
 import time
 import server/scenarios { CommandResult, run_command, start_command, write_file }
 import ./zones
@@ -1016,6 +1017,29 @@ test "a figure from local times can be worked out from the report" (seed: Int) w
     report = run_command("{arrows} --machine m --near {time.date(sent)} {logs}").stderr
     figure = quoted_seconds(report, "b:1") + 1 - quoted_seconds(report, "a:1")
     expect report.contains("b's clock minus a's is less than {figure}s, ")
+  })
+}
+
+test "names that differ in a letter outside ASCII are different identifiers" with scenarios {
+  a = "2026-12-30 09:59:00.000 ask job=müller\n2026-12-30 10:00:05.000 ask job=möller\n"
+  with_logs(a, "2026-12-30 10:00:00.000 reçu job=möller\n", scene: () => {
+    received = "{each("re[çc]u", "re.u", "reçu")} job=([[:alnum:]]+)"
+    expect run_command("-f '%F %T.%f' a -s q 'ask job=([[:alnum:]]+)' b -r q '{received}'")
+      == printed("""
+        # 1 receipt matched to a send
+        # b's clock minus a's is at most -4.999s, and is taken as -4.999s
+        2026-12-30T09:59:00.000Z   a:1  2026-12-30 09:59:00.000 ask job=müller
+        2026-12-30T10:00:05.000Z   a:2  2026-12-30 10:00:05.000 ask job=möller
+        2026-12-30T10:00:05.000Z   b:1  2026-12-30 10:00:00.000 reçu job=möller
+        """)
+  })
+}
+
+test "an expression that isn't UTF-8 is a bad option" with scenarios {
+  with_logs("1 x\n", scene: () => {
+    latin_1 = system.decode_file_name(concat(["re", [0xe7], "u (.)"]))
+    found = run_command("-f %s a {each("-s q", "-r q", "--date-in")} '{latin_1}'")
+    expect found.exit_code == 2 and found.stderr.ends_with("it isn't UTF-8\n")
   })
 }
 
