@@ -1035,6 +1035,26 @@ test "names that differ in a letter outside ASCII are different identifiers" wit
   })
 }
 
+// The first letter of each, and how many follow it without a gap.
+const alphabets: List<(Char, Int)> = [
+  ('a', 26), ('à', 23), ('α', 17), ('а', 32), ('ա', 38), ('א', 27), ('ا', 20), ('क', 37), ('ก', 46),
+  ('ა', 33), ('ぁ', 86), ('一', 20_000), ('가', 11_172), ('𐐨', 40),
+]
+
+test "in any alphabet, a receipt is shown below its own send" (seed: Int) with scenarios {
+  var rng = random.new(seed)
+  (first, count) = alphabets[rng.below(alphabets.size)]
+  letters = List.filled_by(count, i => Char.of(u32(Int(first) + i)) else panic("it's a letter"))
+  stem = List.filled_by(rng.below(4), _ => "{letters[rng.below(count)]}").join("")
+  last = 1 + rng.below(count - 1)
+  (other, name) = ("x{stem}{letters[rng.below(last)]}", "x{stem}{letters[last]}")
+  with_logs("1 >{other}.\n9 >{name}.\n", "5 <{name}.\n", scene: () => {
+    id = ["[[:alpha:]]+", "[[:alnum:]]+", `\w+`, "[x{first}-{letters[count - 1]}]+"][rng.below(4)]
+    output = run_command("-f %s -s m '>({id})' -r m '<({id})' a b").stdout
+    expect output.starts_with("# 1 receipt matched") and output.ends_with("b:1  5 <{name}.\n")
+  })
+}
+
 test "an expression that isn't UTF-8 is a bad option" with scenarios {
   with_logs("1 x\n", scene: () => {
     latin_1 = system.decode_file_name(concat(["re", [0xe7], "u (.)"]))

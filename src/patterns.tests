@@ -1,4 +1,5 @@
 // These tests call the real glibc.
+import random
 
 fn captured(expression: Str, text: Str) -> List<Text> {
   lines = text.bytes.lines().map(line => copy line)
@@ -23,4 +24,71 @@ test "a group that matches nothing is passed over" {
 
 test "an expression has to be valid, with one group" {
   expect Pattern.compile(each("(", "([)", "id", "(a)(b)", "(a)\0")) fails glue.LibraryError { .. }
+}
+
+// Characters of one to four bytes. In a line, ? and ! become Latin-1's ç and ü, which aren't UTF-8.
+const characters = "az7_- çüяж中𐐷€—?!"
+
+// Each way to match one character, and those that it should.
+const atoms: List<(Text, Text)> = [
+  (".", characters),
+  ("[^ ]", "az7_-çüяж中𐐷€—?!"),
+  ("[^ü中]", "az7_- çяж𐐷€—?!"),
+  ("ü", "ü"),
+  ("𐐷", "𐐷"),
+  ("[ça]", "aç"),
+  ("[a-z]", "az"),
+  ("[а-я]", "яж"),
+  ("[z-ç-]", "z-ç"),
+  ("[^à-ÿ一-龥]", "az7_- яж𐐷€—?!"),
+  ("[[:alpha:]]", "azçüяж中𐐷"),
+  ("[[:alnum:]-]", "az7-çüяж中𐐷"),
+  ("[^[:alpha:]]", "7_- €—?!"),
+  ("[[:lower:]]", "azçüяж𐐷"),
+  ("[[:digit:]]", "7"),
+  (`\w`, "az7_çüяж中𐐷"),
+  (`\W`, "- €—?!"),
+]
+
+fn line_bytes(line: [Char]) -> List<u8> {
+  var bytes = List<u8>()
+  for c in line {
+    match c {
+      '?' => bytes.push(0xe7)
+      '!' => bytes.push(0xfc)
+      else => bytes.extend("{c}")
+    }
+  }
+
+  bytes
+}
+
+test "an expression finds the runs of whole characters that a plain search does" (seed: Int) {
+  var rng = random.new(seed)
+  pool = characters.char_list()
+
+  // Lines that are all ASCII are mixed with lines that aren't.
+  lines = List.filled_by(6, _ => {
+    choices = [6, pool.size - 2, pool.size][rng.below(3)]
+    List.filled_by(rng.below(10), _ => pool[rng.below(choices)])
+  })
+
+  for (atom, members) in atoms {
+    (repeat, least, most) = [("", 1, 1), ("?", 1, 1), ("\{2}", 2, 2), ("*", 1, 9)][rng.below(4)]
+    var expected = List<Capture>()
+    for line, text in lines {
+      var at = 0
+      while at < text.size {
+        run = min(text[at..].find_where(c => not members.contains("{c}")) else text.size - at, most)
+        if run >= least {
+          start = line_bytes(text[..at]).size
+          expected.push(Capture { line, start, end: line_bytes(text[..at + run]).size })
+        }
+
+        at += max(run, 1)
+      }
+    }
+
+    expect Expression.parse("({atom}{repeat})").captures(lines.map(line_bytes)) == expected
+  }
 }
