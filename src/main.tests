@@ -1037,8 +1037,20 @@ test "names that differ in a letter outside ASCII are different identifiers" wit
 
 // The first letter of each, and how many follow it without a gap.
 const alphabets: List<(Char, Int)> = [
-  ('a', 26), ('à', 23), ('α', 17), ('а', 32), ('ա', 38), ('א', 27), ('ا', 20), ('क', 37), ('ก', 46),
-  ('ა', 33), ('ぁ', 86), ('一', 20_000), ('가', 11_172), ('𐐨', 40),
+  ('a', 26),
+  ('à', 23),
+  ('α', 17),
+  ('а', 32),
+  ('ա', 38),
+  ('א', 27),
+  ('ا', 20),
+  ('क', 37),
+  ('ก', 46),
+  ('ა', 33),
+  ('ぁ', 86),
+  ('一', 20_000),
+  ('가', 11_172),
+  ('𐐨', 40),
 ]
 
 test "in any alphabet, a receipt is shown below its own send" (seed: Int) with scenarios {

@@ -2,6 +2,7 @@
 // applies to that log alone.
 
 import cli
+import system
 import time
 import zone { Zone }
 import ./formats { DateFormat }
@@ -66,8 +67,13 @@ fn parse_format(text: Str) -> DateFormat {
 }
 
 fn parse_expression(text: cli.AnyText) -> Expression {
-  Expression.parse(text.text()) catch problem {
-    fail BadOption { message: "can't use the expression '{text.text()}': {problem.message}" }
+  bytes = system.raw_name_bytes(text.text())
+  written = bytes.utf8() else fail BadOption {
+    message: "can't use the expression '{bytes.utf8_lossy()}': it isn't UTF-8",
+  }
+
+  Expression.parse(written) catch problem {
+    fail BadOption { message: "can't use the expression '{written}': {problem.message}" }
   }
 }
 
