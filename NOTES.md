@@ -7,7 +7,7 @@
 
 ## Rules that must always hold
 1. Every line of my logs appears exactly once, in its original order within its own log.
-2. A message is never shown received before it was sent.
+2. A message is never shown received before it was sent, whatever alphabet its identifier is in.
 3. If my evidence can't all be true, I'm told so, and shown the lines. If it can be, I get a timeline.
 4. Each clock's real error is within the bounds that I'm given.
 5. Neighboring lines are marked exactly when they could have happened the other way round.

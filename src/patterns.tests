@@ -22,6 +22,16 @@ test "a group that matches nothing is passed over" {
   expect captured("x|(y)", "xy") == ["0:y"]
 }
 
+test "a stray byte is one character, and only equals itself" {
+  lines: List<List<u8>> = [[0x80, 0xe2, 0x82, 0xed, 0xa0, 0x80, 0xc3], ['a', 0xfc, 0xf6, 0xf6]]
+  expect Expression.parse("^(.\{7})$").captures(lines) == [Capture { line: 0, start: 0, end: 7 }]
+  expect Expression.parse(`(.)\1`).captures(lines) == [Capture { line: 1, start: 2, end: 3 }]
+}
+
+test "a range has to go upward, and can't start where another ends" {
+  expect Expression.parse(each("([я-а])", "([я-a])", "([а-в-я])")) fails glue.LibraryError { .. }
+}
+
 test "an expression has to be valid, with one group" {
   expect Pattern.compile(each("(", "([)", "id", "(a)(b)", "(a)\0")) fails glue.LibraryError { .. }
 }
