@@ -1,6 +1,7 @@
 // Rewrites an expression so that glibc reads it as meant. In its C.UTF-8 locale, glibc refuses a
-// range such as [а-я] that goes outside ASCII, so that becomes a list of its characters. A mistake
-// in the expression is left in, for glibc to report.
+// range such as [а-я] that goes outside ASCII, so that becomes a list of its characters. And it
+// doesn't count all the marks that combine with letters, so those are added wherever letters are. A
+// mistake in the expression is left in, for glibc to report.
 
 const last_ascii = 0x7f
 
@@ -12,8 +13,8 @@ fn all_chars(first: Int, last: Int) -> Text {
 
 // A character, or an item of a list such as [:alpha:] or [.-.], and the text that follows it.
 fn next_item(text: Str) -> (Str, Str) {
-  for mark in [":", ".", "="] {
-    if text.starts_with("[{mark}") and text[2..].find_bytes("{mark}]") is some(size) {
+  for sign in [":", ".", "="] {
+    if text.starts_with("[{sign}") and text[2..].find_bytes("{sign}]") is some(size) {
       return (text[..size + 4], text[size + 4..])
     }
   }
@@ -41,7 +42,7 @@ fn range(first: Str, last: Str) -> Text {
 }
 
 // Rewrites a list's items, the first of which may be a ]. Returns the text from its closing ] on.
-fn add_items(edit out: Text, items: Str) -> Str {
+fn add_items(edit out: Text, items: Str, marks: Str) -> Str {
   var rest = items
   loop {
     (item, after) = next_item(rest)
@@ -50,6 +51,7 @@ fn add_items(edit out: Text, items: Str) -> Str {
       out.add(range(item, last))
       rest = beyond
     } else {
+      if item is "[:alpha:]" | "[:alnum:]" { out.add(marks) }
       out.add(item)
       rest = after
     }
@@ -58,23 +60,26 @@ fn add_items(edit out: Text, items: Str) -> Str {
   }
 }
 
-pub fn spell_out(expression: Str) -> Text {
+// `marks` has the characters that should count as letters too.
+pub fn spell_out(expression: Str, marks: Str = "") -> Text {
   var out = "", rest = expression
   while not rest.is_empty() {
     if rest.starts_with("[") {
       opening = if rest.starts_with("[^") { "[^" } else { "[" }
       out.add(opening)
-      rest = add_items(edit out, rest[opening.size..])
-    } else {
-      size = if rest.starts_with("\\") {
-        1 + next_char(rest[1..]).0.size
-      } else {
-        next_char(rest).0.size
-      }
-
-      out.add(rest[..size])
-      rest = rest[size..]
+      rest = add_items(edit out, rest[opening.size..], marks)
+      continue
     }
+
+    backslash = if rest.starts_with("\\") { 1 } else { 0 }
+    item = rest[..backslash + next_char(rest[backslash..]).0.size]
+    out.add(match item {
+      `\w` => "[{marks}[:alnum:]_]"
+      `\W` => "[^{marks}[:alnum:]_]"
+      else => item
+    })
+
+    rest = rest[item.size..]
   }
 
   out

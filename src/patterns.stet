@@ -1,6 +1,7 @@
 // POSIX extended regular expressions, from glibc. patterns.c answers the port.
 
 import glue
+import unicode
 import ./brackets
 
 // An expression with exactly one group in parentheses, which marks the text that's wanted.
@@ -20,9 +21,8 @@ pub port Patterns {
 // The text of a pattern that's known to compile. Unlike a Pattern, it can be copied.
 pub type Expression { text: Text }
 
-pub fn Expression.parse(written: Str) -> Expression {
-  text = brackets.spell_out(written)
-  pattern = Pattern.compile(text)
+pub fn Expression.parse(text: Str) -> Expression {
+  pattern = Pattern.compile(brackets.spell_out(text))
   _ = take pattern
   Expression { text }
 }
@@ -53,8 +53,29 @@ fn original_offset(starts: [Size], at: Size) -> Size {
   at - (stand_in_size - 1) * starts.partition_point(start => start < at)
 }
 
+// Accents, vowel signs and the like, and the two joiners that Persian and Indic words may have.
+fn is_mark(char: Char) -> Bool {
+  unicode.category(char).label.starts_with("M") or char is '\u{200c}' | '\u{200d}'
+}
+
+// glibc searches a list from end to end, so it's given only the marks that it will meet.
+fn marks_in(lines: [List<u8>]) -> Text {
+  var marks = Set<Char>()
+  for line in lines {
+    if line.is_ascii() { continue }
+    for char in line.utf8_lossy().chars {
+      if is_mark(char) { marks.add(char) }
+    }
+  }
+
+  marks.map(mark => "{mark}").join("")
+}
+
 pub fn Expression.captures(self, lines: [List<u8>]) -> List<Capture> {
-  pattern = Pattern.compile(@text) catch _ { panic("it compiled before") }
+  pattern = Pattern.compile(brackets.spell_out(@text, marks_in(lines))) catch _ {
+    panic("it compiled before")
+  }
+
   if lines.all(line => line.utf8() is not none) { return pattern.captures(lines) }
 
   var texts = List<List<u8>>(), starts = List<List<Size>>()

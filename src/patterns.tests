@@ -28,6 +28,13 @@ test "a stray byte is one character, and only equals itself" {
   expect Expression.parse(`(.)\1`).captures(lines) == [Capture { line: 1, start: 2, end: 3 }]
 }
 
+test "a word isn't cut short at a mark that combines with its letters" {
+  word = each("mu\u{308}ller", "कर्म", "சென்னை", "น้ำ", "می\u{200c}رود")
+  expression = Expression.parse(each("([[:alpha:]]+)", "([[:alnum:]]+)", `(\w+)`))
+  expect expression.captures([concat(["{word}."])])
+    == [Capture { line: 0, start: 0, end: word.size }]
+}
+
 test "a range has to go upward, and can't start where another ends" {
   expect Expression.parse(each("([я-а])", "([я-a])", "([а-в-я])")) fails glue.LibraryError { .. }
 }
@@ -37,26 +44,26 @@ test "an expression has to be valid, with one group" {
 }
 
 // Characters of one to four bytes. In a line, ? and ! become Latin-1's ç and ü, which aren't UTF-8.
-const characters = "az7_- çüяж中𐐷€—?!"
+const characters = "az7_- çüяж中𐐷\u{308}€—?!"
 
 // Each way to match one character, and those that it should.
 const atoms: List<(Text, Text)> = [
   (".", characters),
-  ("[^ ]", "az7_-çüяж中𐐷€—?!"),
-  ("[^ü中]", "az7_- çяж𐐷€—?!"),
+  ("[^ ]", "az7_-çüяж中𐐷\u{308}€—?!"),
+  ("[^ü中]", "az7_- çяж𐐷\u{308}€—?!"),
   ("ü", "ü"),
   ("𐐷", "𐐷"),
   ("[ça]", "aç"),
   ("[a-z]", "az"),
   ("[а-я]", "яж"),
   ("[z-ç-]", "z-ç"),
-  ("[^à-ÿ一-龥]", "az7_- яж𐐷€—?!"),
-  ("[[:alpha:]]", "azçüяж中𐐷"),
-  ("[[:alnum:]-]", "az7-çüяж中𐐷"),
+  ("[^à-ÿ一-龥]", "az7_- яж𐐷\u{308}€—?!"),
+  ("[[:alpha:]]", "azçüяж中𐐷\u{308}"),
+  ("[[:alnum:]-]", "az7-çüяж中𐐷\u{308}"),
   ("[^[:alpha:]]", "7_- €—?!"),
   ("[[:lower:]]", "azçüяж𐐷"),
   ("[[:digit:]]", "7"),
-  (`\w`, "az7_çüяж中𐐷"),
+  (`\w`, "az7_çüяж中𐐷\u{308}"),
   (`\W`, "- €—?!"),
 ]
 
