@@ -358,6 +358,49 @@ test "a message that's passed on to a third clock is no reply" with scenarios {
   })
 }
 
+// A request and its reply put the second log's clock 30 seconds ahead.
+const caller = "2026-12-30 10:00:00.000 ask id=1\n2026-12-30 10:00:00.020 got id=2\n"
+  + "2026-12-30 10:00:10.000 timeout\n"
+
+const fast_server = "2026-12-30 10:00:30.010 got id=1\n2026-12-30 10:00:30.010 ask id=2\n"
+  + "2026-12-30 10:00:35.000 disk full\n"
+
+test "--wander doesn't cancel a correction that every message agrees on" with scenarios {
+  with_logs(caller, fast_server, scene: () => {
+    expect run_command("{asks} --wander 1m a b") == printed("""
+      # 2 receipts matched to a send
+      # b's clock minus a's is at least -90.011s and at most 150.011s, and is taken as 30s
+      # ? marks a line that may have come before the one above it
+      2026-12-30T10:00:00.000Z   a:1  2026-12-30 10:00:00.000 ask id=1
+      2026-12-30T10:00:00.010Z   b:1  2026-12-30 10:00:30.010 got id=1
+      2026-12-30T10:00:00.010Z   b:2  2026-12-30 10:00:30.010 ask id=2
+      2026-12-30T10:00:00.020Z   a:2  2026-12-30 10:00:00.020 got id=2
+      2026-12-30T10:00:05.000Z ? b:3  2026-12-30 10:00:35.000 disk full
+      2026-12-30T10:00:10.000Z ? a:3  2026-12-30 10:00:10.000 timeout
+      """)
+  })
+}
+
+test "nor does a slow request that's stamped at its start" with scenarios {
+  a = caller + "2026-12-30 10:01:05.000 GET /health\n2026-12-30 10:00:05.000 GET /report took 60s\n"
+  with_logs(a, fast_server, scene: () => {
+    expect run_command("{asks} a b") == printed("""
+      # 2 receipts matched to a send
+      # a goes back by 60s, so its clock wanders at least that much
+      # b's clock minus a's is at least -30.011s and at most 90.011s, and is taken as 30s
+      # ? marks a line that may have come before the one above it
+      2026-12-30T10:00:00.000Z   a:1  2026-12-30 10:00:00.000 ask id=1
+      2026-12-30T10:00:00.010Z   b:1  2026-12-30 10:00:30.010 got id=1
+      2026-12-30T10:00:00.010Z   b:2  2026-12-30 10:00:30.010 ask id=2
+      2026-12-30T10:00:00.020Z   a:2  2026-12-30 10:00:00.020 got id=2
+      2026-12-30T10:00:05.000Z ? b:3  2026-12-30 10:00:35.000 disk full
+      2026-12-30T10:00:10.000Z ? a:3  2026-12-30 10:00:10.000 timeout
+      2026-12-30T10:01:05.000Z   a:4  2026-12-30 10:01:05.000 GET /health
+      2026-12-30T10:01:05.000Z   a:5  2026-12-30 10:00:05.000 GET /report took 60s
+      """)
+  })
+}
+
 test "a line with no date may have been written at any time before the next date" with scenarios {
   a = "2026-12-31 10:00:00.000 ready\npanic: out of memory\n\tmain.go:88\n"
     + "2026-12-31 10:05:01.000 ready"
