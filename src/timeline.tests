@@ -219,7 +219,7 @@ test "a true story gets a timeline that never misleads" (seed: Int) {
   }
 }
 
-// Allowing for wander adds no evidence. It may let a clock be left alone, and that's all.
+// Allowing for wander adds no evidence.
 test "two steady clocks get the same correction, whatever wander is allowed for" (seed: Int) {
   var rng = random.new(seed), lines = List<Line>(), real_time = 100_000
   errors = [rng.below(20_000), rng.below(20_000)]
@@ -234,11 +234,7 @@ test "two steady clocks get the same correction, whatever wander is allowed for"
   steady = Story { lines, machines: [0, 1], wanders: [0, 0], max_skew: none }
   wanders = List.filled_by(2, _ => rng.below(2) * rng.below(50_000))
   timeline = Story { ..steady, wanders }.timeline()
-  known = timeline.disagreements[1] else panic("they talk")
-  least = (known.least else panic("b replies")) + wanders[1]
-  most = (known.most else panic("a calls")) - wanders[0]
-  expect timeline.corrections[1]
-    == if least <= 0 <= most { 0 } else { steady.timeline().corrections[1] }
+  expect timeline.corrections == steady.timeline().corrections
 }
 
 // Reads the length of time that follows some words of a heading, in microseconds.
@@ -747,6 +743,35 @@ test "one-way messages that the corrections already fit don't change them" (seed
     leads = without.timeline().corrections catch AheadConflict(_) { continue }
     if Model.of(story).allows(Map.of(story.machines, it => (it, Int(leads[it])))) {
       expect story.timeline().corrections == leads
+    }
+  }
+}
+
+// Adds a line to a log twice: once with the latest stamp above it, and once with an earlier one.
+fn with_late_line(story: Story, log: Size, edit rng: random.Rng) -> (Story, Story) {
+  index = story.log(log).sorted_by(it => story.lines[it].stamp).last() else return (story, story)
+  repeated = Line { ..story.lines[index], senders: [] }
+  late = Line { ..repeated, stamp: repeated.stamp - 10_000 * (2 + rng.below(8)) }
+  (
+    Story { ..story, lines: story.lines + [repeated] },
+    Story { ..story, lines: story.lines + [late] },
+  )
+}
+
+test "where steady clocks fit, wander changes no correction and no time" (seed: Int) {
+  var rng = random.new(seed)
+  for _ in 0..5 {
+    var story = quiet_story(edit rng)
+    if rng.below(2) == 0 { coarsen(edit story) }
+    (steady, goes_back) = with_late_line(story, rng.below(story.log_count()), edit rng)
+    if Model.of(steady).verdict() == "clash" { continue }
+    expected = steady.timeline() catch AheadConflict(_) { continue }
+    wanders = List.filled_by(story.log_count(), _ => rng.below(2) * rng.below(50_000))
+    for other in [Story { ..steady, wanders }, goes_back, Story { ..goes_back, wanders }] {
+      timeline = other.timeline()
+      expect timeline.corrections == expected.corrections
+      expect timeline.rows.map(it => (it.place, it.time))
+        == expected.rows.map(it => (it.place, it.time))
     }
   }
 }
