@@ -19,6 +19,7 @@
 11. The heading gives the corrections that the times shown really got.
 12. `--ahead` never narrows a bound, and the marks still go by the bounds.
 13. One-way messages move a clock no further than needed.
+14. Where steady clocks fit, wander changes no correction.
 
 Rule 4 and rule 5 take the evidence at its word: the patterns name real messages, the first send of
 each is in the logs, no clock wanders further than it's allowed to, and an empty or indented line
@@ -93,6 +94,9 @@ Clocks and messages
   unless `--wander` says more, and the heading says so. That isn't a contradiction.
 - `--max-skew` is applied to each clock as it was when furthest ahead, and a clock may then be behind
   that by all of its wander. So it doesn't limit how far one clock wanders from a steadier one.
+- If the evidence and every `--ahead` would also fit with no wander at all, the corrections are those
+  of such steady clocks. For that, a line that goes back counts as having the latest stamp above it,
+  to its own number of places if it has more. Otherwise they're all chosen with wander allowed for.
 - The first log's clock and those with `--ahead` are settled first, and then the others in the order
   of their first logs.
 - A clock is left alone if that fits all the evidence. Otherwise, if messages bound it on both sides

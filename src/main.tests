@@ -401,6 +401,21 @@ test "nor does a slow request that's stamped at its start" with scenarios {
   })
 }
 
+test "if steady clocks don't fit, a clock is left alone where its wander allows" with scenarios {
+  with_logs("10.000 >x\n11.000 <y", "70.000 <x\n75.000 >y", scene: () => {
+    (wander, taken) = each(("10s", "62s"), ("2m", "0s"))
+    expect run_command("{arrows} --wander {wander} a b").stdout.contains("is taken as {taken}\n")
+  })
+}
+
+test "a line that goes back isn't moved past its wander by a coarser stamp above it"
+    with scenarios {
+  with_logs("5 tick\n3.000 <x", "9.000 >x", scene: () => {
+    expect run_command("{arrows} a b {each("", "--wander 1m")}").stdout
+      .ends_with("1970-01-01T00:00:05.000Z   a:2  3.000 <x\n")
+  })
+}
+
 test "a line with no date may have been written at any time before the next date" with scenarios {
   a = "2026-12-31 10:00:00.000 ready\npanic: out of memory\n\tmain.go:88\n"
     + "2026-12-31 10:05:01.000 ready"

@@ -222,6 +222,23 @@ fn disagreement(clocks: Clocks, wanders: [Micros], promise: Micros?, log: Size) 
   none
 }
 
+// Compares the clocks as if none wandered. Returns none if the evidence or `given` rules that out.
+fn steady_clocks(
+  times: [Times],
+  matched: [Message],
+  order: [Place],
+  machines: [Size],
+  promise: Micros?,
+  given: [Micros?],
+) -> Clocks? {
+  no_wanders = List.filled(times.size, Micros(0))
+  steadied = times.map(log => Times { stamps: windows.steadied(log.stamps) })
+  events = events_of(steadied, no_wanders, matched)
+  clocks = Clocks.compare(events, order, machines, promise) catch _ { return none }
+  clocks.check(given, events, order, machines, no_wanders, promise) catch _ { return none }
+  clocks
+}
+
 // `machines` says which logs share a clock, and `wanders` how much each clock's error may change.
 // `given` has the corrections that aren't to be chosen.
 fn Timeline.infer(
@@ -309,7 +326,15 @@ fn Timeline.infer(
     fail AheadConflict { misfit, given, basis: Basis { times, machines, wanders } }
   }
 
-  leads = clocks.likely_leads(machines, wanders, promise, given)
+  // Wander widens the bounds, but has a say in the corrections only if steady clocks don't fit.
+  leads = if wanders.any(wander => wander > 0)
+      and steady_clocks(times, matches.messages, causes_first, machines, promise, given)
+        is some(steady) {
+    steady.likely_leads(machines, List.filled(times.size, Micros(0)), promise, given)
+  } else {
+    clocks.likely_leads(machines, wanders, promise, given)
+  }
+
   peaks = clocks.peak_leads(leads)
   var shown = schedule.shown_times(events, causes_first, leads)
   if peaks != leads {

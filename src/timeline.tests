@@ -428,6 +428,26 @@ fn Story.corrections(self) -> List<Int> {
   @machines.map(machine => settled.get(machine) else panic("each is settled"))
 }
 
+// The story with no wander, in which a line that goes back has the latest stamp above it.
+fn Story.steadied(self) -> Story {
+  var story = Story { ..self, wanders: @wanders.map(_ => 0) }
+  for i, edit line in story.lines {
+    above = @lines[..i].filter(it => it.log == line.log and it.start is :date)
+    latest = copy above.sorted_by(it => it.stamp).last() else continue
+    if line.stamp + line.resolution <= latest.stamp {
+      line.stamp = latest.stamp
+      line.resolution = min(line.resolution, latest.resolution)
+    }
+  }
+
+  story
+}
+
+fn Story.is_possible(self) -> Bool {
+  model = Model.of(self)
+  model.verdict() == "possible" and model.allows(@given())
+}
+
 fn Model.bounds_both_ways(self, a: Int, b: Int) -> Bool {
   @most_lead(a, b) < unlimited and @most_lead(b, a) < unlimited
 }
@@ -583,7 +603,8 @@ fn Story.expect_shared_clocks_named(self, clash: Clash, printed: Str) {
 // taken.
 fn Story.expect_times(self, timeline: Timeline, model: Model) {
   leads = timeline.corrections.map(it => Int(it))
-  expect leads == @corrections()
+  steady = @steadied()
+  expect leads == if steady.is_possible() { steady.corrections() } else { @corrections() }
 
   var shown = List.filled(@lines.size, 0)
   for row in timeline.rows { shown[@index_of(row.place)] = row.time.micros() - 1_000_000 }
@@ -764,8 +785,8 @@ test "where steady clocks fit, wander changes no correction and no time" (seed: 
     var story = quiet_story(edit rng)
     if rng.below(2) == 0 { coarsen(edit story) }
     (steady, goes_back) = with_late_line(story, rng.below(story.log_count()), edit rng)
-    if Model.of(steady).verdict() == "clash" { continue }
-    expected = steady.timeline() catch AheadConflict(_) { continue }
+    if not steady.is_possible() { continue }
+    expected = steady.timeline()
     wanders = List.filled_by(story.log_count(), _ => rng.below(2) * rng.below(50_000))
     for other in [Story { ..steady, wanders }, goes_back, Story { ..goes_back, wanders }] {
       timeline = other.timeline()

@@ -39,6 +39,23 @@ pub fn largest_step_back(stamps: [Stamp?]) -> Micros {
   largest
 }
 
+// The stamps that a steady clock would have given: one that goes back becomes the latest above it.
+// It's made no coarser, so that it ends within the wander that it shows.
+pub fn steadied(stamps: [Stamp?]) -> List<Stamp?> {
+  var all = copy stamps, latest: Stamp? = none
+  for edit found in all {
+    stamp = copy found else continue
+    above = copy latest else stamp
+    if stamp.time + stamp.resolution <= above.time {
+      found = Stamp { time: above.time, resolution: min(above.resolution, stamp.resolution) }
+    } else if stamp.time >= above.time {
+      latest = stamp
+    }
+  }
+
+  all
+}
+
 // `wander` is how much the clock's error can change during the log. A line is no earlier than those
 // above it and no later than those below, so neither end of the windows ever goes down. That's all
 // that limits a line with no stamp.

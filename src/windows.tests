@@ -39,3 +39,25 @@ test "with its own step back for wander, a log never contradicts itself" (times:
     event.earliest is some(start) and event.latest is some(end) and start <= end
   })
 }
+
+test "a stamp that goes back is steadied to the latest one above it" {
+  expect steadied(stamps_at([0, 50, 40, 30]) + [none] + stamps_at([60, 50]))
+    == stamps_at([0, 50, 50, 50]) + [none] + stamps_at([60, 60])
+}
+
+// So the corrections of steady clocks are always within the bounds that allow for wander.
+test "steadied stamps don't go back, and allow no time that the real ones rule out" (
+  drawn: List<(u8, Bool)>,
+) {
+  stamps = drawn.map(((time, is_coarse)) => {
+    resolution = if is_coarse { 10 } else { 1 }
+    some(Stamp { time: Int(time) / resolution * resolution, resolution })
+  })
+
+  expect largest_step_back(steadied(stamps)) == 0
+  real = events_of(stamps, largest_step_back(stamps))
+  for line, steady in events_of(steadied(stamps), 0) {
+    expect steady.earliest == real[line].earliest
+    expect steady.latest is some(end) and real[line].latest is some(limit) and end <= limit
+  }
+}
