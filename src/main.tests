@@ -1166,6 +1166,39 @@ test "an identifier that two logs sent stops the merge, unless it's skipped" wit
   })
 }
 
+test "a last line that's cut inside its seconds has no date" with scenarios {
+  a = "2026-12-30 10:00:05.000 ask id=1\n2026-12-30 10:00:05.040 got id=2\n"
+    + "2026-12-30 10:00:43.000 timeout\n"
+  b = "2026-12-30 10:00:00.010 got id=1\n2026-12-30 10:00:00.030 ask id=2\n"
+    + "2026-12-30 10:00:40.000 disk full\n2026-12-30 10:00:4"
+  with_logs(a, b, scene: () => {
+    expect run_command("{asks} a b") == printed("""
+      # 2 receipts matched to a send
+      # b has 1 line with no date
+      # b's clock minus a's is at least -5.011s and at most -4.989s, and is taken as -5s
+      2026-12-30T10:00:05.000Z   a:1  2026-12-30 10:00:05.000 ask id=1
+      2026-12-30T10:00:05.010Z   b:1  2026-12-30 10:00:00.010 got id=1
+      2026-12-30T10:00:05.030Z   b:2  2026-12-30 10:00:00.030 ask id=2
+      2026-12-30T10:00:05.040Z   a:2  2026-12-30 10:00:05.040 got id=2
+      2026-12-30T10:00:43.000Z   a:3  2026-12-30 10:00:43.000 timeout
+      2026-12-30T10:00:45.000Z   b:3  2026-12-30 10:00:40.000 disk full
+      2026-12-30T10:00:45.000Z   b:4  2026-12-30 10:00:4
+      """)
+  })
+}
+
+test "among seconds since 1970, a status code is no date" with scenarios {
+  with_logs("1798624800.000 fetching\n404 not found\n1798624801.000 gave up\n", scene: () => {
+    expect run_command("-f %s.%f a") == printed("""
+      # 0 receipts matched to a send
+      # a has 1 line with no date
+      2026-12-30T10:00:00.000Z   a:1  1798624800.000 fetching
+      2026-12-30T10:00:00.000Z   a:2  404 not found
+      2026-12-30T10:00:01.000Z   a:3  1798624801.000 gave up
+      """)
+  })
+}
+
 test "a bad date is shown, and nothing is merged" with scenarios {
   with_logs("2027-02-30 00:00 x", "2027-01-01 00:00:30 x", "Feb 29 00:00 x", () => {
     expect run_command("-f '%F %R' a")
