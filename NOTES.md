@@ -53,6 +53,9 @@ Dates
 - A stamp is taken to be rounded down, so 10:00:00 means any time in that second.
 - An indented line has no date, unless the format starts with a space or `--date-in` finds one. One
   space before a lone digit, as in ` 6 Jan`, isn't an indent.
+- A last line with no line ending that stops at a digit of its date has no date, even if that date
+  looks whole, or is impossible. One that stops at the `.` before a fraction, or at the `:` in an
+  offset, has leftover text.
 - A line that fits only the start of the format has no date. A log that has lines and no dates is
   refused.
 

@@ -13,6 +13,7 @@ import ./zones { Local }
 pub data Source {
   name: Text,
   lines: List<List<u8>>,
+  is_cut: Bool = false,  // the last line has no line ending
   format: DateFormat,
   date_in: Expression? = none,  // finds the date, if it doesn't start the line
   zone: Zone? = none,           // where its dates are local times, unless they have offsets
@@ -91,9 +92,25 @@ fn Source.date_parts(self) -> List<Capture> {
   whole_lines
 }
 
+fn Source.text(self, part: Capture) -> [u8] { @lines[part.line][part.start..part.end] }
+
+// The log stops at a digit of this date, so more digits may have been lost.
+fn Source.is_cut_in(self, part: Capture) -> Bool {
+  @is_cut
+    and part.line == @lines.size - 1
+    and part.end == @lines[part.line].size
+    and @lines[part.line][part.end - 1].is_digit()
+    and stamps.is_all_date(@text(part), @format, years.leap_year)
+}
+
+// Leaves out the parts that would be read as dates, but are only fragments.
+fn Source.without_fragments(self, take parts: List<Capture>) -> List<Capture> {
+  if parts.last() is some(last) and @is_cut_in(last) { _ = parts.pop() }
+  parts
+}
+
 fn Source.read_date(self, part: Capture, format: DateFormat, year: time.Year) -> Reading? {
-  text = @lines[part.line][part.start..part.end]
-  stamps.read(text, format, year, ending: if @date_in is none { :word } else { :text })
+  stamps.read(@text(part), format, year, ending: if @date_in is none { :word } else { :text })
 }
 
 fn Source.local_zone(self) -> read Zone? {
@@ -115,7 +132,7 @@ fn first_reading(log: Size, source: Source) -> List<Dated> {
   format = if source.format.has_year { source.format } else { source.format.ignoring_weekday() }
   stays_local = not format.has_year and source.local_zone() is not none
   var dated = List<Dated>()
-  for part in source.date_parts() {
+  for part in source.without_fragments(source.date_parts()) {
     found = {
       reading = source.read_date(part, format, years.leap_year) else continue
       if stays_local {

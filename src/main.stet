@@ -26,14 +26,30 @@ fn contradiction(evidence: Str) -> Failure {
   Failure { exit: :contradiction, message: "contradiction: {evidence}" }
 }
 
+const byte_order_mark = "\u{feff}"
+
+// Returns a log's lines, and whether the last one has no line ending.
+fn read_lines(path: Path) -> (List<List<u8>>, Bool) {
+  var reader = io.reader(path), lines = List<List<u8>>(), is_cut = false
+  _ = reader.fill(byte_order_mark.size)
+  var start = if reader.buffered().starts_with(byte_order_mark) { byte_order_mark.size } else { 0 }
+  while reader.read_line() is some(line) {
+    is_cut = reader.position() == start + line.size
+    start = reader.position()
+    lines.push(line)
+  }
+
+  (lines, is_cut)
+}
+
 fn read_source(log: LogOptions) -> Source {
   name = printf.replace_control_chars(log.file.text())
   format = log.settings.format else fail BadOption { message: "{name} needs a --format" }
-  var lines = List<List<u8>>()
-  io.reader(log.file.path()).each_line(line => lines.push(line))
+  (lines, is_cut) = read_lines(log.file.path())
   Source {
     name,
     lines,
+    is_cut,
     format,
     date_in: log.settings.date_in,
     zone: log.settings.zone,

@@ -1188,6 +1188,18 @@ test "a last line that's cut inside its seconds has no date" with scenarios {
   })
 }
 
+test "a log whose only date is cut has no dates" with scenarios {
+  mark = each("", "\u{feff}")
+  with_logs(
+    "{mark}2026-12-30 10:00:4",
+    "{mark}2026-12-30 10:00:40{each("\n", "\r\n", " ")}",
+    scene: () => {
+      expect run_command("-f '%F %T' a") == refused("no line of a has a date in the format given")
+      expect run_command("-f '%F %T' b").stdout.contains("2026-12-30T10:00:40.000Z   b:1")
+    },
+  )
+}
+
 test "among seconds since 1970, a status code is no date" with scenarios {
   with_logs("1798624800.000 fetching\n404 not found\n1798624801.000 gave up\n", scene: () => {
     expect run_command("-f %s.%f a") == printed("""
@@ -1233,8 +1245,8 @@ test "wherever a log is cut, its last line has its own time or no date" (seed: I
     found = run_command("{options} b")
     if kept.size > date.size {
       expect row_times(found.stdout) == times
-    } else if kept.ends_with(".") {
-      expect found.exit_code == 2 and found.stderr.contains("'.' is left over")
+    } else if kept.ends_with(".") or kept.ends_with("+01:") {
+      expect found.exit_code == 2 and found.stderr.contains("'{kept.last_bytes(1)}' is left over")
     } else {
       expect row_times(found.stdout) == [times[0], times[0]]
       expect found.stdout.contains("# b has 1 line with no date\n")
@@ -1322,7 +1334,7 @@ test "a date may be in the middle of its line" with scenarios {
 }
 
 test "a time that can't be shown is refused" with scenarios {
-  with_logs("9999-12-31 23:30-01", "0000-01-01 00:30+01", scene: () => {
+  with_logs("9999-12-31 23:30-01\n", "0000-01-01 00:30+01\n", scene: () => {
     expect run_command("-f '%F %R%z' b")
       == refused("the corrected time is outside the years 0 to 9999:\n  b:1: 0000-01-01 00:30+01")
     expect run_command("-f '%F %R%z' a")

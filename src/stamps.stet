@@ -82,6 +82,12 @@ fn shape_size(text: [u8], format: DateFormat, year: time.Year) -> Size? {
   match_format(with_ones(text), format.with_ones(), year)?.parsed.size
 }
 
+// Whether all of the text belongs to a date, even an impossible one.
+pub fn is_all_date(text: [u8], format: DateFormat, year: time.Year) -> Bool {
+  match_format(text, format, year)?.parsed.size == text.size
+    or shape_size(text, format, year) == text.size
+}
+
 // Returns the seconds since 1970, or none if there was never such a time.
 fn real_seconds(parsed: Parsed, format: DateFormat) -> Int? {
   if parsed.utc_offset.abs() >= seconds_in_day { return none }

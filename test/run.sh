@@ -26,6 +26,10 @@ test "$code" = 2
 echo '2 piped' | "$PROGRAM" --format %s a /dev/stdin > out
 grep -aq '/dev/stdin:1  2 piped$' out
 
+# Its last line may be cut, as a file's may.
+printf '20 piped\n2' | "$PROGRAM" --format %s /dev/stdin > out
+grep -q '^# /dev/stdin has 1 line with no date$' out
+
 # Output that's lost is reported.
 code=0
 "$PROGRAM" --format %s a > /dev/full 2> err || code=$?
