@@ -56,6 +56,8 @@ Dates
 - A last line with no line ending that stops at a digit of its date has no date, even if that date
   looks whole, or is impossible. One that stops at the `.` before a fraction, or at the `:` in an
   offset, has leftover text.
+- In a log with a `%s` stamp of nine or more digits, a number with fewer is no date, whatever follows
+  it. Leading zeros count as digits, and a fraction doesn't.
 - A line that fits only the start of the format has no date. A log that has lines and no dates is
   refused.
 

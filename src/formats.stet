@@ -12,9 +12,9 @@ pub type DateFormat {
   pub readonly starts_with_space: Bool,
   pub readonly has_year: Bool,
   pub readonly has_weekday: Bool,
-  pub readonly has_offset: Bool,      // whether it has %z
-  pub readonly counts_seconds: Bool,  // whether it has %s
-  pub readonly resolution: Micros,    // what the smallest field before the fraction counts
+  pub readonly has_offset: Bool,     // whether it has %z
+  pub readonly before_count: Text?,  // the format up to its %s, if it has one
+  pub readonly resolution: Micros,   // what the smallest field before the fraction counts
 }
 
 // glibc has no %f, so stamps.stet reads a fraction of a second itself.
@@ -138,10 +138,12 @@ pub fn DateFormat.parse(written: Str) -> DateFormat {
     has_year: has_any(directives, year_directives),
     has_weekday: has_any(directives, weekday_directives),
     has_offset: has_any(directives, "z"),
-    counts_seconds: has_any(directives, "s"),
+    before_count: directives.first_where(it => it.letter == 's').map(it => copy format[..it.start]),
     resolution: if has_any(directives, second_directives) { second } else { 60 * second },
   }
 }
+
+pub fn DateFormat.counts_seconds(self) -> Bool { @before_count is not none }
 
 // A weekday can't be checked until the year is known.
 pub fn DateFormat.ignoring_weekday(self) -> DateFormat { DateFormat { ..self, has_weekday: false } }

@@ -58,6 +58,9 @@ pub type Unreadable = bad_date(Place, BadStamp, supplied_year: Int?) | no_dates(
 pub const day = 86_400 * second
 const leap_year_start = time.Date { year: years.leap_year, month: 1, day: 1 }.day_number()
 
+// Seconds since 1970 have had at least this many digits since 1973.
+const long_count_size = 9
+
 // A line that has a date, and the part of it that the date was read from.
 data Dated { part: Capture, stamp: Stamp, local: Local? = none }
 
@@ -106,7 +109,16 @@ fn Source.is_cut_in(self, part: Capture) -> Bool {
 // Leaves out the parts that would be read as dates, but are only fragments.
 fn Source.without_fragments(self, take parts: List<Capture>) -> List<Capture> {
   if parts.last() is some(last) and @is_cut_in(last) { _ = parts.pop() }
-  parts
+  if not @format.counts_seconds() { return parts }
+
+  // Among seconds since 1970, a short number is something else, such as a status code.
+  long = parts.filter(part => {
+    stamps.count_size(@text(part), @format, years.leap_year) is some(size)
+      and size >= long_count_size
+  })
+
+  has_long_stamp = long.any(part => stamps.starts_with_date(@text(part), @format, years.leap_year))
+  if has_long_stamp { long } else { parts }
 }
 
 fn Source.read_date(self, part: Capture, format: DateFormat, year: time.Year) -> Reading? {
@@ -114,7 +126,7 @@ fn Source.read_date(self, part: Capture, format: DateFormat, year: time.Year) ->
 }
 
 fn Source.local_zone(self) -> read Zone? {
-  if @format.has_offset or @format.counts_seconds { none } else { @zone }
+  if @format.has_offset or @format.counts_seconds() { none } else { @zone }
 }
 
 // Takes a date to UTC. `above` is the nearest line above it that has a date.

@@ -78,6 +78,24 @@ test "only a line's first match of --date-in is its date" {
   expect read_all([log], none, today)[0].undated_count() == 1
 }
 
+test "short numbers are dates, unless the log has a %s stamp of nine digits" {
+  expect dates([source("%s.%f", "5.123456789 a\n99999999 took 1234567890")])
+    == "1970-01-01 1973-03-03"
+  expect dates([source("[%s]", "[5] a\n[1234567890 rows")]) == "1970-01-01 ?"
+  expect dates([Source { ..source("%s", "5 a\n123456789"), is_cut: true }]) == "1970-01-01 ?"
+  expect dates([source("%s", "5 a\n000000007 b\n 6 c"), source("%s", "5 d")])
+    == "? 1970-01-01 1970-01-01 1970-01-01"
+}
+
+test "a short number that --date-in finds is no date either" {
+  log = Source {
+    ..source("%s", "1 t=404\n2 t=1798624800"),
+    date_in: Expression.parse("t=([0-9]+)"),
+  }
+
+  expect dates([log]) == "? 2026-12-30"
+}
+
 test "a log has to have a date, unless it's empty" {
   expect dates([source("%F %R", ""), source("%b %e %R", "")]) == ""
   expect dates([source("%F %R", ""), source("%F %R", "Jan 1 00:00")]) fails :no_dates(1)

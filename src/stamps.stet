@@ -88,6 +88,24 @@ pub fn is_all_date(text: [u8], format: DateFormat, year: time.Year) -> Bool {
     or shape_size(text, format, year) == text.size
 }
 
+pub fn starts_with_date(text: [u8], format: DateFormat, year: time.Year) -> Bool {
+  match_format(text, format, year) is not none
+}
+
+// How many digits %s would read, if the text has a date.
+pub fn count_size(text: [u8], format: DateFormat, year: time.Year) -> Size? {
+  before = try format.before_count
+
+  // It's the first number, unless what's before it can have digits. That saves a call to glibc.
+  start = if before.bytes.any(byte => byte == '%' or byte.is_digit()) {
+    try parse_in_year(text, before, year)?.size
+  } else {
+    try text.find_in(digits)
+  }
+
+  text.skip(start, digits) - start
+}
+
 // Returns the seconds since 1970, or none if there was never such a time.
 fn real_seconds(parsed: Parsed, format: DateFormat) -> Int? {
   if parsed.utc_offset.abs() >= seconds_in_day { return none }
@@ -101,7 +119,7 @@ fn real_seconds(parsed: Parsed, format: DateFormat) -> Int? {
   weekday = if format.has_weekday { written.weekday } else { normalized.fields.weekday }
   if normalized.fields != (Fields { ..written, weekday }) { return none }
 
-  normalized.seconds - if format.counts_seconds { 0 } else { parsed.utc_offset }
+  normalized.seconds - if format.counts_seconds() { 0 } else { parsed.utc_offset }
 }
 
 fn has_overlong_number(text: [u8]) -> Bool {
@@ -152,7 +170,7 @@ pub fn read(text: [u8], format: DateFormat, year: time.Year, ending: Ending = :w
     fail BadStamp.leftover(leftover)
   }
 
-  if format.counts_seconds and has_overlong_number(text[..size]) { fail BadStamp.impossible }
+  if format.counts_seconds() and has_overlong_number(text[..size]) { fail BadStamp.impossible }
   seconds = real_seconds(found.parsed, format) else fail BadStamp.impossible
   Reading {
     stamp: stamp_of(seconds, found.fraction_digits, format),
