@@ -359,6 +359,30 @@ test "a message that's passed on to a third clock is no reply" with scenarios {
   })
 }
 
+test "the heading's correction is the one that the times got" with scenarios {
+  with_logs(asker, crasher, scene: () => {
+    expect run_command("{asks} b a") == printed("""
+      # 1 receipt matched to a send
+      # a's clock minus b's is at least 4.999s, and is taken as 5s
+      # ? marks a line that may have come before the one above it
+      2026-12-30T10:00:00.000Z   a:1  2026-12-30 10:00:05.000 ask id=1
+      2026-12-30T10:00:00.000Z   b:1  2026-12-30 10:00:00.000 got id=1
+      2026-12-30T10:00:01.000Z   b:2  2026-12-30 10:00:01.000 crashed
+      2026-12-30T10:00:15.000Z ? a:2  2026-12-30 10:00:20.000 gave up
+      """)
+  })
+}
+
+test "it is for stamps in whole seconds too, and before 1970" with scenarios {
+  date = each("2026-12-30", "1969-12-30")
+  logs = [asker, crasher].map(log => log.replace(".000", "").replace("2026-12-30", date))
+  with_logs(logs[0], logs[1], scene: () => {
+    output = run_command("{asks} b a").stdout
+    expect output.contains("is at least 4s, and is taken as 4.001s\n")
+    expect output.ends_with("{date}T10:00:15.999Z ? a:2  {date} 10:00:20 gave up\n")
+  })
+}
+
 // A request and its reply put the second log's clock 30 seconds ahead.
 const caller = "2026-12-30 10:00:00.000 ask id=1\n2026-12-30 10:00:00.020 got id=2\n"
   + "2026-12-30 10:00:10.000 timeout\n"
