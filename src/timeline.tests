@@ -283,8 +283,10 @@ test "what's printed is the timeline, with its bounds rounded outward" (seed: In
       else panic("each clock has a note")
     expect length_after(note, "at least ") == known.least.map(it => Int(it).floor_div(step) * step)
     expect length_after(note, "at most ") == known.most.map(it => Int(it).ceil_div(step) * step)
-    expect length_after(note, "taken as ") is some(taken)
-      and 2 * (taken - timeline.taken_as(log, known.other)).abs() <= step
+
+    // It's the difference between the times at which one stamp would be shown in the two logs.
+    shown = [log, known.other].map(it => (100_000 - Int(timeline.corrections[it])).floor_div(step))
+    expect length_after(note, "taken as ") == (shown[1] - shown[0]) * step
   }
 }
 
@@ -818,21 +820,30 @@ test "the heading gives each amount, and the corrections that the printed times 
   var rng = random.new(seed), output = List<u8>()
   var story = true_story(edit rng, shares_clocks: each(false, true))
   if each(false, true) { coarsen(edit story) }
-  give_aheads(edit story, edit rng)
+  if each(false, true) { give_aheads(edit story, edit rng) }
   timeline = story.timeline() catch AheadConflict(_) { return }
   report.write(story.sources(), timeline, bytes => output.extend(bytes))
   printed = output.utf8_lossy()
 
+  model = Model.of(story)
   leads = story.printed_corrections(printed)
   for log, amount in story.aheads { expect leads[log] == amount }
   for at, row in printed.lines().filter(line => not line.starts_with("#")) {
-    line = story.lines[story.index_of(timeline.rows[at].place)]
+    index = story.index_of(timeline.rows[at].place)
+    line = story.lines[index]
     digits = row[20..].cut('Z').0
     shown = digits.pad_end(6, '0').to_int() else panic("it's a fraction")
     wander = timeline.wanders[line.log]
     rounding = Int(10).pow(6 - digits.size)
     moved = shown - (line.stamp - leads[line.log])
     expect -wander - rounding <= moved < line.resolution + wander + rounding
+
+    // A line that no cause holds back got just that, unless its own clock's wander moved it.
+    corrected = story.lines.map(it => it.stamp - timeline.corrections[it.log])
+    is_held = List
+      .filled_by(corrected.size, it => it)
+      .any(it => model.causes[it][index] and corrected[it] > corrected[index])
+    if not is_held and (wander == 0 or story.aheads.is_empty()) { expect moved == 0 }
   }
 }
 
