@@ -16,7 +16,7 @@
 8. I can work out each figure in a contradiction from the report alone.
 9. All of a machine's logs get the same correction, and its bounds and marks are those of one clock.
 10. A local time that never existed is never taken for another.
-11. The heading gives the corrections that the times shown really got.
+11. The heading gives the corrections that the times shown really got, to the last digit.
 12. `--ahead` never narrows a bound, and the marks still go by the bounds.
 13. One-way messages move a clock no further than needed.
 14. Where steady clocks fit, wander changes no correction.
@@ -29,7 +29,7 @@ rules 3 and 5 go by the cautious reading of `--max-skew` below. Rules 3 to 5 als
 about a local time that came twice.
 
 Under rule 11, a dated line may still be moved to keep it in order, but only within its stamp and its
-clock's wander. A correction that was chosen is rounded to as many places as the times have.
+clock's wander.
 
 ## Other rules
 Dates
@@ -137,7 +137,7 @@ Output
 - A line's bytes are printed unchanged, apart from its ending and a log's byte-order mark.
 - Times have three decimal places, or six if any stamp has more than three, or any `--ahead` isn't a
   whole number of milliseconds.
-- With `--ahead`, corrections are rounded before the heading subtracts them, so that its figures add
-  up to the amounts given.
+- A time's further digits are dropped, so each correction is in effect rounded up. The heading gives
+  the differences between those.
 - Of lines with the same time, the log that's being shown goes on, and then the first one named.
 - Naming the same file twice is refused.

@@ -99,7 +99,7 @@ test "a receipt isn't shown before its send, whatever the stamps say" with scena
   with_logs("1 <x <y", "5 >x", scene: () => {
     expect run_command("{arrows} a b") == printed("""
       # 1 receipt matched to a send, 1 with no send
-      # b's clock minus a's is at least 3s, and is taken as 3s
+      # b's clock minus a's is at least 3s, and is taken as 3.001s
       1970-01-01T00:00:01.999Z   b:1  5 >x
       1970-01-01T00:00:01.999Z   a:1  1 <x <y
       """)
@@ -110,8 +110,8 @@ test "a line that receives several messages waits for them all" with scenarios {
   with_logs("1 <x <y", "2 >x", "9 >y", () => {
     expect run_command("{arrows} a b c") == printed("""
       # 2 receipts matched to a send
-      # b's clock minus a's is at least 0s, and is taken as 0s
-      # c's clock minus a's is at least 7s, and is taken as 7s
+      # b's clock minus a's is at least 0s, and is taken as 0.001s
+      # c's clock minus a's is at least 7s, and is taken as 7.001s
       # ? marks a line that may have come before the one above it
       1970-01-01T00:00:01.999Z   b:1  2 >x
       1970-01-01T00:00:01.999Z ? c:1  9 >y

@@ -47,7 +47,19 @@ fn Precision.of(sources: [Source], times: [Times]) -> Precision {
 
 fn Precision.down(self, length: Micros) -> Micros { length.floor_div(@step) * @step }
 fn Precision.up(self, length: Micros) -> Micros { -@down(-length) }
-fn Precision.nearest(self, length: Micros) -> Micros { @down(length + @step / 2) }
+
+spec fn is_shown_as(time: Int, shown: Int, step: Int) -> Bool {
+  step > 0 and shown % step == 0 and shown <= time < shown + step
+}
+
+// A time is shown without its further digits, which in effect rounds its correction up.
+fn Precision.as_applied(self, correction: Micros) -> Micros {
+  claim every stamp: Micros {
+    if stamp % @step == 0 { is_shown_as(stamp - correction, stamp - result, @step) }
+  }
+
+  @up(correction)
+}
 
 // Bounds are rounded outward, so that they stay true.
 fn Precision.round(self, known: Disagreement) -> Disagreement {
@@ -75,13 +87,8 @@ fn clock_note(sources: [Source], timeline: Timeline, log: Size, precision: Preci
   exact = timeline.disagreements[log] else Disagreement { other: 0, least: none, most: none }
   Disagreement { other, least, most } = precision.round(exact)
 
-  // Rounding before subtracting makes the heading's figures add up to each amount that was given.
   corrections = timeline.corrections
-  taken = if sources.any(source => source.ahead is not none) {
-    precision.nearest(corrections[log]) - precision.nearest(corrections[other])
-  } else {
-    precision.nearest(corrections[log] - corrections[other])
-  }
+  taken = precision.as_applied(corrections[log]) - precision.as_applied(corrections[other])
 
   var bounds = List<Text>()
   if least is some(low) { bounds.push("at least {seconds(low)}") }

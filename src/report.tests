@@ -14,10 +14,10 @@ test utc_offset {
   -2670   => "-00:44:30"
 }
 
-test "bounds are rounded outward, and the correction to the nearest step" {
+test "bounds are rounded outward, and a correction up" {
   known = Disagreement { other: 0, least: -1001, most: 1001 }
   expect Precision.milliseconds.round(known) == Disagreement { other: 0, least: -2000, most: 2000 }
   expect Precision.microseconds.round(known) == known
-  expect Precision.milliseconds.nearest(-501) == -1000
-  expect Precision.milliseconds.nearest(each(500, 1499)) == 1000
+  expect Precision.milliseconds.as_applied(each(-1999, -1000)) == -1000
+  expect Precision.milliseconds.as_applied(each(1, 1000)) == 1000
 }
