@@ -45,6 +45,16 @@ $(NF - 1) != steps[rows % 4 + 1] || $NF != "id=" int(rows / 4) { exit 1 }
 { rows++ }
 END { if (rows != 4 * requests) exit 1 }' out
 
+# Wander that's larger than the correction changes no time, and nor does a line that isn't ASCII.
+sed 's/ id=/ id=é/' client > client-utf8
+sed 's/ id=/ id=é/' server > server-utf8
+"$PROGRAM" --wander 5m \
+  client-utf8 -f '%F %T.%f' -s request 'calling id=(\w+)' -r reply 'answered id=(\w+)' \
+  server-utf8 -f '%b %e %T.%f' -r request 'serving id=(\w+)' -s reply 'replying id=(\w+)' > wandered
+
+grep -v '^#' out | cut -c 1-24 > times
+grep -v '^#' wandered | cut -c 1-24 | cmp times -
+
 # Given a correction that's a millisecond off the middle, every line of the server's gets just that.
 "$PROGRAM" \
   client -f '%F %T.%f' -s request 'calling id=([0-9]+)' -r reply 'answered id=([0-9]+)' \
