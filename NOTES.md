@@ -4,6 +4,8 @@
 - **If a clock has a round trip and one-way messages too, which bounds is it the middle of?** They're
   taken to be those that it has without the one-way messages, which then move it only if that doesn't
   fit (rule 13). `--max-skew` still narrows them. The other choice is the middle of all its bounds.
+  Either way, it gets the middle whenever it can't be left alone, even if it's a one-way message that
+  rules out 0.
 
 ## Rules that must always hold
 1. Every line of my logs appears exactly once, in its original order within its own log.
