@@ -1,12 +1,5 @@
 # Notes
 
-## Open questions
-- **If a clock has a round trip and one-way messages too, which bounds is it the middle of?** They're
-  taken to be those that it has without the one-way messages, which then move it only if that doesn't
-  fit (rule 13). `--max-skew` still narrows them. The other choice is the middle of all its bounds.
-  Either way, it gets the middle whenever it can't be left alone, even if it's a one-way message that
-  rules out 0.
-
 ## Rules that must always hold
 1. Every line of my logs appears exactly once, in its original order within its own log.
 2. A message is never shown received before it was sent, whatever alphabet its identifier is in.
@@ -20,7 +13,9 @@
 10. A local time that never existed is never taken for another.
 11. The heading gives the corrections that the times shown really got, to the last digit.
 12. `--ahead` never narrows a bound, and the marks still go by the bounds.
-13. One-way messages move a clock no further than needed.
+13. A clock with no round trip is moved no further than needed. One with a round trip, if it can't be
+    left alone, gets the middle of the bounds that it has without one-way messages, as far as those
+    messages allow.
 14. Where steady clocks fit, wander changes no correction.
 
 Rule 4 and rule 5 take the evidence at its word: the patterns name real messages, the first send of
@@ -106,9 +101,9 @@ Clocks and messages
   to its own number of places if it has more. Otherwise they're all chosen with wander allowed for.
 - The first log's clock and those with `--ahead` are settled first, and then the others in the order
   of their first logs.
-- A clock is left alone if that fits all the evidence. Otherwise, if messages bound it on both sides
-  against one settled clock, directly or through other logs, they're taken to be as quick one way as
-  the other, as far as the evidence allows. Any other clock gets the correction nearest 0 that fits.
+- A clock has a round trip if messages bound it on both sides against one settled clock, directly or
+  through other logs. It gets its middle even if only a one-way message rules out 0, and `--max-skew`
+  narrows the bounds that it's the middle of.
 - The heading compares each clock with the first log named before it that bounds it. A machine's
   later logs are only said to have the same clock as its first.
 - A line may send or receive several messages, and a message may be received several times. A receipt
