@@ -1395,3 +1395,131 @@ test "a reader that goes away ends the tool with 141" with scenarios {
     expect process.wait_for_exit(1m) == 141
   })
 }
+
+test "a syslog gets its year from an access log that has offsets" with scenarios {
+  a = "\u{feff}10.0.0.1 - - [01/Jan/2027:00:59:58 +0100] \"GET /pay\" 200\r\n"
+    + "10.0.0.1 - - [01/Jan/2027:01:00:05 +0100] \"GET /pay\" 502\r\n"
+  with_logs(a, "Dec 31 23:59:50 db: checkpoint\nJan  1 00:00:02 db: disk full\n", scene: () => {
+    command = `--max-skew 1s a --date-in '\[([^]]*)]' -f '%d/%b/%Y:%T %z' b -f '%b %e %T'`
+    expect run_command(command) == printed("""
+      # 0 receipts matched to a send
+      # b has no years, and is taken to start in 2026
+      # b's clock minus a's is at least -1s and at most 1s, and is taken as 0s
+      2026-12-31T23:59:50.000Z   b:1  Dec 31 23:59:50 db: checkpoint
+      2026-12-31T23:59:58.000Z   a:1  10.0.0.1 - - [01/Jan/2027:00:59:58 +0100] "GET /pay" 200
+      2027-01-01T00:00:02.000Z   b:2  Jan  1 00:00:02 db: disk full
+      2027-01-01T00:00:05.000Z   a:2  10.0.0.1 - - [01/Jan/2027:01:00:05 +0100] "GET /pay" 502
+      """)
+  })
+}
+
+test "a clock gets the middle of its round trip, though a one-way message narrows its bounds"
+    with scenarios {
+  a = "2026-12-30 10:00:00.000 ask id=1\n2026-12-30 10:00:00.100 got id=2\n"
+  c = "2026-12-30 10:00:30.040 got id=1\n2026-12-30 10:00:30.060 ask id=2\n"
+    + "2026-12-30 10:00:31.000 ask id=3\n"
+  with_logs(a, "2026-12-30 10:00:01.020 got id=3\n", c, () => {
+    expect run_command("{asks} a b c") == printed("""
+      # 3 receipts matched to a send
+      # b's clock minus a's is at most 0.062s, and is taken as 0s
+      # c's clock minus a's is at least 29.959s and at most 30.041s, and is taken as 30s
+      2026-12-30T10:00:00.000Z   a:1  2026-12-30 10:00:00.000 ask id=1
+      2026-12-30T10:00:00.040Z   c:1  2026-12-30 10:00:30.040 got id=1
+      2026-12-30T10:00:00.060Z   c:2  2026-12-30 10:00:30.060 ask id=2
+      2026-12-30T10:00:00.100Z   a:2  2026-12-30 10:00:00.100 got id=2
+      2026-12-30T10:00:01.000Z   c:3  2026-12-30 10:00:31.000 ask id=3
+      2026-12-30T10:00:01.020Z   b:1  2026-12-30 10:00:01.020 got id=3
+      """)
+  })
+}
+
+test "the heading counts receipts that are matched, unsent and ambiguous, and no retries"
+    with scenarios {
+  a = "2026-12-30 10:00:00.000 ask id=1\n2026-12-30 10:00:02.000 ask id=1 again\n"
+    + "2026-12-30 10:00:03.000 ask id=2\n"
+  c = "2026-12-30 10:00:01.000 got id=1\n2026-12-30 10:00:05.000 got id=2\n"
+    + "2026-12-30 10:00:06.000 got id=9\n"
+  with_logs(a, "2026-12-30 10:00:04.000 ask id=2\n", c, () => {
+    expect run_command("{asks} --max-skew 100ms --skip-ambiguous a b c") == printed("""
+      # 1 receipt matched to a send, 1 with no send, 1 left out as ambiguous
+      # b's clock minus a's is at least -0.1s and at most 0.1s, and is taken as 0s
+      # c's clock minus a's is at least -0.1s and at most 0.1s, and is taken as 0s
+      2026-12-30T10:00:00.000Z   a:1  2026-12-30 10:00:00.000 ask id=1
+      2026-12-30T10:00:01.000Z   c:1  2026-12-30 10:00:01.000 got id=1
+      2026-12-30T10:00:02.000Z   a:2  2026-12-30 10:00:02.000 ask id=1 again
+      2026-12-30T10:00:03.000Z   a:3  2026-12-30 10:00:03.000 ask id=2
+      2026-12-30T10:00:04.000Z   b:1  2026-12-30 10:00:04.000 ask id=2
+      2026-12-30T10:00:05.000Z   c:2  2026-12-30 10:00:05.000 got id=2
+      2026-12-30T10:00:06.000Z   c:3  2026-12-30 10:00:06.000 got id=9
+      """)
+  })
+}
+
+test "no amount of --wander excuses messages that go round in a circle" with scenarios {
+  a = "2026-12-30 10:00:00.000 got id=2\n2026-12-30 10:00:01.000 ask id=1\n"
+  b = "2026-12-30 10:00:00.000 got id=1\n2026-12-30 10:00:01.000 ask id=2\n"
+  with_logs(a, b, scene: () => {
+    expect run_command("{asks} --wander 1h a b") == contradicted("""
+      whatever the clocks say, one of these messages was received before it was sent:
+        sent     a:2: 2026-12-30 10:00:01.000 ask id=1
+        received b:1: 2026-12-30 10:00:00.000 got id=1
+        sent     b:2: 2026-12-30 10:00:01.000 ask id=2
+        received a:1: 2026-12-30 10:00:00.000 got id=2
+      """)
+  })
+}
+
+test "a single one-way message may contradict --ahead" with scenarios {
+  a = "2026-12-30 10:00:00.000 ask id=1\n"
+  with_logs(a, "2026-12-30 10:00:05.010 got id=1\n", scene: () => {
+    expect run_command("{asks} a b --ahead 6s") == contradicted("""
+      these differences between clocks have to add up to 0, and can't.
+      b's clock minus a's is less than 5.011s:
+        sent     a:1: 2026-12-30 10:00:00.000 ask id=1
+        received b:1: 2026-12-30 10:00:05.010 got id=1
+      a's clock minus b's is -6s, by --ahead.
+      Change --ahead, or leave it out to see the bounds.
+      If a clock drifted or was set during its log, allow for that with --wander.
+      """)
+  })
+}
+
+test "a round trip that only fits by wander gets the correction nearest its middle that fits"
+    with scenarios {
+  a = "2026-12-30 10:00:00.000 ask id=1\n2026-12-30 10:00:01.000 got id=2\n"
+  b = "2026-12-30 10:01:00.000 got id=1\n2026-12-30 10:01:05.000 ask id=2\n"
+  with_logs(a, b, scene: () => {
+    expect run_command("{asks} a b --wander 10s") == printed("""
+      # 2 receipts matched to a send
+      # b's clock minus a's is at least 53.999s and at most 70.001s, and is taken as 64s
+      2026-12-30T10:00:00.000Z   a:1  2026-12-30 10:00:00.000 ask id=1
+      2026-12-30T10:00:00.000Z   b:1  2026-12-30 10:01:00.000 got id=1
+      2026-12-30T10:00:01.000Z   b:2  2026-12-30 10:01:05.000 ask id=2
+      2026-12-30T10:00:01.000Z   a:2  2026-12-30 10:00:01.000 got id=2
+      """)
+  })
+}
+
+test "stamps in microseconds give bounds and times in microseconds" with scenarios {
+  a = "2026-12-30 10:00:00.000100 ask id=1\n2026-12-30 10:00:00.000900 got id=2\n"
+  b = "2026-12-30 10:00:02.000400 got id=1\n2026-12-30 10:00:02.000600 ask id=2\n"
+    + "2026-12-30 10:00:02.5 idle\n"
+  with_logs(a, b, scene: () => {
+    expect run_command("{asks} a b") == printed("""
+      # 2 receipts matched to a send
+      # b's clock minus a's is at least 1.9997s and at most 2.0003s, and is taken as 2s
+      2026-12-30T10:00:00.000100Z   a:1  2026-12-30 10:00:00.000100 ask id=1
+      2026-12-30T10:00:00.000400Z   b:1  2026-12-30 10:00:02.000400 got id=1
+      2026-12-30T10:00:00.000600Z   b:2  2026-12-30 10:00:02.000600 ask id=2
+      2026-12-30T10:00:00.000900Z   a:2  2026-12-30 10:00:00.000900 got id=2
+      2026-12-30T10:00:00.500000Z   b:3  2026-12-30 10:00:02.5 idle
+      """)
+  })
+}
+
+test "a last line that's cut at the . before its fraction stops the run" with scenarios {
+  with_logs("2026-12-30 10:00:40.000 disk full\n2026-12-30 10:00:41.", scene: () => {
+    expect run_command("-f '%F %T.%f' a")
+      == refused("'.' is left over after the date:\n  a:2: 2026-12-30 10:00:41.")
+  })
+}
