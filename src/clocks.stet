@@ -5,6 +5,7 @@
 import ./ahead
 import ./causes
 import ./merge { Events, Message, Micros, Place }
+import ./tolerances { Tolerances }
 import ./truth { Instant, World }
 
 // The most that one clock can lead another by, and the logs whose clocks were compared on the way,
@@ -13,13 +14,14 @@ data Bound { most: Micros, route: List<Size> }
 
 // For logs a and b, `bounds[a][b]` limits b's lead over a. None can be tightened by way of a third.
 pub type Clocks {
+  pub readonly tolerances: Tolerances,
   bounds: List<List<Bound?>>,
   groups: List<Size>,                  // the first log that messages bound each against, both ways
   two_way_bounds: List<List<Bound?>>,  // the bounds without the messages from one group to another
 }
 
 // The clock of `to` leads that of `from` by at most this much, as a chain of messages shows. If
-// there are none, it was promised, or the logs share a clock.
+// there are none, --max-skew says so, or the logs share a clock.
 pub data Comparison { from: Size, to: Size, most: Micros, messages: List<Message> }
 
 // Comparisons that go round a circle of clocks. Real leads would add up to 0, and these fall short.
@@ -97,43 +99,43 @@ fn chain_to(events: Events, earliest: causes.Limits, from: Size, end: Place) -> 
   chain.reversed()
 }
 
-// The most that the engineer lets one log's clock lead another's by.
-fn promised(machines: [Size], promise: Micros?, from: Size, to: Size) -> Micros? {
-  if machines[from] == machines[to] { 0 } else { promise }
-}
-
-// Compares two clocks with no third between them. `earliest` is by the clock of `from`.
-fn direct_bound(events: Events, earliest: causes.Limits, promise: Micros?, to: Size) -> Micros? {
-  causes.sooner(best_witness(events, earliest, to)?.most, promise)
-}
-
-// What messages and shared clocks show, with no promise.
-fn direct_bounds(events: Events, order: [Place], machines: [Size], from: Size) -> List<Bound?> {
-  claim result.size == events.size and if from < events.size { result[from]?.most == 0 }
+// The most that messages alone let each clock lead that of `from` by.
+fn leads_by_messages(events: Events, order: [Place], from: Size) -> List<Micros?> {
+  claim result.size == events.size
   claim every world: World {
-    if world.fits(events) and world.keeps(machines, none) { row_holds(result, world, from) }
+    every to in 0..result.size {
+      if world.fits(events) and result[to] is some(most) { world.lead(to, from) <= most }
+    }
   }
 
   earliest = earliest_by(events, order, from)
   List.filled_by(events.size, to => {
-    if to == from { return Bound { most: 0, route: [] } }
-    direct_bound(events, earliest, promised(machines, none, from, to), to)
-      .map(most => Bound { most, route: [to] })
+    if to == from { none } else { best_witness(events, earliest, to)?.most }
   })
 }
 
-fn with_promise(direct: [List<Bound?>], promise: Micros?) -> List<List<Bound?>> {
-  List.filled_by(direct.size, from => List.filled_by(direct.size, to => {
+// Compares each two clocks with no third between them.
+fn direct_bounds(by_messages: [List<Micros?>], tolerances: Tolerances) -> List<List<Bound?>> {
+  List.filled_by(by_messages.size, from => List.filled_by(by_messages.size, to => {
     if to == from { return Bound { most: 0, route: [] } }
-    causes.sooner(direct[from][to]?.most, promise).map(most => Bound { most, route: [to] })
+    causes.sooner(by_messages[from][to], tolerances.most_lead(to, from))
+      .map(most => Bound { most, route: [to] })
   }))
 }
 
-fn explain(events: Events, order: [Place], promise: Micros?, from: Size, to: Size) -> Comparison {
+fn explain(
+  events: Events,
+  order: [Place],
+  tolerances: Tolerances,
+  from: Size,
+  to: Size,
+) -> Comparison {
   earliest = earliest_by(events, order, from)
-  most = direct_bound(events, earliest, promise, to) else panic("each step of a route has a bound")
+  found = best_witness(events, earliest, to)
+  most = causes.sooner(found?.most, tolerances.most_lead(to, from))
+    else panic("each step of a route has a bound")
   var comparison = Comparison { from, to, most, messages: [] }
-  if best_witness(events, earliest, to) is some(witness) and witness.most == most {
+  if found is some(witness) and witness.most == most {
     comparison.messages = chain_to(events, earliest, from, witness.place)
   }
 
@@ -143,14 +145,10 @@ fn explain(events: Events, order: [Place], promise: Micros?, from: Size, to: Siz
 fn explain_route(
   events: Events,
   order: [Place],
-  machines: [Size],
-  promise: Micros?,
+  tolerances: Tolerances,
   route: [Size],
 ) -> List<Comparison> {
-  List.filled_by(route.size - 1, i => {
-    (from, to) = (route[i], route[i + 1])
-    explain(events, order, promised(machines, promise, from, to), from, to)
-  })
+  List.filled_by(route.size - 1, i => explain(events, order, tolerances, route[i], route[i + 1]))
 }
 
 // No clock leads itself.
@@ -191,9 +189,12 @@ fn tighten(edit bounds: List<List<Bound?>>) -> List<Size>? {
 
 // Returns, for each log, the first one that it's bounded against on both sides, directly or through
 // others. So all messages between two groups go the same way.
-fn two_way_groups(direct: [List<Bound?>]) -> List<Size> {
-  var reaches = direct.map(row => row.map(bound => bound is not none))
-  count = direct.size
+fn two_way_groups(by_messages: [List<Micros?>], machines: [Size]) -> List<Size> {
+  count = machines.size
+  var reaches = List.filled_by(count, from => List.filled_by(count, to => {
+    by_messages[from][to] is not none or machines[from] == machines[to]
+  }))
+
   for via in 0..count {
     for from in 0..count {
       if not reaches[from][via] { continue }
@@ -212,35 +213,30 @@ fn two_way_groups(direct: [List<Bound?>]) -> List<Size> {
   })
 }
 
-fn within_groups(direct: [List<Bound?>], groups: [Size]) -> List<List<Bound?>> {
-  List.filled_by(direct.size, from => List.filled_by(direct.size, to => {
-    if groups[from] == groups[to] { direct[from][to] } else { none }
+fn within_groups(by_messages: [List<Micros?>], groups: [Size]) -> List<List<Micros?>> {
+  List.filled_by(by_messages.size, from => List.filled_by(by_messages.size, to => {
+    if groups[from] == groups[to] { by_messages[from][to] } else { none }
   }))
 }
 
 // The times in each log of `events` mustn't go down, and `order` is one that merge.interleave gave.
-// Logs that have the same number in `machines` share a clock. `promise` is the most that any clock
-// can lead another by, if the engineer knows.
-pub fn Clocks.compare(
-  events: Events,
-  order: [Place],
-  machines: [Size],
-  promise: Micros?,
-) -> Clocks {
+pub fn Clocks.compare(events: Events, order: [Place], tolerances: Tolerances) -> Clocks {
   claim every world: World {
-    if world.fits(events) and world.keeps(machines, promise) { succeeds and result.hold(world) }
+    if world.fits(events) and world.keeps(tolerances) { succeeds and result.hold(world) }
   }
 
-  direct = List.filled_by(events.size, from => direct_bounds(events, order, machines, from))
-  var bounds = with_promise(direct, promise)
+  claim if succeeds { result.tolerances == tolerances }
+
+  by_messages = List.filled_by(events.size, from => leads_by_messages(events, order, from))
+  var bounds = direct_bounds(by_messages, tolerances)
   if tighten(edit bounds) is some(circle) {
-    fail Clash { comparisons: explain_route(events, order, machines, promise, circle) }
+    fail Clash { comparisons: explain_route(events, order, tolerances, circle) }
   }
 
-  groups = two_way_groups(direct)
-  var two_way_bounds = with_promise(within_groups(direct, groups), promise)
+  groups = two_way_groups(by_messages, tolerances.machines)
+  var two_way_bounds = direct_bounds(within_groups(by_messages, groups), tolerances)
   _ = tighten(edit two_way_bounds)  // With fewer bounds, there's no clash either.
-  Clocks { bounds, groups, two_way_bounds }
+  Clocks { tolerances, bounds, groups, two_way_bounds }
 }
 
 // The most that the clock of `log` can lead that of `other` by, or none if nothing limits it.
@@ -260,51 +256,43 @@ pub fn Clocks.least_lead(self, log: Size, other: Size) -> Micros? {
   @most_lead(other, log).map(most => -most)
 }
 
-// The leads were true at an instant when the clocks kept within their wanders and the promise.
+// The leads were true at an instant when the clocks kept within their wanders and --max-skew.
 spec fn could_give(
   given: [Micros?],
   world: World,
   instant: Instant,
-  wanders: [Micros],
-  promise: Micros?,
+  tolerances: Tolerances,
 ) -> Bool {
+  Tolerances { wanders, max_skew, .. } = tolerances
   ahead.are_true_at(given, instant) and every a in 0..wanders.size {
     world.highest_error(a) - wanders[a] <= instant.error(a) <= world.highest_error(a)
       and every b in 0..wanders.size {
-        if promise is some(most) { instant.error(a) - instant.error(b) <= most }
+        if max_skew is some(most) { instant.error(a) - instant.error(b) <= most }
       }
   }
 }
 
 // Fails if the bounds rule out any two of the leads that are given. The other arguments are those
 // that the clocks were compared with.
-pub fn Clocks.check(
-  self,
-  given: [Micros?],
-  events: Events,
-  order: [Place],
-  machines: [Size],
-  wanders: [Micros],
-  promise: Micros?,
-) {
-  require given.size == wanders.size
+pub fn Clocks.check(self, given: [Micros?], events: Events, order: [Place]) {
+  require given.size == @tolerances.wanders.size
   claim every world: World {
-    if @hold(world)
-        and (any instant: Instant { could_give(given, world, instant, wanders, promise) }) {
+    if @hold(world) and (any instant: Instant { could_give(given, world, instant, @tolerances) }) {
       succeeds
     }
   }
 
+  Tolerances { wanders, max_skew, .. } = @tolerances
   for from in 0..given.size {
     for to in 0..given.size {
       lead = (given[to] else continue) - (given[from] else continue)
       if @bounds[from][to] is some(bound) and lead > bound.most + wanders[from] {
-        comparisons = explain_route(events, order, machines, promise, [from] + bound.route)
+        comparisons = explain_route(events, order, @tolerances, [from] + bound.route)
         fail Misfit { from, to, comparisons, wanderer: from }
       }
 
-      // The promise holds at every moment, so wander adds nothing to it.
-      most = promise else continue
+      // --max-skew holds at every moment, so wander adds nothing to it.
+      most = max_skew else continue
       step = Comparison { from, to, most, messages: [] }
       if lead > most {
         fail Misfit { from, to, comparisons: [step], wanderer: none }
@@ -313,7 +301,7 @@ pub fn Clocks.check(
       // Nor may messages carry a third clock past it.
       for via in 0..given.size {
         if @bounds[via][to] is some(bound) and lead > most + bound.most + wanders[via] {
-          rest = explain_route(events, order, machines, promise, [via] + bound.route)
+          rest = explain_route(events, order, @tolerances, [via] + bound.route)
           comparisons = [Comparison { ..step, to: via }] + rest
           fail Misfit { from, to, comparisons, wanderer: via }
         }
@@ -341,15 +329,15 @@ fn Span.middle(self) -> Micros? { ((try @least) + (try @most)) / 2 }
 
 // The lead at which messages are as quick in one direction as in the other. There's none unless
 // they go both ways between this clock and one that's settled.
-fn Clocks.balanced_lead(self, log: Size, settled: [Micros?], wanders: [Micros]) -> Micros? {
+fn Clocks.balanced_lead(self, log: Size, settled: [Micros?]) -> Micros? {
   // The bounds are for clocks at their furthest ahead, so their own middle is skewed by wander.
   var at_any_time = Span {}, has_round_trip = false
   for other, found in settled {
     lead = found else continue
     if @groups[other] == @groups[log] { has_round_trip = true }
     at_any_time.narrow(
-      @two_way_bounds[log][other].map(it => lead - it.most - wanders[log]),
-      @two_way_bounds[other][log].map(it => lead + it.most + wanders[other]),
+      @two_way_bounds[log][other].map(it => lead - it.most - @tolerances.wanders[log]),
+      @two_way_bounds[other][log].map(it => lead + it.most + @tolerances.wanders[other]),
     )
   }
 
@@ -358,13 +346,7 @@ fn Clocks.balanced_lead(self, log: Size, settled: [Micros?], wanders: [Micros]) 
 
 // Chooses a lead that fits those that are settled. A clock is left alone unless the evidence says
 // that it's wrong. Then it's as near as it can be to its balanced lead, or to 0 if it has none.
-fn Clocks.likely_lead(
-  self,
-  log: Size,
-  settled: [Micros?],
-  wanders: [Micros],
-  promise: Micros?,
-) -> Micros {
+fn Clocks.likely_lead(self, log: Size, settled: [Micros?]) -> Micros {
   var possible = Span {}, allowed = Span {}
   for other, found in settled {
     lead = found else continue
@@ -372,40 +354,31 @@ fn Clocks.likely_lead(
       @least_lead(log, other).map(it => lead + it),
       @most_lead(log, other).map(it => lead + it),
     )
-    allowed.narrow(none, promise.map(skew => lead + skew))
+    allowed.narrow(none, @tolerances.max_skew.map(skew => lead + skew))
   }
 
-  wanted = if possible.nearest_to(0) == 0 {
-    0
-  } else {
-    @balanced_lead(log, settled, wanders) else 0
-  }
+  wanted = if possible.nearest_to(0) == 0 { 0 } else { @balanced_lead(log, settled) else 0 }
 
   allowed.nearest_to(possible.nearest_to(wanted))
 }
 
 // Settles each clock's lead over the first log's. Those that are given count from the start, and
 // each other machine is settled at its first log, such that they fit all the evidence together.
-pub fn Clocks.likely_leads(
-  self,
-  machines: [Size],
-  wanders: [Micros],
-  promise: Micros?,
-  given: [Micros?],
-) -> List<Micros> {
-  require given.size == machines.size
-  claim result.size == machines.size and every b in 0..machines.size {
+pub fn Clocks.likely_leads(self, given: [Micros?]) -> List<Micros> {
+  require given.size == @tolerances.machines.size
+  claim result.size == @tolerances.machines.size and every b in 0..@tolerances.machines.size {
     every a in 0..b {
-      if machines[a] == machines[b] { result[a] == result[b] }
+      if @tolerances.machines[a] == @tolerances.machines[b] { result[a] == result[b] }
     }
   }
 
-  claim if ahead.agree(given, machines) {
+  claim if ahead.agree(given, @tolerances.machines) {
     every log in 0..given.size {
       if given[log] is some(lead) { result[log] == lead }
     }
   }
 
+  machines = @tolerances.machines
   var leads = List<Micros>()
   for log, machine in machines {
     invariant leads.size == log and every done in 0..log {
@@ -424,9 +397,7 @@ pub fn Clocks.likely_leads(
     }
 
     settled = List.filled_by(given.size, other => leads.get(other) else given[other])
-    leads.push(
-      ahead.of_machine(given, machines, machine) else @likely_lead(log, settled, wanders, promise)
-    )
+    leads.push(ahead.of_machine(given, machines, machine) else @likely_lead(log, settled))
   }
 
   leads

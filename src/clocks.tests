@@ -4,21 +4,19 @@ fn at(time: Int, from: (Size, Size)? = none) -> merge.Event {
   merge.Event { earliest: time, latest: time, sends }
 }
 
-fn own_machines(count: Size) -> List<Size> { List.filled_by(count, log => log) }
+// Each log has a clock of its own, which doesn't wander.
+pub fn steady(count: Size, max_skew: Micros? = none) -> Tolerances {
+  machines: List<Size> = List.filled_by(count, log => log)
+  Tolerances { machines, wanders: List.filled(count, Micros(0)), max_skew }
+}
 
-fn compared(events: Events, promise: Micros? = none) -> Clocks {
+fn compared(events: Events, max_skew: Micros? = none) -> Clocks {
   order = merge.interleave(events, merge.all_at_once(events))
-  Clocks.compare(events, order, own_machines(events.size), promise)
+  Clocks.compare(events, order, steady(events.size, max_skew))
 }
 
 fn Clocks.steady_leads(self) -> List<Micros> {
-  count = @bounds.size
-  @likely_leads(
-    own_machines(count),
-    List.filled(count, Micros(0)),
-    none,
-    List<Micros?>.filled(count, none),
-  )
+  @likely_leads(List<Micros?>.filled(@bounds.size, none))
 }
 
 test "a request and its reply bound a clock from both sides" {
@@ -76,7 +74,7 @@ test "a clash shows a chain of messages that passes along a third log" {
 test "of a line's messages, a clash shows the one that it rests on" {
   sends: List<Place> = [Place { log: 0, line: 0 }, Place { log: 0, line: 1 }]
   events: Events = [[at(10), at(100)], [merge.Event { ..at(50), sends }]]
-  _ = compared(events, promise: 1) catch Clash(clash) {
+  _ = compared(events, max_skew: 1) catch Clash(clash) {
     expect clash.comparisons.flat_map(step => step.messages).map(it => it.sent) == [sends[1]]
     return
   }
@@ -84,8 +82,8 @@ test "of a line's messages, a clash shows the one that it rests on" {
   panic("there was no clash")
 }
 
-test "a promise bounds what the messages don't" {
-  clocks = compared([[at(100)], [at(70, (0, 0))]], promise: 50)
+test "--max-skew bounds what the messages don't" {
+  clocks = compared([[at(100)], [at(70, (0, 0))]], max_skew: 50)
   expect clocks.least_lead(1, 0) == -50 and clocks.most_lead(1, 0) == -30
 }
 

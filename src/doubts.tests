@@ -12,8 +12,8 @@ test "any clock may settle a doubt, however many logs are named before it" {
     events,
     events.map(log => log.map(event => event.earliest else panic("it has a stamp"))),
   )
-  clocks = Clocks.compare(events, order, List.filled_by(events.size, log => log), none)
+  compared = Clocks.compare(events, order, clocks.steady(events.size))
 
   // The clocks are within 1 of each other, so only 30 and 31 are too close to tell.
-  expect find(events, order, clocks) == [false, false, false, false, false, false, true]
+  expect find(events, order, compared) == [false, false, false, false, false, false, true]
 }

@@ -138,7 +138,7 @@ fn heading(sources: [Source], timeline: Timeline, precision: Precision) -> Text 
   var text = "# {match_summary(timeline.matches)}\n"
   for log, source in sources {
     for note in reading_notes(timeline.times[log]) { text.add("# {source.name} {note}\n") }
-    first = timeline.machines[log]
+    first = timeline.tolerances.machines[log]
     if first != log {
       text.add("# {source.name} has the same clock as {sources[first].name}\n")
     } else if log > 0 {
@@ -254,7 +254,9 @@ fn evidence(sources: [Source], basis: Basis, comparison: Comparison) -> Text {
   Comparison { from, to, most, messages } = comparison
   difference = clock_difference(sources, to, from)
   if messages.is_empty() {
-    if basis.machines[from] == basis.machines[to] { return "\n{difference} is 0s, by --machine." }
+    if basis.tolerances.machines[from] == basis.tolerances.machines[to] {
+      return "\n{difference} is 0s, by --machine."
+    }
 
     return "\n{difference} is at most {seconds(most)}, by --max-skew."
   }
@@ -268,7 +270,9 @@ fn evidence(sources: [Source], basis: Basis, comparison: Comparison) -> Text {
   // A window ends a microsecond short of a round number, so "less than" is the plainer way to say
   // it.
   var text = "\n{difference} is less than {seconds(most + 1)}"
-  if basis.wanders[to] > 0 { text.add(allowance(sources, to, basis.wanders[to])) }
+  if basis.tolerances.wanders[to] > 0 {
+    text.add(allowance(sources, to, basis.tolerances.wanders[to]))
+  }
 
   text.add(zone_offsets(sources, times, start, end))
   text.add(supplied_dates(sources, times, start, end))
@@ -302,8 +306,10 @@ pub fn ahead_conflict(sources: [Source], problem: AheadConflict) -> Text {
     text.add(" {seconds(amounts[0])} and --ahead {seconds(amounts[1])}")
   }
 
-  if wanderer is some(log) and problem.basis.wanders[log] > 0 {
-    text.add(".\nThey still fall short{allowance(sources, log, problem.basis.wanders[log])}")
+  if wanderer is some(log) and problem.basis.tolerances.wanders[log] > 0 {
+    text.add(
+      ".\nThey still fall short{allowance(sources, log, problem.basis.tolerances.wanders[log])}"
+    )
   }
 
   text + ".\nChange --ahead, or leave it out to see the bounds." + wander_advice

@@ -9,6 +9,7 @@ import ./logs { Source, Times }
 import ./merge { Events, Message, Micros, Place }
 import ./messages { Matches }
 import ./schedule
+import ./tolerances { Tolerances, are_largest_wanders }
 import ./truth { Instant, World }
 import ./windows
 
@@ -33,8 +34,7 @@ pub data Disagreement { other: Size, least: Micros?, most: Micros? }
 pub data Timeline {
   rows: List<Row>,
   times: List<Times>,
-  machines: List<Size>,       // the first log that has the same clock
-  wanders: List<Micros>,      // how much each clock's error was allowed to change
+  tolerances: Tolerances,
   corrections: List<Micros>,  // how far each clock was taken to be ahead of the first log's
   matches: Matches,
   disagreements: List<Disagreement?>,
@@ -43,8 +43,8 @@ pub data Timeline {
 // Each message was sent after the one before it was received, and the first after the last.
 pub data Circle { messages: List<Message> }
 
-// The stamps, machine and wander of each log, which a contradiction's figures came from.
-pub data Basis { times: List<Times>, machines: List<Size>, wanders: List<Micros> }
+// What a contradiction's figures came from.
+pub data Basis { times: List<Times>, tolerances: Tolerances }
 
 // The clocks clash.
 pub data Conflict { clash: Clash, basis: Basis }
@@ -79,13 +79,11 @@ spec fn has_sends_first(matched: [Message], order: [Place]) -> Bool {
 spec fn are_true_bounds(
   disagreements: [Disagreement?],
   world: World,
-  machines: [Size],
-  wanders: [Micros],
-  max_skew: Duration?,
+  tolerances: Tolerances,
 ) -> Bool {
   every instant: Instant {
     every log in 0..disagreements.size {
-      if world.allows(instant, machines, wanders, max_skew) and disagreements[log] is some(known) {
+      if world.allows(instant, tolerances) and disagreements[log] is some(known) {
         known.covers(instant.error(log) - instant.error(known.other))
       }
     }
@@ -101,11 +99,9 @@ spec fn Disagreement.is_within(self, skew: Int) -> Bool {
 }
 
 // Each clock but the first has bounds that say no less than the engineer did.
-spec fn are_within(disagreements: [Disagreement?], count: Size, max_skew: Duration?) -> Bool {
+spec fn are_within(disagreements: [Disagreement?], count: Size, max_skew: Micros?) -> Bool {
   disagreements.size == count and every log in 1..count {
-    if max_skew is some(skew) {
-      disagreements[log] is some(known) and known.is_within(skew.micros())
-    }
+    if max_skew is some(skew) { disagreements[log] is some(known) and known.is_within(skew) }
   }
 }
 
@@ -194,28 +190,34 @@ fn safe_order(events: Events, times: [List<Micros>]) -> List<Place> {
 
 // Compares a log's clock with the first one before it that says anything about it. Clocks bounds
 // the clocks as they were when furthest ahead, and at other moments each may be behind that by its
-// wander. `promise` is --max-skew, which holds at every moment.
-fn disagreement(clocks: Clocks, wanders: [Micros], promise: Micros?, log: Size) -> Disagreement? {
-  require log < wanders.size
-  claim if log > 0 and promise is some(skew) { result is some(known) and known.is_within(skew) }
+// wander. --max-skew holds at every moment.
+fn disagreement(clocks: Clocks, log: Size) -> Disagreement? {
+  require log < clocks.tolerances.wanders.size
+  claim if log > 0 and clocks.tolerances.max_skew is some(skew) {
+    result is some(known) and known.is_within(skew)
+  }
+
   claim every world: World {
     if clocks.hold(world) and result is some(known) {
       known.other < log
         and (if known.least is some(low) {
-          low <= world.lead(log, known.other) - wanders[log] or promise == -low
+          low <= world.lead(log, known.other) - clocks.tolerances.wanders[log]
+            or clocks.tolerances.max_skew == -low
         })
         and (if known.most is some(high) {
-          world.lead(log, known.other) + wanders[known.other] <= high or promise == high
+          world.lead(log, known.other) + clocks.tolerances.wanders[known.other] <= high
+            or clocks.tolerances.max_skew == high
         })
     }
   }
 
+  Tolerances { wanders, max_skew, .. } = clocks.tolerances
   for other in 0..log {
     least = causes.later(
       clocks.least_lead(log, other).map(lead => lead - wanders[log]),
-      promise.map(skew => -skew),
+      max_skew.map(skew => -skew),
     )
-    most = causes.sooner(clocks.most_lead(log, other).map(lead => lead + wanders[other]), promise)
+    most = causes.sooner(clocks.most_lead(log, other).map(lead => lead + wanders[other]), max_skew)
     if least is not none or most is not none { return Disagreement { other, least, most } }
   }
 
@@ -227,39 +229,36 @@ fn steady_clocks(
   times: [Times],
   matched: [Message],
   order: [Place],
-  machines: [Size],
-  promise: Micros?,
+  tolerances: Tolerances,
   given: [Micros?],
 ) -> Clocks? {
-  no_wanders = List.filled(times.size, Micros(0))
+  steady = tolerances.without_wander()
   steadied = times.map(log => Times { stamps: windows.steadied(log.stamps) })
-  events = events_of(steadied, no_wanders, matched)
-  clocks = Clocks.compare(events, order, machines, promise) catch _ { return none }
-  clocks.check(given, events, order, machines, no_wanders, promise) catch _ { return none }
+  events = events_of(steadied, steady.wanders, matched)
+  clocks = Clocks.compare(events, order, steady) catch _ { return none }
+  clocks.check(given, events, order) catch _ { return none }
   clocks
 }
 
-// `machines` says which logs share a clock, and `wanders` how much each clock's error may change.
 // `given` has the corrections that aren't to be chosen.
 fn Timeline.infer(
   take times: List<Times>,
   take matches: Matches,
-  take machines: List<Size>,
-  take wanders: List<Micros>,
-  max_skew: Duration?,
+  take tolerances: Tolerances,
   given: [Micros?],
 ) -> Timeline {
-  require machines.size == times.size, wanders.size == times.size, given.size == times.size
+  require tolerances.machines.size == times.size, tolerances.wanders.size == times.size
+  require given.size == times.size
   claim if succeeds {
-    result.times == times
-      and result.matches == matches
-      and result.machines == machines
-      and result.wanders == wanders
+    result.times == times and result.matches == matches and result.tolerances == tolerances
   }
 
   claim if succeeds { lists_each_line(times, places_of(result.rows)) }
   claim if succeeds { has_sends_first(matches.messages, places_of(result.rows)) }
-  claim if succeeds { are_within(result.disagreements, times.size, max_skew) }
+  claim if succeeds {
+    are_within(result.disagreements, times.size, tolerances.max_skew)
+  }
+
   claim if fails Circle(_) {
     every order: List<Place> {
       not (lists_each_line(times, order) and has_sends_first(matches.messages, order))
@@ -267,10 +266,10 @@ fn Timeline.infer(
   }
 
   claim every world: World {
-    if world.explains(times, matches.messages, machines, wanders, max_skew) {
+    if world.explains(times, matches.messages, tolerances) {
       not (fails Conflict(_))
         and if succeeds {
-          are_true_bounds(result.disagreements, world, machines, wanders, max_skew)
+          are_true_bounds(result.disagreements, world, tolerances)
             and marks_each_doubt(result.rows, matches.messages, world)
         }
     }
@@ -279,60 +278,60 @@ fn Timeline.infer(
   // Corrections that were ever all true at once are never refused.
   claim every world: World {
     every instant: Instant {
-      if world.explains(times, matches.messages, machines, wanders, max_skew)
-          and world.allows(instant, machines, wanders, max_skew)
+      if world.explains(times, matches.messages, tolerances)
+          and world.allows(instant, tolerances)
           and ahead.are_true_at(given, instant) {
         never fails AheadConflict(_)
       }
     }
   }
 
-  claim if succeeds and ahead.agree(given, machines) {
+  claim if succeeds and ahead.agree(given, tolerances.machines) {
     result.corrections.size == given.size and every a in 0..given.size {
       every b in 0..given.size {
-        if machines[a] == machines[b] and given[a] is some(lead) { result.corrections[b] == lead }
+        if tolerances.machines[a] == tolerances.machines[b] and given[a] is some(lead) {
+          result.corrections[b] == lead
+        }
       }
     }
   }
 
   // A world that explains the evidence fits what each step below is given.
-  events = events_of(times, wanders, matches.messages)
+  events = events_of(times, tolerances.wanders, matches.messages)
   prove every world: World {
-    if world.explains(times, matches.messages, machines, wanders, max_skew) {
-      every log in 0..times.size { world.fits_stamps(log, times[log].stamps, wanders[log]) }
+    if world.explains(times, matches.messages, tolerances) {
+      every log in 0..times.size {
+        world.fits_stamps(log, times[log].stamps, tolerances.wanders[log])
+      }
     }
   }
 
   prove every world: World {
-    if world.explains(times, matches.messages, machines, wanders, max_skew) { world.fits(events) }
+    if world.explains(times, matches.messages, tolerances) { world.fits(events) }
   }
 
   // When a clock was furthest ahead, each other one was within --max-skew of it, and can only have
   // been further ahead at another time.
-  promise = max_skew.map(skew => Micros(skew.micros()))
   prove every world: World {
-    if world.explains(times, matches.messages, machines, wanders, max_skew) {
-      world.keeps(machines, promise)
-    }
+    if world.explains(times, matches.messages, tolerances) { world.keeps(tolerances) }
   }
 
   // Any order with causes first will do for comparing the clocks, which then give the final one.
   causes_first = safe_order(events, merge.all_at_once(events))
-  clocks = Clocks.compare(events, causes_first, machines, promise) catch clash {
-    fail Conflict { clash, basis: Basis { times, machines, wanders } }
+  clocks = Clocks.compare(events, causes_first, tolerances) catch clash {
+    fail Conflict { clash, basis: Basis { times, tolerances } }
   }
 
-  clocks.check(given, events, causes_first, machines, wanders, promise) catch misfit {
-    fail AheadConflict { misfit, given, basis: Basis { times, machines, wanders } }
+  clocks.check(given, events, causes_first) catch misfit {
+    fail AheadConflict { misfit, given, basis: Basis { times, tolerances } }
   }
 
   // Wander widens the bounds, but has a say in the corrections only if steady clocks don't fit.
-  leads = if wanders.any(wander => wander > 0)
-      and steady_clocks(times, matches.messages, causes_first, machines, promise, given)
-        is some(steady) {
-    steady.likely_leads(machines, List.filled(times.size, Micros(0)), promise, given)
+  leads = if tolerances.wanders.any(wander => wander > 0)
+      and steady_clocks(times, matches.messages, causes_first, tolerances, given) is some(steady) {
+    steady.likely_leads(given)
   } else {
-    clocks.likely_leads(machines, wanders, promise, given)
+    clocks.likely_leads(given)
   }
 
   peaks = clocks.peak_leads(leads)
@@ -344,62 +343,12 @@ fn Timeline.infer(
   order = safe_order(events, shown)
   Timeline {
     rows: rows_of(order, shown, doubts.find(events, order, clocks)),
-    disagreements: List.filled_by(times.size, log => disagreement(clocks, wanders, promise, log)),
+    disagreements: List.filled_by(times.size, log => disagreement(clocks, log)),
     times,
-    machines,
-    wanders,
+    tolerances,
     corrections: leads,
     matches,
   }
-}
-
-// The wander that one log asks for or shows.
-spec fn own_wander(source: Source, times: Times) -> Int {
-  max(source.wander.micros(), windows.largest_step_back(times.stamps))
-}
-
-// A clock's wander is the largest of any of its logs.
-spec fn are_largest_wanders(sources: [Source], times: [Times], wanders: [Micros]) -> Bool {
-  times.size == sources.size and wanders.size == sources.size and every log in 0..sources.size {
-    (every other in 0..sources.size {
-      if logs.share_a_clock(sources, log, other) {
-        own_wander(sources[other], times[other]) <= wanders[log]
-      }
-    })
-      and any other in 0..sources.size {
-        logs.share_a_clock(sources, log, other)
-          and own_wander(sources[other], times[other]) == wanders[log]
-      }
-  }
-}
-
-// The largest of the wanders that the logs of one log's machine have.
-fn shared_wander(own: [Micros], machines: [Size], log: Size) -> Micros {
-  require own.size == machines.size
-  claim every other in 0..own.size {
-    if machines[other] == machines[log] { own[other] <= result }
-  }
-
-  claim any other in 0..own.size { machines[other] == machines[log] and own[other] == result }
-
-  var largest = own[log]
-  for other, wander in own {
-    if machines[other] == machines[log] { largest = max(largest, wander) }
-  }
-
-  largest
-}
-
-fn clock_wanders(sources: [Source], times: [Times]) -> List<Micros> {
-  require times.size == sources.size
-  claim are_largest_wanders(sources, times, result)
-
-  machines = logs.machines(sources)
-  own = List.filled_by(sources.size, log => {
-    max(Micros(sources[log].wander.micros()), windows.largest_step_back(times[log].stamps))
-  })
-
-  List.filled_by(sources.size, log => shared_wander(own, machines, log))
 }
 
 pub fn Timeline.of(sources: [Source], assumed: Assumptions) -> Timeline {
@@ -414,27 +363,30 @@ pub fn Timeline.of(sources: [Source], assumed: Assumptions) -> Timeline {
   }
 
   claim if succeeds {
-    are_within(result.disagreements, sources.size, assumed.max_skew)
+    are_within(result.disagreements, sources.size, result.tolerances.max_skew)
   }
 
-  claim if succeeds { result.machines == logs.machines(sources) }
-  claim if succeeds { are_largest_wanders(sources, result.times, result.wanders) }
+  claim if succeeds {
+    result.tolerances.max_skew == assumed.max_skew.map(skew => Micros(skew.micros()))
+  }
+
+  claim if succeeds { result.tolerances.machines == logs.machines(sources) }
+  claim if succeeds {
+    are_largest_wanders(sources, result.times, result.tolerances.wanders)
+  }
+
   claim if succeeds { ahead.is_obeyed(sources, result.corrections) }
 
   claim every world: World {
-    if succeeds
-        and world.explains(
-          result.times, result.matches.messages, result.machines, result.wanders, assumed.max_skew,
-        ) {
-      are_true_bounds(
-        result.disagreements, world, result.machines, result.wanders, assumed.max_skew,
-      ) and marks_each_doubt(result.rows, result.matches.messages, world)
+    if succeeds and world.explains(result.times, result.matches.messages, result.tolerances) {
+      are_true_bounds(result.disagreements, world, result.tolerances)
+        and marks_each_doubt(result.rows, result.matches.messages, world)
     }
   }
 
   given = ahead.amounts(sources)
   times = logs.read_all(sources, assumed.near, assumed.today)
   matches = messages.match_all(sources, assumed.skips_ambiguous)
-  wanders = clock_wanders(sources, times)
-  Timeline.infer(times, matches, logs.machines(sources), wanders, assumed.max_skew, given)
+  tolerances = Tolerances.of(sources, times, assumed.max_skew)
+  Timeline.infer(times, matches, tolerances, given)
 }

@@ -833,7 +833,7 @@ test "the heading gives each amount, and the corrections that the printed times 
     line = story.lines[index]
     digits = row[20..].cut('Z').0
     shown = digits.pad_end(6, '0').to_int() else panic("it's a fraction")
-    wander = timeline.wanders[line.log]
+    wander = timeline.tolerances.wanders[line.log]
     rounding = Int(10).pow(6 - digits.size)
     moved = shown - (line.stamp - leads[line.log])
     expect -wander - rounding <= moved < line.resolution + wander + rounding

@@ -4,6 +4,7 @@
 import ./logs { Times }
 import ./merge { Event, Events, Message, Micros, Place }
 import ./stamps { Stamp }
+import ./tolerances { Tolerances }
 
 // A real time, and what each log's clock read then minus that time. Both are in microseconds.
 pub spec data Instant { time: Int, errors: List<Int> }
@@ -45,17 +46,12 @@ pub spec fn World.reading(self, clock: Int, log: Int, line: Int) -> Int {
 
 // No clock is more than its wander behind its highest error, and no two are more than `max_skew`
 // apart. The logs of one machine have the same error.
-pub spec fn World.allows(
-  self,
-  instant: Instant,
-  machines: [Size],
-  wanders: [Micros],
-  max_skew: Duration?,
-) -> Bool {
+pub spec fn World.allows(self, instant: Instant, tolerances: Tolerances) -> Bool {
+  Tolerances { machines, wanders, max_skew } = tolerances
   every log in 0..wanders.size {
     @highest_error(log) - wanders[log] <= instant.error(log) <= @highest_error(log)
       and every other in 0..wanders.size {
-        (if max_skew is some(skew) { instant.error(log) - instant.error(other) <= skew.micros() })
+        (if max_skew is some(skew) { instant.error(log) - instant.error(other) <= skew })
           and (if machines.get(log) == machines.get(other) {
             instant.error(log) == instant.error(other)
           })
@@ -78,18 +74,16 @@ pub spec fn World.explains(
   self,
   times: [Times],
   matched: [Message],
-  machines: [Size],
-  wanders: [Micros],
-  max_skew: Duration?,
+  tolerances: Tolerances,
 ) -> Bool {
   @written.size == times.size
     and @furthest_ahead.size == times.size
-    and machines.size == times.size
-    and wanders.size == times.size
+    and tolerances.machines.size == times.size
+    and tolerances.wanders.size == times.size
     and (every log in 0..times.size {
       could_stamp(@written[log], log, times[log].stamps)
-        and @allows(@furthest_ahead[log], machines, wanders, max_skew)
-        and every instant in @written[log] { @allows(instant, machines, wanders, max_skew) }
+        and @allows(@furthest_ahead[log], tolerances)
+        and every instant in @written[log] { @allows(instant, tolerances) }
     })
     and every message in matched {
       @time(message.sent.log, message.sent.line)
@@ -100,32 +94,38 @@ pub spec fn World.explains(
 // Claims about the worlds that explain some evidence would say nothing if none could. Here a
 // message takes 2 microseconds, and reaches a clock that's 5 behind and has wandered 1 further. A
 // line with no date follows much later.
-pub proof fn an_ordinary_story_is_explained(times: [Times], message: Message, skew: Duration) {
-  require times.size == 2, skew.micros() == 6
+pub proof fn an_ordinary_story_is_explained(
+  times: [Times],
+  message: Message,
+  tolerances: Tolerances,
+) {
+  require times.size == 2
+  require tolerances.machines == [0, 1], tolerances.wanders == [0, 1], tolerances.max_skew == 6
   require times[0].stamps == [some(Stamp { time: 100, resolution: 10 })]
   require times[1].stamps == [some(Stamp { time: 99, resolution: 1 }), none]
   require message.sent == Place { log: 0, line: 0 }, message.received == Place { log: 1, line: 0 }
-  claim any world: World { world.explains(times, [message], [0, 1], [0, 1], skew) }
+  claim any world: World { world.explains(times, [message], tolerances) }
 
   sent = Instant { time: 103, errors: [0, -5] }
   received = Instant { time: 105, errors: [0, -6] }
   later = Instant { time: 9000, errors: [0, -5] }
   world = World { written: [[sent], [received, later]], furthest_ahead: [sent, sent] }
-  prove world.explains(times, [message], [0, 1], [0, 1], skew)
+  prove world.explains(times, [message], tolerances)
 }
 
 // Here two logs share a clock, which is set back by 2 between a send and its receipt.
-pub proof fn a_shared_clock_is_explained(times: [Times], message: Message) {
+pub proof fn a_shared_clock_is_explained(times: [Times], message: Message, tolerances: Tolerances) {
   require times.size == 2
+  require tolerances.machines == [0, 0], tolerances.wanders == [2, 2], tolerances.max_skew is none
   require times[0].stamps == [some(Stamp { time: 100, resolution: 1 })]
   require times[1].stamps == [some(Stamp { time: 99, resolution: 1 })]
   require message.sent == Place { log: 0, line: 0 }, message.received == Place { log: 1, line: 0 }
-  claim any world: World { world.explains(times, [message], [0, 0], [2, 2], none) }
+  claim any world: World { world.explains(times, [message], tolerances) }
 
   sent = Instant { time: 95, errors: [5, 5] }
   received = Instant { time: 96, errors: [3, 3] }
   world = World { written: [[sent], [received]], furthest_ahead: [sent, sent] }
-  prove world.explains(times, [message], [0, 0], [2, 2], none)
+  prove world.explains(times, [message], tolerances)
 }
 
 // The rest of this file restates that for the steps between, which know only windows of time.
@@ -159,11 +159,12 @@ pub spec fn World.fits(self, events: Events) -> Bool {
   }
 }
 
-// No log's clock leads another's by more than the promise, or at all if they're on one machine.
-pub spec fn World.keeps(self, machines: [Size], promise: Micros?) -> Bool {
+// No log's clock leads another's by more than --max-skew, or at all if they're on one machine.
+pub spec fn World.keeps(self, tolerances: Tolerances) -> Bool {
+  Tolerances { machines, max_skew, .. } = tolerances
   every from in 0..machines.size {
     every to in 0..machines.size {
-      (if promise is some(most) { @lead(to, from) <= most })
+      (if max_skew is some(most) { @lead(to, from) <= most })
         and (if machines[from] == machines[to] { @lead(to, from) == 0 })
     }
   }
