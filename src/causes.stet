@@ -1,8 +1,33 @@
 // Carries what's known about times along the lines' order in their logs, and along messages.
-// `order` is always one that merge.interleave returned.
 
 import ./merge { Events, Micros, Place }
 import ./truth { World }
+
+// The logs' lines, and what each of them has to follow.
+pub type Graph {
+  pub readonly events: Events,
+  pub readonly order: List<Place>,  // every line, with its causes before it
+}
+
+pub fn Graph.of(take events: Events) -> Graph {
+  claim if succeeds { result.events == events }
+  claim if fails {
+    every order: List<Place> { not merge.is_safe(events, order) }
+  }
+
+  // Any order with causes first will do, so the lines are all given one time.
+  all_at_once = events.map(log => List.filled(log.size, Micros(0)))
+  Graph { order: merge.safe_order(events, all_at_once), events }
+}
+
+// The same lines and messages, with each line in the window of time that `windows` has for it.
+pub fn Graph.with_windows(self, take windows: Events) -> Graph {
+  for log, events in @events {
+    for line, event in events { windows[log][line].sends = event.sends }
+  }
+
+  Graph { events: windows, order: @order }
+}
 
 // A limit on each line's time, or none where there's no limit.
 pub type Limits { times: List<List<Micros?>> }
@@ -55,22 +80,22 @@ fn shifted(limit: Micros?, shift: Micros?) -> Micros? { (try limit) + (try shift
 
 // Returns the earliest that each line can be, given that it follows its causes. `shifts` has what
 // to add to each log's own times, or none to leave them out.
-pub fn earliest(events: Events, order: [Place], shifts: [Micros?]) -> Limits {
+pub fn Graph.earliest(self, shifts: [Micros?]) -> Limits {
   claim every world: World {
     every clock: Size {
-      if world.fits(events) and are_low(shifts, world, clock) { result.are_floors(world, clock) }
+      if world.fits(@events) and are_low(shifts, world, clock) { result.are_floors(world, clock) }
     }
   }
 
-  var limits = Limits.empty(events)
-  for place in order {
+  var limits = Limits.empty(@events)
+  for place in @order {
     invariant every world: World {
       every clock: Size {
-        if world.fits(events) and are_low(shifts, world, clock) { limits.are_floors(world, clock) }
+        if world.fits(@events) and are_low(shifts, world, clock) { limits.are_floors(world, clock) }
       }
     }
 
-    event = events[place.log][place.line]
+    event = @events[place.log][place.line]
     var limit = shifted(event.earliest, shifts[place.log])
     if place.line > 0 {
       limit = later(limit, limits.times[place.log][place.line - 1])
@@ -84,24 +109,26 @@ pub fn earliest(events: Events, order: [Place], shifts: [Micros?]) -> Limits {
 }
 
 // Returns the latest that each line can be, given that it's before its effects.
-pub fn latest(events: Events, order: [Place], shifts: [Micros?]) -> Limits {
+pub fn Graph.latest(self, shifts: [Micros?]) -> Limits {
   claim every world: World {
     every clock: Size {
-      if world.fits(events) and are_high(shifts, world, clock) { result.are_ceilings(world, clock) }
+      if world.fits(@events) and are_high(shifts, world, clock) {
+        result.are_ceilings(world, clock)
+      }
     }
   }
 
-  var limits = Limits.empty(events)
-  for place in reverse order {
+  var limits = Limits.empty(@events)
+  for place in reverse @order {
     invariant every world: World {
       every clock: Size {
-        if world.fits(events) and are_high(shifts, world, clock) {
+        if world.fits(@events) and are_high(shifts, world, clock) {
           limits.are_ceilings(world, clock)
         }
       }
     }
 
-    event = events[place.log][place.line]
+    event = @events[place.log][place.line]
     limit = sooner(limits.at(place), shifted(event.latest, shifts[place.log]))
     limits.lower(place, limit)
     if place.line > 0 { limits.lower(Place { ..place, line: place.line - 1 }, limit) }

@@ -3,7 +3,7 @@
 // that b's lead over a is at most 3 seconds, and the reply limits it from the other side.
 
 import ./ahead
-import ./causes
+import ./causes { Graph }
 import ./merge { Events, Message, Micros, Place }
 import ./tolerances { Tolerances }
 import ./truth { Instant, World }
@@ -14,6 +14,7 @@ data Bound { most: Micros, route: List<Size> }
 
 // For logs a and b, `bounds[a][b]` limits b's lead over a. None can be tightened by way of a third.
 pub type Clocks {
+  pub readonly graph: Graph,
   pub readonly tolerances: Tolerances,
   bounds: List<List<Bound?>>,
   groups: List<Size>,                  // the first log that messages bound each against, both ways
@@ -53,14 +54,14 @@ spec fn all_hold(bounds: [List<Bound?>], world: World) -> Bool {
 pub spec fn Clocks.hold(self, world: World) -> Bool { all_hold(@bounds, world) }
 
 // The earliest that each line can be by one log's clock, going by that log's stamps alone.
-fn earliest_by(events: Events, order: [Place], log: Size) -> causes.Limits {
+fn earliest_by(graph: Graph, log: Size) -> causes.Limits {
   claim every world: World {
-    if world.fits(events) { result.are_floors(world, log) }
+    if world.fits(graph.events) { result.are_floors(world, log) }
   }
 
-  var shifts = List<Micros?>.filled(events.size, none)
+  var shifts = List<Micros?>.filled(graph.events.size, none)
   shifts[log] = 0
-  causes.earliest(events, order, shifts)
+  graph.earliest(shifts)
 }
 
 // Finds the line that puts the lowest limit on a log's lead.
@@ -100,17 +101,17 @@ fn chain_to(events: Events, earliest: causes.Limits, from: Size, end: Place) -> 
 }
 
 // The most that messages alone let each clock lead that of `from` by.
-fn leads_by_messages(events: Events, order: [Place], from: Size) -> List<Micros?> {
-  claim result.size == events.size
+fn leads_by_messages(graph: Graph, from: Size) -> List<Micros?> {
+  claim result.size == graph.events.size
   claim every world: World {
     every to in 0..result.size {
-      if world.fits(events) and result[to] is some(most) { world.lead(to, from) <= most }
+      if world.fits(graph.events) and result[to] is some(most) { world.lead(to, from) <= most }
     }
   }
 
-  earliest = earliest_by(events, order, from)
-  List.filled_by(events.size, to => {
-    if to == from { none } else { best_witness(events, earliest, to)?.most }
+  earliest = earliest_by(graph, from)
+  List.filled_by(graph.events.size, to => {
+    if to == from { none } else { best_witness(graph.events, earliest, to)?.most }
   })
 }
 
@@ -123,32 +124,21 @@ fn direct_bounds(by_messages: [List<Micros?>], tolerances: Tolerances) -> List<L
   }))
 }
 
-fn explain(
-  events: Events,
-  order: [Place],
-  tolerances: Tolerances,
-  from: Size,
-  to: Size,
-) -> Comparison {
-  earliest = earliest_by(events, order, from)
-  found = best_witness(events, earliest, to)
+fn explain(graph: Graph, tolerances: Tolerances, from: Size, to: Size) -> Comparison {
+  earliest = earliest_by(graph, from)
+  found = best_witness(graph.events, earliest, to)
   most = causes.sooner(found?.most, tolerances.most_lead(to, from))
     else panic("each step of a route has a bound")
   var comparison = Comparison { from, to, most, messages: [] }
   if found is some(witness) and witness.most == most {
-    comparison.messages = chain_to(events, earliest, from, witness.place)
+    comparison.messages = chain_to(graph.events, earliest, from, witness.place)
   }
 
   comparison
 }
 
-fn explain_route(
-  events: Events,
-  order: [Place],
-  tolerances: Tolerances,
-  route: [Size],
-) -> List<Comparison> {
-  List.filled_by(route.size - 1, i => explain(events, order, tolerances, route[i], route[i + 1]))
+fn explain_route(graph: Graph, tolerances: Tolerances, route: [Size]) -> List<Comparison> {
+  List.filled_by(route.size - 1, i => explain(graph, tolerances, route[i], route[i + 1]))
 }
 
 // No clock leads itself.
@@ -219,24 +209,24 @@ fn within_groups(by_messages: [List<Micros?>], groups: [Size]) -> List<List<Micr
   }))
 }
 
-// The times in each log of `events` mustn't go down, and `order` is one that merge.interleave gave.
-pub fn Clocks.compare(events: Events, order: [Place], tolerances: Tolerances) -> Clocks {
+// The times in each log of `graph` mustn't go down.
+pub fn Clocks.compare(take graph: Graph, take tolerances: Tolerances) -> Clocks {
   claim every world: World {
-    if world.fits(events) and world.keeps(tolerances) { succeeds and result.hold(world) }
+    if world.fits(graph.events) and world.keeps(tolerances) { succeeds and result.hold(world) }
   }
 
-  claim if succeeds { result.tolerances == tolerances }
+  claim if succeeds { result.graph == graph and result.tolerances == tolerances }
 
-  by_messages = List.filled_by(events.size, from => leads_by_messages(events, order, from))
+  by_messages = List.filled_by(graph.events.size, from => leads_by_messages(graph, from))
   var bounds = direct_bounds(by_messages, tolerances)
   if tighten(edit bounds) is some(circle) {
-    fail Clash { comparisons: explain_route(events, order, tolerances, circle) }
+    fail Clash { comparisons: explain_route(graph, tolerances, circle) }
   }
 
   groups = two_way_groups(by_messages, tolerances.machines)
   var two_way_bounds = direct_bounds(within_groups(by_messages, groups), tolerances)
   _ = tighten(edit two_way_bounds)  // With fewer bounds, there's no clash either.
-  Clocks { tolerances, bounds, groups, two_way_bounds }
+  Clocks { graph, tolerances, bounds, groups, two_way_bounds }
 }
 
 // The most that the clock of `log` can lead that of `other` by, or none if nothing limits it.
@@ -272,9 +262,8 @@ spec fn could_give(
   }
 }
 
-// Fails if the bounds rule out any two of the leads that are given. The other arguments are those
-// that the clocks were compared with.
-pub fn Clocks.check(self, given: [Micros?], events: Events, order: [Place]) {
+// Fails if the bounds rule out any two of the leads that are given.
+pub fn Clocks.check(self, given: [Micros?]) {
   require given.size == @tolerances.wanders.size
   claim every world: World {
     if @hold(world) and (any instant: Instant { could_give(given, world, instant, @tolerances) }) {
@@ -287,7 +276,7 @@ pub fn Clocks.check(self, given: [Micros?], events: Events, order: [Place]) {
     for to in 0..given.size {
       lead = (given[to] else continue) - (given[from] else continue)
       if @bounds[from][to] is some(bound) and lead > bound.most + wanders[from] {
-        comparisons = explain_route(events, order, @tolerances, [from] + bound.route)
+        comparisons = explain_route(@graph, @tolerances, [from] + bound.route)
         fail Misfit { from, to, comparisons, wanderer: from }
       }
 
@@ -301,7 +290,7 @@ pub fn Clocks.check(self, given: [Micros?], events: Events, order: [Place]) {
       // Nor may messages carry a third clock past it.
       for via in 0..given.size {
         if @bounds[via][to] is some(bound) and lead > most + bound.most + wanders[via] {
-          rest = explain_route(events, order, @tolerances, [via] + bound.route)
+          rest = explain_route(@graph, @tolerances, [via] + bound.route)
           comparisons = [Comparison { ..step, to: via }] + rest
           fail Misfit { from, to, comparisons, wanderer: via }
         }

@@ -11,8 +11,7 @@ pub fn steady(count: Size, max_skew: Micros? = none) -> Tolerances {
 }
 
 fn compared(events: Events, max_skew: Micros? = none) -> Clocks {
-  order = merge.interleave(events, merge.all_at_once(events))
-  Clocks.compare(events, order, steady(events.size, max_skew))
+  Clocks.compare(Graph.of(events), steady(events.size, max_skew))
 }
 
 fn Clocks.steady_leads(self) -> List<Micros> {

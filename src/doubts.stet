@@ -1,6 +1,5 @@
 // Decides which neighbors in the timeline could have happened the other way round.
 
-import ./causes
 import ./clocks { Clocks }
 import ./merge { Events, Place }
 import ./truth { World }
@@ -29,11 +28,14 @@ spec fn is_caused(events: Events, above: Place, below: Place) -> Bool {
 
 // Returns whether each line of `order` may have come before the one above it. It can't if that one
 // caused it, or if, by any one clock, the latest that one can be is before the earliest this can.
-pub fn find(events: Events, order: [Place], clocks: Clocks) -> List<Bool> {
+pub fn find(clocks: Clocks, order: [Place]) -> List<Bool> {
   claim every world: World {
-    if world.fits(events) and clocks.hold(world) { is_sure(result, events, order, world) }
+    if world.fits(clocks.graph.events) and clocks.hold(world) {
+      is_sure(result, clocks.graph.events, order, world)
+    }
   }
 
+  events = clocks.graph.events
   var is_doubtful = List.filled_by(order.size, i => {
     i > 0 and not is_direct_cause(events, order[i - 1], order[i])
   })
@@ -41,8 +43,8 @@ pub fn find(events: Events, order: [Place], clocks: Clocks) -> List<Bool> {
   for clock in 0..events.size {
     least_shifts = List.filled_by(events.size, log => clocks.least_lead(clock, log))
     most_shifts = List.filled_by(events.size, log => clocks.most_lead(clock, log))
-    earliest = causes.earliest(events, order, least_shifts)
-    latest = causes.latest(events, order, most_shifts)
+    earliest = clocks.graph.earliest(least_shifts)
+    latest = clocks.graph.latest(most_shifts)
     prove every world: World {
       if world.fits(events) and clocks.hold(world) {
         earliest.are_floors(world, clock) and latest.are_ceilings(world, clock)

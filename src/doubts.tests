@@ -1,3 +1,5 @@
+import ./causes { Graph }
+
 fn at(time: Int, take sends: List<Place> = []) -> merge.Event {
   merge.Event { earliest: time, latest: time, sends }
 }
@@ -12,8 +14,8 @@ test "any clock may settle a doubt, however many logs are named before it" {
     events,
     events.map(log => log.map(event => event.earliest else panic("it has a stamp"))),
   )
-  compared = Clocks.compare(events, order, clocks.steady(events.size))
+  compared = Clocks.compare(Graph.of(events), clocks.steady(events.size))
 
   // The clocks are within 1 of each other, so only 30 and 31 are too close to tell.
-  expect find(events, order, compared) == [false, false, false, false, false, false, true]
+  expect find(compared, order) == [false, false, false, false, false, false, true]
 }

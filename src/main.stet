@@ -7,10 +7,11 @@ import printf
 import time
 import ./ahead { BadAhead }
 import ./logs { Source, Unreadable }
+import ./merge { Circle }
 import ./messages { Ambiguous }
 import ./options { BadOption, LogOptions, Options }
 import ./report
-import ./timeline { AheadConflict, Assumptions, Circle, Conflict, OutOfRange, Timeline }
+import ./timeline { AheadConflict, Assumptions, Conflict, OutOfRange, Timeline }
 
 table Exit      | code: u8 {
   contradiction | 1

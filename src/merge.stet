@@ -22,6 +22,9 @@ pub type Events = List<List<Event>>
 // The merge took this many lines of each log, and all the next ones wait for a message.
 pub data Deadlock { taken: List<Size> }
 
+// Each message was sent after the one before it was received, and the first after the last.
+pub data Circle { messages: List<Message> }
+
 spec fn is_line(logs: Events, place: Place) -> Bool {
   place.log < logs.size and place.line < logs[place.log].size
 }
@@ -157,14 +160,9 @@ pub fn interleave(logs: Events, times: [List<Micros>]) -> List<Place> {
   order
 }
 
-// The times to give `interleave` when any order with causes first will do.
-pub fn all_at_once(logs: Events) -> List<List<Micros>> {
-  logs.map(log => List.filled(log.size, Micros(0)))
-}
-
 // Returns messages that go round in a circle: each is sent at or after the line that receives the
 // one before it, and the first follows the last in the same way.
-pub fn Deadlock.circle(self, logs: Events) -> List<Message> {
+fn Deadlock.circle(self, logs: Events) -> List<Message> {
   is_unfinished = List.filled_by(logs.size, log => @taken[log] < logs[log].size)
   var log = is_unfinished.find(true) else panic("a deadlock leaves lines")
   var waits = List<Message>()
@@ -179,4 +177,14 @@ pub fn Deadlock.circle(self, logs: Events) -> List<Message> {
     waits.push(Message { sent, received })
     log = sent.log
   }
+}
+
+// Does what `interleave` does, but fails with the messages that stand in the way.
+pub fn safe_order(logs: Events, times: [List<Micros>]) -> List<Place> {
+  claim if succeeds { is_safe(logs, result) }
+  claim if fails {
+    every order: List<Place> { not is_safe(logs, order) }
+  }
+
+  interleave(logs, times) catch deadlock { fail Circle { messages: deadlock.circle(logs) } }
 }

@@ -6,9 +6,9 @@ import ./ahead { BadAhead }
 import ./clocks { Comparison, Misfit }
 import ./formats { second }
 import ./logs { Source, Times, Unreadable }
-import ./merge { Message, Micros, Place }
+import ./merge { Circle, Message, Micros, Place }
 import ./messages { Ambiguous, Matches }
-import ./timeline { AheadConflict, Basis, Circle, Conflict, Disagreement, Timeline }
+import ./timeline { AheadConflict, Basis, Conflict, Disagreement, Timeline }
 import ./windows
 
 fn label(sources: [Source], place: Place) -> Text { "{sources[place.log].name}:{place.line + 1}" }

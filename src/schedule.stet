@@ -1,7 +1,7 @@
 // Chooses the time at which each line is shown. Nothing that's proved depends on it.
 
-import ./causes
-import ./merge { Event, Events, Micros, Place }
+import ./causes { Graph }
+import ./merge { Event, Micros, Place }
 
 // Puts all of a log's lines at its first date.
 fn at_first_date(events: [Event], lead: Micros) -> List<Micros> {
@@ -14,11 +14,12 @@ fn at_first_date(events: [Event], lead: Micros) -> List<Micros> {
 // Returns each line's time by the timeline's clock, given how far each log's clock is ahead of
 // that. A line starts at its log's first date, is brought forward so as not to delay its effects,
 // and is then held back to what the corrected stamps allow. From the first date on, only the last
-// of those counts. `order` is one that merge.interleave gave.
-pub fn shown_times(events: Events, order: [Place], leads: [Micros]) -> List<List<Micros>> {
-  floors = causes.earliest(events, order, List.filled_by(leads.size, log => some(-leads[log])))
+// of those counts.
+pub fn shown_times(graph: Graph, leads: [Micros]) -> List<List<Micros>> {
+  floors = graph.earliest(List.filled_by(leads.size, log => some(-leads[log])))
+  events = graph.events
   var times = List.filled_by(events.size, log => at_first_date(events[log], leads[log]))
-  for place in reverse order {
+  for place in reverse graph.order {
     Place { log, line } = place
     wanted = min(times[log][line], times[log].get(line + 1) else times[log][line])
     time = max(wanted, floors.at(place) else wanted)
@@ -33,14 +34,9 @@ pub fn shown_times(events: Events, order: [Place], leads: [Micros]) -> List<List
 
 // Brings forward each line that's shown later than it can have been, given each clock's lead at its
 // furthest ahead. So a clock's wander moves its own sends, and not a steady clock's receipts.
-pub fn bring_forward(
-  edit times: List<List<Micros>>,
-  events: Events,
-  order: [Place],
-  peaks: [Micros],
-) {
-  ceilings = causes.latest(events, order, peaks.map(peak => some(-peak)))
-  for place in order {
+pub fn bring_forward(edit times: List<List<Micros>>, graph: Graph, peaks: [Micros]) {
+  ceilings = graph.latest(peaks.map(peak => some(-peak)))
+  for place in graph.order {
     edit time = times[place.log][place.line]
     time = min(time, ceilings.at(place) else continue)
   }

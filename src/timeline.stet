@@ -2,11 +2,11 @@
 
 import time
 import ./ahead
-import ./causes
+import ./causes { Graph }
 import ./clocks { Clash, Clocks, Misfit }
 import ./doubts
 import ./logs { Source, Times }
-import ./merge { Events, Message, Micros, Place }
+import ./merge { Circle, Events, Message, Micros, Place }
 import ./messages { Matches }
 import ./schedule
 import ./tolerances { Tolerances, are_largest_wanders }
@@ -39,9 +39,6 @@ pub data Timeline {
   matches: Matches,
   disagreements: List<Disagreement?>,
 }
-
-// Each message was sent after the one before it was received, and the first after the last.
-pub data Circle { messages: List<Message> }
 
 // What a contradiction's figures came from.
 pub data Basis { times: List<Times>, tolerances: Tolerances }
@@ -177,17 +174,6 @@ fn events_of(times: [Times], wanders: [Micros], matched: [Message]) -> Events {
   events
 }
 
-fn safe_order(events: Events, times: [List<Micros>]) -> List<Place> {
-  claim if succeeds { merge.is_safe(events, result) }
-  claim if fails {
-    every order: List<Place> { not merge.is_safe(events, order) }
-  }
-
-  merge.interleave(events, times) catch deadlock {
-    fail Circle { messages: deadlock.circle(events) }
-  }
-}
-
 // Compares a log's clock with the first one before it that says anything about it. Clocks bounds
 // the clocks as they were when furthest ahead, and at other moments each may be behind that by its
 // wander. --max-skew holds at every moment.
@@ -225,19 +211,12 @@ fn disagreement(clocks: Clocks, log: Size) -> Disagreement? {
 }
 
 // Compares the clocks as if none wandered. Returns none if the evidence or `given` rules that out.
-fn steady_clocks(
-  times: [Times],
-  matched: [Message],
-  order: [Place],
-  tolerances: Tolerances,
-  given: [Micros?],
-) -> Clocks? {
-  steady = tolerances.without_wander()
-  steadied = times.map(log => Times { stamps: windows.steadied(log.stamps) })
-  events = events_of(steadied, steady.wanders, matched)
-  clocks = Clocks.compare(events, order, steady) catch _ { return none }
-  clocks.check(given, events, order) catch _ { return none }
-  clocks
+fn steady_clocks(clocks: Clocks, times: [Times], given: [Micros?]) -> Clocks? {
+  graph =
+    clocks.graph.with_windows(times.map(log => windows.events_of(windows.steadied(log.stamps), 0)))
+  steady = Clocks.compare(graph, clocks.tolerances.without_wander()) catch _ { return none }
+  steady.check(given) catch _ { return none }
+  steady
 }
 
 // `given` has the corrections that aren't to be chosen.
@@ -316,33 +295,30 @@ fn Timeline.infer(
     if world.explains(times, matches.messages, tolerances) { world.keeps(tolerances) }
   }
 
-  // Any order with causes first will do for comparing the clocks, which then give the final one.
-  causes_first = safe_order(events, merge.all_at_once(events))
-  clocks = Clocks.compare(events, causes_first, tolerances) catch clash {
+  graph = Graph.of(events)
+  clocks = Clocks.compare(graph, tolerances) catch clash {
     fail Conflict { clash, basis: Basis { times, tolerances } }
   }
 
-  clocks.check(given, events, causes_first) catch misfit {
+  clocks.check(given) catch misfit {
     fail AheadConflict { misfit, given, basis: Basis { times, tolerances } }
   }
 
   // Wander widens the bounds, but has a say in the corrections only if steady clocks don't fit.
   leads = if tolerances.wanders.any(wander => wander > 0)
-      and steady_clocks(times, matches.messages, causes_first, tolerances, given) is some(steady) {
+      and steady_clocks(clocks, times, given) is some(steady) {
     steady.likely_leads(given)
   } else {
     clocks.likely_leads(given)
   }
 
   peaks = clocks.peak_leads(leads)
-  var shown = schedule.shown_times(events, causes_first, leads)
-  if peaks != leads {
-    schedule.bring_forward(edit shown, events, causes_first, peaks)
-  }
+  var shown = schedule.shown_times(clocks.graph, leads)
+  if peaks != leads { schedule.bring_forward(edit shown, clocks.graph, peaks) }
 
-  order = safe_order(events, shown)
+  order = merge.safe_order(clocks.graph.events, shown)
   Timeline {
-    rows: rows_of(order, shown, doubts.find(events, order, clocks)),
+    rows: rows_of(order, shown, doubts.find(clocks, order)),
     disagreements: List.filled_by(times.size, log => disagreement(clocks, log)),
     times,
     tolerances,
