@@ -1,188 +1,34 @@
-// Bounds how far the logs' clocks disagree. One clock's *lead* over another is its reading minus
-// the other's at the same moment. A message that left a at 10:00:00 and reached b at 10:00:03 shows
-// that b's lead over a is at most 3 seconds, and the reply limits it from the other side.
+// Compares the logs' clocks, and keeps the bounds along with what they were worked out from.
 
 import ./ahead
+import ./bounds { Bounds }
 import ./causes { Graph }
-import ./merge { Events, Message, Micros, Place }
+import ./clashes { Clash, Comparison }
+import ./merge { Micros }
 import ./tolerances { Tolerances }
 import ./truth { Instant, World }
+import ./witnesses { Witnesses }
 
-// The most that one clock can lead another by, and the logs whose clocks were compared on the way,
-// not counting the first.
-data Bound { most: Micros, route: List<Size> }
-
-// For logs a and b, `bounds[a][b]` limits b's lead over a. None can be tightened by way of a third.
 pub type Clocks {
   pub readonly graph: Graph,
   pub readonly tolerances: Tolerances,
-  bounds: List<List<Bound?>>,
-  groups: List<Size>,                  // the first log that messages bound each against, both ways
-  two_way_bounds: List<List<Bound?>>,  // the bounds without the messages from one group to another
+  pub readonly witnesses: Witnesses,
+  pub readonly bounds: Bounds,
+  groups: List<Size>,      // the first log that messages bound each against, both ways
+  two_way_bounds: Bounds,  // the bounds without the messages from one group to another
 }
-
-// The clock of `to` leads that of `from` by at most this much, as a chain of messages shows. If
-// there are none, --max-skew says so, or the logs share a clock.
-pub data Comparison { from: Size, to: Size, most: Micros, messages: List<Message> }
-
-// Comparisons that go round a circle of clocks. Real leads would add up to 0, and these fall short.
-pub data Clash { comparisons: List<Comparison> }
 
 // The lead that's given for `to` is further above that for `from` than these comparisons allow.
 // They go from the one clock to the other. The leads may be from a time when the clock of
 // `wanderer` was behind by all of its wander, and even that isn't enough.
 pub data Misfit { from: Size, to: Size, comparisons: List<Comparison>, wanderer: Size? }
 
-// A line that bounds its log's lead, by coming after a line of another log.
-data Witness { most: Micros, place: Place }
-
-spec fn Bound.holds(self, world: World, from: Int, to: Int) -> Bool {
-  world.lead(to, from) <= @most
-}
-
-spec fn row_holds(row: [Bound?], world: World, from: Int) -> Bool {
-  every to in 0..row.size {
-    if row[to] is some(bound) { bound.holds(world, from, to) }
-  }
-}
-
-spec fn all_hold(bounds: [List<Bound?>], world: World) -> Bool {
-  every from in 0..bounds.size { row_holds(bounds[from], world, from) }
-}
-
-// No clock really leads another by more than its bound.
-pub spec fn Clocks.hold(self, world: World) -> Bool { all_hold(@bounds, world) }
-
-// The earliest that each line can be by one log's clock, going by that log's stamps alone.
-fn earliest_by(graph: Graph, log: Size) -> causes.Limits {
-  claim every world: World {
-    if world.fits(graph.events) { result.are_floors(world, log) }
-  }
-
-  var shifts = List<Micros?>.filled(graph.events.size, none)
-  shifts[log] = 0
-  graph.earliest(shifts)
-}
-
-// Finds the line that puts the lowest limit on a log's lead.
-fn best_witness(events: Events, earliest: causes.Limits, log: Size) -> Witness? {
-  claim if result is some(witness) {
-    witness.place.line < events[log].size
-      and witness.place.log == log
-      and earliest.at(witness.place) is some(floor)
-      and events[log][witness.place.line].latest is some(ceiling)
-      and witness.most == ceiling - floor
-  }
-
-  var best: Witness? = none
-  for line, event in events[log] {
-    place = Place { log, line }
-    most = (event.latest else continue) - (earliest.at(place) else continue)
-    if best is none or (best is some(rival) and most < rival.most) {
-      best = Witness { most, place }
-    }
-  }
-
-  best
-}
-
-// Traces a line's earliest time back to the log that it came from, and returns the messages that
-// carried it.
-fn chain_to(events: Events, earliest: causes.Limits, from: Size, end: Place) -> List<Message> {
-  var chain = List<Message>(), place = end
-  while place.log != from {
-    carrier =
-      events[place.log][place.line].sends.first_where(send => earliest.at(send) == earliest.at(end))
-    if carrier is some(sent) { chain.push(Message { sent, received: place }) }
-    place = carrier else Place { ..place, line: place.line - 1 }
-  }
-
-  chain.reversed()
-}
-
-// The most that messages alone let each clock lead that of `from` by.
-fn leads_by_messages(graph: Graph, from: Size) -> List<Micros?> {
-  claim result.size == graph.events.size
-  claim every world: World {
-    every to in 0..result.size {
-      if world.fits(graph.events) and result[to] is some(most) { world.lead(to, from) <= most }
-    }
-  }
-
-  earliest = earliest_by(graph, from)
-  List.filled_by(graph.events.size, to => {
-    if to == from { none } else { best_witness(graph.events, earliest, to)?.most }
-  })
-}
-
-// Compares each two clocks with no third between them.
-fn direct_bounds(by_messages: [List<Micros?>], tolerances: Tolerances) -> List<List<Bound?>> {
-  List.filled_by(by_messages.size, from => List.filled_by(by_messages.size, to => {
-    if to == from { return Bound { most: 0, route: [] } }
-    causes.sooner(by_messages[from][to], tolerances.most_lead(to, from))
-      .map(most => Bound { most, route: [to] })
-  }))
-}
-
-fn explain(graph: Graph, tolerances: Tolerances, from: Size, to: Size) -> Comparison {
-  earliest = earliest_by(graph, from)
-  found = best_witness(graph.events, earliest, to)
-  most = causes.sooner(found?.most, tolerances.most_lead(to, from))
-    else panic("each step of a route has a bound")
-  var comparison = Comparison { from, to, most, messages: [] }
-  if found is some(witness) and witness.most == most {
-    comparison.messages = chain_to(graph.events, earliest, from, witness.place)
-  }
-
-  comparison
-}
-
-fn explain_route(graph: Graph, tolerances: Tolerances, route: [Size]) -> List<Comparison> {
-  List.filled_by(route.size - 1, i => explain(graph, tolerances, route[i], route[i + 1]))
-}
-
-// No clock leads itself.
-spec fn starts_level(bounds: [List<Bound?>]) -> Bool {
-  every log in 0..bounds.size { log < bounds[log].size and bounds[log][log]?.most == 0 }
-}
-
-// Combines the bounds by Floyd and Warshall's method. Returns a circle of logs whose bounds add up
-// to less than 0, as soon as there is one.
-fn tighten(edit bounds: List<List<Bound?>>) -> List<Size>? {
-  proved require starts_level(bounds)
-  claim every world: World {
-    if all_hold(old bounds, world) { result is none and all_hold(bounds, world) }
-  }
-
-  count = bounds.size
-  for via in 0..count {
-    invariant starts_level(bounds)
-    invariant every world: World {
-      if all_hold(old bounds, world) { all_hold(bounds, world) }
-    }
-
-    for from in 0..count {
-      first = copy bounds[from][via] else continue
-      for to in 0..count {
-        second = bounds[via][to] else continue
-        most = first.most + second.most
-        if bounds[from][to] is some(known) and known.most <= most { continue }
-        route = first.route + second.route
-        if from == to { return [from] + route }
-        bounds[from][to] = Bound { most, route }
-      }
-    }
-  }
-
-  none
-}
-
 // Returns, for each log, the first one that it's bounded against on both sides, directly or through
 // others. So all messages between two groups go the same way.
-fn two_way_groups(by_messages: [List<Micros?>], machines: [Size]) -> List<Size> {
+fn two_way_groups(witnesses: Witnesses, machines: [Size]) -> List<Size> {
   count = machines.size
   var reaches = List.filled_by(count, from => List.filled_by(count, to => {
-    by_messages[from][to] is not none or machines[from] == machines[to]
+    witnesses.between(from, to) is not none or machines[from] == machines[to]
   }))
 
   for via in 0..count {
@@ -203,47 +49,32 @@ fn two_way_groups(by_messages: [List<Micros?>], machines: [Size]) -> List<Size> 
   })
 }
 
-fn within_groups(by_messages: [List<Micros?>], groups: [Size]) -> List<List<Micros?>> {
-  List.filled_by(by_messages.size, from => List.filled_by(by_messages.size, to => {
-    if groups[from] == groups[to] { by_messages[from][to] } else { none }
-  }))
-}
-
-// The times in each log of `graph` mustn't go down.
 pub fn Clocks.compare(take graph: Graph, take tolerances: Tolerances) -> Clocks {
   claim every world: World {
-    if world.fits(graph.events) and world.keeps(tolerances) { succeeds and result.hold(world) }
+    if world.fits(graph.events) and world.keeps(tolerances) {
+      succeeds and result.bounds.hold(world)
+    }
   }
 
   claim if succeeds { result.graph == graph and result.tolerances == tolerances }
 
-  by_messages = List.filled_by(graph.events.size, from => leads_by_messages(graph, from))
-  var bounds = direct_bounds(by_messages, tolerances)
-  if tighten(edit bounds) is some(circle) {
-    fail Clash { comparisons: explain_route(graph, tolerances, circle) }
+  witnesses = Witnesses.of(graph)
+  bounds = Bounds.of(tolerances, witnesses) catch shortfall {
+    fail Clash { comparisons: clashes.explain(graph, tolerances, witnesses, shortfall.route) }
   }
 
-  groups = two_way_groups(by_messages, tolerances.machines)
-  var two_way_bounds = direct_bounds(within_groups(by_messages, groups), tolerances)
-  _ = tighten(edit two_way_bounds)  // With fewer bounds, there's no clash either.
-  Clocks { graph, tolerances, bounds, groups, two_way_bounds }
+  groups = two_way_groups(witnesses, tolerances.machines)
+  two_way_bounds = Bounds.of(tolerances, witnesses.within(groups)) catch _ {
+    panic("with fewer witnesses, there's no clash either")
+  }
+
+  Clocks { graph, tolerances, witnesses, bounds, groups, two_way_bounds }
 }
 
-// The most that the clock of `log` can lead that of `other` by, or none if nothing limits it.
-pub fn Clocks.most_lead(self, log: Size, other: Size) -> Micros? {
-  claim every world: World {
-    if @hold(world) and result is some(most) { world.lead(log, other) <= most }
-  }
-
-  @bounds[other][log]?.most
-}
-
-pub fn Clocks.least_lead(self, log: Size, other: Size) -> Micros? {
-  claim every world: World {
-    if @hold(world) and result is some(least) { least <= world.lead(log, other) }
-  }
-
-  @most_lead(other, log).map(most => -most)
+// The comparisons that the bound on `to`'s lead over `from` adds up.
+fn Clocks.explain(self, from: Size, to: Size) -> List<Comparison> {
+  route = @bounds.route(from, to) else panic("there's a bound to explain")
+  clashes.explain(@graph, @tolerances, @witnesses, route)
 }
 
 // The leads were true at an instant when the clocks kept within their wanders and --max-skew.
@@ -266,7 +97,8 @@ spec fn could_give(
 pub fn Clocks.check(self, given: [Micros?]) {
   require given.size == @tolerances.wanders.size
   claim every world: World {
-    if @hold(world) and (any instant: Instant { could_give(given, world, instant, @tolerances) }) {
+    if @bounds.hold(world)
+        and (any instant: Instant { could_give(given, world, instant, @tolerances) }) {
       succeeds
     }
   }
@@ -275,9 +107,8 @@ pub fn Clocks.check(self, given: [Micros?]) {
   for from in 0..given.size {
     for to in 0..given.size {
       lead = (given[to] else continue) - (given[from] else continue)
-      if @bounds[from][to] is some(bound) and lead > bound.most + wanders[from] {
-        comparisons = explain_route(@graph, @tolerances, [from] + bound.route)
-        fail Misfit { from, to, comparisons, wanderer: from }
+      if @bounds.most_lead(to, from) is some(bound) and lead > bound + wanders[from] {
+        fail Misfit { from, to, comparisons: @explain(from, to), wanderer: from }
       }
 
       // --max-skew holds at every moment, so wander adds nothing to it.
@@ -289,9 +120,8 @@ pub fn Clocks.check(self, given: [Micros?]) {
 
       // Nor may messages carry a third clock past it.
       for via in 0..given.size {
-        if @bounds[via][to] is some(bound) and lead > most + bound.most + wanders[via] {
-          rest = explain_route(@graph, @tolerances, [via] + bound.route)
-          comparisons = [Comparison { ..step, to: via }] + rest
+        if @bounds.most_lead(to, via) is some(bound) and lead > most + bound + wanders[via] {
+          comparisons = [Comparison { ..step, to: via }] + @explain(via, to)
           fail Misfit { from, to, comparisons, wanderer: via }
         }
       }
@@ -325,8 +155,8 @@ fn Clocks.balanced_lead(self, log: Size, settled: [Micros?]) -> Micros? {
     lead = found else continue
     if @groups[other] == @groups[log] { has_round_trip = true }
     at_any_time.narrow(
-      @two_way_bounds[log][other].map(it => lead - it.most - @tolerances.wanders[log]),
-      @two_way_bounds[other][log].map(it => lead + it.most + @tolerances.wanders[other]),
+      @two_way_bounds.least_lead(log, other).map(it => lead + it - @tolerances.wanders[log]),
+      @two_way_bounds.most_lead(log, other).map(it => lead + it + @tolerances.wanders[other]),
     )
   }
 
@@ -340,8 +170,8 @@ fn Clocks.likely_lead(self, log: Size, settled: [Micros?]) -> Micros {
   for other, found in settled {
     lead = found else continue
     possible.narrow(
-      @least_lead(log, other).map(it => lead + it),
-      @most_lead(log, other).map(it => lead + it),
+      @bounds.least_lead(log, other).map(it => lead + it),
+      @bounds.most_lead(log, other).map(it => lead + it),
     )
     allowed.narrow(none, @tolerances.max_skew.map(skew => lead + skew))
   }
@@ -398,7 +228,7 @@ pub fn Clocks.peak_leads(self, leads: [Micros]) -> List<Micros> {
   var peaks = copy leads
   for log, edit peak in peaks {
     for other, lead in leads {
-      peak = max(peak, lead + (@least_lead(log, other) else continue))
+      peak = max(peak, lead + (@bounds.least_lead(log, other) else continue))
     }
   }
 

@@ -1,3 +1,5 @@
+import ./merge { Events, Message, Place }
+
 // A line whose stamp is exact, which may receive from a line of another log.
 fn at(time: Int, from: (Size, Size)? = none) -> merge.Event {
   sends: List<Place> = if from is some((log, line)) { [Place { log, line }] } else { [] }
@@ -15,12 +17,12 @@ fn compared(events: Events, max_skew: Micros? = none) -> Clocks {
 }
 
 fn Clocks.steady_leads(self) -> List<Micros> {
-  @likely_leads(List<Micros?>.filled(@bounds.size, none))
+  @likely_leads(List<Micros?>.filled(@graph.events.size, none))
 }
 
 test "a request and its reply bound a clock from both sides" {
   clocks = compared([[at(100), at(110, (1, 1))], [at(153, (0, 0)), at(157)]])
-  expect clocks.least_lead(1, 0) == 47 and clocks.most_lead(1, 0) == 53
+  expect clocks.bounds.least_lead(1, 0) == 47 and clocks.bounds.most_lead(1, 0) == 53
   expect clocks.steady_leads() == [0, 50]
 }
 
@@ -29,12 +31,12 @@ test "the quickest message in each direction counts" {
     [at(100), at(110, (1, 0)), at(200), at(210, (1, 1))],
     [at(151, (0, 0)), at(259, (0, 2))],
   ])
-  expect clocks.least_lead(1, 0) == 49 and clocks.most_lead(1, 0) == 51
+  expect clocks.bounds.least_lead(1, 0) == 49 and clocks.bounds.most_lead(1, 0) == 51
 }
 
 test "a clock is only corrected as far as a message one way demands" {
   late = compared([[at(100)], [at(130, (0, 0))], [at(0)]])
-  expect late.least_lead(1, 0) is none and late.most_lead(2, 0) is none
+  expect late.bounds.least_lead(1, 0) is none and late.bounds.most_lead(2, 0) is none
   expect late.steady_leads() == [0, 0, 0]
   expect compared([[at(100)], [at(70, (0, 0))]]).steady_leads() == [0, -30]
   expect compared([[at(70, (1, 0))], [at(100)]]).steady_leads() == [0, 30]
@@ -47,12 +49,12 @@ test "a clock is left alone if 0 is one of its bounds" {
 
 test "clocks are compared through a third, even by unrelated messages" {
   clocks = compared([[at(100)], [at(0), at(110, (0, 0))], [at(7, (1, 0))]])
-  expect clocks.most_lead(2, 0) == 17
+  expect clocks.bounds.most_lead(2, 0) == 17
 }
 
 test "a chain of messages isn't loosened by a vague stamp in its middle" {
   vague = merge.Event { earliest: 0, latest: 1000, sends: [Place { log: 0, line: 0 }] }
-  expect compared([[at(100)], [vague], [at(105, (1, 0))]]).most_lead(2, 0) == 5
+  expect compared([[at(100)], [vague], [at(105, (1, 0))]]).bounds.most_lead(2, 0) == 5
 }
 
 test "a clash shows a chain of messages that passes along a third log" {
@@ -83,7 +85,7 @@ test "of a line's messages, a clash shows the one that it rests on" {
 
 test "--max-skew bounds what the messages don't" {
   clocks = compared([[at(100)], [at(70, (0, 0))]], max_skew: 50)
-  expect clocks.least_lead(1, 0) == -50 and clocks.most_lead(1, 0) == -30
+  expect clocks.bounds.least_lead(1, 0) == -50 and clocks.bounds.most_lead(1, 0) == -30
 }
 
 test "messages that go round three clocks bound each on both sides" {

@@ -30,7 +30,7 @@ spec fn is_caused(events: Events, above: Place, below: Place) -> Bool {
 // caused it, or if, by any one clock, the latest that one can be is before the earliest this can.
 pub fn find(clocks: Clocks, order: [Place]) -> List<Bool> {
   claim every world: World {
-    if world.fits(clocks.graph.events) and clocks.hold(world) {
+    if world.fits(clocks.graph.events) and clocks.bounds.hold(world) {
       is_sure(result, clocks.graph.events, order, world)
     }
   }
@@ -41,12 +41,12 @@ pub fn find(clocks: Clocks, order: [Place]) -> List<Bool> {
   })
 
   for clock in 0..events.size {
-    least_shifts = List.filled_by(events.size, log => clocks.least_lead(clock, log))
-    most_shifts = List.filled_by(events.size, log => clocks.most_lead(clock, log))
+    least_shifts = List.filled_by(events.size, log => clocks.bounds.least_lead(clock, log))
+    most_shifts = List.filled_by(events.size, log => clocks.bounds.most_lead(clock, log))
     earliest = clocks.graph.earliest(least_shifts)
     latest = clocks.graph.latest(most_shifts)
     prove every world: World {
-      if world.fits(events) and clocks.hold(world) {
+      if world.fits(events) and clocks.bounds.hold(world) {
         earliest.are_floors(world, clock) and latest.are_ceilings(world, clock)
       }
     }

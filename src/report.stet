@@ -3,7 +3,8 @@
 import io
 import time
 import ./ahead { BadAhead }
-import ./clocks { Comparison, Misfit }
+import ./clashes { Comparison }
+import ./clocks { Misfit }
 import ./formats { second }
 import ./logs { Source, Times, Unreadable }
 import ./merge { Circle, Message, Micros, Place }

@@ -3,7 +3,8 @@
 import time
 import ./ahead
 import ./causes { Graph }
-import ./clocks { Clash, Clocks, Misfit }
+import ./clashes { Clash }
+import ./clocks { Clocks, Misfit }
 import ./doubts
 import ./logs { Source, Times }
 import ./merge { Circle, Events, Message, Micros, Place }
@@ -184,7 +185,7 @@ fn disagreement(clocks: Clocks, log: Size) -> Disagreement? {
   }
 
   claim every world: World {
-    if clocks.hold(world) and result is some(known) {
+    if clocks.bounds.hold(world) and result is some(known) {
       known.other < log
         and (if known.least is some(low) {
           low <= world.lead(log, known.other) - clocks.tolerances.wanders[log]
@@ -200,10 +201,13 @@ fn disagreement(clocks: Clocks, log: Size) -> Disagreement? {
   Tolerances { wanders, max_skew, .. } = clocks.tolerances
   for other in 0..log {
     least = causes.later(
-      clocks.least_lead(log, other).map(lead => lead - wanders[log]),
+      clocks.bounds.least_lead(log, other).map(lead => lead - wanders[log]),
       max_skew.map(skew => -skew),
     )
-    most = causes.sooner(clocks.most_lead(log, other).map(lead => lead + wanders[other]), max_skew)
+    most = causes.sooner(
+      clocks.bounds.most_lead(log, other).map(lead => lead + wanders[other]),
+      max_skew,
+    )
     if least is not none or most is not none { return Disagreement { other, least, most } }
   }
 

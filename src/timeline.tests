@@ -1,7 +1,7 @@
 // Whole timelines, from generated logs. They're checked against what really happened, and against a
 // slow model that shares no code with the program.
 import random
-import ./clocks { Clash }
+import ./clashes { Comparison }
 import ./formats { DateFormat }
 import ./logs { Rule }
 import ./patterns { Expression }
@@ -491,7 +491,7 @@ fn Story.expect_circle(self, circle: [Message]) {
 }
 
 // What a step of a clash can say, going by the stamps at and around the ends of its messages.
-fn Story.most_shown_by(self, step: clocks.Comparison, wanders: [Int]) -> Int {
+fn Story.most_shown_by(self, step: Comparison, wanders: [Int]) -> Int {
   is_shared = @machines[step.from] == @machines[step.to]
   first = step.messages.first() else return if is_shared { 0 } else { @max_skew else unlimited }
   last = step.messages[step.messages.size - 1]
@@ -501,7 +501,7 @@ fn Story.most_shown_by(self, step: clocks.Comparison, wanders: [Int]) -> Int {
   (ends.min() else unlimited) + wanders[step.to] - (starts.max() else 0)
 }
 
-fn Story.expect_step(self, step: clocks.Comparison, wanders: [Int]) {
+fn Story.expect_step(self, step: Comparison, wanders: [Int]) {
   expect (step.messages.first()?.sent.log else step.from) == step.from
   expect (step.messages.last()?.received.log else step.to) == step.to
   expect not step.messages.is_empty()
