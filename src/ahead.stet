@@ -72,21 +72,3 @@ pub fn amounts(sources: [Source]) -> List<Micros?> {
     if log == 0 { some(Micros(0)) } else { sources[log].ahead.map(it => Micros(it.micros())) }
   })
 }
-
-// The amount that follows any of a machine's logs.
-pub fn of_machine(given: [Micros?], machines: [Size], machine: Size) -> Micros? {
-  require given.size == machines.size
-  claim if result is none {
-    every log in 0..given.size {
-      if machines[log] == machine { given[log] is none }
-    }
-  } else {
-    any log in 0..given.size { machines[log] == machine and given[log] == result }
-  }
-
-  for log, amount in given {
-    if machines[log] == machine and amount is not none { return amount }
-  }
-
-  none
-}

@@ -1,7 +1,7 @@
 import ./merge { Events, Message, Place }
 
 // A line whose stamp is exact, which may receive from a line of another log.
-fn at(time: Int, from: (Size, Size)? = none) -> merge.Event {
+pub fn at(time: Int, from: (Size, Size)? = none) -> merge.Event {
   sends: List<Place> = if from is some((log, line)) { [Place { log, line }] } else { [] }
   merge.Event { earliest: time, latest: time, sends }
 }
@@ -12,18 +12,13 @@ pub fn steady(count: Size, max_skew: Micros? = none) -> Tolerances {
   Tolerances { machines, wanders: List.filled(count, Micros(0)), max_skew }
 }
 
-fn compared(events: Events, max_skew: Micros? = none) -> Clocks {
+pub fn compared(events: Events, max_skew: Micros? = none) -> Clocks {
   Clocks.compare(Graph.of(events), steady(events.size, max_skew))
-}
-
-fn Clocks.steady_leads(self) -> List<Micros> {
-  @likely_leads(List<Micros?>.filled(@graph.events.size, none))
 }
 
 test "a request and its reply bound a clock from both sides" {
   clocks = compared([[at(100), at(110, (1, 1))], [at(153, (0, 0)), at(157)]])
   expect clocks.bounds.least_lead(1, 0) == 47 and clocks.bounds.most_lead(1, 0) == 53
-  expect clocks.steady_leads() == [0, 50]
 }
 
 test "the quickest message in each direction counts" {
@@ -34,17 +29,9 @@ test "the quickest message in each direction counts" {
   expect clocks.bounds.least_lead(1, 0) == 49 and clocks.bounds.most_lead(1, 0) == 51
 }
 
-test "a clock is only corrected as far as a message one way demands" {
+test "a message one way bounds a clock from one side, and no other clock" {
   late = compared([[at(100)], [at(130, (0, 0))], [at(0)]])
   expect late.bounds.least_lead(1, 0) is none and late.bounds.most_lead(2, 0) is none
-  expect late.steady_leads() == [0, 0, 0]
-  expect compared([[at(100)], [at(70, (0, 0))]]).steady_leads() == [0, -30]
-  expect compared([[at(70, (1, 0))], [at(100)]]).steady_leads() == [0, 30]
-}
-
-test "a clock is left alone if 0 is one of its bounds" {
-  expect compared([[at(100), at(110, (1, 0))], [at(each(100, 110), (0, 0))]]).steady_leads()
-    == [0, 0]
 }
 
 test "clocks are compared through a third, even by unrelated messages" {
@@ -86,17 +73,6 @@ test "of a line's messages, a clash shows the one that it rests on" {
 test "--max-skew bounds what the messages don't" {
   clocks = compared([[at(100)], [at(70, (0, 0))]], max_skew: 50)
   expect clocks.bounds.least_lead(1, 0) == -50 and clocks.bounds.most_lead(1, 0) == -30
-}
-
-test "messages that go round three clocks bound each on both sides" {
-  events: Events = [[at(100), at(130, (2, 0))], [at(160, (0, 0))], [at(220, (1, 0))]]
-  expect compared(events).steady_leads() == [0, 45, 97]
-}
-
-test "a message one way limits a round trip's correction, and doesn't shift its middle" {
-  (received, lead) = each((150, 55), (130, 70))
-  events: Events = [[at(100), at(190, (2, 0))], [at(received, (2, 0))], [at(200, (0, 0))]]
-  expect compared(events).steady_leads() == [0, 0, lead]
 }
 
 test "a reply that's back before the work is done is a clash" {

@@ -5,6 +5,7 @@ import ./ahead
 import ./causes { Graph }
 import ./clashes { Clash }
 import ./clocks { Clocks, Misfit }
+import ./corrections
 import ./doubts
 import ./logs { Source, Times }
 import ./merge { Circle, Events, Message, Micros, Place }
@@ -214,15 +215,6 @@ fn disagreement(clocks: Clocks, log: Size) -> Disagreement? {
   none
 }
 
-// Compares the clocks as if none wandered. Returns none if the evidence or `given` rules that out.
-fn steady_clocks(clocks: Clocks, times: [Times], given: [Micros?]) -> Clocks? {
-  graph =
-    clocks.graph.with_windows(times.map(log => windows.events_of(windows.steadied(log.stamps), 0)))
-  steady = Clocks.compare(graph, clocks.tolerances.without_wander()) catch _ { return none }
-  steady.check(given) catch _ { return none }
-  steady
-}
-
 // `given` has the corrections that aren't to be chosen.
 fn Timeline.infer(
   take times: List<Times>,
@@ -272,8 +264,8 @@ fn Timeline.infer(
   claim if succeeds and ahead.agree(given, tolerances.machines) {
     result.corrections.size == given.size and every a in 0..given.size {
       every b in 0..given.size {
-        if tolerances.machines[a] == tolerances.machines[b] and given[a] is some(lead) {
-          result.corrections[b] == lead
+        if tolerances.machines[a] == tolerances.machines[b] and given[a] is some(amount) {
+          result.corrections[b] == amount
         }
       }
     }
@@ -308,25 +300,15 @@ fn Timeline.infer(
     fail AheadConflict { misfit, given, basis: Basis { times, tolerances } }
   }
 
-  // Wander widens the bounds, but has a say in the corrections only if steady clocks don't fit.
-  leads = if tolerances.wanders.any(wander => wander > 0)
-      and steady_clocks(clocks, times, given) is some(steady) {
-    steady.likely_leads(given)
-  } else {
-    clocks.likely_leads(given)
-  }
-
-  peaks = clocks.peak_leads(leads)
-  var shown = schedule.shown_times(clocks.graph, leads)
-  if peaks != leads { schedule.bring_forward(edit shown, clocks.graph, peaks) }
-
+  chosen = corrections.choose(clocks, times, given)
+  shown = schedule.shown_times(clocks.graph, chosen, corrections.peaks(clocks, chosen))
   order = merge.safe_order(clocks.graph.events, shown)
   Timeline {
     rows: rows_of(order, shown, doubts.find(clocks, order)),
     disagreements: List.filled_by(times.size, log => disagreement(clocks, log)),
     times,
     tolerances,
-    corrections: leads,
+    corrections: chosen,
     matches,
   }
 }
