@@ -1,11 +1,19 @@
 // The corrections that the engineer gives with --ahead. They aren't evidence, so no bound or mark
 // is worked out from them.
 
+import ./clashes { Comparison }
+import ./clocks { Clocks }
 import ./logs { Source }
 import ./merge { Micros }
-import ./truth { Instant }
+import ./tolerances { Tolerances }
+import ./truth { Instant, World }
 
 pub type BadAhead = first_clock(log: Size) | two_amounts(log: Size, other: Size)
+
+// The --ahead of `to` is further above that of `from` than these comparisons allow. They go from
+// the one clock to the other. The two may be from a time when the clock of `wanderer` was behind by
+// all of its wander, and even that isn't enough.
+pub data Misfit { from: Size, to: Size, comparisons: List<Comparison>, wanderer: Size? }
 
 // No amount is for the first log's clock, and no clock has two.
 spec fn are_well_placed(sources: [Source]) -> Bool {
@@ -29,23 +37,23 @@ pub spec fn is_obeyed(sources: [Source], corrections: [Micros]) -> Bool {
   }
 }
 
-pub spec fn agree(given: [Micros?], machines: [Size]) -> Bool {
-  given.size == machines.size and every a in 0..given.size {
-    every b in 0..given.size {
-      if machines[a] == machines[b] and given[a] is some(x) and given[b] is some(y) { x == y }
+pub spec fn agree(aheads: [Micros?], machines: [Size]) -> Bool {
+  aheads.size == machines.size and every a in 0..aheads.size {
+    every b in 0..aheads.size {
+      if machines[a] == machines[b] and aheads[a] is some(x) and aheads[b] is some(y) { x == y }
     }
   }
 }
 
 // Each clock was then just as far ahead of the first log's as it's said to be.
-pub spec fn are_true_at(given: [Micros?], instant: Instant) -> Bool {
-  every log in 0..given.size {
-    if given[log] is some(amount) { instant.error(log) - instant.error(0) == amount }
+pub spec fn are_true_at(aheads: [Micros?], instant: Instant) -> Bool {
+  every log in 0..aheads.size {
+    if aheads[log] is some(amount) { instant.error(log) - instant.error(0) == amount }
   }
 }
 
-// Returns the amount that follows each log, if any. The first log's is always 0.
-pub fn amounts(sources: [Source]) -> List<Micros?> {
+// Returns the --ahead that follows each log, if any. The first log's is always 0.
+pub fn aheads_of(sources: [Source]) -> List<Micros?> {
   claim succeeds == are_well_placed(sources)
   claim if succeeds { agree(result, logs.machines(sources)) }
   claim if succeeds {
@@ -71,4 +79,56 @@ pub fn amounts(sources: [Source]) -> List<Micros?> {
   List.filled_by(sources.size, log => {
     if log == 0 { some(Micros(0)) } else { sources[log].ahead.map(it => Micros(it.micros())) }
   })
+}
+
+// The aheads were true at an instant when the clocks kept within their wanders and --max-skew.
+spec fn could_give(
+  aheads: [Micros?],
+  world: World,
+  instant: Instant,
+  tolerances: Tolerances,
+) -> Bool {
+  Tolerances { wanders, max_skew, .. } = tolerances
+  are_true_at(aheads, instant) and every a in 0..wanders.size {
+    world.highest_error(a) - wanders[a] <= instant.error(a) <= world.highest_error(a)
+      and every b in 0..wanders.size {
+        if max_skew is some(most) { instant.error(a) - instant.error(b) <= most }
+      }
+  }
+}
+
+// Fails if the bounds rule out any two of the aheads.
+pub fn check(clocks: Clocks, aheads: [Micros?]) {
+  require aheads.size == clocks.tolerances.wanders.size
+  claim every world: World {
+    if clocks.bounds.hold(world)
+        and (any instant: Instant { could_give(aheads, world, instant, clocks.tolerances) }) {
+      succeeds
+    }
+  }
+
+  Tolerances { wanders, max_skew, .. } = clocks.tolerances
+  for from in 0..aheads.size {
+    for to in 0..aheads.size {
+      lead = (aheads[to] else continue) - (aheads[from] else continue)
+      if clocks.bounds.most_lead(to, from) is some(most) and lead > most + wanders[from] {
+        fail Misfit { from, to, comparisons: clocks.explain(from, to), wanderer: from }
+      }
+
+      // --max-skew holds at every moment, so wander adds nothing to it.
+      skew = max_skew else continue
+      step = Comparison { from, to, most: skew, messages: [] }
+      if lead > skew {
+        fail Misfit { from, to, comparisons: [step], wanderer: none }
+      }
+
+      // Nor may messages carry a third clock past it.
+      for via in 0..aheads.size {
+        if clocks.bounds.most_lead(to, via) is some(most) and lead > skew + most + wanders[via] {
+          comparisons = [Comparison { ..step, to: via }] + clocks.explain(via, to)
+          fail Misfit { from, to, comparisons, wanderer: via }
+        }
+      }
+    }
+  }
 }

@@ -1,12 +1,11 @@
 // Compares the logs' clocks, and keeps the bounds along with what they were worked out from.
 
-import ./ahead
 import ./bounds { Bounds }
 import ./causes { Graph }
 import ./clashes { Clash, Comparison }
 import ./merge { Micros }
 import ./tolerances { Tolerances }
-import ./truth { Instant, World }
+import ./truth { World }
 import ./witnesses { Witnesses }
 
 pub type Clocks {
@@ -16,10 +15,16 @@ pub type Clocks {
   pub readonly bounds: Bounds,
 }
 
-// The lead that's given for `to` is further above that for `from` than these comparisons allow.
-// They go from the one clock to the other. The leads may be from a time when the clock of
-// `wanderer` was behind by all of its wander, and even that isn't enough.
-pub data Misfit { from: Size, to: Size, comparisons: List<Comparison>, wanderer: Size? }
+// What one log's clock reads minus what the other's does. A missing end has no limit.
+pub data Disagreement { other: Size, least: Micros?, most: Micros? }
+
+pub spec fn Disagreement.covers(self, difference: Int) -> Bool {
+  (if @least is some(low) { low <= difference }) and (if @most is some(high) { difference <= high })
+}
+
+pub spec fn Disagreement.is_within(self, skew: Int) -> Bool {
+  @least is some(low) and @most is some(high) and -skew <= low and high <= skew
+}
 
 pub fn Clocks.compare(take graph: Graph, take tolerances: Tolerances) -> Clocks {
   claim every world: World {
@@ -39,59 +44,43 @@ pub fn Clocks.compare(take graph: Graph, take tolerances: Tolerances) -> Clocks 
 }
 
 // The comparisons that the bound on `to`'s lead over `from` adds up.
-fn Clocks.explain(self, from: Size, to: Size) -> List<Comparison> {
+pub fn Clocks.explain(self, from: Size, to: Size) -> List<Comparison> {
   route = @bounds.route(from, to) else panic("there's a bound to explain")
   clashes.explain(@graph, @tolerances, @witnesses, route)
 }
 
-// The leads were true at an instant when the clocks kept within their wanders and --max-skew.
-spec fn could_give(
-  given: [Micros?],
-  world: World,
-  instant: Instant,
-  tolerances: Tolerances,
-) -> Bool {
-  Tolerances { wanders, max_skew, .. } = tolerances
-  ahead.are_true_at(given, instant) and every a in 0..wanders.size {
-    world.highest_error(a) - wanders[a] <= instant.error(a) <= world.highest_error(a)
-      and every b in 0..wanders.size {
-        if max_skew is some(most) { instant.error(a) - instant.error(b) <= most }
-      }
+// Compares a log's clock with the first one before it that says anything about it. The bounds are
+// for the clocks as they were when furthest ahead, and at other moments each may be behind that by
+// its wander. --max-skew holds at every moment.
+pub fn Clocks.disagreement(self, log: Size) -> Disagreement? {
+  require log < @tolerances.wanders.size
+  claim if log > 0 and @tolerances.max_skew is some(skew) {
+    result is some(known) and known.is_within(skew)
   }
-}
 
-// Fails if the bounds rule out any two of the leads that are given.
-pub fn Clocks.check(self, given: [Micros?]) {
-  require given.size == @tolerances.wanders.size
   claim every world: World {
-    if @bounds.hold(world)
-        and (any instant: Instant { could_give(given, world, instant, @tolerances) }) {
-      succeeds
+    if @bounds.hold(world) and result is some(known) {
+      known.other < log
+        and (if known.least is some(low) {
+          low <= world.lead(log, known.other) - @tolerances.wanders[log]
+            or @tolerances.max_skew == -low
+        })
+        and (if known.most is some(high) {
+          world.lead(log, known.other) + @tolerances.wanders[known.other] <= high
+            or @tolerances.max_skew == high
+        })
     }
   }
 
   Tolerances { wanders, max_skew, .. } = @tolerances
-  for from in 0..given.size {
-    for to in 0..given.size {
-      lead = (given[to] else continue) - (given[from] else continue)
-      if @bounds.most_lead(to, from) is some(bound) and lead > bound + wanders[from] {
-        fail Misfit { from, to, comparisons: @explain(from, to), wanderer: from }
-      }
-
-      // --max-skew holds at every moment, so wander adds nothing to it.
-      most = max_skew else continue
-      step = Comparison { from, to, most, messages: [] }
-      if lead > most {
-        fail Misfit { from, to, comparisons: [step], wanderer: none }
-      }
-
-      // Nor may messages carry a third clock past it.
-      for via in 0..given.size {
-        if @bounds.most_lead(to, via) is some(bound) and lead > most + bound + wanders[via] {
-          comparisons = [Comparison { ..step, to: via }] + @explain(via, to)
-          fail Misfit { from, to, comparisons, wanderer: via }
-        }
-      }
-    }
+  for other in 0..log {
+    least = causes.later(
+      @bounds.least_lead(log, other).map(lead => lead - wanders[log]),
+      max_skew.map(skew => -skew),
+    )
+    most = causes.sooner(@bounds.most_lead(log, other).map(lead => lead + wanders[other]), max_skew)
+    if least is not none or most is not none { return Disagreement { other, least, most } }
   }
+
+  none
 }

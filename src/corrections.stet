@@ -51,7 +51,7 @@ fn steady_clocks(clocks: Clocks, times: [Times], aheads: [Micros?]) -> Clocks? {
   graph =
     clocks.graph.with_windows(times.map(log => windows.events_of(windows.steadied(log.stamps), 0)))
   steady = Clocks.compare(graph, clocks.tolerances.without_wander()) catch _ { return none }
-  steady.check(aheads) catch _ { return none }
+  ahead.check(steady, aheads) catch _ { return none }
   steady
 }
 

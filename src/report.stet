@@ -2,14 +2,14 @@
 
 import io
 import time
-import ./ahead { BadAhead }
+import ./ahead { BadAhead, Misfit }
 import ./clashes { Comparison }
-import ./clocks { Misfit }
+import ./clocks { Disagreement }
 import ./formats { second }
 import ./logs { Source, Times, Unreadable }
 import ./merge { Circle, Message, Micros, Place }
 import ./messages { Ambiguous, Matches }
-import ./timeline { AheadConflict, Basis, Conflict, Disagreement, Timeline }
+import ./timeline { AheadConflict, Basis, Conflict, Timeline }
 import ./windows
 
 fn label(sources: [Source], place: Place) -> Text { "{sources[place.log].name}:{place.line + 1}" }
@@ -295,16 +295,16 @@ pub fn conflict(sources: [Source], problem: Conflict) -> Text {
   differences(sources, problem.basis, problem.clash.comparisons) + wander_advice
 }
 
-// The amounts that were given lead back to the first clock, and so close the circle.
+// The two aheads lead back to the first clock, and so close the circle.
 pub fn ahead_conflict(sources: [Source], problem: AheadConflict) -> Text {
   Misfit { from, to, comparisons, wanderer } = problem.misfit
-  amounts = [from, to].map(log => problem.given[log] else panic("both were given"))
-  lead = amounts[0] - amounts[1]
+  aheads = [from, to].map(log => problem.aheads[log] else panic("both have one"))
+  lead = aheads[0] - aheads[1]
 
   var text = differences(sources, problem.basis, comparisons)
   text.add("\n{clock_difference(sources, from, to)} is {seconds(lead)}, by --ahead")
   if from > 0 and to > 0 {
-    text.add(" {seconds(amounts[0])} and --ahead {seconds(amounts[1])}")
+    text.add(" {seconds(aheads[0])} and --ahead {seconds(aheads[1])}")
   }
 
   if wanderer is some(log) and problem.basis.tolerances.wanders[log] > 0 {

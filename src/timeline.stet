@@ -1,10 +1,10 @@
 // Works out one account of what happened from the logs. It reads no files and prints nothing.
 
 import time
-import ./ahead
+import ./ahead { Misfit }
 import ./causes { Graph }
 import ./clashes { Clash }
-import ./clocks { Clocks, Misfit }
+import ./clocks { Clocks, Disagreement }
 import ./corrections
 import ./doubts
 import ./logs { Source, Times }
@@ -29,9 +29,6 @@ pub data Row {
   is_doubtful: Bool,  // it may have come before the row above
 }
 
-// What one log's clock reads minus what the other's does. A missing end has no limit.
-pub data Disagreement { other: Size, least: Micros?, most: Micros? }
-
 // The rows' times are by the first log's clock. The other lists have an item for each log.
 pub data Timeline {
   rows: List<Row>,
@@ -48,8 +45,8 @@ pub data Basis { times: List<Times>, tolerances: Tolerances }
 // The clocks clash.
 pub data Conflict { clash: Clash, basis: Basis }
 
-// The evidence can all be true, but not along with the corrections that were given.
-pub data AheadConflict { misfit: Misfit, given: List<Micros?>, basis: Basis }
+// The evidence can all be true, but not along with the corrections of --ahead.
+pub data AheadConflict { misfit: Misfit, aheads: List<Micros?>, basis: Basis }
 
 // A line's time isn't in the years 0 to 9999, so it can't be shown.
 pub data OutOfRange { place: Place }
@@ -87,14 +84,6 @@ spec fn are_true_bounds(
       }
     }
   }
-}
-
-pub spec fn Disagreement.covers(self, difference: Int) -> Bool {
-  (if @least is some(low) { low <= difference }) and (if @most is some(high) { difference <= high })
-}
-
-spec fn Disagreement.is_within(self, skew: Int) -> Bool {
-  @least is some(low) and @most is some(high) and -skew <= low and high <= skew
 }
 
 // Each clock but the first has bounds that say no less than the engineer did.
@@ -176,54 +165,15 @@ fn events_of(times: [Times], wanders: [Micros], matched: [Message]) -> Events {
   events
 }
 
-// Compares a log's clock with the first one before it that says anything about it. Clocks bounds
-// the clocks as they were when furthest ahead, and at other moments each may be behind that by its
-// wander. --max-skew holds at every moment.
-fn disagreement(clocks: Clocks, log: Size) -> Disagreement? {
-  require log < clocks.tolerances.wanders.size
-  claim if log > 0 and clocks.tolerances.max_skew is some(skew) {
-    result is some(known) and known.is_within(skew)
-  }
-
-  claim every world: World {
-    if clocks.bounds.hold(world) and result is some(known) {
-      known.other < log
-        and (if known.least is some(low) {
-          low <= world.lead(log, known.other) - clocks.tolerances.wanders[log]
-            or clocks.tolerances.max_skew == -low
-        })
-        and (if known.most is some(high) {
-          world.lead(log, known.other) + clocks.tolerances.wanders[known.other] <= high
-            or clocks.tolerances.max_skew == high
-        })
-    }
-  }
-
-  Tolerances { wanders, max_skew, .. } = clocks.tolerances
-  for other in 0..log {
-    least = causes.later(
-      clocks.bounds.least_lead(log, other).map(lead => lead - wanders[log]),
-      max_skew.map(skew => -skew),
-    )
-    most = causes.sooner(
-      clocks.bounds.most_lead(log, other).map(lead => lead + wanders[other]),
-      max_skew,
-    )
-    if least is not none or most is not none { return Disagreement { other, least, most } }
-  }
-
-  none
-}
-
-// `given` has the corrections that aren't to be chosen.
+// `aheads` has the corrections that aren't to be chosen.
 fn Timeline.infer(
   take times: List<Times>,
   take matches: Matches,
   take tolerances: Tolerances,
-  given: [Micros?],
+  aheads: [Micros?],
 ) -> Timeline {
   require tolerances.machines.size == times.size, tolerances.wanders.size == times.size
-  require given.size == times.size
+  require aheads.size == times.size
   claim if succeeds {
     result.times == times and result.matches == matches and result.tolerances == tolerances
   }
@@ -255,16 +205,16 @@ fn Timeline.infer(
     every instant: Instant {
       if world.explains(times, matches.messages, tolerances)
           and world.allows(instant, tolerances)
-          and ahead.are_true_at(given, instant) {
+          and ahead.are_true_at(aheads, instant) {
         never fails AheadConflict(_)
       }
     }
   }
 
-  claim if succeeds and ahead.agree(given, tolerances.machines) {
-    result.corrections.size == given.size and every a in 0..given.size {
-      every b in 0..given.size {
-        if tolerances.machines[a] == tolerances.machines[b] and given[a] is some(amount) {
+  claim if succeeds and ahead.agree(aheads, tolerances.machines) {
+    result.corrections.size == aheads.size and every a in 0..aheads.size {
+      every b in 0..aheads.size {
+        if tolerances.machines[a] == tolerances.machines[b] and aheads[a] is some(amount) {
           result.corrections[b] == amount
         }
       }
@@ -296,16 +246,16 @@ fn Timeline.infer(
     fail Conflict { clash, basis: Basis { times, tolerances } }
   }
 
-  clocks.check(given) catch misfit {
-    fail AheadConflict { misfit, given, basis: Basis { times, tolerances } }
+  ahead.check(clocks, aheads) catch misfit {
+    fail AheadConflict { misfit, aheads, basis: Basis { times, tolerances } }
   }
 
-  chosen = corrections.choose(clocks, times, given)
+  chosen = corrections.choose(clocks, times, aheads)
   shown = schedule.shown_times(clocks.graph, chosen, corrections.peaks(clocks, chosen))
   order = merge.safe_order(clocks.graph.events, shown)
   Timeline {
     rows: rows_of(order, shown, doubts.find(clocks, order)),
-    disagreements: List.filled_by(times.size, log => disagreement(clocks, log)),
+    disagreements: List.filled_by(times.size, log => clocks.disagreement(log)),
     times,
     tolerances,
     corrections: chosen,
@@ -346,9 +296,9 @@ pub fn Timeline.of(sources: [Source], assumed: Assumptions) -> Timeline {
     }
   }
 
-  given = ahead.amounts(sources)
+  aheads = ahead.aheads_of(sources)
   times = logs.read_all(sources, assumed.near, assumed.today)
   matches = messages.match_all(sources, assumed.skips_ambiguous)
   tolerances = Tolerances.of(sources, times, assumed.max_skew)
-  Timeline.infer(times, matches, tolerances, given)
+  Timeline.infer(times, matches, tolerances, aheads)
 }

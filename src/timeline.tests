@@ -123,22 +123,22 @@ fn tamper(edit story: Story, edit rng: random.Rng) {
 // Gives some clocks an --ahead, which may or may not fit. Some are at the very end of their bounds.
 fn give_aheads(edit story: Story, edit rng: random.Rng) {
   model = Model.of(story)
-  amounts = List.filled_by(story.log_count(), log => {
+  by_machine = List.filled_by(story.log_count(), log => {
     ends = [model.most_ahead(log, 0), model.most_ahead(0, log).map(it => -it), none, none]
     ends[rng.below(4)].map(end => Int(end) + rng.below(3) - 1) else (rng.below(41) - 20) * 1000
   })
 
   for log, machine in story.machines {
-    if machine != 0 and rng.below(2) == 0 { story.aheads[log] = amounts[machine] }
+    if machine != 0 and rng.below(2) == 0 { story.aheads[log] = by_machine[machine] }
   }
 }
 
 // The machines whose corrections aren't to be chosen.
-fn Story.given(self) -> Map<Size, Int> {
-  var given = Map<Size, Int>()
-  given[0] = 0
-  for log, amount in @aheads { given[@machines[log]] = amount }
-  given
+fn Story.aheads_by_machine(self) -> Map<Size, Int> {
+  var aheads = Map<Size, Int>()
+  aheads[0] = 0
+  for log, amount in @aheads { aheads[@machines[log]] = amount }
+  aheads
 }
 
 // The indexes of a log's lines.
@@ -390,8 +390,8 @@ fn Model.most_ahead(self, log: Int, other: Int) -> Micros? {
 }
 
 // Each two amounts are within their bounds, and leave every third clock within --max-skew.
-fn Model.allows(self, given: Map<Size, Int>) -> Bool {
-  given.all((a, high) => given.all((b, low) => {
+fn Model.allows(self, aheads: Map<Size, Int>) -> Bool {
+  aheads.all((a, high) => aheads.all((b, low) => {
     high - low <= (@most_ahead(a, b) else unlimited) and @machines.all(third => {
       high - (@most_ahead(a, third) else unlimited) <= low + (@max_skew else unlimited)
     })
@@ -406,15 +406,15 @@ fn Story.corrections(self) -> List<Int> {
   model = Model.of(self)
   by_messages = Model.of(Story { ..self, max_skew: none })
   two_way = by_messages.without_one_way_bounds(@max_skew)
-  var settled = @given()
+  var settled = @aheads_by_machine()
   for machine in @machines {
     if settled.has(machine) { continue }
     var least = -unlimited, most = unlimited, low = -unlimited, high = unlimited
-    for other, lead in settled {
-      least = max(least, lead - model.most_lead(other, machine))
-      most = min(most, lead + model.most_lead(machine, other))
-      low = max(low, lead - two_way.most_lead(other, machine) - model.wanders[machine])
-      high = min(high, lead + two_way.most_lead(machine, other) + model.wanders[other])
+    for other, correction in settled {
+      least = max(least, correction - model.most_lead(other, machine))
+      most = min(most, correction + model.most_lead(machine, other))
+      low = max(low, correction - two_way.most_lead(other, machine) - model.wanders[machine])
+      high = min(high, correction + two_way.most_lead(machine, other) + model.wanders[other])
     }
 
     has_round_trip = settled.keys().any(other => by_messages.bounds_both_ways(machine, other))
@@ -447,7 +447,7 @@ fn Story.steadied(self) -> Story {
 
 fn Story.is_possible(self) -> Bool {
   model = Model.of(self)
-  model.verdict() == "possible" and model.allows(@given())
+  model.verdict() == "possible" and model.allows(@aheads_by_machine())
 }
 
 fn Model.bounds_both_ways(self, a: Int, b: Int) -> Bool {
@@ -604,15 +604,15 @@ fn Story.expect_shared_clocks_named(self, clash: Clash, printed: Str) {
 // no line is later than it can have been, if each clock was at some time as far ahead as it's
 // taken.
 fn Story.expect_times(self, timeline: Timeline, model: Model) {
-  leads = timeline.corrections.map(it => Int(it))
+  corrections = timeline.corrections.map(it => Int(it))
   steady = @steadied()
-  expect leads == if steady.is_possible() { steady.corrections() } else { @corrections() }
+  expect corrections == if steady.is_possible() { steady.corrections() } else { @corrections() }
 
   var shown = List.filled(@lines.size, 0)
   for row in timeline.rows { shown[@index_of(row.place)] = row.time.micros() - 1_000_000 }
   all = List.filled_by(@lines.size, i => i)
   dated = all.filter(i => @lines[i].start is :date)
-  corrected = @lines.map(line => line.stamp - leads[line.log])
+  corrected = @lines.map(line => line.stamp - corrections[line.log])
   for i, line in @lines {
     var floors = dated.filter(it => it == i or model.causes[it][i]).map(it => corrected[it])
     first = dated.first_where(it => @lines[it].log == line.log) else panic("one is kept")
@@ -622,7 +622,7 @@ fn Story.expect_times(self, timeline: Timeline, model: Model) {
       floors.push(min(corrected[first], receipts.map(it => shown[it]).min() else unlimited))
     }
 
-    ceilings = @machines.map(machine => model.most[@lines.size + machine][i] - leads[machine])
+    ceilings = @machines.map(machine => model.most[@lines.size + machine][i] - corrections[machine])
     floor = floors.max() else panic("each line has one")
     expect shown[i] == if @aheads.is_empty() { some(floor) } else { (ceilings + [floor]).min() }
 
@@ -650,7 +650,7 @@ fn expect_as_modeled(story: Story) {
         story.expect_shared_clocks_named(conflict.clash, printed)
       }
       AheadConflict(conflict) => {
-        expect model.verdict() == "possible" and not model.allows(story.given())
+        expect model.verdict() == "possible" and not model.allows(story.aheads_by_machine())
         printed = report.ahead_conflict(story.sources(), conflict)
         story.expect_misfit(conflict.misfit, model.wanders, printed)
         story.expect_checkable(printed)
@@ -661,7 +661,7 @@ fn expect_as_modeled(story: Story) {
     return
   }
 
-  expect model.verdict() == "possible" and model.allows(story.given())
+  expect model.verdict() == "possible" and model.allows(story.aheads_by_machine())
   for log, known in timeline.disagreements {
     earlier = List.filled_by(log, it => it)
     bounded = earlier.first_where(
@@ -739,16 +739,16 @@ test "a clock with no round trip to a settled one couldn't have been moved any l
     story = quiet_story(edit rng)
     timeline = story.timeline() catch AheadConflict(_) { continue }
     model = Model.of(story)
-    var settled = story.given()
+    var settled = story.aheads_by_machine()
     for machine in story.machines {
       if settled.has(machine) { continue }
-      lead = Int(timeline.corrections[machine])
-      if lead != 0 and not settled.keys().any(other => story.goes_both_ways(machine, other)) {
-        settled[machine] = lead - lead.sign()
+      correction = Int(timeline.corrections[machine])
+      if correction != 0 and not settled.keys().any(other => story.goes_both_ways(machine, other)) {
+        settled[machine] = correction - correction.sign()
         expect not model.allows(settled)
       }
 
-      settled[machine] = lead
+      settled[machine] = correction
       expect model.allows(settled)
     }
   }
@@ -763,9 +763,9 @@ test "one-way messages that the corrections already fit don't change them" (seed
       line.senders.retain(it => story.goes_both_ways(story.lines[it].log, line.log))
     }
 
-    leads = without.timeline().corrections catch AheadConflict(_) { continue }
-    if Model.of(story).allows(Map.of(story.machines, it => (it, Int(leads[it])))) {
-      expect story.timeline().corrections == leads
+    corrections = without.timeline().corrections catch AheadConflict(_) { continue }
+    if Model.of(story).allows(Map.of(story.machines, it => (it, Int(corrections[it])))) {
+      expect story.timeline().corrections == corrections
     }
   }
 }
@@ -801,19 +801,21 @@ test "where steady clocks fit, wander changes no correction and no time" (seed: 
 
 // A reader works out each log's correction from the heading alone.
 fn Story.printed_corrections(self, printed: Str) -> List<Int> {
-  var leads: List<Int> = [0]
+  var corrections: List<Int> = [0]
   for log in 1..@log_count() {
     if @machines[log] != log {
-      leads.push(leads[@machines[log]])
+      corrections.push(corrections[@machines[log]])
       continue
     }
 
     note = printed.cut_text("# log{log}'s clock minus log").1 else panic("each clock has a note")
     other = note[..1].to_int() else panic("it names a log")
-    leads.push(leads[other] + (length_after(note, "taken as ") else panic("it has a figure")))
+    corrections.push(
+      corrections[other] + (length_after(note, "taken as ") else panic("it has a figure"))
+    )
   }
 
-  leads
+  corrections
 }
 
 test "the heading gives each amount, and the corrections that the printed times got" (seed: Int) {
@@ -826,8 +828,8 @@ test "the heading gives each amount, and the corrections that the printed times 
   printed = output.utf8_lossy()
 
   model = Model.of(story)
-  leads = story.printed_corrections(printed)
-  for log, amount in story.aheads { expect leads[log] == amount }
+  corrections = story.printed_corrections(printed)
+  for log, amount in story.aheads { expect corrections[log] == amount }
   for at, row in printed.lines().filter(line => not line.starts_with("#")) {
     index = story.index_of(timeline.rows[at].place)
     line = story.lines[index]
@@ -835,7 +837,7 @@ test "the heading gives each amount, and the corrections that the printed times 
     shown = digits.pad_end(6, '0').to_int() else panic("it's a fraction")
     wander = timeline.tolerances.wanders[line.log]
     rounding = Int(10).pow(6 - digits.size)
-    moved = shown - (line.stamp - leads[line.log])
+    moved = shown - (line.stamp - corrections[line.log])
     expect -wander - rounding <= moved < line.resolution + wander + rounding
 
     // A line that no cause holds back got just that, unless its own clock's wander moved it.
@@ -856,10 +858,10 @@ test "the amounts that are given reach every outcome" {
     expect_as_modeled(story)
 
     model = Model.of(story)
-    given = story.given()
-    is_steady = given.all((a, high) => given.all((b, low) => high - low <= model.most_lead(a, b)))
+    aheads = story.aheads_by_machine()
+    is_steady = aheads.all((a, high) => aheads.all((b, low) => high - low <= model.most_lead(a, b)))
     outcomes.add(
-      if not model.allows(given) { "refused" } else if is_steady { "fits" } else { "wanders" }
+      if not model.allows(aheads) { "refused" } else if is_steady { "fits" } else { "wanders" }
     )
   }
 
