@@ -5,11 +5,12 @@ import time
 import ./ahead { BadAhead, Misfit }
 import ./clashes { Comparison }
 import ./clocks { Disagreement }
+import ./evidence { Evidence }
 import ./formats { second }
 import ./logs { Source, Times, Unreadable }
 import ./merge { Circle, Message, Micros, Place }
 import ./messages { Ambiguous, Matches }
-import ./timeline { AheadConflict, Basis, Conflict, Timeline }
+import ./timeline { AheadConflict, Conflict, Timeline }
 import ./windows
 
 fn label(sources: [Source], place: Place) -> Text { "{sources[place.log].name}:{place.line + 1}" }
@@ -136,10 +137,10 @@ fn match_summary(matches: Matches) -> Text {
 }
 
 fn heading(sources: [Source], timeline: Timeline, precision: Precision) -> Text {
-  var text = "# {match_summary(timeline.matches)}\n"
+  var text = "# {match_summary(timeline.evidence.matches)}\n"
   for log, source in sources {
-    for note in reading_notes(timeline.times[log]) { text.add("# {source.name} {note}\n") }
-    first = timeline.tolerances.machines[log]
+    for note in reading_notes(timeline.evidence.times[log]) { text.add("# {source.name} {note}\n") }
+    first = timeline.evidence.tolerances.machines[log]
     if first != log {
       text.add("# {source.name} has the same clock as {sources[first].name}\n")
     } else if log > 0 {
@@ -156,7 +157,7 @@ fn heading(sources: [Source], timeline: Timeline, precision: Precision) -> Text 
 
 // Writes a heading, whose lines start with #, and then a row for each line of the logs.
 pub fn write(sources: [Source], timeline: Timeline, add: fn([u8]) fails io.Error) {
-  precision = Precision.of(sources, timeline.times)
+  precision = Precision.of(sources, timeline.evidence.times)
   add(heading(sources, timeline, precision))
 
   width = sources.map(source => "{source.name}:{source.lines.size}".char_count()).max() else 0
@@ -251,11 +252,11 @@ fn allowance(sources: [Source], log: Size, wander: Micros) -> Text {
 }
 
 // A figure runs from the start of the first send's window to the end of the last receipt's.
-fn evidence(sources: [Source], basis: Basis, comparison: Comparison) -> Text {
+fn figure(sources: [Source], evidence: Evidence, comparison: Comparison) -> Text {
   Comparison { from, to, most, messages } = comparison
   difference = clock_difference(sources, to, from)
   if messages.is_empty() {
-    if basis.tolerances.machines[from] == basis.tolerances.machines[to] {
+    if evidence.tolerances.machines[from] == evidence.tolerances.machines[to] {
       return "\n{difference} is 0s, by --machine."
     }
 
@@ -264,15 +265,15 @@ fn evidence(sources: [Source], basis: Basis, comparison: Comparison) -> Text {
 
   sent = messages[0].sent
   received = messages[messages.size - 1].received
-  times = basis.times
+  times = evidence.times
   start = stamp_place(times, from, windows.start_line(times[from].stamps, sent.line))
   end = stamp_place(times, to, windows.end_line(times[to].stamps, received.line))
 
   // A window ends a microsecond short of a round number, so "less than" is the plainer way to say
   // it.
   var text = "\n{difference} is less than {seconds(most + 1)}"
-  if basis.tolerances.wanders[to] > 0 {
-    text.add(allowance(sources, to, basis.tolerances.wanders[to]))
+  if evidence.tolerances.wanders[to] > 0 {
+    text.add(allowance(sources, to, evidence.tolerances.wanders[to]))
   }
 
   text.add(zone_offsets(sources, times, start, end))
@@ -283,16 +284,16 @@ fn evidence(sources: [Source], basis: Basis, comparison: Comparison) -> Text {
   text
 }
 
-fn differences(sources: [Source], basis: Basis, comparisons: [Comparison]) -> Text {
+fn differences(sources: [Source], evidence: Evidence, comparisons: [Comparison]) -> Text {
   "these differences between clocks have to add up to 0, and can't."
-    + comparisons.map(comparison => evidence(sources, basis, comparison)).join("")
+    + comparisons.map(comparison => figure(sources, evidence, comparison)).join("")
 }
 
 const wander_advice =
   "\nIf a clock drifted or was set during its log, allow for that with --wander."
 
 pub fn conflict(sources: [Source], problem: Conflict) -> Text {
-  differences(sources, problem.basis, problem.clash.comparisons) + wander_advice
+  differences(sources, problem.evidence, problem.clash.comparisons) + wander_advice
 }
 
 // The two aheads lead back to the first clock, and so close the circle.
@@ -301,15 +302,15 @@ pub fn ahead_conflict(sources: [Source], problem: AheadConflict) -> Text {
   aheads = [from, to].map(log => problem.aheads[log] else panic("both have one"))
   lead = aheads[0] - aheads[1]
 
-  var text = differences(sources, problem.basis, comparisons)
+  var text = differences(sources, problem.evidence, comparisons)
   text.add("\n{clock_difference(sources, from, to)} is {seconds(lead)}, by --ahead")
   if from > 0 and to > 0 {
     text.add(" {seconds(aheads[0])} and --ahead {seconds(aheads[1])}")
   }
 
-  if wanderer is some(log) and problem.basis.tolerances.wanders[log] > 0 {
+  if wanderer is some(log) and problem.evidence.tolerances.wanders[log] > 0 {
     text.add(
-      ".\nThey still fall short{allowance(sources, log, problem.basis.tolerances.wanders[log])}"
+      ".\nThey still fall short{allowance(sources, log, problem.evidence.tolerances.wanders[log])}"
     )
   }
 

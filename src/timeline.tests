@@ -4,6 +4,7 @@ import random
 import ./clashes { Comparison }
 import ./formats { DateFormat }
 import ./logs { Rule }
+import ./merge { Message }
 import ./patterns { Expression }
 import ./report
 
@@ -835,7 +836,7 @@ test "the heading gives each amount, and the corrections that the printed times 
     line = story.lines[index]
     digits = row[20..].cut('Z').0
     shown = digits.pad_end(6, '0').to_int() else panic("it's a fraction")
-    wander = timeline.tolerances.wanders[line.log]
+    wander = timeline.evidence.tolerances.wanders[line.log]
     rounding = Int(10).pow(6 - digits.size)
     moved = shown - (line.stamp - corrections[line.log])
     expect -wander - rounding <= moved < line.resolution + wander + rounding

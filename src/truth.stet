@@ -1,7 +1,7 @@
 // What may really have happened. The program never knows that, so nothing here is built: claims use
 // it to say that an answer holds in every world that could have left the same evidence.
 
-import ./logs { Times }
+import ./evidence { Evidence }
 import ./merge { Event, Events, Message, Micros, Place }
 import ./stamps { Stamp }
 import ./tolerances { Tolerances }
@@ -70,12 +70,8 @@ spec fn could_stamp(instants: [Instant], log: Int, stamps: [Stamp?]) -> Bool {
 }
 
 // This world could have left the evidence, and its clocks are no worse than the engineer said.
-pub spec fn World.explains(
-  self,
-  times: [Times],
-  matched: [Message],
-  tolerances: Tolerances,
-) -> Bool {
+pub spec fn World.explains(self, evidence: Evidence) -> Bool {
+  Evidence { times, matches, tolerances } = evidence
   @written.size == times.size
     and @furthest_ahead.size == times.size
     and tolerances.machines.size == times.size
@@ -85,7 +81,7 @@ pub spec fn World.explains(
         and @allows(@furthest_ahead[log], tolerances)
         and every instant in @written[log] { @allows(instant, tolerances) }
     })
-    and every message in matched {
+    and every message in matches.messages {
       @time(message.sent.log, message.sent.line)
         <= @time(message.received.log, message.received.line)
     }
@@ -94,38 +90,38 @@ pub spec fn World.explains(
 // Claims about the worlds that explain some evidence would say nothing if none could. Here a
 // message takes 2 microseconds, and reaches a clock that's 5 behind and has wandered 1 further. A
 // line with no date follows much later.
-pub proof fn an_ordinary_story_is_explained(
-  times: [Times],
-  message: Message,
-  tolerances: Tolerances,
-) {
-  require times.size == 2
-  require tolerances.machines == [0, 1], tolerances.wanders == [0, 1], tolerances.max_skew == 6
-  require times[0].stamps == [some(Stamp { time: 100, resolution: 10 })]
-  require times[1].stamps == [some(Stamp { time: 99, resolution: 1 }), none]
+pub proof fn an_ordinary_story_is_explained(evidence: Evidence, message: Message) {
+  require evidence.times.size == 2
+  require evidence.tolerances.machines == [0, 1], evidence.tolerances.wanders == [0, 1]
+  require evidence.tolerances.max_skew == 6
+  require evidence.times[0].stamps == [some(Stamp { time: 100, resolution: 10 })]
+  require evidence.times[1].stamps == [some(Stamp { time: 99, resolution: 1 }), none]
+  require evidence.matches.messages == [message]
   require message.sent == Place { log: 0, line: 0 }, message.received == Place { log: 1, line: 0 }
-  claim any world: World { world.explains(times, [message], tolerances) }
+  claim any world: World { world.explains(evidence) }
 
   sent = Instant { time: 103, errors: [0, -5] }
   received = Instant { time: 105, errors: [0, -6] }
   later = Instant { time: 9000, errors: [0, -5] }
   world = World { written: [[sent], [received, later]], furthest_ahead: [sent, sent] }
-  prove world.explains(times, [message], tolerances)
+  prove world.explains(evidence)
 }
 
 // Here two logs share a clock, which is set back by 2 between a send and its receipt.
-pub proof fn a_shared_clock_is_explained(times: [Times], message: Message, tolerances: Tolerances) {
-  require times.size == 2
-  require tolerances.machines == [0, 0], tolerances.wanders == [2, 2], tolerances.max_skew is none
-  require times[0].stamps == [some(Stamp { time: 100, resolution: 1 })]
-  require times[1].stamps == [some(Stamp { time: 99, resolution: 1 })]
+pub proof fn a_shared_clock_is_explained(evidence: Evidence, message: Message) {
+  require evidence.times.size == 2
+  require evidence.tolerances.machines == [0, 0], evidence.tolerances.wanders == [2, 2]
+  require evidence.tolerances.max_skew is none
+  require evidence.times[0].stamps == [some(Stamp { time: 100, resolution: 1 })]
+  require evidence.times[1].stamps == [some(Stamp { time: 99, resolution: 1 })]
+  require evidence.matches.messages == [message]
   require message.sent == Place { log: 0, line: 0 }, message.received == Place { log: 1, line: 0 }
-  claim any world: World { world.explains(times, [message], tolerances) }
+  claim any world: World { world.explains(evidence) }
 
   sent = Instant { time: 95, errors: [5, 5] }
   received = Instant { time: 96, errors: [3, 3] }
   world = World { written: [[sent], [received]], furthest_ahead: [sent, sent] }
-  prove world.explains(times, [message], tolerances)
+  prove world.explains(evidence)
 }
 
 // The rest of this file restates that for the steps between, which know only windows of time.
