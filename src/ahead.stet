@@ -18,9 +18,11 @@ pub data Misfit { from: Size, to: Size, comparisons: List<Comparison>, wanderer:
 // No amount is for the first log's clock, and no clock has two.
 spec fn are_well_placed(sources: [Source]) -> Bool {
   every a in 0..sources.size {
-    if sources[a].ahead is some(amount) {
+    if sources[a].settings.ahead is some(amount) {
       not logs.share_a_clock(sources, a, 0) and every b in 0..a {
-        if logs.share_a_clock(sources, a, b) and sources[b].ahead is some(its) { its == amount }
+        if logs.share_a_clock(sources, a, b) and sources[b].settings.ahead is some(its) {
+          its == amount
+        }
       }
     }
   }
@@ -30,7 +32,7 @@ spec fn are_well_placed(sources: [Source]) -> Bool {
 pub spec fn is_obeyed(sources: [Source], corrections: [Micros]) -> Bool {
   corrections.size == sources.size and every a in 0..sources.size {
     corrections[0] == 0 and every b in 0..sources.size {
-      if sources[a].ahead is some(amount) and logs.share_a_clock(sources, a, b) {
+      if sources[a].settings.ahead is some(amount) and logs.share_a_clock(sources, a, b) {
         corrections[b] == amount.micros()
       }
     }
@@ -59,7 +61,7 @@ pub fn aheads_of(sources: [Source]) -> List<Micros?> {
   claim if succeeds {
     result.size == sources.size and every log in 0..sources.size {
       result[0] == 0
-        and if sources[log].ahead is some(amount) {
+        and if sources[log].settings.ahead is some(amount) {
           result[log] is some(it) and it == amount.micros()
         }
     }
@@ -67,17 +69,23 @@ pub fn aheads_of(sources: [Source]) -> List<Micros?> {
 
   machines = logs.machines(sources)
   for log, source in sources {
-    amount = source.ahead else continue
+    amount = source.settings.ahead else continue
     if machines[log] == machines[0] { fail BadAhead.first_clock(log) }
     for other in 0..log {
-      if machines[other] == machines[log] and sources[other].ahead is some(its) and its != amount {
+      if machines[other] == machines[log]
+          and sources[other].settings.ahead is some(its)
+          and its != amount {
         fail BadAhead.two_amounts(other, log)
       }
     }
   }
 
   List.filled_by(sources.size, log => {
-    if log == 0 { some(Micros(0)) } else { sources[log].ahead.map(it => Micros(it.micros())) }
+    if log == 0 {
+      some(Micros(0))
+    } else {
+      sources[log].settings.ahead.map(it => Micros(it.micros()))
+    }
   })
 }
 

@@ -4,7 +4,8 @@ import time
 import zone { Zone }
 import ./formats { DateFormat, second }
 import ./merge { Place }
-import ./patterns { Capture, Expression }
+import ./patterns { Capture }
+import ./settings { Settings }
 import ./stamps { BadStamp, Reading, Stamp }
 import ./years { Anchor }
 import ./zones { Local }
@@ -15,16 +16,13 @@ pub data Source {
   lines: List<List<u8>>,
   is_cut: Bool = false,  // the last line has no line ending
   format: DateFormat,
-  date_in: Expression? = none,  // finds the date, if it doesn't start the line
-  zone: Zone? = none,           // where its dates are local times, unless they have offsets
-  rules: List<Rule> = [],
-  machine: Text? = none,    // logs that have the same one share a clock
-  wander: Duration = 0s,    // how much its clock's error may change
-  ahead: Duration? = none,  // how far its clock is said to be ahead of the first log's
+  settings: Settings = Settings {},
 }
 
 pub spec fn share_a_clock(sources: [Source], a: Int, b: Int) -> Bool {
-  a == b or (sources[a].machine is not none and sources[a].machine == sources[b].machine)
+  a == b
+    or (sources[a].settings.machine is not none
+      and sources[a].settings.machine == sources[b].settings.machine)
 }
 
 // Returns each log's machine, as the number of that machine's first log.
@@ -35,15 +33,11 @@ pub fn machines(sources: [Source]) -> List<Size> {
   }
 
   List.filled_by(sources.size, log => {
-    if sources[log].machine is none { return log }
-    sources[..log].find_where(other => other.machine == sources[log].machine) else log
+    if sources[log].settings.machine is none { return log }
+    sources[..log].find_where(other => other.settings.machine == sources[log].settings.machine)
+      else log
   })
 }
-
-// Says that a line which matches has sent or received a message, whose identifier is the group.
-pub data Rule { role: Role, kind: Text, expression: Expression }
-
-pub type Role = sent | received
 
 // A log's times, with an item for each line. One with no stamp is only known to be in its order.
 pub data Times {
@@ -80,7 +74,7 @@ fn is_indented(line: [u8]) -> Bool {
 
 // Returns the part of each line that may hold its date.
 fn Source.date_parts(self) -> List<Capture> {
-  if @date_in is some(expression) {
+  if @settings.date_in is some(expression) {
     var firsts = expression.captures(@lines)
     firsts.dedup_by(capture => capture.line)
     return firsts
@@ -122,11 +116,16 @@ fn Source.without_fragments(self, take parts: List<Capture>) -> List<Capture> {
 }
 
 fn Source.read_date(self, part: Capture, format: DateFormat, year: time.Year) -> Reading? {
-  stamps.read(@text(part), format, year, ending: if @date_in is none { :word } else { :text })
+  stamps.read(
+    @text(part),
+    format,
+    year,
+    ending: if @settings.date_in is none { :word } else { :text },
+  )
 }
 
 fn Source.local_zone(self) -> read Zone? {
-  if @format.has_offset or @format.counts_seconds() { none } else { @zone }
+  if @format.has_offset or @format.counts_seconds() { none } else { @settings.zone }
 }
 
 // Takes a date to UTC. `above` is the nearest line above it that has a date.
@@ -266,7 +265,7 @@ spec fn is_read_up_to(sources: [Source], times: [Times], pass: Int) -> Bool {
 fn machine_date(sources: [Source], times: [Times], machine: Text?) -> time.Date? {
   if machine is none { return none }
   for log, source in sources {
-    if source.machine == machine
+    if source.settings.machine == machine
         and source.format.has_year
         and times[log].last_date() is some(date) {
       return date
@@ -288,7 +287,7 @@ pub fn read_all(sources: [Source], near: time.Date?, today: time.Date) -> List<T
 
     for log, source in sources {
       if source.format.has_year != has_year { continue }
-      wanted = near else machine_date(sources, all, source.machine) else date
+      wanted = near else machine_date(sources, all, source.settings.machine) else date
       anchor: Anchor = if wanted is some(known) { :near(known, today) } else { :until(today) }
       all[log] = read(log, source, anchor)
       date = date else all[log].last_date()

@@ -1,5 +1,6 @@
 import random
 import tzdata
+import ./patterns { Expression }
 
 const today = time.Date { year: 2027, month: 1, day: 6 }
 
@@ -71,7 +72,7 @@ test "a format that starts with a space reads indented dates" {
 test "only a line's first match of --date-in is its date" {
   log = Source {
     ..source("%F %R", "<2020-01-01 00:00> due <2021-01-01 00:00>\n<none> <2022-01-01 00:00>"),
-    date_in: Expression.parse("<([^>]*)>"),
+    settings: Settings { date_in: Expression.parse("<([^>]*)>") },
   }
 
   expect dates([log]) == "2020-01-01 ?"
@@ -90,7 +91,7 @@ test "short numbers are dates, unless the log has a %s stamp of nine digits" {
 test "a short number that --date-in finds is no date either" {
   log = Source {
     ..source("%s", "1 t=404\n2 t=1798624800"),
-    date_in: Expression.parse("t=([0-9]+)"),
+    settings: Settings { date_in: Expression.parse("t=([0-9]+)") },
   }
 
   expect dates([log]) == "? 2026-12-30"
@@ -118,7 +119,9 @@ test "of the logs that have years, the end of the first one counts, unless it's 
     == "2020-03-01 2020-01-01 2010-01-01 2015-01-01"
 }
 
-fn Source.on(self, machine: Str) -> Source { Source { ..self, machine } }
+fn Source.on(self, machine: Str) -> Source {
+  Source { ..self, settings: Settings { ..@settings, machine } }
+}
 
 test "missing years come from the same machine's first log that has them, if it has one" {
   syslog = source("%b %e %R", "Mar 1 00:00")
@@ -229,7 +232,8 @@ test "a year past 9999 is impossible" {
 }
 
 fn Source.in_zone(self, name: Str) -> Source {
-  Source { ..self, zone: zones.parse(name) else panic("it's a zone") }
+  rules = zones.parse(name) else panic("it's a zone")
+  Source { ..self, settings: Settings { ..@settings, zone: rules } }
 }
 
 // Returns each line's time in UTC, to the second.

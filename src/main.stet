@@ -9,7 +9,7 @@ import ./ahead { BadAhead }
 import ./logs { Source, Unreadable }
 import ./merge { Circle }
 import ./messages { Ambiguous }
-import ./options { BadOption, LogOptions, Options }
+import ./options { BadOption, NamedLog, Options }
 import ./report
 import ./timeline { AheadConflict, Assumptions, Conflict, OutOfRange, Timeline }
 
@@ -43,25 +43,14 @@ fn read_lines(path: Path) -> (List<List<u8>>, Bool) {
   (lines, is_cut)
 }
 
-fn read_source(log: LogOptions) -> Source {
+fn read_source(log: NamedLog) -> Source {
   name = printf.replace_control_chars(log.file.text())
-  format = log.settings.format else fail BadOption { message: "{name} needs a --format" }
+  format = log.options.format else fail BadOption { message: "{name} needs a --format" }
   (lines, is_cut) = read_lines(log.file.path())
-  Source {
-    name,
-    lines,
-    is_cut,
-    format,
-    date_in: log.settings.date_in,
-    zone: log.settings.zone,
-    rules: log.settings.rules,
-    machine: log.settings.machine,
-    wander: log.settings.wander,
-    ahead: log.settings.ahead,
-  }
+  Source { name, lines, is_cut, format, settings: log.options.settings }
 }
 
-fn read_sources(logs: [LogOptions]) -> List<Source> {
+fn read_sources(logs: [NamedLog]) -> List<Source> {
   var sources = List<Source>()
   for i, log in logs {
     sources.push(read_source(log))

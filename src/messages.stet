@@ -1,7 +1,8 @@
 // Pairs each line that received a message with the line that sent it.
 
-import ./logs { Role, Source }
+import ./logs { Source }
 import ./merge { Message, Place }
+import ./settings { Role }
 
 pub data Matches {
   messages: List<Message> = [],
@@ -21,7 +22,7 @@ data Senders { first: Place, rival: Place? = none }
 
 fn for_each_mention<E>(sources: [Source], role: Role, visit: fn(Name, Place) fails E) {
   for log, source in sources {
-    for rule in source.rules {
+    for rule in source.settings.rules {
       if rule.role != role { continue }
       for capture in rule.expression.captures(source.lines) {
         id = source.lines[capture.line][capture.start..capture.end]

@@ -1,20 +1,21 @@
 import ./formats { DateFormat }
-import ./logs { Rule }
 import ./patterns { Expression }
+import ./settings { Rule, Settings }
 
 // In these logs, >x sends the request x and <x receives it. For a reply, they're ]x and [x.
 fn source(text: Str) -> Source {
+  rules: List<Rule> = [
+    Rule { role: :sent, kind: "request", expression: Expression.parse(">(.)") },
+    Rule { role: :sent, kind: "request", expression: Expression.parse("!(.)") },
+    Rule { role: :received, kind: "request", expression: Expression.parse("<(.)") },
+    Rule { role: :sent, kind: "reply", expression: Expression.parse("](.)") },
+    Rule { role: :received, kind: "reply", expression: Expression.parse(`\[(.)`) },
+  ]
   Source {
     name: "log",
     lines: text.split(',').map(line => copy line.bytes),
     format: DateFormat.parse("%s"),
-    rules: [
-      Rule { role: :sent, kind: "request", expression: Expression.parse(">(.)") },
-      Rule { role: :sent, kind: "request", expression: Expression.parse("!(.)") },
-      Rule { role: :received, kind: "request", expression: Expression.parse("<(.)") },
-      Rule { role: :sent, kind: "reply", expression: Expression.parse("](.)") },
-      Rule { role: :received, kind: "reply", expression: Expression.parse(`\[(.)`) },
-    ],
+    settings: Settings { rules },
   }
 }
 

@@ -6,8 +6,8 @@ import system
 import time
 import zone { Zone }
 import ./formats { DateFormat }
-import ./logs { Role, Rule }
 import ./patterns { Expression }
+import ./settings { Role, Rule, Settings }
 import ./zones
 
 // Merges logs from several machines into one timeline.
@@ -47,18 +47,10 @@ pub Argument is cli.Cli {
 
 pub data BadOption { message: Text }
 
-// What the options say about one log.
-pub data Settings {
-  format: DateFormat? = none,
-  date_in: Expression? = none,
-  zone: Zone? = none,
-  rules: List<Rule> = [],
-  machine: Text? = none,
-  wander: Duration = 0s,
-  ahead: Duration? = none,
-}
+// What the options say about one log. It can't be read unless they give a format.
+pub data LogOptions { format: DateFormat? = none, settings: Settings = Settings {} }
 
-pub data LogOptions { file: cli.File, settings: Settings }
+pub data NamedLog { file: cli.File, options: LogOptions }
 
 fn parse_format(text: Str) -> DateFormat {
   DateFormat.parse(text) catch problem {
@@ -97,37 +89,37 @@ fn parse_ahead(text: Str) -> Duration {
   if text.starts_with("-") { -unsigned.length } else { unsigned.length }
 }
 
-fn Settings.set_ahead(edit self, amount: Duration) {
-  if @ahead is some(earlier) and earlier != amount {
+fn LogOptions.set_ahead(edit self, amount: Duration) {
+  if @settings.ahead is some(earlier) and earlier != amount {
     fail BadOption { message: "--ahead gives two different amounts after one log" }
   }
 
-  @ahead = amount
+  @settings.ahead = amount
 }
 
-fn Settings.add_rule(edit self, role: Role, kind: Str, expression: cli.AnyText) {
+fn LogOptions.add_rule(edit self, role: Role, kind: Str, expression: cli.AnyText) {
   rule = Rule { role, kind, expression: parse_expression(expression) }
-  @rules.push(rule)
+  @settings.rules.push(rule)
 }
 
-pub fn Options.logs(self) -> List<LogOptions> {
-  var common = Settings {}, logs = List<LogOptions>()
+pub fn Options.logs(self) -> List<NamedLog> {
+  var common = LogOptions {}, logs = List<NamedLog>()
   for argument in @arguments {
     if argument is :ahead(_) and logs.is_empty() {
       fail BadOption { message: "--ahead has to follow the log whose clock it corrects" }
     }
 
-    edit settings = if logs.is_empty() { common } else { logs[logs.size - 1].settings }
+    edit options = if logs.is_empty() { common } else { logs[logs.size - 1].options }
     match argument {
-      :log(file) => logs.push(LogOptions { file, settings: common })
-      :format(text) => settings.format = parse_format(text)
-      :date_in(expression) => settings.date_in = parse_expression(expression)
-      :zone(text) => settings.zone = parse_zone(text)
-      :machine(name) => settings.machine = name
-      :wander(length) => settings.wander = length
-      :ahead(text) => settings.set_ahead(parse_ahead(text.text()))
-      :sent(kind, expression) => settings.add_rule(:sent, kind, expression)
-      :received(kind, expression) => settings.add_rule(:received, kind, expression)
+      :log(file) => logs.push(NamedLog { file, options: common })
+      :format(text) => options.format = parse_format(text)
+      :date_in(expression) => options.settings.date_in = parse_expression(expression)
+      :zone(text) => options.settings.zone = parse_zone(text)
+      :machine(name) => options.settings.machine = name
+      :wander(length) => options.settings.wander = length
+      :ahead(text) => options.set_ahead(parse_ahead(text.text()))
+      :sent(kind, expression) => options.add_rule(:sent, kind, expression)
+      :received(kind, expression) => options.add_rule(:received, kind, expression)
     }
   }
 

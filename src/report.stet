@@ -43,7 +43,7 @@ table Precision | places: Int | step: Micros {
 
 fn Precision.of(sources: [Source], times: [Times]) -> Precision {
   is_fine = times.any(log => log.stamps.any(stamp => stamp is some(it) and it.resolution < 1000))
-    or sources.any(source => source.ahead is some(amount) and amount.micros() % 1000 != 0)
+    or sources.any(source => source.settings.ahead is some(amount) and amount.micros() % 1000 != 0)
   if is_fine { :microseconds } else { :milliseconds }
 }
 

@@ -3,10 +3,10 @@
 import random
 import ./clashes { Comparison }
 import ./formats { DateFormat }
-import ./logs { Rule }
 import ./merge { Message }
 import ./patterns { Expression }
 import ./report
+import ./settings { Rule, Settings }
 
 const today = time.Date { year: 2027, month: 1, day: 6 }
 
@@ -179,14 +179,16 @@ fn Story.sources(self) -> List<Source> {
     name: "log{log}",
     lines: @log(log).map(i => @text(i)),
     format,
-    rules,
-    machine: if @machines.count(it => it == @machines[log]) > 1 {
-      "m{@machines[log]}"
-    } else {
-      none
+    settings: Settings {
+      rules,
+      machine: if @machines.count(it => it == @machines[log]) > 1 {
+        "m{@machines[log]}"
+      } else {
+        none
+      },
+      wander: 1us * @wanders[log],
+      ahead: @aheads.get(log).map(amount => 1us * amount),
     },
-    wander: 1us * @wanders[log],
-    ahead: @aheads.get(log).map(amount => 1us * amount),
   })
 }
 

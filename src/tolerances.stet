@@ -13,7 +13,7 @@ pub data Tolerances {
 
 // The wander that one log asks for or shows.
 spec fn own_wander(source: Source, times: Times) -> Int {
-  max(source.wander.micros(), windows.largest_step_back(times.stamps))
+  max(source.settings.wander.micros(), windows.largest_step_back(times.stamps))
 }
 
 // A clock's wander is the largest of any of its logs.
@@ -56,7 +56,7 @@ pub fn Tolerances.of(sources: [Source], times: [Times], max_skew: Duration?) -> 
 
   machines = logs.machines(sources)
   own = List.filled_by(sources.size, log => {
-    max(Micros(sources[log].wander.micros()), windows.largest_step_back(times[log].stamps))
+    max(Micros(sources[log].settings.wander.micros()), windows.largest_step_back(times[log].stamps))
   })
 
   Tolerances {
