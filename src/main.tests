@@ -7,19 +7,25 @@ import server/scenarios { CommandResult, run_command, start_command, write_file 
 import ./zones
 
 // Runs a test's commands on a machine that has the logs a, b and c.
-fn with_logs(a: Str, b: Str = "", c: Str = "", scene: fn()) {
+pub fn with_logs(a: Str, b: Str = "", c: Str = "", scene: fn()) {
   scenarios.run(main, autostart: false, files: [("a", a), ("b", b), ("c", c)], scene)
 }
 
-fn printed(lines: Str) -> CommandResult { CommandResult { stdout: "{lines}\n" } }
+pub fn printed(lines: Str) -> CommandResult { CommandResult { stdout: "{lines}\n" } }
 
-fn refused(message: Str) -> CommandResult {
+pub fn refused(message: Str) -> CommandResult {
   CommandResult { exit_code: 2, stderr: "timeline: {message}\n" }
 }
 
-fn contradicted(evidence: Str) -> CommandResult {
+pub fn contradicted(evidence: Str) -> CommandResult {
   CommandResult { exit_code: 1, stderr: "timeline: contradiction: {evidence}\n" }
 }
+
+// In these logs, dates are seconds since 1970, >x sends the message x, and <x receives it.
+pub const arrows = "-f %s.%f -s m '>(.)' -r m '<(.)'"
+
+// In these logs, dates are written out, and a message is asked for and got.
+pub const asks = "-f '%F %T.%f' -s q 'ask id=([0-9]+)' -r q 'got id=([0-9]+)'"
 
 test "logs in different formats are merged" with scenarios {
   a = "2026-12-31 23:59:58.250 one\n  trace\n2027-01-01 00:00:02.000 four"
@@ -92,9 +98,6 @@ test "a byte-order mark is dropped, and a last line needs no ending" with scenar
   })
 }
 
-// In these logs, dates are seconds since 1970, >x sends the message x, and <x receives it.
-const arrows = "-f %s.%f -s m '>(.)' -r m '<(.)'"
-
 test "a receipt isn't shown before its send, whatever the stamps say" with scenarios {
   with_logs("1 <x <y", "5 >x", scene: () => {
     expect run_command("{arrows} a b") == printed("""
@@ -120,48 +123,6 @@ test "a line that receives several messages waits for them all" with scenarios {
   })
 }
 
-test "a request and its reply correct a clock" with scenarios {
-  with_logs(
-    "10.000 >x\n10.500 waiting\n11.000 <y",
-    "70.100 <x\n70.900 >y\n71.500 idle",
-    scene: () => {
-      expect run_command("{arrows} a b") == printed("""
-        # 2 receipts matched to a send
-        # b's clock minus a's is at least 59.899s and at most 60.101s, and is taken as 60s
-        1970-01-01T00:00:10.000Z   a:1  10.000 >x
-        1970-01-01T00:00:10.100Z   b:1  70.100 <x
-        1970-01-01T00:00:10.500Z   a:2  10.500 waiting
-        1970-01-01T00:00:10.900Z   b:2  70.900 >y
-        1970-01-01T00:00:11.000Z   a:3  11.000 <y
-        1970-01-01T00:00:11.500Z   b:3  71.500 idle
-        """)
-    },
-  )
-}
-
-test "allowing a clock to wander doesn't shift its lines" with scenarios {
-  with_logs("10.000 >x\n10.010 <y\n20.000 first", "10.105 <x >y\n21.100 second", scene: () => {
-    expect run_command("{arrows} a b --wander 10s") == printed("""
-      # 2 receipts matched to a send
-      # b's clock minus a's is at least -9.906s and at most 10.106s, and is taken as 0.1s
-      # ? marks a line that may have come before the one above it
-      1970-01-01T00:00:10.000Z   a:1  10.000 >x
-      1970-01-01T00:00:10.005Z   b:1  10.105 <x >y
-      1970-01-01T00:00:10.010Z   a:2  10.010 <y
-      1970-01-01T00:00:20.000Z   a:3  20.000 first
-      1970-01-01T00:00:21.000Z ? b:2  21.100 second
-      """)
-  })
-}
-
-// The exact bounds are 59.898801s and 60.101199s, and each is nearer to the millisecond inside it.
-test "the heading's bounds are rounded outward" with scenarios {
-  with_logs("10.000 >x\n11.000 <y", "70.100 <x\n70.900 >y", scene: () => {
-    expect run_command("{arrows} a --wander 150us b --wander 50us").stdout
-      .contains("is at least 59.898s and at most 60.102s, and is taken as 60s")
-  })
-}
-
 test "times have six places if any stamp has more than three" with scenarios {
   (digits, shown) = each(
     ("1", "100"),
@@ -177,48 +138,6 @@ test "times have six places if any stamp has more than three" with scenarios {
   })
 }
 
-test "only neighbors that are closer than the clocks' bounds are marked" with scenarios {
-  a = "10.000 >x\n10.020 <y\n11.000 close\n12.000 apart"
-  b = "70.010 <x >y\n71.005 close\n72.015 apart"
-  with_logs(a, b, scene: () => {
-    expect run_command("{arrows} a b") == printed("""
-      # 2 receipts matched to a send
-      # b's clock minus a's is at least 59.989s and at most 60.011s, and is taken as 60s
-      # ? marks a line that may have come before the one above it
-      1970-01-01T00:00:10.000Z   a:1  10.000 >x
-      1970-01-01T00:00:10.010Z   b:1  70.010 <x >y
-      1970-01-01T00:00:10.020Z   a:2  10.020 <y
-      1970-01-01T00:00:11.000Z   a:3  11.000 close
-      1970-01-01T00:00:11.005Z ? b:2  71.005 close
-      1970-01-01T00:00:12.000Z   a:4  12.000 apart
-      1970-01-01T00:00:12.015Z   b:3  72.015 apart
-      """)
-  })
-}
-
-test "logs that only talk to each other are compared with each other" with scenarios {
-  with_logs("1 alone", "5.000001 >x", "4.000001 <x", () => {
-    expect run_command("{arrows} a b c") == printed("""
-      # 1 receipt matched to a send
-      # b's clock minus a's is unknown, and is taken as 0s
-      # c's clock minus b's is at most -1s, and is taken as -1s
-      # ? marks a line that may have come before the one above it
-      1970-01-01T00:00:01.000000Z   a:1  1 alone
-      1970-01-01T00:00:05.000001Z ? b:1  5.000001 >x
-      1970-01-01T00:00:05.000001Z   c:1  4.000001 <x
-      """)
-  })
-}
-
-test "a clock is compared with one that was itself corrected" with scenarios {
-  with_logs("10.000001 >x", "7.000001 <x <y", "9.000001 >y", () => {
-    expect run_command("{arrows} a b c").stdout.contains("""
-      # b's clock minus a's is at most -3s, and is taken as -3s
-      # c's clock minus b's is at least 2s, and is taken as 3s
-      """)
-  })
-}
-
 test "a log's own option replaces the common one, for that log alone" with scenarios {
   with_logs("10.000000 >x", "20.000000 <x", "30.000000 <x", () => {
     expect run_command("{arrows} --wander 1s a b --wander 5s c").stdout.contains("""
@@ -228,29 +147,11 @@ test "a log's own option replaces the common one, for that log alone" with scena
   })
 }
 
-test "the smallest step back is noted" with scenarios {
-  with_logs("1.000001 one\n1.000000 two", scene: () => {
-    expect run_command("-f %s.%f a").stdout.contains("# a goes back by 0.000001s")
-  })
-}
-
 test "long identifiers that differ at the end are different messages" with scenarios {
   id = "0123456789abcdef".repeat(20)
   with_logs("1 >{id}0", "2 <{id}0\n3 <{id}1", scene: () => {
     expect run_command("-f %s -s m '>(.+)' -r m '<(.+)' a b").stdout
       .starts_with("# 1 receipt matched to a send, 1 with no send\n")
-  })
-}
-
-test "stamps that go back are noted, and their lines stay in order" with scenarios {
-  with_logs("5 one\n3 two\n6 three", scene: () => {
-    expect run_command("-f %s a") == printed("""
-      # 0 receipts matched to a send
-      # a goes back by 2s, so its clock wanders at least that much
-      1970-01-01T00:00:05.000Z   a:1  5 one
-      1970-01-01T00:00:05.000Z   a:2  3 two
-      1970-01-01T00:00:06.000Z   a:3  6 three
-      """)
   })
 }
 
@@ -273,20 +174,6 @@ test "a reply that's back before the work is done is a contradiction" with scena
   })
 }
 
-test "--max-skew orders logs that share no messages" with scenarios {
-  with_logs("10.000 one\n20.000 three", "15.000 two\n20.500 four", scene: () => {
-    expect run_command("{arrows} a b --max-skew 1s") == printed("""
-      # 0 receipts matched to a send
-      # b's clock minus a's is at least -1s and at most 1s, and is taken as 0s
-      # ? marks a line that may have come before the one above it
-      1970-01-01T00:00:10.000Z   a:1  10.000 one
-      1970-01-01T00:00:15.000Z   b:1  15.000 two
-      1970-01-01T00:00:20.000Z   a:2  20.000 three
-      1970-01-01T00:00:20.500Z ? b:2  20.500 four
-      """)
-  })
-}
-
 test "a message may contradict --max-skew" with scenarios {
   with_logs("10 >x", "5 <x", scene: () => {
     expect run_command("{arrows} a b --max-skew 1s") == contradicted("""
@@ -297,147 +184,6 @@ test "a message may contradict --max-skew" with scenarios {
         received b:1: 5 <x
       If a clock drifted or was set during its log, allow for that with --wander.
       """)
-  })
-}
-
-test "--wander doesn't loosen --max-skew" with scenarios {
-  with_logs("10.000 >x", "12.500 later", "7.500 <x", () => {
-    expect run_command("{arrows} --max-skew 1s --wander 1s a b") == printed("""
-      # 0 receipts matched to a send
-      # b's clock minus a's is at least -1s and at most 1s, and is taken as 0s
-      1970-01-01T00:00:10.000Z   a:1  10.000 >x
-      1970-01-01T00:00:12.500Z   b:1  12.500 later
-      """)
-    expect run_command("{arrows} --max-skew 1s --wander 1s a c").stderr
-      .contains("a's clock minus c's is at most 1s, by --max-skew.")
-  })
-}
-
-// No clocks within a second of each other could do this, since b's is steady. README.md has it as a
-// limit.
-test "--max-skew doesn't limit how far one clock wanders from a steadier one" with scenarios {
-  with_logs("5 <x", "10 >x", scene: () => {
-    expect run_command("{arrows} --max-skew 1s a --wander 10s b").stdout
-      .contains("b's clock minus a's is at least -1s and at most 1s")
-  })
-}
-
-// In these logs, dates are written out, and a message is asked for and got.
-const asks = "-f '%F %T.%f' -s q 'ask id=([0-9]+)' -r q 'got id=([0-9]+)'"
-
-const asker = "2026-12-30 10:00:05.000 ask id=1\n2026-12-30 10:00:20.000 gave up\n"
-const crasher = "2026-12-30 10:00:00.000 got id=1\n2026-12-30 10:00:01.000 crashed\n"
-
-test "--max-skew is no reply to a message that only goes one way" with scenarios {
-  with_logs(asker, crasher, scene: () => {
-    expect run_command("{asks} --max-skew 1h a b") == printed("""
-      # 1 receipt matched to a send
-      # b's clock minus a's is at least -3600s and at most -4.999s, and is taken as -4.999s
-      # ? marks a line that may have come before the one above it
-      2026-12-30T10:00:05.000Z   a:1  2026-12-30 10:00:05.000 ask id=1
-      2026-12-30T10:00:05.000Z   b:1  2026-12-30 10:00:00.000 got id=1
-      2026-12-30T10:00:05.999Z   b:2  2026-12-30 10:00:01.000 crashed
-      2026-12-30T10:00:20.000Z ? a:2  2026-12-30 10:00:20.000 gave up
-      """)
-  })
-}
-
-test "a message that's passed on to a third clock is no reply" with scenarios {
-  b = "2026-12-30 10:00:00.000 got id=1\n2026-12-30 10:00:01.000 ask id=2\n"
-  with_logs(asker, b, "2026-12-30 11:00:01.000 got id=2\n", () => {
-    expect run_command("{asks} a c b") == printed("""
-      # 2 receipts matched to a send
-      # c's clock minus a's is at most 3595.002s, and is taken as 0s
-      # b's clock minus a's is at most -4.999s, and is taken as -4.999s
-      # ? marks a line that may have come before the one above it
-      2026-12-30T10:00:05.000Z   a:1  2026-12-30 10:00:05.000 ask id=1
-      2026-12-30T10:00:05.000Z   b:1  2026-12-30 10:00:00.000 got id=1
-      2026-12-30T10:00:05.999Z   b:2  2026-12-30 10:00:01.000 ask id=2
-      2026-12-30T10:00:20.000Z ? a:2  2026-12-30 10:00:20.000 gave up
-      2026-12-30T11:00:01.000Z ? c:1  2026-12-30 11:00:01.000 got id=2
-      """)
-  })
-}
-
-test "the heading's correction is the one that the times got" with scenarios {
-  with_logs(asker, crasher, scene: () => {
-    expect run_command("{asks} b a") == printed("""
-      # 1 receipt matched to a send
-      # a's clock minus b's is at least 4.999s, and is taken as 5s
-      # ? marks a line that may have come before the one above it
-      2026-12-30T10:00:00.000Z   a:1  2026-12-30 10:00:05.000 ask id=1
-      2026-12-30T10:00:00.000Z   b:1  2026-12-30 10:00:00.000 got id=1
-      2026-12-30T10:00:01.000Z   b:2  2026-12-30 10:00:01.000 crashed
-      2026-12-30T10:00:15.000Z ? a:2  2026-12-30 10:00:20.000 gave up
-      """)
-  })
-}
-
-test "it is for stamps in whole seconds too, and before 1970" with scenarios {
-  date = each("2026-12-30", "1969-12-30")
-  logs = [asker, crasher].map(log => log.replace(".000", "").replace("2026-12-30", date))
-  with_logs(logs[0], logs[1], scene: () => {
-    output = run_command("{asks} b a").stdout
-    expect output.contains("is at least 4s, and is taken as 4.001s\n")
-    expect output.ends_with("{date}T10:00:15.999Z ? a:2  {date} 10:00:20 gave up\n")
-  })
-}
-
-// A request and its reply put the second log's clock 30 seconds ahead.
-const caller = "2026-12-30 10:00:00.000 ask id=1\n2026-12-30 10:00:00.020 got id=2\n"
-  + "2026-12-30 10:00:10.000 timeout\n"
-
-const fast_server = "2026-12-30 10:00:30.010 got id=1\n2026-12-30 10:00:30.010 ask id=2\n"
-  + "2026-12-30 10:00:35.000 disk full\n"
-
-test "--wander doesn't cancel a correction that every message agrees on" with scenarios {
-  with_logs(caller, fast_server, scene: () => {
-    expect run_command("{asks} --wander 1m a b") == printed("""
-      # 2 receipts matched to a send
-      # b's clock minus a's is at least -90.011s and at most 150.011s, and is taken as 30s
-      # ? marks a line that may have come before the one above it
-      2026-12-30T10:00:00.000Z   a:1  2026-12-30 10:00:00.000 ask id=1
-      2026-12-30T10:00:00.010Z   b:1  2026-12-30 10:00:30.010 got id=1
-      2026-12-30T10:00:00.010Z   b:2  2026-12-30 10:00:30.010 ask id=2
-      2026-12-30T10:00:00.020Z   a:2  2026-12-30 10:00:00.020 got id=2
-      2026-12-30T10:00:05.000Z ? b:3  2026-12-30 10:00:35.000 disk full
-      2026-12-30T10:00:10.000Z ? a:3  2026-12-30 10:00:10.000 timeout
-      """)
-  })
-}
-
-test "nor does a slow request that's stamped at its start" with scenarios {
-  a = caller + "2026-12-30 10:01:05.000 GET /health\n2026-12-30 10:00:05.000 GET /report took 60s\n"
-  with_logs(a, fast_server, scene: () => {
-    expect run_command("{asks} a b") == printed("""
-      # 2 receipts matched to a send
-      # a goes back by 60s, so its clock wanders at least that much
-      # b's clock minus a's is at least -30.011s and at most 90.011s, and is taken as 30s
-      # ? marks a line that may have come before the one above it
-      2026-12-30T10:00:00.000Z   a:1  2026-12-30 10:00:00.000 ask id=1
-      2026-12-30T10:00:00.010Z   b:1  2026-12-30 10:00:30.010 got id=1
-      2026-12-30T10:00:00.010Z   b:2  2026-12-30 10:00:30.010 ask id=2
-      2026-12-30T10:00:00.020Z   a:2  2026-12-30 10:00:00.020 got id=2
-      2026-12-30T10:00:05.000Z ? b:3  2026-12-30 10:00:35.000 disk full
-      2026-12-30T10:00:10.000Z ? a:3  2026-12-30 10:00:10.000 timeout
-      2026-12-30T10:01:05.000Z   a:4  2026-12-30 10:01:05.000 GET /health
-      2026-12-30T10:01:05.000Z   a:5  2026-12-30 10:00:05.000 GET /report took 60s
-      """)
-  })
-}
-
-test "if steady clocks don't fit, a clock is left alone where its wander allows" with scenarios {
-  with_logs("10.000 >x\n11.000 <y", "70.000 <x\n75.000 >y", scene: () => {
-    (wander, taken) = each(("10s", "62s"), ("2m", "0s"))
-    expect run_command("{arrows} --wander {wander} a b").stdout.contains("is taken as {taken}\n")
-  })
-}
-
-test "a line that goes back isn't moved past its wander by a coarser stamp above it"
-    with scenarios {
-  with_logs("5 tick\n3.000 <x", "9.000 >x", scene: () => {
-    expect run_command("{arrows} a b {each("", "--wander 1m")}").stdout
-      .ends_with("1970-01-01T00:00:05.000Z   a:2  3.000 <x\n")
   })
 }
 
@@ -1413,26 +1159,6 @@ test "a syslog gets its year from an access log that has offsets" with scenarios
   })
 }
 
-test "a clock gets the middle of its round trip, though a one-way message narrows its bounds"
-    with scenarios {
-  a = "2026-12-30 10:00:00.000 ask id=1\n2026-12-30 10:00:00.100 got id=2\n"
-  c = "2026-12-30 10:00:30.040 got id=1\n2026-12-30 10:00:30.060 ask id=2\n"
-    + "2026-12-30 10:00:31.000 ask id=3\n"
-  with_logs(a, "2026-12-30 10:00:01.020 got id=3\n", c, () => {
-    expect run_command("{asks} a b c") == printed("""
-      # 3 receipts matched to a send
-      # b's clock minus a's is at most 0.062s, and is taken as 0s
-      # c's clock minus a's is at least 29.959s and at most 30.041s, and is taken as 30s
-      2026-12-30T10:00:00.000Z   a:1  2026-12-30 10:00:00.000 ask id=1
-      2026-12-30T10:00:00.040Z   c:1  2026-12-30 10:00:30.040 got id=1
-      2026-12-30T10:00:00.060Z   c:2  2026-12-30 10:00:30.060 ask id=2
-      2026-12-30T10:00:00.100Z   a:2  2026-12-30 10:00:00.100 got id=2
-      2026-12-30T10:00:01.000Z   c:3  2026-12-30 10:00:31.000 ask id=3
-      2026-12-30T10:00:01.020Z   b:1  2026-12-30 10:00:01.020 got id=3
-      """)
-  })
-}
-
 test "the heading counts receipts that are matched, unsent and ambiguous, and no retries"
     with scenarios {
   a = "2026-12-30 10:00:00.000 ask id=1\n2026-12-30 10:00:02.000 ask id=1 again\n"
@@ -1480,39 +1206,6 @@ test "a single one-way message may contradict --ahead" with scenarios {
       a's clock minus b's is -6s, by --ahead.
       Change --ahead, or leave it out to see the bounds.
       If a clock drifted or was set during its log, allow for that with --wander.
-      """)
-  })
-}
-
-test "a round trip that only fits by wander gets the correction nearest its middle that fits"
-    with scenarios {
-  a = "2026-12-30 10:00:00.000 ask id=1\n2026-12-30 10:00:01.000 got id=2\n"
-  b = "2026-12-30 10:01:00.000 got id=1\n2026-12-30 10:01:05.000 ask id=2\n"
-  with_logs(a, b, scene: () => {
-    expect run_command("{asks} a b --wander 10s") == printed("""
-      # 2 receipts matched to a send
-      # b's clock minus a's is at least 53.999s and at most 70.001s, and is taken as 64s
-      2026-12-30T10:00:00.000Z   a:1  2026-12-30 10:00:00.000 ask id=1
-      2026-12-30T10:00:00.000Z   b:1  2026-12-30 10:01:00.000 got id=1
-      2026-12-30T10:00:01.000Z   b:2  2026-12-30 10:01:05.000 ask id=2
-      2026-12-30T10:00:01.000Z   a:2  2026-12-30 10:00:01.000 got id=2
-      """)
-  })
-}
-
-test "stamps in microseconds give bounds and times in microseconds" with scenarios {
-  a = "2026-12-30 10:00:00.000100 ask id=1\n2026-12-30 10:00:00.000900 got id=2\n"
-  b = "2026-12-30 10:00:02.000400 got id=1\n2026-12-30 10:00:02.000600 ask id=2\n"
-    + "2026-12-30 10:00:02.5 idle\n"
-  with_logs(a, b, scene: () => {
-    expect run_command("{asks} a b") == printed("""
-      # 2 receipts matched to a send
-      # b's clock minus a's is at least 1.9997s and at most 2.0003s, and is taken as 2s
-      2026-12-30T10:00:00.000100Z   a:1  2026-12-30 10:00:00.000100 ask id=1
-      2026-12-30T10:00:00.000400Z   b:1  2026-12-30 10:00:02.000400 got id=1
-      2026-12-30T10:00:00.000600Z   b:2  2026-12-30 10:00:02.000600 ask id=2
-      2026-12-30T10:00:00.000900Z   a:2  2026-12-30 10:00:00.000900 got id=2
-      2026-12-30T10:00:00.500000Z   b:3  2026-12-30 10:00:02.5 idle
       """)
   })
 }
