@@ -2,199 +2,13 @@
 // slow model that shares no code with the program.
 import random
 import ./clashes { Comparison }
-import ./formats { DateFormat }
 import ./merge { Message }
-import ./patterns { Expression }
 import ./report
-import ./settings { Rule, Settings }
-
-const today = time.Date { year: 2027, month: 1, day: 6 }
-
-// A line, with its times in microseconds.
-data Line {
-  log: Size,
-  real_time: Int,
-  clock_error: Int,  // what its log's clock read then, minus the real time
-  stamp: Int,
-  resolution: Int,
-  senders: List<Size>,  // the lines whose messages this one receives. Each sends its own index.
-  start: Start = :date,
+import ./stories/makers {
+  coarsen, drop_dates, give_aheads, quiet_story, tamper, true_story, with_late_line,
 }
-
-// What a line's text starts with. Only a date shows its stamp.
-type Start = date | indent | word
-
-// The lines of all the logs, in the order that they were written. Each log has a machine, which is
-// numbered by its first log, and a --wander. Some have an --ahead.
-data Story {
-  lines: List<Line>,
-  machines: List<Size>,
-  wanders: List<Int>,
-  max_skew: Int?,
-  aheads: Map<Size, Int> = Map(),
-}
-
-fn Story.log_count(self) -> Int { @wanders.size }
-
-fn draw_resolution(edit rng: random.Rng) -> Int {
-  [1, 1, 10, 100, 1000, 1000, 10_000, 10_000][rng.below(8)]
-}
-
-fn largest_on_machine(wanders: [Int], machines: [Size], log: Int) -> Int {
-  List
-      .filled_by(wanders.size, it => if machines[it] == machines[log] { wanders[it] } else { 0 })
-      .max()
-    else panic("there's a log")
-}
-
-fn draw_machines(edit rng: random.Rng, log_count: Int, shares_clocks: Bool) -> List<Size> {
-  var machines = List<Size>()
-  for log in 0..log_count {
-    machines.push(
-      if shares_clocks and rng.below(2) == 0 { rng.choice(machines) else log } else { log }
-    )
-  }
-
-  machines
-}
-
-// Makes up a true story, with clocks that are wrong by up to 20 ms and may stamp only to 10 ms.
-fn true_story(edit rng: random.Rng, shares_clocks: Bool, most_wander: Int = 3000) -> Story {
-  log_count = 2 + rng.below(4)
-  machines = draw_machines(edit rng, log_count, shares_clocks)
-  errors = List.filled_by(log_count, _ => rng.below(21) * 1000)
-  wanders = List.filled_by(log_count, _ => [0, 0, most_wander][rng.below(3)])
-  resolutions = List.filled_by(log_count, _ => draw_resolution(edit rng))
-  var lines = List<Line>(), real_time = 100_000
-  for i in 0..rng.below(18) {
-    real_time += rng.below(5) * 1000
-    log = rng.below(log_count)
-    wander = largest_on_machine(wanders, machines, log)
-    clock_error = errors[machines[log]] - rng.below(wander + 1)
-    resolution = if rng.below(8) == 0 { draw_resolution(edit rng) } else { resolutions[log] }
-    stamp = (real_time + clock_error) / resolution * resolution
-    var senders = List<Size>()
-    for _ in 0..min(i, [0, 0, 1, 1, 1, 3][rng.below(6)]) {
-      senders.push(i - 1 - rng.below(min(i, 4)))
-    }
-
-    lines.push(Line { log, real_time, clock_error, stamp, resolution, senders })
-  }
-
-  Story { lines, machines, wanders, max_skew: if rng.below(3) == 0 { 23_000 } else { none } }
-}
-
-// The line whose stamp a line is known by: itself, or the one that it's indented under.
-fn Story.stamped_by(self, index: Int) -> Line? {
-  above = @log(@lines[index].log).filter(it => it <= index).map(it => @lines[it])
-  line = try above.last_where(it => it.start is not :indent)
-  if line.start is :date { line } else { none }
-}
-
-// Takes the dates off some lines, and leaves each log at least one. The story stays true, since a
-// line is only indented under a stamp that it would have had itself.
-fn drop_dates(edit story: Story, edit rng: random.Rng) {
-  quarters = 1 + rng.below(3)
-  for log in 0..story.log_count() {
-    indexes = story.log(log)
-    kept = rng.choice(indexes) else continue
-    for i in indexes {
-      if i == kept or rng.below(4) >= quarters { continue }
-      story.lines[i].start = :indent
-      reading = story.lines[i].real_time + story.lines[i].clock_error
-      is_false =
-        story.stamped_by(i) is some(it) and not (it.stamp <= reading < it.stamp + it.resolution)
-      if is_false or rng.below(3) == 0 { story.lines[i].start = :word }
-    }
-  }
-}
-
-// Changes some stamps and senders, so that the evidence may or may not still be possible.
-fn tamper(edit story: Story, edit rng: random.Rng) {
-  count = story.lines.size
-  for i, edit line in story.lines {
-    if rng.below(8) == 0 { line.stamp += (rng.below(5) - 2) * 10_000 }
-    other = rng.below(count)
-    if rng.below(8) == 0 and other != i {
-      line.senders.insert(rng.below(line.senders.size + 1), other)
-    }
-  }
-}
-
-// Gives some clocks an --ahead, which may or may not fit. Some are at the very end of their bounds.
-fn give_aheads(edit story: Story, edit rng: random.Rng) {
-  model = Model.of(story)
-  by_machine = List.filled_by(story.log_count(), log => {
-    ends = [model.most_ahead(log, 0), model.most_ahead(0, log).map(it => -it), none, none]
-    ends[rng.below(4)].map(end => Int(end) + rng.below(3) - 1) else (rng.below(41) - 20) * 1000
-  })
-
-  for log, machine in story.machines {
-    if machine != 0 and rng.below(2) == 0 { story.aheads[log] = by_machine[machine] }
-  }
-}
-
-// The machines whose corrections aren't to be chosen.
-fn Story.aheads_by_machine(self) -> Map<Size, Int> {
-  var aheads = Map<Size, Int>()
-  aheads[0] = 0
-  for log, amount in @aheads { aheads[@machines[log]] = amount }
-  aheads
-}
-
-// The indexes of a log's lines.
-fn Story.log(self, log: Int) -> List<Int> {
-  List.filled_by(@lines.size, i => i).filter(i => @lines[i].log == log)
-}
-
-fn Story.index_of(self, place: Place) -> Int { @log(place.log)[place.line] }
-
-fn Story.text(self, index: Int) -> List<u8> {
-  line = @lines[index]
-  places = match line.resolution {
-    1 => 6
-    10 => 5
-    100 => 4
-    1000 => 3
-    else => 2
-  }
-
-  receipts = line.senders.map(sender => " <{sender}").join("")
-  start = match line.start {
-    :date => "1.{(line.stamp / line.resolution).zero_pad(places)} "
-    :indent => [" ", "\t", "    at "][index % 3]
-    :word => "panic: "
-  }
-
-  concat(["{start}>{index}{receipts}"])
-}
-
-fn Story.sources(self) -> List<Source> {
-  format = DateFormat.parse("%s.%f")
-  rules: List<Rule> = [
-    Rule { role: :sent, kind: "m", expression: Expression.parse(">([0-9]+)") },
-    Rule { role: :received, kind: "m", expression: Expression.parse("<([0-9]+)") },
-  ]
-  List.filled_by(@log_count(), log => Source {
-    name: "log{log}",
-    lines: @log(log).map(i => @text(i)),
-    format,
-    settings: Settings {
-      rules,
-      machine: if @machines.count(it => it == @machines[log]) > 1 {
-        "m{@machines[log]}"
-      } else {
-        none
-      },
-      wander: 1us * @wanders[log],
-      ahead: @aheads.get(log).map(amount => 1us * amount),
-    },
-  })
-}
-
-fn Story.timeline(self) -> Timeline {
-  Timeline.of(@sources(), Assumptions { today, max_skew: @max_skew.map(skew => 1us * skew) })
-}
+import ./stories/model { Model, corrections_of, is_possible, steadied, unlimited }
+import ./stories/story { Line, Story }
 
 fn Timeline.taken_as(self, log: Size, other: Size) -> Micros {
   @corrections[log] - @corrections[other]
@@ -247,13 +61,6 @@ fn length_after(note: Str, words: Str) -> Int? {
   "{whole}{(fraction else "").pad_end(6, '0')}".to_int() else panic("it's a number")
 }
 
-fn coarsen(edit story: Story) {
-  for edit line in story.lines {
-    line.resolution = max(line.resolution, 1000)
-    line.stamp -= line.stamp % line.resolution
-  }
-}
-
 test "what's printed is the timeline, with its bounds rounded outward" (seed: Int) {
   var rng = random.new(seed), output = List<u8>()
   var story = true_story(edit rng, shares_clocks: each(false, true))
@@ -291,189 +98,6 @@ test "what's printed is the timeline, with its bounds rounded outward" (seed: In
     shown = [log, known.other].map(it => (100_000 - Int(timeline.corrections[it])).floor_div(step))
     expect length_after(note, "taken as ") == (shown[1] - shown[0]) * step
   }
-}
-
-// The model has an unknown for each line's real time, and after those one for the real time at
-// which each machine's clock read 0. `most[a][b]` is the most that b can be after a, and
-// `causes[a][b]` says whether line a has to come before line b.
-data Model {
-  most: List<List<Int>>,
-  causes: List<List<Bool>>,
-  machines: List<Size>,
-  wanders: List<Int>,
-  max_skew: Int?,
-}
-
-const unlimited = 1 << 60
-
-fn Model.limit(edit self, a: Int, b: Int, most: Int) { @most[a][b] = min(@most[a][b], most) }
-
-fn Model.put_before(edit self, a: Int, b: Int) {
-  @causes[a][b] = true
-  @limit(b, a, 0)
-}
-
-fn Model.of(story: Story) -> Model {
-  count = story.lines.size
-  log_count = story.log_count()
-  size = count + log_count
-  var model = Model {
-    most: List.filled_by(size, a => List.filled_by(size, b => if a == b { 0 } else { unlimited })),
-    causes: List.filled(size, List.filled(size, false)),
-    machines: story.machines,
-    wanders: story.wanders,
-    max_skew: story.max_skew,
-  }
-
-  for b, line in story.lines {
-    for a in line.senders { model.put_before(a, b) }
-    for a in story.log(line.log).filter(it => it < b) {
-      model.put_before(a, b)
-      step_back = story.lines[a].stamp - line.stamp
-      if line.start is :date and story.lines[a].start is :date and step_back >= line.resolution {
-        model.wanders[line.log] = max(model.wanders[line.log], step_back)
-      }
-    }
-  }
-
-  model.wanders =
-    List.filled_by(log_count, log => largest_on_machine(model.wanders, story.machines, log))
-  for i in 0..count {
-    line = story.stamped_by(i) else continue
-    clock = count + story.machines[line.log]
-    model.limit(i, clock, -line.stamp)
-    model.limit(clock, i, line.stamp + line.resolution - 1 + model.wanders[line.log])
-  }
-
-  if story.max_skew is some(skew) {
-    for a in 0..log_count {
-      for b in 0..log_count { model.limit(count + b, count + a, skew) }
-    }
-  }
-
-  model.close()
-  model
-}
-
-fn Model.close(edit self) {
-  size = @most.size
-  for via in 0..size {
-    for a in 0..size {
-      for b in 0..size {
-        if @causes[a][via] and @causes[via][b] { @causes[a][b] = true }
-        if @most[a][via] < unlimited and @most[via][b] < unlimited {
-          // After a clash, the sums fall without end.
-          @limit(a, b, max(@most[a][via] + @most[via][b], -unlimited))
-        }
-      }
-    }
-  }
-}
-
-fn Model.verdict(self) -> Text {
-  all = List.filled_by(@most.size, i => i)
-  if all.any(i => @causes[i][i]) { return "circle" }
-  if all.any(i => @most[i][i] < 0) { "clash" } else { "possible" }
-}
-
-// The most that one log's clock can read beyond another's, with each at its furthest ahead.
-fn Model.most_lead(self, log: Int, other: Int) -> Int {
-  first_clock = @most.size - @wanders.size
-  @most[first_clock + @machines[log]][first_clock + @machines[other]]
-}
-
-// The same, at any moment.
-fn Model.most_ahead(self, log: Int, other: Int) -> Micros? {
-  most = @most_lead(log, other)
-  if most == unlimited {
-    none
-  } else {
-    Micros(min(most + @wanders[other], @max_skew else unlimited))
-  }
-}
-
-// Each two amounts are within their bounds, and leave every third clock within --max-skew.
-fn Model.allows(self, aheads: Map<Size, Int>) -> Bool {
-  aheads.all((a, high) => aheads.all((b, low) => {
-    high - low <= (@most_ahead(a, b) else unlimited) and @machines.all(third => {
-      high - (@most_ahead(a, third) else unlimited) <= low + (@max_skew else unlimited)
-    })
-  }))
-}
-
-// Each log's correction. Those that are given come first. Another machine is left alone if that
-// fits the machines before it. Otherwise it gets the nearest that fits to 0, or, if messages bound
-// it on both sides against one of them, to the middle of the bounds that it has without one-way
-// messages. If nothing fits, it gets its lower bound, up to --max-skew.
-fn Story.corrections(self) -> List<Int> {
-  model = Model.of(self)
-  by_messages = Model.of(Story { ..self, max_skew: none })
-  two_way = by_messages.without_one_way_bounds(@max_skew)
-  var settled = @aheads_by_machine()
-  for machine in @machines {
-    if settled.has(machine) { continue }
-    var least = -unlimited, most = unlimited, low = -unlimited, high = unlimited
-    for other, correction in settled {
-      least = max(least, correction - model.most_lead(other, machine))
-      most = min(most, correction + model.most_lead(machine, other))
-      low = max(low, correction - two_way.most_lead(other, machine) - model.wanders[machine])
-      high = min(high, correction + two_way.most_lead(machine, other) + model.wanders[other])
-    }
-
-    has_round_trip = settled.keys().any(other => by_messages.bounds_both_ways(machine, other))
-    settled[machine] = if least <= 0 <= most {
-      0
-    } else if least > most {
-      min(least, (settled.values().min() else 0) + (@max_skew else unlimited))
-    } else {
-      (if has_round_trip { (low + high) / 2 } else { 0 }).clamp(least, most)
-    }
-  }
-
-  @machines.map(machine => settled.get(machine) else panic("each is settled"))
-}
-
-// The story with no wander, in which a line that goes back has the latest stamp above it.
-fn Story.steadied(self) -> Story {
-  var story = Story { ..self, wanders: @wanders.map(_ => 0) }
-  for i, edit line in story.lines {
-    above = @lines[..i].filter(it => it.log == line.log and it.start is :date)
-    latest = copy above.sorted_by(it => it.stamp).last() else continue
-    if line.stamp + line.resolution <= latest.stamp {
-      line.stamp = latest.stamp
-      line.resolution = min(line.resolution, latest.resolution)
-    }
-  }
-
-  story
-}
-
-fn Story.is_possible(self) -> Bool {
-  model = Model.of(self)
-  model.verdict() == "possible" and model.allows(@aheads_by_machine())
-}
-
-fn Model.bounds_both_ways(self, a: Int, b: Int) -> Bool {
-  @most_lead(a, b) < unlimited and @most_lead(b, a) < unlimited
-}
-
-// A model of just the clocks, from one that has no --max-skew.
-fn Model.without_one_way_bounds(self, max_skew: Int?) -> Model {
-  count = @machines.size
-  var model = Model {
-    ..self,
-    most: List.filled_by(count, a => List.filled_by(count, b => {
-      min(
-        if @bounds_both_ways(a, b) { @most_lead(a, b) } else { unlimited },
-        max_skew else unlimited,
-      )
-    })),
-    causes: List.filled(count, List.filled(count, false)),
-    max_skew,
-  }
-
-  model.close()
-  model
 }
 
 fn Story.expect_real(self, message: Message) {
@@ -608,8 +232,9 @@ fn Story.expect_shared_clocks_named(self, clash: Clash, printed: Str) {
 // taken.
 fn Story.expect_times(self, timeline: Timeline, model: Model) {
   corrections = timeline.corrections.map(it => Int(it))
-  steady = @steadied()
-  expect corrections == if steady.is_possible() { steady.corrections() } else { @corrections() }
+  steady = steadied(self)
+  expect corrections
+    == if is_possible(steady) { corrections_of(steady) } else { corrections_of(self) }
 
   var shown = List.filled(@lines.size, 0)
   for row in timeline.rows { shown[@index_of(row.place)] = row.time.micros() - 1_000_000 }
@@ -711,31 +336,6 @@ test "with --ahead, they're still exactly the model's" (seed: Int) {
   expect_as_modeled(story)
 }
 
-// Whether messages lead from one log's machine to another's, directly or through others.
-fn Story.reaches(self, from: Size, to: Size) -> Bool {
-  var reached = Set.of([@machines[from]])
-  for _ in @machines {
-    for line in @lines {
-      if line.senders.any(it => reached.has(@machines[@lines[it].log])) {
-        reached.add(@machines[line.log])
-      }
-    }
-  }
-
-  reached.has(@machines[to])
-}
-
-fn Story.goes_both_ways(self, a: Size, b: Size) -> Bool { @reaches(a, b) and @reaches(b, a) }
-
-// Steady clocks, with few enough messages that many only go one way.
-fn quiet_story(edit rng: random.Rng) -> Story {
-  var story = true_story(edit rng, shares_clocks: rng.below(2) == 0, most_wander: 0)
-  for edit line in story.lines { line.senders.retain(_ => rng.below(3) > 0) }
-  story.max_skew = [none, some(23_000), some(500_000)][rng.below(3)]
-  if rng.below(3) == 0 { give_aheads(edit story, edit rng) }
-  story
-}
-
 test "a clock with no round trip to a settled one couldn't have been moved any less" (seed: Int) {
   var rng = random.new(seed)
   for _ in 0..10 {
@@ -773,24 +373,13 @@ test "one-way messages that the corrections already fit don't change them" (seed
   }
 }
 
-// Adds a line to a log twice: once with the latest stamp above it, and once with an earlier one.
-fn with_late_line(story: Story, log: Size, edit rng: random.Rng) -> (Story, Story) {
-  index = story.log(log).sorted_by(it => story.lines[it].stamp).last() else return (story, story)
-  repeated = Line { ..story.lines[index], senders: [] }
-  late = Line { ..repeated, stamp: repeated.stamp - 10_000 * (2 + rng.below(8)) }
-  (
-    Story { ..story, lines: story.lines + [repeated] },
-    Story { ..story, lines: story.lines + [late] },
-  )
-}
-
 test "where steady clocks fit, wander changes no correction and no time" (seed: Int) {
   var rng = random.new(seed)
   for _ in 0..5 {
     var story = quiet_story(edit rng)
     if rng.below(2) == 0 { coarsen(edit story) }
     (steady, goes_back) = with_late_line(story, rng.below(story.log_count()), edit rng)
-    if not steady.is_possible() { continue }
+    if not is_possible(steady) { continue }
     expected = steady.timeline()
     wanders = List.filled_by(story.log_count(), _ => rng.below(2) * rng.below(50_000))
     for other in [Story { ..steady, wanders }, goes_back, Story { ..goes_back, wanders }] {
@@ -884,38 +473,6 @@ test "the tampered stories reach every verdict" {
   }
 
   expect verdicts.size == 3
-}
-
-// Adds --max-skew to a model that has none, as README.md words it: it holds at every moment. That
-// takes one more unknown for each clock, for when it read 0 while furthest behind. Two clocks can
-// keep within the limit only if their highest errors are within it, and so are their lowest.
-fn Model.add_max_skew(edit self, story: Story, skew: Int) {
-  ahead = story.lines.size
-  behind = ahead + story.log_count()
-  size = behind + story.log_count()
-  @most.grow_to(size, [])
-  @causes.grow_to(size, [])
-  for a in 0..size {
-    @most[a].grow_to(size, unlimited)
-    @causes[a].grow_to(size, false)
-    @limit(a, a, 0)
-  }
-
-  for i in 0..story.lines.size {
-    line = story.stamped_by(i) else continue
-    @limit(behind + story.machines[line.log], i, line.stamp + line.resolution - 1)
-  }
-
-  for a in 0..story.log_count() {
-    @limit(behind + a, ahead + a, 0)
-    @limit(ahead + a, behind + a, @wanders[a])
-    for b in 0..story.log_count() {
-      @limit(ahead + a, ahead + b, skew)
-      @limit(behind + a, behind + b, skew)
-    }
-  }
-
-  @close()
 }
 
 test "--max-skew is applied exactly, if the clocks may all wander alike" (seed: Int) {
