@@ -1,15 +1,12 @@
 import ./causes { Graph }
-
-fn at(time: Int, take sends: List<Place> = []) -> merge.Event {
-  merge.Event { earliest: time, latest: time, sends }
-}
+import ./events { at }
 
 test "any clock may settle a doubt, however many logs are named before it" {
   a = each(0..6)
   b = a + 1
   var events: Events = List.filled(b + 1, [])
-  events[a] = [at(0), at(2, [Place { log: b, line: 0 }]), at(10), at(30)]
-  events[b] = [at(1, [Place { log: a, line: 0 }]), at(20), at(31)]
+  events[a] = [at(0), at(2, [(b, 0)]), at(10), at(30)]
+  events[b] = [at(1, [(a, 0)]), at(20), at(31)]
   order = merge.interleave(
     events,
     events.map(log => log.map(event => event.earliest else panic("it has a stamp"))),

@@ -1,6 +1,4 @@
-fn at(time: Int, take sends: List<Place> = []) -> Event {
-  Event { earliest: time, latest: time, sends }
-}
+import ./events { at }
 
 fn by_stamps(logs: Events) -> List<Place> {
   interleave(logs, logs.map(log => log.map(event => event.earliest else panic("it has a stamp"))))
@@ -24,24 +22,17 @@ test "a line that's stamped too early keeps its place in its log" {
 }
 
 test "a receipt waits for its send" {
-  logs: Events = [[at(1, [Place { log: 1, line: 0 }])], [at(5), at(5), at(6)]]
+  logs: Events = [[at(1, [(1, 0)])], [at(5), at(5), at(6)]]
   expect letters(by_stamps(logs)) == "bbab"
 }
 
 test "two logs that wait for each other are a deadlock" {
-  logs: Events = [
-    [at(0), at(1, [Place { log: 1, line: 1 }]), at(2)],
-    [at(1, [Place { log: 0, line: 2 }]), at(2)],
-  ]
+  logs: Events = [[at(0), at(1, [(1, 1)]), at(2)], [at(1, [(0, 2)]), at(2)]]
   expect by_stamps(logs) fails Deadlock { taken: [1, 0] }
 }
 
 test "a deadlock's circle leaves out the logs that only wait for it" {
-  logs: Events = [
-    [at(0, [Place { log: 1, line: 1 }])],
-    [at(0, [Place { log: 2, line: 0 }]), at(0)],
-    [at(0, [Place { log: 1, line: 1 }])],
-  ]
+  logs: Events = [[at(0, [(1, 1)])], [at(0, [(2, 0)]), at(0)], [at(0, [(1, 1)])]]
   expect by_stamps(logs) fails Deadlock { taken: [0, 0, 0] }
   expect (Deadlock { taken: [0, 0, 0] }).circle(logs) == [
     Message { sent: Place { log: 1, line: 1 }, received: Place { log: 2, line: 0 } },
