@@ -4,7 +4,7 @@
 import ./clashes { Comparison }
 import ./clocks { Clocks }
 import ./logs { Source }
-import ./merge { Micros }
+import ./micros { Micros }
 import ./tolerances { Tolerances }
 import ./truth { Instant, World }
 

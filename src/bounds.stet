@@ -1,7 +1,6 @@
 // Combines what's known about each two clocks, to bound every clock's lead over every other.
 
-import ./causes
-import ./merge { Micros }
+import ./micros { Micros, sooner }
 import ./tolerances { Tolerances }
 import ./truth { World }
 import ./witnesses { Witnesses }
@@ -35,7 +34,7 @@ pub spec fn Bounds.hold(self, world: World) -> Bool { all_hold(@rows, world) }
 
 // Compares two clocks with no third between them.
 pub fn direct_bound(tolerances: Tolerances, witnesses: Witnesses, from: Size, to: Size) -> Micros? {
-  causes.sooner(witnesses.between(from, to)?.most, tolerances.most_lead(to, from))
+  sooner(witnesses.between(from, to)?.most, tolerances.most_lead(to, from))
 }
 
 fn direct_bounds(tolerances: Tolerances, witnesses: Witnesses, from: Size) -> List<Bound?> {

@@ -1,6 +1,7 @@
 // Carries what's known about times along the lines' order in their logs, and along messages.
 
-import ./merge { Events, Micros, Place }
+import ./merge { Events, Place }
+import ./micros { Micros, later, sooner }
 import ./truth { World }
 
 // The logs' lines, and what each of them has to follow.
@@ -69,12 +70,6 @@ pub spec fn are_high(shifts: [Micros?], world: World, clock: Int) -> Bool {
     if shifts[log] is some(shift) { world.lead(clock, log) <= shift }
   }
 }
-
-// The tighter of two lower limits.
-pub fn later(a: Micros?, b: Micros?) -> Micros? { max(a else return b, b else return a) }
-
-// The tighter of two upper limits.
-pub fn sooner(a: Micros?, b: Micros?) -> Micros? { min(a else return b, b else return a) }
 
 fn shifted(limit: Micros?, shift: Micros?) -> Micros? { (try limit) + (try shift) }
 

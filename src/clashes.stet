@@ -2,7 +2,8 @@
 
 import ./bounds
 import ./causes { Graph }
-import ./merge { Message, Micros }
+import ./merge { Message }
+import ./micros { Micros }
 import ./tolerances { Tolerances }
 import ./witnesses { Witnesses }
 

@@ -3,7 +3,7 @@
 import ./bounds { Bounds }
 import ./causes { Graph }
 import ./clashes { Clash, Comparison }
-import ./merge { Micros }
+import ./micros { Micros, later, sooner }
 import ./tolerances { Tolerances }
 import ./truth { World }
 import ./witnesses { Witnesses }
@@ -74,11 +74,11 @@ pub fn Clocks.disagreement(self, log: Size) -> Disagreement? {
 
   Tolerances { wanders, max_skew, .. } = @tolerances
   for other in 0..log {
-    least = causes.later(
+    least = later(
       @bounds.least_lead(log, other).map(lead => lead - wanders[log]),
       max_skew.map(skew => -skew),
     )
-    most = causes.sooner(@bounds.most_lead(log, other).map(lead => lead + wanders[other]), max_skew)
+    most = sooner(@bounds.most_lead(log, other).map(lead => lead + wanders[other]), max_skew)
     if least is not none or most is not none { return Disagreement { other, least, most } }
   }
 

@@ -11,10 +11,9 @@
 
 import ./ahead
 import ./bounds { Bounds }
-import ./causes
 import ./clocks { Clocks }
 import ./logs { Times }
-import ./merge { Micros }
+import ./micros { Micros, later, sooner }
 import ./windows
 import ./witnesses { Witnesses }
 
@@ -127,8 +126,8 @@ fn likeliest(clocks: Clocks, round_trips: RoundTrips, settled: [Micros?], log: S
 data Span { least: Micros? = none, most: Micros? = none }
 
 fn Span.narrow(edit self, least: Micros?, most: Micros?) {
-  @least = causes.later(@least, least)
-  @most = causes.sooner(@most, most)
+  @least = later(@least, least)
+  @most = sooner(@most, most)
 }
 
 // The ends can cross if an --ahead only fits by wander. Then the lower limit is kept, since `peaks`

@@ -2,9 +2,7 @@
 // format that can't fix a day and a time is refused here. So is one with a field that it would read
 // and then ignore.
 
-import ./merge { Micros }
-
-pub const second = 1_000_000
+import ./micros { Micros, second }
 
 pub type DateFormat {
   pub readonly head: Text,  // the format up to its %f, or all of it

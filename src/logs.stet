@@ -2,8 +2,9 @@
 
 import time
 import zone { Zone }
-import ./formats { DateFormat, second }
+import ./formats { DateFormat }
 import ./merge { Place }
+import ./micros { day }
 import ./patterns { Capture }
 import ./settings { Settings }
 import ./stamps { BadStamp, Reading, Stamp }
@@ -49,7 +50,6 @@ pub data Times {
 
 pub type Unreadable = bad_date(Place, BadStamp, supplied_year: Int?) | no_dates(log: Size)
 
-pub const day = 86_400 * second
 const leap_year_start = time.Date { year: years.leap_year, month: 1, day: 1 }.day_number()
 
 // Seconds since 1970 have had at least this many digits since 1973.

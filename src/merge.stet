@@ -1,13 +1,12 @@
 // Interleaves the logs' lines. The order that it returns is safe whatever the times say, so a
 // mistake about a clock can't lose a line or put a receipt before its send.
 
+import ./micros { Micros }
+
 // A line of a log. Both numbers count from 0.
 pub data Place { log: Size, line: Size }
 
 pub data Message { sent: Place, received: Place }
-
-// Microseconds, as a length of time or since 1970. Sums of many clocks' errors can outgrow an Int.
-pub type Micros = i128
 
 // What's known about when a line was written. A missing end has no limit.
 pub data Event {

@@ -6,10 +6,10 @@ import ./ahead { BadAhead, Misfit }
 import ./clashes { Comparison }
 import ./clocks { Disagreement }
 import ./evidence { Evidence }
-import ./formats { second }
 import ./logs { Source, Times, Unreadable }
-import ./merge { Circle, Message, Micros, Place }
+import ./merge { Circle, Message, Place }
 import ./messages { Ambiguous, Matches }
+import ./micros { Micros, day, second }
 import ./timeline { AheadConflict, Conflict, Timeline }
 import ./windows
 
@@ -234,7 +234,7 @@ fn supplied_dates(sources: [Source], times: [Times], start: Place, end: Place) -
     sources[it.log].format.has_offset or times[it.log].zone_offset(it.line) is not none
   })
 
-  if not is_local and (stamps[1].time - stamps[0].time).abs() < logs.day { return "" }
+  if not is_local and (stamps[1].time - stamps[0].time).abs() < day { return "" }
 
   var text = ""
   for place in [start, end] {

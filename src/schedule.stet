@@ -1,7 +1,8 @@
 // Chooses the time at which each line is shown. Nothing that's proved depends on it.
 
 import ./causes { Graph }
-import ./merge { Event, Micros, Place }
+import ./merge { Event, Place }
+import ./micros { Micros }
 
 // Puts all of a log's lines at its first date.
 fn at_first_date(events: [Event], correction: Micros) -> List<Micros> {

@@ -3,8 +3,8 @@
 
 import time
 import ./calendar { Calendar, Fields, Parsed }
-import ./formats { DateFormat, second, with_ones }
-import ./merge { Micros }
+import ./formats { DateFormat, with_ones }
+import ./micros { Micros, second, seconds_in_day }
 
 // A clock's reading, which was at least `time` and less than `time + resolution`.
 pub data Stamp { time: Micros, resolution: Micros }
@@ -20,7 +20,6 @@ data Match { parsed: Parsed, fraction_digits: List<u8> = [] }
 
 const digits = ascii_set("0123456789")
 const fraction_places = 6
-const seconds_in_day = 86_400
 
 // glibc lets a longer %s overflow, and it may then wrap around to a date that looks right.
 const max_count_digits = 18

@@ -9,8 +9,9 @@ import ./corrections
 import ./doubts
 import ./evidence { Evidence, has_line }
 import ./logs { Source }
-import ./merge { Circle, Micros, Place }
+import ./merge { Circle, Place }
 import ./messages
+import ./micros { Micros }
 import ./schedule
 import ./tolerances { Tolerances, are_largest_wanders }
 import ./truth { Instant, World }
@@ -97,9 +98,9 @@ spec fn Timeline.marks_each_doubt(self, world: World) -> Bool {
 
 spec fn places_of(rows: [Row]) -> [Place] { rows.map(row => row.place) }
 
-fn moment_of(micros: Micros) -> Moment? {
-  if not (time.min_millis <= micros.floor_div(1000) <= time.max_millis) { return none }
-  Moment.checked_from_micros(Int(micros))
+fn moment_of(shown: Micros) -> Moment? {
+  if not (time.min_millis <= shown.floor_div(1000) <= time.max_millis) { return none }
+  Moment.checked_from_micros(Int(shown))
 }
 
 fn rows_of(order: [Place], shown: [List<Micros>], is_doubtful: [Bool]) -> List<Row> {

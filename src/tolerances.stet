@@ -1,7 +1,7 @@
 // How far the logs' clocks may be from each other, before any message is looked at.
 
 import ./logs { Source, Times }
-import ./merge { Micros }
+import ./micros { Micros }
 import ./windows
 
 // The lists have an item for each log.

@@ -2,7 +2,8 @@
 // it to say that an answer holds in every world that could have left the same evidence.
 
 import ./evidence { Evidence }
-import ./merge { Event, Events, Message, Micros, Place }
+import ./merge { Event, Events, Message, Place }
+import ./micros { Micros }
 import ./stamps { Stamp }
 import ./tolerances { Tolerances }
 

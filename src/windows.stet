@@ -2,8 +2,8 @@
 // here and from here on, is its machine's clock as it was when furthest ahead. So a clock that
 // wanders can only have stamped a line too early.
 
-import ./causes
-import ./merge { Event, Micros }
+import ./merge { Event }
+import ./micros { Micros, later, sooner }
 import ./stamps { Stamp }
 import ./truth { World }
 
@@ -72,12 +72,12 @@ pub fn events_of(stamps: [Stamp?], wander: Micros) -> List<Event> {
     invariant events.size == line
       and earliest == if line == 0 { none } else { events[line - 1].earliest }
 
-    earliest = causes.later(earliest, stamp?.time)
+    earliest = later(earliest, stamp?.time)
     events.push(Event { earliest, latest: stamp.map(it => it.time + it.resolution - 1 + wander) })
   }
 
   for i in reverse 1..events.size {
-    events[i - 1].latest = causes.sooner(events[i - 1].latest, events[i].latest)
+    events[i - 1].latest = sooner(events[i - 1].latest, events[i].latest)
   }
 
   events

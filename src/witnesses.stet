@@ -4,7 +4,8 @@
 // limits it from the other side.
 
 import ./causes { Graph }
-import ./merge { Events, Message, Micros, Place }
+import ./merge { Events, Message, Place }
+import ./micros { Micros }
 import ./truth { World }
 
 // A line that bounds its log's lead, by coming after a line of another log.

@@ -4,8 +4,7 @@
 import time
 import tzdata
 import zone { LocalTime, Offset, Zone }
-import ./formats { second }
-import ./merge { Micros }
+import ./micros { Micros, second }
 
 // How one local time was read.
 pub data Local {

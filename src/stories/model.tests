@@ -1,5 +1,5 @@
 // A slow model of what a story's logs show. It shares no code with the program.
-import /src/merge { Micros }
+import /src/micros { Micros }
 import ./story { Story, largest_on_machine }
 
 // The model has an unknown for each line's real time, and after those one for the real time at
