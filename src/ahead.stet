@@ -3,8 +3,9 @@
 
 import ./clashes { Comparison }
 import ./clocks { Clocks }
-import ./logs { Source }
+import ./machines { machines_of, share_a_clock }
 import ./micros { Micros }
+import ./sources { Source }
 import ./tolerances { Tolerances }
 import ./truth { Instant, World }
 
@@ -19,10 +20,8 @@ pub data Misfit { from: Size, to: Size, comparisons: List<Comparison>, wanderer:
 spec fn are_well_placed(sources: [Source]) -> Bool {
   every a in 0..sources.size {
     if sources[a].settings.ahead is some(amount) {
-      not logs.share_a_clock(sources, a, 0) and every b in 0..a {
-        if logs.share_a_clock(sources, a, b) and sources[b].settings.ahead is some(its) {
-          its == amount
-        }
+      not share_a_clock(sources, a, 0) and every b in 0..a {
+        if share_a_clock(sources, a, b) and sources[b].settings.ahead is some(its) { its == amount }
       }
     }
   }
@@ -32,7 +31,7 @@ spec fn are_well_placed(sources: [Source]) -> Bool {
 pub spec fn is_obeyed(sources: [Source], corrections: [Micros]) -> Bool {
   corrections.size == sources.size and every a in 0..sources.size {
     corrections[0] == 0 and every b in 0..sources.size {
-      if sources[a].settings.ahead is some(amount) and logs.share_a_clock(sources, a, b) {
+      if sources[a].settings.ahead is some(amount) and share_a_clock(sources, a, b) {
         corrections[b] == amount.micros()
       }
     }
@@ -57,7 +56,7 @@ pub spec fn are_true_at(aheads: [Micros?], instant: Instant) -> Bool {
 // Returns the --ahead that follows each log, if any. The first log's is always 0.
 pub fn aheads_of(sources: [Source]) -> List<Micros?> {
   claim succeeds == are_well_placed(sources)
-  claim if succeeds { agree(result, logs.machines(sources)) }
+  claim if succeeds { agree(result, machines_of(sources)) }
   claim if succeeds {
     result.size == sources.size and every log in 0..sources.size {
       result[0] == 0
@@ -67,7 +66,7 @@ pub fn aheads_of(sources: [Source]) -> List<Micros?> {
     }
   }
 
-  machines = logs.machines(sources)
+  machines = machines_of(sources)
   for log, source in sources {
     amount = source.settings.ahead else continue
     if machines[log] == machines[0] { fail BadAhead.first_clock(log) }

@@ -1,44 +1,14 @@
 // Finds what each log's own clock says about each of its lines.
 
 import time
-import zone { Zone }
 import ./formats { DateFormat }
 import ./merge { Place }
 import ./micros { day }
 import ./patterns { Capture }
-import ./settings { Settings }
+import ./sources { Source }
 import ./stamps { BadStamp, Reading, Stamp }
 import ./years { Anchor }
 import ./zones { Local }
-
-// A log, and what the engineer said about it.
-pub data Source {
-  name: Text,
-  lines: List<List<u8>>,
-  is_cut: Bool = false,  // the last line has no line ending
-  format: DateFormat,
-  settings: Settings = Settings {},
-}
-
-pub spec fn share_a_clock(sources: [Source], a: Int, b: Int) -> Bool {
-  a == b
-    or (sources[a].settings.machine is not none
-      and sources[a].settings.machine == sources[b].settings.machine)
-}
-
-// Returns each log's machine, as the number of that machine's first log.
-pub fn machines(sources: [Source]) -> List<Size> {
-  claim result.size == sources.size
-  claim every a in 0..sources.size {
-    every b in 0..sources.size { (result[a] == result[b]) == share_a_clock(sources, a, b) }
-  }
-
-  List.filled_by(sources.size, log => {
-    if sources[log].settings.machine is none { return log }
-    sources[..log].find_where(other => other.settings.machine == sources[log].settings.machine)
-      else log
-  })
-}
 
 // A log's times, with an item for each line. One with no stamp is only known to be in its order.
 pub data Times {
@@ -73,64 +43,59 @@ fn is_indented(line: [u8]) -> Bool {
 }
 
 // Returns the part of each line that may hold its date.
-fn Source.date_parts(self) -> List<Capture> {
-  if @settings.date_in is some(expression) {
-    var firsts = expression.captures(@lines)
+fn date_parts(source: Source) -> List<Capture> {
+  if source.settings.date_in is some(expression) {
+    var firsts = expression.captures(source.lines)
     firsts.dedup_by(capture => capture.line)
     return firsts
   }
 
   var whole_lines = List<Capture>()
-  for line, text in @lines {
-    if text.is_empty() or (is_indented(text) and not @format.starts_with_space) { continue }
+  for line, text in source.lines {
+    if text.is_empty() or (is_indented(text) and not source.format.starts_with_space) { continue }
     whole_lines.push(Capture { line, start: 0, end: text.size })
   }
 
   whole_lines
 }
 
-fn Source.text(self, part: Capture) -> [u8] { @lines[part.line][part.start..part.end] }
-
 // The log stops at a digit of this date, so more digits may have been lost.
-fn Source.is_cut_in(self, part: Capture) -> Bool {
-  @is_cut
-    and part.line == @lines.size - 1
-    and part.end == @lines[part.line].size
-    and @lines[part.line][part.end - 1].is_digit()
-    and stamps.is_all_date(@text(part), @format, years.leap_year)
+fn is_cut_in(source: Source, part: Capture) -> Bool {
+  source.is_cut
+    and part.line == source.lines.size - 1
+    and part.end == source.lines[part.line].size
+    and source.lines[part.line][part.end - 1].is_digit()
+    and stamps.is_all_date(source.text(part), source.format, years.leap_year)
 }
 
 // Leaves out the parts that would be read as dates, but are only fragments.
-fn Source.without_fragments(self, take parts: List<Capture>) -> List<Capture> {
-  if parts.last() is some(last) and @is_cut_in(last) { _ = parts.pop() }
-  if not @format.counts_seconds() { return parts }
+fn without_fragments(source: Source, take parts: List<Capture>) -> List<Capture> {
+  if parts.last() is some(last) and is_cut_in(source, last) { _ = parts.pop() }
+  if not source.format.counts_seconds() { return parts }
 
   // Among seconds since 1970, a short number is something else, such as a status code.
   long = parts.filter(part => {
-    stamps.count_size(@text(part), @format, years.leap_year) is some(size)
+    stamps.count_size(source.text(part), source.format, years.leap_year) is some(size)
       and size >= long_count_size
   })
 
-  has_long_stamp = long.any(part => stamps.starts_with_date(@text(part), @format, years.leap_year))
+  has_long_stamp =
+    long.any(part => stamps.starts_with_date(source.text(part), source.format, years.leap_year))
   if has_long_stamp { long } else { parts }
 }
 
-fn Source.read_date(self, part: Capture, format: DateFormat, year: time.Year) -> Reading? {
+fn read_date(source: Source, part: Capture, format: DateFormat, year: time.Year) -> Reading? {
   stamps.read(
-    @text(part),
+    source.text(part),
     format,
     year,
-    ending: if @settings.date_in is none { :word } else { :text },
+    ending: if source.settings.date_in is none { :word } else { :text },
   )
 }
 
-fn Source.local_zone(self) -> read Zone? {
-  if @format.has_offset or @format.counts_seconds() { none } else { @settings.zone }
-}
-
 // Takes a date to UTC. `above` is the nearest line above it that has a date.
-fn Source.dated(self, part: Capture, reading: Reading, above: Stamp?) -> Dated {
-  rules = @local_zone() else return Dated { part, stamp: reading.in_utc() }
+fn in_utc(source: Source, part: Capture, reading: Reading, above: Stamp?) -> Dated {
+  rules = source.local_zone() else return Dated { part, stamp: reading.in_utc() }
   local = zones.read(rules, reading.stamp.time, above?.time) else fail BadStamp.impossible
   Dated { part, stamp: reading.in_utc(local.offset), local }
 }
@@ -143,13 +108,13 @@ fn first_reading(log: Size, source: Source) -> List<Dated> {
   format = if source.format.has_year { source.format } else { source.format.ignoring_weekday() }
   stays_local = not format.has_year and source.local_zone() is not none
   var dated = List<Dated>()
-  for part in source.without_fragments(source.date_parts()) {
+  for part in without_fragments(source, date_parts(source)) {
     found = {
-      reading = source.read_date(part, format, years.leap_year) else continue
+      reading = read_date(source, part, format, years.leap_year) else continue
       if stays_local {
         Dated { part, stamp: reading.stamp }
       } else {
-        source.dated(part, reading, dated.last()?.stamp)
+        in_utc(source, part, reading, dated.last()?.stamp)
       }
     } catch BadStamp(problem) {
       fail Unreadable.bad_date(Place { log, line: part.line }, problem, none)
@@ -170,9 +135,9 @@ fn supply_years(log: Size, source: Source, edit dated: List<Dated>, anchor: Anch
     place = Place { log, line: dated[i].part.line }
     year = time.Year.of(number) else fail Unreadable.bad_date(place, :impossible, number)
     dated[i] = {
-      reading = source.read_date(dated[i].part, source.format, year)
+      reading = read_date(source, dated[i].part, source.format, year)
         else panic("the year doesn't change a date's shape")
-      source.dated(dated[i].part, reading, dated[..i].last()?.stamp)
+      in_utc(source, dated[i].part, reading, dated[..i].last()?.stamp)
     } catch BadStamp(problem) {
       fail Unreadable.bad_date(place, problem, number)
     }

@@ -1,6 +1,8 @@
 import random
 import tzdata
+import zone
 import ./patterns { Expression }
+import ./settings { Settings }
 
 const today = time.Date { year: 2027, month: 1, day: 6 }
 
@@ -292,7 +294,7 @@ test "a time that came twice is judged by the dated line above, whatever is betw
 }
 
 // The model only ever goes from UTC to local time. It tries each offset that's in force near then.
-fn times_showing(rules: Zone, wall: Moment) -> List<Moment> {
+fn times_showing(rules: zone.Zone, wall: Moment) -> List<Moment> {
   var offsets = Set<Int>()
   for hours in -30..=30 { offsets.add(rules.offset_at(wall + 1h * hours).seconds) }
   offsets.keys()

@@ -6,11 +6,12 @@ import io
 import printf
 import time
 import ./ahead { BadAhead }
-import ./logs { Source, Unreadable }
+import ./logs { Unreadable }
 import ./merge { Circle }
 import ./messages { Ambiguous }
 import ./options { BadOption, NamedLog, Options }
 import ./report
+import ./sources { Source }
 import ./timeline { AheadConflict, Assumptions, Conflict, OutOfRange, Timeline }
 
 table Exit      | code: u8 {

@@ -1,8 +1,8 @@
 // Pairs each line that received a message with the line that sent it.
 
-import ./logs { Source }
 import ./merge { Message, Place }
 import ./settings { Role }
+import ./sources { Source }
 
 pub data Matches {
   messages: List<Message> = [],

@@ -6,10 +6,11 @@ import ./ahead { BadAhead, Misfit }
 import ./clashes { Comparison }
 import ./clocks { Disagreement }
 import ./evidence { Evidence }
-import ./logs { Source, Times, Unreadable }
+import ./logs { Times, Unreadable }
 import ./merge { Circle, Message, Place }
 import ./messages { Ambiguous, Matches }
 import ./micros { Micros, day, second }
+import ./sources { Source }
 import ./timeline { AheadConflict, Conflict, Timeline }
 import ./windows
 

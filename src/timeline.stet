@@ -8,11 +8,13 @@ import ./clocks { Clocks, Disagreement }
 import ./corrections
 import ./doubts
 import ./evidence { Evidence, has_line }
-import ./logs { Source }
+import ./logs
+import ./machines { machines_of }
 import ./merge { Circle, Place }
 import ./messages
 import ./micros { Micros }
 import ./schedule
+import ./sources { Source }
 import ./tolerances { Tolerances, are_largest_wanders }
 import ./truth { Instant, World }
 
@@ -217,9 +219,7 @@ pub fn Timeline.of(sources: [Source], assumed: Assumptions) -> Timeline {
     result.evidence.tolerances.max_skew == assumed.max_skew.map(skew => Micros(skew.micros()))
   }
 
-  claim if succeeds {
-    result.evidence.tolerances.machines == logs.machines(sources)
-  }
+  claim if succeeds { result.evidence.tolerances.machines == machines_of(sources) }
 
   claim if succeeds {
     are_largest_wanders(sources, result.evidence.times, result.evidence.tolerances.wanders)

@@ -1,7 +1,9 @@
 // How far the logs' clocks may be from each other, before any message is looked at.
 
-import ./logs { Source, Times }
+import ./logs { Times }
+import ./machines { machines_of, share_a_clock }
 import ./micros { Micros }
+import ./sources { Source }
 import ./windows
 
 // The lists have an item for each log.
@@ -20,12 +22,12 @@ spec fn own_wander(source: Source, times: Times) -> Int {
 pub spec fn are_largest_wanders(sources: [Source], times: [Times], wanders: [Micros]) -> Bool {
   times.size == sources.size and wanders.size == sources.size and every log in 0..sources.size {
     (every other in 0..sources.size {
-      if logs.share_a_clock(sources, log, other) {
+      if share_a_clock(sources, log, other) {
         own_wander(sources[other], times[other]) <= wanders[log]
       }
     })
       and any other in 0..sources.size {
-        logs.share_a_clock(sources, log, other)
+        share_a_clock(sources, log, other)
           and own_wander(sources[other], times[other]) == wanders[log]
       }
   }
@@ -50,11 +52,11 @@ fn shared_wander(own: [Micros], machines: [Size], log: Size) -> Micros {
 
 pub fn Tolerances.of(sources: [Source], times: [Times], max_skew: Duration?) -> Tolerances {
   require times.size == sources.size
-  claim result.machines == logs.machines(sources)
+  claim result.machines == machines_of(sources)
   claim are_largest_wanders(sources, times, result.wanders)
   claim result.max_skew == max_skew.map(skew => Micros(skew.micros()))
 
-  machines = logs.machines(sources)
+  machines = machines_of(sources)
   own = List.filled_by(sources.size, log => {
     max(Micros(sources[log].settings.wander.micros()), windows.largest_step_back(times[log].stamps))
   })

@@ -1,10 +1,10 @@
 // A story says what really happened on some machines, and writes the logs that they would have.
 import time
 import /src/formats { DateFormat }
-import /src/logs { Source }
 import /src/merge { Place }
 import /src/patterns { Expression }
 import /src/settings { Rule, Settings }
+import /src/sources { Source }
 import /src/timeline { Assumptions, Timeline }
 
 const today = time.Date { year: 2027, month: 1, day: 6 }
