@@ -2,6 +2,7 @@
 
 import time
 import ./formats { DateFormat }
+import ./fragments
 import ./merge { Place }
 import ./micros { day }
 import ./patterns { Capture }
@@ -21,9 +22,6 @@ pub data Times {
 pub type Unreadable = bad_date(Place, BadStamp, supplied_year: Int?) | no_dates(log: Size)
 
 const leap_year_start = time.Date { year: years.leap_year, month: 1, day: 1 }.day_number()
-
-// Seconds since 1970 have had at least this many digits since 1973.
-const long_count_size = 9
 
 // A line that has a date, and the part of it that the date was read from.
 data Dated { part: Capture, stamp: Stamp, local: Local? = none }
@@ -59,31 +57,6 @@ fn date_parts(source: Source) -> List<Capture> {
   whole_lines
 }
 
-// The log stops at a digit of this date, so more digits may have been lost.
-fn is_cut_in(source: Source, part: Capture) -> Bool {
-  source.is_cut
-    and part.line == source.lines.size - 1
-    and part.end == source.lines[part.line].size
-    and source.lines[part.line][part.end - 1].is_digit()
-    and stamps.is_all_date(source.text(part), source.format, years.leap_year)
-}
-
-// Leaves out the parts that would be read as dates, but are only fragments.
-fn without_fragments(source: Source, take parts: List<Capture>) -> List<Capture> {
-  if parts.last() is some(last) and is_cut_in(source, last) { _ = parts.pop() }
-  if not source.format.counts_seconds() { return parts }
-
-  // Among seconds since 1970, a short number is something else, such as a status code.
-  long = parts.filter(part => {
-    stamps.count_size(source.text(part), source.format, years.leap_year) is some(size)
-      and size >= long_count_size
-  })
-
-  has_long_stamp =
-    long.any(part => stamps.starts_with_date(source.text(part), source.format, years.leap_year))
-  if has_long_stamp { long } else { parts }
-}
-
 fn read_date(source: Source, part: Capture, format: DateFormat, year: time.Year) -> Reading? {
   stamps.read(
     source.text(part),
@@ -108,7 +81,7 @@ fn first_reading(log: Size, source: Source) -> List<Dated> {
   format = if source.format.has_year { source.format } else { source.format.ignoring_weekday() }
   stays_local = not format.has_year and source.local_zone() is not none
   var dated = List<Dated>()
-  for part in without_fragments(source, date_parts(source)) {
+  for part in fragments.leave_out(source, date_parts(source)) {
     found = {
       reading = read_date(source, part, format, years.leap_year) else continue
       if stays_local {

@@ -3,8 +3,9 @@
 
 import time
 import ./calendar { Calendar, Fields, Parsed }
-import ./formats { DateFormat, with_ones }
+import ./formats { DateFormat }
 import ./micros { Micros, second, seconds_in_day }
+import ./shapes
 
 // A clock's reading, which was at least `time` and less than `time + resolution`.
 pub data Stamp { time: Micros, resolution: Micros }
@@ -15,95 +16,10 @@ pub data Reading { stamp: Stamp, is_leap_second: Bool }
 
 pub type BadStamp = impossible | leftover(List<u8>)
 
-// What the format matched, before anything is checked.
-data Match { parsed: Parsed, fraction_digits: List<u8> = [] }
-
-const digits = ascii_set("0123456789")
 const fraction_places = 6
 
 // glibc lets a longer %s overflow, and it may then wrap around to a date that looks right.
 const max_count_digits = 18
-
-// Runs strptime with the year in front of the text, so that a year in the format replaces it. glibc
-// then knows the year as it reads, which it needs for a day of the year.
-fn parse_in_year(text: [u8], format: [u8], year: time.Year) -> Parsed? {
-  prefix = "{year};"
-  parsed = try Calendar.strptime(concat([prefix, text]), concat(["%Y;", format]))
-  Parsed {
-    ..parsed,
-    size: parsed.size - prefix.size,
-    stray_at: parsed.stray_at.map(at => at - prefix.size),
-  }
-}
-
-// Reads up to the fraction. Its separator may be the punctuation that ends a zone's name.
-fn parse_head(text: [u8], format: DateFormat, year: time.Year) -> Parsed? {
-  if format.head.ends_with("Z")
-      and format.fraction?.separator is some(separator)
-      and parse_in_year(text, format.head + separator, year) is some(closed) {
-    return Parsed { ..closed, size: closed.size - separator.size }
-  }
-
-  parse_in_year(text, format.head, year)
-}
-
-fn match_format(text: [u8], format: DateFormat, year: time.Year) -> Match? {
-  head = try parse_head(text, format, year)
-  fraction = format.fraction else return Match { parsed: head }
-
-  // With no separator, the 5 of an impossible 75 seconds would pass for the start of the fraction.
-  if fraction.separator.is_empty()
-      and parse_in_year(with_ones(text), with_ones(format.head), year)?.size != head.size {
-    return none
-  }
-
-  // Some loggers leave out a fraction that's zero, along with its separator.
-  var end = head.size, fraction_digits = List<u8>()
-  if text[end..].starts_with(fraction.separator) {
-    start = end + fraction.separator.size
-    fraction_digits.extend(text[start..text.skip(start, digits)])
-    if not fraction_digits.is_empty() { end = start + fraction_digits.size }
-  }
-
-  if fraction.tail.is_empty() {
-    return Match { parsed: Parsed { ..head, size: end }, fraction_digits }
-  }
-
-  // Fields such as %I and %p only work together in one call, so read it all again, with the
-  // fraction as literal text.
-  whole_format = concat([format.head, text[head.size..end], fraction.tail])
-  Match { parsed: try parse_in_year(text, whole_format, year), fraction_digits }
-}
-
-// Returns how much of the text has the format's shape, whatever its numbers are. This tells a date
-// such as 2027-13-45 from a line that has no date.
-fn shape_size(text: [u8], format: DateFormat, year: time.Year) -> Size? {
-  match_format(with_ones(text), format.with_ones(), year)?.parsed.size
-}
-
-// Whether all of the text belongs to a date, even an impossible one.
-pub fn is_all_date(text: [u8], format: DateFormat, year: time.Year) -> Bool {
-  match_format(text, format, year)?.parsed.size == text.size
-    or shape_size(text, format, year) == text.size
-}
-
-pub fn starts_with_date(text: [u8], format: DateFormat, year: time.Year) -> Bool {
-  match_format(text, format, year) is not none
-}
-
-// How many digits %s would read, if the text has a date.
-pub fn count_size(text: [u8], format: DateFormat, year: time.Year) -> Size? {
-  before = try format.before_count
-
-  // It's the first number, unless what's before it can have digits. That saves a call to glibc.
-  start = if before.bytes.any(byte => byte == '%' or byte.is_digit()) {
-    try parse_in_year(text, before, year)?.size
-  } else {
-    try text.find_in(digits)
-  }
-
-  text.skip(start, digits) - start
-}
 
 // Returns the seconds since 1970, or none if there was never such a time.
 fn real_seconds(parsed: Parsed, format: DateFormat) -> Int? {
@@ -154,8 +70,8 @@ fn leftover_after(text: [u8], size: Size, ending: Ending) -> [u8] {
 // Reads the date that the text starts with, or returns none if it doesn't start with one. `year` is
 // used if the format has none.
 pub fn read(text: [u8], format: DateFormat, year: time.Year, ending: Ending = :word) -> Reading? {
-  found = match_format(text, format, year) else {
-    if shape_size(text, format, year) is not none { fail BadStamp.impossible }
+  found = shapes.match_format(text, format, year) else {
+    if shapes.shape_size(text, format) is not none { fail BadStamp.impossible }
     return none
   }
 
@@ -165,7 +81,7 @@ pub fn read(text: [u8], format: DateFormat, year: time.Year, ending: Ending = :w
   leftover = leftover_after(text, size, ending)
   if not leftover.is_empty() {
     // Of 75 seconds, strptime reads the 7, and leaves the 5.
-    if (shape_size(text, format, year) else size) > size { fail BadStamp.impossible }
+    if (shapes.shape_size(text, format) else size) > size { fail BadStamp.impossible }
     fail BadStamp.leftover(leftover)
   }
 
