@@ -143,9 +143,6 @@ pub fn DateFormat.parse(written: Str) -> DateFormat {
 
 pub fn DateFormat.counts_seconds(self) -> Bool { @before_count is not none }
 
-// A weekday can't be checked until the year is known.
-pub fn DateFormat.ignoring_weekday(self) -> DateFormat { DateFormat { ..self, has_weekday: false } }
-
 // 1 is in range for every field, so strptime judges only the shape of what this returns.
 pub fn with_ones(text: [u8]) -> List<u8> {
   text.map(byte => if byte.is_digit() { u8('1') } else { byte })

@@ -1,13 +1,10 @@
 // Finds what each log's own clock says about each of its lines.
 
 import time
-import ./formats { DateFormat }
-import ./fragments
-import ./merge { Place }
+import ./dating { Dated }
 import ./micros { day }
-import ./patterns { Capture }
 import ./sources { Source }
-import ./stamps { BadStamp, Reading, Stamp }
+import ./stamps { Stamp }
 import ./years { Anchor }
 import ./zones { Local }
 
@@ -17,106 +14,6 @@ pub data Times {
   dated_lines: List<Size> = [],      // those whose stamp is their own
   locals: List<Local> = [],          // how each of those was read, if that was by --zone
   supplied_year: time.Year? = none,  // the first date's, if the format has no year
-}
-
-pub type Unreadable = bad_date(Place, BadStamp, supplied_year: Int?) | no_dates(log: Size)
-
-const leap_year_start = time.Date { year: years.leap_year, month: 1, day: 1 }.day_number()
-
-// A line that has a date, and the part of it that the date was read from.
-data Dated { part: Capture, stamp: Stamp, local: Local? = none }
-
-spec fn are_within(dated: [Dated], line_count: Size) -> Bool {
-  every it in dated { it.part.line < line_count }
-}
-
-// strptime would skip the spaces, and take a date that the line only quotes. One space before a
-// lone digit is just padding, as in " 6 Jan".
-fn is_indented(line: [u8]) -> Bool {
-  match line {
-    [' ', digit, next, ..] if digit.is_digit() and not next.is_digit() => false
-    [first, ..] => first.is_space()
-    [] => false
-  }
-}
-
-// Returns the part of each line that may hold its date.
-fn date_parts(source: Source) -> List<Capture> {
-  if source.settings.date_in is some(expression) {
-    var firsts = expression.captures(source.lines)
-    firsts.dedup_by(capture => capture.line)
-    return firsts
-  }
-
-  var whole_lines = List<Capture>()
-  for line, text in source.lines {
-    if text.is_empty() or (is_indented(text) and not source.format.starts_with_space) { continue }
-    whole_lines.push(Capture { line, start: 0, end: text.size })
-  }
-
-  whole_lines
-}
-
-fn read_date(source: Source, part: Capture, format: DateFormat, year: time.Year) -> Reading? {
-  stamps.read(
-    source.text(part),
-    format,
-    year,
-    ending: if source.settings.date_in is none { :word } else { :text },
-  )
-}
-
-// Takes a date to UTC. `above` is the nearest line above it that has a date.
-fn in_utc(source: Source, part: Capture, reading: Reading, above: Stamp?) -> Dated {
-  rules = source.local_zone() else return Dated { part, stamp: reading.in_utc() }
-  local = zones.read(rules, reading.stamp.time, above?.time) else fail BadStamp.impossible
-  Dated { part, stamp: reading.in_utc(local.offset), local }
-}
-
-// Reads a log that has no years as if it were all in one leap year, whose weekdays aren't its own.
-// Nor are that year's changes of offset, so such a log is left in local time.
-fn first_reading(log: Size, source: Source) -> List<Dated> {
-  claim if succeeds { are_within(result, source.lines.size) }
-
-  format = if source.format.has_year { source.format } else { source.format.ignoring_weekday() }
-  stays_local = not format.has_year and source.local_zone() is not none
-  var dated = List<Dated>()
-  for part in fragments.leave_out(source, date_parts(source)) {
-    found = {
-      reading = read_date(source, part, format, years.leap_year) else continue
-      if stays_local {
-        Dated { part, stamp: reading.stamp }
-      } else {
-        in_utc(source, part, reading, dated.last()?.stamp)
-      }
-    } catch BadStamp(problem) {
-      fail Unreadable.bad_date(Place { log, line: part.line }, problem, none)
-    }
-
-    dated.push(found)
-  }
-
-  dated
-}
-
-// Reads each date again in its real year, where it may turn out to be impossible. Returns the first
-// of those years.
-fn supply_years(log: Size, source: Source, edit dated: List<Dated>, anchor: Anchor) -> time.Year? {
-  days = dated.map(it => Int(it.stamp.time.floor_div(day)) - leap_year_start)
-  supplied = years.supply(days, anchor)
-  for i, number in supplied {
-    place = Place { log, line: dated[i].part.line }
-    year = time.Year.of(number) else fail Unreadable.bad_date(place, :impossible, number)
-    dated[i] = {
-      reading = read_date(source, dated[i].part, source.format, year)
-        else panic("the year doesn't change a date's shape")
-      in_utc(source, dated[i].part, reading, dated[..i].last()?.stamp)
-    } catch BadStamp(problem) {
-      fail Unreadable.bad_date(place, problem, number)
-    }
-  }
-
-  supplied.first().map(year => time.Year(year))
 }
 
 spec fn has_own_stamp(dated: [Dated], stamps: [Stamp?], line: Int) -> Bool {
@@ -152,12 +49,11 @@ fn line_stamps(dated: [Dated], lines: [List<u8>]) -> List<Stamp?> {
 fn read(log: Size, source: Source, anchor: Anchor) -> Times {
   claim if succeeds { result.stamps.size == source.lines.size }
 
-  var dated = first_reading(log, source)
-  if dated.is_empty() and not source.lines.is_empty() { fail Unreadable.no_dates(log) }
+  var dated = dating.find_dates(log, source)
   supplied_year = if source.format.has_year {
     none
   } else {
-    supply_years(log, source, edit dated, anchor)
+    dating.supply_years(log, source, edit dated, anchor)
   }
 
   Times {

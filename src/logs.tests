@@ -1,6 +1,9 @@
 import random
 import tzdata
-import zone
+import zone { Zone }
+import ./dating { Unreadable }
+import ./formats { DateFormat }
+import ./merge { Place }
 import ./patterns { Expression }
 import ./settings { Settings }
 
@@ -294,7 +297,7 @@ test "a time that came twice is judged by the dated line above, whatever is betw
 }
 
 // The model only ever goes from UTC to local time. It tries each offset that's in force near then.
-fn times_showing(rules: zone.Zone, wall: Moment) -> List<Moment> {
+fn times_showing(rules: Zone, wall: Moment) -> List<Moment> {
   var offsets = Set<Int>()
   for hours in -30..=30 { offsets.add(rules.offset_at(wall + 1h * hours).seconds) }
   offsets.keys()

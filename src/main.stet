@@ -6,7 +6,7 @@ import io
 import printf
 import time
 import ./ahead { BadAhead }
-import ./logs { Unreadable }
+import ./dating { Unreadable }
 import ./merge { Circle }
 import ./messages { Ambiguous }
 import ./options { BadOption, NamedLog, Options }

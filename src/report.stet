@@ -5,8 +5,9 @@ import time
 import ./ahead { BadAhead, Misfit }
 import ./clashes { Comparison }
 import ./clocks { Disagreement }
+import ./dating { Unreadable }
 import ./evidence { Evidence }
-import ./logs { Times, Unreadable }
+import ./logs { Times }
 import ./merge { Circle, Message, Place }
 import ./messages { Ambiguous, Matches }
 import ./micros { Micros, day, second }

@@ -6,6 +6,7 @@ import ./calendar { Calendar, Fields, Parsed }
 import ./formats { DateFormat }
 import ./micros { Micros, second, seconds_in_day }
 import ./shapes
+import ./years
 
 // A clock's reading, which was at least `time` and less than `time + resolution`.
 pub data Stamp { time: Micros, resolution: Micros }
@@ -22,7 +23,7 @@ const fraction_places = 6
 const max_count_digits = 18
 
 // Returns the seconds since 1970, or none if there was never such a time.
-fn real_seconds(parsed: Parsed, format: DateFormat) -> Int? {
+fn real_seconds(parsed: Parsed, format: DateFormat, knows_year: Bool) -> Int? {
   if parsed.utc_offset.abs() >= seconds_in_day { return none }
   if time.Year.of(parsed.fields.year) is none { return none }
   written = Fields {
@@ -31,7 +32,12 @@ fn real_seconds(parsed: Parsed, format: DateFormat) -> Int? {
   }
 
   normalized = Calendar.timegm(written)
-  weekday = if format.has_weekday { written.weekday } else { normalized.fields.weekday }
+  weekday = if format.has_weekday and knows_year {
+    written.weekday
+  } else {
+    normalized.fields.weekday
+  }
+
   if normalized.fields != (Fields { ..written, weekday }) { return none }
 
   normalized.seconds - if format.counts_seconds() { 0 } else { parsed.utc_offset }
@@ -68,9 +74,10 @@ fn leftover_after(text: [u8], size: Size, ending: Ending) -> [u8] {
 }
 
 // Reads the date that the text starts with, or returns none if it doesn't start with one. `year` is
-// used if the format has none.
-pub fn read(text: [u8], format: DateFormat, year: time.Year, ending: Ending = :word) -> Reading? {
-  found = shapes.match_format(text, format, year) else {
+// used if the format has none. With neither, the date is read as if in a leap year, and its weekday
+// can't be checked.
+pub fn read(text: [u8], format: DateFormat, year: time.Year?, ending: Ending = :word) -> Reading? {
+  found = shapes.match_format(text, format, year else years.leap_year) else {
     if shapes.shape_size(text, format) is not none { fail BadStamp.impossible }
     return none
   }
@@ -86,7 +93,8 @@ pub fn read(text: [u8], format: DateFormat, year: time.Year, ending: Ending = :w
   }
 
   if format.counts_seconds() and has_overlong_number(text[..size]) { fail BadStamp.impossible }
-  seconds = real_seconds(found.parsed, format) else fail BadStamp.impossible
+  knows_year = format.has_year or year is not none
+  seconds = real_seconds(found.parsed, format, knows_year) else fail BadStamp.impossible
   Reading {
     stamp: stamp_of(seconds, found.fraction_digits, format),
     is_leap_second: found.parsed.fields.second == 60,

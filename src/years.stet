@@ -2,8 +2,10 @@
 // that February 29 has a place. A *day* here is a year times 366, plus a day of that year.
 
 import time
+import ./micros { Micros }
 
 pub const leap_year = 2000
+const leap_year_start = time.Date { year: leap_year, month: 1, day: 1 }.day_number()
 const days_in_year = 366
 
 // A date that's further back than this from the line before is taken to be in the next year. A
@@ -21,6 +23,9 @@ const max_days_ahead_if_near = 30
 pub type Anchor =
   | near(time.Date, today: time.Date)  // the log covers the date, or comes as close as it can
   | until(today: time.Date)            // the log is as recent as it can be
+
+// The day that `supply` takes, for a date that was read as if in `leap_year`.
+pub fn day_in_leap_year(stamp: Micros) -> Int { Int(stamp.floor_div(micros.day)) - leap_year_start }
 
 fn day_of(date: time.Date) -> Int {
   in_leap_year = time.Date { ..date, year: leap_year }
