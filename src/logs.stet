@@ -8,13 +8,15 @@ import ./stamps { Stamp }
 import ./years { Anchor }
 import ./zones { Local }
 
-// A log's times, with an item for each line. One with no stamp is only known to be in its order.
+// A log's times. Each list has an item for each line.
 pub data Times {
-  stamps: List<Stamp?>,
-  dated_lines: List<Size> = [],      // those whose stamp is their own
-  locals: List<Local> = [],          // how each of those was read, if that was by --zone
+  stamps: List<Stamp?> = [],  // a line that has none is only known to be in its order
+  date_kinds: List<DateKind> = [],
   supplied_year: time.Year? = none,  // the first date's, if the format has no year
 }
+
+// Whether a line has a date of its own, and how that was taken to UTC.
+pub type DateKind = undated | by_format | by_zone(Local)
 
 spec fn has_own_stamp(dated: [Dated], stamps: [Stamp?], line: Int) -> Bool {
   any it in dated { it.part.line == line and stamps[line] == it.stamp }
@@ -46,35 +48,37 @@ fn line_stamps(dated: [Dated], lines: [List<u8>]) -> List<Stamp?> {
   all
 }
 
-fn read(log: Size, source: Source, anchor: Anchor) -> Times {
-  claim if succeeds { result.stamps.size == source.lines.size }
+fn Times.of(dated: [Dated], lines: [List<u8>], supplied_year: time.Year?) -> Times {
+  claim result.stamps.size == lines.size
 
-  var dated = dating.find_dates(log, source)
-  supplied_year = if source.format.has_year {
-    none
-  } else {
-    dating.supply_years(log, source, edit dated, anchor)
+  var date_kinds = List.filled(lines.size, DateKind.undated)
+  for it in dated {
+    date_kinds[it.part.line] = if it.local is some(local) { :by_zone(local) } else { :by_format }
   }
 
-  Times {
-    stamps: line_stamps(dated, source.lines),
-    dated_lines: dated.map(it => it.part.line),
-    locals: dated.filter_map(it => it.local),
-    supplied_year,
-  }
+  Times { stamps: line_stamps(dated, lines), date_kinds, supplied_year }
 }
 
-pub fn Times.undated_count(self) -> Int { @stamps.size - @dated_lines.size }
+pub fn Times.undated_count(self) -> Int { @date_kinds.count(kind => kind is :undated) }
+
+// How many dates are local times that came twice.
+pub fn Times.twice_count(self) -> Int {
+  @date_kinds.count(kind => kind is :by_zone(local) and local.came_twice)
+}
 
 // The nearest line at or above this one that has a date. Any stamp that this one has is from there.
-pub fn Times.dated_line(self, line: Size) -> Size? { @dated_lines.last_where(it => it <= line) }
+pub fn Times.dated_line(self, line: Size) -> Size? {
+  @date_kinds[..line + 1].find_last_where(kind => kind is not :undated)
+}
 
 // The offset from UTC that a dated line was read at, if that came from --zone.
 pub fn Times.zone_offset(self, line: Size) -> i32? {
-  @locals.get(try @dated_lines.find(line))?.offset
+  if @date_kinds[line] is :by_zone(local) { local.offset } else { none }
 }
 
-fn Times.last_date(self) -> time.Date? { @date(try @dated_lines.last()) }
+fn Times.last_date(self) -> time.Date? {
+  @date(try @date_kinds.find_last_where(kind => kind is not :undated))
+}
 
 // The day of a line's stamp, in UTC.
 pub fn Times.date(self, line: Size) -> time.Date? {
@@ -87,12 +91,22 @@ pub spec fn has_each_lines_stamp(sources: [Source], times: [Times]) -> Bool {
     and every log in 0..sources.size { times[log].stamps.size == sources[log].lines.size }
 }
 
-// The first pass reads the logs that have years, and the second reads the others.
-spec fn is_read_up_to(sources: [Source], times: [Times], pass: Int) -> Bool {
-  times.size == sources.size and every log, source in sources {
-    own_pass = if source.format.has_year { 0 } else { 1 }
-    if own_pass < pass { times[log].stamps.size == source.lines.size }
+// Returns an item for every log, which is empty if the log has no years.
+fn read_logs_with_years(sources: [Source]) -> List<Times> {
+  claim if succeeds {
+    result.size == sources.size and every log, source in sources {
+      if source.format.has_year { result[log].stamps.size == source.lines.size }
+    }
   }
+
+  var all = List.filled(sources.size, Times {})
+  for log, source in sources {
+    if source.format.has_year {
+      all[log] = Times.of(dating.find_dates(log, source), source.lines, none)
+    }
+  }
+
+  all
 }
 
 // The last date of a machine's first log that has years.
@@ -115,17 +129,16 @@ fn machine_date(sources: [Source], times: [Times], machine: Text?) -> time.Date?
 pub fn read_all(sources: [Source], near: time.Date?, today: time.Date) -> List<Times> {
   claim if succeeds { has_each_lines_stamp(sources, result) }
 
-  var all = List.filled(sources.size, Times { stamps: [] }), date = near
-  for pass, has_year in [true, false] {
-    invariant is_read_up_to(sources, all, pass)
-
-    for log, source in sources {
-      if source.format.has_year != has_year { continue }
-      wanted = near else machine_date(sources, all, source.settings.machine) else date
-      anchor: Anchor = if wanted is some(known) { :near(known, today) } else { :until(today) }
-      all[log] = read(log, source, anchor)
-      date = date else all[log].last_date()
-    }
+  var all = read_logs_with_years(sources)
+  var first_end = all.filter_map(times => times.last_date()).first()
+  for log, source in sources {
+    if source.format.has_year { continue }
+    wanted = near else machine_date(sources, all, source.settings.machine) else first_end
+    anchor: Anchor = if wanted is some(date) { :near(date, today) } else { :until(today) }
+    var dated = dating.find_dates(log, source)
+    supplied_year = dating.supply_years(log, source, edit dated, anchor)
+    all[log] = Times.of(dated, source.lines, supplied_year)
+    first_end = first_end else all[log].last_date()
   }
 
   all

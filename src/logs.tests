@@ -339,5 +339,7 @@ test "around any zone's change of offset, dates are read as a plain search finds
 
   log = source(format, lines.join("\n")).in_zone(name)
   expect utc_times(log, near) == expected.map(it => zone.format("%FT%T", it)).join(" ")
-  expect read_all([log], time.Date.parse(near), today)[0].locals.map(it => it.came_twice) == twice
+  kinds = read_all([log], time.Date.parse(near), today)[0].date_kinds
+  expect kinds.filter_map(kind => if kind is :by_zone(local) { local.came_twice } else { none })
+    == twice
 }

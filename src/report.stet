@@ -112,7 +112,7 @@ fn reading_notes(times: Times) -> List<Text> {
     notes.push("has {times.undated_count().with_noun("line", "lines")} with no date")
   }
 
-  twice_count = times.locals.count(it => it.came_twice)
+  twice_count = times.twice_count()
   if twice_count > 0 {
     notes.push("has {twice_count.with_noun("line", "lines")} whose local time came twice")
   }
