@@ -11,6 +11,12 @@ import ./years
 // A clock's reading, which was at least `time` and less than `time + resolution`.
 pub data Stamp { time: Micros, resolution: Micros }
 
+// The latest reading that it covers.
+pub fn Stamp.last_micro(self) -> Micros { @time + @resolution - 1 }
+
+// Whether all of it is before a time. A stamp that's only vaguer than one above it isn't.
+pub fn Stamp.ends_before(self, start: Micros) -> Bool { @last_micro() < start }
+
 // A date whose zone may not be known yet. A 60th second is stamped as the 59th, until its offset
 // from UTC says whether it can be real.
 pub data Reading { stamp: Stamp, is_leap_second: Bool }

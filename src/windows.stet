@@ -32,7 +32,7 @@ pub fn largest_step_back(stamps: [Stamp?]) -> Micros {
     invariant largest >= 0 and every i in 0..line { (stamps[i]?.time else highest) <= highest }
 
     stamp = found else continue
-    if stamp.time + stamp.resolution <= highest { largest = max(largest, highest - stamp.time) }
+    if stamp.ends_before(highest) { largest = max(largest, highest - stamp.time) }
     highest = max(highest, stamp.time)
   }
 
@@ -46,7 +46,7 @@ pub fn steadied(stamps: [Stamp?]) -> List<Stamp?> {
   for edit found in all {
     stamp = copy found else continue
     above = copy latest else stamp
-    if stamp.time + stamp.resolution <= above.time {
+    if stamp.ends_before(above.time) {
       found = Stamp { time: above.time, resolution: min(above.resolution, stamp.resolution) }
     } else if stamp.time >= above.time {
       latest = stamp
@@ -73,7 +73,7 @@ pub fn events_of(stamps: [Stamp?], wander: Micros) -> List<Event> {
       and earliest == if line == 0 { none } else { events[line - 1].earliest }
 
     earliest = later(earliest, stamp?.time)
-    events.push(Event { earliest, latest: stamp.map(it => it.time + it.resolution - 1 + wander) })
+    events.push(Event { earliest, latest: stamp.map(it => it.last_micro() + wander) })
   }
 
   for i in reverse 1..events.size {
@@ -92,6 +92,5 @@ pub fn start_line(stamps: [Stamp?], line: Size) -> Size? {
 // The nearest line whose stamp ends this one's window.
 pub fn end_line(stamps: [Stamp?], line: Size) -> Size? {
   end = try events_of(stamps, 0)[line].latest
-  line
-    + (try stamps[line..].find_where(stamp => stamp.map(it => it.time + it.resolution - 1) == end))
+  line + (try stamps[line..].find_where(stamp => stamp?.last_micro() == end))
 }
