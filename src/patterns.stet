@@ -2,7 +2,7 @@
 
 import glue
 import unicode
-import ./brackets
+import ./rewrite
 
 // An expression with exactly one group in parentheses, which marks the text that's wanted.
 pub foreign type Pattern
@@ -22,7 +22,7 @@ pub port Patterns {
 pub type Expression { text: Text }
 
 pub fn Expression.parse(text: Str) -> Expression {
-  pattern = Pattern.compile(brackets.spell_out(text))
+  pattern = Pattern.compile(rewrite.for_glibc(text))
   _ = take pattern
   Expression { text }
 }
@@ -72,7 +72,7 @@ fn marks_in(lines: [List<u8>]) -> Text {
 }
 
 pub fn Expression.captures(self, lines: [List<u8>]) -> List<Capture> {
-  pattern = Pattern.compile(brackets.spell_out(@text, marks_in(lines))) catch _ {
+  pattern = Pattern.compile(rewrite.for_glibc(@text, marks_in(lines))) catch _ {
     panic("it compiled before")
   }
 

@@ -1,7 +1,7 @@
 // Rewrites an expression so that glibc reads it as meant. In its C.UTF-8 locale, glibc refuses a
 // range such as [а-я] that goes outside ASCII, so that becomes a list of its characters. And it
-// doesn't count all the marks that combine with letters, so those are added wherever letters are. A
-// mistake in the expression is left in, for glibc to report.
+// doesn't count all the marks that combine with letters, so those are added wherever letters are,
+// in \w and \W too. A mistake in the expression is left in, for glibc to report.
 
 const last_ascii = 0x7f
 
@@ -61,7 +61,7 @@ fn add_items(edit out: Text, items: Str, marks: Str) -> Str {
 }
 
 // `marks` has the characters that should count as letters too.
-pub fn spell_out(expression: Str, marks: Str = "") -> Text {
+pub fn for_glibc(expression: Str, marks: Str = "") -> Text {
   var out = "", rest = expression
   while not rest.is_empty() {
     if rest.starts_with("[") {

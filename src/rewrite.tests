@@ -1,4 +1,4 @@
-test spell_out {
+test for_glibc {
   "id=([0-9a-f-]+)" => "id=([0-9a-f-]+)"
   "[а-вя]"          => "[абвя]"
   "[^]а-в-]а-в"     => "[^]абв-]а-в"
@@ -10,10 +10,10 @@ test spell_out {
 }
 
 test "a range steps over the code points that aren't characters" {
-  expect spell_out("[\u{d7ff}-\u{e000}]") == "[\u{d7ff}\u{e000}]"
+  expect for_glibc("[\u{d7ff}-\u{e000}]") == "[\u{d7ff}\u{e000}]"
 }
 
 test "a mistake is left as it was" {
   text = each("[в-а]", "[я-a]", "[", "[^", "[а-", "[[:digit", "\\")
-  expect spell_out(text) == text
+  expect for_glibc(text) == text
 }
