@@ -61,6 +61,8 @@ fn read_in_year(source: Source, part: Capture, year: Int?, above: Stamp?) -> Dat
 
 // The same, but a bad date is reported with its place.
 fn read_date(log: Size, source: Source, part: Capture, year: Int?, above: Stamp?) -> Dated? {
+  claim if succeeds and result is some(found) { found.part.line < source.lines.size }
+
   read_in_year(source, part, year, above) catch BadStamp(problem) {
     fail Unreadable.bad_date(Place { log, line: part.line }, problem, year)
   }
