@@ -21,6 +21,19 @@ pub fn Graph.of(take events: Events) -> Graph {
   Graph { order: merge.safe_order(events, all_at_once), events }
 }
 
+// Puts the lines in the order of `times`, as far as their causes allow.
+pub fn Graph.sorted_by(take self, times: [List<Micros>]) -> Graph {
+  claim if succeeds {
+    result.events == @events and merge.is_safe(result.events, result.order)
+  }
+
+  claim if fails {
+    every order: List<Place> { not merge.is_safe(@events, order) }
+  }
+
+  Graph { order: merge.safe_order(@events, times), events: @events }
+}
+
 // The same lines and messages, with each line in the window of time that `windows` has for it.
 pub fn Graph.with_windows(self, take windows: Events) -> Graph {
   for log, events in @events {

@@ -84,3 +84,6 @@ pub fn Clocks.disagreement(self, log: Size) -> Disagreement? {
 
   none
 }
+
+// Gives the graph back, so that it can be sorted without a copy.
+pub fn Clocks.into_parts(take self) -> (Graph, Bounds) { (@graph, @bounds) }

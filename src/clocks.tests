@@ -2,7 +2,7 @@ import ./events { at }
 import ./merge { Events, Message, Place }
 
 // Each log has a clock of its own, which doesn't wander.
-pub fn steady(count: Size, max_skew: Micros? = none) -> Tolerances {
+fn steady(count: Size, max_skew: Micros? = none) -> Tolerances {
   machines: List<Size> = List.filled_by(count, log => log)
   Tolerances { machines, wanders: List.filled(count, Micros(0)), max_skew }
 }

@@ -1,6 +1,7 @@
 // Decides which neighbors in the timeline could have happened the other way round.
 
-import ./clocks { Clocks }
+import ./bounds { Bounds }
+import ./causes { Graph }
 import ./merge { Events, Place }
 import ./truth { World }
 
@@ -26,27 +27,28 @@ spec fn is_caused(events: Events, above: Place, below: Place) -> Bool {
       and events[below.log][below.line].sends.has(above))
 }
 
-// Returns whether each line of `order` may have come before the one above it. It can't if that one
-// caused it, or if, by any one clock, the latest that one can be is before the earliest this can.
-pub fn find(clocks: Clocks, order: [Place]) -> List<Bool> {
+// Returns whether each line of the order may have come before the one above it. It can't if that
+// one caused it, or if, by any one clock, the latest that one can be is before the earliest this
+// can.
+pub fn find(graph: Graph, bounds: Bounds) -> List<Bool> {
   claim every world: World {
-    if world.fits(clocks.graph.events) and clocks.bounds.hold(world) {
-      is_sure(result, clocks.graph.events, order, world)
+    if world.fits(graph.events) and bounds.hold(world) {
+      is_sure(result, graph.events, graph.order, world)
     }
   }
 
-  events = clocks.graph.events
+  Graph { events, order } = graph
   var is_doubtful = List.filled_by(order.size, i => {
     i > 0 and not is_direct_cause(events, order[i - 1], order[i])
   })
 
   for clock in 0..events.size {
-    least_shifts = List.filled_by(events.size, log => clocks.bounds.least_lead(clock, log))
-    most_shifts = List.filled_by(events.size, log => clocks.bounds.most_lead(clock, log))
-    earliest = clocks.graph.earliest(least_shifts)
-    latest = clocks.graph.latest(most_shifts)
+    least_shifts = List.filled_by(events.size, log => bounds.least_lead(clock, log))
+    most_shifts = List.filled_by(events.size, log => bounds.most_lead(clock, log))
+    earliest = graph.earliest(least_shifts)
+    latest = graph.latest(most_shifts)
     prove every world: World {
-      if world.fits(events) and clocks.bounds.hold(world) {
+      if world.fits(events) and bounds.hold(world) {
         earliest.are_floors(world, clock) and latest.are_ceilings(world, clock)
       }
     }

@@ -195,11 +195,13 @@ fn Timeline.infer(take evidence: Evidence, aheads: [Micros?]) -> Timeline {
 
   chosen = corrections.choose(clocks, evidence.times, aheads)
   shown = schedule.shown_times(clocks.graph, chosen, corrections.peaks(clocks, chosen))
-  order = merge.safe_order(clocks.graph.events, shown)
+  disagreements = List.filled_by(evidence.times.size, log => clocks.disagreement(log))
+  (unsorted, bounds) = clocks.into_parts()
+  sorted = unsorted.sorted_by(shown)
   Timeline {
-    rows: rows_of(order, shown, doubts.find(clocks, order)),
-    disagreements: List.filled_by(evidence.times.size, log => clocks.disagreement(log)),
+    rows: rows_of(sorted.order, shown, doubts.find(sorted, bounds)),
     corrections: chosen,
+    disagreements,
     evidence,
   }
 }
